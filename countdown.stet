@@ -1,0 +1,59 @@
+// Counts a thread's polls down to its next check-in with the coordinator. The count is tuned so
+// that check-ins come a quarter of the pause target apart, however fast the interpreter runs.
+
+// The rest of the target is left for code that slows down, and for waking the requester.
+const check_ins_per_target = 4
+
+pub type Length = Int where 1 <= it <= 1 << 32
+
+// How often threads check in.
+pub data Options {
+  // How long a thread should take to stop, at most.
+  pause_target: Duration = 1ms,
+  // The most polls between two check-ins. It limits how far a thread overshoots the target when its
+  // polls suddenly become slower. At the default, check-ins add very little to the fastest polls.
+  max_countdown: Length = 16_384,
+} where pause_target > 0s
+
+pub type Countdown { left: Int, length: Length, started: MonotonicTime, options: Options }
+
+// Nothing is known about the interpreter's speed yet, so the first poll checks in.
+pub fn Countdown.new(options: Options, now: MonotonicTime) -> Countdown {
+  Countdown { left: 1, length: 1, started: now, options }
+}
+
+// Counts `cost` polls, and returns true if it's time to check in.
+pub inline fn Countdown.tick(edit self, cost: u32) -> Bool {
+  @left -= Int(cost)
+  @left <= 0
+}
+
+// Begins the next countdown, with a length that suits the pace of the one that has just run out.
+pub fn Countdown.restart(edit self, now: MonotonicTime) {
+  @length = next_length(@length, Size(@length - @left), now - @started, @options)
+  @left = @length
+  @started = now
+}
+
+// Leaves out time that the thread didn't spend interpreting. The count carries on where it was,
+// since a thread that restarted it at every blocking call might never be tuned.
+pub fn Countdown.leave_out(edit self, time: Duration) { @started += time }
+
+// A countdown shrinks at once, since one that's too long misses the target. It only doubles, since
+// a short one may have been too quick to time.
+fn next_length(length: Length, polls: Size, elapsed: Duration, options: Options) -> Length {
+  spec is_short_enough = result * 4 * elapsed.micros() <= polls * options.pause_target.micros()
+  spec one_more_is_too_long =
+    (result + 1) * 4 * elapsed.micros() > polls * options.pause_target.micros()
+
+  // At the measured pace, it's the longest that fits in a quarter of the target.
+  claim result == 1 or is_short_enough
+  claim result == min(2 * length, options.max_countdown) or one_more_is_too_long
+  claim result <= 2 * length and result <= options.max_countdown
+
+  longest = min(2 * length, options.max_countdown)
+  if elapsed <= 0s { return longest }
+
+  fitting = i128(polls) * options.pause_target.micros() / (check_ins_per_target * elapsed.micros())
+  Int(fitting.clamp(1, longest))
+}

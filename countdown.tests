@@ -1,0 +1,64 @@
+// A thread that polls at a chosen pace, by a clock that only shows whole microseconds.
+type Pacer { countdown: Countdown, nanos: Int = 0 }
+
+const origin = MonotonicTime.distant_past()
+
+fn Pacer.new(options: Options = Options {}) -> Pacer {
+  Pacer { countdown: Countdown.new(options, origin) }
+}
+
+fn Pacer.now(self) -> MonotonicTime { origin + (@nanos / 1000) * 1us }
+
+// Polls until the next check-in, and returns how many nanoseconds that took.
+fn Pacer.run(edit self, nanos_per_poll: Int, cost: u32 = 1) -> Int {
+  start = @nanos
+  @nanos += nanos_per_poll
+  while not @countdown.tick(cost) { @nanos += nanos_per_poll }
+  @countdown.restart(@now())
+  @nanos - start
+}
+
+test "a steady thread never misses the target, and settles near a quarter of it" {
+  pace = each(20, 333, 7000, 120_000)
+  var pacer = Pacer.new()
+  gaps = List.filled_by(30, _ => pacer.run(pace))
+  expect gaps.all(gap => gap <= 252_000)
+  expect gaps[20..].all(gap => gap >= 240_000)
+}
+
+test "very fast polls stop at the longest countdown" {
+  var pacer = Pacer.new(Options { max_countdown: 100 })
+  expect List.filled_by(9, _ => pacer.run(1)) == [1, 2, 4, 8, 16, 32, 64, 100, 100]
+}
+
+test "polls that are slower than the target all check in" {
+  var pacer = Pacer.new()
+  for _ in 0..5 { expect pacer.run(3_000_000) == 3_000_000 }
+}
+
+test "a thread that slows down overshoots only once" {
+  var pacer = Pacer.new()
+  for _ in 0..20 { _ = pacer.run(100) }
+  expect pacer.run(10_000) > 1_000_000
+  expect pacer.run(10_000) == 250_000
+}
+
+test "a slow step that gives its cost doesn't overshoot" {
+  var pacer = Pacer.new()
+  for _ in 0..20 { _ = pacer.run(100) }
+  for _ in 0..5 { expect 250_000 <= pacer.run(10_000, cost: 100) <= 260_000 }
+}
+
+test "time in a blocking call doesn't shorten the countdown" {
+  var pacer = Pacer.new()
+  for _ in 0..20 { _ = pacer.run(1000) }
+  pacer.nanos += 5_000_000_000
+  pacer.countdown.leave_out(5s)
+  expect List.filled_by(2, _ => pacer.run(1000)) == [250_000, 250_000]
+}
+
+test "the largest options and cost don't overflow" {
+  var pacer = Pacer.new(Options { pause_target: forever, max_countdown: 1 << 32 })
+  for _ in 0..40 { _ = pacer.run(1000, cost: u32.max_value()) }
+  expect pacer.countdown.length == 1 << 32
+}
