@@ -35,6 +35,9 @@ pub fn Countdown.restart(edit self, now: MonotonicTime) {
   @started = now
 }
 
+// Makes the next poll check in.
+pub fn Countdown.expire(edit self) { @left = 0 }
+
 // Leaves out time that the thread didn't spend interpreting. The count carries on where it was,
 // since a thread that restarted it at every blocking call might never be tuned.
 pub fn Countdown.leave_out(edit self, time: Duration) { @started += time }

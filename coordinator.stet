@@ -1,0 +1,92 @@
+// The state that all cores share. Each operation is one short step under one lock, and all the
+// waiting is done by its callers.
+part of safepoints
+
+pub port Safepoints<S: State> {
+  internal threads() readonly -> List<Identity>
+
+  internal attach(name: Str, take state: S) -> Admission
+  internal is_wanted(id: ThreadId) readonly -> Bool
+  internal step_aside(id: ThreadId, take state: S)
+  internal resume(id: ThreadId) -> Resumption<S>?
+}
+
+// These also run after a panic, and are safe to repeat. They have a port of their own because a
+// cleanup can't name a type parameter.
+pub port Departures {
+  internal detach(id: ThreadId)
+}
+
+// Provide one around all of the threads and requesters:
+//
+//     with Safepoints, Departures = Coordinator<Machine>.new() { … }
+pub locked type Coordinator<S: State> {
+  options: Options,
+  schedule: Schedule = Schedule.new(),
+  members: Map<ThreadId, Member<S>> = Map(),
+  threads_born: Size = 0,
+}
+
+// `state` is none while the thread or a requester has it.
+type Member<S: State> { name: Text, wake: tasks.Notify, state: S? }
+
+data Admission { id: ThreadId, wake: tasks.Notify, options: Options }
+type Resumption<S: State> = resumed(S) | evicted
+
+pub fn Coordinator.new(options: Options = Options {}) -> Coordinator<S> { Coordinator { options } }
+
+pub Coordinator<S> is Safepoints<S> {
+  fn threads(self) -> List<Identity> { @members.map((id, _) => @identity(id)) }
+
+  fn attach(edit self, name: Str, take state: S) -> Admission uses tasks {
+    @threads_born += 1
+    id = ThreadId(@threads_born)
+    wake = tasks.Notify.new()
+    _ = @members.put(id, Member { name, wake, state })
+    @schedule.add(id)
+    Admission { id, wake, options: @options }
+  }
+
+  fn is_wanted(self, id: ThreadId) -> Bool { not @schedule.threads[id].line.is_empty() }
+
+  fn step_aside(edit self, id: ThreadId, take state: S) uses tasks {
+    @members[id].state = state
+    @end_turn(id, :thread)
+  }
+
+  // Returns none until it's the thread's turn.
+  fn resume(edit self, id: ThreadId) -> Resumption<S>? {
+    custody = @schedule.threads.get(id) else return :evicted
+    if not custody.has(:thread) { _ = @schedule.join_line(id, :thread) }
+    if @schedule.holder(id) == :thread { :resumed(@members[id].lend()) } else { none }
+  }
+}
+
+pub Coordinator<S> is Departures {
+  fn detach(edit self, id: ThreadId) {
+    _ = @members.swap_remove(id)
+    @schedule.remove(id)
+  }
+}
+
+fn Member.lend(edit self) -> S { @state.take() else panic("a state has one holder at a time") }
+
+fn Coordinator.identity(self, id: ThreadId) -> Identity { Identity { id, name: @members[id].name } }
+
+fn Coordinator.end_turn(edit self, id: ThreadId, claimant: Holder) {
+  if @schedule.leave(id, claimant) is some(next) { @announce(id, next) }
+}
+
+// Tells the new holder of a thread's state that its turn has come.
+fn Coordinator.announce(edit self, id: ThreadId, holder: Holder) {
+  match holder {
+    :thread => @members[id].wake.wake_all()
+    :pause => {}
+  }
+}
+
+// Waits until `pick` has something, or returns none if the task is canceled first.
+fn wait_for<T: Owned>(wake: tasks.Notify, pick: nonblocking fn() -> T?) -> T? {
+  if pick() is some(found) { return found }
+  if take wake.wait_for_item(pick) is :ok(found) { found } else { none }
+}

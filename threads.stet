@@ -1,0 +1,119 @@
+// What an interpreter thread calls.
+part of safepoints
+
+// How long a thread runs before it lets the other tasks of its core have a turn, and looks for a
+// cancel. `tasks.yield_now` wouldn't switch any sooner.
+const time_slice = 1ms
+
+// An interpreter thread. It can be a core's only task, or share the core with others.
+pub unique type Thread<S: State> {
+  pub readonly id: ThreadId,
+  pub state: S,
+  countdown: Countdown,
+  last_yield: MonotonicTime,
+  wake: tasks.Notify,
+  is_evicted: Bool = false,
+}
+
+// Why a thread has to stop interpreting.
+//
+// - `canceled`: its task was canceled or is past its deadline. It still has its state, and counts
+//   as running while it unwinds.
+// - `evicted`: it couldn't get its state back, because it was still held 5 s after a cancel. It's
+//   no longer a thread of the coordinator's, so it must run no more interpreter code at all.
+pub type Interrupted = canceled | evicted
+
+Interrupted is Shown {
+  fn text(self) -> LogLine {
+    match self {
+      :canceled => "the interpreter thread was canceled"
+      :evicted => "the interpreter thread couldn't get its state back"
+    }
+  }
+}
+
+unique type Attachment { id: ThreadId } cleanup Departures.detach(id)
+
+// Makes the calling task an interpreter thread while it runs `interpret`. If a full stop is under
+// way, `interpret` begins after it. The name is for reports, and needn't be unique.
+pub fn run_thread<S: State, R: Owned, E>(
+  name: Str,
+  take state: S,
+  interpret: fn(edit Thread<S>) -> R fails E,
+) -> R fails Interrupted | E uses Departures, Clock, Safepoints, tasks {
+  Admission { id, wake, options } = Safepoints<S>.attach(name, state)
+  _attachment = Attachment { id }
+
+  now = Clock.monotonic()
+  countdown = Countdown.new(options, now)
+  var thread = Thread { id, state: S.empty(), countdown, last_yield: now, wake }
+  thread.come_back(now)
+  interpret(edit thread)
+}
+
+// Marks a safe place, where requesters may see and change `state`. Call it on every loop's back
+// edge and in every call, or for every instruction. Nearly always, it's one subtraction and one
+// branch.
+//
+// Before a step that takes as long as many polls, pass that number as `cost`.
+pub inline fn Thread.poll(edit self, cost: u32 = 1) fails Interrupted
+    uses Departures, Clock, Safepoints, tasks {
+  if @countdown.tick(cost) {
+    hint.cold_path()
+    @check_in()
+  }
+}
+
+// Makes a call that may block. No request waits for the thread meanwhile, and requesters may see
+// and change its state. When the call ends, even by a failure, this waits until the thread may run
+// again.
+//
+// Put a time limit for the call inside `call`, so that it doesn't apply to that wait.
+pub fn Thread.blocking<S: State, R: Owned, E>(edit self, call: fn() -> R fails E) -> R
+    fails Interrupted | E uses Departures, Clock, Safepoints, tasks {
+  if @is_evicted { fail Interrupted.evicted }
+
+  left_at = Clock.monotonic()
+  Safepoints<S>.step_aside(@id, replace(edit @state, S.empty()))
+  outcome = call() catch e {
+    @come_back(left_at)
+    fail e
+  }
+
+  @come_back(left_at)
+  outcome
+}
+
+fn Thread.check_in(edit self) {
+  hint.no_inline()
+  if @is_evicted { fail Interrupted.evicted }
+
+  now = Clock.monotonic()
+  @countdown.restart(now)
+  must_stop = Safepoints<S>.is_wanted(@id)
+  if not must_stop and now - @last_yield < time_slice { return }
+
+  // The thread steps aside even just to yield, so that no request waits for its core's other tasks.
+  may_go_on = @blocking(tasks.yield_now)
+  @last_yield = Clock.monotonic()
+  if not may_go_on { fail Interrupted.canceled }
+}
+
+// Waits for the thread's turn, and takes its state back.
+fn Thread.come_back(edit self, left_at: MonotonicTime) {
+  // A cancel mustn't let the thread run while it's held, so this wait outlasts one.
+  match take as_cleanup(() => wait_for(@wake, () => Safepoints<S>.resume(@id))) {
+    some(:resumed(state)) => @state = state
+    some(:evicted) | none => {
+      Departures.detach(@id)
+      @is_evicted = true
+      @countdown.expire()
+      fail Interrupted.evicted
+    }
+  }
+
+  @countdown.leave_out(Clock.monotonic() - left_at)
+}
+
+// Returns the threads that are in `run_thread` now, in no particular order.
+pub fn threads<S: State>() -> List<Identity> uses Safepoints { Safepoints<S>.threads() }
