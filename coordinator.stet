@@ -9,12 +9,18 @@ pub port Safepoints<S: State> {
   internal is_wanted(id: ThreadId) readonly -> Bool
   internal step_aside(id: ThreadId, take state: S)
   internal resume(id: ThreadId) -> Resumption<S>?
+
+  internal request_stop(stop: Stop)
+  internal borrow_all(request: tasks.Notify) -> List<Stopped<S>>?
+  internal return_all(take stopped: List<Stopped<S>>) -> Report
+  internal stragglers() readonly -> List<Identity>
 }
 
 // These also run after a panic, and are safe to repeat. They have a port of their own because a
 // cleanup can't name a type parameter.
 pub port Departures {
   internal detach(id: ThreadId)
+  internal end_stop(request: tasks.Notify)
 }
 
 // Provide one around all of the threads and requesters:
@@ -25,6 +31,8 @@ pub locked type Coordinator<S: State> {
   schedule: Schedule = Schedule.new(),
   members: Map<ThreadId, Member<S>> = Map(),
   threads_born: Size = 0,
+  stops: StopQueue = StopQueue.new(),
+  pause: Pause = Pause { number: 0, began: MonotonicTime.distant_past() },
 }
 
 // `state` is none while the thread or a requester has it.
@@ -49,7 +57,7 @@ pub Coordinator<S> is Safepoints<S> {
 
   fn is_wanted(self, id: ThreadId) -> Bool { not @schedule.threads[id].line.is_empty() }
 
-  fn step_aside(edit self, id: ThreadId, take state: S) uses tasks {
+  fn step_aside(edit self, id: ThreadId, take state: S) uses tasks, Clock {
     @members[id].state = state
     @end_turn(id, :thread)
   }
@@ -60,18 +68,74 @@ pub Coordinator<S> is Safepoints<S> {
     if not custody.has(:thread) { _ = @schedule.join_line(id, :thread) }
     if @schedule.holder(id) == :thread { :resumed(@members[id].lend()) } else { none }
   }
+
+  fn request_stop(edit self, stop: Stop) uses Clock, tasks {
+    @stops.add(stop)
+    if not @schedule.is_pausing {
+      @begin_next_pause()
+    } else if not @schedule.is_stopped() {
+      // Once the threads have stopped, nobody joins. Otherwise a pause might never end.
+      @stops.admit()
+    }
+  }
+
+  // Returns none until it's the request's turn.
+  fn borrow_all(edit self, request: tasks.Notify) -> List<Stopped<S>>? {
+    if not @has_turn(request) { return none }
+
+    var stopped = List<Stopped<S>>()
+    for id, edit member in @members {
+      state = member.lend()
+      stopped.push(Stopped { id, name: member.name, state })
+    }
+
+    stopped
+  }
+
+  fn return_all(edit self, take stopped: List<Stopped<S>>) -> Report {
+    for thread in take stopped { @give_back(thread.id, take thread.state) }
+    @pause.report else panic("a pause has its report before its first turn")
+  }
+
+  fn stragglers(self) -> List<Identity> {
+    @members.keys().filter(id => @schedule.holder(id) != :pause).map(id => @identity(id))
+  }
 }
 
 pub Coordinator<S> is Departures {
-  fn detach(edit self, id: ThreadId) {
-    _ = @members.swap_remove(id)
-    @schedule.remove(id)
+  fn detach(edit self, id: ThreadId) uses Clock, tasks { @remove(id) }
+
+  fn end_stop(edit self, request: tasks.Notify) uses Clock, tasks {
+    if @has_turn(request) {
+      for id in @members.keys() { @evict_if_lost(id) }
+    }
+
+    @withdraw_stop(request)
   }
 }
 
 fn Member.lend(edit self) -> S { @state.take() else panic("a state has one holder at a time") }
 
 fn Coordinator.identity(self, id: ThreadId) -> Identity { Identity { id, name: @members[id].name } }
+
+// A thread may have been evicted while its state was lent. The state is dropped then.
+fn Coordinator.give_back(edit self, id: ThreadId, take state: S) {
+  if edit @members.get(id) is some(member) { member.state = state }
+}
+
+// A requester that panics never returns what it borrowed, and a thread can't go on without it.
+fn Coordinator.evict_if_lost(edit self, id: ThreadId) {
+  if @members[id].state is none { @remove(id) }
+}
+
+fn Coordinator.remove(edit self, id: ThreadId) {
+  if not @members.has(id) { return }
+
+  @schedule.remove(id)
+  @note_stop(id)
+  @members[id].wake.wake_all()
+  _ = @members.swap_remove(id)
+}
 
 fn Coordinator.end_turn(edit self, id: ThreadId, claimant: Holder) {
   if @schedule.leave(id, claimant) is some(next) { @announce(id, next) }
@@ -81,7 +145,7 @@ fn Coordinator.end_turn(edit self, id: ThreadId, claimant: Holder) {
 fn Coordinator.announce(edit self, id: ThreadId, holder: Holder) {
   match holder {
     :thread => @members[id].wake.wake_all()
-    :pause => {}
+    :pause => @note_stop(id)
   }
 }
 

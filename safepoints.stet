@@ -11,8 +11,9 @@ import tasks
 import ./countdown { Countdown }
 import ./custody { Holder }
 import ./schedule { Schedule }
+import ./stop_queue { Stop, StopQueue }
 
-part coordinator, threads
+part coordinator, threads, stops
 
 // What one thread of your interpreter keeps, such as its stack.
 pub trait State: Owned {
@@ -22,8 +23,19 @@ pub trait State: Owned {
 
 pub type Options = countdown.Options
 pub type CountdownLength = countdown.Length
+pub type Sharing = stop_queue.Sharing
 
 // A coordinator never gives two threads the same id.
 pub type ThreadId = schedule.ThreadId
 
 pub data Identity { id: ThreadId, name: Text }
+
+// Makes requests for a task that isn't running interpreter code, such as a profiler or a debugger,
+// as in `Outside<Machine>.stop_all(…)`.
+//
+// Careful: interpreter code has to use its Thread's methods instead, or it would wait for itself.
+pub type Outside<S: State> {}
+
+fn names_of(threads: [Identity]) -> Text {
+  if threads.is_empty() { "none" } else { threads.map(thread => thread.name).join(", ") }
+}

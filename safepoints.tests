@@ -67,3 +67,149 @@ test "most polls don't even read the clock" {
 
   expect Clock.monotonic.calls.size < 40
 }
+
+// The tests below run their threads as tasks, by a clock that's exact.
+
+fn after<R: Owned, E>(delay: Duration, f: fn() -> R fails E) -> R fails E {
+  sim.set_max_delay(0ms)
+  _ = tasks.sleep(delay)
+  f()
+}
+
+// Runs a thread that polls after each millisecond of work, and returns its count of steps.
+fn busy_thread(name: Str, steps: Int) -> Int {
+  run_thread(name, Machine {}, (edit thread) => {
+    work(edit thread, steps)
+    thread.state.steps
+  })
+}
+
+// Runs a thread that polls only once, after `time`.
+fn slow_thread(name: Str, time: Duration) {
+  run_thread(name, Machine {}, (edit thread) => after(time, () => thread.poll()))
+}
+
+// Runs a thread that's blocked for `time`, and returns its count of steps.
+fn sleeping_thread(name: Str, time: Duration) -> Int {
+  run_thread(name, Machine {}, (edit thread) => {
+    _ = thread.blocking(() => tasks.sleep(time))
+    thread.state.steps
+  })
+}
+
+fn add_to_all(amount: Int, sharing: Sharing = :shared) -> Report {
+  Outside<Machine>.stop_all(sharing, (edit stopped) => {
+    for edit thread in stopped { thread.state.steps += amount }
+  })
+}
+
+test "a full stop changes running and blocked threads, and doesn't wait for the blocked" {
+  (report, ann, bo) = tasks.all(
+    () => after(5ms, () => add_to_all(100)),
+    () => busy_thread("ann", 10),
+    () => sleeping_thread("bo", 1h),
+  )
+
+  expect ann == 110 and bo == 100
+  expect report.slowest?.name == "ann" and report.time_to_stop <= 1ms and not report.missed_target
+}
+
+test "the report names the slowest thread" {
+  (report, _, _, _) = tasks.all(
+    () => after(1ms, () => add_to_all(0)),
+    () => slow_thread("ann", 5ms),
+    () => slow_thread("bo", 31ms),
+    () => slow_thread("cy", 9ms),
+  )
+
+  expect "{report}" == "pause 1 waited 30ms for bo, and missed its target"
+}
+
+test "a thread that ends without polling can be the slowest" {
+  (report, _) = tasks.all(
+    () => after(1ms, () => add_to_all(0)),
+    () => run_thread("ann", Machine {}, _ => after(2ms, () => {})),
+  )
+
+  expect "{report}" == "pause 1 waited 1ms for ann"
+}
+
+test "a thread can stop everyone, itself included" {
+  run_thread("ann", Machine { steps: 1 }, (edit thread) => {
+    report = thread.stop_all((edit stopped) => { stopped[0].state.steps += 1 })
+    expect thread.state.steps == 2 and "{report}" == "pause 1 had no thread to wait for"
+  })
+}
+
+test "requests that wait together share a pause, apart from one that's alone" {
+  sharings: List<Sharing> = [:shared, :alone, :shared, :shared]
+  (reports, _) = tasks.all(
+    () => tasks.map_index(4, i => after(1ms * (i + 1), () => add_to_all(0, sharings[i]))),
+    () => slow_thread("ann", 10ms),
+  )
+
+  expect reports.map(report => (report.pause, report.requests)) == [(1, 3), (2, 1), (1, 3), (1, 3)]
+}
+
+test "a thread that's born while the others are stopping is part of the pause" {
+  (_, _, bo) = tasks.all(
+    () => after(1ms, () => add_to_all(100)),
+    () => slow_thread("ann", 10ms),
+    () => after(2ms, () => busy_thread("bo", 0)),
+  )
+
+  expect bo == 100
+}
+
+test "work that fails lets the threads go on, each with its own state" {
+  (_, ann, bo) = tasks.all(
+    () => after(2ms, () => {
+      expect Outside<Machine>.stop_all((edit stopped) => {
+        stopped.reverse()
+        fail CallFailed {}
+      }) fails CallFailed {}
+    }),
+    () => busy_thread("ann", 5),
+    () => sleeping_thread("bo", 1s),
+  )
+
+  expect ann == 5 and bo == 0
+}
+
+test "a stop that's given up names the stragglers, and lets the others go on" {
+  _ = tasks.all(
+    () => after(1ms, () => {
+      expect tasks.limit_waits(10ms, () => add_to_all(100)) fails StopCanceled { stragglers }
+        and names_of(stragglers) == "bo"
+      expect after(10ms, thread_names) == ["bo"]
+    }),
+    () => { expect busy_thread("ann", 5) == 5 },
+    () => slow_thread("bo", 1h),
+  )
+}
+
+test "a canceled thread stays stopped, and is evicted if that goes on for 5 s" {
+  delay = each(1s, 6s)
+  (_, _, outcome) = tasks.all(
+    () => after(1ms, () => add_to_all(0)),
+    () => slow_thread("ann", delay),
+    () => tasks.limit_waits(10ms, () => "{busy_thread("bo", 100)}" catch e { "{e}" }),
+  )
+
+  expect outcome == "{if delay == 1s { Interrupted.canceled } else { Interrupted.evicted }}"
+}
+
+test "a panic in a pause evicts the threads whose states it lost, and ends the pause" {
+  sim.allow_panics(1)
+  _ = tasks.all(
+    () => after(2ms, () => {
+      expect tasks.isolated(() => Outside<Machine>.stop_all(_ => { panic("a bug") })) fails _
+      expect thread_names().is_empty() and busy_thread("bo", 3) == 3
+    }),
+    () => run_thread("ann", Machine {}, (edit thread) => {
+      expect work(edit thread, 10) fails :evicted
+      expect thread.poll() fails :evicted
+      expect thread.blocking(() => {}) fails :evicted
+    }),
+  )
+}

@@ -19,8 +19,9 @@ pub unique type Thread<S: State> {
 //
 // - `canceled`: its task was canceled or is past its deadline. It still has its state, and counts
 //   as running while it unwinds.
-// - `evicted`: it couldn't get its state back, because it was still held 5 s after a cancel. It's
-//   no longer a thread of the coordinator's, so it must run no more interpreter code at all.
+// - `evicted`: it couldn't get its state back, because it was still held 5 s after a cancel, or a
+//   requester panicked while it had the state. It's no longer a thread of the coordinator's, so it
+//   must run no more interpreter code at all.
 pub type Interrupted = canceled | evicted
 
 Interrupted is Shown {
@@ -94,9 +95,9 @@ fn Thread.check_in(edit self) {
   if not must_stop and now - @last_yield < time_slice { return }
 
   // The thread steps aside even just to yield, so that no request waits for its core's other tasks.
-  may_go_on = @blocking(tasks.yield_now)
+  _ = @blocking(tasks.yield_now)
   @last_yield = Clock.monotonic()
-  if not may_go_on { fail Interrupted.canceled }
+  if tasks.is_canceled() { fail Interrupted.canceled }
 }
 
 // Waits for the thread's turn, and takes its state back.

@@ -1,0 +1,121 @@
+// Full stops: what a requester calls, and how the coordinator moves a pause along.
+part of safepoints
+
+// A thread as a full stop sees it.
+pub unique type Stopped<S: State> {
+  pub readonly id: ThreadId,
+  pub readonly name: Text,
+  pub state: S,
+}
+
+// How a pause went.
+pub data Report {
+  pause: Size,     // Pauses are numbered from 1.
+  requests: Size,  // How many requests shared it.
+  time_to_stop: Duration,
+  missed_target: Bool,
+  slowest: Identity?,  // The last thread to stop, or none if there was no thread to wait for.
+}
+
+Report is Shown {
+  fn text(self) -> Text {
+    slowest = @slowest else return "pause {@pause} had no thread to wait for"
+    verdict = if @missed_target { ", and missed its target" } else { "" }
+    "pause {@pause} waited {@time_to_stop} for {slowest.name}{verdict}"
+  }
+}
+
+// The requester was canceled, or passed its deadline, before its work began. `stragglers` are the
+// threads that hadn't stopped.
+pub data StopCanceled { stragglers: List<Identity> }
+
+StopCanceled is Shown {
+  fn text(self) -> Text {
+    "a full stop was given up. Not stopped: {names_of(@stragglers)}"
+  }
+}
+
+// Stops every thread, including this one, and calls `work` with them in no particular order.
+//
+// `work` can't wait. So it can't make another request, or wait for a thread that it has stopped,
+// either of which could deadlock. Copy out what you need, and write it to a file afterward. If
+// `work` fails, its edits stay and the threads go on.
+pub fn Thread.stop_all<S: State, E>(
+  edit self,
+  sharing: Sharing = :shared,
+  work: nonblocking fn(edit [Stopped<S>]) fails E,
+) -> Report fails Interrupted | StopCanceled | E uses Clock, Departures, Safepoints, tasks {
+  @blocking(() => Outside<S>.stop_all(sharing, work))
+}
+
+// Like `Thread.stop_all`, for a task that isn't running interpreter code.
+pub fn Outside.stop_all<S: State, E>(
+  sharing: Sharing = :shared,
+  work: nonblocking fn(edit [Stopped<S>]) fails E,
+) -> Report fails StopCanceled | E uses Departures, Safepoints, tasks {
+  request = tasks.Notify.new()
+  _pending = PendingStop { request }
+  Safepoints<S>.request_stop(Stop { request, sharing })
+
+  var stopped = wait_for(request, () => Safepoints<S>.borrow_all(request))
+    else fail StopCanceled { stragglers: Safepoints<S>.stragglers() }
+
+  work(edit stopped) catch e {
+    _ = Safepoints<S>.return_all(stopped)
+    fail e
+  }
+
+  Safepoints<S>.return_all(stopped)
+}
+
+unique type PendingStop { request: tasks.Notify } cleanup Departures.end_stop(request)
+
+// The latest pause. It has a report from when the last thread stops.
+type Pause { number: Size, began: MonotonicTime, report: Report? = none }
+
+// Begins a pause if any request is waiting for one.
+fn Coordinator.begin_next_pause(edit self) {
+  if @stops.waiting.is_empty() { return }
+
+  @stops.admit()
+  @schedule.begin_pause()
+  @pause = Pause { number: @pause.number + 1, began: Clock.monotonic() }
+  @note_stop(none)
+}
+
+// Starts the requests' turns if `thread` was the last that the pause was waiting for.
+fn Coordinator.note_stop(edit self, thread: ThreadId?) {
+  if not @schedule.is_stopped() or @pause.report is not none { return }
+
+  time_to_stop = Clock.monotonic() - @pause.began
+  @pause.report = Report {
+    pause: @pause.number,
+    requests: @stops.admitted.size,
+    time_to_stop,
+    missed_target: time_to_stop > @options.pause_target,
+    slowest: thread.map(id => @identity(id)),
+  }
+
+  @announce_turn()
+}
+
+fn Coordinator.announce_turn(edit self) {
+  if @stops.next_turn() is some(request) { request.wake_all() }
+}
+
+fn Coordinator.has_turn(self, request: tasks.Notify) -> Bool {
+  @schedule.is_stopped() and @stops.next_turn() == request
+}
+
+// Takes a request out of the queue, and ends the pause if nobody else is using it.
+fn Coordinator.withdraw_stop(edit self, request: tasks.Notify) {
+  had_turn = @has_turn(request)
+  @stops.remove(request)
+  if not @stops.admitted.is_empty() {
+    if had_turn { @announce_turn() }
+    return
+  }
+
+  for handover in @schedule.end_pause() { @announce(handover.thread, handover.to) }
+  @begin_next_pause()
+}
