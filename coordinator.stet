@@ -6,14 +6,29 @@ pub port Safepoints<S: State> {
   internal threads() readonly -> List<Identity>
 
   internal attach(name: Str, take state: S) -> Admission
-  internal is_wanted(id: ThreadId) readonly -> Bool
+  internal duties(id: ThreadId) readonly -> Duties
   internal step_aside(id: ThreadId, take state: S)
   internal resume(id: ThreadId) -> Resumption<S>?
+  internal begin_leaving(id: ThreadId)
 
   internal request_stop(stop: Stop)
   internal borrow_all(request: tasks.Notify) -> List<Stopped<S>>?
   internal return_all(take stopped: List<Stopped<S>>) -> Report
   internal stragglers() readonly -> List<Identity>
+
+  internal request_action(request: tasks.Notify, take action: S.Action)
+  internal take_errands(id: ThreadId) -> List<Errand<S.Action>>
+  internal answer(request: tasks.Notify, id: ThreadId, take answer: S.Answer)
+  internal next_step(request: tasks.Notify) -> AskStep<S>?
+
+  internal answer_on_behalf(
+    request: tasks.Notify,
+    id: ThreadId,
+    take answer: S.Answer,
+    take state: S,
+  )
+
+  internal cancel_action(request: tasks.Notify) -> List<Identity>
 }
 
 // These also run after a panic, and are safe to repeat. They have a port of their own because a
@@ -21,6 +36,7 @@ pub port Safepoints<S: State> {
 pub port Departures {
   internal detach(id: ThreadId)
   internal end_stop(request: tasks.Notify)
+  internal end_ask(request: tasks.Notify)
 }
 
 // Provide one around all of the threads and requesters:
@@ -33,12 +49,14 @@ pub locked type Coordinator<S: State> {
   threads_born: Size = 0,
   stops: StopQueue = StopQueue.new(),
   pause: Pause = Pause { number: 0, began: MonotonicTime.distant_past() },
+  asks: Map<tasks.Notify, Ask<S>> = Map(),
 }
 
 // `state` is none while the thread or a requester has it.
-type Member<S: State> { name: Text, wake: tasks.Notify, state: S? }
+type Member<S: State> { name: Text, wake: tasks.Notify, state: S?, is_leaving: Bool = false }
 
 data Admission { id: ThreadId, wake: tasks.Notify, options: Options }
+data Duties { has_errands: Bool, must_stop: Bool }
 type Resumption<S: State> = resumed(S) | evicted
 
 pub fn Coordinator.new(options: Options = Options {}) -> Coordinator<S> { Coordinator { options } }
@@ -55,7 +73,13 @@ pub Coordinator<S> is Safepoints<S> {
     Admission { id, wake, options: @options }
   }
 
-  fn is_wanted(self, id: ThreadId) -> Bool { not @schedule.threads[id].line.is_empty() }
+  fn duties(self, id: ThreadId) -> Duties {
+    custody = @schedule.threads[id]
+    Duties {
+      has_errands: custody.line.any(next => next is :action(_)),
+      must_stop: custody.has(:pause),
+    }
+  }
 
   fn step_aside(edit self, id: ThreadId, take state: S) uses tasks, Clock {
     @members[id].state = state
@@ -68,6 +92,9 @@ pub Coordinator<S> is Safepoints<S> {
     if not custody.has(:thread) { _ = @schedule.join_line(id, :thread) }
     if @schedule.holder(id) == :thread { :resumed(@members[id].lend()) } else { none }
   }
+
+  // No later action targets the thread, or a stream of them could keep it from ending.
+  fn begin_leaving(edit self, id: ThreadId) { @members[id].is_leaving = true }
 
   fn request_stop(edit self, stop: Stop) uses Clock, tasks {
     @stops.add(stop)
@@ -100,6 +127,63 @@ pub Coordinator<S> is Safepoints<S> {
   fn stragglers(self) -> List<Identity> {
     @members.keys().filter(id => @schedule.holder(id) != :pause).map(id => @identity(id))
   }
+
+  fn request_action(edit self, request: tasks.Notify, take action: S.Action) {
+    var ask = Ask<S> { action }
+    for id, member in @members {
+      if member.is_leaving { continue }
+
+      ask.unanswered.add(id)
+      if @schedule.join_line(id, :action(request)) is not none { ask.sleepers.push(id) }
+    }
+
+    _ = @asks.put(request, ask)
+  }
+
+  // Taking an action out of the line is what keeps its requester from doing it too.
+  fn take_errands(edit self, id: ThreadId) -> List<Errand<S.Action>> uses Clock, tasks {
+    var errands = List<Errand<S.Action>>()
+    for waiting in copy @schedule.threads[id].line {
+      :action(request) = waiting else continue
+      @end_turn(id, waiting)
+      errands.push(Errand { request, action: @asks[request].action })
+    }
+
+    errands
+  }
+
+  fn answer(edit self, request: tasks.Notify, id: ThreadId, take answer: S.Answer) uses tasks {
+    @record_reply(request, Reply { thread: @identity(id), answer, on_behalf: false })
+  }
+
+  // Returns none while the only threads left are those that will do the action themselves, or whose
+  // states someone else holds.
+  fn next_step(edit self, request: tasks.Notify) -> AskStep<S>? {
+    edit ask = @asks[request]
+    while ask.sleepers.pop() is some(id) {
+      if edit @members.get(id) is some(member) { return :stand_in(id, member.lend()) }
+    }
+
+    if ask.unanswered.is_empty() { :done(replace(edit ask.replies, [])) } else { none }
+  }
+
+  fn answer_on_behalf(
+    edit self,
+    request: tasks.Notify,
+    id: ThreadId,
+    take answer: S.Answer,
+    take state: S,
+  ) uses Clock, tasks {
+    if not @members.has(id) { return }
+
+    @record_reply(request, Reply { thread: @identity(id), answer, on_behalf: true })
+    @give_back(id, state)
+    @end_turn(id, :action(request))
+  }
+
+  fn cancel_action(edit self, request: tasks.Notify) -> List<Identity> uses Clock, tasks {
+    @withdraw_action(request)
+  }
 }
 
 pub Coordinator<S> is Departures {
@@ -112,6 +196,8 @@ pub Coordinator<S> is Departures {
 
     @withdraw_stop(request)
   }
+
+  fn end_ask(edit self, request: tasks.Notify) uses Clock, tasks { _ = @withdraw_action(request) }
 }
 
 fn Member.lend(edit self) -> S { @state.take() else panic("a state has one holder at a time") }
@@ -128,11 +214,18 @@ fn Coordinator.evict_if_lost(edit self, id: ThreadId) {
   if @members[id].state is none { @remove(id) }
 }
 
+// Ends a request's claim on a thread, whether or not its turn had come.
+fn Coordinator.take_back(edit self, id: ThreadId, claimant: Holder) {
+  if @schedule.holder(id) == claimant { @evict_if_lost(id) }
+  if @members.has(id) { @end_turn(id, claimant) }
+}
+
 fn Coordinator.remove(edit self, id: ThreadId) {
   if not @members.has(id) { return }
 
   @schedule.remove(id)
   @note_stop(id)
+  for request, edit ask in @asks { ask.stop_waiting_for(id, request) }
   @members[id].wake.wake_all()
   _ = @members.swap_remove(id)
 }
@@ -146,6 +239,10 @@ fn Coordinator.announce(edit self, id: ThreadId, holder: Holder) {
   match holder {
     :thread => @members[id].wake.wake_all()
     :pause => @note_stop(id)
+    :action(request) => {
+      @asks[request].sleepers.push(id)
+      request.wake_all()
+    }
   }
 }
 

@@ -1,7 +1,10 @@
 // Says who may use one thread's interpreter state. It has one holder at a time, and the others wait
 // in line, so that nobody is starved. A thread runs interpreter code only while it's the holder.
 
-pub type Holder = thread | pause
+import tasks
+
+// A request is known by the key that its requester waits on.
+pub type Holder = thread | pause | action(tasks.Notify)
 
 pub type Custody { pub readonly holder: Holder?, pub readonly line: List<Holder> }
   // Nobody is left waiting for a state that's free.

@@ -13,12 +13,19 @@ import ./custody { Holder }
 import ./schedule { Schedule }
 import ./stop_queue { Stop, StopQueue }
 
-part coordinator, threads, stops
+part coordinator, threads, stops, actions
 
 // What one thread of your interpreter keeps, such as its stack.
 pub trait State: Owned {
+  type Action: Copy + Owned
+  type Answer: Owned
+
   // Stands in for the state while that's with the coordinator, so it should be cheap to make.
   empty() -> Self
+
+  // Does what `ask_all` asked for. It may run on the requester's core, and never runs during a full
+  // stop. Keep it short, since a full stop has to wait for it.
+  nonblocking perform(edit self, action: Self.Action) -> Self.Answer
 }
 
 pub type Options = countdown.Options

@@ -3,8 +3,16 @@ import sim
 // An interpreter whose only instruction adds one to `steps`.
 data Machine { steps: Int = 0 }
 
+type Action = add(Int) | crash
+
 Machine is State {
   fn empty() -> Machine { Machine { steps: -1 } }
+
+  fn perform(edit self, action: Action) -> Int {
+    :add(amount) = action else panic("a bug")
+    @steps += amount
+    @steps
+  }
 }
 
 data CallFailed {}
@@ -211,5 +219,102 @@ test "a panic in a pause evicts the threads whose states it lost, and ends the p
       expect thread.poll() fails :evicted
       expect thread.blocking(() => {}) fails :evicted
     }),
+  )
+}
+
+// Returns each target's name, and whether the requester stood in for it.
+fn ask_to_add(amount: Int) -> List<(Text, Bool)> {
+  Outside<Machine>.ask_all(:add(amount)).map(reply => (reply.thread.name, reply.on_behalf)).sorted()
+}
+
+test "a running thread does an action itself, and the requester does a sleeper's" {
+  (replies, ann, bo) = tasks.all(
+    () => after(1ms, () => {
+      replies = ask_to_add(100)
+      expect thread_names().has("bo")
+      replies
+    }),
+    () => run_thread("ann", Machine {}, (edit thread) => {
+      after(5ms, () => work(edit thread, 10))
+      thread.state.steps
+    }),
+    () => sleeping_thread("bo", 1h),
+  )
+
+  expect replies == [("ann", false), ("bo", true)] and ann == 110 and bo == 100
+}
+
+test "an action with no targets returns at once" { expect ask_to_add(1).is_empty() }
+
+test "a thread can ask everyone, itself included" {
+  run_thread("ann", Machine { steps: 1 }, (edit thread) => {
+    expect thread.ask_all(:add(2)).map(reply => reply.answer) == [3] and thread.state.steps == 3
+  })
+}
+
+test "an action is done once if its target ends, fails or blocks before it polls" {
+  way = each("ends", "fails", "blocks")
+  (replies, _) = tasks.all(
+    () => after(1ms, () => Outside<Machine>.ask_all(:add(100))),
+    () => run_thread("ann", Machine {}, (edit thread) => after(2ms, () => {
+      if way == "fails" { fail CallFailed {} }
+      if way == "blocks" {
+        _ = thread.blocking(() => tasks.sleep(1h))
+        work(edit thread, 1)
+        expect thread.state.steps == 101
+      }
+    })) catch CallFailed(_) {},
+  )
+
+  expect replies.map(reply => (reply.answer, reply.on_behalf)) == [(100, way == "blocks")]
+}
+
+test "an action doesn't hold up the quick for the slow, or reach a thread that's born later" {
+  (replies, _, _, cy) = tasks.all(
+    () => after(1ms, () => ask_to_add(100)),
+    () => slow_thread("ann", 1s),
+    () => {
+      start = Clock.monotonic()
+      expect busy_thread("bo", 10) == 110 and Clock.monotonic() - start < 100ms
+    },
+    () => after(2ms, () => busy_thread("cy", 10)),
+  )
+
+  expect replies.map(((name, _)) => name) == ["ann", "bo"] and cy == 10
+}
+
+test "an action that's given up names the threads that will never do it" {
+  (_, ann, bo) = tasks.all(
+    () => after(1ms, () => {
+      expect tasks.limit_waits(10ms, () => ask_to_add(100)) fails AskCanceled { skipped }
+        and names_of(skipped) == "ann"
+    }),
+    () => run_thread("ann", Machine {}, (edit thread) => {
+      after(1s, () => work(edit thread, 1))
+      thread.state.steps
+    }),
+    () => sleeping_thread("bo", 1h),
+  )
+
+  expect ann == 1 and bo == 100
+}
+
+test "an action stops waiting for a thread that panics" {
+  sim.allow_panics(1)
+  _ = tasks.all(
+    () => after(1ms, () => { expect Outside<Machine>.ask_all(:crash).is_empty() }),
+    () => { expect tasks.isolated(() => slow_thread("ann", 5ms)) fails _ },
+  )
+}
+
+test "an action that panics on a sleeper's behalf evicts only that sleeper" {
+  sim.allow_panics(1)
+  _ = tasks.all(
+    () => after(1ms, () => {
+      expect tasks.isolated(() => Outside<Machine>.ask_all(:crash)) fails _
+      expect thread_names() == ["bo"]
+    }),
+    () => { expect sleeping_thread("ann", 1s) fails :evicted },
+    () => slow_thread("bo", 1s),
   )
 }

@@ -49,7 +49,13 @@ pub fn run_thread<S: State, R: Owned, E>(
   countdown = Countdown.new(options, now)
   var thread = Thread { id, state: S.empty(), countdown, last_yield: now, wake }
   thread.come_back(now)
-  interpret(edit thread)
+  outcome = interpret(edit thread) catch e {
+    thread.leave()
+    fail e
+  }
+
+  thread.leave()
+  outcome
 }
 
 // Marks a safe place, where requesters may see and change `state`. Call it on every loop's back
@@ -91,8 +97,13 @@ fn Thread.check_in(edit self) {
 
   now = Clock.monotonic()
   @countdown.restart(now)
-  must_stop = Safepoints<S>.is_wanted(@id)
-  if not must_stop and now - @last_yield < time_slice { return }
+  duties = Safepoints<S>.duties(@id)
+  if duties.has_errands {
+    @perform_actions()
+    @countdown.leave_out(Clock.monotonic() - now)
+  }
+
+  if not duties.must_stop and now - @last_yield < time_slice { return }
 
   // The thread steps aside even just to yield, so that no request waits for its core's other tasks.
   _ = @blocking(tasks.yield_now)
@@ -114,6 +125,14 @@ fn Thread.come_back(edit self, left_at: MonotonicTime) {
   }
 
   @countdown.leave_out(Clock.monotonic() - left_at)
+}
+
+// Does the actions that were asked for since the last check-in.
+fn Thread.leave(edit self) {
+  if @is_evicted { return }
+
+  Safepoints<S>.begin_leaving(@id)
+  @perform_actions()
 }
 
 // Returns the threads that are in `run_thread` now, in no particular order.
