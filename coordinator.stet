@@ -7,9 +7,10 @@ pub port Safepoints<S: State> {
 
   internal attach(name: Str, take state: S) -> Admission
   internal duties(id: ThreadId) readonly -> Duties
-  internal step_aside(id: ThreadId, take state: S)
-  internal resume(id: ThreadId) -> Resumption<S>?
   internal begin_leaving(id: ThreadId)
+
+  internal borrow(id: ThreadId, claimant: Holder) -> Loan<S>?
+  internal release(id: ThreadId, holder: Holder, take state: S)
 
   internal request_stop(stop: Stop)
   internal borrow_all(request: tasks.Notify) -> List<Stopped<S>>?
@@ -37,6 +38,7 @@ pub port Departures {
   internal detach(id: ThreadId)
   internal end_stop(request: tasks.Notify)
   internal end_ask(request: tasks.Notify)
+  internal end_visit(id: ThreadId, request: tasks.Notify)
 }
 
 // Provide one around all of the threads and requesters:
@@ -57,7 +59,7 @@ type Member<S: State> { name: Text, wake: tasks.Notify, state: S?, is_leaving: B
 
 data Admission { id: ThreadId, wake: tasks.Notify, options: Options }
 data Duties { has_errands: Bool, must_stop: Bool }
-type Resumption<S: State> = resumed(S) | evicted
+type Loan<S: State> = lent(S) | gone
 
 pub fn Coordinator.new(options: Options = Options {}) -> Coordinator<S> { Coordinator { options } }
 
@@ -77,20 +79,22 @@ pub Coordinator<S> is Safepoints<S> {
     custody = @schedule.threads[id]
     Duties {
       has_errands: custody.line.any(next => next is :action(_)),
-      must_stop: custody.has(:pause),
+      must_stop: custody.line.any(next => next is not :action(_)),
     }
   }
 
-  fn step_aside(edit self, id: ThreadId, take state: S) uses tasks, Clock {
-    @members[id].state = state
-    @end_turn(id, :thread)
+  // Joins the line for a thread's state, and returns none until it's the claimant's turn.
+  fn borrow(edit self, id: ThreadId, claimant: Holder) -> Loan<S>? {
+    custody = @schedule.threads.get(id) else return :gone
+    if not custody.has(claimant) { _ = @schedule.join_line(id, claimant) }
+    if @schedule.holder(id) == claimant { :lent(@members[id].lend()) } else { none }
   }
 
-  // Returns none until it's the thread's turn.
-  fn resume(edit self, id: ThreadId) -> Resumption<S>? {
-    custody = @schedule.threads.get(id) else return :evicted
-    if not custody.has(:thread) { _ = @schedule.join_line(id, :thread) }
-    if @schedule.holder(id) == :thread { :resumed(@members[id].lend()) } else { none }
+  // A thread may have been evicted while its state was lent. The state is dropped then.
+  fn release(edit self, id: ThreadId, holder: Holder, take state: S) uses Clock, tasks {
+    edit member = @members.get(id) else return
+    member.state = state
+    @end_turn(id, holder)
   }
 
   // No later action targets the thread, or a stream of them could keep it from ending.
@@ -120,7 +124,10 @@ pub Coordinator<S> is Safepoints<S> {
   }
 
   fn return_all(edit self, take stopped: List<Stopped<S>>) -> Report {
-    for thread in take stopped { @give_back(thread.id, take thread.state) }
+    for thread in take stopped {
+      if edit @members.get(thread.id) is some(member) { member.state = take thread.state }
+    }
+
     @pause.report else panic("a pause has its report before its first turn")
   }
 
@@ -177,7 +184,7 @@ pub Coordinator<S> is Safepoints<S> {
     if not @members.has(id) { return }
 
     @record_reply(request, Reply { thread: @identity(id), answer, on_behalf: true })
-    @give_back(id, state)
+    @members[id].state = state
     @end_turn(id, :action(request))
   }
 
@@ -198,16 +205,15 @@ pub Coordinator<S> is Departures {
   }
 
   fn end_ask(edit self, request: tasks.Notify) uses Clock, tasks { _ = @withdraw_action(request) }
+
+  fn end_visit(edit self, id: ThreadId, request: tasks.Notify) uses Clock, tasks {
+    @take_back(id, :visit(request))
+  }
 }
 
 fn Member.lend(edit self) -> S { @state.take() else panic("a state has one holder at a time") }
 
 fn Coordinator.identity(self, id: ThreadId) -> Identity { Identity { id, name: @members[id].name } }
-
-// A thread may have been evicted while its state was lent. The state is dropped then.
-fn Coordinator.give_back(edit self, id: ThreadId, take state: S) {
-  if edit @members.get(id) is some(member) { member.state = state }
-}
 
 // A requester that panics never returns what it borrowed, and a thread can't go on without it.
 fn Coordinator.evict_if_lost(edit self, id: ThreadId) {
@@ -221,7 +227,10 @@ fn Coordinator.take_back(edit self, id: ThreadId, claimant: Holder) {
 }
 
 fn Coordinator.remove(edit self, id: ThreadId) {
-  if not @members.has(id) { return }
+  custody = @schedule.threads.get(id) else return
+  for waiting in custody.line {
+    if waiting is :visit(request) { request.wake_all() }
+  }
 
   @schedule.remove(id)
   @note_stop(id)
@@ -239,6 +248,7 @@ fn Coordinator.announce(edit self, id: ThreadId, holder: Holder) {
   match holder {
     :thread => @members[id].wake.wake_all()
     :pause => @note_stop(id)
+    :visit(request) => request.wake_all()
     :action(request) => {
       @asks[request].sleepers.push(id)
       request.wake_all()

@@ -4,7 +4,7 @@
 import tasks
 
 // A request is known by the key that its requester waits on.
-pub type Holder = thread | pause | action(tasks.Notify)
+pub type Holder = thread | pause | action(tasks.Notify) | visit(tasks.Notify)
 
 pub type Custody { pub readonly holder: Holder?, pub readonly line: List<Holder> }
   // Nobody is left waiting for a state that's free.

@@ -13,7 +13,7 @@ import ./custody { Holder }
 import ./schedule { Schedule }
 import ./stop_queue { Stop, StopQueue }
 
-part coordinator, threads, stops, actions
+part coordinator, threads, stops, actions, singles
 
 // What one thread of your interpreter keeps, such as its stack.
 pub trait State: Owned {

@@ -318,3 +318,60 @@ test "an action that panics on a sleeper's behalf evicts only that sleeper" {
     () => slow_thread("bo", 1s),
   )
 }
+
+fn id_of(name: Str) -> ThreadId {
+  threads<Machine>().first_where(thread => thread.name == name)?.id else panic("{name} has ended")
+}
+
+test "a visit changes one thread, and doesn't wait for the others" {
+  (_, ann, bo, _) = tasks.all(
+    () => after(1ms, () => {
+      for name in ["ann", "bo"] {
+        Outside<Machine>.visit(id_of(name), (edit machine) => { machine.steps += 100 })
+      }
+
+      expect thread_names() == ["ann", "bo", "cy"]
+    }),
+    () => busy_thread("ann", 10),
+    () => sleeping_thread("bo", 1s),
+    () => slow_thread("cy", 1s),
+  )
+
+  expect ann == 110 and bo == 100
+}
+
+test "a visit fails if its thread ends first, or it's given up" {
+  _ = tasks.all(
+    () => after(1ms, () => {
+      ann = id_of("ann")
+      expect tasks.limit_waits(1ms, () => Outside<Machine>.visit(ann, _ => {})) fails :canceled
+      expect Outside<Machine>.visit(ann, _ => {}) fails :no_such_thread
+      expect Outside<Machine>.visit(ann, _ => {}) fails :no_such_thread
+    }),
+    () => run_thread("ann", Machine {}, _ => after(1s, () => {})),
+  )
+}
+
+test "a visit that fails gives the state back" {
+  run_thread("ann", Machine { steps: 1 }, (edit thread) => {
+    id = thread.id
+    expect thread.visit(id, (edit machine) => {
+      machine.steps += 1
+      fail CallFailed {}
+    }) fails CallFailed {}
+
+    expect thread.visit(id, machine => machine.steps) == 2
+  })
+}
+
+test "a visit that panics evicts its thread" {
+  sim.allow_panics(1)
+  _ = tasks.all(
+    () => after(1ms, () => {
+      expect tasks.isolated(() => Outside<Machine>.visit(id_of("ann"), _ => {
+        panic("a bug")
+      })) fails _
+    }),
+    () => { expect busy_thread("ann", 10) fails :evicted },
+  )
+}

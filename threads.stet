@@ -81,7 +81,7 @@ pub fn Thread.blocking<S: State, R: Owned, E>(edit self, call: fn() -> R fails E
   if @is_evicted { fail Interrupted.evicted }
 
   left_at = Clock.monotonic()
-  Safepoints<S>.step_aside(@id, replace(edit @state, S.empty()))
+  Safepoints<S>.release(@id, :thread, replace(edit @state, S.empty()))
   outcome = call() catch e {
     @come_back(left_at)
     fail e
@@ -114,9 +114,9 @@ fn Thread.check_in(edit self) {
 // Waits for the thread's turn, and takes its state back.
 fn Thread.come_back(edit self, left_at: MonotonicTime) {
   // A cancel mustn't let the thread run while it's held, so this wait outlasts one.
-  match take as_cleanup(() => wait_for(@wake, () => Safepoints<S>.resume(@id))) {
-    some(:resumed(state)) => @state = state
-    some(:evicted) | none => {
+  match take as_cleanup(() => wait_for(@wake, () => Safepoints<S>.borrow(@id, :thread))) {
+    some(:lent(state)) => @state = state
+    some(:gone) | none => {
       Departures.detach(@id)
       @is_evicted = true
       @countdown.expire()

@@ -1,0 +1,54 @@
+// Requests that stop one thread, while the others run on.
+part of safepoints
+
+// Why a request for one thread didn't begin.
+//
+// - `no_such_thread`: the thread has ended, perhaps while the request waited for it.
+// - `canceled`: the requester was canceled, or passed its deadline.
+pub type NotStopped = no_such_thread | canceled
+
+NotStopped is Shown {
+  fn text(self) -> LogLine {
+    match self {
+      :no_such_thread => "the thread to be stopped has ended"
+      :canceled => "the wait for a thread to stop was given up"
+    }
+  }
+}
+
+// Stops one thread, which may be this one, for just as long as `work` has its state. As in a full
+// stop, `work` can't wait, and its edits stay even if it fails.
+pub fn Thread.visit<S: State, R: Owned, E>(
+  edit self,
+  id: ThreadId,
+  work: nonblocking fn(edit S) -> R fails E,
+) -> R fails Interrupted | NotStopped | E uses Clock, Departures, Safepoints, tasks {
+  @blocking(() => Outside<S>.visit(id, work))
+}
+
+// Like `Thread.visit`, for a task that isn't running interpreter code.
+pub fn Outside.visit<S: State, R: Owned, E>(
+  id: ThreadId,
+  work: nonblocking fn(edit S) -> R fails E,
+) -> R fails NotStopped | E uses Departures, Safepoints, tasks {
+  request = tasks.Notify.new()
+  _pending = PendingVisit { id, request }
+  loan =
+    wait_for(request, () => Safepoints<S>.borrow(id, :visit(request))) else fail NotStopped.canceled
+
+  var state = match take loan {
+    :lent(borrowed) => borrowed
+    :gone => fail NotStopped.no_such_thread
+  }
+
+  outcome = work(edit state) catch e {
+    Safepoints<S>.release(id, :visit(request), state)
+    fail e
+  }
+
+  Safepoints<S>.release(id, :visit(request), state)
+  outcome
+}
+
+unique type PendingVisit { id: ThreadId, request: tasks.Notify }
+  cleanup Departures.end_visit(id, request)
