@@ -30,6 +30,9 @@ pub port Safepoints<S: State> {
   )
 
   internal cancel_action(request: tasks.Notify) -> List<Identity>
+
+  internal request_suspension(id: ThreadId, request: tasks.Notify)
+  internal halt(id: ThreadId) readonly -> Halt?
 }
 
 // These also run after a panic, and are safe to repeat. They have a port of their own because a
@@ -39,6 +42,7 @@ pub port Departures {
   internal end_stop(request: tasks.Notify)
   internal end_ask(request: tasks.Notify)
   internal end_visit(id: ThreadId, request: tasks.Notify)
+  internal end_suspension(id: ThreadId, request: tasks.Notify)
 }
 
 // Provide one around all of the threads and requesters:
@@ -59,6 +63,7 @@ type Member<S: State> { name: Text, wake: tasks.Notify, state: S?, is_leaving: B
 
 data Admission { id: ThreadId, wake: tasks.Notify, options: Options }
 data Duties { has_errands: Bool, must_stop: Bool }
+type Halt = stopped | gone
 type Loan<S: State> = lent(S) | gone
 
 pub fn Coordinator.new(options: Options = Options {}) -> Coordinator<S> { Coordinator { options } }
@@ -79,7 +84,8 @@ pub Coordinator<S> is Safepoints<S> {
     custody = @schedule.threads[id]
     Duties {
       has_errands: custody.line.any(next => next is :action(_)),
-      must_stop: custody.line.any(next => next is not :action(_)),
+      must_stop: not custody.suspensions.is_empty()
+        or custody.line.any(next => next is not :action(_)),
     }
   }
 
@@ -95,6 +101,7 @@ pub Coordinator<S> is Safepoints<S> {
     edit member = @members.get(id) else return
     member.state = state
     @end_turn(id, holder)
+    if holder == :thread { @wake_suspenders(id) }
   }
 
   // No later action targets the thread, or a stream of them could keep it from ending.
@@ -191,6 +198,16 @@ pub Coordinator<S> is Safepoints<S> {
   fn cancel_action(edit self, request: tasks.Notify) -> List<Identity> uses Clock, tasks {
     @withdraw_action(request)
   }
+
+  fn request_suspension(edit self, id: ThreadId, request: tasks.Notify) {
+    if @members.has(id) { @schedule.suspend(id, request) }
+  }
+
+  // Returns none while the thread is running.
+  fn halt(self, id: ThreadId) -> Halt? {
+    if not @members.has(id) { return :gone }
+    if @schedule.holder(id) == :thread { none } else { :stopped }
+  }
 }
 
 pub Coordinator<S> is Departures {
@@ -208,6 +225,11 @@ pub Coordinator<S> is Departures {
 
   fn end_visit(edit self, id: ThreadId, request: tasks.Notify) uses Clock, tasks {
     @take_back(id, :visit(request))
+  }
+
+  fn end_suspension(edit self, id: ThreadId, request: tasks.Notify) uses Clock, tasks {
+    if not @members.has(id) { return }
+    if @schedule.end_suspension(id, request) is some(next) { @announce(id, next) }
   }
 }
 
@@ -232,11 +254,16 @@ fn Coordinator.remove(edit self, id: ThreadId) {
     if waiting is :visit(request) { request.wake_all() }
   }
 
+  @wake_suspenders(id)
   @schedule.remove(id)
   @note_stop(id)
   for request, edit ask in @asks { ask.stop_waiting_for(id, request) }
   @members[id].wake.wake_all()
   _ = @members.swap_remove(id)
+}
+
+fn Coordinator.wake_suspenders(self, id: ThreadId) {
+  for request in @schedule.threads[id].suspensions { request.wake_all() }
 }
 
 fn Coordinator.end_turn(edit self, id: ThreadId, claimant: Holder) {

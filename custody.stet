@@ -6,9 +6,22 @@ import tasks
 // A request is known by the key that its requester waits on.
 pub type Holder = thread | pause | action(tasks.Notify) | visit(tasks.Notify)
 
-pub type Custody { pub readonly holder: Holder?, pub readonly line: List<Holder> }
-  // Nobody is left waiting for a state that's free.
-  claim if @holder is none { @line.is_empty() }
+// A suspension doesn't hold the state. It only keeps the thread from its turn, so other requests
+// never wait for one.
+pub type Custody {
+  pub readonly holder: Holder?,
+  pub readonly line: List<Holder>,
+  pub readonly suspensions: List<tasks.Notify> = [],
+}
+  // Nobody but a suspended thread is left waiting for a state that's free.
+  claim if @holder is none {
+    every waiting in @line { waiting == :thread and not @suspensions.is_empty() }
+  }
+
+  // A thread never gets its state back while it's suspended.
+  claim every pub method {
+    if old @holder != :thread and @holder == :thread { @suspensions.is_empty() }
+  }
 
 // A thread that's born during a pause has to wait for its end.
 pub fn Custody.new(is_pausing: Bool) -> Custody {
@@ -21,16 +34,33 @@ pub fn Custody.new(is_pausing: Bool) -> Custody {
 
 pub fn Custody.has(self, claimant: Holder) -> Bool { @holder == claimant or @line.has(claimant) }
 
+pub fn Custody.suspend(edit self, request: tasks.Notify) {
+  claim @suspensions == old @suspensions + [request]
+
+  @suspensions.push(request)
+}
+
 // The methods below return the new holder, if they've handed the state to anyone.
 
+pub fn Custody.end_suspension(edit self, request: tasks.Notify) -> Holder? {
+  claim @suspensions == (old @suspensions).filter(other => other != request)
+  claim if old @holder is not none { @holder == old @holder and result is none }
+
+  @suspensions.retain(other => other != request)
+  if @holder is not none { return none }
+  @holder = take_next(edit @line, @suspensions)
+  @holder
+}
+
 pub fn Custody.join_line(edit self, claimant: Holder) -> Holder? {
-  claim if old @holder is none {
+  claim @suspensions == old @suspensions
+  claim if old @holder is none and (claimant != :thread or @suspensions.is_empty()) {
     @holder == claimant and result == claimant
   } else {
     @holder == old @holder and @line == old @line + [claimant] and result is none
   }
 
-  if @holder is none {
+  if @holder is none and may_have_turn(claimant, @suspensions) {
     @holder = claimant
     return claimant
   }
@@ -41,6 +71,7 @@ pub fn Custody.join_line(edit self, claimant: Holder) -> Holder? {
 
 // Ends the claimant's turn, or takes it out of the line if that hasn't come.
 pub fn Custody.leave(edit self, claimant: Holder) -> Holder? {
+  claim @suspensions == old @suspensions
   claim if old @holder == claimant {
     result == @holder
   } else {
@@ -52,6 +83,14 @@ pub fn Custody.leave(edit self, claimant: Holder) -> Holder? {
 
   @line.retain(waiting => waiting != claimant)
   if @holder != claimant { return none }
-  @holder = if @line.is_empty() { none } else { @line.remove(0) }
+  @holder = take_next(edit @line, @suspensions)
   @holder
+}
+
+fn may_have_turn(claimant: Holder, suspensions: [tasks.Notify]) -> Bool {
+  claimant != :thread or suspensions.is_empty()
+}
+
+fn take_next(edit line: List<Holder>, suspensions: [tasks.Notify]) -> Holder? {
+  line.remove(try line.find_where(waiting => may_have_turn(waiting, suspensions)))
 }

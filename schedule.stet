@@ -3,6 +3,7 @@
 // Only a pause holds one state while it waits for another, and there's one pause at a time. So the
 // holders can't wait for each other in a circle.
 
+import tasks
 import ./custody { Custody, Holder }
 
 pub type ThreadId = distinct Int
@@ -44,7 +45,21 @@ pub fn Schedule.remove(edit self, id: ThreadId) {
   if custody.holder == :pause { @held_by_pause -= 1 }
 }
 
-// This and `leave` return the state's new holder, if they've handed it to anyone.
+pub fn Schedule.suspend(edit self, id: ThreadId, request: tasks.Notify) {
+  require @threads.has(id)
+  claim @is_stopped() == (old self).is_stopped()
+
+  @threads[id].suspend(request)
+}
+
+// This, `join_line` and `leave` return the state's new holder, if they've handed it to anyone.
+pub fn Schedule.end_suspension(edit self, id: ThreadId, request: tasks.Notify) -> Holder? {
+  require @threads.has(id)
+  claim if (old self).is_stopped() { @is_stopped() and result is none }
+
+  @threads[id].end_suspension(request)
+}
+
 pub fn Schedule.join_line(edit self, id: ThreadId, claimant: Holder) -> Holder? {
   require @threads.has(id), claimant != :pause
   claim if (old self).is_stopped() { @is_stopped() and result is none }

@@ -50,5 +50,37 @@ pub fn Outside.visit<S: State, R: Owned, E>(
   outcome
 }
 
+// Stops one thread, and keeps it from running interpreter code until `meanwhile` ends. Suspensions
+// may overlap, and the thread goes on when the last has ended.
+//
+// `meanwhile` may wait, as a debugger does for its user, and may make any request through
+// `Outside`. A suspended thread counts as stopped, so no request waits for it. This thread runs no
+// interpreter code meanwhile either, which is why two threads can suspend each other without a
+// deadlock.
+pub fn Thread.suspend<S: State, R: Owned, E>(
+  edit self,
+  id: ThreadId,
+  meanwhile: fn() -> R fails E,
+) -> R fails Interrupted | NotStopped | E uses Clock, Departures, Safepoints, tasks {
+  @blocking(() => Outside<S>.suspend(id, meanwhile))
+}
+
+// Like `Thread.suspend`, for a task that isn't running interpreter code.
+pub fn Outside.suspend<S: State, R: Owned, E>(id: ThreadId, meanwhile: fn() -> R fails E) -> R
+    fails NotStopped | E uses Departures, Safepoints, tasks {
+  request = tasks.Notify.new()
+  _suspension = Suspension { id, request }
+  Safepoints<S>.request_suspension(id, request)
+
+  halt = wait_for(request, () => Safepoints<S>.halt(id)) else fail NotStopped.canceled
+  match halt {
+    :stopped => meanwhile()
+    :gone => fail NotStopped.no_such_thread
+  }
+}
+
+unique type Suspension { id: ThreadId, request: tasks.Notify }
+  cleanup Departures.end_suspension(id, request)
+
 unique type PendingVisit { id: ThreadId, request: tasks.Notify }
   cleanup Departures.end_visit(id, request)
