@@ -1,0 +1,295 @@
+// Has threads and requesters do everything at once, each on a core of its own, while a witness that
+// shares nothing with the package checks the rules. This script uses real threads, and races.tests
+// plays shorter games in the simulator.
+
+import cores
+import random
+import safepoints {
+  Coordinator, Departures, NotStopped, Options, Outside, Safepoints, State, Thread, ThreadId,
+}
+import tasks
+
+// A visit's or a suspension's number picks one of the threads that there are at the time.
+type Request = stop | stop_alone | ask | visit(u8) | suspend(u8) | suspend_and_stop(u8)
+type Step = poll | block | end_and_start_again | request(Request)
+
+type Script = thread(List<Step>) | outsider(List<Request>) | impatient(List<Request>)
+
+// `id` is none until the thread has begun.
+data Machine { id: ThreadId? = none, steps: Int = 0 }
+
+Machine is State {
+  fn empty() -> Machine { Machine { steps: -1 } }
+
+  fn perform(edit self, serial: Int) -> ThreadId? {
+    Witness.begin_action(serial, @id)
+    Witness.end_action()
+    @id
+  }
+}
+
+locked port Witness = Record {
+  enter,
+  exit,
+  begin_stop,
+  end_stop,
+  begin_hold,
+  end_hold,
+  new_action,
+  begin_action,
+  end_action,
+  take_done,
+  skip,
+  finish,
+  finished,
+  set_alive,
+  alive,
+}
+
+type Record {
+  interpreting: Set<ThreadId> = Set(),
+  living: Set<ThreadId> = Set(),
+  held: List<ThreadId> = [],
+  is_stopped: Bool = false,
+  acting: Int = 0,
+  serials: Int = 0,
+  done: Map<Int, List<ThreadId?>> = Map(),
+  skipped: Set<(Int, ThreadId)> = Set(),
+  finished_scripts: Int = 0,
+}
+
+fn Record.set_alive(edit self, id: ThreadId, is_alive: Bool) {
+  if is_alive { @living.add(id) } else { @living.swap_remove(id) }
+}
+
+fn Record.alive(self) -> List<ThreadId> { @living.keys() }
+
+fn Record.enter(edit self, id: ThreadId) {
+  if @is_stopped { panic("a thread ran during a full stop") }
+  if @held.has(id) { panic("a thread ran while it was suspended or visited") }
+  @interpreting.add(id)
+}
+
+fn Record.exit(edit self, id: ThreadId) { @interpreting.swap_remove(id) }
+
+fn Record.begin_stop(edit self) {
+  if @is_stopped { panic("two full stops had their turns at once") }
+  if not @interpreting.is_empty() or @acting > 0 { panic("a full stop began too soon") }
+  @is_stopped = true
+}
+
+fn Record.end_stop(edit self) { @is_stopped = false }
+
+fn Record.begin_hold(edit self, id: ThreadId) {
+  if @interpreting.has(id) { panic("a suspension or a visit began too soon") }
+  @held.push(id)
+}
+
+fn Record.end_hold(edit self, id: ThreadId) {
+  _ = @held.remove(@held.find(id) else panic("not held"))
+}
+
+fn Record.new_action(edit self) -> Int {
+  @serials += 1
+  @done[@serials] = []
+  @serials
+}
+
+fn Record.begin_action(edit self, serial: Int, id: ThreadId?) {
+  if @is_stopped { panic("an action ran during a full stop") }
+  edit done = @done.get(serial) else panic("an action ran after its request had returned")
+  if id is some(known) and @skipped.has((serial, known)) { panic("a skipped action was done") }
+  done.push(id)
+  @acting += 1
+}
+
+fn Record.end_action(edit self) { @acting -= 1 }
+
+fn Record.take_done(edit self, serial: Int) -> List<ThreadId?> {
+  @done.swap_remove(serial) else panic("no such action")
+}
+
+fn Record.skip(edit self, serial: Int, id: ThreadId) {
+  if @done[serial].has(id) { panic("an action that was done was reported as skipped") }
+  @skipped.add((serial, id))
+}
+
+fn Record.finish(edit self, wake: tasks.Notify) {
+  @finished_scripts += 1
+  wake.wake_all()
+}
+
+fn Record.finished(self) -> Int { @finished_scripts }
+
+// A request has to reach each thread that was alive both before and after it, and none twice.
+fn check_reached(before: [ThreadId], reached: [ThreadId]) {
+  if Set.of(reached).size != reached.size { panic("a request reached a thread twice") }
+  if Witness.alive().any(id => before.has(id) and not reached.has(id)) {
+    panic("a request missed a thread")
+  }
+}
+
+fn stop(sharing: safepoints.Sharing) {
+  before = Witness.alive()
+  report = Outside<Machine>.stop_all(sharing, stopped => {
+    Witness.begin_stop()
+    check_reached(before, stopped.map(thread => thread.id))
+    if stopped.any(thread => thread.state.steps < 0) { panic("a full stop got a stand-in state") }
+    Witness.end_stop()
+  })
+
+  if sharing == :alone and report.requests != 1 { panic("a request wasn't left alone") }
+}
+
+fn ask() {
+  serial = Witness.new_action()
+  before = Witness.alive()
+  replies = Outside<Machine>.ask_all(serial) catch e {
+    for thread in e.skipped { Witness.skip(serial, thread.id) }
+    fail e
+  }
+
+  check_reached(before, replies.map(reply => reply.thread.id))
+
+  done = Witness.take_done(serial)
+  if done.size != replies.size or replies.any(reply => not done.has(reply.answer)) {
+    panic("an action wasn't done exactly once for each reply")
+  }
+
+  if replies.any(reply => reply.answer is some(id) and id != reply.thread.id) {
+    panic("an action was done on another thread's state")
+  }
+}
+
+fn hold<E>(id: ThreadId, meanwhile: fn() fails E) {
+  Witness.begin_hold(id)
+  meanwhile() catch e {
+    Witness.end_hold(id)
+    fail e
+  }
+
+  Witness.end_hold(id)
+}
+
+fn pick(number: u8) -> ThreadId {
+  threads = safepoints.threads<Machine>()
+  if threads.is_empty() { ThreadId(0) } else { threads[Int(number) % threads.size].id }
+}
+
+fn make(request: Request) {
+  match request {
+    :stop => stop(:shared)
+    :stop_alone => stop(:alone)
+    :ask => ask()
+    :visit(number) => {
+      id = pick(number)
+      Outside<Machine>.visit(id, _ => hold(id, () => {})) catch NotStopped.no_such_thread {}
+    }
+    :suspend(number) | :suspend_and_stop(number) => {
+      id = pick(number)
+      Outside<Machine>.suspend(id, () => hold(id, () => {
+        if request is :suspend(_) { ask() } else { stop(:shared) }
+      })) catch NotStopped.no_such_thread {}
+    }
+  }
+}
+
+// Gives a request so little time that it's often withdrawn partway.
+fn make_impatiently(request: Request, patience: Duration) {
+  tasks.limit_waits(patience, () => make(request)) catch _ {}
+}
+
+// Interpreter code is whatever a thread does between its calls of the package.
+fn interpret(edit thread: Thread<Machine>, steps_so_far: Int) {
+  Witness.enter(thread.id)
+  if thread.state.steps != steps_so_far { panic("a thread got the wrong state back") }
+  thread.state = Machine { id: thread.id, steps: steps_so_far + 1 }
+  Witness.exit(thread.id)
+}
+
+fn live(steps: [Step]) {
+  safepoints.run_thread("player", Machine {}, (edit thread) => {
+    Witness.set_alive(thread.id, true)
+    interpret(edit thread, 0)
+    for index, step in steps {
+      match step {
+        :poll | :end_and_start_again => thread.poll()
+        :block => _ = thread.blocking(() => tasks.sleep(0s))
+        :request(request) => thread.blocking(() => make(request))
+      }
+
+      interpret(edit thread, index + 1)
+    }
+
+    Witness.set_alive(thread.id, false)
+  })
+}
+
+// Stays blocked until everyone else has finished, so a request that waited for it would never end.
+fn sleep_through(scripts: Int, finished: tasks.Notify) {
+  safepoints.run_thread("sleeper", Machine {}, (edit thread) => {
+    Witness.set_alive(thread.id, true)
+    interpret(edit thread, 0)
+    _ = thread.blocking(() => finished.wait_until(() => Witness.finished() == scripts))
+    interpret(edit thread, 1)
+  })
+}
+
+fn play(scripts: [Script]) {
+  finished = tasks.Notify.new()
+  options = Options { max_countdown: 2 }
+  with Safepoints, Departures = Coordinator<Machine>.new(options), Witness = Record {} {
+    cores.each(scripts.size + 1, core => {
+      if core == scripts.size { return sleep_through(scripts.size, finished) }
+
+      match scripts[core] {
+        :thread(steps) => for life in steps.split_where(step => step is :end_and_start_again) {
+          live(life)
+        }
+        :outsider(requests) => for request in requests { make(request) }
+        :impatient(requests) => for index, request in requests {
+          make_impatiently(request, 20us * (index % 4))
+        }
+      }
+
+      Witness.finish(finished)
+    })
+  }
+}
+
+fn random_request(edit rng: random.Rng) -> Request {
+  match rng.below(6) {
+    0 => :stop
+    1 => :stop_alone
+    2 => :ask
+    3 => :visit(u8(rng.below(256)))
+    4 => :suspend(u8(rng.below(256)))
+    else => :suspend_and_stop(u8(rng.below(256)))
+  }
+}
+
+fn random_step(edit rng: random.Rng) -> Step {
+  match rng.below(50) {
+    0 => :end_and_start_again
+    1 => :request(random_request(edit rng))
+    2..=6 => :block
+    else => :poll
+  }
+}
+
+fn main() {
+  var rng = random.new(1)
+  for (threads, steps) in [(2, 200_000), (8, 40_000), (60, 1000)] {
+    var scripts = List<Script>()
+    for _ in 0..threads {
+      scripts.push(:thread(List.filled_by(steps, _ => random_step(edit rng))))
+    }
+
+    requests = List.filled_by(steps / 20, _ => random_request(edit rng))
+    scripts.extend([:outsider(requests), :outsider(requests.reversed()), :impatient(requests)])
+
+    start = Clock.monotonic()
+    play(scripts)
+    Console.print("{threads} threads took {steps} steps each in {Clock.monotonic() - start}")
+  }
+}

@@ -1,0 +1,43 @@
+// The witness panics if a rule is broken, and the simulator fails a run in which a task waits
+// forever.
+
+type Steps = List<Step> where it.size <= 5
+type Requests = List<Request> where it.size <= 3
+
+fn race(scripts: [Script]) { simulate(only: [], () => play(scripts)) }
+
+test "births and returns from calls race with full stops" {
+  expect race([
+    :thread([:block, :end_and_start_again, :poll, :block]),
+    :thread([:poll, :request(:stop), :poll]),
+    :outsider([:stop, :stop_alone]),
+  ]) succeeds
+}
+
+test "actions race with threads that block, stop and end" {
+  expect race([
+    :thread([:poll, :block, :end_and_start_again, :poll]),
+    :thread([:request(:ask), :poll, :request(:stop)]),
+    :outsider([:ask, :ask]),
+  ]) succeeds
+}
+
+test "threads suspend and visit each other at once" {
+  expect race([
+    :thread([:request(:suspend(1)), :poll, :request(:visit(2))]),
+    :thread([:request(:suspend_and_stop(0)), :poll, :request(:suspend(2))]),
+    :thread([:poll, :request(:suspend(0)), :block]),
+  ]) succeeds
+}
+
+test "requests are given up while others go on" {
+  expect race([
+    :thread([:poll, :block, :poll, :request(:ask), :poll]),
+    :impatient([:ask, :stop, :ask, :visit(0), :suspend(1)]),
+    :outsider([:stop, :visit(1)]),
+  ]) succeeds
+}
+
+test "the rules hold whatever everyone does" (ann: Steps, bo: Steps, cy: Requests, di: Requests) {
+  expect race([:thread(ann), :thread(bo), :outsider(cy), :impatient(di)]) succeeds
+}
