@@ -58,13 +58,22 @@ pub locked type Coordinator<S: State> {
   asks: Map<tasks.Notify, Ask<S>> = Map(),
 }
 
-// `state` is none while the thread or a requester has it.
-type Member<S: State> { name: Text, wake: tasks.Notify, state: S?, is_leaving: Bool = false }
+// `state` is none while the thread or a requester has it. `woken_at` is when a thread that had to
+// wait got its turn, until it collects its state.
+type Member<S: State> {
+  name: Text,
+  wake: tasks.Notify,
+  state: S?,
+  woken_at: MonotonicTime? = none,
+  is_leaving: Bool = false,
+}
 
 data Admission { id: ThreadId, wake: tasks.Notify, options: Options }
 data Duties { has_errands: Bool, must_stop: Bool }
 type Halt = stopped | gone
-type Loan<S: State> = lent(S) | gone
+
+// A thread is late if it was woken over a check-in interval ago.
+type Loan<S: State> = lent(state: S, is_late: Bool) | gone
 
 pub fn Coordinator.new(options: Options = Options {}) -> Coordinator<S> { Coordinator { options } }
 
@@ -90,10 +99,16 @@ pub Coordinator<S> is Safepoints<S> {
   }
 
   // Joins the line for a thread's state, and returns none until it's the claimant's turn.
-  fn borrow(edit self, id: ThreadId, claimant: Holder) -> Loan<S>? {
+  fn borrow(edit self, id: ThreadId, claimant: Holder) -> Loan<S>? uses Clock {
     custody = @schedule.threads.get(id) else return :gone
     if not custody.has(claimant) { _ = @schedule.join_line(id, claimant) }
-    if @schedule.holder(id) == claimant { :lent(@members[id].lend()) } else { none }
+    if @schedule.holder(id) != claimant { return none }
+
+    edit member = @members[id]
+    is_late = member.woken_at.take() is some(woken_at)
+      and Clock.monotonic() - woken_at > countdown.check_in_interval(@options)
+
+    :lent(member.lend(), is_late)
   }
 
   // A thread may have been evicted while its state was lent. The state is dropped then.
@@ -273,7 +288,11 @@ fn Coordinator.end_turn(edit self, id: ThreadId, claimant: Holder) {
 // Tells the new holder of a thread's state that its turn has come.
 fn Coordinator.announce(edit self, id: ThreadId, holder: Holder) {
   match holder {
-    :thread => @members[id].wake.wake_all()
+    :thread => {
+      edit member = @members[id]
+      member.woken_at = Clock.monotonic()
+      member.wake.wake_all()
+    }
     :pause => @note_stop(id)
     :visit(request) => request.wake_all()
     :action(request) => {

@@ -15,7 +15,17 @@ pub data Options {
   max_countdown: Length = 16_384,
 } where pause_target > 0s
 
-pub type Countdown { left: Int, length: Length, started: MonotonicTime, options: Options }
+pub fn check_in_interval(options: Options) -> Duration {
+  options.pause_target / check_ins_per_target
+}
+
+pub type Countdown {
+  left: Int,
+  length: Length,
+  started: MonotonicTime,
+  options: Options,
+  pub readonly is_cut_short: Bool = false,
+}
 
 // Nothing is known about the interpreter's speed yet, so the first poll checks in.
 pub fn Countdown.new(options: Options, now: MonotonicTime) -> Countdown {
@@ -30,13 +40,20 @@ pub inline fn Countdown.tick(edit self, cost: u32) -> Bool {
 
 // Begins the next countdown, with a length that suits the pace of the one that has just run out.
 pub fn Countdown.restart(edit self, now: MonotonicTime) {
-  @length = next_length(@length, Size(@length - @left), now - @started, @options)
+  if not @is_cut_short {
+    @length = next_length(@length, Size(@length - @left), now - @started, @options)
+  }
+
+  @is_cut_short = false
   @left = @length
   @started = now
 }
 
-// Makes the next poll check in.
-pub fn Countdown.expire(edit self) { @left = 0 }
+// Makes the next poll check in. That says nothing about the pace, so the length stays as it is.
+pub fn Countdown.cut_short(edit self) {
+  @left = 0
+  @is_cut_short = true
+}
 
 // Leaves out time that the thread didn't spend interpreting. The count carries on where it was,
 // since a thread that restarted it at every blocking call might never be tuned.

@@ -57,6 +57,13 @@ test "time in a blocking call doesn't shorten the countdown" {
   expect List.filled_by(2, _ => pacer.run(1000)) == [250_000, 250_000]
 }
 
+test "a countdown that's cut short ends at the next poll, and keeps its length" {
+  var pacer = Pacer.new()
+  for _ in 0..20 { _ = pacer.run(1000) }
+  pacer.countdown.cut_short()
+  expect List.filled_by(2, _ => pacer.run(1000)) == [1000, 250_000]
+}
+
 test "the largest options and cost don't overflow" {
   var pacer = Pacer.new(Options { pause_target: forever, max_countdown: 1 << 32 })
   for _ in 0..40 { _ = pacer.run(1000, cost: u32.max_value()) }

@@ -448,3 +448,35 @@ test "a suspension ends if its requester fails or panics" {
     () => { expect busy_thread("ann", 10) == 10 },
   )
 }
+
+test "a stream of requests doesn't keep a thread from running" {
+  (requests, _, _) = tasks.all(
+    () => tasks.map_index(3, i => {
+      var count = 0
+      while tasks.sleep(0s) is :woke and (count == 0 or thread_names().has("ann")) {
+        if i == 0 { _ = ask_to_add(0) } else { _ = add_to_all(0, :alone) }
+        count += 1
+      }
+
+      count
+    }),
+    () => { expect busy_thread("ann", 30) == 30 },
+    () => { expect sleeping_thread("bo", 1s) == 0 },
+  )
+
+  expect requests.all(count => count > 10)
+}
+
+test "a thread that's slow to wake checks in at its first poll" {
+  delay = each(0ms, 5ms)
+  _ = tasks.all(
+    () => after(1ms, () => {
+      Outside<Machine>.suspend(id_of("ann"), () => after(1s, () => {}))
+      Timer.block_core(delay)
+    }),
+    () => run_thread("ann", Machine {}, (edit thread) => {
+      _ = thread.blocking(() => tasks.sleep(10ms))
+      expect thread.countdown.is_cut_short == (delay > 0ms)
+    }),
+  )
+}

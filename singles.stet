@@ -37,7 +37,7 @@ pub fn Outside.visit<S: State, R: Owned, E>(
     wait_for(request, () => Safepoints<S>.borrow(id, :visit(request))) else fail NotStopped.canceled
 
   var state = match take loan {
-    :lent(borrowed) => borrowed
+    :lent(borrowed, _) => borrowed
     :gone => fail NotStopped.no_such_thread
   }
 

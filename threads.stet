@@ -2,7 +2,7 @@
 part of safepoints
 
 // How long a thread runs before it lets the other tasks of its core have a turn, and looks for a
-// cancel. `tasks.yield_now` wouldn't switch any sooner.
+// cancel.
 const time_slice = 1ms
 
 // An interpreter thread. It can be a core's only task, or share the core with others.
@@ -96,6 +96,7 @@ fn Thread.check_in(edit self) {
   if @is_evicted { fail Interrupted.evicted }
 
   now = Clock.monotonic()
+  must_yield = @countdown.is_cut_short or now - @last_yield >= time_slice
   @countdown.restart(now)
   duties = Safepoints<S>.duties(@id)
   if duties.has_errands {
@@ -103,10 +104,10 @@ fn Thread.check_in(edit self) {
     @countdown.leave_out(Clock.monotonic() - now)
   }
 
-  if not duties.must_stop and now - @last_yield < time_slice { return }
+  if not duties.must_stop and not must_yield { return }
 
   // The thread steps aside even just to yield, so that no request waits for its core's other tasks.
-  _ = @blocking(tasks.yield_now)
+  _ = @blocking(() => tasks.sleep(0s))
   @last_yield = Clock.monotonic()
   if tasks.is_canceled() { fail Interrupted.canceled }
 }
@@ -115,11 +116,17 @@ fn Thread.check_in(edit self) {
 fn Thread.come_back(edit self, left_at: MonotonicTime) {
   // A cancel mustn't let the thread run while it's held, so this wait outlasts one.
   match take as_cleanup(() => wait_for(@wake, () => Safepoints<S>.borrow(@id, :thread))) {
-    some(:lent(state)) => @state = state
+    some(:lent(state, is_late)) => {
+      @state = state
+
+      // Each thread that has been woken counts as running. So if many are queued for one core and
+      // each ran a whole countdown, the next request would wait for the sum of those.
+      if is_late { @countdown.cut_short() }
+    }
     some(:gone) | none => {
       Departures.detach(@id)
       @is_evicted = true
-      @countdown.expire()
+      @countdown.cut_short()
       fail Interrupted.evicted
     }
   }
