@@ -78,6 +78,12 @@ pub fn Custody.leave(edit self, claimant: Holder) -> Holder? {
     @holder == old @holder and result is none
   }
 
+  // The state goes to whoever has waited longest, unless that's a suspended thread.
+  spec others = (old @line).filter(waiting => waiting != claimant)
+  claim if old @holder == claimant {
+    @holder == others.first_where(waiting => waiting != :thread or @suspensions.is_empty())
+  }
+
   claim not @has(claimant)
   claim every other: Holder { other == claimant or @has(other) == (old self).has(other) }
 

@@ -81,10 +81,9 @@ pub fn Schedule.begin_pause(edit self) {
   require not @is_pausing
   claim @is_pausing
 
-  // A thread that's blocked in an outside call isn't waited for.
-  claim every id, before in old @threads {
-    if before.holder is none { @holder(id) == :pause }
-  }
+  // A thread that's blocked in an outside call isn't waited for, and no state that's in use is
+  // taken.
+  claim every id, before in old @threads { @holder(id) == (before.holder else :pause) }
 
   @is_pausing = true
   for _, edit custody in @threads {
@@ -92,8 +91,8 @@ pub fn Schedule.begin_pause(edit self) {
       @threads.has(id)
         and if _rest.has(id) {
           @threads[id] == before
-        } else if before.holder is none {
-          @threads[id].holder == :pause
+        } else {
+          @threads[id].holder == (before.holder else :pause)
         }
     }
 
