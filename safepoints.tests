@@ -480,3 +480,54 @@ test "a thread that's slow to wake checks in at its first poll" {
     }),
   )
 }
+
+// Work that has borrowed a state can't wait, so these call the coordinator a step at a time.
+
+fn attach_sleeper() -> ThreadId {
+  id = Safepoints<Machine>.attach("ann", Machine {}).id
+  expect Safepoints<Machine>.borrow(id, :thread) is some(:lent(_, _))
+  Safepoints<Machine>.release(id, :thread, Machine {})
+  id
+}
+
+test "requests that come after the threads have stopped share the next pause" {
+  _ = attach_sleeper()
+  requests = List.filled_by(3, _ => tasks.Notify.new())
+  for request in requests {
+    Safepoints<Machine>.request_stop(Stop { request, sharing: :shared })
+  }
+
+  reports = requests.map(request => {
+    stopped = Safepoints<Machine>.borrow_all(request) else panic("it's this request's turn")
+    report = Safepoints<Machine>.return_all(stopped)
+    Departures.end_stop(request)
+    (report.pause, report.requests)
+  })
+
+  expect reports == [(1, 1), (2, 2), (2, 2)]
+}
+
+test "a state that comes back for an evicted thread is dropped" {
+  id = attach_sleeper()
+  request = tasks.Notify.new()
+  if each(true, false) {
+    expect Safepoints<Machine>.borrow(id, :visit(request)) is some(:lent(_, _))
+    Departures.detach(id)
+    Safepoints<Machine>.release(id, :visit(request), Machine {})
+  } else {
+    Safepoints<Machine>.request_action(request, :add(1))
+    expect Safepoints<Machine>.next_step(request) is some(:stand_in(_, _))
+    Departures.detach(id)
+    Safepoints<Machine>.answer_on_behalf(request, id, 1, Machine {})
+    expect Safepoints<Machine>.next_step(request) is some(:done([]))
+  }
+
+  expect add_to_all(0).slowest is none and thread_names().is_empty()
+}
+
+test "failures say what happened" {
+  ann = Identity { id: ThreadId(1), name: "ann" }
+  expect "{StopCanceled { stragglers: [] }}" == "a full stop was given up. Not stopped: none"
+  expect "{AskCanceled { skipped: [ann, ann] }}" == "an action was given up. Skipped: ann, ann"
+  expect "{NotStopped.no_such_thread}" == "the thread to be stopped has ended"
+}
