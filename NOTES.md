@@ -11,5 +11,14 @@
 3. Each requested action happens exactly once per target.
 4. No request waits for a thread that's blocked in an outside call.
 5. Compatible waiting requests share one pause.
-6. Simultaneous requesters never deadlock, and a stream of requests never keeps a thread from running.
-7. Polling stays cheap, and a thread that polls steadily stops within the pause target.
+6. Simultaneous requesters never deadlock, and no stream of full stops, actions or visits keeps a thread from running.
+7. Polling stays cheap, and a thread that has a CPU and polls steadily stops within the pause target.
+
+## Other rules
+- A full stop can join a pause until the last thread has stopped. After that it waits for the next.
+- Threads that were waiting to run get as far as their next poll, at least, before another pause has them.
+- An action's targets are the threads that exist when it's requested, apart from any that has already finished interpreting. A thread that ends, even by a failure, first does the actions that it owes.
+- No action runs during a full stop.
+- A thread that ends while a pause waits for it can be reported as the slowest.
+- If a requester panics while it has borrowed states, those threads are evicted and the others go on. If its work only fails, the states go back with its edits.
+- A thread lets its core's other tasks run at its first check-in after each millisecond, and `poll` fails there if the task has been canceled. An action that comes at that moment is done on its behalf.
