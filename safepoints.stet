@@ -6,7 +6,6 @@
 
 pub module
 
-import hint
 import tasks
 import ./countdown { Countdown }
 import ./custody { Holder }

@@ -65,10 +65,7 @@ pub fn run_thread<S: State, R: Owned, E>(
 // Before a step that takes as long as many polls, pass that number as `cost`.
 pub inline fn Thread.poll(edit self, cost: u32 = 1) fails Interrupted
     uses Departures, Clock, Safepoints, tasks {
-  if @countdown.tick(cost) {
-    hint.cold_path()
-    @check_in()
-  }
+  if @countdown.tick(cost) { @check_in() }
 }
 
 // Makes a call that may block. No request waits for the thread meanwhile, and requesters may see
@@ -92,7 +89,6 @@ pub fn Thread.blocking<S: State, R: Owned, E>(edit self, call: fn() -> R fails E
 }
 
 fn Thread.check_in(edit self) {
-  hint.no_inline()
   if @is_evicted { fail Interrupted.evicted }
 
   now = Clock.monotonic()
