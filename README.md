@@ -82,10 +82,10 @@ bench/main.stet measured these on four cores, with a target of 1 ms:
 
 | What | Time |
 |-|-|
-| A poll | About 1 ns alone, and too little to measure beside a step of 2 ns |
-| Entering and leaving a blocking call | 0.1 to 0.2 µs, or 1 µs if three threads do nothing else, since they share one lock |
-| Stopping 3 running threads | A median of 0.05 to 0.16 ms, and under 0.3 ms 99% of the time |
-| Stopping 150 running threads on 3 cores | A median of 0.3 ms, and 1.5 ms 99% of the time |
+| A poll | About 2.5 ns in an empty loop, and it adds under 1 ns to a step of 2 ns |
+| Entering and leaving a blocking call | 0.1 µs, or up to 1 µs if three threads do nothing else, since they share one lock |
+| Stopping 3 running threads | A median of 0.03 to 0.17 ms, and under 0.3 ms 99% of the time |
+| Stopping 150 running threads on 3 cores | A median of 0.3 ms, and under 1.6 ms 99% of the time |
 | A whole full stop, or an action, with 10,000 blocked threads | A median of 1 ms, or 3 ms |
 
 ## What's proved and what's tested
