@@ -38,6 +38,28 @@ pub inline fn Countdown.tick(edit self, cost: u32) -> Bool {
   @left <= 0
 }
 
+// Doubles a countdown that has run out, if it was so quick that twice as many polls still fit
+// between two check-ins. That lets a new thread find its pace without troubling the coordinator.
+pub fn Countdown.extend(edit self, now: MonotonicTime) -> Bool {
+  claim if result {
+    @length == 2 * old @length
+      and @length <= @options.max_countdown
+      and @left > 0
+      and 8 * (now - @started).micros() < @options.pause_target.micros()
+  } else {
+    @length == old @length and @left == old @left
+  }
+
+  if @is_cut_short or 2 * @length > @options.max_countdown or @left + @length <= 0 { return false }
+  if 2 * check_ins_per_target * (now - @started).micros() >= @options.pause_target.micros() {
+    return false
+  }
+
+  @left += @length
+  @length *= 2
+  true
+}
+
 // Begins the next countdown, with a length that suits the pace of the one that has just run out.
 pub fn Countdown.restart(edit self, now: MonotonicTime) {
   if not @is_cut_short {

@@ -64,6 +64,31 @@ test "a countdown that's cut short ends at the next poll, and keeps its length" 
   expect List.filled_by(2, _ => pacer.run(1000)) == [1000, 250_000]
 }
 
+// Like `run`, but extends the countdown whenever it can, as a thread does.
+fn Pacer.run_extended(edit self, nanos_per_poll: Int) -> Int {
+  start = @nanos
+  @nanos += nanos_per_poll
+  while not @countdown.tick(1) or @countdown.extend(@now()) { @nanos += nanos_per_poll }
+  @countdown.restart(@now())
+  @nanos - start
+}
+
+test "an extended countdown skips the early check-ins, and still never misses the target" {
+  pace = each(20, 333, 7000, 120_000)
+  var pacer = Pacer.new()
+  gaps = List.filled_by(10, _ => pacer.run_extended(pace))
+  expect gaps.all(gap => 120_000 <= gap <= 252_000)
+}
+
+test "a countdown isn't extended past the longest, or once it has been cut short" {
+  var pacer = Pacer.new(Options { max_countdown: 100 })
+  expect List.filled_by(3, _ => pacer.run_extended(1)) == [64, 100, 100]
+
+  pacer = Pacer.new()
+  pacer.countdown.cut_short()
+  expect pacer.run_extended(1) == 1
+}
+
 test "the largest options and cost don't overflow" {
   var pacer = Pacer.new(Options { pause_target: forever, max_countdown: 1 << 32 })
   for _ in 0..40 { _ = pacer.run(1000, cost: u32.max_value()) }

@@ -93,6 +93,8 @@ fn Thread.check_in(edit self) {
 
   now = Clock.monotonic()
   must_yield = @countdown.is_cut_short or now - @last_yield >= time_slice
+  if not must_yield and @countdown.extend(now) { return }
+
   @countdown.restart(now)
   duties = Safepoints<S>.duties(@id)
   if duties.has_errands {
