@@ -42,8 +42,8 @@ pub fn Outside.ask_all(take action: S.Action) -> List<Reply<S.Answer>> fails Ask
   }
 }
 
-fn Thread.perform_actions(edit self) {
-  for Errand { request, action } in Safepoints<S>.take_errands(@id) {
+fn Thread.perform(edit self, errands: [Errand<S.Action>]) {
+  for Errand { request, action } in errands {
     Safepoints<S>.answer(request, @id, @state.perform(action))
   }
 }
@@ -53,35 +53,103 @@ unique type PendingAsk { request: tasks.Notify } cleanup Departures.end_ask(requ
 data Errand<Action: Owned> { request: tasks.Notify, action: Action }
 type AskStep<S: State> = stand_in(ThreadId, S) | done(List<Reply<S.Answer>>)
 
-// `sleepers` are the threads whose states have been handed to the request, and not yet borrowed.
+// A requester finds most of its sleepers by a sweep down the positions, and hasn't yet looked at
+// those below `unswept`. `sleepers` are the threads whose states were handed to it apart from that,
+// and `performers` are those that are doing the action themselves.
 type Ask<S: State> {
   action: S.Action,
-  unanswered: Set<ThreadId> = Set(),
+  unanswered: Size,
+  unswept: Size,
   sleepers: List<ThreadId> = [],
+  performers: List<ThreadId> = [],
   replies: List<Reply<S.Answer>> = [],
+}
+
+// Taking an action out of a running thread's line is what keeps its requester from doing it too.
+fn Coordinator.take_errands(edit self, position: Int) -> List<Errand<S.Action>> {
+  @catch_up(position)
+  var errands = List<Errand<S.Action>>()
+  for waiting in copy @schedule.custody(position).line {
+    :action(request) = waiting else continue
+    @end_turn(position, waiting)
+    edit ask = @asks[request]
+    ask.performers.push(@schedule.id_at(position))
+    errands.push(Errand { request, action: ask.action })
+  }
+
+  errands
+}
+
+// Leaves a running thread out of an action.
+fn Coordinator.pass_over(edit self, position: Int, request: tasks.Notify) {
+  @catch_up(position)
+  @end_turn(position, :action(request))
+}
+
+// Returns the position of a thread whose state the request holds, if there is one.
+fn Coordinator.next_sleeper(edit self, request: tasks.Notify) -> Int? {
+  edit ask = @asks[request]
+  while ask.sleepers.pop() is some(id) {
+    if @schedule.position(id) is some(position) { return position }
+  }
+
+  // An earlier broadcast holds all that a sweep would find. A removal only ever moves a thread
+  // down, so it can't take one past the sweep.
+  ask.unswept = min(ask.unswept, @members.size)
+  while ask.unswept > 0 and @schedule.first_broadcast() == :action(request) {
+    ask.unswept -= 1
+    if @schedule.catch_up(ask.unswept, :action(request)) is not none {
+      position = ask.unswept
+      @wake_next_sweep()
+      return position
+    }
+  }
+
+  @wake_next_sweep()
+  none
+}
+
+// Has to follow anything that may end a broadcast.
+fn Coordinator.wake_next_sweep(edit self) {
+  if @schedule.first_broadcast() is some(:action(request)) and @sweeping != request {
+    @sweeping = request
+    request.wake_all()
+  }
 }
 
 // The request may have been given up while the action was being done.
 fn Coordinator.record_reply(edit self, request: tasks.Notify, take reply: Reply<S.Answer>) {
   edit ask = @asks.get(request) else return
-  ask.stop_waiting_for(reply.thread.id, request)
+  _ = ask.end_errand(reply.thread.id)
+  ask.count_answer(request)
   ask.replies.push(reply)
 }
 
-fn Ask.stop_waiting_for(edit self, id: ThreadId, request: tasks.Notify) {
-  if @unanswered.swap_remove(id) and @unanswered.is_empty() { request.wake_all() }
+// Returns whether the thread was doing the action itself.
+fn Ask.end_errand(edit self, id: ThreadId) -> Bool {
+  index = @performers.find(id) else return false
+  _ = @performers.swap_remove(index)
+  true
+}
+
+fn Ask.count_answer(edit self, request: tasks.Notify) {
+  @unanswered -= 1
+  if @unanswered == 0 { request.wake_all() }
 }
 
 // Takes a request out of every line, and returns the threads that hadn't begun its action.
 fn Coordinator.withdraw_action(edit self, request: tasks.Notify) -> List<Identity> {
-  ask = @asks.swap_remove(request) else return []
   var skipped = List<Identity>()
-  for id in ask.unanswered {
-    if not @schedule.threads[id].has(:action(request)) { continue }
+  if @asks.get(request) is some(ask) and ask.unanswered > 0 {
+    for position in reverse 0..@members.size {
+      if not @schedule.has(position, :action(request)) { continue }
 
-    skipped.push(@identity(id))
-    @take_back(id, :action(request))
+      skipped.push(@identity(position))
+      @catch_up(position, :action(request))
+      @take_back(position, :action(request))
+    }
   }
 
-  skipped
+  _ = @asks.swap_remove(request)
+  skipped.reversed()
 }

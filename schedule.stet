@@ -2,114 +2,229 @@
 //
 // Only a pause holds one state while it waits for another, and there's one pause at a time. So the
 // holders can't wait for each other in a circle.
+//
+// A pause or an action is for every thread, but it's only written down once, as a broadcast. It
+// counts as being at the end of each thread's line, and really joins one when somebody else is
+// about to. So a pause costs nothing for a thread that sleeps through it.
+//
+// Threads are found by position. Removing one moves the last into its place.
 
 import tasks
 import ./custody { Custody, Holder }
 
 pub type ThreadId = distinct Int
 
-pub type Schedule {
-  pub readonly threads: Map<ThreadId, Custody> = Map(),
-  pub readonly is_pausing: Bool = false,
-  pub readonly held_by_pause: Size = 0,
-}
-  claim @held_by_pause == @threads.values().count(custody => custody.holder == :pause)
-  // A pause leaves no thread out, and keeps none once it's over.
-  claim every _, custody in @threads { custody.has(:pause) == @is_pausing }
+// The broadcasts whose serials are over `seen` have yet to join the line.
+type Seat { custody: Custody, seen: Size }
 
-pub data Handover { thread: ThreadId, to: Holder }
+// An action's broadcast ends when no line is left to join, and a pause's ends with the pause.
+type Broadcast { serial: Size, claimant: Holder, lines_to_join: Size }
+
+// `in_use` counts the states that have been handed to anyone but the pause, and `paused` lists the
+// threads whose lines the pause has really joined.
+pub type Schedule {
+  seats: Map<ThreadId, Seat> = Map(),
+  broadcasts: List<Broadcast> = [],
+  last_serial: Size = 0,
+  in_use: Size = 0,
+  paused: List<ThreadId> = [],
+  pub readonly is_pausing: Bool = false,
+}
+  tested claim @in_use == @seats.values().count(seat => is_in_use(seat.custody.holder))
+  tested claim every i in 0..@broadcasts.size {
+    every j in 0..i { @broadcasts[j].serial < @broadcasts[i].serial }
+  }
+
+  tested claim every next in @broadcasts {
+    next.serial <= @last_serial
+      and next.lines_to_join == @seats.values().count(seat => seat.seen < next.serial)
+      and (next.claimant == :pause or (next.claimant is :action(_) and next.lines_to_join > 0))
+  }
+
+  tested claim @broadcasts.count(next => next.claimant == :pause) == Int(@is_pausing)
+
+  // A pause leaves no thread out, and keeps none once it's over.
+  tested claim every id, seat in @seats {
+    seat.seen <= @last_serial
+      and seat.custody.has(:pause)
+        == @broadcasts.any(next => next.claimant == :pause and next.serial <= seat.seen)
+      and (@paused.has(id) or not seat.custody.has(:pause))
+  }
+
+pub data Handover { position: Int, to: Holder }
 
 pub fn Schedule.new() -> Schedule { Schedule {} }
 
-pub fn Schedule.holder(self, id: ThreadId) -> Holder? { try @threads.get(id)?.holder }
+pub fn Schedule.size(self) -> Size { @seats.size }
+
+pub fn Schedule.position(self, id: ThreadId) -> Int? { @seats.position(id) }
+
+pub fn Schedule.id_at(self, position: Int) -> ThreadId { @seats.key_at(position) }
+
+// This leaves out the broadcasts that the thread hasn't caught up with.
+pub fn Schedule.custody(self, position: Int) -> read Custody { @seats.value_at(position).custody }
+
+pub fn Schedule.holder(self, position: Int) -> Holder? {
+  seat = @seats.value_at(position)
+  seat.custody.holder else @broadcasts.first_where(next => next.serial > seat.seen)?.claimant
+}
+
+// Whether the claimant holds a thread's state, or is waiting for it.
+pub fn Schedule.has(self, position: Int, claimant: Holder) -> Bool {
+  seat = @seats.value_at(position)
+  seat.custody.has(claimant)
+    or @broadcasts.any(next => next.serial > seat.seen and next.claimant == claimant)
+}
+
+// The pause or action that holds the states which nobody else has asked for.
+pub fn Schedule.first_broadcast(self) -> Holder? { @broadcasts.first()?.claimant }
 
 // Whether a full stop is in force.
 pub fn Schedule.is_stopped(self) -> Bool {
-  claim result == (@is_pausing and every _, custody in @threads { custody.holder == :pause })
+  tested claim result
+    == (@is_pausing and every position in 0..@seats.size { @holder(position) == :pause })
 
-  @is_pausing and @held_by_pause == @threads.size
+  @in_use == 0 and @first_broadcast() == :pause
 }
 
+// No action that has already been requested is for the new thread.
 pub fn Schedule.add(edit self, id: ThreadId) {
-  require not @threads.has(id)
-  claim @is_stopped() == (old self).is_stopped()
+  require @position(id) is none
+  tested claim @is_stopped() == (old self).is_stopped()
 
-  @threads[id] = Custody.new(@is_pausing)
-  if @is_pausing { @held_by_pause += 1 }
+  @seats[id] = Seat { custody: Custody.new(@is_pausing), seen: @last_serial }
+  if @is_pausing { @paused.push(id) } else { @in_use += 1 }
 }
 
-pub fn Schedule.remove(edit self, id: ThreadId) {
-  claim if (old self).is_stopped() { @is_stopped() }
+pub fn Schedule.remove(edit self, position: Int) {
+  tested claim if (old self).is_stopped() { @is_stopped() }
 
-  custody = @threads.swap_remove(id) else return
-  if custody.holder == :pause { @held_by_pause -= 1 }
+  seat = @seats.swap_remove(@id_at(position)) else panic("the id is in the map")
+  if is_in_use(seat.custody.holder) { @in_use -= 1 }
+  for edit broadcast in @broadcasts {
+    if broadcast.serial > seat.seen { broadcast.lines_to_join -= 1 }
+  }
+
+  drop_finished(edit @broadcasts)
 }
 
-pub fn Schedule.suspend(edit self, id: ThreadId, request: tasks.Notify) {
-  require @threads.has(id)
-  claim @is_stopped() == (old self).is_stopped()
+pub fn Schedule.suspend(edit self, position: Int, request: tasks.Notify) {
+  tested claim @is_stopped() == (old self).is_stopped()
 
-  @threads[id].suspend(request)
+  @seats.value_at(position).custody.suspend(request)
 }
 
-// This, `join_line` and `leave` return the state's new holder, if they've handed it to anyone.
-pub fn Schedule.end_suspension(edit self, id: ThreadId, request: tasks.Notify) -> Holder? {
-  require @threads.has(id)
-  claim if (old self).is_stopped() { @is_stopped() and result is none }
+// Has an action wait for the state of every thread that there is now.
+pub fn Schedule.request_action(edit self, request: tasks.Notify) {
+  tested claim @is_stopped() == (old self).is_stopped()
 
-  @threads[id].end_suspension(request)
+  if not @seats.is_empty() { @broadcast(:action(request)) }
 }
 
-pub fn Schedule.join_line(edit self, id: ThreadId, claimant: Holder) -> Holder? {
-  require @threads.has(id), claimant != :pause
-  claim if (old self).is_stopped() { @is_stopped() and result is none }
+// The methods from here to `leave` return the state's new holder, if they've handed it to anyone.
 
-  @threads[id].join_line(claimant)
+// Has the broadcasts really join a thread's line, up to and including `last` if that's given.
+pub fn Schedule.catch_up(edit self, position: Int, last: Holder? = none) -> Holder? {
+  tested claim @is_stopped() == (old self).is_stopped()
+
+  if @broadcasts.is_empty() { return none }
+
+  id = @id_at(position)
+  edit seat = @seats.value_at(position)
+  var handed_to: Holder? = none
+  for edit broadcast in @broadcasts {
+    if broadcast.serial > seat.seen {
+      seat.seen = broadcast.serial
+      broadcast.lines_to_join -= 1
+      if broadcast.claimant == :pause { @paused.push(id) }
+      if seat.custody.join_line(broadcast.claimant) is some(holder) { handed_to = holder }
+    }
+
+    if broadcast.claimant == last { break }
+  }
+
+  if is_in_use(handed_to) { @in_use += 1 }
+  drop_finished(edit @broadcasts)
+  handed_to
 }
 
-pub fn Schedule.leave(edit self, id: ThreadId, claimant: Holder) -> Holder? {
-  require @threads.has(id), claimant != :pause
-  claim if (old self).is_stopped() { @is_stopped() and result is none }
+pub fn Schedule.end_suspension(edit self, position: Int, request: tasks.Notify) -> Holder? {
+  tested claim if (old self).is_stopped() { @is_stopped() and not is_in_use(result) }
 
-  next = @threads[id].leave(claimant)
-  if next == :pause { @held_by_pause += 1 }
-  next
+  earlier = @catch_up(position)
+  next = @seats.value_at(position).custody.end_suspension(request)
+  if is_in_use(next) { @in_use += 1 }
+  earlier else next
 }
 
-// Takes every state that's free at once, and joins the line for the others.
+pub fn Schedule.join_line(edit self, position: Int, claimant: Holder) -> Holder? {
+  require claimant != :pause
+  tested claim if (old self).is_stopped() { @is_stopped() and not is_in_use(result) }
+
+  earlier = @catch_up(position)
+  next = @seats.value_at(position).custody.join_line(claimant)
+  if is_in_use(next) { @in_use += 1 }
+  earlier else next
+}
+
+// An action that hasn't joined the line yet isn't returned, since its requester will come for it.
+pub fn Schedule.leave(edit self, position: Int, claimant: Holder) -> Holder? {
+  require claimant != :pause
+  tested claim if (old self).is_stopped() { @is_stopped() and result is none }
+
+  edit custody = @seats.value_at(position).custody
+  had_turn = custody.holder == claimant
+  next = custody.leave(claimant)
+  if not had_turn or is_in_use(next) { return next }
+
+  @in_use -= 1
+  if @is_pausing and @holder(position) == :pause { :pause } else { none }
+}
+
+// Takes every state that's free at once, and waits for the others.
 pub fn Schedule.begin_pause(edit self) {
   require not @is_pausing
-  claim @is_pausing
+  tested claim @is_pausing
 
   // A thread that's blocked in an outside call isn't waited for, and no state that's in use is
   // taken.
-  claim every id, before in old @threads { @holder(id) == (before.holder else :pause) }
-
-  @is_pausing = true
-  for _, edit custody in @threads {
-    invariant every id, before in old @threads {
-      @threads.has(id)
-        and if _rest.has(id) {
-          @threads[id] == before
-        } else {
-          @threads[id].holder == (before.holder else :pause)
-        }
-    }
-
-    if custody.join_line(:pause) == :pause { @held_by_pause += 1 }
+  tested claim every position in 0..@seats.size {
+    @holder(position) == ((old self).holder(position) else :pause)
   }
+
+  @broadcast(:pause)
 }
 
 // Hands each state on at once, so that the threads which were waiting run before another pause.
 pub fn Schedule.end_pause(edit self) -> List<Handover> {
-  claim not @is_pausing
+  tested claim not @is_pausing
 
   var handovers = List<Handover>()
-  for thread, edit custody in @threads {
-    if custody.leave(:pause) is some(to) { handovers.push(Handover { thread, to }) }
+  for id in @paused {
+    position = @seats.position(id) else continue
+    if @seats.value_at(position).custody.leave(:pause) is some(to) {
+      @in_use += 1
+      handovers.push(Handover { position, to })
+    }
   }
 
+  @paused.clear()
+  @broadcasts.retain(broadcast => broadcast.claimant != :pause)
   @is_pausing = false
-  @held_by_pause = 0
   handovers
+}
+
+fn Schedule.broadcast(edit self, claimant: Holder) {
+  require (claimant is :action(_) and not @seats.is_empty())
+    or (claimant == :pause and not @is_pausing)
+
+  if claimant == :pause { @is_pausing = true }
+  @last_serial += 1
+  @broadcasts.push(Broadcast { serial: @last_serial, claimant, lines_to_join: @seats.size })
+}
+
+fn is_in_use(holder: Holder?) -> Bool { holder is some(user) and user != :pause }
+
+fn drop_finished(edit broadcasts: List<Broadcast>) {
+  broadcasts.retain(broadcast => broadcast.lines_to_join > 0 or broadcast.claimant == :pause)
 }

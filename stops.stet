@@ -84,8 +84,8 @@ fn Coordinator.begin_next_pause(edit self) {
 }
 
 // Starts the requests' turns if `thread` was the last that the pause was waiting for.
-fn Coordinator.note_stop(edit self, thread: ThreadId?) {
-  if not @schedule.is_stopped() or @pause.report is not none { return }
+fn Coordinator.note_stop(edit self, take thread: Identity?) {
+  if not @is_newly_stopped() { return }
 
   time_to_stop = Clock.monotonic() - @pause.began
   @pause.report = Report {
@@ -93,11 +93,13 @@ fn Coordinator.note_stop(edit self, thread: ThreadId?) {
     requests: @stops.admitted.size,
     time_to_stop,
     missed_target: time_to_stop > @options.pause_target,
-    slowest: thread.map(id => @identity(id)),
+    slowest: thread,
   }
 
   @announce_turn()
 }
+
+fn Coordinator.is_newly_stopped(self) -> Bool { @schedule.is_stopped() and @pause.report is none }
 
 fn Coordinator.announce_turn(edit self) {
   if @stops.next_turn() is some(request) { request.wake_all() }
@@ -116,6 +118,7 @@ fn Coordinator.withdraw_stop(edit self, request: tasks.Notify) {
     return
   }
 
-  for handover in @schedule.end_pause() { @announce(handover.thread, handover.to) }
+  for handover in @schedule.end_pause() { @announce(handover.position, handover.to) }
+  @wake_next_sweep()
   @begin_next_pause()
 }

@@ -96,9 +96,9 @@ fn Thread.check_in(edit self) {
   if not must_yield and @countdown.extend(now) { return }
 
   @countdown.restart(now)
-  duties = Safepoints<S>.duties(@id)
-  if duties.has_errands {
-    @perform_actions()
+  duties = Safepoints<S>.check_in(@id)
+  if not duties.errands.is_empty() {
+    @perform(duties.errands)
     @countdown.leave_out(Clock.monotonic() - now)
   }
 
@@ -136,8 +136,7 @@ fn Thread.come_back(edit self, left_at: MonotonicTime) {
 fn Thread.leave(edit self) {
   if @is_evicted { return }
 
-  Safepoints<S>.begin_leaving(@id)
-  @perform_actions()
+  @perform(Safepoints<S>.begin_leaving(@id))
 }
 
 // Returns the threads that are in `run_thread` now, in no particular order.
