@@ -24,19 +24,27 @@ pub fn Thread.ask_all(edit self, take action: S.Action) -> List<Reply<S.Answer>>
 pub fn Outside.ask_all(take action: S.Action) -> List<Reply<S.Answer>> fails AskCanceled
     uses Departures, Safepoints, tasks {
   request = tasks.Notify.new()
-  _pending = PendingAsk { request }
-  Safepoints<S>.request_action(request, action)
+  pending = PendingAsk { request }
+  var replies = List<Reply<S.Answer>>()
+  replies.reserve_exact(Safepoints<S>.request_action(request, action))
 
+  // Sleepers are borrowed one at a time, so that a panic in `perform` loses only one.
+  var hand = Stopped { id: ThreadId(0), name: "", state: S.empty() }
   loop {
-    step = wait_for(request, () => Safepoints<S>.next_step(request))
+    step = wait_for(request, () => Safepoints<S>.next_step(request, edit hand))
       else fail AskCanceled { skipped: Safepoints<S>.cancel_action(request) }
 
     match take step {
-      :done(replies) => return replies
-      :stand_in(id, borrowed) => {
-        var state = take borrowed
-        answer = state.perform(action)
-        Safepoints<S>.answer_on_behalf(request, id, answer, state)
+      :stand_in => {
+        answer = hand.state.perform(action)
+        thread = Identity { id: hand.id, name: hand.name }
+        replies.push(Reply { thread, answer, on_behalf: true })
+      }
+      :done(own_replies, evicted) => {
+        pending.cancel_cleanup()
+        if not evicted.is_empty() { replies.retain(reply => not evicted.has(reply.thread.id)) }
+        replies.append(own_replies)
+        return replies
       }
     }
   }
@@ -51,18 +59,24 @@ fn Thread.perform(edit self, errands: [Errand<S.Action>]) {
 unique type PendingAsk { request: tasks.Notify } cleanup Departures.end_ask(request)
 
 data Errand<Action: Owned> { request: tasks.Notify, action: Action }
-type AskStep<S: State> = stand_in(ThreadId, S) | done(List<Reply<S.Answer>>)
+
+// `done` has the replies of the threads that did the action themselves, and the sleepers that were
+// evicted while the requester had their states.
+type AskStep<Answer: Owned> = stand_in | done(List<Reply<Answer>>, List<ThreadId>)
 
 // A requester finds most of its sleepers by a sweep down the positions, and hasn't yet looked at
 // those below `unswept`. `sleepers` are the threads whose states were handed to it apart from that,
-// and `performers` are those that are doing the action themselves.
+// and `performers` are those that are doing the action themselves. `in_hand` is where the sleeper
+// that the requester has borrowed was at the time.
 type Ask<S: State> {
   action: S.Action,
   unanswered: Size,
   unswept: Size,
   sleepers: List<ThreadId> = [],
   performers: List<ThreadId> = [],
+  in_hand: Int? = none,
   replies: List<Reply<S.Answer>> = [],
+  evicted: List<ThreadId> = [],
 }
 
 // Taking an action out of a running thread's line is what keeps its requester from doing it too.
@@ -86,9 +100,25 @@ fn Coordinator.pass_over(edit self, position: Int, request: tasks.Notify) {
   @end_turn(position, :action(request))
 }
 
+// This and `next_sleeper` take the request's position in `asks`.
+inline fn Coordinator.take_back_sleeper(edit self, index: Int, edit hand: Stopped<S>) {
+  request = @asks.key_at(index)
+  edit ask = @asks.value_at(index)
+  was_at = ask.in_hand.take() else return
+  is_still_there = was_at < @members.size and @schedule.id_at(was_at) == hand.id
+  position = (if is_still_there { some(was_at) } else { @schedule.position(hand.id) })
+    else return ask.evicted.push(hand.id)
+
+  ask.unanswered -= 1
+  @mark_lent(position, false)
+  @berths.exchange_named(@schedule, position, edit hand)
+  @end_turn(position, :action(request))
+}
+
 // Returns the position of a thread whose state the request holds, if there is one.
-fn Coordinator.next_sleeper(edit self, request: tasks.Notify) -> Int? {
-  edit ask = @asks[request]
+inline fn Coordinator.next_sleeper(edit self, index: Int) -> Int? {
+  request = @asks.key_at(index)
+  edit ask = @asks.value_at(index)
   while ask.sleepers.pop() is some(id) {
     if @schedule.position(id) is some(position) { return position }
   }
@@ -115,14 +145,6 @@ fn Coordinator.wake_next_sweep(edit self) {
     @sweeping = request
     request.wake_all()
   }
-}
-
-// The request may have been given up while the action was being done.
-fn Coordinator.record_reply(edit self, request: tasks.Notify, take reply: Reply<S.Answer>) {
-  edit ask = @asks.get(request) else return
-  _ = ask.end_errand(reply.thread.id)
-  ask.count_answer(request)
-  ask.replies.push(reply)
 }
 
 // Returns whether the thread was doing the action itself.

@@ -5,29 +5,21 @@ part of safepoints
 pub port Safepoints<S: State> {
   internal threads() readonly -> List<Identity>
 
-  internal attach(name: Str, take state: S) -> Admission
+  internal attach(name: Str, edit state: S, take stand_in: S) -> Admission
   internal check_in(id: ThreadId) -> Duties<S.Action>
   internal begin_leaving(id: ThreadId) -> List<Errand<S.Action>>
 
-  internal borrow(id: ThreadId, claimant: Holder) -> Loan<S>?
-  internal release(id: ThreadId, holder: Holder, take state: S)
+  internal borrow(id: ThreadId, claimant: Holder, edit state: S) -> Loan?
+  internal release(id: ThreadId, holder: Holder, edit state: S)
 
   internal request_stop(stop: Stop)
   internal borrow_all(request: tasks.Notify) -> List<Stopped<S>>?
   internal return_all(take stopped: List<Stopped<S>>) -> Report
   internal stragglers() readonly -> List<Identity>
 
-  internal request_action(request: tasks.Notify, take action: S.Action)
+  internal request_action(request: tasks.Notify, take action: S.Action) -> Size
   internal answer(request: tasks.Notify, id: ThreadId, take answer: S.Answer)
-  internal next_step(request: tasks.Notify) -> AskStep<S>?
-
-  internal answer_on_behalf(
-    request: tasks.Notify,
-    id: ThreadId,
-    take answer: S.Answer,
-    take state: S,
-  )
-
+  internal next_step(request: tasks.Notify, edit hand: Stopped<S>) -> AskStep<S.Answer>?
   internal cancel_action(request: tasks.Notify) -> List<Identity>
 
   internal request_suspension(id: ThreadId, request: tasks.Notify)
@@ -50,7 +42,9 @@ pub port Departures {
 pub locked type Coordinator<S: State> {
   options: Options,
   schedule: Schedule = Schedule.new(),
-  members: List<Member<S>> = [],  // These are in the same positions as in the schedule.
+  members: List<Member> = [],  // These are in the same positions as in the schedule.
+  berths: Berths<S> = Berths {},
+  lent: Size = 0,  // How many members are lent.
   leaving: List<ThreadId> = [],
   threads_born: Size = 0,
   stops: StopQueue = StopQueue.new(),
@@ -59,16 +53,17 @@ pub locked type Coordinator<S: State> {
   sweeping: tasks.Notify? = none,  // The action that was last told that its sweep may begin.
 }
 
-// `state` is none while the thread or a requester has it. `woken_at` is when a thread that had to
-// wait got its turn, until it collects its state.
-type Member<S: State> { name: Text, wake: tasks.Notify, state: S?, woken_at: MonotonicTime? = none }
+// A member is lent while the thread, a visit or an action has its state. `woken_at` is when a
+// thread that had to wait got its turn, until it collects its state.
+type Member { name: Text, wake: tasks.Notify, is_lent: Bool, woken_at: MonotonicTime? = none }
 
-data Admission { id: ThreadId, wake: tasks.Notify, options: Options }
+// A thread that must wait has left its state with the coordinator.
+data Admission { id: ThreadId, wake: tasks.Notify, options: Options, must_wait: Bool }
 data Duties<Action: Owned> { errands: List<Errand<Action>>, must_stop: Bool }
 type Halt = stopped | gone
 
 // A thread is late if it was woken over a check-in interval ago.
-type Loan<S: State> = lent(state: S, is_late: Bool) | gone
+type Loan = lent(is_late: Bool) | gone
 
 pub fn Coordinator.new(options: Options = Options {}) -> Coordinator<S> { Coordinator { options } }
 
@@ -77,13 +72,17 @@ pub Coordinator<S> is Safepoints<S> {
     List.filled_by(@members.size, position => @identity(position))
   }
 
-  fn attach(edit self, name: Str, take state: S) -> Admission uses tasks {
+  fn attach(edit self, name: Str, edit state: S, take stand_in: S) -> Admission uses tasks {
     @threads_born += 1
     id = ThreadId(@threads_born)
     wake = tasks.Notify.new()
-    @members.push(Member { name, wake, state })
+    must_wait = @schedule.is_pausing
+    kept = if must_wait { replace(edit state, stand_in) } else { stand_in }
+    @berths.held.push(Stopped { id, name, state: kept })
+    @members.push(Member { name, wake, is_lent: not must_wait })
+    @lent += Int(not must_wait)
     @schedule.add(id)
-    Admission { id, wake, options: @options }
+    Admission { id, wake, options: @options, must_wait }
   }
 
   fn check_in(edit self, id: ThreadId) -> Duties<S.Action> uses Clock, tasks {
@@ -93,8 +92,9 @@ pub Coordinator<S> is Safepoints<S> {
     Duties { errands, must_stop: not custody.suspensions.is_empty() or not custody.line.is_empty() }
   }
 
-  // Joins the line for a thread's state, and returns none until it's the claimant's turn.
-  fn borrow(edit self, id: ThreadId, claimant: Holder) -> Loan<S>? uses Clock, tasks {
+  // Joins the line for a thread's state, and returns none until it's the claimant's turn. Then the
+  // state is swapped with the claimant's stand-in.
+  fn borrow(edit self, id: ThreadId, claimant: Holder, edit state: S) -> Loan? uses Clock, tasks {
     position = @schedule.position(id) else return :gone
     if not @schedule.custody(position).has(claimant)
         and @schedule.join_line(position, claimant) is some(holder)
@@ -109,21 +109,27 @@ pub Coordinator<S> is Safepoints<S> {
     is_late = member.woken_at.take() is some(woken_at)
       and Clock.monotonic() - woken_at > countdown.check_in_interval(@options)
 
-    :lent(member.lend(), is_late)
+    @mark_lent(position, true)
+    @berths.exchange(@schedule, position, edit state)
+    :lent(is_late)
   }
 
-  // A thread may have been evicted while its state was lent. The state is dropped then.
-  fn release(edit self, id: ThreadId, holder: Holder, take state: S) uses Clock, tasks {
+  // A thread may have been evicted while its state was lent. The holder is left with it then.
+  fn release(edit self, id: ThreadId, holder: Holder, edit state: S) uses Clock, tasks {
     position = @schedule.position(id) else return
-    @members[position].state = state
+    @mark_lent(position, false)
+    @berths.exchange(@schedule, position, edit state)
     @end_turn(position, holder)
     if holder == :thread { @wake_suspenders(position) }
   }
 
-  // No later action targets the thread, or a stream of them could keep it from ending.
+  // Removes the thread, unless it has errands. Then no later action targets it, or a stream of them
+  // could keep it from ending.
   fn begin_leaving(edit self, id: ThreadId) -> List<Errand<S.Action>> uses Clock, tasks {
-    @leaving.push(id)
-    @take_errands(@position_of_running(id))
+    position = @position_of_running(id)
+    errands = @take_errands(position)
+    if errands.is_empty() { @remove(position) } else { @leaving.push(id) }
+    errands
   }
 
   fn request_stop(edit self, stop: Stop) uses Clock, tasks {
@@ -139,23 +145,13 @@ pub Coordinator<S> is Safepoints<S> {
   // Returns none until it's the request's turn.
   fn borrow_all(edit self, request: tasks.Notify) -> List<Stopped<S>>? {
     if not @has_turn(request) { return none }
+    if @lent > 0 { panic("a state has one holder at a time") }
 
-    var stopped = List<Stopped<S>>()
-    for position, edit member in @members {
-      state = member.lend()
-      stopped.push(Stopped { id: @schedule.id_at(position), name: member.name, state })
-    }
-
-    stopped
+    @berths.lend_all()
   }
 
   fn return_all(edit self, take stopped: List<Stopped<S>>) -> Report {
-    for thread in take stopped {
-      if @schedule.position(thread.id) is some(position) {
-        @members[position].state = take thread.state
-      }
-    }
-
+    @berths.return_all(@schedule, stopped)
     @pause.report else panic("a pause has its report before its first turn")
   }
 
@@ -168,41 +164,44 @@ pub Coordinator<S> is Safepoints<S> {
     stragglers
   }
 
-  fn request_action(edit self, request: tasks.Notify, take action: S.Action) uses Clock, tasks {
-    size = @members.size
-    _ = @asks.put(request, Ask { action, unanswered: size - @leaving.size, unswept: size })
+  // Returns the number of targets.
+  fn request_action(edit self, request: tasks.Notify, take action: S.Action) -> Size
+      uses Clock, tasks {
+    targets = Size(@members.size - @leaving.size)
+    _ = @asks.put(request, Ask { action, unanswered: targets, unswept: @members.size })
     @schedule.request_action(request)
     if @schedule.first_broadcast() == :action(request) { @sweeping = request }
     for id in copy @leaving { @pass_over(@position_of_running(id), request) }
+    targets
   }
 
   fn answer(edit self, request: tasks.Notify, id: ThreadId, take answer: S.Answer) uses tasks {
+    // The request may have been given up while the action was being done.
     thread = @identity(@position_of_running(id))
-    @record_reply(request, Reply { thread, answer, on_behalf: false })
+    edit ask = @asks.get(request) else return
+    _ = ask.end_errand(id)
+    ask.count_answer(request)
+    ask.replies.push(Reply { thread, answer, on_behalf: false })
   }
 
-  // Returns none while the only threads left are those that will do the action themselves, or whose
-  // states someone else holds.
-  fn next_step(edit self, request: tasks.Notify) -> AskStep<S>? uses Clock, tasks {
-    if @next_sleeper(request) is some(position) {
-      return :stand_in(@schedule.id_at(position), @members[position].lend())
+  // Takes back the sleeper that's in `hand`, if there is one, and puts the next there. Returns none
+  // while the only threads left are those that will do the action themselves, or whose states
+  // someone else holds.
+  fn next_step(edit self, request: tasks.Notify, edit hand: Stopped<S>) -> AskStep<S.Answer>?
+      uses Clock, tasks {
+    index = @asks.position(request) else panic("only its own requester ends an action")
+    @take_back_sleeper(index, edit hand)
+    if @next_sleeper(index) is some(position) {
+      @asks.value_at(index).in_hand = position
+      @mark_lent(position, true)
+      @berths.exchange_named(@schedule, position, edit hand)
+      return :stand_in
     }
 
-    edit ask = @asks[request]
-    if ask.unanswered == 0 { :done(replace(edit ask.replies, [])) } else { none }
-  }
+    if @asks.value_at(index).unanswered > 0 { return none }
 
-  fn answer_on_behalf(
-    edit self,
-    request: tasks.Notify,
-    id: ThreadId,
-    take answer: S.Answer,
-    take state: S,
-  ) uses Clock, tasks {
-    position = @schedule.position(id) else return
-    @record_reply(request, Reply { thread: @identity(position), answer, on_behalf: true })
-    @members[position].state = state
-    @end_turn(position, :action(request))
+    ask = @asks.swap_remove(request) else panic("the request is in the map")
+    :done(take ask.replies, take ask.evicted)
   }
 
   fn cancel_action(edit self, request: tasks.Notify) -> List<Identity> uses Clock, tasks {
@@ -226,11 +225,7 @@ pub Coordinator<S> is Departures {
   }
 
   fn end_stop(edit self, request: tasks.Notify) uses Clock, tasks {
-    if @has_turn(request) {
-      for position in reverse 0..@members.size {
-        if @members[position].state is none { @remove(position) }
-      }
-    }
+    if @berths.are_lent and @has_turn(request) { @evict_lost() }
 
     @withdraw_stop(request)
   }
@@ -248,7 +243,13 @@ pub Coordinator<S> is Departures {
   }
 }
 
-fn Member.lend(edit self) -> S { @state.take() else panic("a state has one holder at a time") }
+inline fn Coordinator.mark_lent(edit self, position: Int, is_lent: Bool) {
+  if replace(edit @members[position].is_lent, is_lent) == is_lent {
+    panic("a state has one holder at a time")
+  }
+
+  @lent += if is_lent { 1 } else { -1 }
+}
 
 fn Coordinator.identity(self, position: Int) -> Identity {
   Identity { id: @schedule.id_at(position), name: @members[position].name }
@@ -261,7 +262,7 @@ fn Coordinator.position_of_running(self, id: ThreadId) -> Int {
 // Ends a request's claim on a thread, whether or not its turn had come. A requester that panics
 // never returns what it borrowed, and a thread can't go on without it.
 fn Coordinator.take_back(edit self, position: Int, claimant: Holder) {
-  if @schedule.holder(position) == claimant and @members[position].state is none {
+  if @schedule.holder(position) == claimant and @members[position].is_lent {
     @remove(position)
   } else {
     @end_turn(position, claimant)
@@ -281,10 +282,12 @@ fn Coordinator.remove(edit self, position: Int) {
 
   @wake_suspenders(position)
   @leaving.retain(other => other != id)
+  if @schedule.holder(position) != :thread { @members[position].wake.wake_all() }
+  @berths.remove(@schedule, position)
   @schedule.remove(position)
   member = @members.swap_remove(position)
-  member.wake.wake_all()
-  if @schedule.is_pausing { @note_stop(Identity { id, name: member.name }) }
+  @lent -= Int(member.is_lent)
+  if @is_newly_stopped() { @note_stop(Identity { id, name: take member.name }) }
   @wake_next_sweep()
 }
 

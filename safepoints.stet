@@ -12,7 +12,7 @@ import ./custody { Holder }
 import ./schedule { Schedule }
 import ./stop_queue { Stop, StopQueue }
 
-part coordinator, threads, stops, actions, singles
+part coordinator, berths, threads, stops, actions, singles
 
 // What one thread of your interpreter keeps, such as its stack.
 pub trait State: Owned {

@@ -484,9 +484,9 @@ test "a thread that's slow to wake checks in at its first poll" {
 // Work that has borrowed a state can't wait, so these call the coordinator a step at a time.
 
 fn attach_sleeper() -> ThreadId {
-  id = Safepoints<Machine>.attach("ann", Machine {}).id
-  expect Safepoints<Machine>.borrow(id, :thread) is some(:lent(_, _))
-  Safepoints<Machine>.release(id, :thread, Machine {})
+  var state = Machine {}
+  id = Safepoints<Machine>.attach("ann", edit state, Machine.empty()).id
+  Safepoints<Machine>.release(id, :thread, edit state)
   id
 }
 
@@ -510,19 +510,60 @@ test "requests that come after the threads have stopped share the next pause" {
 test "a state that comes back for an evicted thread is dropped" {
   id = attach_sleeper()
   request = tasks.Notify.new()
+  var hand = Stopped { id: ThreadId(0), name: "", state: Machine.empty() }
   if each(true, false) {
-    expect Safepoints<Machine>.borrow(id, :visit(request)) is some(:lent(_, _))
+    expect Safepoints<Machine>.borrow(id, :visit(request), edit hand.state) is some(:lent(_))
     Departures.detach(id)
-    Safepoints<Machine>.release(id, :visit(request), Machine {})
+    Safepoints<Machine>.release(id, :visit(request), edit hand.state)
   } else {
-    Safepoints<Machine>.request_action(request, :add(1))
-    expect Safepoints<Machine>.next_step(request) is some(:stand_in(_, _))
+    expect Safepoints<Machine>.request_action(request, :add(1)) == 1
+    expect Safepoints<Machine>.next_step(request, edit hand) is some(:stand_in)
     Departures.detach(id)
-    Safepoints<Machine>.answer_on_behalf(request, id, 1, Machine {})
-    expect Safepoints<Machine>.next_step(request) is some(:done([]))
+    expect Safepoints<Machine>.next_step(request, edit hand) == :done([], [id])
   }
 
   expect add_to_all(0).slowest is none and thread_names().is_empty()
+}
+
+// Returns each thread's steps, in order of birth.
+fn all_steps() -> List<Int> {
+  replies = Outside<Machine>.ask_all(:add(0))
+  replies.sorted_by(reply => Int(reply.thread.id)).map(reply => reply.answer)
+}
+
+test "states keep their threads if work reorders them while others are born and evicted" (
+  order: [(u8, u8)],
+  evicted: u8,
+) {
+  ids = List.filled_by(4, _ => attach_sleeper())
+  request = tasks.Notify.new()
+  Safepoints<Machine>.request_stop(Stop { request, sharing: :shared })
+  var stopped = Safepoints<Machine>.borrow_all(request) else panic("it's this request's turn")
+  for edit thread in stopped { thread.state.steps = Int(thread.id) }
+  for (a, b) in order { stopped.swap(Int(a) % 4, Int(b) % 4) }
+
+  var newborn = Machine { steps: 5 }
+  expect Safepoints<Machine>.attach("bo", edit newborn, Machine.empty()).must_wait
+  if ids.get(Int(evicted) % 5) is some(id) { Departures.detach(id) }
+  _ = Safepoints<Machine>.return_all(stopped)
+  Departures.end_stop(request)
+
+  expect Safepoints<Machine>.borrow(ThreadId(5), :thread, edit newborn) is some(:lent(_))
+  Safepoints<Machine>.release(ThreadId(5), :thread, edit newborn)
+  expect all_steps() == [1, 2, 3, 4, 5].filter(steps => steps == 5 or steps != Int(evicted) % 5 + 1)
+}
+
+test "a thread that's born during work that panics keeps its state" {
+  _ = attach_sleeper()
+  request = tasks.Notify.new()
+  Safepoints<Machine>.request_stop(Stop { request, sharing: :shared })
+  expect Safepoints<Machine>.borrow_all(request) is not none
+
+  var state = Machine { steps: 7 }
+  id = Safepoints<Machine>.attach("bo", edit state, Machine.empty()).id
+  Departures.end_stop(request)
+  expect Safepoints<Machine>.borrow(id, :thread, edit state) is some(:lent(_))
+  expect state.steps == 7 and thread_names() == ["bo"]
 }
 
 test "failures say what happened" {

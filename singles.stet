@@ -33,20 +33,18 @@ pub fn Outside.visit<S: State, R: Owned, E>(
 ) -> R fails NotStopped | E uses Departures, Safepoints, tasks {
   request = tasks.Notify.new()
   _pending = PendingVisit { id, request }
-  loan =
-    wait_for(request, () => Safepoints<S>.borrow(id, :visit(request))) else fail NotStopped.canceled
+  var state = S.empty()
+  loan = wait_for(request, () => Safepoints<S>.borrow(id, :visit(request), edit state))
+    else fail NotStopped.canceled
 
-  var state = match take loan {
-    :lent(borrowed, _) => borrowed
-    :gone => fail NotStopped.no_such_thread
-  }
+  if loan is :gone { fail NotStopped.no_such_thread }
 
   outcome = work(edit state) catch e {
-    Safepoints<S>.release(id, :visit(request), state)
+    Safepoints<S>.release(id, :visit(request), edit state)
     fail e
   }
 
-  Safepoints<S>.release(id, :visit(request), state)
+  Safepoints<S>.release(id, :visit(request), edit state)
   outcome
 }
 

@@ -109,6 +109,16 @@ fn Coordinator.has_turn(self, request: tasks.Notify) -> Bool {
   @schedule.is_stopped() and @stops.next_turn() == request
 }
 
+// A requester that panics never returns the states, and only those born since are left.
+fn Coordinator.evict_lost(edit self) {
+  survivors = Set.of(@berths.held.map(berth => berth.id))
+  for position in reverse 0..@members.size {
+    if not survivors.has(@schedule.id_at(position)) { @remove(position) }
+  }
+
+  @berths.return_all(@schedule, [])
+}
+
 // Takes a request out of the queue, and ends the pause if nobody else is using it.
 fn Coordinator.withdraw_stop(edit self, request: tasks.Notify) {
   had_turn = @has_turn(request)

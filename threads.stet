@@ -42,19 +42,19 @@ pub fn run_thread<S: State, R: Owned, E>(
   take state: S,
   interpret: fn(edit Thread<S>) -> R fails E,
 ) -> R fails Interrupted | E uses Departures, Clock, Safepoints, tasks {
-  Admission { id, wake, options } = Safepoints<S>.attach(name, state)
-  _attachment = Attachment { id }
+  Admission { id, wake, options, must_wait } = Safepoints<S>.attach(name, edit state, S.empty())
+  attachment = Attachment { id }
 
   now = Clock.monotonic()
   countdown = Countdown.new(options, now)
-  var thread = Thread { id, state: S.empty(), countdown, last_yield: now, wake }
-  thread.come_back(now)
+  var thread = Thread { id, state, countdown, last_yield: now, wake }
+  if must_wait { thread.come_back(now) }
   outcome = interpret(edit thread) catch e {
-    thread.leave()
+    thread.leave(attachment)
     fail e
   }
 
-  thread.leave()
+  thread.leave(attachment)
   outcome
 }
 
@@ -78,7 +78,7 @@ pub fn Thread.blocking<S: State, R: Owned, E>(edit self, call: fn() -> R fails E
   if @is_evicted { fail Interrupted.evicted }
 
   left_at = Clock.monotonic()
-  Safepoints<S>.release(@id, :thread, replace(edit @state, S.empty()))
+  Safepoints<S>.release(@id, :thread, edit @state)
   outcome = call() catch e {
     @come_back(left_at)
     fail e
@@ -112,11 +112,12 @@ fn Thread.check_in(edit self) {
 
 // Waits for the thread's turn, and takes its state back.
 fn Thread.come_back(edit self, left_at: MonotonicTime) {
-  // A cancel mustn't let the thread run while it's held, so this wait outlasts one.
-  match take as_cleanup(() => wait_for(@wake, () => Safepoints<S>.borrow(@id, :thread))) {
-    some(:lent(state, is_late)) => {
-      @state = state
+  // A cancel mustn't let the thread run while it's held, so the wait outlasts one.
+  loan = Safepoints<S>.borrow(@id, :thread, edit @state)
+    else as_cleanup(() => wait_for(@wake, () => Safepoints<S>.borrow(@id, :thread, edit @state)))
 
+  match loan {
+    some(:lent(is_late)) => {
       // Each thread that has been woken counts as running. So if many are queued for one core and
       // each ran a whole countdown, the next request would wait for the sum of those.
       if is_late { @countdown.cut_short() }
@@ -133,10 +134,11 @@ fn Thread.come_back(edit self, left_at: MonotonicTime) {
 }
 
 // Does the actions that were asked for since the last check-in.
-fn Thread.leave(edit self) {
+fn Thread.leave(edit self, take attachment: Attachment) {
   if @is_evicted { return }
 
-  @perform(Safepoints<S>.begin_leaving(@id))
+  errands = Safepoints<S>.begin_leaving(@id)
+  if errands.is_empty() { attachment.cancel_cleanup() } else { @perform(errands) }
 }
 
 // Returns the threads that are in `run_thread` now, in no particular order.
