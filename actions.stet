@@ -27,6 +27,7 @@ pub fn Outside.ask_all(take action: S.Action) -> List<Reply<S.Answer>> fails Ask
   pending = PendingAsk { request }
   var replies = List<Reply<S.Answer>>()
   replies.reserve_exact(Safepoints<S>.request_action(request, action))
+  close_lanes<S>()
 
   // Sleepers are borrowed one at a time, so that a panic in `perform` loses only one.
   var hand = Stopped { id: ThreadId(0), name: "", state: S.empty() }

@@ -6,11 +6,18 @@ pub port Safepoints<S: State> {
   internal threads() readonly -> List<Identity>
 
   internal attach(name: Str, edit state: S, take stand_in: S) -> Admission
-  internal check_in(id: ThreadId) -> Duties<S.Action>
+  internal check_in(id: ThreadId, wants_lane: Bool) -> Duties<S.Action>
   internal begin_leaving(id: ThreadId) -> List<Errand<S.Action>>
 
-  internal borrow(id: ThreadId, claimant: Holder, edit state: S) -> Loan?
+  internal borrow(id: ThreadId, claimant: Holder, edit state: S, wants_lane: Bool) -> Loan?
   internal release(id: ThreadId, holder: Holder, edit state: S)
+
+  internal park(lease: Size, take state: S) -> S?
+  internal unpark(lease: Size) -> S?
+  internal is_open(lease: Size) readonly -> Bool
+  internal close(lease: Size) -> S?
+  internal leases() readonly -> List<Lease>
+  internal deliver(id: ThreadId, take state: S)
 
   internal request_stop(stop: Stop)
   internal borrow_all(request: tasks.Notify) -> List<Stopped<S>>?
@@ -45,6 +52,8 @@ pub locked type Coordinator<S: State> {
   members: List<Member> = [],  // These are in the same positions as in the schedule.
   berths: Berths<S> = Berths {},
   lent: Size = 0,  // How many members are lent.
+  lanes: List<Lane<S>> = [],
+  leases: Leases = Leases.new(),
   leaving: List<ThreadId> = [],
   threads_born: Size = 0,
   stops: StopQueue = StopQueue.new(),
@@ -59,11 +68,11 @@ type Member { name: Text, wake: tasks.Notify, is_lent: Bool, woken_at: Monotonic
 
 // A thread that must wait has left its state with the coordinator.
 data Admission { id: ThreadId, wake: tasks.Notify, options: Options, must_wait: Bool }
-data Duties<Action: Owned> { errands: List<Errand<Action>>, must_stop: Bool }
+data Duties<Action: Owned> { errands: List<Errand<Action>>, must_stop: Bool, lease: Size? }
 type Halt = stopped | gone
 
 // A thread is late if it was woken over a check-in interval ago.
-type Loan = lent(is_late: Bool) | gone
+type Loan = lent(is_late: Bool, lease: Size?) | gone
 
 pub fn Coordinator.new(options: Options = Options {}) -> Coordinator<S> { Coordinator { options } }
 
@@ -85,16 +94,18 @@ pub Coordinator<S> is Safepoints<S> {
     Admission { id, wake, options: @options, must_wait }
   }
 
-  fn check_in(edit self, id: ThreadId) -> Duties<S.Action> uses Clock, tasks {
+  fn check_in(edit self, id: ThreadId, wants_lane: Bool) -> Duties<S.Action> uses Clock, tasks {
     position = @position_of_running(id)
+    @leases.end(id)
     errands = @take_errands(position)
-    custody = @schedule.custody(position)
-    Duties { errands, must_stop: not custody.suspensions.is_empty() or not custody.line.is_empty() }
+    must_stop = @is_awaited(position)
+    Duties { errands, must_stop, lease: if wants_lane { @offer_lane(position) } else { none } }
   }
 
   // Joins the line for a thread's state, and returns none until it's the claimant's turn. Then the
   // state is swapped with the claimant's stand-in.
-  fn borrow(edit self, id: ThreadId, claimant: Holder, edit state: S) -> Loan? uses Clock, tasks {
+  fn borrow(edit self, id: ThreadId, claimant: Holder, edit state: S, wants_lane: Bool) -> Loan?
+      uses Clock, tasks {
     position = @schedule.position(id) else return :gone
     if not @schedule.custody(position).has(claimant)
         and @schedule.join_line(position, claimant) is some(holder)
@@ -105,22 +116,45 @@ pub Coordinator<S> is Safepoints<S> {
     @wake_next_sweep()
     if @schedule.custody(position).holder != claimant { return none }
 
+    // A requester may have taken the thread's state from its lane, and be about to deliver it.
     edit member = @members[position]
+    if claimant == :thread and member.is_lent { return none }
+
     is_late = member.woken_at.take() is some(woken_at)
       and Clock.monotonic() - woken_at > countdown.check_in_interval(@options)
 
     @mark_lent(position, true)
     @berths.exchange(@schedule, position, edit state)
-    :lent(is_late)
+    :lent(is_late, if wants_lane { @offer_lane(position) } else { none })
   }
 
   // A thread may have been evicted while its state was lent. The holder is left with it then.
   fn release(edit self, id: ThreadId, holder: Holder, edit state: S) uses Clock, tasks {
     position = @schedule.position(id) else return
-    @mark_lent(position, false)
-    @berths.exchange(@schedule, position, edit state)
+    @put_back(position, holder, edit state)
     @end_turn(position, holder)
-    if holder == :thread { @wake_suspenders(position) }
+  }
+
+  fn park(edit self, lease: Size, take state: S) -> S? {
+    @lanes[lease % lane_count].park(lease, state)
+  }
+
+  fn unpark(edit self, lease: Size) -> S? { @lanes[lease % lane_count].unpark(lease) }
+
+  fn is_open(self, lease: Size) -> Bool { @lanes[lease % lane_count].is_open(lease) }
+
+  fn close(edit self, lease: Size) -> S? { @lanes[lease % lane_count].close(lease) }
+
+  fn leases(self) -> List<Lease> { @leases.current }
+
+  // Releases a state that was parked. Its thread was blocked all along, so no pause waited for it.
+  fn deliver(edit self, id: ThreadId, take state: S) uses Clock, tasks {
+    position = @schedule.position(id) else return
+    @put_back(position, :thread, edit state)
+    @members[position].wake.wake_all()
+    if @schedule.leave(position, :thread) is some(next) {
+      if next == :pause { @note_stop() } else { @announce(position, next) }
+    }
   }
 
   // Removes the thread, unless it has errands. Then no later action targets it, or a stream of them
@@ -221,7 +255,8 @@ pub Coordinator<S> is Safepoints<S> {
 
 pub Coordinator<S> is Departures {
   fn detach(edit self, id: ThreadId) uses Clock, tasks {
-    if @schedule.position(id) is some(position) { @remove(position) }
+    if @leases.of_thread(id) is some(lease) { _ = @lanes[lease % lane_count].close(lease) }
+    if @schedule.position(id) is some(position) { @evict(position) }
   }
 
   fn end_stop(edit self, request: tasks.Notify) uses Clock, tasks {
@@ -251,6 +286,30 @@ inline fn Coordinator.mark_lent(edit self, position: Int, is_lent: Bool) {
   @lent += if is_lent { 1 } else { -1 }
 }
 
+inline fn Coordinator.put_back(edit self, position: Int, holder: Holder, edit state: S) {
+  @mark_lent(position, false)
+  @berths.exchange(@schedule, position, edit state)
+  if holder == :thread {
+    @leases.end(@schedule.id_at(position))
+    @wake_suspenders(position)
+  }
+}
+
+// Whether anyone is waiting for a running thread, which has caught up with the broadcasts.
+fn Coordinator.is_awaited(self, position: Int) -> Bool {
+  custody = @schedule.custody(position)
+  not custody.line.is_empty() or not custody.suspensions.is_empty()
+}
+
+fn Coordinator.offer_lane(edit self, position: Int) -> Size? {
+  @catch_up(position)
+  if @is_awaited(position) { return none }
+
+  lease = try @leases.grant(@schedule.id_at(position))
+  if lease % lane_count == @lanes.size { @lanes.push(Lane.new()) }
+  lease
+}
+
 fn Coordinator.identity(self, position: Int) -> Identity {
   Identity { id: @schedule.id_at(position), name: @members[position].name }
 }
@@ -263,10 +322,16 @@ fn Coordinator.position_of_running(self, id: ThreadId) -> Int {
 // never returns what it borrowed, and a thread can't go on without it.
 fn Coordinator.take_back(edit self, position: Int, claimant: Holder) {
   if @schedule.holder(position) == claimant and @members[position].is_lent {
-    @remove(position)
+    @evict(position)
   } else {
     @end_turn(position, claimant)
   }
+}
+
+// Removes a thread that may be waiting for its state.
+fn Coordinator.evict(edit self, position: Int) {
+  @members[position].wake.wake_all()
+  @remove(position)
 }
 
 // This moves the last thread into the same position.
@@ -282,12 +347,15 @@ fn Coordinator.remove(edit self, position: Int) {
 
   @wake_suspenders(position)
   @leaving.retain(other => other != id)
-  if @schedule.holder(position) != :thread { @members[position].wake.wake_all() }
+  @leases.end(id)
+  if @schedule.is_pausing and @schedule.holder(position) != :pause {
+    @pause.slowest = @identity(position)
+  }
+
   @berths.remove(@schedule, position)
   @schedule.remove(position)
-  member = @members.swap_remove(position)
-  @lent -= Int(member.is_lent)
-  if @is_newly_stopped() { @note_stop(Identity { id, name: take member.name }) }
+  @lent -= Int(@members.swap_remove(position).is_lent)
+  @note_stop()
   @wake_next_sweep()
 }
 
@@ -312,12 +380,29 @@ fn Coordinator.announce(edit self, position: Int, holder: Holder) {
       member.woken_at = Clock.monotonic()
       member.wake.wake_all()
     }
-    :pause => if @is_newly_stopped() { @note_stop(@identity(position)) }
+    :pause => {
+      @pause.slowest = @identity(position)
+      @note_stop()
+    }
     :visit(request) => request.wake_all()
     :action(request) => {
       @asks[request].sleepers.push(@schedule.id_at(position))
       request.wake_all()
     }
+  }
+}
+
+// Closes every lane, or just one thread's. A requester does this after it has made its request,
+// since none of its targets is given a lane from then on.
+fn close_lanes<S: State>(only: ThreadId? = none) {
+  for Lease { thread, number } in Safepoints<S>.leases() {
+    if only is some(id) and id != thread { continue }
+
+    // If the requester passes a limit and is stopped with the state in hand, the thread is evicted.
+    state = Safepoints<S>.close(number) else continue
+    in_hand = Attachment { id: thread }
+    Safepoints<S>.deliver(thread, state)
+    in_hand.cancel_cleanup()
   }
 }
 

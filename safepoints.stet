@@ -9,6 +9,7 @@ pub module
 import tasks
 import ./countdown { Countdown }
 import ./custody { Holder }
+import ./lanes { CallPace, Lane, Lease, Leases, lane_count }
 import ./schedule { Schedule }
 import ./stop_queue { Stop, StopQueue }
 

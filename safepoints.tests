@@ -481,6 +481,123 @@ test "a thread that's slow to wake checks in at its first poll" {
   )
 }
 
+// Makes enough quick calls for the thread to be given a lane.
+fn get_lane(edit thread: Thread<Machine>) {
+  for _ in 0..5 {
+    thread.blocking(() => {})
+  }
+
+  expect thread.lease is not none
+}
+
+// Like `sleeping_thread`, but its state is in a lane.
+fn parked_thread(name: Str, time: Duration) -> Int {
+  run_thread(name, Machine {}, (edit thread) => {
+    get_lane(edit thread)
+    _ = thread.blocking(() => tasks.sleep(time))
+    thread.state.steps
+  })
+}
+
+test "quick calls don't read the clock, and keep the state" {
+  run_thread("ann", Machine {}, (edit thread) => {
+    for _ in 0..1000 {
+      thread.state.steps += 1
+      thread.blocking(() => {})
+    }
+
+    expect thread.state.steps == 1000
+  })
+
+  expect Clock.monotonic.calls.size < 20
+}
+
+test "no request waits for a thread that's blocked in a lane" {
+  way = each("stop", "ask", "visit", "suspend")
+  (_, ann) = tasks.all(
+    () => after(1ms, () => {
+      start = Clock.monotonic()
+      match way {
+        "stop" => expect add_to_all(100).slowest is none
+        "ask" => expect ask_to_add(100) == [("ann", true)]
+        "visit" => Outside<Machine>.visit(id_of("ann"), (edit machine) => { machine.steps += 100 })
+        else => Outside<Machine>.suspend(id_of("ann"), () => {})
+      }
+
+      expect Clock.monotonic() == start
+    }),
+    () => parked_thread("ann", 1h),
+  )
+
+  expect ann == if way == "suspend" { 0 } else { 100 }
+}
+
+test "a running thread that has a lane stops at its next poll or call" {
+  polls = each(true, false)
+  (report, ann) = tasks.all(
+    () => after(1ms, () => add_to_all(100)),
+    () => run_thread("ann", Machine {}, (edit thread) => {
+      get_lane(edit thread)
+      after(5ms, () => if polls {
+        thread.poll()
+      } else {
+        thread.blocking(() => {})
+      })
+
+      thread.state.steps
+    }),
+  )
+
+  expect ann == 100 and "{report}" == "pause 1 waited 4ms for ann, and missed its target"
+}
+
+test "there may be more quick threads than lanes" {
+  (replies, steps) = tasks.all(
+    () => after(1ms, () => ask_to_add(100)),
+    () => tasks.map_index(lane_count + 2, _ => run_thread("ann", Machine {}, (edit thread) => {
+      for _ in 0..5 {
+        thread.blocking(() => {})
+      }
+
+      _ = thread.blocking(() => tasks.sleep(1s))
+      thread.state.steps
+    })),
+  )
+
+  expect replies.size == lane_count + 2 and steps.all(count => count == 100)
+  expect Safepoints<Machine>.leases().is_empty()
+}
+
+test "a thread that panics in a call gives up its lane, and the state in it" {
+  sim.allow_panics(1)
+  expect tasks.isolated(() => run_thread("ann", Machine {}, (edit thread) => {
+    get_lane(edit thread)
+    thread.blocking(() => { panic("a bug") })
+  })) fails _
+
+  expect Safepoints<Machine>.leases().is_empty() and Safepoints<Machine>.unpark(lane_count) is none
+}
+
+test "a thread whose state is on its way from a lane waits for it, or is evicted if it's lost" {
+  is_lost = each(false, true)
+  (_, outcome) = tasks.all(
+    () => after(1ms, () => {
+      Lease { thread, number } = Safepoints<Machine>.leases()[0]
+      _ = Safepoints<Machine>.close(number) else panic("ann's state is parked")
+      after(1s, () => {
+        if is_lost {
+          Departures.detach(thread)
+        } else {
+          Safepoints<Machine>.deliver(thread, Machine { steps: 7 })
+        }
+      })
+    }),
+    () => "{parked_thread("ann", 10ms)}" catch e { "{e}" },
+  )
+
+  expect outcome == if is_lost { "{Interrupted.evicted}" } else { "7" }
+}
+
 // Work that has borrowed a state can't wait, so these call the coordinator a step at a time.
 
 fn attach_sleeper() -> ThreadId {
@@ -512,7 +629,8 @@ test "a state that comes back for an evicted thread is dropped" {
   request = tasks.Notify.new()
   var hand = Stopped { id: ThreadId(0), name: "", state: Machine.empty() }
   if each(true, false) {
-    expect Safepoints<Machine>.borrow(id, :visit(request), edit hand.state) is some(:lent(_))
+    expect Safepoints<Machine>.borrow(id, :visit(request), edit hand.state, false)
+      is some(:lent(_, _))
     Departures.detach(id)
     Safepoints<Machine>.release(id, :visit(request), edit hand.state)
   } else {
@@ -548,7 +666,7 @@ test "states keep their threads if work reorders them while others are born and 
   _ = Safepoints<Machine>.return_all(stopped)
   Departures.end_stop(request)
 
-  expect Safepoints<Machine>.borrow(ThreadId(5), :thread, edit newborn) is some(:lent(_))
+  expect Safepoints<Machine>.borrow(ThreadId(5), :thread, edit newborn, false) is some(:lent(_, _))
   Safepoints<Machine>.release(ThreadId(5), :thread, edit newborn)
   expect all_steps() == [1, 2, 3, 4, 5].filter(steps => steps == 5 or steps != Int(evicted) % 5 + 1)
 }
@@ -562,7 +680,7 @@ test "a thread that's born during work that panics keeps its state" {
   var state = Machine { steps: 7 }
   id = Safepoints<Machine>.attach("bo", edit state, Machine.empty()).id
   Departures.end_stop(request)
-  expect Safepoints<Machine>.borrow(id, :thread, edit state) is some(:lent(_))
+  expect Safepoints<Machine>.borrow(id, :thread, edit state, false) is some(:lent(_, _))
   expect state.steps == 7 and thread_names() == ["bo"]
 }
 

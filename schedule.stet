@@ -123,9 +123,11 @@ pub fn Schedule.request_action(edit self, request: tasks.Notify) {
 
 // The methods from here to `leave` return the state's new holder, if they've handed it to anyone.
 
-// Has the broadcasts really join a thread's line, up to and including `last` if that's given.
+// Has the broadcasts really join a thread's line, up to and including `last` if that's given. A
+// state that goes to the pause isn't returned, since that's been counted already.
 pub fn Schedule.catch_up(edit self, position: Int, last: Holder? = none) -> Holder? {
   tested claim @is_stopped() == (old self).is_stopped()
+  tested claim if (old self).is_stopped() { result is none }
 
   if @broadcasts.is_empty() { return none }
 
@@ -143,13 +145,15 @@ pub fn Schedule.catch_up(edit self, position: Int, last: Holder? = none) -> Hold
     if broadcast.claimant == last { break }
   }
 
-  if is_in_use(handed_to) { @in_use += 1 }
   drop_finished(edit @broadcasts)
+  if not is_in_use(handed_to) { return none }
+
+  @in_use += 1
   handed_to
 }
 
 pub fn Schedule.end_suspension(edit self, position: Int, request: tasks.Notify) -> Holder? {
-  tested claim if (old self).is_stopped() { @is_stopped() and not is_in_use(result) }
+  tested claim if (old self).is_stopped() { @is_stopped() and result is none }
 
   earlier = @catch_up(position)
   next = @seats.value_at(position).custody.end_suspension(request)
@@ -159,7 +163,7 @@ pub fn Schedule.end_suspension(edit self, position: Int, request: tasks.Notify) 
 
 pub fn Schedule.join_line(edit self, position: Int, claimant: Holder) -> Holder? {
   require claimant != :pause
-  tested claim if (old self).is_stopped() { @is_stopped() and not is_in_use(result) }
+  tested claim if (old self).is_stopped() { @is_stopped() and result is none }
 
   earlier = @catch_up(position)
   next = @seats.value_at(position).custody.join_line(claimant)

@@ -23,7 +23,7 @@ test "a thread that's born or returns during a pause waits for its end" {
   _ = schedule.leave(ann, :thread)
   schedule.begin_pause()
   schedule.add(ThreadId(bo))
-  expect schedule.join_line(ann, :thread) == :pause and schedule.is_stopped()
+  expect schedule.join_line(ann, :thread) is none and schedule.is_stopped()
   expect schedule.end_pause() == [bo, ann].map(position => Handover { position, to: :thread })
 }
 

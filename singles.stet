@@ -34,10 +34,14 @@ pub fn Outside.visit<S: State, R: Owned, E>(
   request = tasks.Notify.new()
   _pending = PendingVisit { id, request }
   var state = S.empty()
-  loan = wait_for(request, () => Safepoints<S>.borrow(id, :visit(request), edit state))
-    else fail NotStopped.canceled
+  var loan = Safepoints<S>.borrow(id, :visit(request), edit state, false)
+  if loan is none {
+    close_lanes<S>(id)
+    loan = wait_for(request, () => Safepoints<S>.borrow(id, :visit(request), edit state, false))
+  }
 
-  if loan is :gone { fail NotStopped.no_such_thread }
+  if loan is none { fail NotStopped.canceled }
+  if loan is some(:gone) { fail NotStopped.no_such_thread }
 
   outcome = work(edit state) catch e {
     Safepoints<S>.release(id, :visit(request), edit state)
@@ -69,6 +73,7 @@ pub fn Outside.suspend<S: State, R: Owned, E>(id: ThreadId, meanwhile: fn() -> R
   request = tasks.Notify.new()
   _suspension = Suspension { id, request }
   Safepoints<S>.request_suspension(id, request)
+  close_lanes<S>(id)
 
   halt = wait_for(request, () => Safepoints<S>.halt(id)) else fail NotStopped.canceled
   match halt {

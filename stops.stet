@@ -56,6 +56,7 @@ pub fn Outside.stop_all<S: State, E>(
   request = tasks.Notify.new()
   _pending = PendingStop { request }
   Safepoints<S>.request_stop(Stop { request, sharing })
+  close_lanes<S>()
 
   var stopped = wait_for(request, () => Safepoints<S>.borrow_all(request))
     else fail StopCanceled { stragglers: Safepoints<S>.stragglers() }
@@ -70,8 +71,9 @@ pub fn Outside.stop_all<S: State, E>(
 
 unique type PendingStop { request: tasks.Notify } cleanup Departures.end_stop(request)
 
-// The latest pause. It has a report from when the last thread stops.
-type Pause { number: Size, began: MonotonicTime, report: Report? = none }
+// The latest pause. It has a report from when the last thread stops, and until then `slowest` is
+// the latest to have stopped.
+type Pause { number: Size, began: MonotonicTime, slowest: Identity? = none, report: Report? = none }
 
 // Begins a pause if any request is waiting for one.
 fn Coordinator.begin_next_pause(edit self) {
@@ -80,12 +82,12 @@ fn Coordinator.begin_next_pause(edit self) {
   @stops.admit()
   @schedule.begin_pause()
   @pause = Pause { number: @pause.number + 1, began: Clock.monotonic() }
-  @note_stop(none)
+  @note_stop()
 }
 
-// Starts the requests' turns if `thread` was the last that the pause was waiting for.
-fn Coordinator.note_stop(edit self, take thread: Identity?) {
-  if not @is_newly_stopped() { return }
+// Starts the requests' turns if the pause has just come to hold every state.
+fn Coordinator.note_stop(edit self) {
+  if not @schedule.is_stopped() or @pause.report is not none { return }
 
   time_to_stop = Clock.monotonic() - @pause.began
   @pause.report = Report {
@@ -93,13 +95,11 @@ fn Coordinator.note_stop(edit self, take thread: Identity?) {
     requests: @stops.admitted.size,
     time_to_stop,
     missed_target: time_to_stop > @options.pause_target,
-    slowest: thread,
+    slowest: @pause.slowest.take(),
   }
 
   @announce_turn()
 }
-
-fn Coordinator.is_newly_stopped(self) -> Bool { @schedule.is_stopped() and @pause.report is none }
 
 fn Coordinator.announce_turn(edit self) {
   if @stops.next_turn() is some(request) { request.wake_all() }
@@ -113,7 +113,7 @@ fn Coordinator.has_turn(self, request: tasks.Notify) -> Bool {
 fn Coordinator.evict_lost(edit self) {
   survivors = Set.of(@berths.held.map(berth => berth.id))
   for position in reverse 0..@members.size {
-    if not survivors.has(@schedule.id_at(position)) { @remove(position) }
+    if not survivors.has(@schedule.id_at(position)) { @evict(position) }
   }
 
   @berths.return_all(@schedule, [])

@@ -12,6 +12,8 @@ pub unique type Thread<S: State> {
   countdown: Countdown,
   last_yield: MonotonicTime,
   wake: tasks.Notify,
+  calls: CallPace = CallPace.new(),
+  lease: Size? = none,
   is_evicted: Bool = false,
 }
 
@@ -48,7 +50,7 @@ pub fn run_thread<S: State, R: Owned, E>(
   now = Clock.monotonic()
   countdown = Countdown.new(options, now)
   var thread = Thread { id, state, countdown, last_yield: now, wake }
-  if must_wait { thread.come_back(now) }
+  if must_wait { thread.wait_for_turn() }
   outcome = interpret(edit thread) catch e {
     thread.leave(attachment)
     fail e
@@ -77,8 +79,8 @@ pub fn Thread.blocking<S: State, R: Owned, E>(edit self, call: fn() -> R fails E
     fails Interrupted | E uses Departures, Clock, Safepoints, tasks {
   if @is_evicted { fail Interrupted.evicted }
 
-  left_at = Clock.monotonic()
-  Safepoints<S>.release(@id, :thread, edit @state)
+  left_at: MonotonicTime? = if @calls.must_time { Clock.monotonic() } else { none }
+  @step_aside()
   outcome = call() catch e {
     @come_back(left_at)
     fail e
@@ -96,13 +98,10 @@ fn Thread.check_in(edit self) {
   if not must_yield and @countdown.extend(now) { return }
 
   @countdown.restart(now)
-  duties = Safepoints<S>.check_in(@id)
-  if not duties.errands.is_empty() {
-    @perform(duties.errands)
-    @countdown.leave_out(Clock.monotonic() - now)
-  }
-
-  if not duties.must_stop and not must_yield { return }
+  @calls.time_next()
+  is_in_lane = @lease is some(lease) and Safepoints<S>.is_open(lease)
+  must_stop = not is_in_lane and @do_duties(now)
+  if not must_stop and not must_yield { return }
 
   // The thread steps aside even just to yield, so that no request waits for its core's other tasks.
   _ = @blocking(() => tasks.sleep(0s))
@@ -110,14 +109,63 @@ fn Thread.check_in(edit self) {
   if tasks.is_canceled() { fail Interrupted.canceled }
 }
 
-// Waits for the thread's turn, and takes its state back.
-fn Thread.come_back(edit self, left_at: MonotonicTime) {
-  // A cancel mustn't let the thread run while it's held, so the wait outlasts one.
-  loan = Safepoints<S>.borrow(@id, :thread, edit @state)
-    else as_cleanup(() => wait_for(@wake, () => Safepoints<S>.borrow(@id, :thread, edit @state)))
+// Returns whether the thread has to stop.
+fn Thread.do_duties(edit self, now: MonotonicTime) -> Bool {
+  duties = Safepoints<S>.check_in(@id, @calls.is_quick())
+  @lease = duties.lease
+  if not duties.errands.is_empty() {
+    @perform(duties.errands)
+    @countdown.leave_out(Clock.monotonic() - now)
+  }
+
+  duties.must_stop
+}
+
+// Leaves the state in the thread's lane, or else in its berth.
+inline fn Thread.step_aside(edit self) {
+  if @lease is some(lease) and @calls.is_quick() {
+    @state = Safepoints<S>.park(lease, replace(edit @state, S.empty())) else return
+  }
+
+  @lease = none
+  Safepoints<S>.release(@id, :thread, edit @state)
+}
+
+// Takes the state back after a call, which began at `left_at` if it's being timed.
+inline fn Thread.come_back(edit self, left_at: MonotonicTime?) {
+  if left_at is some(start) {
+    time = Clock.monotonic() - start
+    @calls.record(time)
+    @countdown.leave_out(time)
+  }
+
+  if @lease is some(lease) and take Safepoints<S>.unpark(lease) is some(state) {
+    @state = state
+  } else {
+    @wait_for_turn()
+  }
+}
+
+inline fn Thread.try_turn(edit self) -> Loan? {
+  Safepoints<S>.borrow(@id, :thread, edit @state, @calls.is_quick())
+}
+
+// Waits for the thread's turn, and takes its state from its berth.
+fn Thread.wait_for_turn(edit self) {
+  @lease = none
+  var loan = @try_turn()
+  if loan is none {
+    // A cancel mustn't let the thread run while it's held, so this wait outlasts one.
+    start = Clock.monotonic()
+    wake = @wake
+    loan = as_cleanup(() => wait_for(wake, () => @try_turn()))
+    @countdown.leave_out(Clock.monotonic() - start)
+  }
 
   match loan {
-    some(:lent(is_late)) => {
+    some(:lent(is_late, lease)) => {
+      @lease = lease
+
       // Each thread that has been woken counts as running. So if many are queued for one core and
       // each ran a whole countdown, the next request would wait for the sum of those.
       if is_late { @countdown.cut_short() }
@@ -129,8 +177,6 @@ fn Thread.come_back(edit self, left_at: MonotonicTime) {
       fail Interrupted.evicted
     }
   }
-
-  @countdown.leave_out(Clock.monotonic() - left_at)
 }
 
 // Does the actions that were asked for since the last check-in.

@@ -11,7 +11,9 @@ import tasks
 
 // A visit's or a suspension's number picks one of the threads that there are at the time.
 type Request = stop | stop_alone | ask | visit(u8) | suspend(u8) | suspend_and_stop(u8)
-type Step = poll | block | end_and_start_again | request(Request)
+
+// A few quick calls get a thread a lane, and `call_quickly` makes enough.
+type Step = poll | block | call_quickly | end_and_start_again | request(Request)
 
 type Script = thread(List<Step>) | outsider(List<Request>) | impatient(List<Request>)
 
@@ -215,6 +217,9 @@ fn live(steps: [Step]) {
       match step {
         :poll | :end_and_start_again => thread.poll()
         :block => _ = thread.blocking(() => tasks.sleep(0s))
+        :call_quickly => for _ in 0..5 {
+          thread.blocking(() => {})
+        }
         :request(request) => thread.blocking(() => make(request))
       }
 
@@ -226,21 +231,26 @@ fn live(steps: [Step]) {
 }
 
 // Stays blocked until everyone else has finished, so a request that waited for it would never end.
-fn sleep_through(scripts: Int, finished: tasks.Notify) {
+fn sleep_through(scripts: Int, finished: tasks.Notify, quick_calls: Int) {
   safepoints.run_thread("sleeper", Machine {}, (edit thread) => {
     Witness.set_alive(thread.id, true)
     interpret(edit thread, 0)
+    for _ in 0..quick_calls {
+      thread.blocking(() => {})
+    }
+
     _ = thread.blocking(() => finished.wait_until(() => Witness.finished() == scripts))
     interpret(edit thread, 1)
   })
 }
 
-fn play(scripts: [Script]) {
+// The sleeper makes `sleepers_calls` quick calls first.
+fn play(scripts: [Script], sleepers_calls: Int = 0) {
   finished = tasks.Notify.new()
   options = Options { max_countdown: 2 }
   with Safepoints, Departures = Coordinator<Machine>.new(options), Witness = Record {} {
     cores.each(scripts.size + 1, core => {
-      if core == scripts.size { return sleep_through(scripts.size, finished) }
+      if core == scripts.size { return sleep_through(scripts.size, finished, sleepers_calls) }
 
       match scripts[core] {
         :thread(steps) => for life in steps.split_where(step => step is :end_and_start_again) {
@@ -273,6 +283,7 @@ fn random_step(edit rng: random.Rng) -> Step {
     0 => :end_and_start_again
     1 => :request(random_request(edit rng))
     2..=6 => :block
+    7..=9 => :call_quickly
     else => :poll
   }
 }

@@ -1,0 +1,40 @@
+test "a lane gives a state back once, to its thread or to whoever closes it" {
+  var lane = Lane<Text>.new()
+  expect lane.park(64, "a") is none and lane.unpark(64) == "a" and lane.unpark(64) is none
+  expect lane.park(64, "b") is none and lane.close(64) == "b" and lane.unpark(64) is none
+  expect not lane.is_open(64) and lane.park(64, "c") == "c"
+}
+
+test "a close that comes late leaves the next lease alone" {
+  var lane = Lane<Text>.new()
+  expect lane.park(128, "a") is none and lane.close(64) is none
+  expect lane.is_open(128) and lane.unpark(128) == "a"
+}
+
+test "no lane is leased twice, and each lease's number is higher than all before" (ends: [u8]) {
+  var leases = Leases.new(), last = 0
+  for id in 0..lane_count + ends.size {
+    if ends.get(id - lane_count) is some(ended) { leases.end(ThreadId(Int(ended))) }
+
+    has_room = leases.current.size < lane_count
+    number = leases.grant(ThreadId(id))
+    expect (number is not none) == has_room and leases.of_thread(ThreadId(id)) == number
+    expect Set.of(leases.current.map(lease => lease.number % lane_count)).size
+      == leases.current.size
+    if number is some(new) { expect new > replace(edit last, new) }
+  }
+}
+
+test "calls count as quick after a few in a row, until one that's timed is slow" {
+  var pace = CallPace.new()
+  for _ in 0..quick_streak {
+    expect pace.must_time and not pace.is_quick()
+    pace.record(1us)
+  }
+
+  expect pace.is_quick() and not pace.must_time
+  pace.time_next()
+  expect pace.is_quick() and pace.must_time
+  pace.record(1ms)
+  expect pace.must_time and not pace.is_quick()
+}
