@@ -36,7 +36,7 @@ pub port Safepoints<S: State> {
 // These also run after a panic, and are safe to repeat. They have a port of their own because a
 // cleanup can't name a type parameter.
 pub port Departures {
-  internal detach(id: ThreadId)
+  internal detach(id: ThreadId) -> Size?
   internal end_stop(request: tasks.Notify)
   internal end_ask(request: tasks.Notify)
   internal end_visit(id: ThreadId, request: tasks.Notify)
@@ -254,9 +254,12 @@ pub Coordinator<S> is Safepoints<S> {
 }
 
 pub Coordinator<S> is Departures {
-  fn detach(edit self, id: ThreadId) uses Clock, tasks {
-    if @leases.of_thread(id) is some(lease) { _ = @lanes[lease % lane_count].close(lease) }
+  // Returns the thread's lease, if it had one. A state that was parked under that is dropped.
+  fn detach(edit self, id: ThreadId) -> Size? uses Clock, tasks {
+    lease = @leases.of_thread(id)
+    if lease is some(number) { _ = @lanes[number % lane_count].close(number) }
     if @schedule.position(id) is some(position) { @evict(position) }
+    lease
   }
 
   fn end_stop(edit self, request: tasks.Notify) uses Clock, tasks {

@@ -13,7 +13,7 @@ import ./lanes { CallPace, Lane, Lease, Leases, lane_count }
 import ./schedule { Schedule }
 import ./stop_queue { Stop, StopQueue }
 
-part coordinator, berths, threads, stops, actions, singles
+part coordinator, striped, berths, threads, stops, actions, singles
 
 // What one thread of your interpreter keeps, such as its stack.
 pub trait State: Owned {

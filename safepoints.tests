@@ -578,6 +578,23 @@ test "a thread that panics in a call gives up its lane, and the state in it" {
   expect Safepoints<Machine>.leases().is_empty() and Safepoints<Machine>.unpark(lane_count) is none
 }
 
+test "a striped coordinator reaches a state in a lane, and drops one whose thread panics" {
+  sim.allow_panics(1)
+  with Safepoints, Departures = StripedCoordinator<Machine>.new() {
+    (report, ann) =
+      tasks.all(() => after(1ms, () => add_to_all(100)), () => parked_thread("ann", 1h))
+    expect ann == 100 and report.slowest is none
+
+    expect tasks.isolated(() => run_thread("bo", Machine {}, (edit thread) => {
+      get_lane(edit thread)
+      expect thread.lease == 3 * lane_count
+      thread.blocking(() => { panic("a bug") })
+    })) fails _
+
+    expect thread_names().is_empty() and Safepoints<Machine>.unpark(3 * lane_count) is none
+  }
+}
+
 test "a thread whose state is on its way from a lane waits for it, or is evicted if it's lost" {
   is_lost = each(false, true)
   (_, outcome) = tasks.all(
@@ -586,7 +603,7 @@ test "a thread whose state is on its way from a lane waits for it, or is evicted
       _ = Safepoints<Machine>.close(number) else panic("ann's state is parked")
       after(1s, () => {
         if is_lost {
-          Departures.detach(thread)
+          _ = Departures.detach(thread)
         } else {
           Safepoints<Machine>.deliver(thread, Machine { steps: 7 })
         }
@@ -631,12 +648,12 @@ test "a state that comes back for an evicted thread is dropped" {
   if each(true, false) {
     expect Safepoints<Machine>.borrow(id, :visit(request), edit hand.state, false)
       is some(:lent(_, _))
-    Departures.detach(id)
+    _ = Departures.detach(id)
     Safepoints<Machine>.release(id, :visit(request), edit hand.state)
   } else {
     expect Safepoints<Machine>.request_action(request, :add(1)) == 1
     expect Safepoints<Machine>.next_step(request, edit hand) is some(:stand_in)
-    Departures.detach(id)
+    _ = Departures.detach(id)
     expect Safepoints<Machine>.next_step(request, edit hand) == :done([], [id])
   }
 
@@ -662,7 +679,7 @@ test "states keep their threads if work reorders them while others are born and 
 
   var newborn = Machine { steps: 5 }
   expect Safepoints<Machine>.attach("bo", edit newborn, Machine.empty()).must_wait
-  if ids.get(Int(evicted) % 5) is some(id) { Departures.detach(id) }
+  if ids.get(Int(evicted) % 5) is some(id) { _ = Departures.detach(id) }
   _ = Safepoints<Machine>.return_all(stopped)
   Departures.end_stop(request)
 

@@ -171,7 +171,7 @@ fn Thread.wait_for_turn(edit self) {
       if is_late { @countdown.cut_short() }
     }
     some(:gone) | none => {
-      Departures.detach(@id)
+      _ = Departures.detach(@id)
       @is_evicted = true
       @countdown.cut_short()
       fail Interrupted.evicted

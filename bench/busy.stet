@@ -1,11 +1,14 @@
 // A busy interpreter: three runners, 2,000 sleepers and 100,000 short threads, under a profiler,
 // two requesters of full stops and a debugger. Time the whole program.
 //
-// Each requester has a core of its own. With the argument `together`, they all share one.
+// Each requester has a core of its own. With the argument `together`, they all share one. With
+// `striped`, the coordinator is a StripedCoordinator.
 
 import cores
 import random
-import safepoints { Coordinator, Departures, NotStopped, Outside, Safepoints, State, Thread }
+import safepoints {
+  Coordinator, Departures, NotStopped, Outside, Safepoints, State, StripedCoordinator, Thread,
+}
 import tasks
 
 const runners = 3
@@ -150,10 +153,8 @@ fn make_requests(role: Int) {
   }
 }
 
-fn main() {
-  are_together = Env.args().any(arg => arg == "together")
-  start = Clock.monotonic()
-  with Safepoints, Departures = Coordinator<Machine>.new(), Progress = Jobs { left: runners + 1 } {
+fn run_everything(are_together: Bool) {
+  with Progress = Jobs { left: runners + 1 } {
     cores.each(if are_together { 6 } else { 9 }, core => match core {
       0..=2 => run_runner("runner {core}")
       3 => run_sleepers()
@@ -164,6 +165,16 @@ fn main() {
         make_requests(core - 5)
       }
     })
+  }
+}
+
+fn main() {
+  are_together = Env.args().any(arg => arg == "together")
+  start = Clock.monotonic()
+  if Env.args().any(arg => arg == "striped") {
+    with Safepoints, Departures = StripedCoordinator<Machine>.new() { run_everything(are_together) }
+  } else {
+    with Safepoints, Departures = Coordinator<Machine>.new() { run_everything(are_together) }
   }
 
   Console.print("in all: {Clock.monotonic() - start}")

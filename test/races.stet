@@ -5,7 +5,8 @@
 import cores
 import random
 import safepoints {
-  Coordinator, Departures, NotStopped, Options, Outside, Safepoints, State, Thread, ThreadId,
+  Coordinator, Departures, NotStopped, Options, Outside, Safepoints, State, StripedCoordinator,
+  Thread, ThreadId,
 }
 import tasks
 
@@ -245,10 +246,22 @@ fn sleep_through(scripts: Int, finished: tasks.Notify, quick_calls: Int) {
 }
 
 // The sleeper makes `sleepers_calls` quick calls first.
-fn play(scripts: [Script], sleepers_calls: Int = 0) {
-  finished = tasks.Notify.new()
+fn play(scripts: [Script], sleepers_calls: Int = 0, is_striped: Bool = false) {
   options = Options { max_countdown: 2 }
-  with Safepoints, Departures = Coordinator<Machine>.new(options), Witness = Record {} {
+  if is_striped {
+    with Safepoints, Departures = StripedCoordinator<Machine>.new(options) {
+      play_scripts(scripts, sleepers_calls)
+    }
+  } else {
+    with Safepoints, Departures = Coordinator<Machine>.new(options) {
+      play_scripts(scripts, sleepers_calls)
+    }
+  }
+}
+
+fn play_scripts(scripts: [Script], sleepers_calls: Int) {
+  finished = tasks.Notify.new()
+  with Witness = Record {} {
     cores.each(scripts.size + 1, core => {
       if core == scripts.size { return sleep_through(scripts.size, finished, sleepers_calls) }
 
@@ -299,8 +312,10 @@ fn main() {
     requests = List.filled_by(steps / 20, _ => random_request(edit rng))
     scripts.extend([:outsider(requests), :outsider(requests.reversed()), :impatient(requests)])
 
-    start = Clock.monotonic()
-    play(scripts)
-    Console.print("{threads} threads took {steps} steps each in {Clock.monotonic() - start}")
+    for is_striped in [false, true] {
+      start = Clock.monotonic()
+      play(scripts, sleepers_calls: 5, is_striped: is_striped)
+      Console.print("{threads} threads took {steps} steps each in {Clock.monotonic() - start}")
+    }
   }
 }

@@ -40,17 +40,14 @@ test "requests are given up while others go on" {
 
 test "requests race with threads that have lanes" {
   request = each(Request.stop, :ask, :visit(1), :suspend(1))
-  expect simulate(
-    only: [],
-    () => play(
-      scripts: [
-        :thread([:call_quickly, :poll, :poll, :block, :call_quickly]),
-        :thread([:call_quickly, :request(request), :call_quickly]),
-        :outsider([request, request, request]),
-      ],
-      sleepers_calls: 5,
-    ),
-  ) succeeds
+  is_striped = each(false, true)
+  scripts: List<Script> = [
+    :thread([:call_quickly, :poll, :poll, :block, :call_quickly]),
+    :thread([:call_quickly, :request(request), :call_quickly]),
+    :outsider([request, request, request]),
+  ]
+
+  expect simulate(only: [], () => play(scripts, 5, is_striped)) succeeds
 }
 
 test "the rules hold whatever everyone does" (ann: Steps, bo: Steps, cy: Requests, di: Requests) {

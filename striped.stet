@@ -1,0 +1,62 @@
+// A coordinator whose lanes each have a lock of their own, so that the quick blocking calls of
+// different cores never meet.
+part of safepoints
+
+// Provide it just as you would a Coordinator:
+//
+//     with Safepoints, Departures = StripedCoordinator<Machine>.new() { … }
+//
+// It never copies a state where a Coordinator wouldn't. But Stet only lets a generic provider have
+// parts if the state and its answers can be copied, which is why this isn't the only kind.
+pub type StripedCoordinator<S: Copy + State of Copy> { options: Options }
+
+pub fn StripedCoordinator.new(options: Options = Options {}) -> StripedCoordinator<S> {
+  StripedCoordinator { options }
+}
+
+pub StripedCoordinator<S> is Safepoints<S> {
+  with Safepoints, Departures = Coordinator<S>.new(@options)
+  with Stripes = List.filled_by(lane_count, _ => Stripe<S> { lane: Lane.new() })
+
+  forward threads, attach, check_in, begin_leaving, borrow, release, leases, deliver
+  forward request_stop, borrow_all, return_all, stragglers
+  forward request_action, answer, next_step, cancel_action, request_suspension, halt
+
+  fn park(self, lease: Size, take state: S) -> S? uses Stripes { Stripes<S>.park(lease, state) }
+
+  fn unpark(self, lease: Size) -> S? uses Stripes { Stripes<S>.unpark(lease) }
+
+  fn is_open(self, lease: Size) -> Bool uses Stripes { Stripes<S>.is_open(lease) }
+
+  fn close(self, lease: Size) -> S? uses Stripes { Stripes<S>.close(lease) }
+}
+
+pub StripedCoordinator<S> is Departures {
+  forward end_stop, end_ask, end_visit, end_suspension
+
+  fn detach(self, id: ThreadId) -> Size? uses Departures, Stripes {
+    lease = try Departures.detach(id)
+    _ = Stripes<S>.close(lease)
+    lease
+  }
+}
+
+// A lease's number picks its stripe.
+port Stripes<S: State> {
+  park(lease: Int, take state: S) -> S?
+  unpark(lease: Int) -> S?
+  is_open(lease: Int) readonly -> Bool
+  close(lease: Int) -> S?
+}
+
+locked type Stripe<S: State> { lane: Lane<S> }
+
+Stripe<S> is Stripes<S> {
+  fn park(edit self, lease: Int, take state: S) -> S? { @lane.park(lease, state) }
+
+  fn unpark(edit self, lease: Int) -> S? { @lane.unpark(lease) }
+
+  fn is_open(self, lease: Int) -> Bool { @lane.is_open(lease) }
+
+  fn close(edit self, lease: Int) -> S? { @lane.close(lease) }
+}
