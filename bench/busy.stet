@@ -16,6 +16,7 @@ const runner_steps = 1_000_000_000
 const polls_per_call = 200
 const sleepers = 2000
 const short_threads = 100_000
+const short_at_once = 4
 const burst_steps = 1000
 
 data Machine { hash: u64 = 1, samples: Int = 0 }
@@ -77,13 +78,16 @@ fn run_sleepers() {
 
 fn run_short_threads() {
   start = Clock.monotonic()
-  tasks.each_index(short_threads, max_tasks: 4, _ => {
-    safepoints.run_thread(
-      "short",
-      Machine {},
-      (edit thread) => take_steps(edit thread, burst_steps),
-    )
-  })
+  tasks.each_index(
+    short_at_once,
+    _ => for _ in 0..short_threads / short_at_once {
+      safepoints.run_thread(
+        "short",
+        Machine {},
+        (edit thread) => take_steps(edit thread, burst_steps),
+      )
+    },
+  )
 
   Console.print("short threads: {Clock.monotonic() - start}")
   Progress.finish_one()
