@@ -6,6 +6,7 @@ pub port Safepoints<S: State> {
   internal threads() readonly -> List<Identity>
 
   internal attach(name: Str, edit state: S, take stand_in: S) -> Admission
+  internal wake_of(id: ThreadId) readonly -> tasks.Notify?
   internal check_in(id: ThreadId, wants_lane: Bool) -> Duties<S.Action>
   internal begin_leaving(id: ThreadId) -> List<Errand<S.Action>>
 
@@ -67,7 +68,7 @@ pub locked type Coordinator<S: State> {
 type Member { name: Text, wake: tasks.Notify, is_lent: Bool, woken_at: MonotonicTime? = none }
 
 // A thread that must wait has left its state with the coordinator.
-data Admission { id: ThreadId, wake: tasks.Notify, options: Options, must_wait: Bool }
+data Admission { id: ThreadId, options: Options, must_wait: Bool }
 data Duties<Action: Owned> { errands: List<Errand<Action>>, must_stop: Bool, lease: Size? }
 type Halt = stopped | gone
 
@@ -91,8 +92,10 @@ pub Coordinator<S> is Safepoints<S> {
     @members.push(Member { name, wake, is_lent: not must_wait })
     @lent += Int(not must_wait)
     @schedule.add(id)
-    Admission { id, wake, options: @options, must_wait }
+    Admission { id, options: @options, must_wait }
   }
+
+  fn wake_of(self, id: ThreadId) -> tasks.Notify? { @members[try @schedule.position(id)].wake }
 
   fn check_in(edit self, id: ThreadId, wants_lane: Bool) -> Duties<S.Action> uses Clock, tasks {
     position = @position_of_running(id)

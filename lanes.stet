@@ -77,7 +77,7 @@ pub fn Leases.end(edit self, thread: ThreadId) {
 // Whether a thread's blocking calls are quick. Reading the clock would take as long as such a call,
 // so once they are, only one is timed for each check-in. The others count as time spent
 // interpreting, which can only make the countdown shorter.
-pub type CallPace { streak: Int = 0, pub readonly must_time: Bool = true }
+pub type CallPace { streak: u8 = 0, pub readonly must_time: Bool = true }
 
 pub fn CallPace.new() -> CallPace { CallPace {} }
 

@@ -701,6 +701,28 @@ test "a thread that's born during work that panics keeps its state" {
   expect state.steps == 7 and thread_names() == ["bo"]
 }
 
+unique type Handle { number: Int = 0 }
+
+Handle is State {
+  fn empty() -> Handle { Handle {} }
+
+  fn perform(edit self, number: Int) -> Handle { replace(edit self, Handle { number }) }
+}
+
+fn handles_coordinator() -> Coordinator<Handle> { Coordinator.new() }
+
+test "a Coordinator takes states and answers that can't be copied" {
+  with Safepoints, Departures = handles_coordinator() {
+    run_thread("ann", Handle { number: 1 }, (edit thread) => {
+      for _ in 0..5 {
+        thread.blocking(() => {})
+      }
+
+      expect thread.ask_all(2)[0].answer.number == 1 and thread.state.number == 2
+    })
+  }
+}
+
 test "failures say what happened" {
   ann = Identity { id: ThreadId(1), name: "ann" }
   expect "{StopCanceled { stragglers: [] }}" == "a full stop was given up. Not stopped: none"

@@ -18,7 +18,7 @@ pub StripedCoordinator<S> is Safepoints<S> {
   with Safepoints, Departures = Coordinator<S>.new(@options)
   with Stripes = List.filled_by(lane_count, _ => Stripe<S> { lane: Lane.new() })
 
-  forward threads, attach, check_in, begin_leaving, borrow, release, leases, deliver
+  forward threads, attach, wake_of, check_in, begin_leaving, borrow, release, leases, deliver
   forward request_stop, borrow_all, return_all, stragglers
   forward request_action, answer, next_step, cancel_action, request_suspension, halt
 

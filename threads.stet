@@ -6,12 +6,13 @@ part of safepoints
 const time_slice = 1ms
 
 // An interpreter thread. It can be a core's only task, or share the core with others.
+//
+// It lies in its task's frame, whose memory comes in steps of 512 bytes, so keep it small.
 pub unique type Thread<S: State> {
   pub readonly id: ThreadId,
   pub state: S,
   countdown: Countdown,
   last_yield: MonotonicTime,
-  wake: tasks.Notify,
   calls: CallPace = CallPace.new(),
   lease: Size? = none,
   is_evicted: Bool = false,
@@ -44,12 +45,12 @@ pub fn run_thread<S: State, R: Owned, E>(
   take state: S,
   interpret: fn(edit Thread<S>) -> R fails E,
 ) -> R fails Interrupted | E uses Departures, Clock, Safepoints, tasks {
-  Admission { id, wake, options, must_wait } = Safepoints<S>.attach(name, edit state, S.empty())
+  Admission { id, options, must_wait } = Safepoints<S>.attach(name, edit state, S.empty())
   attachment = Attachment { id }
 
   now = Clock.monotonic()
   countdown = Countdown.new(options, now)
-  var thread = Thread { id, state, countdown, last_yield: now, wake }
+  var thread = Thread { id, state, countdown, last_yield: now }
   if must_wait { thread.wait_for_turn() }
   outcome = interpret(edit thread) catch e {
     thread.leave(attachment)
@@ -79,7 +80,7 @@ pub fn Thread.blocking<S: State, R: Owned, E>(edit self, call: fn() -> R fails E
     fails Interrupted | E uses Departures, Clock, Safepoints, tasks {
   if @is_evicted { fail Interrupted.evicted }
 
-  left_at: MonotonicTime? = if @calls.must_time { Clock.monotonic() } else { none }
+  left_at = if @calls.must_time { Clock.monotonic() } else { MonotonicTime.distant_past() }
   @step_aside()
   outcome = call() catch e {
     @come_back(left_at)
@@ -132,9 +133,9 @@ inline fn Thread.step_aside(edit self) {
 }
 
 // Takes the state back after a call, which began at `left_at` if it's being timed.
-inline fn Thread.come_back(edit self, left_at: MonotonicTime?) {
-  if left_at is some(start) {
-    time = Clock.monotonic() - start
+inline fn Thread.come_back(edit self, left_at: MonotonicTime) {
+  if @calls.must_time {
+    time = Clock.monotonic() - left_at
     @calls.record(time)
     @countdown.leave_out(time)
   }
@@ -157,8 +158,11 @@ fn Thread.wait_for_turn(edit self) {
   if loan is none {
     // A cancel mustn't let the thread run while it's held, so this wait outlasts one.
     start = Clock.monotonic()
-    wake = @wake
-    loan = as_cleanup(() => wait_for(wake, () => @try_turn()))
+    loan = match Safepoints<S>.wake_of(@id) {
+      some(wake) => as_cleanup(() => wait_for(wake, () => @try_turn()))
+      none => :gone
+    }
+
     @countdown.leave_out(Clock.monotonic() - start)
   }
 
