@@ -65,7 +65,13 @@ pub locked type Coordinator<S: State> {
 
 // A member is lent while the thread, a visit or an action has its state. `woken_at` is when a
 // thread that had to wait got its turn, until it collects its state.
-type Member { name: Text, wake: tasks.Notify, is_lent: Bool, woken_at: MonotonicTime? = none }
+type Member {
+  name: Text,
+  wake: tasks.Notify,
+  is_lent: Bool,
+  has_lease: Bool = false,
+  woken_at: MonotonicTime? = none,
+}
 
 // A thread that must wait has left its state with the coordinator.
 data Admission { id: ThreadId, options: Options, must_wait: Bool }
@@ -99,7 +105,7 @@ pub Coordinator<S> is Safepoints<S> {
 
   fn check_in(edit self, id: ThreadId, wants_lane: Bool) -> Duties<S.Action> uses Clock, tasks {
     position = @position_of_running(id)
-    @leases.end(id)
+    @end_lease(position)
     errands = @take_errands(position)
     must_stop = @is_awaited(position)
     Duties { errands, must_stop, lease: if wants_lane { @offer_lane(position) } else { none } }
@@ -296,7 +302,7 @@ inline fn Coordinator.put_back(edit self, position: Int, holder: Holder, edit st
   @mark_lent(position, false)
   @berths.exchange(@schedule, position, edit state)
   if holder == :thread {
-    @leases.end(@schedule.id_at(position))
+    @end_lease(position)
     @wake_suspenders(position)
   }
 }
@@ -308,12 +314,19 @@ fn Coordinator.is_awaited(self, position: Int) -> Bool {
 }
 
 fn Coordinator.offer_lane(edit self, position: Int) -> Size? {
+  if @leases.current.size == lane_count { return none }
+
   @catch_up(position)
   if @is_awaited(position) { return none }
 
   lease = try @leases.grant(@schedule.id_at(position))
   if lease % lane_count == @lanes.size { @lanes.push(Lane.new()) }
+  @members[position].has_lease = true
   lease
+}
+
+inline fn Coordinator.end_lease(edit self, position: Int) {
+  if replace(edit @members[position].has_lease, false) { @leases.end(@schedule.id_at(position)) }
 }
 
 fn Coordinator.identity(self, position: Int) -> Identity {
@@ -353,7 +366,7 @@ fn Coordinator.remove(edit self, position: Int) {
 
   @wake_suspenders(position)
   @leaving.retain(other => other != id)
-  @leases.end(id)
+  @end_lease(position)
   if @schedule.is_pausing and @schedule.holder(position) != :pause {
     @pause.slowest = @identity(position)
   }

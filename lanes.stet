@@ -9,10 +9,12 @@ import ./schedule { ThreadId }
 
 pub const lane_count = 64
 
-// A call is quick if it takes no longer than this, and a thread needs this many in a row for a
-// lane.
-const quick_call = 10us
-const quick_streak = 4
+const quick_call = 10us  // A call is quick if it takes no longer than this.
+
+// How many quick calls in a row get a thread a lane, and how many stop its calls from being timed.
+// A slow call that isn't timed makes the countdown start over, which costs as much as many timings.
+const streak_for_lane = 4
+const streak_for_trust = 200
 
 // A number is never used twice, and modulo `lane_count` it's the lane.
 pub data Lease { thread: ThreadId, number: Size }
@@ -75,17 +77,17 @@ pub fn Leases.end(edit self, thread: ThreadId) {
 }
 
 // Whether a thread's blocking calls are quick. Reading the clock would take as long as such a call,
-// so once they are, only one is timed for each check-in. The others count as time spent
+// so after a long streak only one is timed for each check-in. The others count as time spent
 // interpreting, which can only make the countdown shorter.
 pub type CallPace { streak: u8 = 0, pub readonly must_time: Bool = true }
 
 pub fn CallPace.new() -> CallPace { CallPace {} }
 
-pub fn CallPace.is_quick(self) -> Bool { @streak >= quick_streak }
+pub fn CallPace.is_quick(self) -> Bool { @streak >= streak_for_lane }
 
 pub fn CallPace.record(edit self, time: Duration) {
-  @streak = if time <= quick_call { min(@streak + 1, quick_streak) } else { 0 }
-  @must_time = not @is_quick()
+  @streak = if time <= quick_call { min(@streak + 1, streak_for_trust) } else { 0 }
+  @must_time = @streak < streak_for_trust
 }
 
 pub fn CallPace.time_next(edit self) { @must_time = true }

@@ -27,8 +27,8 @@ test "no lane is leased twice, and each lease's number is higher than all before
 
 test "calls count as quick after a few in a row, until one that's timed is slow" {
   var pace = CallPace.new()
-  for _ in 0..quick_streak {
-    expect pace.must_time and not pace.is_quick()
+  for calls in 0..streak_for_trust {
+    expect pace.must_time and pace.is_quick() == (calls >= streak_for_lane)
     pace.record(1us)
   }
 

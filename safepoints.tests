@@ -499,17 +499,17 @@ fn parked_thread(name: Str, time: Duration) -> Int {
   })
 }
 
-test "quick calls don't read the clock, and keep the state" {
+test "only the first 200 quick calls read the clock, and all keep the state" {
   run_thread("ann", Machine {}, (edit thread) => {
-    for _ in 0..1000 {
+    for _ in 0..10_000 {
       thread.state.steps += 1
       thread.blocking(() => {})
     }
 
-    expect thread.state.steps == 1000
+    expect thread.state.steps == 10_000
   })
 
-  expect Clock.monotonic.calls.size < 20
+  expect Clock.monotonic.calls.size < 410
 }
 
 test "no request waits for a thread that's blocked in a lane" {
@@ -587,11 +587,11 @@ test "a striped coordinator reaches a state in a lane, and drops one whose threa
 
     expect tasks.isolated(() => run_thread("bo", Machine {}, (edit thread) => {
       get_lane(edit thread)
-      expect thread.lease == 3 * lane_count
+      expect thread.lease == 2 * lane_count
       thread.blocking(() => { panic("a bug") })
     })) fails _
 
-    expect thread_names().is_empty() and Safepoints<Machine>.unpark(3 * lane_count) is none
+    expect thread_names().is_empty() and Safepoints<Machine>.unpark(2 * lane_count) is none
   }
 }
 
