@@ -26,6 +26,8 @@ pub type Lane<T: Owned> {
   pub readonly state: T? = none,
   padding: [u8; 128] = [0; 128],
 }
+  // A lease that's been closed stays closed.
+  claim every pub method { @closed_through >= old @closed_through }
 
 pub fn Lane.new() -> Lane<T> { Lane {} }
 
@@ -33,6 +35,8 @@ pub fn Lane.is_open(self, lease: Size) -> Bool { lease > @closed_through }
 
 // Gives the state back if the lease has been closed.
 pub inline fn Lane.park(edit self, lease: Size, take state: T) -> T? {
+  claim (result is none) == (lease > old @closed_through)
+
   if not @is_open(lease) { return state }
 
   @parked_by = lease
@@ -46,6 +50,9 @@ pub inline fn Lane.unpark(edit self, lease: Size) -> T? {
 
 // Returns the state, if it's parked. A close that comes late doesn't disturb the lane's next lease.
 pub fn Lane.close(edit self, lease: Size) -> T? {
+  claim lease <= @closed_through and (@parked_by != lease or @state is none)
+  claim (result is not none) == (old @parked_by == lease and old @state is not none)
+
   @closed_through = max(@closed_through, lease)
   @unpark(lease)
 }

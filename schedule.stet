@@ -30,21 +30,21 @@ pub type Schedule {
   paused: List<ThreadId> = [],
   pub readonly is_pausing: Bool = false,
 }
-  tested claim @in_use == @seats.values().count(seat => is_in_use(seat.custody.holder))
-  tested claim every i in 0..@broadcasts.size {
+  claim @in_use == @seats.values().count(seat => is_in_use(seat.custody.holder))
+  claim every i in 0..@broadcasts.size {
     every j in 0..i { @broadcasts[j].serial < @broadcasts[i].serial }
   }
 
-  tested claim every next in @broadcasts {
+  claim every next in @broadcasts {
     next.serial <= @last_serial
       and next.lines_to_join == @seats.values().count(seat => seat.seen < next.serial)
       and (next.claimant == :pause or (next.claimant is :action(_) and next.lines_to_join > 0))
   }
 
-  tested claim @broadcasts.count(next => next.claimant == :pause) == Int(@is_pausing)
+  claim @broadcasts.count(next => next.claimant == :pause) == Int(@is_pausing)
 
   // A pause leaves no thread out, and keeps none once it's over.
-  tested claim every id, seat in @seats {
+  claim every id, seat in @seats {
     seat.seen <= @last_serial
       and seat.custody.has(:pause)
         == @broadcasts.any(next => next.claimant == :pause and next.serial <= seat.seen)
@@ -81,8 +81,7 @@ pub fn Schedule.first_broadcast(self) -> Holder? { @broadcasts.first()?.claimant
 
 // Whether a full stop is in force.
 pub fn Schedule.is_stopped(self) -> Bool {
-  tested claim result
-    == (@is_pausing and every position in 0..@seats.size { @holder(position) == :pause })
+  claim result == (@is_pausing and every position in 0..@seats.size { @holder(position) == :pause })
 
   @in_use == 0 and @first_broadcast() == :pause
 }
@@ -90,14 +89,14 @@ pub fn Schedule.is_stopped(self) -> Bool {
 // No action that has already been requested is for the new thread.
 pub fn Schedule.add(edit self, id: ThreadId) {
   require @position(id) is none
-  tested claim @is_stopped() == (old self).is_stopped()
+  claim @is_stopped() == (old self).is_stopped()
 
   @seats[id] = Seat { custody: Custody.new(@is_pausing), seen: @last_serial }
   if @is_pausing { @paused.push(id) } else { @in_use += 1 }
 }
 
 pub fn Schedule.remove(edit self, position: Int) {
-  tested claim if (old self).is_stopped() { @is_stopped() }
+  claim if (old self).is_stopped() { @is_stopped() }
 
   seat = @seats.swap_remove(@id_at(position)) else panic("the id is in the map")
   if is_in_use(seat.custody.holder) { @in_use -= 1 }
@@ -105,18 +104,18 @@ pub fn Schedule.remove(edit self, position: Int) {
     if broadcast.serial > seat.seen { broadcast.lines_to_join -= 1 }
   }
 
-  drop_finished(edit @broadcasts)
+  @broadcasts.retain(broadcast => broadcast.lines_to_join > 0 or broadcast.claimant == :pause)
 }
 
 pub fn Schedule.suspend(edit self, position: Int, request: tasks.Notify) {
-  tested claim @is_stopped() == (old self).is_stopped()
+  claim @is_stopped() == (old self).is_stopped()
 
   @seats.value_at(position).custody.suspend(request)
 }
 
 // Has an action wait for the state of every thread that there is now.
 pub fn Schedule.request_action(edit self, request: tasks.Notify) {
-  tested claim @is_stopped() == (old self).is_stopped()
+  claim @is_stopped() == (old self).is_stopped()
 
   if not @seats.is_empty() { @broadcast(:action(request)) }
 }
@@ -126,34 +125,25 @@ pub fn Schedule.request_action(edit self, request: tasks.Notify) {
 // Has the broadcasts really join a thread's line, up to and including `last` if that's given. A
 // state that goes to the pause isn't returned, since that's been counted already.
 pub fn Schedule.catch_up(edit self, position: Int, last: Holder? = none) -> Holder? {
-  tested claim @is_stopped() == (old self).is_stopped()
-  tested claim if (old self).is_stopped() { result is none }
+  claim @is_stopped() == (old self).is_stopped()
+  claim if (old self).is_stopped() { result is none }
 
   if @broadcasts.is_empty() { return none }
 
-  id = @id_at(position)
-  edit seat = @seats.value_at(position)
+  through = @broadcasts.first_where(next => next.claimant == last)?.serial else @last_serial
   var handed_to: Holder? = none
-  for edit broadcast in @broadcasts {
-    if broadcast.serial > seat.seen {
-      seat.seen = broadcast.serial
-      broadcast.lines_to_join -= 1
-      if broadcast.claimant == :pause { @paused.push(id) }
-      if seat.custody.join_line(broadcast.claimant) is some(holder) { handed_to = holder }
-    }
+  while @first_unseen(position) is some(index) and @broadcasts[index].serial <= through {
+    invariant @is_stopped() == (old self).is_stopped()
+    invariant if (old self).is_stopped() { handed_to is none }
 
-    if broadcast.claimant == last { break }
+    handed_to = @join_broadcast(position, index) else handed_to
   }
 
-  drop_finished(edit @broadcasts)
-  if not is_in_use(handed_to) { return none }
-
-  @in_use += 1
   handed_to
 }
 
 pub fn Schedule.end_suspension(edit self, position: Int, request: tasks.Notify) -> Holder? {
-  tested claim if (old self).is_stopped() { @is_stopped() and result is none }
+  claim if (old self).is_stopped() { @is_stopped() and result is none }
 
   earlier = @catch_up(position)
   next = @seats.value_at(position).custody.end_suspension(request)
@@ -163,7 +153,7 @@ pub fn Schedule.end_suspension(edit self, position: Int, request: tasks.Notify) 
 
 pub fn Schedule.join_line(edit self, position: Int, claimant: Holder) -> Holder? {
   require claimant != :pause
-  tested claim if (old self).is_stopped() { @is_stopped() and result is none }
+  claim if (old self).is_stopped() { @is_stopped() and result is none }
 
   earlier = @catch_up(position)
   next = @seats.value_at(position).custody.join_line(claimant)
@@ -174,7 +164,7 @@ pub fn Schedule.join_line(edit self, position: Int, claimant: Holder) -> Holder?
 // An action that hasn't joined the line yet isn't returned, since its requester will come for it.
 pub fn Schedule.leave(edit self, position: Int, claimant: Holder) -> Holder? {
   require claimant != :pause
-  tested claim if (old self).is_stopped() { @is_stopped() and result is none }
+  claim if (old self).is_stopped() { @is_stopped() and result is none }
 
   edit custody = @seats.value_at(position).custody
   had_turn = custody.holder == claimant
@@ -188,11 +178,11 @@ pub fn Schedule.leave(edit self, position: Int, claimant: Holder) -> Holder? {
 // Takes every state that's free at once, and waits for the others.
 pub fn Schedule.begin_pause(edit self) {
   require not @is_pausing
-  tested claim @is_pausing
+  claim @is_pausing
 
   // A thread that's blocked in an outside call isn't waited for, and no state that's in use is
   // taken.
-  tested claim every position in 0..@seats.size {
+  claim every position in 0..@seats.size {
     @holder(position) == ((old self).holder(position) else :pause)
   }
 
@@ -201,10 +191,19 @@ pub fn Schedule.begin_pause(edit self) {
 
 // Hands each state on at once, so that the threads which were waiting run before another pause.
 pub fn Schedule.end_pause(edit self) -> List<Handover> {
-  tested claim not @is_pausing
+  claim not @is_pausing
 
   var handovers = List<Handover>()
-  for id in @paused {
+  for done, id in @paused {
+    invariant @in_use == @seats.values().count(seat => is_in_use(seat.custody.holder))
+    invariant every other, seat in @seats {
+      seat.seen <= @last_serial and (@paused[done..].has(other) or not seat.custody.has(:pause))
+    }
+
+    invariant every next in @broadcasts {
+      next.lines_to_join == @seats.values().count(seat => seat.seen < next.serial)
+    }
+
     position = @seats.position(id) else continue
     if @seats.value_at(position).custody.leave(:pause) is some(to) {
       @in_use += 1
@@ -218,6 +217,29 @@ pub fn Schedule.end_pause(edit self) -> List<Handover> {
   handovers
 }
 
+fn Schedule.first_unseen(self, position: Int) -> Int? {
+  seen = @seats.value_at(position).seen
+  @broadcasts.find_where(next => next.serial > seen)
+}
+
+fn Schedule.join_broadcast(edit self, position: Int, index: Int) -> Holder? {
+  proved require @first_unseen(position) == index
+  claim @is_stopped() == (old self).is_stopped()
+  claim if (old self).is_stopped() { result is none }
+
+  Broadcast { serial, claimant, .. } = @broadcasts[index]
+  if claimant == :pause { @paused.push(@seats.key_at(position)) }
+  edit seat = @seats.value_at(position)
+  seat.seen = serial
+  next = seat.custody.join_line(claimant)
+  @broadcasts[index].lines_to_join -= 1
+  if claimant != :pause and @broadcasts[index].lines_to_join == 0 { _ = @broadcasts.remove(index) }
+  if not is_in_use(next) { return none }
+
+  @in_use += 1
+  next
+}
+
 fn Schedule.broadcast(edit self, claimant: Holder) {
   require (claimant is :action(_) and not @seats.is_empty())
     or (claimant == :pause and not @is_pausing)
@@ -228,7 +250,3 @@ fn Schedule.broadcast(edit self, claimant: Holder) {
 }
 
 fn is_in_use(holder: Holder?) -> Bool { holder is some(user) and user != :pause }
-
-fn drop_finished(edit broadcasts: List<Broadcast>) {
-  broadcasts.retain(broadcast => broadcast.lines_to_join > 0 or broadcast.claimant == :pause)
-}
