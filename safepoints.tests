@@ -3,12 +3,17 @@ import sim
 // An interpreter whose only instruction adds one to `steps`.
 data Machine { steps: Int = 0 }
 
-type Action = add(Int) | crash
+type Action = add(Int) | crash | evict(ThreadId)
 
 Machine is State {
   fn empty() -> Machine { Machine { steps: -1 } }
 
   fn perform(edit self, action: Action) -> Int {
+    if action is :evict(id) {
+      _ = Departures.detach(id)
+      return 0
+    }
+
     :add(amount) = action else panic("a bug")
     @steps += amount
     @steps
@@ -657,6 +662,18 @@ test "a state that comes back for an evicted thread is dropped" {
     expect Safepoints<Machine>.next_step(request, edit hand) == :done([], [id])
   }
 
+  expect add_to_all(0).slowest is none and thread_names().is_empty()
+}
+
+test "a sleeper that's evicted while its action is being done has no reply" {
+  ids = List.filled_by(2, _ => attach_sleeper())
+  expect Outside<Machine>.ask_all(:evict(ids[1])).map(reply => reply.thread.id) == [ids[0]]
+}
+
+test "a state that's delivered for an evicted thread is dropped" {
+  id = attach_sleeper()
+  _ = Departures.detach(id)
+  Safepoints<Machine>.deliver(id, Machine {})
   expect add_to_all(0).slowest is none and thread_names().is_empty()
 }
 
