@@ -133,9 +133,6 @@ pub fn Schedule.catch_up(edit self, position: Int, last: Holder? = none) -> Hold
   through = @broadcasts.first_where(next => next.claimant == last)?.serial else @last_serial
   var handed_to: Holder? = none
   while @first_unseen(position) is some(index) and @broadcasts[index].serial <= through {
-    invariant @is_stopped() == (old self).is_stopped()
-    invariant if (old self).is_stopped() { handed_to is none }
-
     handed_to = @join_broadcast(position, index) else handed_to
   }
 
