@@ -47,6 +47,8 @@ pub port Departures {
 // Provide one around all of the threads and requesters:
 //
 //     with Safepoints, Departures = Coordinator<Machine>.new() { … }
+//
+// A StripedCoordinator has faster blocking calls, but only takes states that can be copied.
 pub locked type Coordinator<S: State> {
   options: Options,
   schedule: Schedule = Schedule.new(),

@@ -27,7 +27,7 @@ pub type Countdown {
   pub readonly is_cut_short: Bool = false,
 }
 
-// Nothing is known about the interpreter's speed yet, so the first poll checks in.
+// Nothing is known about the interpreter's speed yet, so the first poll looks at the clock.
 pub fn Countdown.new(options: Options, now: MonotonicTime) -> Countdown {
   Countdown { left: 1, length: 1, started: now, options }
 }
