@@ -33,11 +33,19 @@ pub fn Lane.new() -> Lane<T> { Lane {} }
 
 pub fn Lane.is_open(self, lease: Size) -> Bool { lease > @closed_through }
 
-// Gives the state back if the lease has been closed.
+// Gives the state back if the lease has been closed, or another state is still there. That happens
+// if the lane is leased again while a StripedCoordinator is detaching its last thread.
 pub inline fn Lane.park(edit self, lease: Size, take state: T) -> T? {
-  claim (result is none) == (lease > old @closed_through)
+  // No state is overwritten or lost.
+  claim if lease > old @closed_through and old @state is none {
+    result is none and @parked_by == lease and identical(@state, state)
+  } else {
+    identical(result, state) and identical(self, old self)
+  }
 
-  if not @is_open(lease) { return state }
+  claim @closed_through == old @closed_through
+
+  if not @is_open(lease) or @state is not none { return state }
 
   @parked_by = lease
   @state = state
@@ -45,13 +53,26 @@ pub inline fn Lane.park(edit self, lease: Size, take state: T) -> T? {
 }
 
 pub inline fn Lane.unpark(edit self, lease: Size) -> T? {
+  // A state comes out once, and only for the lease that it was parked under.
+  claim if old @parked_by == lease {
+    identical(result, old @state) and @state is none
+  } else {
+    result is none and identical(@state, old @state)
+  }
+
+  claim @parked_by == old @parked_by and @closed_through == old @closed_through
+
   if @parked_by == lease { @state.take() } else { none }
 }
 
 // Returns the state, if it's parked. A close that comes late doesn't disturb the lane's next lease.
 pub fn Lane.close(edit self, lease: Size) -> T? {
-  claim lease <= @closed_through and (@parked_by != lease or @state is none)
-  claim (result is not none) == (old @parked_by == lease and old @state is not none)
+  claim @closed_through == max(old @closed_through, lease) and @parked_by == old @parked_by
+  claim if old @parked_by == lease {
+    identical(result, old @state) and @state is none
+  } else {
+    result is none and identical(@state, old @state)
+  }
 
   @closed_through = max(@closed_through, lease)
   @unpark(lease)
@@ -59,6 +80,24 @@ pub fn Lane.close(edit self, lease: Size) -> T? {
 
 // Which threads have lanes. `taken` has a bit for each lane.
 pub type Leases { pub readonly current: List<Lease> = [], taken: u64 = 0, granted: Size = 0 }
+  // A lane has one lease at a time.
+  claim every i in 0..@current.size {
+    every j in 0..i {
+      @current[i].number % lane_count != @current[j].number % lane_count
+    }
+  }
+
+  // Each lease has a higher quotient than the one before, so no number is used twice.
+  claim every lease in @current { lease.number < (@granted + 1) * lane_count }
+  claim every lane in 0..lane_count {
+    has_bit(@taken, lane) == @current.any(lease => lease.number % lane_count == lane)
+  }
+
+spec fn has_bit(bits: u64, index: Int) -> Bool {
+  require 0 <= index < 64
+
+  (bits >> index) & 1 == 1
+}
 
 pub fn Leases.new() -> Leases { Leases {} }
 
@@ -68,6 +107,14 @@ pub fn Leases.of_thread(self, thread: ThreadId) -> Size? {
 
 // Returns none if every lane is taken.
 pub fn Leases.grant(edit self, thread: ThreadId) -> Size? {
+  claim match result {
+    some(number) => @current == old @current + [Lease { thread, number }]
+      and number / lane_count == @granted
+      and @granted > old @granted
+    none => identical(self, old self)
+      and every lane in 0..lane_count { @current.any(lease => lease.number % lane_count == lane) }
+  }
+
   lane = Int((~@taken).trailing_zeros())
   if lane >= lane_count { return none }
 
@@ -79,6 +126,10 @@ pub fn Leases.grant(edit self, thread: ThreadId) -> Size? {
 }
 
 pub fn Leases.end(edit self, thread: ThreadId) {
+  claim every lease in old @current { lease.thread == thread or @current.has(lease) }
+  claim every lease in @current { (old @current).has(lease) }
+  claim @granted == old @granted
+
   index = @current.find_where(lease => lease.thread == thread) else return
   @taken &= ~(1 << (@current.swap_remove(index).number % lane_count))
 }

@@ -11,6 +11,12 @@ test "a close that comes late leaves the next lease alone" {
   expect lane.is_open(128) and lane.unpark(128) == "a"
 }
 
+test "a lane's next lease can't park until the last one's state has gone" {
+  var lane = Lane<Text>.new()
+  expect lane.park(64, "a") is none and lane.park(128, "b") == "b"
+  expect lane.close(64) == "a" and lane.park(128, "b") is none
+}
+
 test "no lane is leased twice, and each lease's number is higher than all before" (ends: [u8]) {
   var leases = Leases.new(), last = 0
   for id in 0..lane_count + ends.size {
