@@ -34,8 +34,16 @@ pub fn Custody.new(is_pausing: Bool) -> Custody {
 
 pub fn Custody.has(self, claimant: Holder) -> Bool { @holder == claimant or @line.has(claimant) }
 
+// How many turns the claimant has coming, counting one that it's having now.
+pub spec fn Custody.turns(self, claimant: Holder) -> Int {
+  claim result >= 0 and (result > 0) == @has(claimant)
+
+  Int(@holder == claimant) + @line.count(waiting => waiting == claimant)
+}
+
 pub fn Custody.suspend(edit self, request: tasks.Notify) {
   claim @suspensions == old @suspensions + [request]
+  claim @holder == old @holder and @line == old @line
 
   @suspensions.push(request)
 }
@@ -45,6 +53,8 @@ pub fn Custody.suspend(edit self, request: tasks.Notify) {
 pub fn Custody.end_suspension(edit self, request: tasks.Notify) -> Holder? {
   claim @suspensions == (old @suspensions).filter(other => other != request)
   claim if old @holder is not none { @holder == old @holder and result is none }
+  claim if old @holder is none { result == @holder }
+  claim every other: Holder { @turns(other) == (old self).turns(other) }
 
   @suspensions.retain(other => other != request)
   if @holder is not none { return none }
@@ -58,6 +68,10 @@ pub fn Custody.join_line(edit self, claimant: Holder) -> Holder? {
     @holder == claimant and result == claimant
   } else {
     @holder == old @holder and @line == old @line + [claimant] and result is none
+  }
+
+  claim every other: Holder {
+    @turns(other) == (old self).turns(other) + Int(other == claimant)
   }
 
   if @holder is none and may_have_turn(claimant, @suspensions) {
@@ -86,6 +100,9 @@ pub fn Custody.leave(edit self, claimant: Holder) -> Holder? {
 
   claim not @has(claimant)
   claim every other: Holder { other == claimant or @has(other) == (old self).has(other) }
+  claim every other: Holder {
+    other == claimant or @turns(other) == (old self).turns(other)
+  }
 
   @line.retain(waiting => waiting != claimant)
   if @holder != claimant { return none }

@@ -12,6 +12,8 @@
 import tasks
 import ./custody { Custody, Holder }
 
+part proofs/schedule
+
 pub type ThreadId = distinct Int
 
 // The broadcasts whose serials are over `seen` have yet to join the line.
@@ -51,6 +53,11 @@ pub type Schedule {
       and (@paused.has(id) or not seat.custody.has(:pause))
   }
 
+  // Catching up, pausing and suspending neither lose an action nor repeat one.
+  claim every pub method except [add, remove, request_action, join_line, leave] {
+    @has_threads_of(old self) and @has_actions_of(old self)
+  }
+
 pub data Handover { position: Int, to: Holder }
 
 pub fn Schedule.new() -> Schedule { Schedule {} }
@@ -76,6 +83,31 @@ pub fn Schedule.has(self, position: Int, claimant: Holder) -> Bool {
     or @broadcasts.any(next => next.serial > seat.seen and next.claimant == claimant)
 }
 
+// How many turns with a thread's state an action has coming, counting one that it's having now.
+pub spec fn Schedule.turns(self, position: Int, request: tasks.Notify) -> Int {
+  require 0 <= position < @size()
+  claim result >= 0 and (result > 0) == @has(position, :action(request))
+
+  seat = @seats.value_at(position)
+  seat.custody.turns(:action(request)) + unseen_turns(@broadcasts, seat.seen, request)
+}
+
+spec fn unseen_turns(broadcasts: [Broadcast], seen: Int, request: tasks.Notify) -> Int {
+  broadcasts.count(next => next.serial > seen and next.claimant == :action(request))
+}
+
+// Whether both have the same threads, in the same positions.
+pub spec fn Schedule.has_threads_of(self, other: Schedule) -> Bool {
+  @size() == other.size() and every at in 0..@size() { @id_at(at) == other.id_at(at) }
+}
+
+// Whether each action has the same turns coming in both.
+pub spec fn Schedule.has_actions_of(self, other: Schedule) -> Bool {
+  @size() == other.size() and every at in 0..@size() {
+    every request: tasks.Notify { @turns(at, request) == other.turns(at, request) }
+  }
+}
+
 // The pause or action that holds the states which nobody else has asked for.
 pub fn Schedule.first_broadcast(self) -> Holder? { @broadcasts.first()?.claimant }
 
@@ -89,6 +121,13 @@ pub fn Schedule.is_stopped(self) -> Bool {
 // No action that has already been requested is for the new thread.
 pub fn Schedule.add(edit self, id: ThreadId) {
   require @position(id) is none
+  claim @size() == (old self).size() + 1 and @id_at(@size() - 1) == id
+  claim every request: tasks.Notify { @turns(@size() - 1, request) == 0 }
+  claim every at in 0..@size() - 1 {
+    @id_at(at) == (old self).id_at(at)
+      and every other: tasks.Notify { @turns(at, other) == (old self).turns(at, other) }
+  }
+
   claim @is_stopped() == (old self).is_stopped()
 
   @seats[id] = Seat { custody: Custody.new(@is_pausing), seen: @last_serial }
@@ -96,6 +135,13 @@ pub fn Schedule.add(edit self, id: ThreadId) {
 }
 
 pub fn Schedule.remove(edit self, position: Int) {
+  claim @size() == (old self).size() - 1
+  claim every at in 0..@size() {
+    was_at = if at == position { @size() } else { at }
+    @id_at(at) == (old self).id_at(was_at)
+      and every other: tasks.Notify { @turns(at, other) == (old self).turns(was_at, other) }
+  }
+
   claim if (old self).is_stopped() { @is_stopped() }
 
   seat = @seats.swap_remove(@id_at(position)) else panic("the id is in the map")
@@ -104,7 +150,25 @@ pub fn Schedule.remove(edit self, position: Int) {
     if broadcast.serial > seat.seen { broadcast.lines_to_join -= 1 }
   }
 
+  spec counted = @broadcasts
+  prove every next in counted {
+    next.lines_to_join == @seats.values().count(other => other.seen < next.serial)
+  }
+
+  prove every _, other in @seats {
+    every next in counted { next.lines_to_join > 0 or next.serial <= other.seen }
+  }
+
   @broadcasts.retain(broadcast => broadcast.lines_to_join > 0 or broadcast.claimant == :pause)
+  prove every _, other in @seats {
+    every request: tasks.Notify {
+      unseen_turns(@broadcasts, other.seen, request)
+        == unseen_turns(old @broadcasts, other.seen, request)
+    }
+  } by {
+    same_turns(old @broadcasts, counted, other.seen, request)
+    ended_have_no_turns(counted, other.seen, request)
+  }
 }
 
 pub fn Schedule.suspend(edit self, position: Int, request: tasks.Notify) {
@@ -115,6 +179,15 @@ pub fn Schedule.suspend(edit self, position: Int, request: tasks.Notify) {
 
 // Has an action wait for the state of every thread that there is now.
 pub fn Schedule.request_action(edit self, request: tasks.Notify) {
+  claim @has_threads_of(old self)
+
+  // It reaches each thread's line once.
+  claim every at in 0..@size() {
+    every other: tasks.Notify {
+      @turns(at, other) == (old self).turns(at, other) + Int(other == request)
+    }
+  }
+
   claim @is_stopped() == (old self).is_stopped()
 
   if not @seats.is_empty() { @broadcast(:action(request)) }
@@ -150,6 +223,14 @@ pub fn Schedule.end_suspension(edit self, position: Int, request: tasks.Notify) 
 
 pub fn Schedule.join_line(edit self, position: Int, claimant: Holder) -> Holder? {
   require claimant != :pause
+  claim @has_threads_of(old self)
+  claim every at in 0..@size() {
+    every other: tasks.Notify {
+      @turns(at, other)
+        == (old self).turns(at, other) + Int(at == position and claimant == :action(other))
+    }
+  }
+
   claim if (old self).is_stopped() { @is_stopped() and result is none }
 
   earlier = @catch_up(position)
@@ -161,6 +242,20 @@ pub fn Schedule.join_line(edit self, position: Int, claimant: Holder) -> Holder?
 // An action that hasn't joined the line yet isn't returned, since its requester will come for it.
 pub fn Schedule.leave(edit self, position: Int, claimant: Holder) -> Holder? {
   require claimant != :pause
+  claim @has_threads_of(old self)
+  claim every at in 0..@size() {
+    every other: tasks.Notify {
+      (at == position and claimant == :action(other))
+        or @turns(at, other) == (old self).turns(at, other)
+    }
+  }
+
+  // An action that has joined the line has that turn no more.
+  claim if claimant is :action(request) {
+    @turns(position, request)
+      == (old self).turns(position, request) - (old self).custody(position).turns(claimant)
+  }
+
   claim if (old self).is_stopped() { @is_stopped() and result is none }
 
   edit custody = @seats.value_at(position).custody
@@ -221,16 +316,31 @@ fn Schedule.first_unseen(self, position: Int) -> Int? {
 
 fn Schedule.join_broadcast(edit self, position: Int, index: Int) -> Holder? {
   proved require @first_unseen(position) == index
+  claim @has_threads_of(old self) and @has_actions_of(old self)
   claim @is_stopped() == (old self).is_stopped()
   claim if (old self).is_stopped() { result is none }
 
   Broadcast { serial, claimant, .. } = @broadcasts[index]
   if claimant == :pause { @paused.push(@seats.key_at(position)) }
+  prove every request: tasks.Notify {
+    unseen_turns(@broadcasts, @seats.value_at(position).seen, request)
+      == unseen_turns(@broadcasts, serial, request) + Int(claimant == :action(request))
+  } by {
+    seeing_one(@broadcasts, @seats.value_at(position).seen, index, request)
+  }
+
   edit seat = @seats.value_at(position)
   seat.seen = serial
   next = seat.custody.join_line(claimant)
   @broadcasts[index].lines_to_join -= 1
   if claimant != :pause and @broadcasts[index].lines_to_join == 0 { _ = @broadcasts.remove(index) }
+  prove every _, other in @seats {
+    every request: tasks.Notify {
+      unseen_turns(@broadcasts, other.seen, request)
+        == unseen_turns(old @broadcasts, other.seen, request)
+    }
+  }
+
   if not is_in_use(next) { return none }
 
   @in_use += 1
