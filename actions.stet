@@ -140,8 +140,14 @@ inline fn Coordinator.next_sleeper(edit self, index: Int) -> Int? {
   none
 }
 
+spec fn Coordinator.is_sweep_told(self) -> Bool {
+  if @schedule.first_broadcast() is some(:action(request)) { @sweeping == request }
+}
+
 // Has to follow anything that may end a broadcast.
 fn Coordinator.wake_next_sweep(edit self) {
+  claim @is_sweep_told()
+
   if @schedule.first_broadcast() is some(:action(request)) and @sweeping != request {
     @sweeping = request
     request.wake_all()

@@ -64,6 +64,10 @@ pub locked type Coordinator<S: State> {
   asks: Map<tasks.Notify, Ask<S>> = Map(),
   sweeping: tasks.Notify? = none,  // The action that was last told that its sweep may begin.
 }
+  // An action is told to begin its sweep as soon as the broadcasts ahead of it have ended.
+  claim every method {
+    if (old self).is_sweep_told() { @is_sweep_told() }
+  }
 
 // A member is lent while the thread, a visit or an action has its state. `woken_at` is when a
 // thread that had to wait got its turn, until it collects its state.

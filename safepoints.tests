@@ -646,6 +646,59 @@ test "requests that come after the threads have stopped share the next pause" {
   expect reports == [(1, 1), (2, 2), (2, 2)]
 }
 
+// Returns whether `step` wakes the request.
+fn wakes(request: tasks.Notify, step: fn()) -> Bool {
+  request.watch(watch => {
+    step()
+    watch.was_woken()
+  })
+}
+
+// Has the thread return from its call, and returns whether it may run.
+fn try_return(id: ThreadId) -> Bool {
+  var state = Machine.empty()
+  Safepoints<Machine>.borrow(id, :thread, edit state, false) is some(:lent(_, _))
+}
+
+// The first action's requester may be slow or canceled, so the second can't count on it for a wake.
+test "an action that waits behind another is woken by whatever ends that one's broadcast" {
+  way = each("return", "check-in", "eviction", "end of suspension", "sweep", "withdrawal")
+  id = attach_sleeper()
+  (first, second, suspension) = (tasks.Notify.new(), tasks.Notify.new(), tasks.Notify.new())
+  var hand = Stopped { id: ThreadId(0), name: "", state: Machine.empty() }
+  if way == "check-in" { expect try_return(id) }
+  Safepoints<Machine>.request_suspension(id, suspension)
+  _ = Safepoints<Machine>.request_action(first, :add(1))
+
+  // Only the second action's sweep can find this one.
+  newer = attach_sleeper()
+  _ = Safepoints<Machine>.request_action(second, :add(1))
+  expect Safepoints<Machine>.next_step(second, edit hand) is none
+
+  expect wakes(second, () => match way {
+    "return" => _ = try_return(id)
+    "check-in" => _ = Safepoints<Machine>.check_in(id, false)
+    "eviction" => _ = Departures.detach(id)
+    "end of suspension" => Departures.end_suspension(id, suspension)
+    "sweep" => _ = Safepoints<Machine>.next_step(first, edit hand)
+    else => _ = Safepoints<Machine>.cancel_action(first)
+  })
+
+  expect Safepoints<Machine>.next_step(second, edit hand) is some(:stand_in) and hand.id == newer
+}
+
+test "an action that waits behind a pause is woken by its end" {
+  _ = attach_sleeper()
+  (stop, ask) = (tasks.Notify.new(), tasks.Notify.new())
+  var hand = Stopped { id: ThreadId(0), name: "", state: Machine.empty() }
+  Safepoints<Machine>.request_stop(Stop { request: stop, sharing: :shared })
+  _ = Safepoints<Machine>.request_action(ask, :add(1))
+  expect Safepoints<Machine>.next_step(ask, edit hand) is none
+
+  expect wakes(ask, () => Departures.end_stop(stop))
+  expect Safepoints<Machine>.next_step(ask, edit hand) is some(:stand_in)
+}
+
 test "a state that comes back for an evicted thread is dropped" {
   id = attach_sleeper()
   request = tasks.Notify.new()
