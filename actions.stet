@@ -82,6 +82,8 @@ type Ask<S: State> {
 
 // Taking an action out of a running thread's line is what keeps its requester from doing it too.
 fn Coordinator.take_errands(edit self, position: Int) -> List<Errand<S.Action>> {
+  claim @schedule.has_threads_of(old @schedule)
+
   @catch_up(position)
   var errands = List<Errand<S.Action>>()
   for waiting in copy @schedule.custody(position).line {

@@ -69,6 +69,32 @@ pub locked type Coordinator<S: State> {
     if (old self).is_sweep_told() { @is_sweep_told() }
   }
 
+  // A full stop stays in force, and keeps its order of turns, until one of its requests ends.
+  claim every method except [end_stop, withdraw_stop, begin_next_pause] { @keeps_stop_of(old self) }
+
+  // A running thread is the holder until its own state is put back, or it ends. The first four
+  // exceptions claim that they stop no other thread, and the rest are their helpers.
+  claim every method except [
+    release,
+    deliver,
+    begin_leaving,
+    detach,
+    end_turn,
+    take_back,
+    evict,
+    remove,
+    evict_lost,
+  ] { @schedule.keeps_runners_of(old @schedule) }
+
+  // A suspended thread stays stopped.
+  claim every method except [attach, end_suspension] { @schedule.keeps_halts_of(old @schedule) }
+
+spec fn Coordinator.keeps_stop_of(self, before: Coordinator<S>) -> Bool {
+  if before.schedule.is_stopped() {
+    @schedule.is_stopped() and @stops.admitted == before.stops.admitted
+  }
+}
+
 // A member is lent while the thread, a visit or an action has its state. `woken_at` is when a
 // thread that had to wait got its turn, until it collects its state.
 type Member {
@@ -95,6 +121,17 @@ pub Coordinator<S> is Safepoints<S> {
   }
 
   fn attach(edit self, name: Str, edit state: S, take stand_in: S) -> Admission uses tasks {
+    // A thread that's born during a pause is left with the stand-in, and any other is the holder.
+    claim result.must_wait == @schedule.is_pausing
+    claim @schedule.is_running(result.id) == not result.must_wait
+    claim identical(state, if result.must_wait { stand_in } else { old state })
+    claim every id: ThreadId {
+      every request: tasks.Notify {
+        id == result.id
+          or @schedule.is_halted(id, request) == (old @schedule).is_halted(id, request)
+      }
+    }
+
     @threads_born += 1
     id = ThreadId(@threads_born)
     wake = tasks.Notify.new()
@@ -121,6 +158,21 @@ pub Coordinator<S> is Safepoints<S> {
   // state is swapped with the claimant's stand-in.
   fn borrow(edit self, id: ThreadId, claimant: Holder, edit state: S, wants_lane: Bool) -> Loan?
       uses Clock, tasks {
+    // A thread that gets its state counts as running, and one that's being visited doesn't.
+    claim if result is some(:lent(_, _)) {
+      @schedule.is_running(id) == (claimant == :thread)
+    } else {
+      identical(state, old state)
+    }
+
+    // Nobody gets a state during a full stop, and a suspended thread doesn't get its own.
+    claim if claimant != :pause and (old @schedule).is_stopped() { result is not some(:lent(_, _)) }
+    claim every request: tasks.Notify {
+      if claimant == :thread and (old @schedule).is_halted(id, request) {
+        result is not some(:lent(_, _))
+      }
+    }
+
     position = @schedule.position(id) else return :gone
     if not @schedule.custody(position).has(claimant)
         and @schedule.join_line(position, claimant) is some(holder)
@@ -145,6 +197,9 @@ pub Coordinator<S> is Safepoints<S> {
 
   // A thread may have been evicted while its state was lent. The holder is left with it then.
   fn release(edit self, id: ThreadId, holder: Holder, edit state: S) uses Clock, tasks {
+    claim @schedule.stops_only(id, old @schedule)
+    claim holder == :thread or @schedule.keeps_runners_of(old @schedule)
+
     position = @schedule.position(id) else return
     @put_back(position, holder, edit state)
     @end_turn(position, holder)
@@ -164,6 +219,8 @@ pub Coordinator<S> is Safepoints<S> {
 
   // Releases a state that was parked. Its thread was blocked all along, so no pause waited for it.
   fn deliver(edit self, id: ThreadId, take state: S) uses Clock, tasks {
+    claim @schedule.stops_only(id, old @schedule)
+
     position = @schedule.position(id) else return
     @put_back(position, :thread, edit state)
     @members[position].wake.wake_all()
@@ -175,6 +232,8 @@ pub Coordinator<S> is Safepoints<S> {
   // Removes the thread, unless it has errands. Then no later action targets it, or a stream of them
   // could keep it from ending.
   fn begin_leaving(edit self, id: ThreadId) -> List<Errand<S.Action>> uses Clock, tasks {
+    claim @schedule.stops_only(id, old @schedule)
+
     position = @position_of_running(id)
     errands = @take_errands(position)
     if errands.is_empty() { @remove(position) } else { @leaving.push(id) }
@@ -193,6 +252,11 @@ pub Coordinator<S> is Safepoints<S> {
 
   // Returns none until it's the request's turn.
   fn borrow_all(edit self, request: tasks.Notify) -> List<Stopped<S>>? {
+    claim (result is not none) == @has_turn(request)
+    claim if result is not none {
+      every id: ThreadId { not @schedule.is_running(id) }
+    }
+
     if not @has_turn(request) { return none }
     if @lent > 0 { panic("a state has one holder at a time") }
 
@@ -258,11 +322,15 @@ pub Coordinator<S> is Safepoints<S> {
   }
 
   fn request_suspension(edit self, id: ThreadId, request: tasks.Notify) {
+    claim @schedule.is_halted(id, request) == not @schedule.is_running(id)
+
     if @schedule.position(id) is some(position) { @schedule.suspend(position, request) }
   }
 
   // Returns none while the thread is running.
   fn halt(self, id: ThreadId) -> Halt? {
+    claim (result is none) == @schedule.is_running(id)
+
     position = @schedule.position(id) else return :gone
     if @schedule.holder(position) == :thread { none } else { :stopped }
   }
@@ -271,6 +339,8 @@ pub Coordinator<S> is Safepoints<S> {
 pub Coordinator<S> is Departures {
   // Returns the thread's lease, if it had one. A state that was parked under that is dropped.
   fn detach(edit self, id: ThreadId) -> Size? uses Clock, tasks {
+    claim @schedule.stops_only(id, old @schedule)
+
     lease = @leases.of_thread(id)
     if lease is some(number) { _ = @lanes[number % lane_count].close(number) }
     if @schedule.position(id) is some(position) { @evict(position) }
@@ -278,6 +348,10 @@ pub Coordinator<S> is Departures {
   }
 
   fn end_stop(edit self, request: tasks.Notify) uses Clock, tasks {
+    claim every other: tasks.Notify {
+      if other != request and (old self).has_turn(other) { @has_turn(other) }
+    }
+
     if @berths.are_lent and @has_turn(request) { @evict_lost() }
 
     @withdraw_stop(request)
@@ -290,6 +364,14 @@ pub Coordinator<S> is Departures {
   }
 
   fn end_suspension(edit self, id: ThreadId, request: tasks.Notify) uses Clock, tasks {
+    claim every thread: ThreadId {
+      every other: tasks.Notify {
+        if other != request and (old @schedule).is_halted(thread, other) {
+          @schedule.is_halted(thread, other)
+        }
+      }
+    }
+
     position = @schedule.position(id) else return
     if @schedule.end_suspension(position, request) is some(next) { @announce(position, next) }
     @wake_next_sweep()
@@ -320,6 +402,12 @@ fn Coordinator.is_awaited(self, position: Int) -> Bool {
 }
 
 fn Coordinator.offer_lane(edit self, position: Int) -> Size? {
+  claim @schedule.has_threads_of(old @schedule)
+  claim if 0 <= position < @schedule.size()
+      and (old @schedule).custody(position).holder is some(holder) {
+    @schedule.custody(position).holder == holder
+  }
+
   if @leases.current.size == lane_count { return none }
 
   @catch_up(position)
@@ -346,6 +434,8 @@ fn Coordinator.position_of_running(self, id: ThreadId) -> Int {
 // Ends a request's claim on a thread, whether or not its turn had come. A requester that panics
 // never returns what it borrowed, and a thread can't go on without it.
 fn Coordinator.take_back(edit self, position: Int, claimant: Holder) {
+  claim claimant == :thread or @schedule.keeps_runners_of(old @schedule)
+
   if @schedule.holder(position) == claimant and @members[position].is_lent {
     @evict(position)
   } else {
@@ -355,12 +445,16 @@ fn Coordinator.take_back(edit self, position: Int, claimant: Holder) {
 
 // Removes a thread that may be waiting for its state.
 fn Coordinator.evict(edit self, position: Int) {
+  claim @schedule.stops_only((old @schedule).id_at(position), old @schedule)
+
   @members[position].wake.wake_all()
   @remove(position)
 }
 
 // This moves the last thread into the same position.
 fn Coordinator.remove(edit self, position: Int) {
+  claim @schedule.stops_only((old @schedule).id_at(position), old @schedule)
+
   id = @schedule.id_at(position)
   for waiting in @schedule.custody(position).line {
     if waiting is :visit(request) { request.wake_all() }
@@ -389,6 +483,10 @@ fn Coordinator.wake_suspenders(self, position: Int) {
 }
 
 fn Coordinator.end_turn(edit self, position: Int, claimant: Holder) {
+  claim @schedule.has_threads_of(old @schedule)
+  claim @schedule.stops_only((old @schedule).id_at(position), old @schedule)
+  claim claimant == :thread or @schedule.keeps_runners_of(old @schedule)
+
   if @schedule.leave(position, claimant) is some(next) { @announce(position, next) }
 }
 

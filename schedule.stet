@@ -58,6 +58,12 @@ pub type Schedule {
     @has_threads_of(old self) and @has_actions_of(old self)
   }
 
+  // A thread that's running stays the holder until it leaves or is removed.
+  claim every pub method except [remove, leave] { @keeps_runners_of(old self) }
+
+  // A suspended thread stays stopped.
+  claim every pub method except [add, end_suspension] { @keeps_halts_of(old self) }
+
 pub data Handover { position: Int, to: Holder }
 
 pub fn Schedule.new() -> Schedule { Schedule {} }
@@ -83,31 +89,6 @@ pub fn Schedule.has(self, position: Int, claimant: Holder) -> Bool {
     or @broadcasts.any(next => next.serial > seat.seen and next.claimant == claimant)
 }
 
-// How many turns with a thread's state an action has coming, counting one that it's having now.
-pub spec fn Schedule.turns(self, position: Int, request: tasks.Notify) -> Int {
-  require 0 <= position < @size()
-  claim result >= 0 and (result > 0) == @has(position, :action(request))
-
-  seat = @seats.value_at(position)
-  seat.custody.turns(:action(request)) + unseen_turns(@broadcasts, seat.seen, request)
-}
-
-spec fn unseen_turns(broadcasts: [Broadcast], seen: Int, request: tasks.Notify) -> Int {
-  broadcasts.count(next => next.serial > seen and next.claimant == :action(request))
-}
-
-// Whether both have the same threads, in the same positions.
-pub spec fn Schedule.has_threads_of(self, other: Schedule) -> Bool {
-  @size() == other.size() and every at in 0..@size() { @id_at(at) == other.id_at(at) }
-}
-
-// Whether each action has the same turns coming in both.
-pub spec fn Schedule.has_actions_of(self, other: Schedule) -> Bool {
-  @size() == other.size() and every at in 0..@size() {
-    every request: tasks.Notify { @turns(at, request) == other.turns(at, request) }
-  }
-}
-
 // The pause or action that holds the states which nobody else has asked for.
 pub fn Schedule.first_broadcast(self) -> Holder? { @broadcasts.first()?.claimant }
 
@@ -121,6 +102,13 @@ pub fn Schedule.is_stopped(self) -> Bool {
 // No action that has already been requested is for the new thread.
 pub fn Schedule.add(edit self, id: ThreadId) {
   require @position(id) is none
+  claim @is_running(id) == not @is_pausing
+  claim every other: ThreadId {
+    every request: tasks.Notify {
+      other == id or @is_halted(other, request) == (old self).is_halted(other, request)
+    }
+  }
+
   claim @size() == (old self).size() + 1 and @id_at(@size() - 1) == id
   claim every request: tasks.Notify { @turns(@size() - 1, request) == 0 }
   claim every at in 0..@size() - 1 {
@@ -135,6 +123,10 @@ pub fn Schedule.add(edit self, id: ThreadId) {
 }
 
 pub fn Schedule.remove(edit self, position: Int) {
+  claim every id: ThreadId {
+    @is_running(id) == ((old self).is_running(id) and id != (old self).id_at(position))
+  }
+
   claim @size() == (old self).size() - 1
   claim every at in 0..@size() {
     was_at = if at == position { @size() } else { at }
@@ -198,6 +190,10 @@ pub fn Schedule.request_action(edit self, request: tasks.Notify) {
 // Has the broadcasts really join a thread's line, up to and including `last` if that's given. A
 // state that goes to the pause isn't returned, since that's been counted already.
 pub fn Schedule.catch_up(edit self, position: Int, last: Holder? = none) -> Holder? {
+  claim if 0 <= position < @size() and (old self).custody(position).holder is some(holder) {
+    @custody(position).holder == holder
+  }
+
   claim @is_stopped() == (old self).is_stopped()
   claim if (old self).is_stopped() { result is none }
 
@@ -213,6 +209,12 @@ pub fn Schedule.catch_up(edit self, position: Int, last: Holder? = none) -> Hold
 }
 
 pub fn Schedule.end_suspension(edit self, position: Int, request: tasks.Notify) -> Holder? {
+  claim every id: ThreadId {
+    every other: tasks.Notify {
+      if other != request and (old self).is_halted(id, other) { @is_halted(id, other) }
+    }
+  }
+
   claim if (old self).is_stopped() { @is_stopped() and result is none }
 
   earlier = @catch_up(position)
@@ -242,6 +244,14 @@ pub fn Schedule.join_line(edit self, position: Int, claimant: Holder) -> Holder?
 // An action that hasn't joined the line yet isn't returned, since its requester will come for it.
 pub fn Schedule.leave(edit self, position: Int, claimant: Holder) -> Holder? {
   require claimant != :pause
+  claim every id: ThreadId {
+    if claimant == :thread and id == @id_at(position) {
+      not @is_running(id)
+    } else if (old self).is_running(id) {
+      @is_running(id)
+    }
+  }
+
   claim @has_threads_of(old self)
   claim every at in 0..@size() {
     every other: tasks.Notify {
@@ -316,6 +326,7 @@ fn Schedule.first_unseen(self, position: Int) -> Int? {
 
 fn Schedule.join_broadcast(edit self, position: Int, index: Int) -> Holder? {
   proved require @first_unseen(position) == index
+  claim @keeps_runners_of(old self) and @keeps_halts_of(old self)
   claim @has_threads_of(old self) and @has_actions_of(old self)
   claim @is_stopped() == (old self).is_stopped()
   claim if (old self).is_stopped() { result is none }
@@ -357,3 +368,64 @@ fn Schedule.broadcast(edit self, claimant: Holder) {
 }
 
 fn is_in_use(holder: Holder?) -> Bool { holder is some(user) and user != :pause }
+
+// The rest are terms for claims, here and on the coordinator.
+
+// How many turns with a thread's state an action has coming, counting one that it's having now.
+pub spec fn Schedule.turns(self, position: Int, request: tasks.Notify) -> Int {
+  require 0 <= position < @size()
+  claim result >= 0 and (result > 0) == @has(position, :action(request))
+
+  seat = @seats.value_at(position)
+  seat.custody.turns(:action(request)) + unseen_turns(@broadcasts, seat.seen, request)
+}
+
+spec fn unseen_turns(broadcasts: [Broadcast], seen: Int, request: tasks.Notify) -> Int {
+  broadcasts.count(next => next.serial > seen and next.claimant == :action(request))
+}
+
+// Whether both have the same threads, in the same positions.
+pub spec fn Schedule.has_threads_of(self, other: Schedule) -> Bool {
+  @size() == other.size() and every at in 0..@size() { @id_at(at) == other.id_at(at) }
+}
+
+// Whether each action has the same turns coming in both.
+pub spec fn Schedule.has_actions_of(self, other: Schedule) -> Bool {
+  @size() == other.size() and every at in 0..@size() {
+    every request: tasks.Notify { @turns(at, request) == other.turns(at, request) }
+  }
+}
+
+// Whether a thread is the holder of its own state. It counts as running then, though the state may
+// be parked in a lane, or waiting to be collected.
+pub spec fn Schedule.is_running(self, id: ThreadId) -> Bool {
+  @seats.get(id) is some(seat) and seat.custody.holder == :thread
+}
+
+pub spec fn Schedule.keeps_runners_of(self, before: Schedule) -> Bool {
+  every id: ThreadId {
+    if before.is_running(id) { @is_running(id) }
+  }
+}
+
+// Whether every thread that was running still is, apart from one.
+pub spec fn Schedule.stops_only(self, stopped: ThreadId, before: Schedule) -> Bool {
+  every id: ThreadId {
+    if id != stopped and before.is_running(id) { @is_running(id) }
+  }
+}
+
+// Whether a suspension has taken effect, or its thread has gone.
+pub spec fn Schedule.is_halted(self, id: ThreadId, request: tasks.Notify) -> Bool {
+  if @seats.get(id) is some(seat) {
+    seat.custody.holder != :thread and seat.custody.suspensions.has(request)
+  }
+}
+
+pub spec fn Schedule.keeps_halts_of(self, before: Schedule) -> Bool {
+  every id: ThreadId {
+    every request: tasks.Notify {
+      if before.is_halted(id, request) { @is_halted(id, request) }
+    }
+  }
+}

@@ -121,6 +121,10 @@ fn Coordinator.evict_lost(edit self) {
 
 // Takes a request out of the queue, and ends the pause if nobody else is using it.
 fn Coordinator.withdraw_stop(edit self, request: tasks.Notify) {
+  claim every other: tasks.Notify {
+    if other != request and (old self).has_turn(other) { @has_turn(other) }
+  }
+
   had_turn = @has_turn(request)
   @stops.remove(request)
   if not @stops.admitted.is_empty() {
