@@ -26,8 +26,7 @@ pub fn Outside.ask_all(take action: S.Action) -> List<Reply<S.Answer>> fails Ask
   request = tasks.Notify.new()
   pending = PendingAsk { request }
   var replies = List<Reply<S.Answer>>()
-  replies.reserve_exact(Safepoints<S>.request_action(request, action))
-  close_lanes<S>()
+  replies.reserve_exact(begin_ask<S>(request, action))
 
   // Sleepers are borrowed one at a time, so that a panic in `perform` loses only one.
   var hand = Stopped { id: ThreadId(0), name: "", state: S.empty() }
@@ -49,6 +48,17 @@ pub fn Outside.ask_all(take action: S.Action) -> List<Reply<S.Answer>> fails Ask
       }
     }
   }
+}
+
+// Returns the number of targets.
+fn begin_ask<S: State>(request: tasks.Notify, action: S.Action) -> Size {
+  claim after Safepoints<S>.request_action(_, _) returned _ {
+    close_lanes(none) returned _
+  } except [Safepoints]
+
+  targets = Safepoints<S>.request_action(request, action)
+  close_lanes<S>()
+  targets
 }
 
 fn Thread.perform(edit self, errands: [Errand<S.Action>]) {

@@ -86,6 +86,16 @@ pub locked type Coordinator<S: State> {
     evict_lost,
   ] { @schedule.keeps_runners_of(old @schedule) }
 
+  // Only these lease lanes, and never to a thread that anyone is waiting for.
+  claim every method except [check_in, borrow, offer_lane] {
+    every lease in @leases.current { (old @leases).current.has(lease) }
+  }
+
+  // A lease stays listed for requesters to find, until its own thread has done with it.
+  claim every method except [attach, check_in, release, deliver, put_back, end_lease] {
+    @keeps_leases_of(old self)
+  }
+
   // A suspended thread stays stopped.
   claim every method except [attach, end_suspension] { @schedule.keeps_halts_of(old @schedule) }
 
@@ -93,6 +103,26 @@ spec fn Coordinator.keeps_stop_of(self, before: Coordinator<S>) -> Bool {
   if before.schedule.is_stopped() {
     @schedule.is_stopped() and @stops.admitted == before.stops.admitted
   }
+}
+
+// Whether each thread that's left still has its lease.
+spec fn Coordinator.keeps_leases_of(self, before: Coordinator<S>) -> Bool {
+  @schedule.has_no_threads_beyond(before.schedule) and every lease in before.leases.current {
+    @leases.current.has(lease) or @schedule.position(lease.thread) is none
+  }
+}
+
+spec fn Coordinator.ends_only_lease(self, id: ThreadId, before: Leases) -> Bool {
+  every lease in before.current { lease.thread == id or @leases.current.has(lease) }
+}
+
+// Whether the only new lease is the one that was offered, if any, and nobody wants its thread.
+spec fn Coordinator.leases_only(self, id: ThreadId, offered: Size?, before: Leases) -> Bool {
+  number = offered else return every lease in @leases.current { before.current.has(lease) }
+  new = Lease { thread: id, number }
+  @schedule.is_unwanted(id)
+    and @leases.current.has(new)
+    and every lease in @leases.current { lease == new or before.current.has(lease) }
 }
 
 // A member is lent while the thread, a visit or an action has its state. `woken_at` is when a
@@ -125,6 +155,7 @@ pub Coordinator<S> is Safepoints<S> {
     claim result.must_wait == @schedule.is_pausing
     claim @schedule.is_running(result.id) == not result.must_wait
     claim identical(state, if result.must_wait { stand_in } else { old state })
+    claim @leases.current == (old @leases).current
     claim every id: ThreadId {
       every request: tasks.Notify {
         id == result.id
@@ -147,6 +178,9 @@ pub Coordinator<S> is Safepoints<S> {
   fn wake_of(self, id: ThreadId) -> tasks.Notify? { @members[try @schedule.position(id)].wake }
 
   fn check_in(edit self, id: ThreadId, wants_lane: Bool) -> Duties<S.Action> uses Clock, tasks {
+    claim if (old @schedule).is_running(id) { @leases_only(id, result.lease, old @leases) }
+    claim @ends_only_lease(id, old @leases)
+
     position = @position_of_running(id)
     @end_lease(position)
     errands = @take_errands(position)
@@ -171,6 +205,10 @@ pub Coordinator<S> is Safepoints<S> {
       if claimant == :thread and (old @schedule).is_halted(id, request) {
         result is not some(:lent(_, _))
       }
+    }
+
+    claim if claimant == :thread or not wants_lane {
+      @leases_only(id, if result is some(:lent(_, lease)) { lease } else { none }, old @leases)
     }
 
     position = @schedule.position(id) else return :gone
@@ -198,7 +236,12 @@ pub Coordinator<S> is Safepoints<S> {
   // A thread may have been evicted while its state was lent. The holder is left with it then.
   fn release(edit self, id: ThreadId, holder: Holder, edit state: S) uses Clock, tasks {
     claim @schedule.stops_only(id, old @schedule)
-    claim holder == :thread or @schedule.keeps_runners_of(old @schedule)
+    claim @ends_only_lease(id, old @leases) and (holder == :thread or @keeps_leases_of(old self))
+    claim if holder == :thread {
+      not @schedule.is_running(id)
+    } else {
+      @schedule.keeps_runners_of(old @schedule)
+    }
 
     position = @schedule.position(id) else return
     @put_back(position, holder, edit state)
@@ -219,7 +262,8 @@ pub Coordinator<S> is Safepoints<S> {
 
   // Releases a state that was parked. Its thread was blocked all along, so no pause waited for it.
   fn deliver(edit self, id: ThreadId, take state: S) uses Clock, tasks {
-    claim @schedule.stops_only(id, old @schedule)
+    claim @schedule.stops_only(id, old @schedule) and not @schedule.is_running(id)
+    claim @ends_only_lease(id, old @leases)
 
     position = @schedule.position(id) else return
     @put_back(position, :thread, edit state)
@@ -408,6 +452,12 @@ fn Coordinator.offer_lane(edit self, position: Int) -> Size? {
     @schedule.custody(position).holder == holder
   }
 
+  claim every lease in (old @leases).current { @leases.current.has(lease) }
+  claim if 0 <= position < @schedule.size()
+      and (old @schedule).is_running(@schedule.id_at(position)) {
+    @leases_only(@schedule.id_at(position), result, old @leases)
+  }
+
   if @leases.current.size == lane_count { return none }
 
   @catch_up(position)
@@ -485,12 +535,19 @@ fn Coordinator.wake_suspenders(self, position: Int) {
 fn Coordinator.end_turn(edit self, position: Int, claimant: Holder) {
   claim @schedule.has_threads_of(old @schedule)
   claim @schedule.stops_only((old @schedule).id_at(position), old @schedule)
-  claim claimant == :thread or @schedule.keeps_runners_of(old @schedule)
+  claim if claimant == :thread {
+    not @schedule.is_running(@schedule.id_at(position))
+  } else {
+    @schedule.keeps_runners_of(old @schedule)
+  }
 
   if @schedule.leave(position, claimant) is some(next) { @announce(position, next) }
 }
 
 fn Coordinator.catch_up(edit self, position: Int, last: Holder? = none) {
+  claim @schedule.has_threads_of(old @schedule)
+  claim if 0 <= position < @schedule.size() and last is none { @schedule.is_caught_up(position) }
+
   if @schedule.catch_up(position, last) is some(holder) { @announce(position, holder) }
   @wake_next_sweep()
 }
@@ -518,6 +575,23 @@ fn Coordinator.announce(edit self, position: Int, holder: Holder) {
 // Closes every lane, or just one thread's. A requester does this after it has made its request,
 // since none of its targets is given a lane from then on.
 fn close_lanes<S: State>(only: ThreadId? = none) {
+  claim Safepoints<S>.leases called
+  claim after Safepoints<S>.leases() returned leases {
+    every lease in leases {
+      (only is some(id) and id != lease.thread) or Safepoints<S>.close(lease.number) called
+    }
+  } except [Safepoints]
+
+  // Each state that was parked is delivered, as its own thread's.
+  claim after Safepoints<S>.close(_) returned some(_) {
+    Safepoints<S>.deliver called  // Until then, every request for the thread waits.
+  } except [Safepoints]
+
+  claim before Safepoints<S>.deliver(thread, _) {
+    last Safepoints<S>.close(number) returned _
+      and any Safepoints<S>.leases() returned leases { leases.has(Lease { thread, number }) }
+  } except [Safepoints]
+
   for Lease { thread, number } in Safepoints<S>.leases() {
     if only is some(id) and id != thread { continue }
 

@@ -573,6 +573,38 @@ test "there may be more quick threads than lanes" {
   expect Safepoints<Machine>.leases().is_empty()
 }
 
+fn lease_holders() -> List<ThreadId> { Safepoints<Machine>.leases().map(lease => lease.thread) }
+
+test "a thread whose lane has been closed keeps no lease but its next" {
+  polls = each(true, false)
+  _ = tasks.all(
+    () => after(1ms, () => ask_to_add(0)),
+    () => run_thread("ann", Machine {}, (edit thread) => {
+      get_lane(edit thread)
+      after(2ms, () => if polls {
+        thread.poll()
+      } else {
+        thread.blocking(() => {})
+      })
+
+      expect thread.lease == 2 * lane_count
+      expect Safepoints<Machine>.leases() == [Lease { thread: thread.id, number: 2 * lane_count }]
+    }),
+  )
+}
+
+test "a request for one thread leaves the other lanes open" {
+  suspends = each(true, false)
+  _ = tasks.all(
+    () => after(1ms, () => {
+      if suspends { suspend_for("ann", 1ms) } else { _ = steps_of("ann") }
+      expect lease_holders() == [id_of("bo")]
+    }),
+    () => parked_thread("ann", 1h),
+    () => parked_thread("bo", 1h),
+  )
+}
+
 test "a thread that panics in a call gives up its lane, and the state in it" {
   sim.allow_panics(1)
   expect tasks.isolated(() => run_thread("ann", Machine {}, (edit thread) => {
@@ -618,6 +650,42 @@ test "a thread whose state is on its way from a lane waits for it, or is evicted
   )
 
   expect outcome == if is_lost { "{Interrupted.evicted}" } else { "7" }
+}
+
+data Hoard { bytes: List<u8> = [] }
+
+Hoard is State {
+  fn empty() -> Hoard { Hoard {} }
+
+  fn perform(edit self, _action: ()) -> () {}
+}
+
+fn stop_with_too_little_memory() {
+  _ = tasks.all(
+    () => after(1ms, () => {
+      limits = tasks.Limits { memory: 100_000 }
+      expect tasks.isolated(limits, () => Outside<Hoard>.stop_all(_ => {})) fails _
+      expect threads<Hoard>().is_empty() and Outside<Hoard>.stop_all(_ => {}).slowest is none
+    }),
+    () => run_thread("ann", Hoard { bytes: List.filled(1_000_000, u8(0)) }, (edit thread) => {
+      for _ in 0..5 {
+        thread.blocking(() => {})
+      }
+
+      expect thread.lease is not none
+      expect thread.blocking(() => tasks.sleep(1s)) fails :evicted
+    }),
+  )
+}
+
+// The state is copied into the requester's heap, which stops it before it can deliver that.
+test "a requester that passes its limit as it empties a lane evicts the thread" {
+  sim.allow_panics(1)
+  if each(true, false) {
+    with Safepoints, Departures = StripedCoordinator<Hoard>.new() { stop_with_too_little_memory() }
+  } else {
+    with Safepoints, Departures = Coordinator<Hoard>.new() { stop_with_too_little_memory() }
+  }
 }
 
 // Work that has borrowed a state can't wait, so these call the coordinator a step at a time.

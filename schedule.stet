@@ -78,6 +78,9 @@ pub fn Schedule.id_at(self, position: Int) -> ThreadId { @seats.key_at(position)
 pub fn Schedule.custody(self, position: Int) -> read Custody { @seats.value_at(position).custody }
 
 pub fn Schedule.holder(self, position: Int) -> Holder? {
+  // A pause has every state that nobody else holds.
+  claim if @is_pausing { result is not none }
+
   seat = @seats.value_at(position)
   seat.custody.holder else @broadcasts.first_where(next => next.serial > seat.seen)?.claimant
 }
@@ -190,6 +193,7 @@ pub fn Schedule.request_action(edit self, request: tasks.Notify) {
 // Has the broadcasts really join a thread's line, up to and including `last` if that's given. A
 // state that goes to the pause isn't returned, since that's been counted already.
 pub fn Schedule.catch_up(edit self, position: Int, last: Holder? = none) -> Holder? {
+  claim if 0 <= position < @size() and last is none { @is_caught_up(position) }
   claim if 0 <= position < @size() and (old self).custody(position).holder is some(holder) {
     @custody(position).holder == holder
   }
@@ -389,6 +393,10 @@ pub spec fn Schedule.has_threads_of(self, other: Schedule) -> Bool {
   @size() == other.size() and every at in 0..@size() { @id_at(at) == other.id_at(at) }
 }
 
+pub spec fn Schedule.has_no_threads_beyond(self, before: Schedule) -> Bool {
+  every id: ThreadId { @position(id) is none or before.position(id) is not none }
+}
+
 // Whether each action has the same turns coming in both.
 pub spec fn Schedule.has_actions_of(self, other: Schedule) -> Bool {
   @size() == other.size() and every at in 0..@size() {
@@ -400,6 +408,22 @@ pub spec fn Schedule.has_actions_of(self, other: Schedule) -> Bool {
 // be parked in a lane, or waiting to be collected.
 pub spec fn Schedule.is_running(self, id: ThreadId) -> Bool {
   @seats.get(id) is some(seat) and seat.custody.holder == :thread
+}
+
+// Whether a thread is running, and no request is waiting for it.
+pub spec fn Schedule.is_unwanted(self, id: ThreadId) -> Bool {
+  @is_running(id)
+    and not @is_pausing
+    and @seats.get(id) is some(seat)
+    and seat.custody.line.is_empty()
+    and seat.custody.suspensions.is_empty()
+    and every next in @broadcasts { next.serial <= seat.seen }
+}
+
+pub spec fn Schedule.is_caught_up(self, position: Int) -> Bool {
+  require 0 <= position < @size()
+
+  every next in @broadcasts { next.serial <= @seats.value_at(position).seen }
 }
 
 pub spec fn Schedule.keeps_runners_of(self, before: Schedule) -> Bool {

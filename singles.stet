@@ -34,12 +34,7 @@ pub fn Outside.visit<S: State, R: Owned, E>(
   request = tasks.Notify.new()
   _pending = PendingVisit { id, request }
   var state = S.empty()
-  var loan = Safepoints<S>.borrow(id, :visit(request), edit state, false)
-  if loan is none {
-    close_lanes<S>(id)
-    loan = wait_for(request, () => Safepoints<S>.borrow(id, :visit(request), edit state, false))
-  }
-
+  loan = borrow_for_visit(id, request, edit state)
   if loan is none { fail NotStopped.canceled }
   if loan is some(:gone) { fail NotStopped.no_such_thread }
 
@@ -50,6 +45,17 @@ pub fn Outside.visit<S: State, R: Owned, E>(
 
   Safepoints<S>.release(id, :visit(request), edit state)
   outcome
+}
+
+// Returns none if the task is canceled first.
+fn borrow_for_visit<S: State>(id: ThreadId, request: tasks.Notify, edit state: S) -> Loan? {
+  claim before close_lanes(_) { Safepoints<S>.borrow called }
+  claim before wait_for(_, _) { close_lanes(id) returned _ }
+
+  if Safepoints<S>.borrow(id, :visit(request), edit state, false) is some(loan) { return loan }
+
+  close_lanes<S>(id)
+  wait_for(request, () => Safepoints<S>.borrow(id, :visit(request), edit state, false))
 }
 
 // Stops one thread, and keeps it from running interpreter code until `meanwhile` ends. Suspensions
@@ -70,6 +76,11 @@ pub fn Thread.suspend<S: State, R: Owned, E>(
 // Like `Thread.suspend`, for a task that isn't running interpreter code.
 pub fn Outside.suspend<S: State, R: Owned, E>(id: ThreadId, meanwhile: fn() -> R fails E) -> R
     fails NotStopped | E uses Departures, Safepoints, tasks {
+  claim before Safepoints<S>.halt(_) {
+    Safepoints<S>.request_suspension(id) called
+      and after Safepoints<S>.request_suspension(_, _) returned _ { close_lanes(id) returned _ }
+  } except [meanwhile, Safepoints]
+
   request = tasks.Notify.new()
   _suspension = Suspension { id, request }
   Safepoints<S>.request_suspension(id, request)

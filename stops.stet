@@ -53,6 +53,13 @@ pub fn Outside.stop_all<S: State, E>(
   sharing: Sharing = :shared,
   work: nonblocking fn(edit [Stopped<S>]) fails E,
 ) -> Report fails StopCanceled | E uses Departures, Safepoints, tasks {
+  // The lanes are closed after the request has been made, and before it's waited for.
+  claim before close_lanes(_) { Safepoints<S>.request_stop called }
+  claim before Safepoints<S>.borrow_all(_) { close_lanes(none) returned _ } except [
+    work,
+    Safepoints,
+  ]
+
   request = tasks.Notify.new()
   _pending = PendingStop { request }
   Safepoints<S>.request_stop(Stop { request, sharing })
