@@ -69,6 +69,16 @@ pub locked type Coordinator<S: State> {
     if (old self).is_sweep_told() { @is_sweep_told() }
   }
 
+  // No request for a full stop is left without a pause, and no pause without a request.
+  claim every method except [begin_next_pause] {
+    if (old self).is_pause_in_step() { @is_pause_in_step() }
+  }
+
+  // Whichever step stops the last thread also starts the requests' turns.
+  claim every method {
+    if (old self).is_stop_noted() { @is_stop_noted() }
+  }
+
   // A full stop stays in force, and keeps its order of turns, until one of its requests ends.
   claim every method except [end_stop, withdraw_stop, begin_next_pause] { @keeps_stop_of(old self) }
 
@@ -143,7 +153,11 @@ type Halt = stopped | gone
 // A thread is late if it was woken over a check-in interval ago.
 type Loan = lent(is_late: Bool, lease: Size?) | gone
 
-pub fn Coordinator.new(options: Options = Options {}) -> Coordinator<S> { Coordinator { options } }
+pub fn Coordinator.new(options: Options = Options {}) -> Coordinator<S> {
+  claim result.is_sweep_told() and result.is_pause_in_step() and result.is_stop_noted()
+
+  Coordinator { options }
+}
 
 pub Coordinator<S> is Safepoints<S> {
   fn threads(self) -> List<Identity> {
@@ -285,6 +299,15 @@ pub Coordinator<S> is Safepoints<S> {
   }
 
   fn request_stop(edit self, stop: Stop) uses Clock, tasks {
+    // It joins a pause that's still stopping, if both are shared.
+    claim @stops.admitted.has(stop) or @stops.waiting.has(stop)
+    claim if (old self).is_pause_in_step()
+        and not (old @schedule).is_stopped()
+        and stop.sharing == :shared
+        and @stops.admitted.first()?.sharing == :shared {
+      @stops.admitted.has(stop)
+    }
+
     @stops.add(stop)
     if not @schedule.is_pausing {
       @begin_next_pause()
@@ -554,6 +577,9 @@ fn Coordinator.catch_up(edit self, position: Int, last: Holder? = none) {
 
 // Tells the new holder of a thread's state that its turn has come.
 fn Coordinator.announce(edit self, position: Int, holder: Holder) {
+  claim (@pause.report is not none)
+    == (old @pause.report is not none or (holder == :pause and @schedule.is_stopped()))
+
   match holder {
     :thread => {
       edit member = @members[position]

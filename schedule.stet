@@ -219,7 +219,7 @@ pub fn Schedule.end_suspension(edit self, position: Int, request: tasks.Notify) 
     }
   }
 
-  claim if (old self).is_stopped() { @is_stopped() and result is none }
+  claim if (old self).is_stopped() { @is_stopped() and result is none } else { not @is_stopped() }
 
   earlier = @catch_up(position)
   next = @seats.value_at(position).custody.end_suspension(request)
@@ -237,7 +237,7 @@ pub fn Schedule.join_line(edit self, position: Int, claimant: Holder) -> Holder?
     }
   }
 
-  claim if (old self).is_stopped() { @is_stopped() and result is none }
+  claim if (old self).is_stopped() { @is_stopped() and result is none } else { not @is_stopped() }
 
   earlier = @catch_up(position)
   next = @seats.value_at(position).custody.join_line(claimant)
@@ -270,7 +270,11 @@ pub fn Schedule.leave(edit self, position: Int, claimant: Holder) -> Holder? {
       == (old self).turns(position, request) - (old self).custody(position).turns(claimant)
   }
 
-  claim if (old self).is_stopped() { @is_stopped() and result is none }
+  claim if (old self).is_stopped() {
+    @is_stopped() and result is none
+  } else if @is_stopped() {
+    result == :pause
+  }
 
   edit custody = @seats.value_at(position).custody
   had_turn = custody.holder == claimant

@@ -19,6 +19,9 @@ pub fn StopQueue.new() -> StopQueue { StopQueue {} }
 pub fn StopQueue.add(edit self, stop: Stop) { @waiting.push(stop) }
 
 pub fn StopQueue.remove(edit self, request: tasks.Notify) {
+  claim @admitted == (old @admitted).filter(stop => stop.request != request)
+  claim @waiting == (old @waiting).filter(stop => stop.request != request)
+
   @admitted.retain(stop => stop.request != request)
   @waiting.retain(stop => stop.request != request)
 }

@@ -82,8 +82,21 @@ unique type PendingStop { request: tasks.Notify } cleanup Departures.end_stop(re
 // the latest to have stopped.
 type Pause { number: Size, began: MonotonicTime, slowest: Identity? = none, report: Report? = none }
 
+spec fn Coordinator.is_pause_in_step(self) -> Bool {
+  @schedule.is_pausing == not @stops.admitted.is_empty()
+    and (@schedule.is_pausing or @stops.waiting.is_empty())
+}
+
+spec fn Coordinator.is_stop_noted(self) -> Bool {
+  if @schedule.is_pausing { (@pause.report is not none) == @schedule.is_stopped() }
+}
+
 // Begins a pause if any request is waiting for one.
 fn Coordinator.begin_next_pause(edit self) {
+  claim if not (old @schedule).is_pausing and (old @stops).admitted.is_empty() {
+    @is_pause_in_step()
+  }
+
   if @stops.waiting.is_empty() { return }
 
   @stops.admit()
@@ -94,6 +107,8 @@ fn Coordinator.begin_next_pause(edit self) {
 
 // Starts the requests' turns if the pause has just come to hold every state.
 fn Coordinator.note_stop(edit self) {
+  claim (@pause.report is not none) == (old @pause.report is not none or @schedule.is_stopped())
+
   if not @schedule.is_stopped() or @pause.report is not none { return }
 
   time_to_stop = Clock.monotonic() - @pause.began
