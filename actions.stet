@@ -90,13 +90,49 @@ type Ask<S: State> {
   evicted: List<ThreadId> = [],
 }
 
+// Whether the errands are just the actions that one thread owed, and it's the only one let off.
+spec fn Coordinator.hands_out(
+  self,
+  errands: [Errand<S.Action>],
+  id: ThreadId,
+  before: Schedule,
+) -> Bool {
+  every request: tasks.Notify {
+    errands.count(errand => errand.request == request) == before.owed(id, request)
+      and every thread: ThreadId {
+        @schedule.owed(thread, request)
+          == if thread == id { 0 } else { before.owed(thread, request) }
+      }
+  }
+}
+
 // Taking an action out of a running thread's line is what keeps its requester from doing it too.
 fn Coordinator.take_errands(edit self, position: Int) -> List<Errand<S.Action>> {
+  claim if 0 <= position < @schedule.size()
+      and (old @schedule).is_running(@schedule.id_at(position)) {
+    @hands_out(result, @schedule.id_at(position), old @schedule)
+  }
+
   claim @schedule.has_threads_of(old @schedule)
 
   @catch_up(position)
   var errands = List<Errand<S.Action>>()
-  for waiting in copy @schedule.custody(position).line {
+  line = copy @schedule.custody(position).line
+  spec id = @schedule.id_at(position)
+  for done, waiting in line {
+    invariant @schedule.has_threads_of(old @schedule) and @schedule.is_caught_up(position)
+    invariant @schedule.others_owe_as(old @schedule, position)
+    invariant every request: tasks.Notify {
+      errands.count(errand => errand.request == request)
+        == line[..done].count(other => other == :action(request))
+    }
+
+    invariant if (old @schedule).is_running(id) {
+      every request: tasks.Notify {
+        @schedule.owed(id, request) == 0 or line[done..].has(:action(request))
+      }
+    }
+
     :action(request) = waiting else continue
     @end_turn(position, waiting)
     edit ask = @asks[request]
@@ -109,6 +145,10 @@ fn Coordinator.take_errands(edit self, position: Int) -> List<Errand<S.Action>> 
 
 // Leaves a running thread out of an action.
 fn Coordinator.pass_over(edit self, position: Int, request: tasks.Notify) {
+  claim @schedule.has_threads_of(old @schedule)
+    and @schedule.owes_as(old @schedule, :action(request))
+  claim @schedule.others_owe_as(old @schedule, position)
+
   @catch_up(position)
   @end_turn(position, :action(request))
 }
@@ -130,6 +170,8 @@ inline fn Coordinator.take_back_sleeper(edit self, index: Int, edit hand: Stoppe
 
 // Returns the position of a thread whose state the request holds, if there is one.
 inline fn Coordinator.next_sleeper(edit self, index: Int) -> Int? {
+  claim @schedule.has_threads_of(old @schedule)
+
   request = @asks.key_at(index)
   edit ask = @asks.value_at(index)
   while ask.sleepers.pop() is some(id) {
@@ -180,6 +222,8 @@ fn Ask.count_answer(edit self, request: tasks.Notify) {
 
 // Takes a request out of every line, and returns the threads that hadn't begun its action.
 fn Coordinator.withdraw_action(edit self, request: tasks.Notify) -> List<Identity> {
+  claim @schedule.owes_as(old @schedule, :action(request))
+
   var skipped = List<Identity>()
   if @asks.get(request) is some(ask) and ask.unanswered > 0 {
     for position in reverse 0..@members.size {

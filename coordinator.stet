@@ -106,6 +106,26 @@ pub locked type Coordinator<S: State> {
     @keeps_leases_of(old self)
   }
 
+  // Only the steps that request, do or give up an action change which actions a thread owes. Each
+  // operation among the exceptions has a claim of its own about that.
+  claim every method except [
+    attach,
+    borrow,
+    release,
+    request_action,
+    pass_over,
+    check_in,
+    begin_leaving,
+    take_errands,
+    next_step,
+    take_back_sleeper,
+    cancel_action,
+    end_ask,
+    withdraw_action,
+    take_back,
+    end_turn,
+  ] { @schedule.owes_as(old @schedule, none) }
+
   // A suspended thread stays stopped.
   claim every method except [attach, end_suspension] { @schedule.keeps_halts_of(old @schedule) }
 
@@ -169,6 +189,12 @@ pub Coordinator<S> is Safepoints<S> {
     claim result.must_wait == @schedule.is_pausing
     claim @schedule.is_running(result.id) == not result.must_wait
     claim identical(state, if result.must_wait { stand_in } else { old state })
+    claim every id: ThreadId {
+      every request: tasks.Notify {
+        @schedule.owed(id, request) == (old @schedule).owed(id, request)
+      }
+    }
+
     claim @leases.current == (old @leases).current
     claim every id: ThreadId {
       every request: tasks.Notify {
@@ -192,6 +218,8 @@ pub Coordinator<S> is Safepoints<S> {
   fn wake_of(self, id: ThreadId) -> tasks.Notify? { @members[try @schedule.position(id)].wake }
 
   fn check_in(edit self, id: ThreadId, wants_lane: Bool) -> Duties<S.Action> uses Clock, tasks {
+    // The thread is given each action that it owes, once, and then owes none.
+    claim if (old @schedule).is_running(id) { @hands_out(result.errands, id, old @schedule) }
     claim if (old @schedule).is_running(id) { @leases_only(id, result.lease, old @leases) }
     claim @ends_only_lease(id, old @leases)
 
@@ -225,6 +253,8 @@ pub Coordinator<S> is Safepoints<S> {
       @leases_only(id, if result is some(:lent(_, lease)) { lease } else { none }, old @leases)
     }
 
+    claim @schedule.owes_as(old @schedule, claimant)
+
     position = @schedule.position(id) else return :gone
     if not @schedule.custody(position).has(claimant)
         and @schedule.join_line(position, claimant) is some(holder)
@@ -250,6 +280,7 @@ pub Coordinator<S> is Safepoints<S> {
   // A thread may have been evicted while its state was lent. The holder is left with it then.
   fn release(edit self, id: ThreadId, holder: Holder, edit state: S) uses Clock, tasks {
     claim @schedule.stops_only(id, old @schedule)
+    claim @schedule.owes_as(old @schedule, holder)
     claim @ends_only_lease(id, old @leases) and (holder == :thread or @keeps_leases_of(old self))
     claim if holder == :thread {
       not @schedule.is_running(id)
@@ -290,6 +321,7 @@ pub Coordinator<S> is Safepoints<S> {
   // Removes the thread, unless it has errands. Then no later action targets it, or a stream of them
   // could keep it from ending.
   fn begin_leaving(edit self, id: ThreadId) -> List<Errand<S.Action>> uses Clock, tasks {
+    claim if (old @schedule).is_running(id) { @hands_out(result, id, old @schedule) }
     claim @schedule.stops_only(id, old @schedule)
 
     position = @position_of_running(id)
@@ -347,6 +379,14 @@ pub Coordinator<S> is Safepoints<S> {
   // Returns the number of targets.
   fn request_action(edit self, request: tasks.Notify, take action: S.Action) -> Size
       uses Clock, tasks {
+    // Each thread that isn't leaving owes the action once more, and other actions as before.
+    claim @schedule.owes_as(old @schedule, :action(request))
+    claim every id: ThreadId {
+      if @schedule.position(id) is not none and not @leaving.has(id) {
+        @schedule.owed(id, request) == (old @schedule).owed(id, request) + 1
+      }
+    }
+
     targets = Size(@members.size - @leaving.size)
     _ = @asks.put(request, Ask { action, unanswered: targets, unswept: @members.size })
     @schedule.request_action(request)
@@ -369,9 +409,28 @@ pub Coordinator<S> is Safepoints<S> {
   // someone else holds.
   fn next_step(edit self, request: tasks.Notify, edit hand: Stopped<S>) -> AskStep<S.Answer>?
       uses Clock, tasks {
+    // The sleeper that's handed back owes the action no more, and the other threads owe it as
+    // before.
+    spec has_sleeper = (old @asks).get(request) is some(ask) and ask.in_hand is not none
+    claim every id: ThreadId {
+      done = if has_sleeper and id == old hand.id {
+        (old @schedule).joined_turns(id, request)
+      } else {
+        0
+      }
+
+      @schedule.owed(id, request) == (old @schedule).owed(id, request) - done
+    }
+
+    claim @schedule.owes_as(old @schedule, :action(request))
+
     index = @asks.position(request) else panic("only its own requester ends an action")
     @take_back_sleeper(index, edit hand)
     if @next_sleeper(index) is some(position) {
+      if @schedule.custody(position).holder != :action(request) {
+        panic("an action is only done for a sleeper whose state it holds")
+      }
+
       @asks.value_at(index).in_hand = position
       @mark_lent(position, true)
       @berths.exchange_named(@schedule, position, edit hand)
@@ -385,6 +444,8 @@ pub Coordinator<S> is Safepoints<S> {
   }
 
   fn cancel_action(edit self, request: tasks.Notify) -> List<Identity> uses Clock, tasks {
+    claim @schedule.owes_as(old @schedule, :action(request))
+
     @withdraw_action(request)
   }
 
@@ -424,7 +485,11 @@ pub Coordinator<S> is Departures {
     @withdraw_stop(request)
   }
 
-  fn end_ask(edit self, request: tasks.Notify) uses Clock, tasks { _ = @withdraw_action(request) }
+  fn end_ask(edit self, request: tasks.Notify) uses Clock, tasks {
+    claim @schedule.owes_as(old @schedule, :action(request))
+
+    _ = @withdraw_action(request)
+  }
 
   fn end_visit(edit self, id: ThreadId, request: tasks.Notify) uses Clock, tasks {
     if @schedule.position(id) is some(position) { @take_back(position, :visit(request)) }
@@ -507,6 +572,7 @@ fn Coordinator.position_of_running(self, id: ThreadId) -> Int {
 // Ends a request's claim on a thread, whether or not its turn had come. A requester that panics
 // never returns what it borrowed, and a thread can't go on without it.
 fn Coordinator.take_back(edit self, position: Int, claimant: Holder) {
+  claim @schedule.owes_as(old @schedule, claimant)
   claim claimant == :thread or @schedule.keeps_runners_of(old @schedule)
 
   if @schedule.holder(position) == claimant and @members[position].is_lent {
@@ -526,6 +592,11 @@ fn Coordinator.evict(edit self, position: Int) {
 
 // This moves the last thread into the same position.
 fn Coordinator.remove(edit self, position: Int) {
+  claim every id: ThreadId {
+    (@schedule.position(id) is none)
+      == ((old @schedule).position(id) is none or (old @schedule).position(id) == position)
+  }
+
   claim @schedule.stops_only((old @schedule).id_at(position), old @schedule)
 
   id = @schedule.id_at(position)
@@ -556,6 +627,18 @@ fn Coordinator.wake_suspenders(self, position: Int) {
 }
 
 fn Coordinator.end_turn(edit self, position: Int, claimant: Holder) {
+  claim if 0 <= position < @schedule.size() and (old @schedule).is_caught_up(position) {
+    @schedule.is_caught_up(position)
+  }
+
+  claim if 0 <= position < @schedule.size() and claimant is :action(request) {
+    id = @schedule.id_at(position)
+    @schedule.owed(id, request)
+      == (old @schedule).owed(id, request) - (old @schedule).custody(position).turns(claimant)
+  }
+
+  claim @schedule.others_owe_as(old @schedule, position)
+  claim @schedule.owes_as(old @schedule, claimant)
   claim @schedule.has_threads_of(old @schedule)
   claim @schedule.stops_only((old @schedule).id_at(position), old @schedule)
   claim if claimant == :thread {

@@ -392,6 +392,37 @@ spec fn unseen_turns(broadcasts: [Broadcast], seen: Int, request: tasks.Notify) 
   broadcasts.count(next => next.serial > seen and next.claimant == :action(request))
 }
 
+// Like `turns`, and 0 for a thread that has gone.
+pub spec fn Schedule.owed(self, id: ThreadId, request: tasks.Notify) -> Int {
+  seat = @seats.get(id) else return 0
+  seat.custody.turns(:action(request)) + unseen_turns(@broadcasts, seat.seen, request)
+}
+
+// The turns that have really joined a thread's line.
+pub spec fn Schedule.joined_turns(self, id: ThreadId, request: tasks.Notify) -> Int {
+  seat = @seats.get(id) else return 0
+  seat.custody.turns(:action(request))
+}
+
+// Whether each thread that's left owes the same actions, apart from any action of `let_off`'s.
+pub spec fn Schedule.owes_as(self, before: Schedule, let_off: Holder?) -> Bool {
+  @has_no_threads_beyond(before) and every id: ThreadId {
+    every request: tasks.Notify {
+      @position(id) is none
+        or let_off == :action(request)
+        or @owed(id, request) == before.owed(id, request)
+    }
+  }
+}
+
+pub spec fn Schedule.others_owe_as(self, before: Schedule, position: Int) -> Bool {
+  every id: ThreadId {
+    every request: tasks.Notify {
+      before.position(id) == position or @owed(id, request) == before.owed(id, request)
+    }
+  }
+}
+
 // Whether both have the same threads, in the same positions.
 pub spec fn Schedule.has_threads_of(self, other: Schedule) -> Bool {
   @size() == other.size() and every at in 0..@size() { @id_at(at) == other.id_at(at) }
