@@ -42,7 +42,8 @@ locked port Witness = Record {
   begin_action,
   end_action,
   take_done,
-  skip,
+  give_up,
+  check_given_up,
   finish,
   finished,
   set_alive,
@@ -58,6 +59,7 @@ type Record {
   serials: Int = 0,
   done: Map<Int, List<ThreadId?>> = Map(),
   skipped: Set<(Int, ThreadId)> = Set(),
+  promised: List<(Int, ThreadId)> = [],
   finished_scripts: Int = 0,
 }
 
@@ -102,6 +104,7 @@ fn Record.begin_action(edit self, serial: Int, id: ThreadId?) {
   if @is_stopped { panic("an action ran during a full stop") }
   edit done = @done.get(serial) else panic("an action ran after its request had returned")
   if id is some(known) and @skipped.has((serial, known)) { panic("a skipped action was done") }
+  if id is not none and done.has(id) { panic("an action was done twice") }
   done.push(id)
   @acting += 1
 }
@@ -112,9 +115,22 @@ fn Record.take_done(edit self, serial: Int) -> List<ThreadId?> {
   @done.swap_remove(serial) else panic("no such action")
 }
 
-fn Record.skip(edit self, serial: Int, id: ThreadId) {
-  if @done[serial].has(id) { panic("an action that was done was reported as skipped") }
-  @skipped.add((serial, id))
+// Each target that isn't skipped has done the action, or is about to.
+fn Record.give_up(edit self, serial: Int, before: [ThreadId], skipped: [ThreadId]) {
+  for id in skipped {
+    if @done[serial].has(id) { panic("an action that was done was reported as skipped") }
+    @skipped.add((serial, id))
+  }
+
+  for id in before {
+    if @living.has(id) and not skipped.has(id) { @promised.push((serial, id)) }
+  }
+}
+
+fn Record.check_given_up(self) {
+  if @promised.any(((serial, id)) => not @done[serial].has(id)) {
+    panic("an action that was given up was neither done nor reported as skipped")
+  }
 }
 
 fn Record.finish(edit self, wake: tasks.Notify) {
@@ -148,7 +164,7 @@ fn ask() {
   serial = Witness.new_action()
   before = Witness.alive()
   replies = Outside<Machine>.ask_all(serial) catch e {
-    for thread in e.skipped { Witness.skip(serial, thread.id) }
+    Witness.give_up(serial, before, e.skipped.map(thread => thread.id))
     fail e
   }
 
@@ -277,6 +293,9 @@ fn play_scripts(scripts: [Script], sleepers_calls: Int) {
 
       Witness.finish(finished)
     })
+
+    Witness.check_given_up()
+    if not safepoints.threads<Machine>().is_empty() { panic("a thread outlived its task") }
   }
 }
 

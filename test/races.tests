@@ -4,7 +4,13 @@
 type Steps = List<Step> where it.size <= 5
 type Requests = List<Request> where it.size <= 3
 
-fn race(scripts: [Script]) { simulate(only: [], () => play(scripts)) }
+// Plays the scripts with each kind of coordinator.
+fn race(scripts: [Script], sleepers_calls: Int = 0) {
+  is_striped = each(false, true)
+  simulate(only: [], () => play(scripts, sleepers_calls, is_striped))
+}
+
+fn race_sleeper_in_lane(scripts: [Script]) { race(scripts, 5) }
 
 test "births and returns from calls race with full stops" {
   expect race([
@@ -40,16 +46,30 @@ test "requests are given up while others go on" {
 
 test "requests race with threads that have lanes" {
   request = each(Request.stop, :ask, :visit(1), :suspend(1))
-  is_striped = each(false, true)
-  scripts: List<Script> = [
+  expect race_sleeper_in_lane([
     :thread([:call_quickly, :poll, :poll, :block, :call_quickly]),
     :thread([:call_quickly, :request(request), :call_quickly]),
     :outsider([request, request, request]),
-  ]
-
-  expect simulate(only: [], () => play(scripts, 5, is_striped)) succeeds
+  ]) succeeds
 }
 
-test "the rules hold whatever everyone does" (ann: Steps, bo: Steps, cy: Requests, di: Requests) {
-  expect race([:thread(ann), :thread(bo), :outsider(cy), :impatient(di)]) succeeds
+test "requests are given up while threads that have lanes end and are born again" {
+  request = each(Request.stop, :ask, :visit(1), :suspend(1))
+  expect race_sleeper_in_lane([
+    :thread([:call_quickly, :end_and_start_again, :call_quickly, :poll, :block]),
+    :thread([:call_quickly, :block, :end_and_start_again, :call_quickly]),
+    :impatient([request, request, request]),
+    :outsider([:ask, :stop]),
+  ]) succeeds
+}
+
+test "the rules hold whatever everyone does" (
+  ann: Steps,
+  bo: Steps,
+  cy: Requests,
+  di: Requests,
+  sleeps_in_lane: Bool,
+) {
+  scripts: List<Script> = [:thread(ann), :thread(bo), :outsider(cy), :impatient(di)]
+  expect race(scripts, if sleeps_in_lane { 5 } else { 0 }) succeeds
 }
