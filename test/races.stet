@@ -4,9 +4,10 @@
 
 import cores
 import random
+import runtime
 import safepoints {
-  Coordinator, Departures, NotStopped, Options, Outside, Safepoints, State, StripedCoordinator,
-  Thread, ThreadId,
+  Coordinator, Departures, Interrupted, NotStopped, Options, Outside, Safepoints, State,
+  StripedCoordinator, Thread, ThreadId,
 }
 import tasks
 
@@ -16,7 +17,14 @@ type Request = stop | stop_alone | ask | visit(u8) | suspend(u8) | suspend_and_s
 // A few quick calls get a thread a lane, and `call_quickly` makes enough.
 type Step = poll | block | call_quickly | end_and_start_again | request(Request)
 
-type Script = thread(List<Step>) | outsider(List<Request>) | impatient(List<Request>)
+// A doomed thread panics in a call after its steps. A clumsy requester panics in a full stop, or in
+// a visit if it's given a number.
+type Script =
+  | thread(List<Step>)
+  | outsider(List<Request>)
+  | impatient(List<Request>)
+  | doomed(List<Step>)
+  | clumsy(u8?)
 
 // `id` is none until the thread has begun.
 data Machine { id: ThreadId? = none, steps: Int = 0 }
@@ -48,11 +56,14 @@ locked port Witness = Record {
   finished,
   set_alive,
   alive,
+  lose,
+  is_lost,
 }
 
 type Record {
   interpreting: Set<ThreadId> = Set(),
   living: Set<ThreadId> = Set(),
+  lost: Set<ThreadId?> = Set(),  // A thread that hadn't begun is also here as none.
   held: List<ThreadId> = [],
   is_stopped: Bool = false,
   acting: Int = 0,
@@ -69,7 +80,16 @@ fn Record.set_alive(edit self, id: ThreadId, is_alive: Bool) {
 
 fn Record.alive(self) -> List<ThreadId> { @living.keys() }
 
+// Notes that a thread's state is about to be lost in a panic.
+fn Record.lose(edit self, id: ThreadId) {
+  if @living.has(id) { @living.swap_remove(id) } else { @lost.add(none) }
+  @lost.add(id)
+}
+
+fn Record.is_lost(self, id: ThreadId?) -> Bool { @lost.has(id) }
+
 fn Record.enter(edit self, id: ThreadId) {
+  if @lost.has(id) { panic("a thread ran after its state was lost") }
   if @is_stopped { panic("a thread ran during a full stop") }
   if @held.has(id) { panic("a thread ran while it was suspended or visited") }
   @interpreting.add(id)
@@ -128,7 +148,7 @@ fn Record.give_up(edit self, serial: Int, before: [ThreadId], skipped: [ThreadId
 }
 
 fn Record.check_given_up(self) {
-  if @promised.any(((serial, id)) => not @done[serial].has(id)) {
+  if @promised.any(((serial, id)) => not @done[serial].has(id) and not @lost.has(id)) {
     panic("an action that was given up was neither done nor reported as skipped")
   }
 }
@@ -170,8 +190,14 @@ fn ask() {
 
   check_reached(before, replies.map(reply => reply.thread.id))
 
+  // A sleeper has no reply if it panics while its action is being done.
   done = Witness.take_done(serial)
-  if done.size != replies.size or replies.any(reply => not done.has(reply.answer)) {
+  unanswered = done.count(
+    answer => answer is some(id)
+      and Witness.is_lost(id)
+      and not replies.any(reply => reply.thread.id == id)
+  )
+  if done.size != replies.size + unanswered or replies.any(reply => not done.has(reply.answer)) {
     panic("an action wasn't done exactly once for each reply")
   }
 
@@ -226,32 +252,72 @@ fn interpret(edit thread: Thread<Machine>, steps_so_far: Int) {
   Witness.exit(thread.id)
 }
 
-fn live(steps: [Step]) {
-  safepoints.run_thread("player", Machine {}, (edit thread) => {
+// Runs a thread, which may only be evicted if its own state was lost.
+fn run_witnessed<E>(name: Str, run: fn(edit Thread<Machine>) fails Interrupted | E) {
+  var id: ThreadId? = none
+  live(name, edit id, run) catch Interrupted.evicted {
+    if not Witness.is_lost(id) { panic("a thread was evicted, though its state wasn't lost") }
+  }
+}
+
+fn live<E>(name: Str, edit id: ThreadId?, run: fn(edit Thread<Machine>) fails Interrupted | E) {
+  safepoints.run_thread(name, Machine {}, (edit thread) => {
+    id = thread.id
     Witness.set_alive(thread.id, true)
     interpret(edit thread, 0)
-    for index, step in steps {
-      match step {
-        :poll | :end_and_start_again => thread.poll()
-        :block => _ = thread.blocking(() => tasks.sleep(0s))
-        :call_quickly => for _ in 0..5 {
-          thread.blocking(() => {})
-        }
-        :request(request) => thread.blocking(() => make(request))
-      }
-
-      interpret(edit thread, index + 1)
-    }
-
+    run(edit thread)
     Witness.set_alive(thread.id, false)
   })
 }
 
+fn take_steps(edit thread: Thread<Machine>, steps: [Step]) {
+  for index, step in steps {
+    match step {
+      :poll | :end_and_start_again => thread.poll()
+      :block => _ = thread.blocking(() => tasks.sleep(0s))
+      :call_quickly => for _ in 0..5 {
+        thread.blocking(() => {})
+      }
+      :request(request) => thread.blocking(() => make(request))
+    }
+
+    interpret(edit thread, index + 1)
+  }
+}
+
+fn crash(lost: [ThreadId]) {
+  for id in lost { Witness.lose(id) }
+  panic("a planted bug")
+}
+
+fn live_and_crash(steps: [Step]) {
+  run_witnessed("doomed", (edit thread) => {
+    take_steps(edit thread, steps)
+    id = thread.id
+    thread.blocking(() => crash([id]))
+  })
+}
+
+fn request_and_crash(visited: u8?) {
+  if visited is some(number) {
+    id = pick(number)
+    Outside<Machine>.visit(id, _ => crash([id])) catch NotStopped.no_such_thread {}
+  } else {
+    _ = Outside<Machine>.stop_all(stopped => crash(stopped.map(thread => thread.id)))
+  }
+}
+
+// Lets only the planted panic pass, and not one of the witness's or the package's.
+fn survive<E: Copy>(work: concurrent fn() fails E) {
+  tasks.isolated(work) catch tasks.StopReport(_) {
+    why = runtime.last_stop()?.message else "an unknown stop"
+    if not why.contains("a planted bug") { panic("{why}") }
+  }
+}
+
 // Stays blocked until everyone else has finished, so a request that waited for it would never end.
 fn sleep_through(scripts: Int, finished: tasks.Notify, quick_calls: Int) {
-  safepoints.run_thread("sleeper", Machine {}, (edit thread) => {
-    Witness.set_alive(thread.id, true)
-    interpret(edit thread, 0)
+  run_witnessed("sleeper", (edit thread) => {
     for _ in 0..quick_calls {
       thread.blocking(() => {})
     }
@@ -283,12 +349,14 @@ fn play_scripts(scripts: [Script], sleepers_calls: Int) {
 
       match scripts[core] {
         :thread(steps) => for life in steps.split_where(step => step is :end_and_start_again) {
-          live(life)
+          run_witnessed("player", (edit thread) => take_steps(edit thread, life))
         }
         :outsider(requests) => for request in requests { make(request) }
         :impatient(requests) => for index, request in requests {
           make_impatiently(request, 20us * (index % 4))
         }
+        :doomed(steps) => survive(() => live_and_crash(steps))
+        :clumsy(visited) => survive(() => request_and_crash(visited))
       }
 
       Witness.finish(finished)

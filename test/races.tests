@@ -1,6 +1,8 @@
 // The witness panics if a rule is broken, and the simulator fails a run in which a task waits
 // forever.
 
+import sim
+
 type Steps = List<Step> where it.size <= 5
 type Requests = List<Request> where it.size <= 3
 
@@ -60,6 +62,25 @@ test "requests are given up while threads that have lanes end and are born again
     :thread([:call_quickly, :block, :end_and_start_again, :call_quickly]),
     :impatient([request, request, request]),
     :outsider([:ask, :stop]),
+  ]) succeeds
+}
+
+test "a thread that panics in its lane loses only its own state" {
+  sim.allow_panics(1)
+  request = each(Request.stop, :ask, :visit(0), :suspend(0))
+  expect race([
+    :doomed([:call_quickly]),
+    :thread([:call_quickly, :block, :call_quickly, :poll]),
+    :outsider([request, request]),
+  ]) succeeds
+}
+
+test "a requester that panics loses only the states that it borrowed" {
+  sim.allow_panics(1)
+  expect race_sleeper_in_lane([
+    :clumsy(each(none, 0, 1)),
+    :thread([:call_quickly, :request(:ask), :end_and_start_again, :poll, :request(:stop)]),
+    :outsider([:stop, :ask, :suspend(0)]),
   ]) succeeds
 }
 
