@@ -517,6 +517,23 @@ test "only the first 200 quick calls read the clock, and all keep the state" {
   expect Clock.monotonic.calls.size < 410
 }
 
+test "a thread whose calls have turned slow gives up its lane" {
+  run_thread("ann", Machine {}, (edit thread) => {
+    for _ in 0..300 {
+      thread.blocking(() => {})
+    }
+
+    // The first goes untimed, and the second is seen to be slow.
+    for _ in 0..2 {
+      expect lease_holders() == [thread.id]
+      _ = thread.blocking(() => tasks.sleep(10ms))
+      thread.poll(cost: u32.max_value())
+    }
+
+    expect lease_holders().is_empty()
+  })
+}
+
 test "no request waits for a thread that's blocked in a lane" {
   way = each("stop", "ask", "visit", "suspend")
   (_, ann) = tasks.all(

@@ -107,6 +107,9 @@ fn Thread.check_in(edit self) {
   // The thread steps aside even just to yield, so that no request waits for its core's other tasks.
   _ = @blocking(() => tasks.sleep(0s))
   @last_yield = Clock.monotonic()
+
+  // The yield was the call that got timed. A slow call leads to one, so it would never be noticed.
+  @calls.time_next()
   if tasks.is_canceled() { fail Interrupted.canceled }
 }
 
