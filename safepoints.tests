@@ -669,6 +669,138 @@ test "a thread whose state is on its way from a lane waits for it, or is evicted
   expect outcome == if is_lost { "{Interrupted.evicted}" } else { "7" }
 }
 
+// The simulator's clock counts whole milliseconds, and a thread yields after each of those anyway.
+// This one counts microseconds, and only moves when it's told to.
+shared type FineClock { micros: Int = 0, reads: Int = 0 }
+
+FineClock is Clock {
+  fn now(self) -> Moment { Moment.epoch() }
+
+  fn monotonic(edit self) -> MonotonicTime {
+    @reads += 1
+    MonotonicTime.distant_past() + @micros * 1us
+  }
+
+  fn monotonic_micros(self) -> Int { @micros }
+}
+
+FineClock is Ticks {
+  fn pass(edit self, time: Duration) { @micros += time.micros() }
+
+  fn count_reads(self) -> Int { @reads }
+}
+
+port Ticks {
+  pass(time: Duration)
+  count_reads() -> Int
+}
+
+const short_target = Options { pause_target: 200us }
+
+fn run_for(edit thread: Thread<Machine>, polls: Int, pace: Duration = 1us) {
+  for _ in 0..polls {
+    Ticks.pass(pace)
+    thread.poll()
+  }
+}
+
+// Returns how many polls it takes to use up the countdown.
+fn run_to_check_in(edit thread: Thread<Machine>) -> Int {
+  reads = Ticks.count_reads()
+  var polls = 0
+  while Ticks.count_reads() == reads {
+    run_for(edit thread, 1)
+    polls += 1
+  }
+
+  polls
+}
+
+// The thread makes the request itself, since no other task runs until it steps aside.
+fn time_to_stop(pace: Duration, polls_before: Int, has_lane: Bool) -> Duration {
+  request = tasks.Notify.new()
+  (report, _) = tasks.all(
+    () => {
+      stopped =
+        wait_for(request, () => Safepoints<Machine>.borrow_all(request)) else panic("canceled")
+      report = Safepoints<Machine>.return_all(stopped)
+      Departures.end_stop(request)
+      report
+    },
+    () => run_thread("ann", Machine {}, (edit thread) => {
+      if has_lane { get_lane(edit thread) }
+      run_for(edit thread, polls_before, pace)
+      Safepoints<Machine>.request_stop(Stop { request, sharing: :shared })
+      close_lanes<Machine>()
+      run_for(edit thread, 2000, pace)
+    }),
+  )
+
+  report.time_to_stop
+}
+
+test "a thread that polls steadily stops within half of a short target" {
+  with Clock, Ticks = FineClock {} {
+    with Safepoints, Departures = Coordinator<Machine>.new(short_target) {
+      expect time_to_stop(each(1us, 7us, 60us), each(0, 1, 75, 1001, 2345), each(false, true))
+        <= 100us
+    }
+  }
+}
+
+test "a thread that's left alone checks in four times per target, and yields once a millisecond" {
+  with Clock, Ticks = FineClock {} {
+    with Safepoints, Departures = Coordinator<Machine>.new(short_target) {
+      run_thread("ann", Machine {}, (edit thread) => {
+        run_for(edit thread, 5000)
+        _ = run_to_check_in(edit thread)
+
+        var yields = Set<MonotonicTime>()
+        reads = Ticks.count_reads()
+        for _ in 0..200 {
+          expect run_to_check_in(edit thread) == 50
+          yields.add(thread.last_yield)
+        }
+
+        expect yields.size == 11 and Ticks.count_reads() - reads <= 240
+      })
+    }
+  }
+}
+
+test "time that a thread spends blocked or held doesn't shorten its countdown" {
+  (is_held, quick_calls) = (each(false, true), each(0, 300))
+  with Clock, Ticks = FineClock {} {
+    with Safepoints, Departures = Coordinator<Machine>.new(short_target) {
+      request = tasks.Notify.new()
+      _ = tasks.all(
+        () => run_thread("ann", Machine {}, (edit thread) => {
+          for _ in 0..quick_calls {
+            thread.blocking(() => {})
+          }
+
+          run_for(edit thread, 400)
+          _ = run_to_check_in(edit thread)
+
+          id = thread.id
+          thread.blocking(() => if is_held {
+            Safepoints<Machine>.request_suspension(id, request)
+            close_lanes<Machine>()
+          } else {
+            Ticks.pass(300us)
+          })
+
+          expect List.filled_by(3, _ => run_to_check_in(edit thread)) == [50, 50, 50]
+        }),
+        () => if is_held {
+          after(1ms, () => Ticks.pass(300us))
+          Departures.end_suspension(ThreadId(1), request)
+        },
+      )
+    }
+  }
+}
+
 data Hoard { bytes: List<u8> = [] }
 
 Hoard is State {
