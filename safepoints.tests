@@ -212,6 +212,16 @@ test "a canceled thread stays stopped, and is evicted if that goes on for 5 s" {
   expect outcome == "{if delay == 1s { Interrupted.canceled } else { Interrupted.evicted }}"
 }
 
+test "a thread that's evicted after a cancel is no longer listed, even while it unwinds" {
+  _ = tasks.all(
+    () => after(1ms, () => Outside<Machine>.suspend(id_of("ann"), () => after(1h, () => {}))),
+    () => run_thread("ann", Machine {}, (edit thread) => {
+      expect tasks.limit_waits(10ms, () => work(edit thread, 100)) fails :evicted
+      expect thread_names().is_empty()
+    }),
+  )
+}
+
 test "a panic in a pause evicts the threads whose states it lost, and ends the pause" {
   sim.allow_panics(1)
   _ = tasks.all(
@@ -222,7 +232,7 @@ test "a panic in a pause evicts the threads whose states it lost, and ends the p
     () => run_thread("ann", Machine {}, (edit thread) => {
       expect work(edit thread, 10) fails :evicted
       expect thread.poll() fails :evicted
-      expect thread.blocking(() => {}) fails :evicted
+      expect thread.blocking(() => { panic("an evicted thread made its call") }) fails :evicted
     }),
   )
 }
@@ -697,7 +707,7 @@ port Ticks {
 
 const short_target = Options { pause_target: 200us }
 
-fn run_for(edit thread: Thread<Machine>, polls: Int, pace: Duration = 1us) {
+fn run_for<S: State>(edit thread: Thread<S>, polls: Int, pace: Duration = 1us) {
   for _ in 0..polls {
     Ticks.pass(pace)
     thread.poll()
@@ -705,7 +715,7 @@ fn run_for(edit thread: Thread<Machine>, polls: Int, pace: Duration = 1us) {
 }
 
 // Returns how many polls it takes to use up the countdown.
-fn run_to_check_in(edit thread: Thread<Machine>) -> Int {
+fn run_to_check_in<S: State>(edit thread: Thread<S>) -> Int {
   reads = Ticks.count_reads()
   var polls = 0
   while Ticks.count_reads() == reads {
@@ -801,6 +811,28 @@ test "time that a thread spends blocked or held doesn't shorten its countdown" {
   }
 }
 
+data Dawdler {}
+
+Dawdler is State {
+  fn empty() -> Dawdler { Dawdler {} }
+
+  fn perform(edit self, time: Duration) -> () { Ticks.pass(time) }
+}
+
+test "a running thread does an action at its next check-in, which doesn't shorten its countdown" {
+  with Clock, Ticks = FineClock {} {
+    with Safepoints, Departures = Coordinator<Dawdler>.new(short_target) {
+      run_thread("ann", Dawdler {}, (edit thread) => {
+        run_for(edit thread, 400)
+        request = tasks.Notify.new()
+        expect Safepoints<Dawdler>.request_action(request, 300us) == 1
+        expect wakes(request, () => _ = run_to_check_in(edit thread))
+        expect List.filled_by(2, _ => run_to_check_in(edit thread)) == [50, 50]
+      })
+    }
+  }
+}
+
 data Hoard { bytes: List<u8> = [] }
 
 Hoard is State {
@@ -864,7 +896,7 @@ test "requests that come after the threads have stopped share the next pause" {
 }
 
 // Returns whether `step` wakes the request.
-fn wakes(request: tasks.Notify, step: fn()) -> Bool {
+fn wakes<E>(request: tasks.Notify, step: fn() fails E) -> Bool fails E {
   request.watch(watch => {
     step()
     watch.was_woken()
@@ -973,6 +1005,37 @@ test "states keep their threads if work reorders them while others are born and 
   expect Safepoints<Machine>.borrow(ThreadId(5), :thread, edit newborn, false) is some(:lent(_, _))
   Safepoints<Machine>.release(ThreadId(5), :thread, edit newborn)
   expect all_steps() == [1, 2, 3, 4, 5].filter(steps => steps == 5 or steps != Int(evicted) % 5 + 1)
+}
+
+test "states keep their threads if one is evicted just after work has reordered them" {
+  ids = List.filled_by(3, _ => attach_sleeper())
+  _ = Outside<Machine>.stop_all((edit stopped) => {
+    for edit thread in stopped { thread.state.steps = Int(thread.id) }
+    stopped.reverse()
+  })
+
+  evicted = each(0..3)
+  _ = Departures.detach(ids[evicted])
+  expect all_steps() == [1, 2, 3].filter(steps => steps != evicted + 1)
+}
+
+test "requests and threads leave nothing behind, even if they're given up" {
+  var coordinator = Coordinator<Machine>.new()
+  with Safepoints, Departures = edit coordinator {
+    _ = tasks.all(
+      () => after(1ms, () => {
+        expect tasks.limit_waits(1ms, () => ask_to_add(1)) fails AskCanceled { .. }
+        expect tasks.limit_waits(1ms, () => add_to_all(1)) fails StopCanceled { .. }
+        expect ask_to_add(1).size == 2
+      }),
+      () => run_thread("ann", Machine {}, _ => after(10ms, () => {})),
+      () => parked_thread("bo", 1s),
+    )
+  }
+
+  expect coordinator.asks.is_empty() and coordinator.leaving.is_empty() and coordinator.lent == 0
+  expect coordinator.berths.held.is_empty() and coordinator.leases.current.is_empty()
+  expect coordinator.schedule.first_broadcast() is none
 }
 
 test "a thread that's born during work that panics keeps its state" {
