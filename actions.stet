@@ -114,6 +114,7 @@ fn Coordinator.take_errands(edit self, position: Int) -> List<Errand<S.Action>> 
   }
 
   claim @schedule.has_threads_of(old @schedule)
+  claim if 0 <= position < @schedule.size() { @schedule.is_caught_up(position) }
 
   @catch_up(position)
   var errands = List<Errand<S.Action>>()

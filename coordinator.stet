@@ -218,6 +218,9 @@ pub Coordinator<S> is Safepoints<S> {
   fn wake_of(self, id: ThreadId) -> tasks.Notify? { @members[try @schedule.position(id)].wake }
 
   fn check_in(edit self, id: ThreadId, wants_lane: Bool) -> Duties<S.Action> uses Clock, tasks {
+    // The thread only runs on if nobody is waiting for it.
+    claim if (old @schedule).is_running(id) and not result.must_stop { @schedule.is_unwanted(id) }
+
     // The thread is given each action that it owes, once, and then owes none.
     claim if (old @schedule).is_running(id) { @hands_out(result.errands, id, old @schedule) }
     claim if (old @schedule).is_running(id) { @leases_only(id, result.lease, old @leases) }
@@ -544,6 +547,11 @@ fn Coordinator.offer_lane(edit self, position: Int) -> Size? {
   claim if 0 <= position < @schedule.size()
       and (old @schedule).is_running(@schedule.id_at(position)) {
     @leases_only(@schedule.id_at(position), result, old @leases)
+  }
+
+  claim if 0 <= position < @schedule.size()
+      and (old @schedule).is_unwanted(@schedule.id_at(position)) {
+    @schedule.is_unwanted(@schedule.id_at(position))
   }
 
   if @leases.current.size == lane_count { return none }

@@ -1038,6 +1038,44 @@ test "requests and threads leave nothing behind, even if they're given up" {
   expect coordinator.schedule.first_broadcast() is none
 }
 
+test "a report isn't changed by a thread that's evicted after the stop" {
+  ids = List.filled_by(2, _ => attach_sleeper())
+  report = Outside<Machine>.stop_all(_ => {
+    sim.block_core(5ms)
+    _ = Departures.detach(ids[0])
+  })
+
+  expect report.time_to_stop == 0s and report.slowest is none
+}
+
+test "an action whose requester panics is taken out of every other line" {
+  ids = List.filled_by(3, _ => attach_sleeper())
+  request = tasks.Notify.new()
+  var hand = Stopped { id: ThreadId(0), name: "", state: Machine.empty() }
+  expect try_return(ids[2]) and Safepoints<Machine>.request_action(request, :add(1)) == 3
+  expect Safepoints<Machine>.next_step(request, edit hand) is some(:stand_in) and hand.id == ids[1]
+
+  Departures.end_ask(request)
+  expect threads<Machine>().size == 2 and try_return(ids[0])
+  expect Safepoints<Machine>.check_in(ids[2], false).errands.is_empty()
+}
+
+test "a check-in says to stop just if a pause, a visit or a suspension is waiting" {
+  way = each("nothing", "stop", "visit", "suspend")
+  (id, request) = (attach_sleeper(), tasks.Notify.new())
+  var state = Machine.empty()
+  expect try_return(id)
+  match way {
+    "stop" => Safepoints<Machine>.request_stop(Stop { request, sharing: :shared })
+    "visit" => expect Safepoints<Machine>.borrow(id, :visit(request), edit state, false) is none
+    "suspend" => Safepoints<Machine>.request_suspension(id, request)
+    else => {}
+  }
+
+  duties = Safepoints<Machine>.check_in(id, true)
+  expect duties.must_stop == (way != "nothing") and (duties.lease is none) == duties.must_stop
+}
+
 test "a thread that's born during work that panics keeps its state" {
   _ = attach_sleeper()
   request = tasks.Notify.new()
