@@ -1,6 +1,7 @@
 // Lemmas about the turns that actions have coming by way of broadcasts.
 part of schedule
 
+// How many lines a broadcast has left to join makes no difference.
 proof fn same_turns(a: [Broadcast], b: [Broadcast], seen: Int, request: tasks.Notify) {
   require a.size == b.size
   require every i in 0..a.size {
@@ -10,6 +11,7 @@ proof fn same_turns(a: [Broadcast], b: [Broadcast], seen: Int, request: tasks.No
   claim unseen_turns(a, seen, request) == unseen_turns(b, seen, request)
 }
 
+// A broadcast is only dropped once every thread has seen it.
 proof fn ended_have_no_turns(broadcasts: [Broadcast], seen: Int, request: tasks.Notify) {
   require every next in broadcasts { next.lines_to_join > 0 or next.serial <= seen }
   claim unseen_turns(
@@ -19,6 +21,7 @@ proof fn ended_have_no_turns(broadcasts: [Broadcast], seen: Int, request: tasks.
   ) == unseen_turns(broadcasts, seen, request)
 }
 
+// A thread that sees its next broadcast has just that one fewer to come.
 proof fn seeing_one(broadcasts: [Broadcast], seen: Int, index: Int, request: tasks.Notify) {
   require 0 <= index < broadcasts.size and broadcasts[index].serial > seen
   require every i in 0..index { broadcasts[i].serial <= seen }
@@ -26,11 +29,4 @@ proof fn seeing_one(broadcasts: [Broadcast], seen: Int, index: Int, request: tas
   claim unseen_turns(broadcasts, seen, request)
     == unseen_turns(broadcasts, broadcasts[index].serial, request)
       + Int(broadcasts[index].claimant == :action(request))
-
-  count_differs_at(
-    broadcasts,
-    index,
-    next => next.serial > seen and next.claimant == :action(request),
-    next => next.serial > broadcasts[index].serial and next.claimant == :action(request),
-  )
 }
