@@ -21,5 +21,6 @@
 - No action runs during a full stop.
 - A thread that ends while a pause waits for it can be reported as the slowest.
 - If a requester panics while it has borrowed states, those threads are evicted and the others go on. If its work only fails, the states go back with its edits.
+- A requester that's stopped by a limit while it fetches a state from a lane evicts that thread, even if it only asked for a suspension.
 - A `StripedCoordinator` starts afresh each time that it's provided, so its ids and pause numbers begin again at 1.
 - A thread lets its core's other tasks run at its first check-in after each millisecond, and `poll` fails there if the task has been canceled. An action that comes at that moment is done on its behalf.

@@ -95,13 +95,42 @@ bench/main.stet measured these on four cores, with a target of 1 ms:
 bench/busy.stet is a busy interpreter, with three runners of a billion steps, 2,000 sleepers, 100,000 short threads and 300 requests a second. The runners' steps alone take about 2.2 s. The whole of it takes 2.5 s, or 3.3 s with a `Coordinator`, and peaks at 7.2 MB, of which about 4.4 MB is what any program with that many tasks takes.
 
 ## What's proved and what's tested
-These are proved of the coordinator's bookkeeping:
-- A full stop is in force exactly when the pause holds every thread's state. Once it is, it stays in force until the pause ends, whichever threads are born, return from calls or end, and whatever else is requested.
-- A pause takes the states of blocked threads at once, and takes none that's in use. A thread whose state is in a lane counts as running here, until a requester has fetched that.
-- Closing a lane gives up the state that's parked under that lease, and no other can be parked under it afterward.
-- A suspended thread isn't given its state back.
+The coordinator works in short steps, each under one lock, and its proofs hold for those steps in any order. They say that no step does the wrong thing. That threads and requesters take the right steps, and that every wait ends, is mostly only tested. A thread *counts as running* here while it's the holder of its own state.
+
+**Proved of full stops**
+- A full stop is in force exactly when the pause holds every thread's state. A request is lent the states only then, when no thread counts as running. It keeps its turn until it ends, whichever threads are born, return from calls or end, and whatever else is requested.
+- No thread or visit is lent a state during a full stop, and a thread that's born during a pause has its state taken.
+- A thread that has been given its state counts as running until that's put back, or the thread ends or is evicted. A check-in only lets it run on if no request is waiting for it.
+- When requests are admitted to a pause, the first in the queue goes first, none is lost, every compatible one joins, and one that's `:alone` is alone. A shared request joins a shared pause that's still stopping.
+- Whenever a request is queued there's a pause, and no pause outlasts its requests. A pause gets its report in the very step that stops the last thread.
+
+**Proved of suspensions and turns**
+- A suspension is only said to have begun when its thread doesn't count as running. That thread isn't given its state back until the suspension ends, whatever other suspensions do.
 - A state that's given up goes to whoever has waited longest, apart from a suspended thread, and nobody else is left waiting for one that's free.
-- When requests are admitted to a pause, the first in the queue goes first, none is lost, every compatible one joins, and one that's `:alone` is alone.
+
+**Proved of actions**
+- A request makes each thread owe the action once, apart from those that are already ending, and a thread that's born later doesn't owe it.
+- A thread that checks in or ends is handed exactly the actions that it owes, and then owes none. A sleeper that the requester hands back has had its turn, and no other thread's is used up.
+- Nothing else changes what a thread owes, unless the request is given up or the thread is removed.
+- An action is marked to begin its search for sleepers in the very step that ends the last pause or search ahead of it.
+
+**Proved of blocked threads and lanes**
+- A pause takes the states of blocked threads at once, and takes none that's in use.
+- A lane is only leased to a thread that no request is waiting for. The lease stays listed until that thread checks in, is removed or has its state put back.
+- Each kind of requester closes its targets' listed lanes after it has made its request, and before it waits. It delivers any state that was parked there, and then that thread no longer counts as running.
+- A lane has one lease at a time, and a closed lease stays closed. Parking never overwrites a state, and a parked state comes out once, for the lease that it was parked under.
+
+**Proved of polling**
 - At the pace that was last measured, a new countdown is the longest that fits in a quarter of the target, though it's at least 1, and at most twice the last one and `max_countdown`. One is only doubled without a check-in if twice its time fits in that quarter, and never past `max_countdown`.
 
-The code that acts on that bookkeeping is only tested: the waiting and waking, moving the states, leasing lanes and fetching states from them, finding the sleepers for an action, timing the polls, the reports, and cleaning up after cancels and panics. So "no thread runs during a full stop", "each action happens exactly once" and "requesters never deadlock" are tested as a whole, and not proved. test/races.stet checks them with an independent witness, in thousands of simulated orders and on real threads. schedule.tests compares the bookkeeping with a plain version. That a state is never lent twice is also checked at run time.
+**Checked at run time:** that a state is never lent twice, and that a requester only does an action for a sleeper whose turn with it has come.
+
+**Only tested**
+- That a `Thread` waits for its state before it goes on, and does the actions that it's handed.
+- The waiting and waking, and so that requesters never deadlock and that no thread is starved.
+- That a search finds every sleeper, and that `ask_all` returns when the last answer is in and no sooner.
+- That each thread gets its own state back, and that each lease is sent to the right lane. That includes all that a `StripedCoordinator` adds to a `Coordinator`.
+- Timing the polls, and so meeting the pause target, and what the reports say.
+- Cleaning up after cancels, panics and limits.
+
+So "no thread runs during a full stop" and "each action happens exactly once" are proved of the coordinator's side, and tested as a whole. test/races.stet checks them with an independent witness, with both coordinators, in thousands of simulated orders and on real threads. The simulated races also have threads and requesters panic. schedule.tests compares the bookkeeping with a plain version.
