@@ -198,8 +198,7 @@ pub Coordinator<S> is Safepoints<S> {
     claim @leases.current == (old @leases).current
     claim every id: ThreadId {
       every request: tasks.Notify {
-        id == result.id
-          or @schedule.is_halted(id, request) == (old @schedule).is_halted(id, request)
+        id == result.id or @schedule.keeps_halt(old @schedule, id, request)
       }
     }
 
@@ -453,7 +452,7 @@ pub Coordinator<S> is Safepoints<S> {
   }
 
   fn request_suspension(edit self, id: ThreadId, request: tasks.Notify) {
-    claim @schedule.is_halted(id, request) == not @schedule.is_running(id)
+    claim @schedule.has_suspension(id, request)
 
     if @schedule.position(id) is some(position) { @schedule.suspend(position, request) }
   }
@@ -501,9 +500,7 @@ pub Coordinator<S> is Departures {
   fn end_suspension(edit self, id: ThreadId, request: tasks.Notify) uses Clock, tasks {
     claim every thread: ThreadId {
       every other: tasks.Notify {
-        if other != request and (old @schedule).is_halted(thread, other) {
-          @schedule.is_halted(thread, other)
-        }
+        other == request or @schedule.keeps_halt(old @schedule, thread, other)
       }
     }
 

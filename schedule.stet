@@ -107,9 +107,7 @@ pub fn Schedule.add(edit self, id: ThreadId) {
   require @position(id) is none
   claim @is_running(id) == not @is_pausing
   claim every other: ThreadId {
-    every request: tasks.Notify {
-      other == id or @is_halted(other, request) == (old self).is_halted(other, request)
-    }
+    every request: tasks.Notify { other == id or @keeps_halt(old self, other, request) }
   }
 
   claim @size() == (old self).size() + 1 and @id_at(@size() - 1) == id
@@ -214,9 +212,7 @@ pub fn Schedule.catch_up(edit self, position: Int, last: Holder? = none) -> Hold
 
 pub fn Schedule.end_suspension(edit self, position: Int, request: tasks.Notify) -> Holder? {
   claim every id: ThreadId {
-    every other: tasks.Notify {
-      if other != request and (old self).is_halted(id, other) { @is_halted(id, other) }
-    }
+    every other: tasks.Notify { other == request or @keeps_halt(old self, id, other) }
   }
 
   claim if (old self).is_stopped() { @is_stopped() and result is none } else { not @is_stopped() }
@@ -474,17 +470,31 @@ pub spec fn Schedule.stops_only(self, stopped: ThreadId, before: Schedule) -> Bo
   }
 }
 
-// Whether a suspension has taken effect, or its thread has gone.
+// Whether a suspension is on record, or its thread has gone.
+pub spec fn Schedule.has_suspension(self, id: ThreadId, request: tasks.Notify) -> Bool {
+  if @seats.get(id) is some(seat) { seat.custody.suspensions.has(request) }
+}
+
+// Whether it has also taken effect.
 pub spec fn Schedule.is_halted(self, id: ThreadId, request: tasks.Notify) -> Bool {
-  if @seats.get(id) is some(seat) {
-    seat.custody.holder != :thread and seat.custody.suspensions.has(request)
+  @has_suspension(id, request) and not @is_running(id)
+}
+
+// Whether a suspension that was on record still is, and a thread that it had halted is still
+// halted.
+pub spec fn Schedule.keeps_halt(
+  self,
+  before: Schedule,
+  id: ThreadId,
+  request: tasks.Notify,
+) -> Bool {
+  if before.has_suspension(id, request) {
+    @has_suspension(id, request) and (before.is_running(id) or not @is_running(id))
   }
 }
 
 pub spec fn Schedule.keeps_halts_of(self, before: Schedule) -> Bool {
   every id: ThreadId {
-    every request: tasks.Notify {
-      if before.is_halted(id, request) { @is_halted(id, request) }
-    }
+    every request: tasks.Notify { @keeps_halt(before, id, request) }
   }
 }
