@@ -967,6 +967,21 @@ test "a state that comes back for an evicted thread is dropped" {
   expect add_to_all(0).slowest is none and thread_names().is_empty()
 }
 
+test "a full stop waits for an action whose sleeper has panicked meanwhile" {
+  id = attach_sleeper()
+  (ask, stop) = (tasks.Notify.new(), tasks.Notify.new())
+  var hand = Stopped { id: ThreadId(0), name: "", state: Machine.empty() }
+  _ = Safepoints<Machine>.request_action(ask, :add(1))
+  expect Safepoints<Machine>.next_step(ask, edit hand) is some(:stand_in)
+
+  Safepoints<Machine>.request_stop(Stop { request: stop, sharing: :shared })
+  _ = Departures.detach(id)
+  expect Safepoints<Machine>.borrow_all(stop) is none
+
+  expect wakes(stop, () => _ = Safepoints<Machine>.next_step(ask, edit hand))
+  expect Safepoints<Machine>.borrow_all(stop) is some([])
+}
+
 test "a sleeper that's evicted while its action is being done has no reply" {
   ids = List.filled_by(2, _ => attach_sleeper())
   expect Outside<Machine>.ask_all(:evict(ids[1])).map(reply => reply.thread.id) == [ids[0]]
