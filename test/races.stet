@@ -12,19 +12,28 @@ import safepoints {
 import tasks
 
 // A visit's or a suspension's number picks one of the threads that there are at the time.
-type Request = stop | stop_alone | ask | visit(u8) | suspend(u8) | suspend_and_stop(u8)
+// `suspend_and_linger` makes its requests just as a canceled thread would be evicted.
+type Request =
+  | stop
+  | stop_alone
+  | ask
+  | visit(u8)
+  | suspend(u8)
+  | suspend_and_stop(u8)
+  | suspend_and_linger(u8)
 
 // A few quick calls get a thread a lane, and `call_quickly` makes enough.
 type Step = poll | block | call_quickly | end_and_start_again | request(Request)
 
 // A doomed thread panics in a call after its steps. A clumsy requester panics in a full stop, or in
-// a visit if it's given a number.
+// a visit if it's given a number. A canceled thread takes its steps regardless, until it's told.
 type Script =
   | thread(List<Step>)
   | outsider(List<Request>)
   | impatient(List<Request>)
   | doomed(List<Step>)
   | clumsy(u8?)
+  | canceled(List<Step>)
 
 // `id` is none until the thread has begun.
 data Machine { id: ThreadId? = none, steps: Int = 0 }
@@ -34,7 +43,7 @@ Machine is State {
 
   fn perform(edit self, serial: Int) -> ThreadId? {
     Witness.begin_action(serial, @id)
-    Witness.end_action()
+    Witness.end_work()
     @id
   }
 }
@@ -48,7 +57,8 @@ locked port Witness = Record {
   end_hold,
   new_action,
   begin_action,
-  end_action,
+  begin_work,
+  end_work,
   take_done,
   give_up,
   check_given_up,
@@ -58,15 +68,18 @@ locked port Witness = Record {
   alive,
   lose,
   is_lost,
+  cancel,
+  may_be_gone,
 }
 
 type Record {
   interpreting: Set<ThreadId> = Set(),
   living: Set<ThreadId> = Set(),
   lost: Set<ThreadId?> = Set(),  // A thread that hadn't begun is also here as none.
+  canceled: Set<ThreadId> = Set(),
   held: List<ThreadId> = [],
   is_stopped: Bool = false,
-  acting: Int = 0,
+  working: Int = 0,  // How many actions and visits are under way.
   serials: Int = 0,
   done: Map<Int, List<ThreadId?>> = Map(),
   skipped: Set<(Int, ThreadId)> = Set(),
@@ -88,6 +101,10 @@ fn Record.lose(edit self, id: ThreadId) {
 
 fn Record.is_lost(self, id: ThreadId?) -> Bool { @lost.has(id) }
 
+fn Record.cancel(edit self, id: ThreadId) { @canceled.add(id) }
+
+fn Record.may_be_gone(self, id: ThreadId) -> Bool { @lost.has(id) or @canceled.has(id) }
+
 fn Record.enter(edit self, id: ThreadId) {
   if @lost.has(id) { panic("a thread ran after its state was lost") }
   if @is_stopped { panic("a thread ran during a full stop") }
@@ -99,7 +116,7 @@ fn Record.exit(edit self, id: ThreadId) { @interpreting.swap_remove(id) }
 
 fn Record.begin_stop(edit self) {
   if @is_stopped { panic("two full stops had their turns at once") }
-  if not @interpreting.is_empty() or @acting > 0 { panic("a full stop began too soon") }
+  if not @interpreting.is_empty() or @working > 0 { panic("a full stop began too soon") }
   @is_stopped = true
 }
 
@@ -121,15 +138,19 @@ fn Record.new_action(edit self) -> Int {
 }
 
 fn Record.begin_action(edit self, serial: Int, id: ThreadId?) {
-  if @is_stopped { panic("an action ran during a full stop") }
+  @begin_work()
   edit done = @done.get(serial) else panic("an action ran after its request had returned")
   if id is some(known) and @skipped.has((serial, known)) { panic("a skipped action was done") }
   if id is not none and done.has(id) { panic("an action was done twice") }
   done.push(id)
-  @acting += 1
 }
 
-fn Record.end_action(edit self) { @acting -= 1 }
+fn Record.begin_work(edit self) {
+  if @is_stopped { panic("an action or a visit ran during a full stop") }
+  @working += 1
+}
+
+fn Record.end_work(edit self) { @working -= 1 }
 
 fn Record.take_done(edit self, serial: Int) -> List<ThreadId?> {
   @done.swap_remove(serial) else panic("no such action")
@@ -194,7 +215,7 @@ fn ask() {
   done = Witness.take_done(serial)
   unanswered = done.count(
     answer => answer is some(id)
-      and Witness.is_lost(id)
+      and Witness.may_be_gone(id)
       and not replies.any(reply => reply.thread.id == id)
   )
   if done.size != replies.size + unanswered or replies.any(reply => not done.has(reply.answer)) {
@@ -228,12 +249,17 @@ fn make(request: Request) {
     :ask => ask()
     :visit(number) => {
       id = pick(number)
-      Outside<Machine>.visit(id, _ => hold(id, () => {})) catch NotStopped.no_such_thread {}
+      Outside<Machine>.visit(id, _ => hold(id, () => {
+        Witness.begin_work()
+        Witness.end_work()
+      })) catch NotStopped.no_such_thread {}
     }
-    :suspend(number) | :suspend_and_stop(number) => {
+    :suspend(number) | :suspend_and_stop(number) | :suspend_and_linger(number) => {
       id = pick(number)
       Outside<Machine>.suspend(id, () => hold(id, () => {
-        if request is :suspend(_) { ask() } else { stop(:shared) }
+        if request is :suspend_and_linger(_) { _ = tasks.sleep(5s) }
+        if request is not :suspend_and_stop(_) { ask() }
+        if request is not :suspend(_) { stop(:shared) }
       })) catch NotStopped.no_such_thread {}
     }
   }
@@ -298,6 +324,15 @@ fn live_and_crash(steps: [Step]) {
   })
 }
 
+// It's never counted as alive, since it may be evicted at any time.
+fn live_canceled(steps: [Step]) {
+  tasks.limit_waits(0s, () => safepoints.run_thread("canceled", Machine {}, (edit thread) => {
+    Witness.cancel(thread.id)
+    interpret(edit thread, 0)
+    take_steps(edit thread, steps)
+  })) catch _ {}
+}
+
 fn request_and_crash(visited: u8?) {
   if visited is some(number) {
     id = pick(number)
@@ -357,6 +392,7 @@ fn play_scripts(scripts: [Script], sleepers_calls: Int) {
         }
         :doomed(steps) => survive(() => live_and_crash(steps))
         :clumsy(visited) => survive(() => request_and_crash(visited))
+        :canceled(steps) => live_canceled(steps)
       }
 
       Witness.finish(finished)

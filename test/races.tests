@@ -75,6 +75,29 @@ test "a thread that panics in its lane loses only its own state" {
   ]) succeeds
 }
 
+test "a full stop waits for the requests that have the state of a thread which panics" {
+  sim.allow_panics(1)
+  expect race([
+    :doomed(each([], [Step.call_quickly])),
+    :outsider([each(Request.ask, :visit(1))]),
+    :outsider([:stop, :stop]),
+  ]) succeeds
+}
+
+test "the rules hold while a canceled thread is evicted" (
+  ann: Steps,
+  bo: Steps,
+  cy: Requests,
+  held: u8,
+) {
+  expect race_sleeper_in_lane([
+    :canceled(ann),
+    :thread(bo),
+    :outsider([:suspend_and_linger(held)]),
+    :outsider(cy),
+  ]) succeeds
+}
+
 test "a requester that panics loses only the states that it borrowed" {
   sim.allow_panics(1)
   expect race_sleeper_in_lane([
