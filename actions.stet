@@ -40,9 +40,8 @@ pub fn Outside.ask_all(take action: S.Action) -> List<Reply<S.Answer>> fails Ask
         thread = Identity { id: hand.id, name: hand.name }
         replies.push(Reply { thread, answer, on_behalf: true })
       }
-      :done(own_replies, evicted) => {
+      :done(own_replies) => {
         pending.cancel_cleanup()
-        if not evicted.is_empty() { replies.retain(reply => not evicted.has(reply.thread.id)) }
         replies.append(own_replies)
         return replies
       }
@@ -71,9 +70,8 @@ unique type PendingAsk { request: tasks.Notify } cleanup Departures.end_ask(requ
 
 data Errand<Action: Owned> { request: tasks.Notify, action: Action }
 
-// `done` has the replies of the threads that did the action themselves, and the sleepers that were
-// evicted while the requester had their states.
-type AskStep<Answer: Owned> = stand_in | done(List<Reply<Answer>>, List<ThreadId>)
+// `done` has the replies of the threads that did the action themselves.
+type AskStep<Answer: Owned> = stand_in | done(List<Reply<Answer>>)
 
 // A requester finds most of its sleepers by a sweep down the positions, and hasn't yet looked at
 // those below `unswept`. `sleepers` are the threads whose states were handed to it apart from that,
@@ -87,7 +85,6 @@ type Ask<S: State> {
   performers: List<ThreadId> = [],
   in_hand: Int? = none,
   replies: List<Reply<S.Answer>> = [],
-  evicted: List<ThreadId> = [],
 }
 
 // Whether the errands are just the actions that one thread owed, and it's the only one let off.
@@ -156,16 +153,30 @@ fn Coordinator.pass_over(edit self, position: Int, request: tasks.Notify) {
 
 // This and `next_sleeper` take the request's position in `asks`.
 inline fn Coordinator.take_back_sleeper(edit self, index: Int, edit hand: Stopped<S>) {
-  request = @asks.key_at(index)
-  edit ask = @asks.value_at(index)
-  was_at = ask.in_hand.take() else return
-  is_still_there = was_at < @members.size and @schedule.id_at(was_at) == hand.id
-  position = (if is_still_there { some(was_at) } else { @schedule.position(hand.id) })
-    else return ask.evicted.push(hand.id)
+  claim if 0 <= index < @asks.size {
+    asked = (old @asks).key_at(index)
+    @asks.key_at(index) == asked
+      and @schedule.owes_as(old @schedule, :action(asked))
+      and every id: ThreadId {
+        before = (old @schedule).owed(id, asked)
+        if (old @asks).value_at(index).in_hand is not none and id == old hand.id {
+          @schedule.position(id) is none
+            or @schedule.owed(id, asked) == before - (old @schedule).joined_turns(id, asked)
+        } else {
+          @schedule.owed(id, asked) == before
+        }
+      }
+  }
 
-  ask.unanswered -= 1
+  request = @asks.key_at(index)
+  was_at = @asks.value_at(index).in_hand.take() else return
+  is_still_there = was_at < @members.size and @schedule.id_at(was_at) == hand.id
+  position = if is_still_there { was_at } else { @position_of_lent(hand.id) }
   @mark_lent(position, false)
   @berths.exchange_named(@schedule, position, edit hand)
+  if @members[position].has_gone { return @remove_gone(position) }
+
+  @asks.value_at(index).unanswered -= 1
   @end_turn(position, :action(request))
 }
 

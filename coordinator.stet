@@ -156,12 +156,14 @@ spec fn Coordinator.leases_only(self, id: ThreadId, offered: Size?, before: Leas
 }
 
 // A member is lent while the thread, a visit or an action has its state. `woken_at` is when a
-// thread that had to wait got its turn, until it collects its state.
+// thread that had to wait got its turn, until it collects its state. A thread that's detached while
+// a requester has its state `has_gone`, and is removed when that comes back.
 type Member {
   name: Text,
   wake: tasks.Notify,
   is_lent: Bool,
   has_lease: Bool = false,
+  has_gone: Bool = false,
   woken_at: MonotonicTime? = none,
 }
 
@@ -181,7 +183,12 @@ pub fn Coordinator.new(options: Options = Options {}) -> Coordinator<S> {
 
 pub Coordinator<S> is Safepoints<S> {
   fn threads(self) -> List<Identity> {
-    List.filled_by(@members.size, position => @identity(position))
+    var threads = List<Identity>()
+    for position, member in @members {
+      if not member.has_gone { threads.push(@identity(position)) }
+    }
+
+    threads
   }
 
   fn attach(edit self, name: Str, edit state: S, take stand_in: S) -> Admission uses tasks {
@@ -225,7 +232,7 @@ pub Coordinator<S> is Safepoints<S> {
     claim if (old @schedule).is_running(id) { @leases_only(id, result.lease, old @leases) }
     claim @ends_only_lease(id, old @leases)
 
-    position = @position_of_running(id)
+    position = @position_of_lent(id)
     @end_lease(position)
     errands = @take_errands(position)
     must_stop = @is_awaited(position)
@@ -279,7 +286,6 @@ pub Coordinator<S> is Safepoints<S> {
     :lent(is_late, if wants_lane { @offer_lane(position) } else { none })
   }
 
-  // A thread may have been evicted while its state was lent. The holder is left with it then.
   fn release(edit self, id: ThreadId, holder: Holder, edit state: S) uses Clock, tasks {
     claim @schedule.stops_only(id, old @schedule)
     claim @schedule.owes_as(old @schedule, holder)
@@ -290,9 +296,9 @@ pub Coordinator<S> is Safepoints<S> {
       @schedule.keeps_runners_of(old @schedule)
     }
 
-    position = @schedule.position(id) else return
+    position = @position_of_lent(id)
     @put_back(position, holder, edit state)
-    @end_turn(position, holder)
+    if @members[position].has_gone { @remove_gone(position) } else { @end_turn(position, holder) }
   }
 
   fn park(edit self, lease: Size, take state: S) -> S? {
@@ -326,7 +332,7 @@ pub Coordinator<S> is Safepoints<S> {
     claim if (old @schedule).is_running(id) { @hands_out(result, id, old @schedule) }
     claim @schedule.stops_only(id, old @schedule)
 
-    position = @position_of_running(id)
+    position = @position_of_lent(id)
     errands = @take_errands(position)
     if errands.is_empty() { @remove(position) } else { @leaving.push(id) }
     errands
@@ -393,13 +399,13 @@ pub Coordinator<S> is Safepoints<S> {
     _ = @asks.put(request, Ask { action, unanswered: targets, unswept: @members.size })
     @schedule.request_action(request)
     if @schedule.first_broadcast() == :action(request) { @sweeping = request }
-    for id in copy @leaving { @pass_over(@position_of_running(id), request) }
+    for id in copy @leaving { @pass_over(@position_of_lent(id), request) }
     targets
   }
 
   fn answer(edit self, request: tasks.Notify, id: ThreadId, take answer: S.Answer) uses tasks {
     // The request may have been given up while the action was being done.
-    thread = @identity(@position_of_running(id))
+    thread = @identity(@position_of_lent(id))
     edit ask = @asks.get(request) else return
     _ = ask.end_errand(id)
     ask.count_answer(request)
@@ -415,13 +421,10 @@ pub Coordinator<S> is Safepoints<S> {
     // before.
     spec has_sleeper = (old @asks).get(request) is some(ask) and ask.in_hand is not none
     claim every id: ThreadId {
-      done = if has_sleeper and id == old hand.id {
-        (old @schedule).joined_turns(id, request)
-      } else {
-        0
-      }
-
-      @schedule.owed(id, request) == (old @schedule).owed(id, request) - done
+      is_handed_back = has_sleeper and id == old hand.id
+      done = if is_handed_back { (old @schedule).joined_turns(id, request) } else { 0 }
+      (is_handed_back and @schedule.position(id) is none)
+        or @schedule.owed(id, request) == (old @schedule).owed(id, request) - done
     }
 
     claim @schedule.owes_as(old @schedule, :action(request))
@@ -442,7 +445,7 @@ pub Coordinator<S> is Safepoints<S> {
     if @asks.value_at(index).unanswered > 0 { return none }
 
     ask = @asks.swap_remove(request) else panic("the request is in the map")
-    :done(take ask.replies, take ask.evicted)
+    :done(take ask.replies)
   }
 
   fn cancel_action(edit self, request: tasks.Notify) -> List<Identity> uses Clock, tasks {
@@ -473,7 +476,15 @@ pub Coordinator<S> is Departures {
 
     lease = @leases.of_thread(id)
     if lease is some(number) { _ = @lanes[number % lane_count].close(number) }
-    if @schedule.position(id) is some(position) { @evict(position) }
+    position = @schedule.position(id) else return lease
+
+    // A full stop has to go on waiting for a requester that's at work on the state.
+    if @members[position].is_lent and @schedule.custody(position).holder != :thread {
+      @members[position].has_gone = true
+    } else {
+      @evict(position)
+    }
+
     lease
   }
 
@@ -570,8 +581,8 @@ fn Coordinator.identity(self, position: Int) -> Identity {
   Identity { id: @schedule.id_at(position), name: @members[position].name }
 }
 
-fn Coordinator.position_of_running(self, id: ThreadId) -> Int {
-  @schedule.position(id) else panic("a thread isn't evicted while it has its state")
+fn Coordinator.position_of_lent(self, id: ThreadId) -> Int {
+  @schedule.position(id) else panic("a thread isn't removed while anyone is using its state")
 }
 
 // Ends a request's claim on a thread, whether or not its turn had come. A requester that panics
@@ -592,6 +603,12 @@ fn Coordinator.evict(edit self, position: Int) {
   claim @schedule.stops_only((old @schedule).id_at(position), old @schedule)
 
   @members[position].wake.wake_all()
+  @remove(position)
+}
+
+inline fn Coordinator.remove_gone(edit self, position: Int) {
+  if @schedule.custody(position).holder == :thread { panic("a thread that has gone doesn't run") }
+
   @remove(position)
 }
 

@@ -961,10 +961,11 @@ test "a state that comes back for an evicted thread is dropped" {
     expect Safepoints<Machine>.request_action(request, :add(1)) == 1
     expect Safepoints<Machine>.next_step(request, edit hand) is some(:stand_in)
     _ = Departures.detach(id)
-    expect Safepoints<Machine>.next_step(request, edit hand) == :done([], [id])
+    expect Safepoints<Machine>.next_step(request, edit hand) == :done([])
   }
 
   expect add_to_all(0).slowest is none and thread_names().is_empty()
+  expect Safepoints<Machine>.halt(id) == :gone
 }
 
 test "a full stop waits for an action whose sleeper has panicked meanwhile" {
@@ -976,15 +977,16 @@ test "a full stop waits for an action whose sleeper has panicked meanwhile" {
 
   Safepoints<Machine>.request_stop(Stop { request: stop, sharing: :shared })
   _ = Departures.detach(id)
-  expect Safepoints<Machine>.borrow_all(stop) is none
+  expect Safepoints<Machine>.borrow_all(stop) is none and thread_names().is_empty()
 
   expect wakes(stop, () => _ = Safepoints<Machine>.next_step(ask, edit hand))
   expect Safepoints<Machine>.borrow_all(stop) is some([])
 }
 
-test "a sleeper that's evicted while its action is being done has no reply" {
+test "a sleeper that's evicted while its action is being done still has its reply" {
   ids = List.filled_by(2, _ => attach_sleeper())
-  expect Outside<Machine>.ask_all(:evict(ids[1])).map(reply => reply.thread.id) == [ids[0]]
+  expect Outside<Machine>.ask_all(:evict(ids[1])).map(reply => reply.thread.id) == ids.reversed()
+  expect threads<Machine>().map(thread => thread.id) == [ids[0]]
 }
 
 test "a state that's delivered for an evicted thread is dropped" {

@@ -68,15 +68,12 @@ locked port Witness = Record {
   alive,
   lose,
   is_lost,
-  cancel,
-  may_be_gone,
 }
 
 type Record {
   interpreting: Set<ThreadId> = Set(),
   living: Set<ThreadId> = Set(),
   lost: Set<ThreadId?> = Set(),  // A thread that hadn't begun is also here as none.
-  canceled: Set<ThreadId> = Set(),
   held: List<ThreadId> = [],
   is_stopped: Bool = false,
   working: Int = 0,  // How many actions and visits are under way.
@@ -100,10 +97,6 @@ fn Record.lose(edit self, id: ThreadId) {
 }
 
 fn Record.is_lost(self, id: ThreadId?) -> Bool { @lost.has(id) }
-
-fn Record.cancel(edit self, id: ThreadId) { @canceled.add(id) }
-
-fn Record.may_be_gone(self, id: ThreadId) -> Bool { @lost.has(id) or @canceled.has(id) }
 
 fn Record.enter(edit self, id: ThreadId) {
   if @lost.has(id) { panic("a thread ran after its state was lost") }
@@ -211,14 +204,8 @@ fn ask() {
 
   check_reached(before, replies.map(reply => reply.thread.id))
 
-  // A sleeper has no reply if it panics while its action is being done.
   done = Witness.take_done(serial)
-  unanswered = done.count(
-    answer => answer is some(id)
-      and Witness.may_be_gone(id)
-      and not replies.any(reply => reply.thread.id == id)
-  )
-  if done.size != replies.size + unanswered or replies.any(reply => not done.has(reply.answer)) {
+  if done.size != replies.size or replies.any(reply => not done.has(reply.answer)) {
     panic("an action wasn't done exactly once for each reply")
   }
 
@@ -327,7 +314,6 @@ fn live_and_crash(steps: [Step]) {
 // It's never counted as alive, since it may be evicted at any time.
 fn live_canceled(steps: [Step]) {
   tasks.limit_waits(0s, () => safepoints.run_thread("canceled", Machine {}, (edit thread) => {
-    Witness.cancel(thread.id)
     interpret(edit thread, 0)
     take_steps(edit thread, steps)
   })) catch _ {}
