@@ -869,6 +869,16 @@ test "a requester that passes its limit as it empties a lane evicts the thread" 
   }
 }
 
+// Departures has no type parameter, so here it's answered by the coordinator for Hoards.
+test "a full stop is refused where another language's coordinator hides its own" {
+  sim.allow_panics(1)
+  with Safepoints, Departures = Coordinator<Hoard>.new() {
+    expect tasks.isolated(() => add_to_all(100)) fails _
+  }
+
+  expect busy_thread("ann", 3) == 3
+}
+
 // Work that has borrowed a state can't wait, so these call the coordinator a step at a time.
 
 fn attach_sleeper() -> ThreadId {
