@@ -1,3 +1,4 @@
+import runtime
 import sim
 
 // An interpreter whose only instruction adds one to `steps`.
@@ -877,6 +878,53 @@ test "a full stop is refused where another language's coordinator hides its own"
   }
 
   expect busy_thread("ann", 3) == 3
+}
+
+type Call = run_thread | stop_all | ask_all | visit | suspend
+
+fn make_call(call: Call, sleeper: ThreadId) {
+  match call {
+    :run_thread => _ = busy_thread("bo", 1)
+    :stop_all => _ = add_to_all(1)
+    :ask_all => _ = ask_to_add(1)
+    :visit => Outside<Machine>.visit(sleeper, _ => {})
+    :suspend => Outside<Machine>.suspend(sleeper, () => {})
+  }
+}
+
+fn expect_refusal(call: Call, sleeper: ThreadId) {
+  expect tasks.isolated(() => make_call(call, sleeper)) fails tasks.StopReport(_)
+  expect (runtime.last_stop()?.message else "").contains("the same coordinator")
+}
+
+test "no call changes anything unless one coordinator provides both ports" {
+  sim.allow_panics(1)
+  (call, sleeper) = (each(Call.all), attach_sleeper())
+  match each("hidden", "hidden by a striped one", "apart") {
+    "hidden" => with Safepoints, Departures = Coordinator<Hoard>.new() {
+      expect_refusal(call, sleeper)
+      expect run_thread("cy", Hoard {}, (edit thread) => thread.ask_all(()).size) == 1
+    }
+    "hidden by a striped one" => with Safepoints, Departures = StripedCoordinator<Hoard>.new() {
+      expect_refusal(call, sleeper)
+    }
+    else => with Departures = Coordinator<Machine>.new() { expect_refusal(call, sleeper) }
+  }
+
+  expect all_steps() == [0] and try_return(sleeper)
+}
+
+test "a thread's eviction doesn't reach another language's thread that has the same id" {
+  run_thread("ann", Machine {}, (edit thread) => {
+    id = thread.id
+    Safepoints<Machine>.request_suspension(id, tasks.Notify.new())
+    with Safepoints, Departures = Coordinator<Hoard>.new() {
+      run_thread("cy", Hoard {}, _ => {
+        expect tasks.limit_waits(0s, () => thread.blocking(() => {})) fails :evicted
+        expect threads<Hoard>() == [Identity { id, name: "cy" }] and thread_names().is_empty()
+      })
+    }
+  })
 }
 
 // Work that has borrowed a state can't wait, so these call the coordinator a step at a time.
