@@ -23,7 +23,7 @@ pub fn Thread.ask_all(edit self, take action: S.Action) -> List<Reply<S.Answer>>
 // Like `Thread.ask_all`, for a task that isn't running interpreter code.
 pub fn Outside.ask_all(take action: S.Action) -> List<Reply<S.Answer>> fails AskCanceled
     uses Departures, Safepoints, tasks {
-  request = tasks.Notify.new()
+  request = new_request<S>()
   pending = PendingAsk { request }
   var replies = List<Reply<S.Answer>>()
   replies.reserve_exact(begin_ask<S>(request, action))

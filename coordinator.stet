@@ -3,12 +3,14 @@
 part of safepoints
 
 pub port Safepoints<S: State> {
+  internal key() readonly -> tasks.Notify
   internal threads() readonly -> List<Identity>
 
   internal attach(name: Str, edit state: S, take stand_in: S) -> Admission
   internal wake_of(id: ThreadId) readonly -> tasks.Notify?
   internal check_in(id: ThreadId, wants_lane: Bool) -> Duties<S.Action>
   internal begin_leaving(id: ThreadId) -> List<Errand<S.Action>>
+  internal give_up(id: ThreadId)
 
   internal borrow(id: ThreadId, claimant: Holder, edit state: S, wants_lane: Bool) -> Loan?
   internal release(id: ThreadId, holder: Holder, edit state: S)
@@ -35,8 +37,10 @@ pub port Safepoints<S: State> {
 }
 
 // These also run after a panic, and are safe to repeat. They have a port of their own because a
-// cleanup can't name a type parameter.
+// cleanup can't name a type parameter. So the nearest coordinator answers them, whatever its state.
 pub port Departures {
+  internal has_key(key: tasks.Notify) readonly -> Bool
+
   internal detach(id: ThreadId) -> Size?
   internal end_stop(request: tasks.Notify)
   internal end_ask(request: tasks.Notify)
@@ -51,6 +55,7 @@ pub port Departures {
 // A StripedCoordinator has faster blocking calls, but only takes states that can be copied.
 pub locked type Coordinator<S: State> {
   options: Options,
+  key: tasks.Notify,  // This tells it from other coordinators, and is never waited on.
   schedule: Schedule = Schedule.new(),
   members: List<Member> = [],  // These are in the same positions as in the schedule.
   berths: Berths<S> = Berths {},
@@ -82,15 +87,17 @@ pub locked type Coordinator<S: State> {
   // A full stop stays in force, and keeps its order of turns, until one of its requests ends.
   claim every method except [end_stop, withdraw_stop, begin_next_pause] { @keeps_stop_of(old self) }
 
-  // A running thread is the holder until its own state is put back, or it ends. The first four
+  // A running thread is the holder until its own state is put back, or it ends. The first five
   // exceptions claim that they stop no other thread, and the rest are their helpers.
   claim every method except [
     release,
     deliver,
     begin_leaving,
+    give_up,
     detach,
     end_turn,
     take_back,
+    dismiss,
     evict,
     remove,
     evict_lost,
@@ -175,13 +182,19 @@ type Halt = stopped | gone
 // A thread is late if it was woken over a check-in interval ago.
 type Loan = lent(is_late: Bool, lease: Size?) | gone
 
-pub fn Coordinator.new(options: Options = Options {}) -> Coordinator<S> {
+pub fn Coordinator.new(options: Options = Options {}) -> Coordinator<S> uses tasks {
+  Coordinator.with_key(options, tasks.Notify.new())
+}
+
+fn Coordinator.with_key(options: Options, key: tasks.Notify) -> Coordinator<S> {
   claim result.is_sweep_told() and result.is_pause_in_step() and result.is_stop_noted()
 
-  Coordinator { options }
+  Coordinator { options, key }
 }
 
 pub Coordinator<S> is Safepoints<S> {
+  fn key(self) -> tasks.Notify { @key }
+
   fn threads(self) -> List<Identity> {
     var threads = List<Identity>()
     for position, member in @members {
@@ -338,6 +351,13 @@ pub Coordinator<S> is Safepoints<S> {
     errands
   }
 
+  // Evicts a thread that can wait no longer for its state. It has no lane by then.
+  fn give_up(edit self, id: ThreadId) uses Clock, tasks {
+    claim @schedule.stops_only(id, old @schedule)
+
+    @dismiss(id)
+  }
+
   fn request_stop(edit self, stop: Stop) uses Clock, tasks {
     // It joins a pause that's still stopping, if both are shared.
     claim @stops.admitted.has(stop) or @stops.waiting.has(stop)
@@ -470,21 +490,15 @@ pub Coordinator<S> is Safepoints<S> {
 }
 
 pub Coordinator<S> is Departures {
+  fn has_key(self, key: tasks.Notify) -> Bool { key == @key }
+
   // Returns the thread's lease, if it had one. A state that was parked under that is dropped.
   fn detach(edit self, id: ThreadId) -> Size? uses Clock, tasks {
     claim @schedule.stops_only(id, old @schedule)
 
     lease = @leases.of_thread(id)
     if lease is some(number) { _ = @lanes[number % lane_count].close(number) }
-    position = @schedule.position(id) else return lease
-
-    // A full stop has to go on waiting for a requester that's at work on the state.
-    if @members[position].is_lent and @schedule.custody(position).holder != :thread {
-      @members[position].has_gone = true
-    } else {
-      @evict(position)
-    }
-
+    @dismiss(id)
     lease
   }
 
@@ -598,6 +612,18 @@ fn Coordinator.take_back(edit self, position: Int, claimant: Holder) {
   }
 }
 
+// Removes a thread, unless a requester is at work on its state. A full stop has to wait for that.
+fn Coordinator.dismiss(edit self, id: ThreadId) {
+  claim @schedule.stops_only(id, old @schedule)
+
+  position = @schedule.position(id) else return
+  if @members[position].is_lent and @schedule.custody(position).holder != :thread {
+    @members[position].has_gone = true
+  } else {
+    @evict(position)
+  }
+}
+
 // Removes a thread that may be waiting for its state.
 fn Coordinator.evict(edit self, position: Int) {
   claim @schedule.stops_only((old @schedule).id_at(position), old @schedule)
@@ -701,6 +727,19 @@ fn Coordinator.announce(edit self, position: Int, holder: Holder) {
       request.wake_all()
     }
   }
+}
+
+// Call this before making anything that has a cleanup. If that went to another coordinator, threads
+// would stay stopped for good.
+fn check_providers<S: State>() {
+  if not Departures.has_key(Safepoints<S>.key()) {
+    panic("Safepoints and the nearest Departures have to come from the same coordinator")
+  }
+}
+
+fn new_request<S: State>() -> tasks.Notify {
+  check_providers<S>()
+  tasks.Notify.new()
 }
 
 // Closes every lane, or just one thread's. A requester does this after it has made its request,

@@ -31,7 +31,7 @@ pub fn Outside.visit<S: State, R: Owned, E>(
   id: ThreadId,
   work: nonblocking fn(edit S) -> R fails E,
 ) -> R fails NotStopped | E uses Departures, Safepoints, tasks {
-  request = tasks.Notify.new()
+  request = new_request<S>()
   _pending = PendingVisit { id, request }
   var state = S.empty()
   loan = borrow_for_visit(id, request, edit state)
@@ -82,7 +82,7 @@ pub fn Outside.suspend<S: State, R: Owned, E>(id: ThreadId, meanwhile: fn() -> R
       and after Safepoints<S>.request_suspension(_, _) returned _ { close_lanes(id) returned _ }
   } except [meanwhile, Safepoints]
 
-  request = tasks.Notify.new()
+  request = new_request<S>()
   _suspension = Suspension { id, request }
   Safepoints<S>.request_suspension(id, request)
   close_lanes<S>(id)

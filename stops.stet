@@ -60,7 +60,7 @@ pub fn Outside.stop_all<S: State, E>(
     Safepoints,
   ]
 
-  request = tasks.Notify.new()
+  request = new_request<S>()
   _pending = PendingStop { request }
   Safepoints<S>.request_stop(Stop { request, sharing })
   close_lanes<S>()

@@ -8,17 +8,18 @@ part of safepoints
 //
 // It never copies a state where a Coordinator wouldn't. But Stet only lets a generic provider have
 // parts if the state and its answers can be copied, which is why this isn't the only kind.
-pub type StripedCoordinator<S: Copy + State of Copy> { options: Options }
+pub type StripedCoordinator<S: Copy + State of Copy> { options: Options, key: tasks.Notify }
 
-pub fn StripedCoordinator.new(options: Options = Options {}) -> StripedCoordinator<S> {
-  StripedCoordinator { options }
+pub fn StripedCoordinator.new(options: Options = Options {}) -> StripedCoordinator<S> uses tasks {
+  StripedCoordinator { options, key: tasks.Notify.new() }
 }
 
 pub StripedCoordinator<S> is Safepoints<S> {
-  with Safepoints, Departures = Coordinator<S>.new(@options)
+  with Safepoints, Departures = Coordinator<S>.with_key(@options, @key)
   with Stripes = List.filled_by(lane_count, _ => Stripe<S> { lane: Lane.new() })
 
-  forward threads, attach, wake_of, check_in, begin_leaving, borrow, release, leases, deliver
+  forward key, threads, attach, wake_of, check_in, begin_leaving, give_up
+  forward borrow, release, leases, deliver
   forward request_stop, borrow_all, return_all, stragglers
   forward request_action, answer, next_step, cancel_action, request_suspension, halt
 
@@ -32,7 +33,7 @@ pub StripedCoordinator<S> is Safepoints<S> {
 }
 
 pub StripedCoordinator<S> is Departures {
-  forward end_stop, end_ask, end_visit, end_suspension
+  forward has_key, end_stop, end_ask, end_visit, end_suspension
 
   fn detach(self, id: ThreadId) -> Size? uses Departures, Stripes {
     lease = try Departures.detach(id)

@@ -45,6 +45,7 @@ pub fn run_thread<S: State, R: Owned, E>(
   take state: S,
   interpret: fn(edit Thread<S>) -> R fails E,
 ) -> R fails Interrupted | E uses Departures, Clock, Safepoints, tasks {
+  check_providers<S>()
   Admission { id, options, must_wait } = Safepoints<S>.attach(name, edit state, S.empty())
   attachment = Attachment { id }
 
@@ -67,7 +68,7 @@ pub fn run_thread<S: State, R: Owned, E>(
 //
 // Before a step that takes as long as many polls, pass that number as `cost`.
 pub inline fn Thread.poll(edit self, cost: u32 = 1) fails Interrupted
-    uses Departures, Clock, Safepoints, tasks {
+    uses Clock, Safepoints, tasks {
   if @countdown.tick(cost) { @check_in() }
 }
 
@@ -77,7 +78,7 @@ pub inline fn Thread.poll(edit self, cost: u32 = 1) fails Interrupted
 //
 // Put a time limit for the call inside `call`, so that it doesn't apply to that wait.
 pub fn Thread.blocking<S: State, R: Owned, E>(edit self, call: fn() -> R fails E) -> R
-    fails Interrupted | E uses Departures, Clock, Safepoints, tasks {
+    fails Interrupted | E uses Clock, Safepoints, tasks {
   if @is_evicted { fail Interrupted.evicted }
 
   left_at = if @calls.must_time { Clock.monotonic() } else { MonotonicTime.distant_past() }
@@ -178,7 +179,7 @@ fn Thread.wait_for_turn(edit self) {
       if is_late { @countdown.cut_short() }
     }
     some(:gone) | none => {
-      _ = Departures.detach(@id)
+      Safepoints<S>.give_up(@id)
       @is_evicted = true
       @countdown.cut_short()
       fail Interrupted.evicted
