@@ -465,6 +465,22 @@ test "a suspension ends if its requester fails or panics" {
   )
 }
 
+// This limits the wait as the README says to.
+fn stop_within(edit thread: Thread<Machine>, timeout: Duration) {
+  _ = tasks.limit_waits(timeout, () => thread.stop_all(_ => {}))
+}
+
+test "a thread whose full stop times out keeps its state, though a debugger holds it for long" {
+  _ = tasks.all(
+    () => after(2ms, () => suspend_for("ann", 6s)),
+    () => run_thread("ann", Machine { steps: 7 }, (edit thread) => after(1ms, () => {
+      expect stop_within(edit thread, 10ms) fails StopCanceled { .. }
+      expect thread.state.steps == 7
+    })),
+    () => slow_thread("bo", 1s),
+  )
+}
+
 test "a stream of requests doesn't keep a thread from running" {
   (requests, _, _) = tasks.all(
     () => tasks.map_index(3, i => {
