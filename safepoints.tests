@@ -465,19 +465,39 @@ test "a suspension ends if its requester fails or panics" {
   )
 }
 
+type Request = stop_all | ask_all | visit | suspend
+
 // This limits the wait as the README says to.
-fn stop_within(edit thread: Thread<Machine>, timeout: Duration) {
-  _ = tasks.limit_waits(timeout, () => thread.stop_all(_ => {}))
+fn request_within(edit thread: Thread<Machine>, request: Request, timeout: Duration) {
+  tasks.limit_waits(timeout, () => match request {
+    :stop_all => _ = thread.stop_all(_ => {})
+    :ask_all => _ = thread.ask_all(:add(0))
+    :visit => thread.visit(id_of("bo"), _ => {})
+    :suspend => thread.suspend(id_of("bo"), () => {})
+  })
 }
 
 test "a thread whose full stop times out keeps its state, though a debugger holds it for long" {
   _ = tasks.all(
     () => after(2ms, () => suspend_for("ann", 6s)),
     () => run_thread("ann", Machine { steps: 7 }, (edit thread) => after(1ms, () => {
-      expect stop_within(edit thread, 10ms) fails StopCanceled { .. }
+      expect request_within(edit thread, :stop_all, 10ms) fails StopCanceled { .. }
       expect thread.state.steps == 7
     })),
     () => slow_thread("bo", 1s),
+  )
+}
+
+test "a request's time limit only gives up the request, however long its thread is then held" {
+  (request, hold, is_paused) = (each(Request.all), each(1s, 1h), each(false, true))
+  start = Clock.monotonic()
+  _ = tasks.all(
+    () => after(2ms, () => if is_paused { _ = add_to_all(0) } else { suspend_for("ann", hold) }),
+    () => run_thread("ann", Machine { steps: 7 }, (edit thread) => after(1ms, () => {
+      expect request_within(edit thread, request, 10ms) fails e and "{e}".contains("was given up")
+      expect thread.state.steps == 7 and Clock.monotonic() - start >= hold
+    })),
+    () => slow_thread("bo", hold),
   )
 }
 
