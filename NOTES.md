@@ -2,7 +2,7 @@
 
 ## Open questions about the spec
 - **Which requests are "compatible"?** The spec doesn't say. Here every full stop is compatible with every other, unless it asks to be `:alone`. Those that share a pause take turns in it, so even two that change things can't clash.
-- **What if a thread is canceled while it's held?** Its waits end, and yet it mustn't run. Here it goes on waiting for the 5 s that cleanups get. Then it's evicted: its call fails, it has lost its state, and no request counts it any more.
+- **What if a thread is canceled while it's held?** Its waits end, and yet it mustn't run. Here it goes on waiting for the 5 s that cleanups get. Then it's evicted: its call fails, it has lost its state, and no request counts it any more. A deadline around one of its calls counts as a cancel, since Stet lets a package wait no longer past either. A request's own `timeout` doesn't.
 - **What about "exactly once" if the requester gives up, or a target panics?** A requester that gives up is told which targets were skipped, and all the others do the action once. A thread that panics is no longer a target.
 
 ## Rules that must always hold

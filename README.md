@@ -73,7 +73,8 @@ demo/main.stet is a debugger for a tiny language: `stet build demo/main.stet -o 
 
 - **Interpreter code makes requests through its thread,** as in `thread.stop_all(…)`. Any other task uses `Outside<Machine>`. Interpreter code that used `Outside` would wait for itself.
 - **`work` and `perform` can't wait,** and the compiler enforces that. So they can't deadlock by making another request.
-- **To limit a request's wait,** put it in `tasks.limit_waits`. A full stop that's given up names the threads that hadn't stopped.
+- **To limit a request's wait,** pass it a `timeout`. A full stop that's given up names the threads that hadn't stopped.
+- **Put other time limits inside `thread.blocking`.** One that's around any of a thread's calls counts as a cancel, and a canceled thread that's held for 5 s more loses its state.
 - **Only the innermost coordinator can be used.** Under the `with` of another, starting a thread or making a request panics. For two languages that run at once, make one state with a case for each.
 - **Have a thread load shared code inside `run_thread`.** What it copied earlier may have missed a replacement.
 - **Inside `tasks.isolated` or a worker,** Stet copies a state each time that it changes hands, which is about once a millisecond even with no requests. Keep its large parts in a `Frozen` there.

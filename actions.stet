@@ -4,7 +4,7 @@ part of safepoints
 // `on_behalf` is true if the requester did the action, because the thread was blocked or stopped.
 pub data Reply<Answer: Owned> { thread: Identity, answer: Answer, on_behalf: Bool }
 
-// The requester was canceled, or passed its deadline, before it had every answer. The `skipped`
+// The requester was canceled, or ran out of time, before it had every answer. The `skipped`
 // threads will never do the action. Each of the others has done it, or is doing it now.
 pub data AskCanceled { skipped: List<Identity> }
 
@@ -14,17 +14,28 @@ AskCanceled is Shown {
 
 // Has the action done exactly once for each thread that there is now, including this one, and
 // returns the answers in no particular order. A running thread does it at its next check-in, or as
-// it ends. For one that's blocked or stopped, the caller does it.
-pub fn Thread.ask_all(edit self, take action: S.Action) -> List<Reply<S.Answer>>
-    fails Interrupted | AskCanceled uses Clock, Departures, Safepoints, tasks {
-  @blocking(() => Outside<S>.ask_all(action))
+// it ends. For one that's blocked or stopped, the caller does it. `timeout` limits the wait for all
+// of the answers.
+pub fn Thread.ask_all(
+  edit self,
+  take action: S.Action,
+  timeout: Duration = forever,
+) -> List<Reply<S.Answer>> fails Interrupted | AskCanceled
+    uses Clock, Departures, Safepoints, tasks {
+  @blocking(() => Outside<S>.ask_all(action, timeout))
 }
 
 // Like `Thread.ask_all`, for a task that isn't running interpreter code.
-pub fn Outside.ask_all(take action: S.Action) -> List<Reply<S.Answer>> fails AskCanceled
-    uses Departures, Safepoints, tasks {
+pub fn Outside.ask_all(take action: S.Action, timeout: Duration = forever) -> List<Reply<S.Answer>>
+    fails AskCanceled uses Departures, Safepoints, tasks {
   request = new_request<S>()
   pending = PendingAsk { request }
+  replies = tasks.limit_waits(timeout, () => gather_replies<S>(request, action))
+  pending.cancel_cleanup()
+  replies
+}
+
+fn gather_replies<S: State>(request: tasks.Notify, action: S.Action) -> List<Reply<S.Answer>> {
   var replies = List<Reply<S.Answer>>()
   replies.reserve_exact(begin_ask<S>(request, action))
 
@@ -41,7 +52,6 @@ pub fn Outside.ask_all(take action: S.Action) -> List<Reply<S.Answer>> fails Ask
         replies.push(Reply { thread, answer, on_behalf: true })
       }
       :done(own_replies) => {
-        pending.cancel_cleanup()
         replies.append(own_replies)
         return replies
       }

@@ -467,14 +467,13 @@ test "a suspension ends if its requester fails or panics" {
 
 type Request = stop_all | ask_all | visit | suspend
 
-// This limits the wait as the README says to.
 fn request_within(edit thread: Thread<Machine>, request: Request, timeout: Duration) {
-  tasks.limit_waits(timeout, () => match request {
-    :stop_all => _ = thread.stop_all(_ => {})
-    :ask_all => _ = thread.ask_all(:add(0))
-    :visit => thread.visit(id_of("bo"), _ => {})
-    :suspend => thread.suspend(id_of("bo"), () => {})
-  })
+  match request {
+    :stop_all => _ = thread.stop_all(timeout: timeout, _ => {})
+    :ask_all => _ = thread.ask_all(:add(0), timeout)
+    :visit => thread.visit(id_of("bo"), timeout, _ => {})
+    :suspend => thread.suspend(id_of("bo"), timeout, () => {})
+  }
 }
 
 test "a thread whose full stop times out keeps its state, though a debugger holds it for long" {
@@ -499,6 +498,26 @@ test "a request's time limit only gives up the request, however long its thread 
     })),
     () => slow_thread("bo", hold),
   )
+}
+
+test "a request is given up when its time runs out, and no sooner" {
+  request = each(Request.all)
+  start = Clock.monotonic()
+  _ = tasks.all(
+    () => run_thread("ann", Machine {}, (edit thread) => after(1ms, () => {
+      expect request_within(edit thread, request, 10ms) fails _
+      expect Clock.monotonic() - start == 11ms
+      expect request_within(edit thread, request, 2s) succeeds
+    })),
+    () => after(
+      0ms,
+      () => run_thread("bo", Machine {}, (edit thread) => after(1s, () => work(edit thread, 5))),
+    ),
+  )
+}
+
+test "a suspension's time limit doesn't apply once the thread has stopped" {
+  expect Outside<Machine>.suspend(attach_sleeper(), 1ms, () => tasks.sleep(1h)) == :woke
 }
 
 test "a stream of requests doesn't keep a thread from running" {

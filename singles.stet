@@ -4,7 +4,7 @@ part of safepoints
 // Why a request for one thread didn't begin.
 //
 // - `no_such_thread`: the thread has ended, perhaps while the request waited for it.
-// - `canceled`: the requester was canceled, or passed its deadline.
+// - `canceled`: the requester was canceled, or ran out of time.
 pub type NotStopped = no_such_thread | canceled
 
 NotStopped is Shown {
@@ -17,24 +17,27 @@ NotStopped is Shown {
 }
 
 // Stops one thread, which may be this one, for just as long as `work` has its state. As in a full
-// stop, `work` can't wait, and its edits stay even if it fails.
+// stop, `work` can't wait, and its edits stay even if it fails. `timeout` limits the wait for it
+// to begin.
 pub fn Thread.visit<S: State, R: Owned, E>(
   edit self,
   id: ThreadId,
+  timeout: Duration = forever,
   work: nonblocking fn(edit S) -> R fails E,
 ) -> R fails Interrupted | NotStopped | E uses Clock, Departures, Safepoints, tasks {
-  @blocking(() => Outside<S>.visit(id, work))
+  @blocking(() => Outside<S>.visit(id, timeout, work))
 }
 
 // Like `Thread.visit`, for a task that isn't running interpreter code.
 pub fn Outside.visit<S: State, R: Owned, E>(
   id: ThreadId,
+  timeout: Duration = forever,
   work: nonblocking fn(edit S) -> R fails E,
 ) -> R fails NotStopped | E uses Departures, Safepoints, tasks {
   request = new_request<S>()
   _pending = PendingVisit { id, request }
   var state = S.empty()
-  loan = borrow_for_visit(id, request, edit state)
+  loan = tasks.limit_waits(timeout, () => borrow_for_visit(id, request, edit state))
   if loan is none { fail NotStopped.canceled }
   if loan is some(:gone) { fail NotStopped.no_such_thread }
 
@@ -60,7 +63,8 @@ fn borrow_for_visit<S: State>(id: ThreadId, request: tasks.Notify, edit state: S
 }
 
 // Stops one thread, and keeps it from running interpreter code until `meanwhile` ends. Suspensions
-// may overlap, and the thread goes on when the last has ended.
+// may overlap, and the thread goes on when the last has ended. `timeout` limits the wait for the
+// thread to stop, and not `meanwhile`.
 //
 // `meanwhile` may wait, as a debugger does for its user, and may make any request through
 // `Outside`. A suspended thread counts as stopped, so no request waits for it. This thread runs no
@@ -69,14 +73,18 @@ fn borrow_for_visit<S: State>(id: ThreadId, request: tasks.Notify, edit state: S
 pub fn Thread.suspend<S: State, R: Owned, E>(
   edit self,
   id: ThreadId,
+  timeout: Duration = forever,
   meanwhile: fn() -> R fails E,
 ) -> R fails Interrupted | NotStopped | E uses Clock, Departures, Safepoints, tasks {
-  @blocking(() => Outside<S>.suspend(id, meanwhile))
+  @blocking(() => Outside<S>.suspend(id, timeout, meanwhile))
 }
 
 // Like `Thread.suspend`, for a task that isn't running interpreter code.
-pub fn Outside.suspend<S: State, R: Owned, E>(id: ThreadId, meanwhile: fn() -> R fails E) -> R
-    fails NotStopped | E uses Departures, Safepoints, tasks {
+pub fn Outside.suspend<S: State, R: Owned, E>(
+  id: ThreadId,
+  timeout: Duration = forever,
+  meanwhile: fn() -> R fails E,
+) -> R fails NotStopped | E uses Departures, Safepoints, tasks {
   claim before Safepoints<S>.halt(_) {
     Safepoints<S>.request_suspension(id) called
       and after Safepoints<S>.request_suspension(_, _) returned _ { close_lanes(id) returned _ }
@@ -87,7 +95,9 @@ pub fn Outside.suspend<S: State, R: Owned, E>(id: ThreadId, meanwhile: fn() -> R
   Safepoints<S>.request_suspension(id, request)
   close_lanes<S>(id)
 
-  halt = wait_for(request, () => Safepoints<S>.halt(id)) else fail NotStopped.canceled
+  halt = tasks.limit_waits(timeout, () => wait_for(request, () => Safepoints<S>.halt(id)))
+    else fail NotStopped.canceled
+
   match halt {
     :stopped => meanwhile()
     :gone => fail NotStopped.no_such_thread

@@ -25,7 +25,7 @@ Report is Shown {
   }
 }
 
-// The requester was canceled, or passed its deadline, before its work began. `stragglers` are the
+// The requester was canceled, or ran out of time, before its work began. `stragglers` are the
 // threads that hadn't stopped.
 pub data StopCanceled { stragglers: List<Identity> }
 
@@ -40,17 +40,22 @@ StopCanceled is Shown {
 // `work` can't wait. So it can't make another request, or wait for a thread that it has stopped,
 // either of which could deadlock. Copy out what you need, and write it to a file afterward. If
 // `work` fails, its edits stay and the threads go on.
+//
+// The request is given up if `work` can't begin within `timeout`. This thread then still waits
+// until it may run.
 pub fn Thread.stop_all<S: State, E>(
   edit self,
   sharing: Sharing = :shared,
+  timeout: Duration = forever,
   work: nonblocking fn(edit [Stopped<S>]) fails E,
 ) -> Report fails Interrupted | StopCanceled | E uses Clock, Departures, Safepoints, tasks {
-  @blocking(() => Outside<S>.stop_all(sharing, work))
+  @blocking(() => Outside<S>.stop_all(sharing, timeout, work))
 }
 
 // Like `Thread.stop_all`, for a task that isn't running interpreter code.
 pub fn Outside.stop_all<S: State, E>(
   sharing: Sharing = :shared,
+  timeout: Duration = forever,
   work: nonblocking fn(edit [Stopped<S>]) fails E,
 ) -> Report fails StopCanceled | E uses Departures, Safepoints, tasks {
   // The lanes are closed after the request has been made, and before it's waited for.
@@ -65,8 +70,9 @@ pub fn Outside.stop_all<S: State, E>(
   Safepoints<S>.request_stop(Stop { request, sharing })
   close_lanes<S>()
 
-  var stopped = wait_for(request, () => Safepoints<S>.borrow_all(request))
-    else fail StopCanceled { stragglers: Safepoints<S>.stragglers() }
+  turn =
+    tasks.limit_waits(timeout, () => wait_for(request, () => Safepoints<S>.borrow_all(request)))
+  var stopped = turn else fail StopCanceled { stragglers: Safepoints<S>.stragglers() }
 
   work(edit stopped) catch e {
     _ = Safepoints<S>.return_all(stopped)

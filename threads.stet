@@ -76,7 +76,8 @@ pub inline fn Thread.poll(edit self, cost: u32 = 1) fails Interrupted
 // and change its state. When the call ends, even by a failure, this waits until the thread may run
 // again.
 //
-// Put a time limit for the call inside `call`, so that it doesn't apply to that wait.
+// Put a time limit for the call inside `call`. One that's around this counts as a cancel of the
+// thread, which is then evicted if it's held for 5 s more.
 pub fn Thread.blocking<S: State, R: Owned, E>(edit self, call: fn() -> R fails E) -> R
     fails Interrupted | E uses Clock, Safepoints, tasks {
   if @is_evicted { fail Interrupted.evicted }
