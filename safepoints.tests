@@ -260,6 +260,17 @@ test "a running thread does an action itself, and the requester does a sleeper's
   expect replies == [("ann", false), ("bo", true)] and ann == 110 and bo == 100
 }
 
+test "a report doesn't blame a sleeper whose action was done just before the pause" {
+  (reports, _, _, _) = tasks.all(
+    () => tasks.map_index(2, i => after(1ms + 2ms * i, () => add_to_all(0, :alone))),
+    () => after(2ms, () => ask_to_add(1)),
+    () => sleeping_thread("ann", 1h),
+    () => slow_thread("bo", 31ms),
+  )
+
+  expect reports[0].slowest?.name == "bo" and reports[1].slowest?.name != "ann"
+}
+
 test "an action with no targets returns at once" { expect ask_to_add(1).is_empty() }
 
 test "a thread can ask everyone, itself included" {
