@@ -1189,6 +1189,62 @@ test "a report isn't changed by a thread that's evicted after the stop" {
   expect report.time_to_stop == 0s and report.slowest is none
 }
 
+// What a thread is doing when a pause begins, and how that ends.
+type Role =
+  | runs_and_blocks
+  | runs_and_ends
+  | sleeps_and_panics
+  | visited
+  | visited_and_lost
+  | visited_and_panics
+
+fn Role.is_running(self) -> Bool { self is :runs_and_blocks | :runs_and_ends }
+
+fn Role.begin(self, visit: tasks.Notify) -> ThreadId {
+  id = attach_sleeper()
+  var state = Machine.empty()
+  if self is not :sleeps_and_panics {
+    holder: Holder = if @is_running() { :thread } else { :visit(visit) }
+    expect Safepoints<Machine>.borrow(id, holder, edit state, false) is some(:lent(_, _))
+  }
+
+  id
+}
+
+fn Role.end(self, id: ThreadId, visit: tasks.Notify) {
+  var state = Machine {}
+  match self {
+    :runs_and_blocks => Safepoints<Machine>.release(id, :thread, edit state)
+    :runs_and_ends => _ = Safepoints<Machine>.begin_leaving(id)
+    :sleeps_and_panics => _ = Departures.detach(id)
+    :visited => Safepoints<Machine>.release(id, :visit(visit), edit state)
+    :visited_and_lost => Departures.end_visit(id, visit)
+    :visited_and_panics => {
+      _ = Departures.detach(id)
+      Safepoints<Machine>.release(id, :visit(visit), edit state)
+    }
+  }
+}
+
+// The roles end in order, a millisecond apart.
+test "the stragglers are the threads that still run, and the slowest is the last of them" (
+  roles: [Role],
+) {
+  (visit, request) = (tasks.Notify.new(), tasks.Notify.new())
+  ids = roles.map(role => role.begin(visit))
+  runners = List.filled_by(roles.size, i => i).filter(i => roles[i].is_running())
+  Safepoints<Machine>.request_stop(Stop { request, sharing: :shared })
+  for ended, role in roles {
+    running = runners.filter(i => i >= ended).map(i => ids[i])
+    expect Set.of(Safepoints<Machine>.stragglers().map(thread => thread.id)) == Set.of(running)
+    after(1ms, () => role.end(ids[ended], visit))
+  }
+
+  stopped = Safepoints<Machine>.borrow_all(request) else panic("every role has ended")
+  report = Safepoints<Machine>.return_all(stopped)
+  expect report.slowest?.id == runners.last().map(i => ids[i])
+}
+
 test "an action whose requester panics is taken out of every other line" {
   ids = List.filled_by(3, _ => attach_sleeper())
   request = tasks.Notify.new()
