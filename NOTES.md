@@ -19,7 +19,7 @@
 - Threads that were waiting to run get as far as their next poll, at least, before another pause has them.
 - An action's targets are the threads that exist when it's requested, apart from any that has already finished interpreting. A thread that ends, even by a failure, first does the actions that it owes.
 - No action or visit runs during a full stop, even if its thread has panicked or been evicted meanwhile. Such an action still has its reply.
-- A thread that ends while a pause waits for it can be reported as the slowest.
+- Only a thread that was running is named as the slowest or as a straggler, even if it stopped by ending. A report gives separately any time that the pause then waited for visits and actions.
 - If a requester panics while it has borrowed states, those threads are evicted and the others go on. If its work only fails, the states go back with its edits.
 - A requester that's stopped by a limit while it fetches a state from a lane evicts that thread, even if it only asked for a suspension.
 - A `StripedCoordinator` starts afresh each time that it's provided, so its ids and pause numbers begin again at 1.

@@ -334,9 +334,7 @@ pub Coordinator<S> is Safepoints<S> {
     position = @schedule.position(id) else return
     @put_back(position, :thread, edit state)
     @members[position].wake.wake_all()
-    if @schedule.leave(position, :thread) is some(next) {
-      if next == :pause { @note_stop() } else { @announce(position, next) }
-    }
+    if @schedule.leave(position, :thread) is some(next) { @announce(position, next) }
   }
 
   // Removes the thread, unless it has errands. Then no later action targets it, or a stream of them
@@ -398,7 +396,7 @@ pub Coordinator<S> is Safepoints<S> {
   fn stragglers(self) -> List<Identity> {
     var stragglers = List<Identity>()
     for position in 0..@members.size {
-      if @schedule.holder(position) != :pause { stragglers.push(@identity(position)) }
+      if @schedule.holder(position) == :thread { stragglers.push(@identity(position)) }
     }
 
     stragglers
@@ -659,14 +657,13 @@ fn Coordinator.remove(edit self, position: Int) {
   @wake_suspenders(position)
   @leaving.retain(other => other != id)
   @end_lease(position)
-  if @schedule.is_pausing and @schedule.holder(position) != :pause {
-    @pause.slowest = @identity(position)
-  }
+  was_running = @schedule.custody(position).holder == :thread
+  if was_running { @note_slowest(position) }
 
   @berths.remove(@schedule, position)
   @schedule.remove(position)
   @lent -= Int(@members.swap_remove(position).is_lent)
-  @note_stop()
+  @note_stop(from_request: not was_running)
   @wake_next_sweep()
 }
 
@@ -695,7 +692,13 @@ fn Coordinator.end_turn(edit self, position: Int, claimant: Holder) {
     @schedule.keeps_runners_of(old @schedule)
   }
 
-  if @schedule.leave(position, claimant) is some(next) { @announce(position, next) }
+  if claimant == :thread { @note_slowest(position) }
+  next = @schedule.leave(position, claimant) else return
+  if next == :pause {
+    @note_stop(from_request: claimant != :thread)
+  } else {
+    @announce(position, next)
+  }
 }
 
 fn Coordinator.catch_up(edit self, position: Int, last: Holder? = none) {
@@ -717,10 +720,7 @@ fn Coordinator.announce(edit self, position: Int, holder: Holder) {
       member.woken_at = Clock.monotonic()
       member.wake.wake_all()
     }
-    :pause => {
-      @pause.slowest = @identity(position)
-      @note_stop()
-    }
+    :pause => @note_stop()
     :visit(request) => request.wake_all()
     :action(request) => {
       @asks[request].sleepers.push(@schedule.id_at(position))

@@ -1243,6 +1243,10 @@ test "the stragglers are the threads that still run, and the slowest is the last
   stopped = Safepoints<Machine>.borrow_all(request) else panic("every role has ended")
   report = Safepoints<Machine>.return_all(stopped)
   expect report.slowest?.id == runners.last().map(i => ids[i])
+
+  waited_for = roles.find_last_where(role => role is not :sleeps_and_panics) else -1
+  expect report.time_to_stop == 1ms * (waited_for + 1)
+  expect report.time_for_requests == 1ms * (waited_for - (runners.last() else -1))
 }
 
 test "an action whose requester panics is taken out of every other line" {
@@ -1306,6 +1310,24 @@ test "a Coordinator takes states and answers that can't be copied" {
       expect thread.ask_all(2)[0].answer.number == 1 and thread.state.number == 2
     })
   }
+}
+
+test "a report says how long it waited for threads, and how long for other requests" {
+  var report = Report {
+    pause: 1,
+    requests: 1,
+    time_to_stop: 5ms,
+    missed_target: true,
+    slowest: none,
+    time_for_requests: 5ms,
+  }
+
+  expect "{report}" == "pause 1 waited 5ms for other requests, and missed its target"
+
+  report.slowest = Identity { id: ThreadId(1), name: "ann" }
+  report.time_for_requests = 2ms
+  expect "{report}"
+    == "pause 1 waited 3ms for ann and then 2ms for other requests, and missed its target"
 }
 
 test "failures say what happened" {

@@ -14,19 +14,28 @@ pub data Report {
   requests: Size,  // How many requests shared it.
   time_to_stop: Duration,
   missed_target: Bool,
-  slowest: Identity?,  // The last thread to stop, or none if there was no thread to wait for.
+  slowest: Identity?,  // The last running thread to stop, or none if all were blocked or held.
+  // The part of `time_to_stop` that came after that, while visits or actions still had states.
+  time_for_requests: Duration = 0s,
 }
 
 Report is Shown {
   fn text(self) -> Text {
-    slowest = @slowest else return "pause {@pause} had no thread to wait for"
+    var waits = List<Text>()
+    if @slowest is some(slowest) {
+      waits.push("{@time_to_stop - @time_for_requests} for {slowest.name}")
+    }
+
+    if @time_for_requests > 0s { waits.push("{@time_for_requests} for other requests") }
+    if waits.is_empty() { return "pause {@pause} had no thread to wait for" }
+
     verdict = if @missed_target { ", and missed its target" } else { "" }
-    "pause {@pause} waited {@time_to_stop} for {slowest.name}{verdict}"
+    "pause {@pause} waited {waits.join(" and then ")}{verdict}"
   }
 }
 
 // The requester was canceled, or ran out of time, before its work began. `stragglers` are the
-// threads that hadn't stopped.
+// threads that were still running.
 pub data StopCanceled { stragglers: List<Identity> }
 
 StopCanceled is Shown {
@@ -86,7 +95,13 @@ unique type PendingStop { request: tasks.Notify } cleanup Departures.end_stop(re
 
 // The latest pause. It has a report from when the last thread stops, and until then `slowest` is
 // the latest to have stopped.
-type Pause { number: Size, began: MonotonicTime, slowest: Identity? = none, report: Report? = none }
+type Pause {
+  number: Size,
+  began: MonotonicTime,
+  slowest: Identity? = none,
+  slowest_took: Duration = 0s,
+  report: Report? = none,
+}
 
 spec fn Coordinator.is_pause_in_step(self) -> Bool {
   @schedule.is_pausing == not @stops.admitted.is_empty()
@@ -111,8 +126,17 @@ fn Coordinator.begin_next_pause(edit self) {
   @note_stop()
 }
 
-// Starts the requests' turns if the pause has just come to hold every state.
-fn Coordinator.note_stop(edit self) {
+// Call this just before a running thread gives up its state, or is removed.
+fn Coordinator.note_slowest(edit self, position: Int) {
+  if not @schedule.is_pausing { return }
+
+  @pause.slowest = @identity(position)
+  @pause.slowest_took = Clock.monotonic() - @pause.began
+}
+
+// Starts the requests' turns if the pause has just come to hold every state. `from_request` says
+// that a visit or an action had the last of them.
+fn Coordinator.note_stop(edit self, from_request: Bool = false) {
   claim (@pause.report is not none) == (old @pause.report is not none or @schedule.is_stopped())
 
   if not @schedule.is_stopped() or @pause.report is not none { return }
@@ -124,6 +148,7 @@ fn Coordinator.note_stop(edit self) {
     time_to_stop,
     missed_target: time_to_stop > @options.pause_target,
     slowest: @pause.slowest.take(),
+    time_for_requests: if from_request { time_to_stop - @pause.slowest_took } else { 0s },
   }
 
   @announce_turn()
