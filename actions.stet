@@ -28,6 +28,9 @@ pub fn Thread.ask_all(
 // Like `Thread.ask_all`, for a task that isn't running interpreter code.
 pub fn Outside.ask_all(take action: S.Action, timeout: Duration = forever) -> List<Reply<S.Answer>>
     fails AskCanceled uses Departures, Safepoints, tasks {
+  // The action is only ever requested along with closing the lanes.
+  claim never uses Safepoints.request_action except [begin_ask]
+
   request = new_request<S>()
   pending = PendingAsk { request }
   replies = tasks.limit_waits(timeout, () => gather_replies<S>(request, action))

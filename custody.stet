@@ -52,7 +52,10 @@ pub fn Custody.suspend(edit self, request: tasks.Notify) {
 
 pub fn Custody.end_suspension(edit self, request: tasks.Notify) -> Holder? {
   claim @suspensions == (old @suspensions).filter(other => other != request)
-  claim if old @holder is not none { @holder == old @holder and result is none }
+  claim if old @holder is not none {
+    @holder == old @holder and @line == old @line and result is none
+  }
+
   claim if old @holder is none { result == @holder }
   claim every other: Holder { @turns(other) == (old self).turns(other) }
 
@@ -97,6 +100,14 @@ pub fn Custody.leave(edit self, claimant: Holder) -> Holder? {
   claim if old @holder == claimant {
     @holder == others.first_where(waiting => waiting != :thread or @suspensions.is_empty())
   }
+
+  // The rest keep their order.
+  claim @line
+    == if result is some(next) and others.find(next) is some(index) {
+      others.without(index)
+    } else {
+      others
+    }
 
   claim not @has(claimant)
   claim every other: Holder { other == claimant or @has(other) == (old self).has(other) }
