@@ -75,14 +75,17 @@ demo/main.stet is a debugger for a tiny language: `stet build demo/main.stet -o 
 - **`work` and `perform` can't wait,** and the compiler enforces that. So they can't deadlock by making another request.
 - **To limit a request's wait,** pass it a `timeout`. A full stop that's given up names the threads that hadn't stopped.
 - **Put other time limits inside `thread.blocking`.** One that's around any of a thread's calls counts as a cancel, and a canceled thread that's held for 5 s more loses its state.
+- **Give a thread its own core if its calls can block that,** as foreign calls and most calls on files do. Otherwise requests can wait for the core's other threads until the call returns.
 - **Only the innermost coordinator can be used.** Under the `with` of another, starting a thread or making a request panics. For two languages that run at once, make one state with a case for each.
 - **Have a thread load shared code inside `run_thread`.** What it copied earlier may have missed a replacement.
-- **Inside `tasks.isolated` or a worker,** Stet copies a state each time that it changes hands, which is about once a millisecond even with no requests. Keep its large parts in a `Frozen` there.
+- **Inside `tasks.isolated` or a worker,** Stet copies a state each time that it changes hands, which is about once a millisecond even with no requests. Keep its large parts in a `Frozen` there. The same goes for the states that a requester there borrows, which count against its memory limit.
 
 ## Speed
-`new(Options { pause_target: 1ms })` sets the target. A poll only counts down, and each thread tunes its count so that it checks in with the coordinator four times per target, or more often if its polls are very fast. A thread whose polls suddenly slow down can miss the target once, and so can one that isn't given a CPU. The report says when that happens.
+`new(Options { pause_target: 1ms })` sets the target. A poll only counts down, and each thread tunes its count so that it checks in with the coordinator four times per target, or more often if its polls are very fast. A thread whose polls suddenly slow down can miss the target each time that they do, by up to `max_countdown` slow polls, so pass a `cost` or lower that option. So can one that isn't given a CPU. The report says when that happens.
 
 A thread whose blocking calls keep returning within 10 µs is given one of 64 *lanes*, where it parks its state without touching the rest of the bookkeeping. Requesters fetch it from there. Threads that find every lane taken go through the coordinator's main lock.
+
+Actions slow down when thousands wait at once. Among 200, each takes about 0.25 µs for each target, and among 8,000 it takes 8.5 µs.
 
 bench/main.stet measured these on four cores, with a target of 1 ms:
 
@@ -125,14 +128,15 @@ The coordinator works in short steps, each under one lock, and its proofs hold f
 **Proved of polling**
 - At the pace that was last measured, a new countdown is the longest that fits in a quarter of the target, though it's at least 1, and at most twice the last one and `max_countdown`. One is only doubled without a check-in if twice its time fits in that quarter, and never past `max_countdown`.
 
-**Checked at run time:** that a state is never lent twice, and that a requester only does an action for a sleeper whose turn with it has come.
+**Checked at run time:** that a state is never lent twice, that both ports come from one coordinator, and that a requester only does an action for a sleeper whose turn with it has come.
 
 **Only tested**
 - That a `Thread` waits for its state before it goes on, and does the actions that it's handed.
 - The waiting and waking, and so that requesters never deadlock and that no thread is starved.
+- That a full stop waits for a visit or an action whose thread has panicked or been evicted.
 - That a search finds every sleeper, and that `ask_all` returns when the last answer is in and no sooner.
 - That each thread gets its own state back, and that each lease is sent to the right lane. That includes all that a `StripedCoordinator` adds to a `Coordinator`.
 - Timing the polls, and so meeting the pause target, and what the reports say.
 - Cleaning up after cancels, panics and limits.
 
-So "no thread runs during a full stop" and "each action happens exactly once" are proved of the coordinator's side, and tested as a whole. test/races.stet checks them with an independent witness, with both coordinators, in thousands of simulated orders and on real threads. The simulated races also have threads and requesters panic. schedule.tests compares the bookkeeping with a plain version.
+So "no thread runs during a full stop" and "each action happens exactly once" are proved of the coordinator's side, and tested as a whole. test/races.stet checks them with an independent witness, with both coordinators, in thousands of simulated orders and on real threads. The simulated races also cancel threads, and have threads and requesters panic. schedule.tests compares the bookkeeping with a plain version.
