@@ -1336,3 +1336,83 @@ test "failures say what happened" {
   expect "{AskCanceled { skipped: [ann, ann] }}" == "an action was given up. Skipped: ann, ann"
   expect "{NotStopped.no_such_thread}" == "the thread to be stopped has ended"
 }
+
+// A call that blocks a core holds up the whole simulator. So this stands in for one core: while
+// it's blocked, its threads don't get as far as asking for their states, and afterward they do so
+// in the order in which they were ready.
+shared type FakeCore { is_blocked: Bool = false, ready: List<tasks.Notify> = [] }
+
+FakeCore is Safepoints<Machine> {
+  forward key, threads, attach, wake_of, check_in, begin_leaving, give_up, release
+  forward park, unpark, is_open, close, leases, deliver
+  forward request_stop, borrow_all, return_all, stragglers
+  forward request_action, answer, next_step, cancel_action, request_suspension, halt
+
+  fn borrow(
+    edit self,
+    id: ThreadId,
+    claimant: Holder,
+    edit state: Machine,
+    wants_lane: Bool,
+  ) -> Loan? uses Safepoints {
+    if not @is_blocked {
+      return Safepoints<Machine>.borrow(id, claimant, edit state, wants_lane)
+    }
+
+    @ready.push_unique(Safepoints<Machine>.wake_of(id) else return :gone)
+    none
+  }
+}
+
+FakeCore is Core {
+  fn block(edit self) { @is_blocked = true }
+
+  fn unblock(edit self) uses tasks {
+    @is_blocked = false
+    for wake in replace(edit @ready, []) { wake.wake_all() }
+  }
+}
+
+port Core {
+  block()
+  unblock()
+}
+
+fn block_core(time: Duration) {
+  Core.block()
+  after(time, () => Core.unblock())
+}
+
+// Runs `caller`, whose call blocks the core from 100 to 1,100 ms, and `neighbor`, which is born at
+// `birth` and wants to run again at 50 ms. Returns the neighbor's count of steps, and when it ran.
+fn share_core(birth: Duration = 0ms, has_lane: Bool = false) -> (Int, Duration) {
+  start = Clock.monotonic()
+  with Safepoints, Core = FakeCore {} {
+    (_, outcome) = tasks.all(
+      () => run_thread("caller", Machine {}, (edit thread) => {
+        if has_lane { get_lane(edit thread) }
+        thread.blocking(() => after(100ms, () => block_core(1s)))
+      }),
+      () => after(birth, () => run_thread("neighbor", Machine {}, (edit thread) => {
+        if birth < 50ms { _ = thread.blocking(() => tasks.sleep(50ms - birth)) }
+        (thread.state.steps, Clock.monotonic() - start)
+      })),
+    )
+
+    outcome
+  }
+}
+
+test "a full stop doesn't wait out the call of a thread's neighbor" {
+  start = Clock.monotonic()
+  (report, _, neighbor) = tasks.all(
+    () => after(210ms, () => Outside<Machine>.stop_all(stopped => {
+      expect Clock.monotonic() - start == 210ms and stopped.size == 2
+    })),
+    () => after(1ms, () => suspend_for("neighbor", 199ms)),
+    () => share_core(),
+  )
+
+  expect "{report}" == "pause 1 had no thread to wait for" and not report.missed_target
+  expect neighbor == (0, 1100ms)
+}
