@@ -1365,6 +1365,8 @@ FakeCore is Safepoints<Machine> {
 }
 
 FakeCore is Core {
+  fn is_blocked(self) -> Bool { @is_blocked }
+
   fn block(edit self) { @is_blocked = true }
 
   fn unblock(edit self) uses tasks {
@@ -1374,6 +1376,7 @@ FakeCore is Core {
 }
 
 port Core {
+  is_blocked() -> Bool
   block()
   unblock()
 }
@@ -1415,4 +1418,137 @@ test "a full stop doesn't wait out the call of a thread's neighbor" {
 
   expect "{report}" == "pause 1 had no thread to wait for" and not report.missed_target
   expect neighbor == (0, 1100ms)
+}
+
+// What keeps the neighbor waiting until 200 ms. Only a pause can hold one that's just been born.
+type Hold = suspension | visit | action | pause | pause_at_birth
+
+fn Hold.keep_neighbor(self) {
+  request = tasks.Notify.new()
+  var hand = Stopped { id: ThreadId(0), name: "", state: Machine.empty() }
+  match self {
+    :suspension => Outside<Machine>.suspend(id_of("neighbor"), () => after(199ms, () => {}))
+    :visit => {
+      id = id_of("neighbor")
+      expect Safepoints<Machine>.borrow(id, :visit(request), edit hand.state, false) is not none
+      after(199ms, () => Safepoints<Machine>.release(id, :visit(request), edit hand.state))
+    }
+    :action => {
+      _ = begin_ask<Machine>(request, :add(0))
+      while hand.name != "neighbor" { _ = Safepoints<Machine>.next_step(request, edit hand) }
+      after(199ms, () => while Safepoints<Machine>.next_step(request, edit hand) == :stand_in {})
+    }
+    :pause | :pause_at_birth =>
+      _ = tasks.all(() => slow_thread("slow", 199ms), () => after(1ms, () => add_to_all(0, :alone)))
+  }
+}
+
+// Adds 1 to the neighbor's steps, and returns when the request began its work.
+fn add_to_neighbor(request: Request) -> MonotonicTime {
+  id = id_of("neighbor")
+  match request {
+    :stop_all => {
+      report = add_to_all(1, :alone)
+      expect report.slowest?.name != "neighbor" and report.slowest?.name != "caller"
+    }
+    :ask_all => expect ask_to_add(1).filter(((name, _)) => name != "slow")
+      == [("caller", true), ("neighbor", true)]
+    :visit => Outside<Machine>.visit(id, (edit machine) => { machine.steps += 1 })
+    :suspend => return Outside<Machine>.suspend(id, () => {
+      began = Clock.monotonic()
+      Outside<Machine>.visit(id, (edit machine) => { machine.steps += 1 })
+      began
+    })
+  }
+
+  Clock.monotonic()
+}
+
+fn request_beside_call(hold: Hold, requests: [(Request, Duration)], has_lane: Bool) {
+  start = Clock.monotonic()
+  (_, _, neighbor) = tasks.all(
+    () => tasks.map(requests, ((request, asked_at)) => after(asked_at, () => {
+      expect add_to_neighbor(request) - start <= max(asked_at, 201ms)
+    })),
+    () => after(1ms, () => hold.keep_neighbor()),
+    () => share_core(if hold == :pause_at_birth { 50ms } else { 0ms }, has_lane),
+  )
+
+  expect neighbor == (requests.size, 1100ms)
+}
+
+// Requests are made before the neighbor is told that it may go on, just then, or later.
+table Timing | asked_at: Duration {
+  waiting    | 150ms
+  at_once    | 200ms
+  later      | 210ms
+}
+
+test "no request waits over a pause target for a blocked core, whose threads lose nothing" (
+  others: [(Request, Timing)],
+  has_lane: Bool,
+) {
+  hold = each(Hold.all)
+  requests = ([(each(Request.all), each(Timing.all))] + others).map(
+    ((request, timing)) => (request, timing.asked_at)
+  )
+
+  if each(false, true) {
+    with Safepoints, Departures = StripedCoordinator<Machine>.new() {
+      request_beside_call(hold, requests, has_lane)
+    }
+  } else {
+    request_beside_call(hold, requests, has_lane)
+  }
+}
+
+// What takes up a core: slow steps of its threads, calls that one or all of them make, or a task
+// that only lets them run between its own calls.
+type Load = slow_steps | one_caller | all_callers | other_task
+
+// Runs four threads for 2 s, each of which has to take a step in every half second.
+fn crowd_core(load: Load) {
+  start = Clock.monotonic()
+  with Safepoints, Core = FakeCore {} {
+    _ = tasks.all(
+      () => tasks.each_index(4, i => run_thread("ann", Machine {}, (edit thread) => {
+        var last_step = start
+        while last_step - start < 2s {
+          expect Clock.monotonic() - last_step <= 500ms
+          last_step = Clock.monotonic()
+          block_core(if load == :slow_steps { 3ms } else { 1ms })
+          thread.poll(cost: u32.max_value())
+          if load == :all_callers or (load == :one_caller and i == 0) {
+            thread.blocking(() => block_core(20ms))
+          }
+        }
+      })),
+      () => while load == :other_task and Clock.monotonic() - start < 3s {
+        _ = tasks.sleep(0s)
+        if Core.is_blocked() { _ = tasks.sleep(1ms) } else { block_core(10ms) }
+      },
+    )
+  }
+}
+
+// The pacer has a core of its own, and makes each request last for one of its steps.
+test "a stream of requests neither waits out a crowded core's calls nor starves its threads" {
+  (load, asks, pace) = (each(Load.all), each(false, true), each(1ms, 7ms))
+  sim.set_max_delay(0ms)
+  _ = tasks.all(
+    () => crowd_core(load),
+    () => run_thread(
+      "pacer",
+      Machine {},
+      (edit thread) => while thread_names().has("ann") {
+        after(pace, () => thread.poll(cost: u32.max_value()))
+      },
+    ),
+    () => tasks.each_index(
+      2,
+      _ => while tasks.sleep(0s) is :woke and thread_names().has("ann") {
+        if asks { _ = ask_to_add(0) } else { expect add_to_all(0, :alone).time_to_stop <= 7ms }
+      },
+    ),
+  )
 }
