@@ -4,17 +4,20 @@
 1. No thread runs interpreter code during a full stop, even one that was just born or is returning from a call.
 2. A suspended thread runs no interpreter code until every suspension of it has ended.
 3. Each requested action happens exactly once per target.
-4. No request waits for a thread that's blocked in an outside call.
+4. No request waits for a thread that's blocked in an outside call. While the requesters' own cores are free, none waits out such a call, whichever threads share its core.
 5. Compatible waiting requests share one pause.
-6. Simultaneous requesters never deadlock, and no stream of full stops, actions or visits keeps a thread from running.
+6. Simultaneous requesters never deadlock, and no stream of full stops, actions or visits keeps a thread from running, however crowded its core is.
 7. Polling stays cheap, and a thread that has a CPU and polls steadily stops within the pause target.
+8. A stalled thread loses nothing. Rules 1 to 3 hold for it, it runs no interpreter code in a visit, and it goes on with every edit that was made to its state.
 
 ## Other rules
 - A full stop can join a pause until the last thread has stopped. After that it waits for the next.
-- Threads that were waiting to run get as far as their next poll, at least, before another pause has them.
+- A thread is *stalled* if it has been told that it may go on, and hasn't done so half a pause target later. Every request treats it as blocked, even one that was already waiting for it.
+- Threads that were waiting to run get as far as their next poll, at least, before another pause has them, unless they stall.
+- A thread that stalls, asks for its state and stalls again is favored until it has run, for the sake of rule 6. While requests keep coming, each tells it afresh that it may go on, and the next waits for it. A pause wakes such threads first. It gives them at least 0.5 ms, plus the time that it took to wake everyone. After any other request the wait grows from 0.5 ms with each such stall, up to twice as long as requests have just kept the thread. So these waits can exceed the pause target.
 - An action's targets are the threads that exist when it's requested, apart from any that has already finished interpreting. A thread that ends, even by a failure, first does the actions that it owes.
 - No action or visit runs during a full stop, even if its thread has panicked or been evicted meanwhile. Such an action still has its reply.
-- Only a thread that was running is named as the slowest or as a straggler, even if it stopped by ending. A report gives separately any time that the pause then waited for visits and actions.
+- Only a thread that was running is named as the slowest or as a straggler, even if it stopped by ending. One that has yet to go on never is, and one that went on after a stall in the pause is only the slowest if it then missed the target by itself. A report gives separately any time that the pause then waited for visits and actions, and for stalled threads.
 - If a requester panics while it has borrowed states, those threads are evicted and the others go on. If its work only fails, the states go back with its edits.
 - A `StripedCoordinator` starts afresh each time that it's provided, so its ids and pause numbers begin again at 1.
 - A thread lets its core's other tasks run at its first check-in after each millisecond, and `poll` fails there if the task has been canceled. An action that comes at that moment is done on its behalf.

@@ -45,7 +45,7 @@ fn gather_replies<S: State>(request: tasks.Notify, action: S.Action) -> List<Rep
   // Sleepers are borrowed one at a time, so that a panic in `perform` loses only one.
   var hand = Stopped { id: ThreadId(0), name: "", state: S.empty() }
   loop {
-    step = wait_for(request, () => Safepoints<S>.next_step(request, edit hand))
+    step = Outside<S>.wait(request, () => Safepoints<S>.next_step(request, edit hand))
       else fail AskCanceled { skipped: Safepoints<S>.cancel_action(request) }
 
     match take step {

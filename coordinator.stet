@@ -14,6 +14,7 @@ pub port Safepoints<S: State> {
 
   internal borrow(id: ThreadId, claimant: Holder, edit state: S, wants_lane: Bool) -> Loan?
   internal release(id: ThreadId, holder: Holder, edit state: S)
+  internal pass_over_stalled() -> Duration?
 
   internal park(lease: Size, take state: S) -> S?
   internal unpark(lease: Size) -> S?
@@ -62,6 +63,7 @@ pub locked type Coordinator<S: State> {
   lent: Size = 0,  // How many members are lent.
   lanes: List<Lane<S>> = [],
   leases: Leases = Leases.new(),
+  stall_times: Map<ThreadId, MonotonicTime> = Map(),  // When each woken thread will be stalled.
   leaving: List<ThreadId> = [],
   threads_born: Size = 0,
   stops: StopQueue = StopQueue.new(),
@@ -87,9 +89,11 @@ pub locked type Coordinator<S: State> {
   // A full stop stays in force, and keeps its order of turns, until one of its requests ends.
   claim every method except [end_stop, withdraw_stop, begin_next_pause] { @keeps_stop_of(old self) }
 
-  // A running thread is the holder until its own state is put back, or it ends. The first five
-  // exceptions claim that they stop no other thread, and the rest are their helpers.
+  // A running thread is the holder until its own state is put back, or it ends, or it's passed over
+  // before it has collected that. The first six exceptions claim that they stop no other thread,
+  // and the rest are their helpers.
   claim every method except [
+    pass_over_stalled,
     release,
     deliver,
     begin_leaving,
@@ -101,6 +105,7 @@ pub locked type Coordinator<S: State> {
     evict,
     remove,
     evict_lost,
+    pass_over_thread,
   ] { @schedule.keeps_runners_of(old @schedule) }
 
   // Only these lease lanes, and never to a thread that anyone is waiting for.
@@ -163,8 +168,8 @@ spec fn Coordinator.leases_only(self, id: ThreadId, offered: Size?, before: Leas
 }
 
 // A member is lent while the thread, a visit or an action has its state. `woken_at` is when a
-// thread that had to wait got its turn, until it collects its state. A thread that's detached while
-// a requester has its state `has_gone`, and is removed when that comes back.
+// thread that had to wait got its turn, until it collects its state or is passed over. A thread
+// that's detached while a requester has its state `has_gone`, and is removed when that comes back.
 type Member {
   name: Text,
   wake: tasks.Notify,
@@ -172,6 +177,7 @@ type Member {
   has_lease: Bool = false,
   has_gone: Bool = false,
   woken_at: MonotonicTime? = none,
+  stalls: Stalls = Stalls {},
 }
 
 // A thread that must wait has left its state with the coordinator.
@@ -285,15 +291,15 @@ pub Coordinator<S> is Safepoints<S> {
     }
 
     @wake_next_sweep()
-    if @schedule.custody(position).holder != claimant { return none }
+    if @schedule.custody(position).holder != claimant {
+      if claimant == :thread { @members[position].stalls.has_asked = true }
+      return none
+    }
 
     // A requester may have taken the thread's state from its lane, and be about to deliver it.
-    edit member = @members[position]
-    if claimant == :thread and member.is_lent { return none }
+    if claimant == :thread and @members[position].is_lent { return none }
 
-    is_late = member.woken_at.take() is some(woken_at)
-      and Clock.monotonic() - woken_at > countdown.check_in_interval(@options)
-
+    is_late = claimant == :thread and @end_wake(position)
     @mark_lent(position, true)
     @berths.exchange(@schedule, position, edit state)
     :lent(is_late, if wants_lane { @offer_lane(position) } else { none })
@@ -312,6 +318,27 @@ pub Coordinator<S> is Safepoints<S> {
     position = @position_of_lent(id)
     @put_back(position, holder, edit state)
     if @members[position].has_gone { @remove_gone(position) } else { @end_turn(position, holder) }
+  }
+
+  // Returns how long it is until another thread could be stalled.
+  fn pass_over_stalled(edit self) -> Duration? uses Clock, tasks {
+    // Only a thread that was woken, and is listed as not having collected its state, is stopped.
+    claim every id: ThreadId {
+      if (old @schedule).is_running(id) and not (old @stall_times).has(id) {
+        @schedule.is_running(id)
+      }
+    }
+
+    if @stall_times.is_empty() { return none }
+
+    now = Clock.monotonic()
+    for id in @stall_times.filter_map((id, time) => if time <= now { id } else { none }) {
+      _ = @stall_times.swap_remove(id)
+      position = @schedule.position(id) else panic("a thread that has gone isn't woken")
+      @pass_over_thread(position, now)
+    }
+
+    (try @stall_times.values().min()) - now
   }
 
   fn park(edit self, lease: Size, take state: S) -> S? {
@@ -395,8 +422,10 @@ pub Coordinator<S> is Safepoints<S> {
 
   fn stragglers(self) -> List<Identity> {
     var stragglers = List<Identity>()
-    for position in 0..@members.size {
-      if @schedule.holder(position) == :thread { stragglers.push(@identity(position)) }
+    for position, member in @members {
+      if member.is_lent and @schedule.holder(position) == :thread {
+        stragglers.push(@identity(position))
+      }
     }
 
     stragglers
@@ -657,6 +686,7 @@ fn Coordinator.remove(edit self, position: Int) {
   @wake_suspenders(position)
   @leaving.retain(other => other != id)
   @end_lease(position)
+  _ = @stall_times.swap_remove(id)
   was_running = @schedule.custody(position).holder == :thread
   if was_running { @note_slowest(position) }
 
@@ -715,11 +745,7 @@ fn Coordinator.announce(edit self, position: Int, holder: Holder) {
     == (old @pause.report is not none or (holder == :pause and @schedule.is_stopped()))
 
   match holder {
-    :thread => {
-      edit member = @members[position]
-      member.woken_at = Clock.monotonic()
-      member.wake.wake_all()
-    }
+    :thread => @wake_thread(position)
     :pause => @note_stop()
     :visit(request) => request.wake_all()
     :action(request) => {

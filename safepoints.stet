@@ -10,10 +10,10 @@ import tasks
 import ./countdown { Countdown }
 import ./custody { Holder }
 import ./lanes { CallPace, Lane, Lease, Leases, lane_count }
-import ./schedule { Schedule }
+import ./schedule { Handover, Schedule }
 import ./stop_queue { Stop, StopQueue }
 
-part coordinator, striped, berths, threads, stops, actions, singles
+part coordinator, striped, berths, threads, stops, actions, singles, stalls
 
 // What one thread of your interpreter keeps, such as its stack.
 pub trait State: Owned {

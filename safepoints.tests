@@ -1344,7 +1344,7 @@ shared type FakeCore { is_blocked: Bool = false, ready: List<tasks.Notify> = [] 
 
 FakeCore is Safepoints<Machine> {
   forward key, threads, attach, wake_of, check_in, begin_leaving, give_up, release
-  forward park, unpark, is_open, close, leases, deliver
+  forward pass_over_stalled, park, unpark, is_open, close, leases, deliver
   forward request_stop, borrow_all, return_all, stragglers
   forward request_action, answer, next_step, cancel_action, request_suspension, halt
 
@@ -1506,15 +1506,15 @@ test "no request waits over a pause target for a blocked core, whose threads los
 // that only lets them run between its own calls.
 type Load = slow_steps | one_caller | all_callers | other_task
 
-// Runs four threads for 2 s, each of which has to take a step in every half second.
+// Runs four threads for 400 ms, none of which may go for 200 ms without a step.
 fn crowd_core(load: Load) {
   start = Clock.monotonic()
   with Safepoints, Core = FakeCore {} {
     _ = tasks.all(
       () => tasks.each_index(4, i => run_thread("ann", Machine {}, (edit thread) => {
         var last_step = start
-        while last_step - start < 2s {
-          expect Clock.monotonic() - last_step <= 500ms
+        while last_step - start < 400ms {
+          expect Clock.monotonic() - last_step <= 200ms
           last_step = Clock.monotonic()
           block_core(if load == :slow_steps { 3ms } else { 1ms })
           thread.poll(cost: u32.max_value())
@@ -1523,7 +1523,7 @@ fn crowd_core(load: Load) {
           }
         }
       })),
-      () => while load == :other_task and Clock.monotonic() - start < 3s {
+      () => while load == :other_task and Clock.monotonic() - start < 600ms {
         _ = tasks.sleep(0s)
         if Core.is_blocked() { _ = tasks.sleep(1ms) } else { block_core(10ms) }
       },
@@ -1551,4 +1551,161 @@ test "a stream of requests neither waits out a crowded core's calls nor starves 
       },
     ),
   )
+}
+
+// With a target of 20 ms, a thread is stalled after 10. The neighbor's suspension ends at 200 ms,
+// and `slow` is running from 150 ms until `slow_until`.
+fn stop_beside_slow(asked_at: Duration, slow_until: Duration, timeout: Duration = forever) -> Text {
+  with Safepoints, Departures = Coordinator<Machine>.new(Options { pause_target: 20ms }) {
+    (outcome, _, _, _) = tasks.all(
+      () => after(asked_at, () => "{Outside<Machine>.stop_all(timeout: timeout, _ => {})}" catch e {
+        "{e}"
+      }),
+      () => after(1ms, () => Hold.suspension.keep_neighbor()),
+      () => after(150ms, () => slow_thread("slow", slow_until - 150ms)),
+      () => share_core(),
+    )
+
+    outcome
+  }
+}
+
+test "a stalled thread is neither the slowest nor a straggler, and no other is blamed for it" {
+  expect stop_beside_slow(210ms, 650ms) == "pause 1 waited 440ms for slow, and missed its target"
+  expect stop_beside_slow(201ms, 160ms) == "pause 1 waited 9ms for stalled threads"
+  expect stop_beside_slow(201ms, 203ms)
+    == "pause 1 waited 2ms for slow and then 7ms for stalled threads"
+
+  (asked_at, timeout) = (each(201ms, 210ms), each(0ms, 5ms, 100ms))
+  expect stop_beside_slow(asked_at, 650ms, timeout) == "a full stop was given up. Not stopped: slow"
+}
+
+test "a report tells the wait for a visit from the wait for the thread that stalls after it" {
+  (report, _, _) = tasks.all(
+    () => after(150ms, () => add_to_all(0)),
+    () => after(1ms, () => Hold.visit.keep_neighbor()),
+    () => share_core(),
+  )
+
+  expect "{report}"
+    == "pause 1 waited 50ms for other requests and then 1ms for stalled threads, and missed its target"
+}
+
+// Returns a thread that has just been told that it may go on, and does nothing about it.
+fn attach_woken() -> ThreadId {
+  id = attach_sleeper()
+  Outside<Machine>.suspend(id, () => { expect not try_return(id) })
+  id
+}
+
+// This requester's own core is blocked, so it passes nobody over.
+test "a thread that ends its stall is only the slowest if it then misses the target" {
+  way = each("polls", "runs on", "panics")
+  (id, request) = (attach_woken(), tasks.Notify.new())
+  var state = Machine {}
+  Safepoints<Machine>.request_stop(Stop { request, sharing: :shared })
+  after(1s, () => if way == "panics" {
+    _ = Departures.detach(id)
+  } else {
+    expect try_return(id)
+    after(
+      if way == "polls" { 1ms } else { 2ms },
+      () => Safepoints<Machine>.release(id, :thread, edit state),
+    )
+  })
+
+  stopped = Safepoints<Machine>.borrow_all(request) else panic("the thread has stopped")
+  report = Safepoints<Machine>.return_all(stopped)
+  expect (report.slowest is not none) == (way == "runs on")
+  expect report.time_for_stalled == if way == "runs on" { 0s } else { report.time_to_stop }
+  expect Safepoints<Machine>.pass_over_stalled() is none
+}
+
+test "no request spends any time on a thread that's already stalled, or has been passed over" {
+  (id, request) = (attach_woken(), each(Request.all))
+  start = after(1ms, () => Clock.monotonic())
+  for _ in 0..3 {
+    match request {
+      :stop_all => _ = Outside<Machine>.stop_all(timeout: 0s, _ => {})
+      :ask_all => _ = Outside<Machine>.ask_all(:add(0), 0s)
+      :visit => Outside<Machine>.visit(id, 0s, _ => {})
+      :suspend => Outside<Machine>.suspend(id, 0s, () => {})
+    }
+  }
+
+  expect Clock.monotonic() == start and try_return(id)
+}
+
+test "a stalled thread stays suspended after its core is free" {
+  (_, _, neighbor) = tasks.all(
+    () => after(210ms, () => suspend_for("neighbor", 2s)),
+    () => after(1ms, () => Hold.suspension.keep_neighbor()),
+    () => share_core(),
+  )
+
+  expect neighbor == (0, 2210ms)
+}
+
+test "a shared stop still passes over a stalled thread once the request ahead of it has given up" {
+  with Safepoints, Departures = Coordinator<Machine>.new(Options { pause_target: 20ms }) {
+    _ = tasks.all(
+      () => after(150ms, () => {
+        expect Outside<Machine>.stop_all(timeout: 51ms, _ => {}) fails _
+      }),
+      () => after(151ms, () => { expect add_to_all(0).time_to_stop == 60ms }),
+      () => after(1ms, () => Hold.visit.keep_neighbor()),
+      () => share_core(),
+    )
+  }
+}
+
+// Each of the thread's wakes takes 5 ms, by which time the next request has had its state.
+test "a thread that keeps stalling isn't starved by slow requests that fall into step with it" {
+  id = attach_woken()
+  wake = Safepoints<Machine>.wake_of(id) else panic("the thread has ended")
+  start = Clock.monotonic()
+  _ = tasks.race(
+    () => {
+      while not after(5ms, () => try_return(id)) { _ = wake.wait(1s) }
+      expect Clock.monotonic() - start < 100ms
+    },
+    () => while not tasks.is_canceled() and Clock.monotonic() - start < 1s {
+      Outside<Machine>.suspend(id, () => after(10ms, () => {})) catch _ {}
+    },
+  )
+}
+
+// Suspends a thread for `time`, and returns how long that took to begin.
+fn wait_to_suspend(id: ThreadId, time: Duration, asks_meanwhile: Bool) -> Duration {
+  start = Clock.monotonic()
+  Outside<Machine>.suspend(id, () => {
+    waited = Clock.monotonic() - start
+    if asks_meanwhile { expect not try_return(id) }
+    if time > 0s {
+      after(time, () => {})
+    }
+
+    waited
+  })
+}
+
+test "a thread that has stalled again has a turn between two pauses, without asking for it" {
+  id = attach_woken()
+  _ = wait_to_suspend(id, 0s, true)
+  _ = Outside<Machine>.stop_all(:alone, _ => {
+    Safepoints<Machine>.request_stop(Stop { request: tasks.Notify.new(), sharing: :alone })
+  })
+
+  expect try_return(id)
+}
+
+test "requests wait no longer for a thread that keeps stalling if they're quick" {
+  id = attach_woken()
+  expect List.filled_by(20, _ => wait_to_suspend(id, 0s, true)).max() == 1ms
+}
+
+test "slow requests wait no longer for a thread whose core stays blocked" {
+  id = attach_woken()
+  _ = wait_to_suspend(id, 10ms, true)
+  expect List.filled_by(20, _ => wait_to_suspend(id, 10ms, false)).max() == 2ms
 }

@@ -54,12 +54,12 @@ pub fn Outside.visit<S: State, R: Owned, E>(
 fn borrow_for_visit<S: State>(id: ThreadId, request: tasks.Notify, edit state: S) -> Loan? {
   claim before close_lanes(_) { Safepoints<S>.borrow called }
   claim before Safepoints<S>.borrow(_, _, _, wants_lane) { not wants_lane } except [Safepoints]
-  claim before wait_for(_, _) { close_lanes(id) returned _ }
+  claim before Outside.wait(_, _) { close_lanes(id) returned _ }
 
   if Safepoints<S>.borrow(id, :visit(request), edit state, false) is some(loan) { return loan }
 
   close_lanes<S>(id)
-  wait_for(request, () => Safepoints<S>.borrow(id, :visit(request), edit state, false))
+  Outside<S>.wait(request, () => Safepoints<S>.borrow(id, :visit(request), edit state, false))
 }
 
 // Stops one thread, and keeps it from running interpreter code until `meanwhile` ends. Suspensions
@@ -95,7 +95,7 @@ pub fn Outside.suspend<S: State, R: Owned, E>(
   Safepoints<S>.request_suspension(id, request)
   close_lanes<S>(id)
 
-  halt = tasks.limit_waits(timeout, () => wait_for(request, () => Safepoints<S>.halt(id)))
+  halt = tasks.limit_waits(timeout, () => Outside<S>.wait(request, () => Safepoints<S>.halt(id)))
     else fail NotStopped.canceled
 
   match halt {

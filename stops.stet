@@ -14,19 +14,22 @@ pub data Report {
   requests: Size,  // How many requests shared it.
   time_to_stop: Duration,
   missed_target: Bool,
-  slowest: Identity?,  // The last running thread to stop, or none if all were blocked or held.
+  slowest: Identity?,  // The last running thread to stop, or none if no thread was running.
   // The part of `time_to_stop` that came after that, while visits or actions still had states.
   time_for_requests: Duration = 0s,
+  // The last part of it, spent on threads that had been told to go on and couldn't get their cores.
+  time_for_stalled: Duration = 0s,
 }
 
 Report is Shown {
   fn text(self) -> Text {
     var waits = List<Text>()
     if @slowest is some(slowest) {
-      waits.push("{@time_to_stop - @time_for_requests} for {slowest.name}")
+      waits.push("{@time_to_stop - @time_for_requests - @time_for_stalled} for {slowest.name}")
     }
 
     if @time_for_requests > 0s { waits.push("{@time_for_requests} for other requests") }
+    if @time_for_stalled > 0s { waits.push("{@time_for_stalled} for stalled threads") }
     if waits.is_empty() { return "pause {@pause} had no thread to wait for" }
 
     verdict = if @missed_target { ", and missed its target" } else { "" }
@@ -76,11 +79,16 @@ pub fn Outside.stop_all<S: State, E>(
 
   request = new_request<S>()
   _pending = PendingStop { request }
+
+  // Threads that are already stalled then add nothing to the report.
+  _ = Safepoints<S>.pass_over_stalled()
   Safepoints<S>.request_stop(Stop { request, sharing })
   close_lanes<S>()
 
-  turn =
-    tasks.limit_waits(timeout, () => wait_for(request, () => Safepoints<S>.borrow_all(request)))
+  turn = tasks.limit_waits(
+    timeout,
+    () => Outside<S>.wait(request, () => Safepoints<S>.borrow_all(request)),
+  )
   var stopped = turn else fail StopCanceled { stragglers: Safepoints<S>.stragglers() }
 
   work(edit stopped) catch e {
@@ -94,12 +102,15 @@ pub fn Outside.stop_all<S: State, E>(
 unique type PendingStop { request: tasks.Notify } cleanup Departures.end_stop(request)
 
 // The latest pause. It has a report from when the last thread stops, and until then `slowest` is
-// the latest to have stopped.
+// the latest to have stopped. A thread is only woken during a pause when a visit or an action ends,
+// and `last_wake` is how far into the pause that last happened.
 type Pause {
   number: Size,
   began: MonotonicTime,
   slowest: Identity? = none,
   slowest_took: Duration = 0s,
+  last_wake: Duration = 0s,
+  was_last_stalled: Bool = false,
   report: Report? = none,
 }
 
@@ -126,12 +137,20 @@ fn Coordinator.begin_next_pause(edit self) {
   @note_stop()
 }
 
-// Call this just before a running thread gives up its state, or is removed.
+// Call this just before a running thread gives up its state, is passed over or is removed.
 fn Coordinator.note_slowest(edit self, position: Int) {
   if not @schedule.is_pausing { return }
 
+  // A stalled thread that has gone on isn't to blame, unless it then missed the target by itself.
+  now = Clock.monotonic()
+  went_on_at = @members[position].stalls.went_on_at
+  @pause.was_last_stalled = @members[position].woken_at is not none
+    or (went_on_at > @pause.began and now - went_on_at <= @options.pause_target)
+
+  if @pause.was_last_stalled { return }
+
   @pause.slowest = @identity(position)
-  @pause.slowest_took = Clock.monotonic() - @pause.began
+  @pause.slowest_took = now - @pause.began
 }
 
 // Starts the requests' turns if the pause has just come to hold every state. `from_request` says
@@ -142,18 +161,30 @@ fn Coordinator.note_stop(edit self, from_request: Bool = false) {
   if not @schedule.is_stopped() or @pause.report is not none { return }
 
   time_to_stop = Clock.monotonic() - @pause.began
+  after_slowest = time_to_stop - @pause.slowest_took
+  (time_for_requests, time_for_stalled) = if from_request {
+    (after_slowest, 0s)
+  } else if @pause.was_last_stalled {
+    before_wake = max(@pause.last_wake - @pause.slowest_took, 0s)
+    (before_wake, after_slowest - before_wake)
+  } else {
+    (0s, 0s)
+  }
+
   @pause.report = Report {
     pause: @pause.number,
     requests: @stops.admitted.size,
     time_to_stop,
     missed_target: time_to_stop > @options.pause_target,
     slowest: @pause.slowest.take(),
-    time_for_requests: if from_request { time_to_stop - @pause.slowest_took } else { 0s },
+    time_for_requests,
+    time_for_stalled,
   }
 
   @announce_turn()
 }
 
+// Wakes the request that has the next turn. Until that comes, it watches for stalled threads.
 fn Coordinator.announce_turn(edit self) {
   if @stops.next_turn() is some(request) { request.wake_all() }
 }
@@ -178,14 +209,13 @@ fn Coordinator.withdraw_stop(edit self, request: tasks.Notify) {
     if other != request and (old self).has_turn(other) { @has_turn(other) }
   }
 
-  had_turn = @has_turn(request)
+  was_next = @stops.next_turn() == request
   @stops.remove(request)
-  if not @stops.admitted.is_empty() {
-    if had_turn { @announce_turn() }
-    return
+  if @stops.admitted.is_empty() {
+    @announce_all(@schedule.end_pause())
+    @wake_next_sweep()
+    @begin_next_pause()
   }
 
-  for handover in @schedule.end_pause() { @announce(handover.position, handover.to) }
-  @wake_next_sweep()
-  @begin_next_pause()
+  if was_next { @announce_turn() }
 }

@@ -19,7 +19,7 @@ pub StripedCoordinator<S> is Safepoints<S> {
   with Stripes = List.filled_by(lane_count, _ => Stripe<S> { lane: Lane.new() })
 
   forward key, threads, attach, wake_of, check_in, begin_leaving, give_up
-  forward borrow, release, leases, deliver
+  forward borrow, release, pass_over_stalled, leases, deliver
   forward request_stop, borrow_all, return_all, stragglers
   forward request_action, answer, next_step, cancel_action, request_suspension, halt
 
