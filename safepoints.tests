@@ -1709,3 +1709,25 @@ test "slow requests wait no longer for a thread whose core stays blocked" {
   _ = wait_to_suspend(id, 10ms, true)
   expect List.filled_by(20, _ => wait_to_suspend(id, 10ms, false)).max() == 2ms
 }
+
+test "a thread whose calls block its core lets the others run after each" {
+  _ = tasks.all(
+    () => run_thread(
+      "caller",
+      Machine {},
+      (edit thread) => for _ in 0..20 {
+        thread.poll()
+        thread.blocking(() => Timer.block_core(50ms))
+      },
+    ),
+    () => run_thread(
+      "neighbor",
+      Machine {},
+      (edit thread) => for _ in 0..15 {
+        left_at = Clock.monotonic()
+        _ = thread.blocking(() => tasks.sleep(0s))
+        expect Clock.monotonic() - left_at <= 100ms
+      },
+    ),
+  )
+}
