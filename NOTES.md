@@ -21,6 +21,7 @@
 - If a requester panics while it has borrowed states, those threads are evicted and the others go on. If its work only fails, the states go back with its edits.
 - A `StripedCoordinator` starts afresh each time that it's provided, so its ids and pause numbers begin again at 1.
 - A thread lets its core's other tasks run at its first check-in after each millisecond, and `poll` fails there if the task has been canceled. An action that comes at that moment is done on its behalf.
+- It also lets them run after a call that blocked the core for a millisecond, unless that call wasn't timed. After 200 quick calls in a row, only one is timed for each check-in.
 - Only the innermost coordinator can be used, and a call for another panics.
 - Actions may slow down when thousands wait at once.
 - All full stops are compatible, unless one asks to be `:alone`. Those that share a pause take turns in it.

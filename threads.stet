@@ -143,6 +143,9 @@ inline fn Thread.come_back(edit self, left_at: MonotonicTime) {
     time = Clock.monotonic() - left_at
     @calls.record(time)
     @countdown.leave_out(time)
+
+    // If the call blocked the core, a countdown's worth of those could pass before the next yield.
+    if time >= time_slice and not tasks.is_canceled() { _ = tasks.yield_now() }
   }
 
   if @lease is some(lease) and take Safepoints<S>.unpark(lease) is some(state) {
