@@ -14,7 +14,7 @@ pub port Safepoints<S: State> {
 
   internal borrow(id: ThreadId, claimant: Holder, edit state: S, wants_lane: Bool) -> Loan?
   internal release(id: ThreadId, holder: Holder, edit state: S)
-  internal pass_over_stalled() -> Duration?
+  internal pass_over_stalled(stop: tasks.Notify?) -> Duration?
 
   internal park(lease: Size, take state: S) -> S?
   internal unpark(lease: Size) -> S?
@@ -320,8 +320,9 @@ pub Coordinator<S> is Safepoints<S> {
     if @members[position].has_gone { @remove_gone(position) } else { @end_turn(position, holder) }
   }
 
-  // Returns how long it is until another thread could be stalled.
-  fn pass_over_stalled(edit self) -> Duration? uses Clock, tasks {
+  // Returns how long it is until another thread could be stalled. A request for a full stop passes
+  // its key, and leaves this to any that's ahead of it, since thousands may be waiting.
+  fn pass_over_stalled(edit self, stop: tasks.Notify?) -> Duration? uses Clock, tasks {
     // Only a thread that was woken, and is listed as not having collected its state, is stopped.
     claim every id: ThreadId {
       if (old @schedule).is_running(id) and not (old @stall_times).has(id) {
@@ -329,7 +330,8 @@ pub Coordinator<S> is Safepoints<S> {
       }
     }
 
-    if @stall_times.is_empty() { return none }
+    is_behind = stop is some(request) and @stops.next_turn() is some(next) and next != request
+    if is_behind or @stall_times.is_empty() { return none }
 
     now = Clock.monotonic()
     for id in @stall_times.filter_map((id, time) => if time <= now { id } else { none }) {

@@ -1618,7 +1618,7 @@ test "a thread that ends its stall is only the slowest if it then misses the tar
   report = Safepoints<Machine>.return_all(stopped)
   expect (report.slowest is not none) == (way == "runs on")
   expect report.time_for_stalled == if way == "runs on" { 0s } else { report.time_to_stop }
-  expect Safepoints<Machine>.pass_over_stalled() is none
+  expect Safepoints<Machine>.pass_over_stalled(none) is none
 }
 
 test "no request spends any time on a thread that's already stalled, or has been passed over" {
@@ -1730,4 +1730,14 @@ test "a thread whose calls block its core lets the others run after each" {
       },
     ),
   )
+}
+
+test "only the first of the waiting full stops watches for a stall" {
+  _ = attach_woken()
+  requests = List.filled_by(2, _ => tasks.Notify.new())
+  for request in requests {
+    Safepoints<Machine>.request_stop(Stop { request, sharing: :shared })
+  }
+
+  expect requests.map(request => Safepoints<Machine>.pass_over_stalled(request)) == [500us, none]
 }

@@ -54,7 +54,7 @@ pub fn Outside.visit<S: State, R: Owned, E>(
 fn borrow_for_visit<S: State>(id: ThreadId, request: tasks.Notify, edit state: S) -> Loan? {
   claim before close_lanes(_) { Safepoints<S>.borrow called }
   claim before Safepoints<S>.borrow(_, _, _, wants_lane) { not wants_lane } except [Safepoints]
-  claim before Outside.wait(_, _) { close_lanes(id) returned _ }
+  claim before Outside.wait(_, _, _) { close_lanes(id) returned _ }
 
   if Safepoints<S>.borrow(id, :visit(request), edit state, false) is some(loan) { return loan }
 

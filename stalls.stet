@@ -33,11 +33,15 @@ fn Stalls.time_earned(self, now: MonotonicTime) -> Duration {
 }
 
 // Like `wait_for`, for a requester. It passes over each thread that stalls meanwhile.
-fn Outside.wait<S: State, T: Owned>(request: tasks.Notify, pick: nonblocking fn() -> T?) -> T? {
+fn Outside.wait<S: State, T: Owned>(
+  request: tasks.Notify,
+  is_stop: Bool = false,
+  pick: nonblocking fn() -> T?,
+) -> T? {
   if pick() is some(found) { return found }
 
   loop {
-    time_left = Safepoints<S>.pass_over_stalled()
+    time_left = Safepoints<S>.pass_over_stalled(if is_stop { request } else { none })
     if pick() is some(found) { return found }
 
     // A wait's own time limit is rounded up to a whole millisecond, and a sleep's isn't.

@@ -81,13 +81,13 @@ pub fn Outside.stop_all<S: State, E>(
   _pending = PendingStop { request }
 
   // Threads that are already stalled then add nothing to the report.
-  _ = Safepoints<S>.pass_over_stalled()
+  _ = Safepoints<S>.pass_over_stalled(request)
   Safepoints<S>.request_stop(Stop { request, sharing })
   close_lanes<S>()
 
   turn = tasks.limit_waits(
     timeout,
-    () => Outside<S>.wait(request, () => Safepoints<S>.borrow_all(request)),
+    () => Outside<S>.wait(request, is_stop: true, () => Safepoints<S>.borrow_all(request)),
   )
   var stopped = turn else fail StopCanceled { stragglers: Safepoints<S>.stragglers() }
 
