@@ -75,13 +75,16 @@ demo/main.stet is a debugger for a tiny language: `stet build demo/main.stet -o 
 - **`work` and `perform` can't wait,** and the compiler enforces that. So they can't deadlock by making another request.
 - **To limit a request's wait,** pass it a `timeout`. A full stop that's given up names the threads that hadn't stopped.
 - **Put other time limits inside `thread.blocking`.** One that's around any of a thread's calls counts as a cancel, and a canceled thread that's held for 5 s more loses its state.
-- **Give a thread its own core if its calls can block that,** as foreign calls and most calls on files do. Otherwise requests can wait for the core's other threads until the call returns.
+- **Threads that share a core may make calls that block it,** as foreign calls and most calls on files do. A thread that's told that it may go on, and hasn't within half the pause target, is *stalled*. Requests treat it as blocked, and it loses nothing.
+- **A requester whose own core is blocked can't go on,** and other requests may wait behind it.
 - **Only the innermost coordinator can be used.** Under the `with` of another, starting a thread or making a request panics. For two languages that run at once, make one state with a case for each.
 - **Have a thread load shared code inside `run_thread`.** What it copied earlier may have missed a replacement.
 - **Inside `tasks.isolated` or a worker,** Stet copies a state each time that it changes hands, which is about once a millisecond even with no requests. Keep its large parts in a `Frozen` there. The same goes for the states that a requester there borrows, which count against its memory limit.
 
 ## Speed
 `new(Options { pause_target: 1ms })` sets the target. A poll only counts down, and each thread tunes its count so that it checks in with the coordinator four times per target, or more often if its polls are very fast. A thread whose polls suddenly slow down can miss the target each time that they do, by up to `max_countdown` slow polls, so pass a `cost` or lower that option. So can one that isn't given a CPU. The report says when that happens.
+
+A thread that keeps stalling is favored until it has run, so that a stream of requests can't starve it. Each request in the stream may then wait for it afresh, usually for half the target, and at least 0.5 ms. After slow visits, actions or suspensions, the wait can grow to twice as long as those held it, and it's also longer after a pause that woke thousands. A report gives its wait for stalled threads as `time_for_stalled`.
 
 A thread whose blocking calls keep returning within 10 µs is given one of 64 *lanes*, where it parks its state without touching the rest of the bookkeeping. Requesters fetch it from there. Threads that find every lane taken go through the coordinator's main lock.
 
@@ -105,7 +108,7 @@ The coordinator works in short steps, each under one lock, and its proofs hold f
 **Proved of full stops**
 - A full stop is in force exactly when the pause holds every thread's state. A request is lent the states only then, when no thread counts as running. It keeps its turn until it ends, whichever threads are born, return from calls or end, and whatever else is requested.
 - No thread or visit is lent a state during a full stop, and a thread that's born during a pause has its state taken.
-- A thread that has been given its state counts as running until that's put back, or the thread ends or is evicted. A check-in only lets it run on if no request is waiting for it.
+- A thread that has been given its state counts as running until that's put back, or the thread ends or is evicted, or it's passed over as stalled. Only one that's listed as woken is passed over, and that changes no action that it owes and ends no suspension or full stop. A check-in only lets it run on if no request is waiting for it.
 - When requests are admitted to a pause, the first in the queue goes first, none is lost, every compatible one joins, and one that's `:alone` is alone. A shared request joins a shared pause that's still stopping.
 - Whenever a request is queued there's a pause, and no pause outlasts its requests. A pause gets its report in the very step that stops the last thread.
 
@@ -128,15 +131,16 @@ The coordinator works in short steps, each under one lock, and its proofs hold f
 **Proved of polling**
 - At the pace that was last measured, a new countdown is the longest that fits in a quarter of the target, though it's at least 1, and at most twice the last one and `max_countdown`. One is only doubled without a check-in if twice its time fits in that quarter, and never past `max_countdown`.
 
-**Checked at run time:** that a state is never lent twice, that both ports come from one coordinator, and that a requester only does an action for a sleeper whose turn with it has come.
+**Checked at run time:** that a state is never lent twice, that a thread which has collected its state is never passed over, that both ports come from one coordinator, and that a requester only does an action for a sleeper whose turn with it has come.
 
 **Only tested**
 - That a `Thread` waits for its state before it goes on, and does the actions that it's handed.
 - The waiting and waking, and so that requesters never deadlock and that no thread is starved.
+- Noticing stalled threads in time, and so that no request waits out a neighbor's call.
 - That a full stop waits for a visit or an action whose thread has panicked or been evicted.
 - That a search finds every sleeper, and that `ask_all` returns when the last answer is in and no sooner.
 - That each thread gets its own state back, and that each lease is sent to the right lane. That includes all that a `StripedCoordinator` adds to a `Coordinator`.
 - Timing the polls, and so meeting the pause target, and what the reports say.
 - Cleaning up after cancels, panics and limits.
 
-So "no thread runs during a full stop" and "each action happens exactly once" are proved of the coordinator's side, and tested as a whole. test/races.stet checks them with an independent witness, with both coordinators, in thousands of simulated orders and on real threads. The simulated races also cancel threads, and have threads and requesters panic. schedule.tests compares the bookkeeping with a plain version.
+So "no thread runs during a full stop" and "each action happens exactly once" are proved of the coordinator's side, and tested as a whole. test/races.stet checks them with an independent witness, with both coordinators, in thousands of simulated orders and on real threads. The simulated races also cancel threads, and have threads and requesters panic. test/shared_cores.stet blocks real cores that threads share, and crowds them under streams of full stops. schedule.tests compares the bookkeeping with a plain version.
