@@ -14,7 +14,7 @@
 - A full stop can join a pause until the last thread has stopped. After that it waits for the next.
 - A thread is *stalled* if it has been told that it may go on, and hasn't done so half a pause target later. Every request treats it as blocked, even one that was already waiting for it.
 - Threads that were waiting to run get as far as their next poll, at least, before another pause has them, unless they stall.
-- A thread that stalls, asks for its state and stalls again is favored until it has run, for the sake of rule 6. While requests keep coming, each tells it afresh that it may go on, and the next waits for it. A pause wakes such threads first. It gives them at least 0.5 ms, plus the time that it took to wake everyone. After any other request the wait grows from 0.5 ms with each such stall, up to twice as long as requests have just kept the thread. So these waits can exceed the pause target.
+- A thread that stalls, asks for its state and stalls again is favored until it has run, for the sake of rule 6. While requests keep coming, each tells it afresh that it may go on, and the next waits for it. A pause wakes such threads first. It gives them at least 0.5 ms, plus the time that it took to wake everyone. After any other request the wait grows from 0.5 ms with each such stall, up to twice as long as requests have just kept the thread. So these waits can exceed the pause target, and outlast a call that's shorter than they are.
 - An action's targets are the threads that exist when it's requested, apart from any that has already finished interpreting. A thread that ends, even by a failure, first does the actions that it owes.
 - No action or visit runs during a full stop, even if its thread has panicked or been evicted meanwhile. Such an action still has its reply.
 - Only a thread that was running is named as the slowest or as a straggler, even if it stopped by ending. One that has yet to go on never is, and one that went on after a stall in the pause is only the slowest if it then missed the target by itself. A report gives separately any time that the pause then waited for visits and actions, and for stalled threads.
