@@ -1,5 +1,8 @@
 # Notes
 
+## Open question
+- Should a hold end by itself if the only hit behind it is dropped, because that thread was evicted? Today it stays, since a hold lasts until the debugger resumes. So a debugger that then waits for a hit with no timeout waits for good, with the program held.
+
 ## Rules that must always hold
 1. No thread runs interpreter code during a full stop, even one that was just born or is returning from a call.
 2. A suspended thread runs no interpreter code until every suspension of it has ended.
@@ -9,10 +12,14 @@
 6. Simultaneous requesters never deadlock, and no stream of full stops, actions or visits keeps a thread from running, however crowded its core is.
 7. Polling stays cheap, and a thread that has a CPU and polls steadily stops within the pause target.
 8. A stalled thread loses nothing. Rules 1 to 3 hold for it, it runs no interpreter code in a visit, and it goes on with every edit that was made to its state.
+9. During a hold no thread runs interpreter code, even a newborn or one returning from a call, except the one being stepped, which never passes its nth poll.
+10. Each hit that isn't dropped is reported exactly once, and its thread doesn't move before that.
+11. No other request waits for the debugger's user, and a debugger that goes away never leaves the program held.
+12. A breakpoint that's hit over and over starves no other thread.
 
 ## Other rules
 - A full stop can join a pause until the last thread has stopped. After that it waits for the next.
-- A thread is *stalled* if it has been told that it may go on, and hasn't done so half a pause target later. Every request treats it as blocked, even one that was already waiting for it.
+- A thread is *stalled* if it has been told that it may go on, and hasn't done so half a pause target later. Every request treats it as blocked, even one that was already waiting for it. Only a step waits for it.
 - Threads that were waiting to run get as far as their next poll, at least, before another pause has them, unless they stall.
 - A thread that stalls, asks for its state and stalls again is favored until it has run, for the sake of rule 6. While requests keep coming, each tells it afresh that it may go on, and the next waits for it. A pause wakes such threads first. It gives them at least 0.5 ms, plus the time that it took to wake everyone. After any other request the wait grows from 0.5 ms with each such stall, up to twice as long as requests have just kept the thread. So these waits can exceed the pause target, and outlast a call that's shorter than they are.
 - An action's targets are the threads that exist when it's requested, apart from any that has already finished interpreting. A thread that ends, even by a failure, first does the actions that it owes.
@@ -27,4 +34,8 @@
 - All full stops are compatible, unless one asks to be `:alone`. Those that share a pause take turns in it.
 - A canceled thread that's held for 5 s more is evicted. A deadline around one of its calls counts as a cancel, and a request's own `timeout` doesn't.
 - A requester that gives up is told which targets were skipped, and all the others do the action once. A thread that panics is no longer a target.
-- A requester that's stopped by a limit loses the states that it has in hand, even one from a lane, and their threads are evicted.
+- A requester that's stopped by a limit loses the states that it has in hand, even one from a lane, and their threads are evicted. A thread that hits a breakpoint counts as a requester.
+- A hold is in force once every thread has stopped. Until then running threads go on to their next check-ins, as they do for a full stop. So does one that the last resume let go, if it's still waiting for another request to finish with its state, for the sake of rule 12. A hold waits for no other visit, action or full stop.
+- Each hold takes a pause number, and has one report, however often that's given. Its time ends when the last thread stopped or stalled, even if the debugger was busy then.
+- A step of n ends when the thread reaches its nth poll, not counting one that it's stopped in. If several reasons for its end apply, it gives the first of: ended or evicted, an unreported hit, the nth poll, a suspension, a call or a request.
+- A step that's given up names its thread, even a stalled one. Further steps are refused until that has stopped. A wait that's given up with no hit to report names nobody.
