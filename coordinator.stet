@@ -67,6 +67,7 @@ pub locked type Coordinator<S: State> {
   leaving: List<ThreadId> = [],
   threads_born: Size = 0,
   stops: StopQueue = StopQueue.new(),
+  pauses_begun: Size = 0,
   pause: Pause = Pause { number: 0, began: MonotonicTime.distant_past() },
   asks: Map<tasks.Notify, Ask<S>> = Map(),
   sweeping: tasks.Notify? = none,  // The action that was last told that its sweep may begin.

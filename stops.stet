@@ -133,24 +133,33 @@ fn Coordinator.begin_next_pause(edit self) {
 
   @stops.admit()
   @schedule.begin_pause()
-  @pause = Pause { number: @pause.number + 1, began: Clock.monotonic() }
+  @pause = @new_pause()
   @note_stop()
+}
+
+fn Coordinator.new_pause(edit self) -> Pause {
+  @pauses_begun += 1
+  Pause { number: @pauses_begun, began: Clock.monotonic() }
 }
 
 // Call this just before a running thread gives up its state, is passed over or is removed.
 fn Coordinator.note_slowest(edit self, position: Int) {
-  if not @schedule.is_pausing { return }
+  if @schedule.is_pausing {
+    @pause.note_slowest(@schedule.id_at(position), @members[position], @options.pause_target)
+  }
+}
 
+fn Pause.note_slowest(edit self, id: ThreadId, member: Member, target: Duration) {
   // A stalled thread that has gone on isn't to blame, unless it then missed the target by itself.
   now = Clock.monotonic()
-  went_on_at = @members[position].stalls.went_on_at
-  @pause.was_last_stalled = @members[position].woken_at is not none
-    or (went_on_at > @pause.began and now - went_on_at <= @options.pause_target)
+  went_on_at = member.stalls.went_on_at
+  @was_last_stalled =
+    member.woken_at is not none or (went_on_at > @began and now - went_on_at <= target)
 
-  if @pause.was_last_stalled { return }
+  if @was_last_stalled { return }
 
-  @pause.slowest = @identity(position)
-  @pause.slowest_took = now - @pause.began
+  @slowest = Identity { id, name: member.name }
+  @slowest_took = now - @began
 }
 
 // Starts the requests' turns if the pause has just come to hold every state. `from_request` says
@@ -160,28 +169,37 @@ fn Coordinator.note_stop(edit self, from_request: Bool = false) {
 
   if not @schedule.is_stopped() or @pause.report is not none { return }
 
-  time_to_stop = Clock.monotonic() - @pause.began
-  after_slowest = time_to_stop - @pause.slowest_took
+  @pause.write_report(Clock.monotonic(), @stops.admitted.size, @options.pause_target, from_request)
+  @announce_turn()
+}
+
+fn Pause.write_report(
+  edit self,
+  stopped_at: MonotonicTime,
+  requests: Size,
+  target: Duration,
+  from_request: Bool,
+) {
+  time_to_stop = stopped_at - @began
+  after_slowest = time_to_stop - @slowest_took
   (time_for_requests, time_for_stalled) = if from_request {
     (after_slowest, 0s)
-  } else if @pause.was_last_stalled {
-    before_wake = max(@pause.last_wake - @pause.slowest_took, 0s)
+  } else if @was_last_stalled {
+    before_wake = max(@last_wake - @slowest_took, 0s)
     (before_wake, after_slowest - before_wake)
   } else {
     (0s, 0s)
   }
 
-  @pause.report = Report {
-    pause: @pause.number,
-    requests: @stops.admitted.size,
+  @report = Report {
+    pause: @number,
+    requests,
     time_to_stop,
-    missed_target: time_to_stop > @options.pause_target,
-    slowest: @pause.slowest.take(),
+    missed_target: time_to_stop > target,
+    slowest: @slowest.take(),
     time_for_requests,
     time_for_stalled,
   }
-
-  @announce_turn()
 }
 
 // Wakes the request that has the next turn. Until that comes, it watches for stalled threads.
