@@ -35,6 +35,12 @@ pub port Safepoints<S: State> {
 
   internal request_suspension(id: ThreadId, request: tasks.Notify)
   internal halt(id: ThreadId) readonly -> Halt?
+
+  internal debugger() readonly -> tasks.Notify?
+  internal attach_debugger(key: tasks.Notify) -> Bool
+  internal request_hold() -> Bool
+  internal standstill() readonly -> Report?
+  internal resume()
 }
 
 // These also run after a panic, and are safe to repeat. They have a port of their own because a
@@ -47,6 +53,7 @@ pub port Departures {
   internal end_ask(request: tasks.Notify)
   internal end_visit(id: ThreadId, request: tasks.Notify)
   internal end_suspension(id: ThreadId, request: tasks.Notify)
+  internal detach_debugger(key: tasks.Notify)
 }
 
 // Provide one around all of the threads and requesters:
@@ -56,7 +63,7 @@ pub port Departures {
 // A StripedCoordinator has faster blocking calls, but only takes states that can be copied.
 pub locked type Coordinator<S: State> {
   options: Options,
-  key: tasks.Notify,  // This tells it from other coordinators, and is never waited on.
+  key: tasks.Notify,  // This tells it from other coordinators, and marks its holds' suspensions.
   schedule: Schedule = Schedule.new(),
   members: List<Member> = [],  // These are in the same positions as in the schedule.
   berths: Berths<S> = Berths {},
@@ -71,6 +78,8 @@ pub locked type Coordinator<S: State> {
   pause: Pause = Pause { number: 0, began: MonotonicTime.distant_past() },
   asks: Map<tasks.Notify, Ask<S>> = Map(),
   sweeping: tasks.Notify? = none,  // The action that was last told that its sweep may begin.
+  debugger: tasks.Notify? = none,
+  hold: Hold? = none,
 }
   // An action is told to begin its sweep as soon as the broadcasts ahead of it have ended.
   claim every method {
@@ -140,7 +149,9 @@ pub locked type Coordinator<S: State> {
   ] { @schedule.owes_as(old @schedule, none) }
 
   // A suspended thread stays stopped.
-  claim every method except [attach, end_suspension] { @schedule.keeps_halts_of(old @schedule) }
+  claim every method except [attach, end_suspension, resume, detach_debugger, end_hold] {
+    @schedule.keeps_halts_of(old @schedule)
+  }
 
 spec fn Coordinator.keeps_stop_of(self, before: Coordinator<S>) -> Bool {
   if before.schedule.is_stopped() {
@@ -212,8 +223,9 @@ pub Coordinator<S> is Safepoints<S> {
   }
 
   fn attach(edit self, name: Str, edit state: S, take stand_in: S) -> Admission uses tasks {
-    // A thread that's born during a pause is left with the stand-in, and any other is the holder.
-    claim result.must_wait == @schedule.is_pausing
+    // A thread that's born during a pause or a hold is left with the stand-in, and any other is the
+    // holder.
+    claim result.must_wait == (@schedule.is_pausing or @hold is not none)
     claim @schedule.is_running(result.id) == not result.must_wait
     claim identical(state, if result.must_wait { stand_in } else { old state })
     claim every id: ThreadId {
@@ -232,12 +244,18 @@ pub Coordinator<S> is Safepoints<S> {
     @threads_born += 1
     id = ThreadId(@threads_born)
     wake = tasks.Notify.new()
-    must_wait = @schedule.is_pausing
+    must_wait = @schedule.is_pausing or @hold is not none
     kept = if must_wait { replace(edit state, stand_in) } else { stand_in }
     @berths.held.push(Stopped { id, name, state: kept })
     @members.push(Member { name, wake, is_lent: not must_wait })
     @lent += Int(not must_wait)
     @schedule.add(id)
+    if @hold is not none {
+      position = @schedule.size() - 1
+      @schedule.suspend(position, @key)
+      _ = @schedule.leave(position, :thread)
+    }
+
     Admission { id, options: @options, must_wait }
   }
 
@@ -336,7 +354,6 @@ pub Coordinator<S> is Safepoints<S> {
 
     now = Clock.monotonic()
     for id in @stall_times.filter_map((id, time) => if time <= now { id } else { none }) {
-      _ = @stall_times.swap_remove(id)
       position = @schedule.position(id) else panic("a thread that has gone isn't woken")
       @pass_over_thread(position, now)
     }
@@ -365,6 +382,7 @@ pub Coordinator<S> is Safepoints<S> {
     @put_back(position, :thread, edit state)
     @members[position].wake.wake_all()
     if @schedule.leave(position, :thread) is some(next) { @announce(position, next) }
+    @hold_if_stopped(position)
   }
 
   // Removes the thread, unless it has errands. Then no later action targets it, or a stream of them
@@ -517,6 +535,32 @@ pub Coordinator<S> is Safepoints<S> {
     position = @schedule.position(id) else return :gone
     if @schedule.holder(position) == :thread { none } else { :stopped }
   }
+
+  fn debugger(self) -> tasks.Notify? { @debugger }
+
+  // Returns false if there's a debugger already.
+  fn attach_debugger(edit self, key: tasks.Notify) -> Bool {
+    if @debugger is not none { return false }
+
+    @debugger = key
+    true
+  }
+
+  // Returns false if there's a hold already.
+  fn request_hold(edit self) -> Bool uses Clock, tasks {
+    if @hold is not none { return false }
+
+    @begin_hold()
+    true
+  }
+
+  // Returns the hold's report, if there's a hold and every thread has stopped.
+  fn standstill(self) -> Report? {
+    hold = try @hold
+    if hold.moving.is_empty() { hold.pause.report } else { none }
+  }
+
+  fn resume(edit self) uses Clock, tasks { @end_hold() }
 }
 
 pub Coordinator<S> is Departures {
@@ -563,6 +607,13 @@ pub Coordinator<S> is Departures {
     if @schedule.end_suspension(position, request) is some(next) { @announce(position, next) }
     @wake_next_sweep()
   }
+
+  fn detach_debugger(edit self, key: tasks.Notify) uses Clock, tasks {
+    if @debugger != key { return }
+
+    @debugger = none
+    @end_hold()
+  }
 }
 
 inline fn Coordinator.mark_lent(edit self, position: Int, is_lent: Bool) {
@@ -585,7 +636,7 @@ inline fn Coordinator.put_back(edit self, position: Int, holder: Holder, edit st
 // Whether anyone is waiting for a running thread, which has caught up with the broadcasts.
 fn Coordinator.is_awaited(self, position: Int) -> Bool {
   custody = @schedule.custody(position)
-  not custody.line.is_empty() or not custody.suspensions.is_empty()
+  not custody.line.is_empty() or not custody.suspensions.is_empty() or @hold is not none
 }
 
 fn Coordinator.offer_lane(edit self, position: Int) -> Size? {
@@ -689,7 +740,6 @@ fn Coordinator.remove(edit self, position: Int) {
   @wake_suspenders(position)
   @leaving.retain(other => other != id)
   @end_lease(position)
-  _ = @stall_times.swap_remove(id)
   was_running = @schedule.custody(position).holder == :thread
   if was_running { @note_slowest(position) }
 
@@ -697,6 +747,8 @@ fn Coordinator.remove(edit self, position: Int) {
   @schedule.remove(position)
   @lent -= Int(@members.swap_remove(position).is_lent)
   @note_stop(from_request: not was_running)
+  @stop_awaiting(id)
+  _ = @stall_times.swap_remove(id)
   @wake_next_sweep()
 }
 
@@ -726,12 +778,13 @@ fn Coordinator.end_turn(edit self, position: Int, claimant: Holder) {
   }
 
   if claimant == :thread { @note_slowest(position) }
-  next = @schedule.leave(position, claimant) else return
-  if next == :pause {
-    @note_stop(from_request: claimant != :thread)
-  } else {
-    @announce(position, next)
+  match @schedule.leave(position, claimant) {
+    some(:pause) => @note_stop(from_request: claimant != :thread)
+    some(next) => @announce(position, next)
+    none => {}
   }
+
+  if claimant == :thread { @hold_if_stopped(position) }
 }
 
 fn Coordinator.catch_up(edit self, position: Int, last: Holder? = none) {

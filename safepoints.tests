@@ -1347,6 +1347,7 @@ FakeCore is Safepoints<Machine> {
   forward pass_over_stalled, park, unpark, is_open, close, leases, deliver
   forward request_stop, borrow_all, return_all, stragglers
   forward request_action, answer, next_step, cancel_action, request_suspension, halt
+  forward debugger, attach_debugger, request_hold, standstill, resume
 
   fn borrow(
     edit self,
@@ -1421,9 +1422,9 @@ test "a full stop doesn't wait out the call of a thread's neighbor" {
 }
 
 // What keeps the neighbor waiting until 200 ms. Only a pause can hold one that's just been born.
-type Hold = suspension | visit | action | pause | pause_at_birth
+type Keeper = suspension | visit | action | pause | pause_at_birth
 
-fn Hold.keep_neighbor(self) {
+fn Keeper.keep_neighbor(self) {
   request = tasks.Notify.new()
   var hand = Stopped { id: ThreadId(0), name: "", state: Machine.empty() }
   match self {
@@ -1464,14 +1465,14 @@ fn add_to_neighbor(request: Request) -> MonotonicTime {
   Clock.monotonic()
 }
 
-fn request_beside_call(hold: Hold, requests: [(Request, Duration)], has_lane: Bool) {
+fn request_beside_call(keeper: Keeper, requests: [(Request, Duration)], has_lane: Bool) {
   start = Clock.monotonic()
   (_, _, neighbor) = tasks.all(
     () => tasks.map(requests, ((request, asked_at)) => after(asked_at, () => {
       expect add_to_neighbor(request) - start <= max(asked_at, 201ms)
     })),
-    () => after(1ms, () => hold.keep_neighbor()),
-    () => share_core(if hold == :pause_at_birth { 50ms } else { 0ms }, has_lane),
+    () => after(1ms, () => keeper.keep_neighbor()),
+    () => share_core(if keeper == :pause_at_birth { 50ms } else { 0ms }, has_lane),
   )
 
   expect neighbor == (requests.size, 1100ms)
@@ -1488,17 +1489,17 @@ test "no request waits over a pause target for a blocked core, whose threads los
   others: [(Request, Timing)],
   has_lane: Bool,
 ) {
-  hold = each(Hold.all)
+  keeper = each(Keeper.all)
   requests = ([(each(Request.all), each(Timing.all))] + others).map(
     ((request, timing)) => (request, timing.asked_at)
   )
 
   if each(false, true) {
     with Safepoints, Departures = StripedCoordinator<Machine>.new() {
-      request_beside_call(hold, requests, has_lane)
+      request_beside_call(keeper, requests, has_lane)
     }
   } else {
-    request_beside_call(hold, requests, has_lane)
+    request_beside_call(keeper, requests, has_lane)
   }
 }
 
@@ -1561,7 +1562,7 @@ fn stop_beside_slow(asked_at: Duration, slow_until: Duration, timeout: Duration 
       () => after(asked_at, () => "{Outside<Machine>.stop_all(timeout: timeout, _ => {})}" catch e {
         "{e}"
       }),
-      () => after(1ms, () => Hold.suspension.keep_neighbor()),
+      () => after(1ms, () => Keeper.suspension.keep_neighbor()),
       () => after(150ms, () => slow_thread("slow", slow_until - 150ms)),
       () => share_core(),
     )
@@ -1583,7 +1584,7 @@ test "a stalled thread is neither the slowest nor a straggler, and no other is b
 test "a report tells the wait for a visit from the wait for the thread that stalls after it" {
   (report, _, _) = tasks.all(
     () => after(150ms, () => add_to_all(0)),
-    () => after(1ms, () => Hold.visit.keep_neighbor()),
+    () => after(1ms, () => Keeper.visit.keep_neighbor()),
     () => share_core(),
   )
 
@@ -1639,7 +1640,7 @@ test "no request spends any time on a thread that's already stalled, or has been
 test "a stalled thread stays suspended after its core is free" {
   (_, _, neighbor) = tasks.all(
     () => after(210ms, () => suspend_for("neighbor", 2s)),
-    () => after(1ms, () => Hold.suspension.keep_neighbor()),
+    () => after(1ms, () => Keeper.suspension.keep_neighbor()),
     () => share_core(),
   )
 
@@ -1653,7 +1654,7 @@ test "a shared stop still passes over a stalled thread once the request ahead of
         expect Outside<Machine>.stop_all(timeout: 51ms, _ => {}) fails _
       }),
       () => after(151ms, () => { expect add_to_all(0).time_to_stop == 60ms }),
-      () => after(1ms, () => Hold.visit.keep_neighbor()),
+      () => after(1ms, () => Keeper.visit.keep_neighbor()),
       () => share_core(),
     )
   }

@@ -72,7 +72,7 @@ fn Coordinator.wake_thread(edit self, position: Int) {
   }
 }
 
-// Announces the new holders of the states that a pause has given up.
+// Announces the new holders of the states that a pause has given up, or a hold has freed.
 fn Coordinator.announce_all(edit self, take handovers: List<Handover>) {
   if handovers.is_empty() { return }
 
@@ -120,6 +120,7 @@ fn Coordinator.pass_over_thread(edit self, position: Int, now: MonotonicTime) {
   if keeps_place { _ = @schedule.join_line(position, :thread) }
   @wake_next_sweep()
 
+  _ = @stall_times.swap_remove(@schedule.id_at(position))
   edit member = @members[position]
   member.woken_at = none
   member.stalls.count += Int(replace(edit member.stalls.has_asked, false))

@@ -8,9 +8,9 @@ pub unique type Stopped<S: State> {
   pub state: S,
 }
 
-// How a pause went.
+// How a pause went, or the stop for a debugger's hold.
 pub data Report {
-  pause: Size,     // Pauses are numbered from 1.
+  pause: Size,     // Pauses and holds are numbered together, from 1.
   requests: Size,  // How many requests shared it.
   time_to_stop: Duration,
   missed_target: Bool,
@@ -146,6 +146,10 @@ fn Coordinator.new_pause(edit self) -> Pause {
 fn Coordinator.note_slowest(edit self, position: Int) {
   if @schedule.is_pausing {
     @pause.note_slowest(@schedule.id_at(position), @members[position], @options.pause_target)
+  }
+
+  if edit @hold is some(hold) {
+    hold.pause.note_slowest(@schedule.id_at(position), @members[position], @options.pause_target)
   }
 }
 

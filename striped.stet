@@ -22,6 +22,7 @@ pub StripedCoordinator<S> is Safepoints<S> {
   forward borrow, release, pass_over_stalled, leases, deliver
   forward request_stop, borrow_all, return_all, stragglers
   forward request_action, answer, next_step, cancel_action, request_suspension, halt
+  forward debugger, attach_debugger, request_hold, standstill, resume
 
   fn park(self, lease: Size, take state: S) -> S? uses Stripes { Stripes<S>.park(lease, state) }
 
@@ -33,7 +34,7 @@ pub StripedCoordinator<S> is Safepoints<S> {
 }
 
 pub StripedCoordinator<S> is Departures {
-  forward has_key, end_stop, end_ask, end_visit, end_suspension
+  forward has_key, end_stop, end_ask, end_visit, end_suspension, detach_debugger
 
   fn detach(self, id: ThreadId) -> Size? uses Departures, Stripes {
     lease = try Departures.detach(id)

@@ -1,0 +1,203 @@
+// These run by a clock that's exact, and test/debugging.stet plays the same cases on real cores.
+
+import runtime
+import sim
+
+with Safepoints, Departures = Coordinator<Machine>.new()
+
+// Once a millisecond until it's canceled, adds 1 to the thread's steps, calls `between` and polls.
+fn count_up<E>(edit thread: Thread<Machine>, between: fn(edit Thread<Machine>) fails E) {
+  while tasks.sleep(1ms) is :woke {
+    thread.state.steps += 1
+    between(edit thread)
+    thread.poll(cost: u32.max_value())
+  }
+}
+
+fn busy(name: Str) {
+  run_thread(name, Machine {}, (edit thread) => count_up(edit thread, _ => {}))
+}
+
+// Runs a thread that's busy after a call, which finds it in a lane if `has_lane`.
+fn busy_after_call(name: Str, time: Duration, has_lane: Bool = false) {
+  run_thread(name, Machine {}, (edit thread) => {
+    if has_lane { get_lane(edit thread) }
+    _ = thread.blocking(() => tasks.sleep(time))
+    count_up(edit thread, _ => {})
+  })
+}
+
+// Runs `program` until `requests` ends.
+fn beside<E>(program: concurrent fn() fails Interrupted, requests: fn() fails E) {
+  sim.set_max_delay(0ms)
+  tasks.cancel_when(requests, () => program() catch _ {})
+}
+
+fn pass(time: Duration) { _ = tasks.sleep(time) }
+
+// Returns the threads that take a step in the next 20 ms.
+fn movers() -> List<Text> {
+  before = thread_names().map(name => (name, steps_of(name)))
+  pass(20ms)
+  before.filter(((name, steps)) => steps_of(name) != steps).map(((name, _)) => name)
+}
+
+fn hold_four(has_lane: Bool) {
+  start = Clock.monotonic()
+  beside(
+    () => _ = tasks.all(
+      () => busy("ann"),
+      () => busy("bo"),
+      () => busy_after_call("cy", 300ms, has_lane),
+      () => after(500ms, () => busy("di")),
+    ),
+    () => Outside<Machine>.debug((edit debugger) => {
+      report = after(100ms, () => debugger.hold())
+      expect Clock.monotonic() - start <= 101ms and not report.missed_target
+      expect report.slowest?.name == "ann" or report.slowest?.name == "bo"
+
+      expect after(100ms, () => ask_to_add(0)) == [("ann", true), ("bo", true), ("cy", true)]
+      before = all_steps()
+      asked_at = after(3h, () => Clock.monotonic())
+      expect ask_to_add(0) == [("ann", true), ("bo", true), ("cy", true), ("di", true)]
+      expect all_steps() == before + [0] and steps_of("cy") == 0
+      expect debugger.hold() == report and Clock.monotonic() == asked_at
+
+      debugger.resume()
+      expect movers() == ["ann", "bo", "cy", "di"]
+    }),
+  )
+}
+
+test "a hold keeps still the threads that run, return from calls and are born, for hours" {
+  has_lane = each(false, true)
+  if each(false, true) {
+    with Safepoints, Departures = StripedCoordinator<Machine>.new() { hold_four(has_lane) }
+  } else {
+    hold_four(has_lane)
+  }
+}
+
+test "no request waits for a hold, and a hold and a suspension outlast each other" {
+  beside(
+    () => _ = tasks.all(() => busy("ann"), () => busy("bo")),
+    () => {
+      pass(10ms)
+      Outside<Machine>.debug((edit debugger) => {
+        expect debugger.hold().pause == 1
+        start = Clock.monotonic()
+        Outside<Machine>.visit(id_of("ann"), (edit machine) => { machine.steps = 7 })
+        expect "{add_to_all(100)}" == "pause 2 had no thread to wait for"
+        Outside<Machine>.suspend(id_of("ann"), () => {})
+        expect Clock.monotonic() == start and movers().is_empty() and steps_of("ann") == 107
+
+        Outside<Machine>.suspend(id_of("ann"), () => {
+          debugger.resume()
+          expect movers() == ["bo"]
+        })
+
+        expect movers() == ["ann", "bo"]
+      })
+    },
+  )
+}
+
+test "a hold that's given up names the threads that hadn't stopped, and is undone" {
+  start = Clock.monotonic()
+  beside(
+    () => _ = tasks.all(() => busy("ann"), () => slow_thread("slow", 500ms)),
+    () => {
+      Outside<Machine>.debug((edit debugger) => {
+        expect after(100ms, () => debugger.hold(100ms)) fails e
+          and "{e}" == "a debugger's wait was given up. Not stopped: slow"
+
+        expect Clock.monotonic() - start == 200ms
+        before = steps_of("ann")
+        expect after(10ms, () => steps_of("ann")) > before
+        expect debugger.hold().slowest?.name == "slow" and Clock.monotonic() - start == 500ms
+      })
+    },
+  )
+}
+
+test "a hold doesn't wait for a stalled thread, or name it" {
+  start = Clock.monotonic()
+  (_, neighbor) = tasks.all(
+    () => Outside<Machine>.debug((edit debugger) => {
+      _ = after(40ms, () => debugger.hold())
+      after(160ms, () => debugger.resume())
+      expect "{after(10ms, () => debugger.hold())}" == "pause 2 had no thread to wait for"
+      expect Clock.monotonic() - start == 210ms
+      pass(2s)
+    }),
+    () => share_core(),
+  )
+
+  expect neighbor == (0, 2210ms)
+}
+
+test "a second debugger is refused, and leaves the first one's hold alone" {
+  beside(
+    () => busy("ann"),
+    () => Outside<Machine>.debug((edit debugger) => {
+      _ = after(10ms, () => debugger.hold())
+      expect Outside<Machine>.debug(_ => {}) fails e and "{e}" == "another debugger is attached"
+      expect movers().is_empty() and debugger.hold().pause == 1
+    }),
+  )
+}
+
+type Exit = returns | failure | cancel | panic
+
+// Attaches a debugger that calls `session`, and then goes away.
+fn debug_and_exit<E: Copy>(exit: Exit, session: concurrent fn(edit Debugger<Machine>) fails E) {
+  sim.allow_panics(Int(exit == :panic))
+  tasks.isolated(() => tasks.limit_waits(1s, () => Outside<Machine>.debug((edit debugger) => {
+    session(edit debugger)
+    match exit {
+      :returns => {}
+      :failure => fail CallFailed {}
+      :cancel => pass(1h)
+      :panic => panic("a bug")
+    }
+  }))) catch e {
+    expect (e is tasks.StopReport(_)) == (exit == :panic)
+  }
+}
+
+test "a hold ends however its debugger goes away" {
+  exit = each(Exit.all)
+  beside(
+    () => _ = tasks.all(() => busy("ann"), () => after(50ms, () => busy("bo"))),
+    () => {
+      debug_and_exit(exit, (edit debugger) => {
+        _ = after(10ms, () => debugger.hold())
+        expect after(100ms, movers).is_empty()
+      })
+
+      expect movers() == ["ann", "bo"] and Outside<Machine>.debug(_ => 7) == 7
+    },
+  )
+}
+
+test "a canceled thread is evicted if it's held for 5 s" {
+  time = each(1s, 6s)
+  (_, outcome) = tasks.all(
+    () => Outside<Machine>.debug((edit debugger) => {
+      _ = after(1ms, () => debugger.hold())
+      pass(time)
+    }),
+    () => tasks.limit_waits(10ms, () => "{busy_thread("bo", 100)}" catch e { "{e}" }),
+  )
+
+  expect outcome == "{if time == 1s { Interrupted.canceled } else { Interrupted.evicted }}"
+}
+
+test "a debugger's calls are refused under another coordinator" {
+  sim.allow_panics(1)
+  expect tasks.isolated(() => Outside<Machine>.debug((edit debugger) => {
+    with Safepoints, Departures = Coordinator<Machine>.new() { _ = debugger.hold() }
+  })) fails tasks.StopReport(_)
+
+  expect (runtime.last_stop()?.message else "").contains("the same coordinator")
+}

@@ -1,0 +1,76 @@
+// How the coordinator holds the program for a debugger.
+//
+// A hold suspends each thread once it has stopped, under the coordinator's own key. So it borrows
+// no state, and no other request waits for it.
+part of safepoints
+
+// `moving` has the threads that the hold hasn't suspended, and it's in force when there are none.
+type Hold { pause: Pause, moving: Set<ThreadId>, last_stop: MonotonicTime }
+
+fn Coordinator.begin_hold(edit self) {
+  pause = @new_pause()
+  var moving = Set<ThreadId>()
+  for position in 0..@schedule.size() {
+    if @schedule.custody(position).holder == :thread {
+      moving.add(@schedule.id_at(position))
+    } else {
+      @schedule.suspend(position, @key)
+    }
+  }
+
+  @hold = Hold { pause, moving, last_stop: pause.began }
+  @note_standstill()
+}
+
+fn Coordinator.end_hold(edit self) {
+  if @hold.take() is none { return }
+
+  var handovers = List<Handover>()
+  for position in 0..@schedule.size() {
+    if @schedule.end_suspension(position, @key) is some(to) {
+      handovers.push(Handover { position, to })
+    }
+  }
+
+  @announce_all(handovers)
+  @wake_next_sweep()
+}
+
+// Whether a hold has yet to suspend a thread.
+fn Coordinator.is_moving(self, position: Int) -> Bool {
+  @hold is some(hold) and hold.moving.has(@schedule.id_at(position))
+}
+
+// Has to follow anything that ends a thread's turn.
+inline fn Coordinator.hold_if_stopped(edit self, position: Int) {
+  if not @is_moving(position) or @schedule.custody(position).holder == :thread { return }
+
+  @schedule.suspend(position, @key)
+  @stop_awaiting(@schedule.id_at(position))
+}
+
+fn Coordinator.stop_awaiting(edit self, id: ThreadId) {
+  edit hold = @hold else return
+  if not hold.moving.swap_remove(id) { return }
+
+  // A thread stops when it stalls, however much later it's passed over.
+  now = Clock.monotonic()
+  hold.last_stop = max(hold.last_stop, min(now, @stall_times.get(id) else now))
+  @note_standstill()
+}
+
+// Tells the debugger if every thread has stopped.
+fn Coordinator.note_standstill(edit self) {
+  edit hold = @hold else return
+  if not hold.moving.is_empty() { return }
+
+  if hold.pause.report is none {
+    hold.pause.write_report(hold.last_stop, 1, @options.pause_target, false)
+  }
+
+  @wake_debugger()
+}
+
+fn Coordinator.wake_debugger(self) {
+  if @debugger is some(key) { key.wake_all() }
+}
