@@ -40,7 +40,10 @@ pub port Safepoints<S: State> {
   internal attach_debugger(key: tasks.Notify) -> Bool
   internal request_hold() -> Bool
   internal standstill() readonly -> Report?
-  internal resume()
+  internal resume() -> Resumption
+  internal stand_by(id: ThreadId, is_hit: Bool, edit state: S)
+  internal has_hit() readonly -> Bool
+  internal take_hit() -> Hit?
 }
 
 // These also run after a panic, and are safe to repeat. They have a port of their own because a
@@ -80,6 +83,7 @@ pub locked type Coordinator<S: State> {
   sweeping: tasks.Notify? = none,  // The action that was last told that its sweep may begin.
   debugger: tasks.Notify? = none,
   hold: Hold? = none,
+  hits: List<ThreadId> = [],  // The threads whose hits are unreported, oldest first.
 }
   // An action is told to begin its sweep as soon as the broadcasts ahead of it have ended.
   claim every method {
@@ -100,11 +104,12 @@ pub locked type Coordinator<S: State> {
   claim every method except [end_stop, withdraw_stop, begin_next_pause] { @keeps_stop_of(old self) }
 
   // A running thread is the holder until its own state is put back, or it ends, or it's passed over
-  // before it has collected that. The first six exceptions claim that they stop no other thread,
+  // before it has collected that. The first seven exceptions claim that they stop no other thread,
   // and the rest are their helpers.
   claim every method except [
     pass_over_stalled,
     release,
+    stand_by,
     deliver,
     begin_leaving,
     give_up,
@@ -124,7 +129,7 @@ pub locked type Coordinator<S: State> {
   }
 
   // A lease stays listed for requesters to find, until its own thread has done with it.
-  claim every method except [attach, check_in, release, deliver, put_back, end_lease] {
+  claim every method except [attach, check_in, release, stand_by, deliver, put_back, end_lease] {
     @keeps_leases_of(old self)
   }
 
@@ -560,7 +565,38 @@ pub Coordinator<S> is Safepoints<S> {
     if hold.moving.is_empty() { hold.pause.report } else { none }
   }
 
-  fn resume(edit self) uses Clock, tasks { @end_hold() }
+  fn resume(edit self) -> Resumption uses Clock, tasks {
+    if not @hits.is_empty() { return :hit_unreported }
+
+    @end_hold()
+    :resumed
+  }
+
+  // Releases a thread's state at a poll or a breakpoint. The debugger may just have gone away.
+  fn stand_by(edit self, id: ThreadId, is_hit: Bool, edit state: S) uses Clock, tasks {
+    claim @schedule.stops_only(id, old @schedule) and not @schedule.is_running(id)
+    claim @ends_only_lease(id, old @leases)
+
+    position = @position_of_lent(id)
+    is_debugged = is_hit and @debugger is not none
+    if is_debugged { @hits.push(id) }
+    @put_back(position, :thread, edit state)
+    @end_turn(position, :thread)
+    if not is_debugged { return }
+
+    if @hold is none { @begin_hold() }
+    @wake_debugger()
+  }
+
+  fn has_hit(self) -> Bool { not @hits.is_empty() }
+
+  // Returns none until there's a hit and every thread has stopped.
+  fn take_hit(edit self) -> Hit? {
+    report = try @standstill()
+    position = @schedule.position(try @hits.first()) else panic("an evicted thread has no hit")
+    _ = @hits.remove(0)
+    Hit { thread: @identity(position), report }
+  }
 }
 
 pub Coordinator<S> is Departures {
@@ -612,6 +648,7 @@ pub Coordinator<S> is Departures {
     if @debugger != key { return }
 
     @debugger = none
+    @hits.clear()
     @end_hold()
   }
 }
@@ -700,6 +737,7 @@ fn Coordinator.dismiss(edit self, id: ThreadId) {
   position = @schedule.position(id) else return
   if @members[position].is_lent and @schedule.custody(position).holder != :thread {
     @members[position].has_gone = true
+    @drop_hit(id)
   } else {
     @evict(position)
   }
@@ -747,6 +785,7 @@ fn Coordinator.remove(edit self, position: Int) {
   @schedule.remove(position)
   @lent -= Int(@members.swap_remove(position).is_lent)
   @note_stop(from_request: not was_running)
+  @drop_hit(id)
   @stop_awaiting(id)
   _ = @stall_times.swap_remove(id)
   @wake_next_sweep()

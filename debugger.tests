@@ -63,7 +63,7 @@ fn hold_four(has_lane: Bool) {
       expect all_steps() == before + [0] and steps_of("cy") == 0
       expect debugger.hold() == report and Clock.monotonic() == asked_at
 
-      debugger.resume()
+      expect debugger.resume() == :resumed
       expect movers() == ["ann", "bo", "cy", "di"]
     }),
   )
@@ -92,7 +92,7 @@ test "no request waits for a hold, and a hold and a suspension outlast each othe
         expect Clock.monotonic() == start and movers().is_empty() and steps_of("ann") == 107
 
         Outside<Machine>.suspend(id_of("ann"), () => {
-          debugger.resume()
+          expect debugger.resume() == :resumed
           expect movers() == ["bo"]
         })
 
@@ -125,7 +125,7 @@ test "a hold doesn't wait for a stalled thread, or name it" {
   (_, neighbor) = tasks.all(
     () => Outside<Machine>.debug((edit debugger) => {
       _ = after(40ms, () => debugger.hold())
-      after(160ms, () => debugger.resume())
+      expect after(160ms, () => debugger.resume()) == :resumed
       expect "{after(10ms, () => debugger.hold())}" == "pause 2 had no thread to wait for"
       expect Clock.monotonic() - start == 210ms
       pass(2s)
@@ -200,4 +200,141 @@ test "a debugger's calls are refused under another coordinator" {
   })) fails tasks.StopReport(_)
 
   expect (runtime.last_stop()?.message else "").contains("the same coordinator")
+}
+
+// Runs a busy thread that declares a breakpoint when its steps reach `count`.
+fn break_at(name: Str, count: Int) {
+  run_thread(name, Machine {}, (edit ann) => count_up(edit ann, (edit thread) => {
+    if thread.state.steps == count { thread.breakpoint() }
+  }))
+}
+
+test "a breakpoint does nothing without a debugger" {
+  beside(
+    () => break_at("ann", 5),
+    () => {
+      expect after(10ms, () => steps_of("ann")) > 5
+      expect Outside<Machine>.debug((edit debugger) => debugger.wait(0s)) fails _
+    },
+  )
+}
+
+test "a hit holds the program while the debugger is busy" {
+  has_lane = each(false, true)
+  beside(
+    () => _ = tasks.all(
+      () => after(1ms, () => break_at("ann", 5)),
+      () => busy("bo"),
+      () => busy_after_call("cy", 50ms, has_lane),
+    ),
+    () => Outside<Machine>.debug((edit debugger) => {
+      start = after(100ms, () => Clock.monotonic())
+      expect steps_of("ann") == 5 and steps_of("bo") <= 7 and steps_of("cy") == 0
+
+      hit = debugger.wait()
+      expect hit.thread.name == "ann" and not hit.report.missed_target
+      expect Clock.monotonic() == start and debugger.hold() == hit.report and movers().is_empty()
+      expect debugger.resume() == :resumed and movers() == ["ann", "bo", "cy"]
+    }),
+  )
+}
+
+// Runs a thread that doesn't poll before its breakpoint, and is then busy.
+fn break_after(name: Str, time: Duration) {
+  run_thread(name, Machine {}, (edit thread) => {
+    after(time, () => thread.breakpoint())
+    count_up(edit thread, _ => {})
+  })
+}
+
+test "hits are reported once each, oldest first, and nothing moves before that" {
+  start = Clock.monotonic()
+  beside(
+    () => _ = tasks.all(() => break_after("bo", 20ms), () => break_after("ann", 10ms)),
+    () => Outside<Machine>.debug((edit debugger) => {
+      first = debugger.wait()
+      expect first.thread.name == "ann" and Clock.monotonic() - start == 20ms
+      expect "{first.report}" == "pause 1 waited 10ms for bo, and missed its target"
+      expect debugger.resume() == :hit_unreported and movers().is_empty()
+
+      second = debugger.wait(0s)
+      expect second.thread.name == "bo" and second.report == first.report
+      expect debugger.resume() == :resumed and movers() == ["ann", "bo"]
+      expect debugger.wait(50ms) fails DebugCanceled { stragglers: [] }
+    }),
+  )
+}
+
+test "a hit's hold stays when a wait or a hold is given up" {
+  way = each("wait", "later hold", "earlier hold")
+  start = Clock.monotonic()
+  beside(
+    () => _ = tasks.all(() => break_after("ann", 100ms), () => slow_thread("slow", 500ms)),
+    () => Outside<Machine>.debug((edit debugger) => {
+      expect after(0ms, () => match way {
+        "wait" => after(100ms, () => debugger.wait(100ms).report)
+        "later hold" => after(150ms, () => debugger.hold(50ms))
+        else => after(50ms, () => debugger.hold(150ms))
+      }) fails DebugCanceled { stragglers } and names_of(stragglers) == "slow"
+
+      expect Clock.monotonic() - start == 200ms
+      hit = debugger.wait()
+      expect hit.thread.name == "ann" and hit.report.slowest?.name == "slow"
+      expect Clock.monotonic() - start == 500ms and steps_of("ann") == 0
+    }),
+  )
+}
+
+test "a debugger that goes away drops its unreported hits" {
+  exit = each(Exit.all)
+  beside(
+    () => _ = tasks.all(() => break_at("ann", 5), () => busy("bo")),
+    () => {
+      debug_and_exit(exit, (edit debugger) => {
+        expect after(10ms, () => debugger.resume()) == :hit_unreported
+      })
+
+      expect movers() == ["ann", "bo"]
+      expect Outside<Machine>.debug((edit debugger) => debugger.wait(50ms)) fails DebugCanceled {
+        stragglers: [],
+      }
+    },
+  )
+}
+
+test "an evicted thread's hit is dropped, and the hold lasts until a resume" {
+  way = each("cancel", "panic in a visit", "during a visit")
+  sim.allow_panics(Int(way == "panic in a visit"))
+  beside(
+    () => _ = tasks.all(
+      () => busy("bo"),
+      () => {
+        limit = if way == "cancel" { 20ms } else { forever }
+        tasks.limit_waits(limit, () => break_at("ann", 5)) catch _ {}
+      },
+    ),
+    () => Outside<Machine>.debug((edit debugger) => {
+      ann = after(10ms, () => id_of("ann"))
+      match way {
+        "cancel" => pass(6s)
+        "panic in a visit" =>
+          expect tasks.isolated(() => Outside<Machine>.visit(ann, _ => { panic("a bug") })) fails _
+        else => Outside<Machine>.visit(ann, _ => {
+          _ = Departures.detach(ann)
+          expect not Safepoints<Machine>.has_hit()
+        })
+      }
+
+      expect debugger.wait(50ms) fails DebugCanceled { stragglers: [] }
+      expect movers().is_empty() and debugger.resume() == :resumed and movers() == ["bo"]
+    }),
+  )
+}
+
+test "an evicted thread can't go past a breakpoint" {
+  run_thread("ann", Machine {}, (edit thread) => {
+    id = thread.id
+    expect thread.blocking(() => { _ = Departures.detach(id) }) fails :evicted
+    expect thread.breakpoint() fails :evicted
+  })
 }

@@ -59,6 +59,8 @@ fn Coordinator.stop_awaiting(edit self, id: ThreadId) {
   @note_standstill()
 }
 
+fn Coordinator.drop_hit(edit self, id: ThreadId) { @hits.retain(other => other != id) }
+
 // Tells the debugger if every thread has stopped.
 fn Coordinator.note_standstill(edit self) {
   edit hold = @hold else return

@@ -1347,7 +1347,7 @@ FakeCore is Safepoints<Machine> {
   forward pass_over_stalled, park, unpark, is_open, close, leases, deliver
   forward request_stop, borrow_all, return_all, stragglers
   forward request_action, answer, next_step, cancel_action, request_suspension, halt
-  forward debugger, attach_debugger, request_hold, standstill, resume
+  forward debugger, attach_debugger, request_hold, standstill, resume, stand_by, has_hit, take_hit
 
   fn borrow(
     edit self,

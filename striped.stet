@@ -22,7 +22,7 @@ pub StripedCoordinator<S> is Safepoints<S> {
   forward borrow, release, pass_over_stalled, leases, deliver
   forward request_stop, borrow_all, return_all, stragglers
   forward request_action, answer, next_step, cancel_action, request_suspension, halt
-  forward debugger, attach_debugger, request_hold, standstill, resume
+  forward debugger, attach_debugger, request_hold, standstill, resume, stand_by, has_hit, take_hit
 
   fn park(self, lease: Size, take state: S) -> S? uses Stripes { Stripes<S>.park(lease, state) }
 

@@ -72,6 +72,16 @@ pub inline fn Thread.poll(edit self, cost: u32 = 1) fails Interrupted
   if @countdown.tick(cost) { @check_in() }
 }
 
+// Marks a safe place that isn't a poll. If a debugger is attached, this is a hit: the thread stops
+// here, and the program is held until the debugger has been told and resumes it.
+pub fn Thread.breakpoint(edit self) fails Interrupted uses Clock, Departures, Safepoints, tasks {
+  if @is_evicted { fail Interrupted.evicted }
+  if Safepoints<S>.debugger() is none { return }
+
+  check_providers<S>()
+  @stand_by(is_hit: true, () => close_lanes<S>())
+}
+
 // Makes a call that may block. No request waits for the thread meanwhile, and requesters may see
 // and change its state. When the call ends, even by a failure, this waits until the thread may run
 // again.
@@ -125,6 +135,17 @@ fn Thread.do_duties(edit self, now: MonotonicTime) -> Bool {
   }
 
   duties.must_stop
+}
+
+// Leaves the state in its berth, calls `meanwhile`, and lets the core's other tasks have a turn.
+fn Thread.stand_by(edit self, is_hit: Bool, meanwhile: fn()) {
+  @calls.time_next()
+  left_at = Clock.monotonic()
+  @lease = none
+  Safepoints<S>.stand_by(@id, is_hit, edit @state)
+  meanwhile()
+  _ = tasks.sleep(0s)
+  @come_back(left_at)
 }
 
 // Leaves the state in the thread's lane, or else in its berth.
