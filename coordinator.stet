@@ -44,6 +44,11 @@ pub port Safepoints<S: State> {
   internal stand_by(id: ThreadId, is_hit: Bool, edit state: S)
   internal has_hit() readonly -> Bool
   internal take_hit() -> Hit?
+
+  internal begin_step(id: ThreadId, polls: PollCount) fails StepRefused
+  internal count_poll(id: ThreadId) -> Bool
+  internal is_step_over() readonly -> Bool
+  internal end_step() -> Step fails DebugCanceled
 }
 
 // These also run after a panic, and are safe to repeat. They have a port of their own because a
@@ -84,6 +89,7 @@ pub locked type Coordinator<S: State> {
   debugger: tasks.Notify? = none,
   hold: Hold? = none,
   hits: List<ThreadId> = [],  // The threads whose hits are unreported, oldest first.
+  step: Stepping? = none,
 }
   // An action is told to begin its sweep as soon as the broadcasts ahead of it have ended.
   claim every method {
@@ -154,9 +160,14 @@ pub locked type Coordinator<S: State> {
   ] { @schedule.owes_as(old @schedule, none) }
 
   // A suspended thread stays stopped.
-  claim every method except [attach, end_suspension, resume, detach_debugger, end_hold] {
-    @schedule.keeps_halts_of(old @schedule)
-  }
+  claim every method except [
+    attach,
+    end_suspension,
+    resume,
+    detach_debugger,
+    end_hold,
+    begin_step,
+  ] { @schedule.keeps_halts_of(old @schedule) }
 
 spec fn Coordinator.keeps_stop_of(self, before: Coordinator<S>) -> Bool {
   if before.schedule.is_stopped() {
@@ -187,10 +198,12 @@ spec fn Coordinator.leases_only(self, id: ThreadId, offered: Size?, before: Leas
 // A member is lent while the thread, a visit or an action has its state. `woken_at` is when a
 // thread that had to wait got its turn, until it collects its state or is passed over. A thread
 // that's detached while a requester has its state `has_gone`, and is removed when that comes back.
+// One that `is_ready` has stopped, and isn't in an outside call.
 type Member {
   name: Text,
   wake: tasks.Notify,
   is_lent: Bool,
+  is_ready: Bool,
   has_lease: Bool = false,
   has_gone: Bool = false,
   woken_at: MonotonicTime? = none,
@@ -202,8 +215,8 @@ data Admission { id: ThreadId, options: Options, must_wait: Bool }
 data Duties<Action: Owned> { errands: List<Errand<Action>>, must_stop: Bool, lease: Size? }
 type Halt = stopped | gone
 
-// A thread is late if it was woken over a check-in interval ago.
-type Loan = lent(is_late: Bool, lease: Size?) | gone
+// A thread is late if it was woken over a check-in interval ago, or a hold is waiting for it.
+type Loan = lent(is_late: Bool, is_stepped: Bool, lease: Size?) | gone
 
 pub fn Coordinator.new(options: Options = Options {}) -> Coordinator<S> uses tasks {
   Coordinator.with_key(options, tasks.Notify.new())
@@ -252,7 +265,7 @@ pub Coordinator<S> is Safepoints<S> {
     must_wait = @schedule.is_pausing or @hold is not none
     kept = if must_wait { replace(edit state, stand_in) } else { stand_in }
     @berths.held.push(Stopped { id, name, state: kept })
-    @members.push(Member { name, wake, is_lent: not must_wait })
+    @members.push(Member { name, wake, is_lent: not must_wait, is_ready: must_wait })
     @lent += Int(not must_wait)
     @schedule.add(id)
     if @hold is not none {
@@ -287,22 +300,25 @@ pub Coordinator<S> is Safepoints<S> {
   fn borrow(edit self, id: ThreadId, claimant: Holder, edit state: S, wants_lane: Bool) -> Loan?
       uses Clock, tasks {
     // A thread that gets its state counts as running, and one that's being visited doesn't.
-    claim if result is some(:lent(_, _)) {
+    claim if result is some(:lent(_, _, _)) {
       @schedule.is_running(id) == (claimant == :thread)
     } else {
       identical(state, old state)
     }
 
     // Nobody gets a state during a full stop, and a suspended thread doesn't get its own.
-    claim if claimant != :pause and (old @schedule).is_stopped() { result is not some(:lent(_, _)) }
+    claim if claimant != :pause and (old @schedule).is_stopped() {
+      result is not some(:lent(_, _, _))
+    }
+
     claim every request: tasks.Notify {
       if claimant == :thread and (old @schedule).is_halted(id, request) {
-        result is not some(:lent(_, _))
+        result is not some(:lent(_, _, _))
       }
     }
 
     claim if claimant == :thread or not wants_lane {
-      @leases_only(id, if result is some(:lent(_, lease)) { lease } else { none }, old @leases)
+      @leases_only(id, if result is some(:lent(_, _, lease)) { lease } else { none }, old @leases)
     }
 
     claim @schedule.owes_as(old @schedule, claimant)
@@ -315,6 +331,7 @@ pub Coordinator<S> is Safepoints<S> {
     }
 
     @wake_next_sweep()
+    if claimant == :thread { @members[position].is_ready = true }
     if @schedule.custody(position).holder != claimant {
       if claimant == :thread { @members[position].stalls.has_asked = true }
       return none
@@ -323,10 +340,10 @@ pub Coordinator<S> is Safepoints<S> {
     // A requester may have taken the thread's state from its lane, and be about to deliver it.
     if claimant == :thread and @members[position].is_lent { return none }
 
-    is_late = claimant == :thread and @end_wake(position)
+    is_late = claimant == :thread and (@end_wake(position) or @is_wanted_by_hold(position))
     @mark_lent(position, true)
     @berths.exchange(@schedule, position, edit state)
-    :lent(is_late, if wants_lane { @offer_lane(position) } else { none })
+    :lent(is_late, @is_stepping(id), if wants_lane { @offer_lane(position) } else { none })
   }
 
   fn release(edit self, id: ThreadId, holder: Holder, edit state: S) uses Clock, tasks {
@@ -527,10 +544,12 @@ pub Coordinator<S> is Safepoints<S> {
     @withdraw_action(request)
   }
 
-  fn request_suspension(edit self, id: ThreadId, request: tasks.Notify) {
+  fn request_suspension(edit self, id: ThreadId, request: tasks.Notify) uses Clock, tasks {
     claim @schedule.has_suspension(id, request)
 
-    if @schedule.position(id) is some(position) { @schedule.suspend(position, request) }
+    position = @schedule.position(id) else return
+    @schedule.suspend(position, request)
+    @hold_if_stopped(position)
   }
 
   // Returns none while the thread is running.
@@ -580,6 +599,7 @@ pub Coordinator<S> is Safepoints<S> {
     position = @position_of_lent(id)
     is_debugged = is_hit and @debugger is not none
     if is_debugged { @hits.push(id) }
+    @members[position].is_ready = true
     @put_back(position, :thread, edit state)
     @end_turn(position, :thread)
     if not is_debugged { return }
@@ -596,6 +616,43 @@ pub Coordinator<S> is Safepoints<S> {
     position = @schedule.position(try @hits.first()) else panic("an evicted thread has no hit")
     _ = @hits.remove(0)
     Hit { thread: @identity(position), report }
+  }
+
+  fn begin_step(edit self, id: ThreadId, polls: PollCount) fails StepRefused uses Clock, tasks {
+    if @hold is none { fail StepRefused.no_hold }
+    if @standstill() is none { fail StepRefused.still_stopping }
+
+    @step = Stepping { thread: id, wanted: polls }
+    position = @schedule.position(id) else return @forget_thread(id)
+    if @try_to_end_step(position) { return }
+
+    if edit @hold is some(hold) { hold.moving.add(id) }
+    if @schedule.end_suspension(position, @key) is some(next) { @announce(position, next) }
+    @wake_next_sweep()
+  }
+
+  // Returns whether the thread may go past this poll.
+  fn count_poll(edit self, id: ThreadId) -> Bool {
+    edit step = @step else return false
+    if step.thread != id or step.reached >= step.wanted { return false }
+
+    step.reached += 1
+    step.reached < step.wanted
+  }
+
+  fn is_step_over(self) -> Bool { @step?.end is not none }
+
+  // Gives the step up if it isn't over.
+  fn end_step(edit self) -> Step fails DebugCanceled uses Clock, tasks {
+    step = @step.take() else panic("only its own debugger ends a step")
+    if step.end is some(end) {
+      if end == :breakpoint { @drop_hit(step.thread) }
+      return Step { polls: step.reached, end }
+    }
+
+    position = @schedule.position(step.thread) else panic("a step ends when its thread does")
+    @hold_if_stopped(position)
+    fail DebugCanceled { stragglers: [@identity(position)] }
   }
 }
 
@@ -649,6 +706,7 @@ pub Coordinator<S> is Departures {
 
     @debugger = none
     @hits.clear()
+    @step = none
     @end_hold()
   }
 }
@@ -673,7 +731,7 @@ inline fn Coordinator.put_back(edit self, position: Int, holder: Holder, edit st
 // Whether anyone is waiting for a running thread, which has caught up with the broadcasts.
 fn Coordinator.is_awaited(self, position: Int) -> Bool {
   custody = @schedule.custody(position)
-  not custody.line.is_empty() or not custody.suspensions.is_empty() or @hold is not none
+  not custody.line.is_empty() or not custody.suspensions.is_empty() or @is_wanted_by_hold(position)
 }
 
 fn Coordinator.offer_lane(edit self, position: Int) -> Size? {
@@ -694,7 +752,8 @@ fn Coordinator.offer_lane(edit self, position: Int) -> Size? {
     @schedule.is_unwanted(@schedule.id_at(position))
   }
 
-  if @leases.current.size == lane_count { return none }
+  // A thread that's being stepped has no lane, since a call has to end its step.
+  if @leases.current.size == lane_count or @hold is not none { return none }
 
   @catch_up(position)
   if @is_awaited(position) { return none }
@@ -737,7 +796,8 @@ fn Coordinator.dismiss(edit self, id: ThreadId) {
   position = @schedule.position(id) else return
   if @members[position].is_lent and @schedule.custody(position).holder != :thread {
     @members[position].has_gone = true
-    @drop_hit(id)
+    @forget_thread(id)
+    @hold_if_stopped(position)
   } else {
     @evict(position)
   }
@@ -785,7 +845,7 @@ fn Coordinator.remove(edit self, position: Int) {
   @schedule.remove(position)
   @lent -= Int(@members.swap_remove(position).is_lent)
   @note_stop(from_request: not was_running)
-  @drop_hit(id)
+  @forget_thread(id)
   @stop_awaiting(id)
   _ = @stall_times.swap_remove(id)
   @wake_next_sweep()

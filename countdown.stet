@@ -19,12 +19,17 @@ pub fn check_in_interval(options: Options) -> Duration {
   options.pause_target / check_ins_per_target
 }
 
+// While a thread `is_stepped`, `left` is kept lower by this much. So each poll finds that it's used
+// up, and no poll needs a second test.
+const step_offset = 1 << 32
+
 pub type Countdown {
   left: Int,
   length: Length,
   started: MonotonicTime,
   options: Options,
   pub readonly is_cut_short: Bool = false,
+  pub readonly is_stepped: Bool = false,
 }
 
 // Nothing is known about the interpreter's speed yet, so the first poll looks at the clock.
@@ -32,10 +37,25 @@ pub fn Countdown.new(options: Options, now: MonotonicTime) -> Countdown {
   Countdown { left: 1, length: 1, started: now, options }
 }
 
-// Counts `cost` polls, and returns true if it's time to check in.
+// Counts `cost` polls, and returns true if it's time to check in, or the thread is being stepped.
 pub inline fn Countdown.tick(edit self, cost: u32) -> Bool {
   @left -= Int(cost)
   @left <= 0
+}
+
+pub fn Countdown.has_run_out(self) -> Bool { @left + @offset() <= 0 }
+
+fn Countdown.offset(self) -> Int {
+  if @is_stepped { step_offset } else { 0 }
+}
+
+// Polls are much slower in a step, so the pace is found afresh.
+pub inline fn Countdown.set_stepped(edit self, is_stepped: Bool) {
+  if is_stepped == @is_stepped { return }
+
+  @is_stepped = is_stepped
+  @length = 1
+  @left = 1 - @offset()
 }
 
 // Doubles a countdown that has run out, if it was so quick that twice as many polls still fit
@@ -44,13 +64,14 @@ pub fn Countdown.extend(edit self, now: MonotonicTime) -> Bool {
   claim if result {
     @length == 2 * old @length
       and @length <= @options.max_countdown
-      and @left > 0
+      and not @has_run_out()
       and 8 * (now - @started).micros() < @options.pause_target.micros()
   } else {
     @length == old @length and @left == old @left
   }
 
-  if @is_cut_short or 2 * @length > @options.max_countdown or @left + @length <= 0 { return false }
+  if @is_cut_short or 2 * @length > @options.max_countdown { return false }
+  if @left + @offset() + @length <= 0 { return false }
   if 2 * check_ins_per_target * (now - @started).micros() >= @options.pause_target.micros() {
     return false
   }
@@ -63,17 +84,17 @@ pub fn Countdown.extend(edit self, now: MonotonicTime) -> Bool {
 // Begins the next countdown, with a length that suits the pace of the one that has just run out.
 pub fn Countdown.restart(edit self, now: MonotonicTime) {
   if not @is_cut_short {
-    @length = next_length(@length, Size(@length - @left), now - @started, @options)
+    @length = next_length(@length, Size(@length - @left - @offset()), now - @started, @options)
   }
 
   @is_cut_short = false
-  @left = @length
+  @left = @length - @offset()
   @started = now
 }
 
 // Makes the next poll check in. That says nothing about the pace, so the length stays as it is.
 pub fn Countdown.cut_short(edit self) {
-  @left = 0
+  @left = -@offset()
   @is_cut_short = true
 }
 

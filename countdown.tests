@@ -94,3 +94,24 @@ test "the largest options and cost don't overflow" {
   for _ in 0..40 { _ = pacer.run(1000, cost: u32.max_value()) }
   expect pacer.countdown.length == 1 << 32
 }
+
+test "a stepped countdown stops at every poll, and still runs out at the usual pace" {
+  var pacer = Pacer.new(Options { max_countdown: 100 })
+  for _ in 0..9 { _ = pacer.run(1) }
+
+  pacer.countdown.set_stepped(true)
+  lengths = List.filled_by(9, _ => {
+    var polls = 0
+    while not pacer.countdown.has_run_out() {
+      expect pacer.countdown.tick(0) and pacer.countdown.tick(1)
+      polls += 1
+    }
+
+    pacer.countdown.restart(origin)
+    polls
+  })
+
+  expect lengths == [1, 2, 4, 8, 16, 32, 64, 100, 100]
+  pacer.countdown.set_stepped(false)
+  expect List.filled_by(3, _ => pacer.run(1)) == [1, 2, 4]
+}

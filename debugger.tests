@@ -338,3 +338,255 @@ test "an evicted thread can't go past a breakpoint" {
     expect thread.breakpoint() fails :evicted
   })
 }
+
+// Steps a thread, and returns the outcome with its count of steps afterward.
+fn step_by(edit debugger: Debugger<Machine>, name: Str, polls: PollCount) -> (Size, StepEnd, Int) {
+  step = debugger.step(id_of(name), polls)
+  (step.polls, step.end, steps_of(name))
+}
+
+test "a step ends at exactly its last poll, whatever the polls cost, and moves nobody else" {
+  cost: u32 = each(0, 1, 500, u32.max_value())
+  beside(
+    () => _ = tasks.all(
+      () => busy("bo"),
+      () => after(5ms, () => {
+        run_thread(
+          "ann",
+          Machine {},
+          (edit thread) => while thread.state.steps < 5000 {
+            thread.state.steps += 1
+            if thread.state.steps == 1000 { thread.breakpoint() }
+            thread.poll(cost)
+          },
+        )
+      }),
+    ),
+    () => Outside<Machine>.debug((edit debugger) => {
+      expect debugger.wait().thread.name == "ann" and steps_of("ann") == 1000
+      bo = steps_of("bo")
+      expect step_by(edit debugger, "ann", 1) == (1, :last_poll, 1000)
+      expect step_by(edit debugger, "ann", 1) == (1, :last_poll, 1001)
+      expect step_by(edit debugger, "ann", 1000) == (1000, :last_poll, 2001)
+      expect movers().is_empty() and step_by(edit debugger, "bo", 1) == (1, :last_poll, bo + 1)
+      expect debugger.resume() == :resumed and after(10ms, thread_names) == ["bo"]
+    }),
+  )
+}
+
+type Detour = breakpoint | end | call | request
+
+// Runs ann, who makes her quick calls and declares a breakpoint at 5, and takes a detour at 15.
+fn take_detour(detour: Detour, quick_calls: Int) {
+  run_thread("ann", Machine {}, (edit ann) => count_up(edit ann, (edit thread) => {
+    if thread.state.steps == 5 {
+      for _ in 0..quick_calls {
+        thread.blocking(() => {})
+      }
+
+      thread.breakpoint()
+    }
+
+    if thread.state.steps != 15 { return }
+    match detour {
+      :breakpoint => thread.breakpoint()
+      :end => fail CallFailed {}
+      :call => thread.blocking(() => pass(1s))
+      :request => thread.suspend(id_of("bo"), () => pass(1s))
+    }
+  })) catch _ {}
+}
+
+fn step_into_detour(detour: Detour, quick_calls: Int) {
+  beside(
+    () => _ = tasks.all(() => busy("bo"), () => take_detour(detour, quick_calls)),
+    () => Outside<Machine>.debug((edit debugger) => {
+      ann = debugger.wait().thread.id
+      expect step_by(edit debugger, "ann", 6) == (6, :last_poll, 10)
+
+      start = Clock.monotonic()
+      step = debugger.step(ann, 100)
+      expect step.polls == 4 and Clock.monotonic() - start == 5ms
+      match detour {
+        :breakpoint => {
+          expect step.end == :breakpoint and steps_of("ann") == 15
+          expect debugger.wait(50ms) fails DebugCanceled { stragglers: [] }
+          expect debugger.resume() == :resumed
+        }
+        :end => {
+          expect step.end == :thread_ended
+          expect debugger.step(ann, 1) == Step { polls: 0, end: :thread_ended }
+        }
+        :call | :request => {
+          expect step.end == :in_call and step_by(edit debugger, "ann", 1) == (0, :in_call, 15)
+          expect after(2s, () => steps_of("ann")) == 15
+          expect step_by(edit debugger, "ann", 2) == (2, :last_poll, 16)
+        }
+      }
+    }),
+  )
+}
+
+test "a step ends early at a breakpoint, the thread's end, a call or a request" {
+  (detour, quick_calls) = (each(Detour.all), each(0, 300))
+  if each(false, true) {
+    with Safepoints, Departures = StripedCoordinator<Machine>.new() {
+      step_into_detour(detour, quick_calls)
+    }
+  } else {
+    step_into_detour(detour, quick_calls)
+  }
+}
+
+test "a step reports a hit that's still unreported, and leaves the others to a wait" {
+  beside(
+    () => _ = tasks.all(() => break_after("ann", 10ms), () => break_after("bo", 20ms)),
+    () => Outside<Machine>.debug((edit debugger) => {
+      expect after(50ms, () => step_by(edit debugger, "bo", 5)) == (0, :breakpoint, 0)
+      expect step_by(edit debugger, "bo", 5) == (5, :last_poll, 5)
+      expect debugger.resume() == :hit_unreported and debugger.wait().thread.name == "ann"
+      expect steps_of("ann") == 0 and debugger.resume() == :resumed
+    }),
+  )
+}
+
+test "a suspension ends a step, at once or partway, and the thread is still held after it" {
+  beside(
+    () => busy("ann"),
+    () => Outside<Machine>.debug((edit debugger) => {
+      _ = after(10ms, () => debugger.hold())
+      ann = id_of("ann")
+      Outside<Machine>.visit(ann, (edit machine) => { machine.steps = 7 })
+      expect Outside<Machine>.suspend(ann, () => step_by(edit debugger, "ann", 3))
+        == (0, :suspended, 7)
+
+      expect movers().is_empty() and step_by(edit debugger, "ann", 3) == (3, :last_poll, 10)
+
+      (step, _) =
+        tasks.all(() => debugger.step(ann, 100), () => after(5ms, () => suspend_for("ann", 1s)))
+
+      expect step.end == :suspended and 4 <= step.polls <= 6
+      expect movers().is_empty() and steps_of("ann") == 10 + step.polls
+    }),
+  )
+}
+
+test "a step is exact while full stops and actions come back to back" {
+  beside(
+    () => busy("ann"),
+    () => Outside<Machine>.debug((edit debugger) => {
+      _ = after(10ms, () => debugger.hold())
+      before = steps_of("ann")
+      outcome = tasks.cancel_when(
+        () => step_by(edit debugger, "ann", 50),
+        () => while not tasks.is_canceled() {
+          _ = add_to_all(0) catch _ { return }
+          expect (ask_to_add(0) catch _ { return }).size == 1
+          pass(0s)
+        },
+      )
+
+      expect outcome == (50, :last_poll, before + 50) and add_to_all(0).pause > 20
+    }),
+  )
+}
+
+test "a step is refused unless there's a hold and every thread has stopped" {
+  beside(
+    () => _ = tasks.all(() => break_after("ann", 100ms), () => slow_thread("slow", 500ms)),
+    () => Outside<Machine>.debug((edit debugger) => {
+      ann = after(1ms, () => id_of("ann"))
+      expect debugger.hold(10ms) fails _
+      expect debugger.step(ann, 1) fails e and "{e}" == "a step needs the program to be held"
+      expect after(200ms, () => debugger.step(ann, 1)) fails :still_stopping
+      expect debugger.wait().thread.id == ann and debugger.step(ann, 1).polls == 1
+    }),
+  )
+}
+
+// Her polls are quick until she has made 5,000, so her countdown is long when she slows down.
+fn slow_down() {
+  run_thread(
+    "ann",
+    Machine {},
+    (edit thread) => while not tasks.is_canceled() {
+      thread.state.steps += 1
+      if thread.state.steps > 5000 { pass(100ms) }
+      thread.poll()
+    },
+  )
+}
+
+test "a step that's given up names its thread, which stops at its next poll" {
+  resumes = each(false, true)
+  beside(
+    () => after(1ms, slow_down),
+    () => Outside<Machine>.debug((edit debugger) => {
+      report = debugger.hold()
+      ann = after(10ms, () => id_of("ann"))
+      expect debugger.step(ann, 1_000_000, 250ms) fails DebugCanceled { stragglers }
+        and names_of(stragglers) == "ann"
+
+      expect debugger.step(ann, 1) fails :still_stopping
+      if resumes {
+        expect debugger.resume() == :resumed and after(1s, () => steps_of("ann")) > 5010
+      } else {
+        // It's an earlier hold, so it stays.
+        expect debugger.hold(10ms) fails DebugCanceled(e) and names_of(e.stragglers) == "ann"
+        expect debugger.hold() == report and after(1s, () => steps_of("ann")) == 5003
+        expect step_by(edit debugger, "ann", 2) == (2, :last_poll, 5005)
+      }
+    }),
+  )
+}
+
+test "a thread goes on if its debugger is canceled in the middle of a step" {
+  beside(
+    () => _ = tasks.all(() => busy("ann"), () => busy("bo")),
+    () => {
+      expect tasks.limit_waits(50ms, () => Outside<Machine>.debug((edit debugger) => {
+        _ = after(10ms, () => debugger.hold())
+        debugger.step(id_of("ann"), Int.max_value())
+      })) fails DebugCanceled { .. }
+
+      expect movers() == ["ann", "bo"]
+    },
+  )
+}
+
+test "a step waits for a stalled thread, and no other request does" {
+  gives_up = each(false, true)
+  start = Clock.monotonic()
+  beside(
+    () => with Safepoints, Core = FakeCore {} {
+      _ = tasks.all(
+        () => busy("neighbor"),
+        () => run_thread("caller", Machine {}, (edit thread) => {
+          thread.blocking(() => after(100ms, () => block_core(1s)))
+        }),
+      )
+    },
+    () => Outside<Machine>.debug((edit debugger) => {
+      _ = after(50ms, () => debugger.hold())
+      pass(start + 200ms - Clock.monotonic())
+      expect debugger.resume() == :resumed and after(10ms, () => debugger.hold()).slowest is none
+
+      before = steps_of("neighbor")
+      if gives_up {
+        expect debugger.step(id_of("neighbor"), 5, 10ms) fails DebugCanceled { stragglers }
+          and names_of(stragglers) == "neighbor"
+      }
+
+      (outcome, stopped_at) = tasks.all(
+        () => step_by(edit debugger, "neighbor", 5),
+        () => after(start + 500ms - Clock.monotonic(), () => {
+          _ = add_to_all(0)
+          Clock.monotonic() - start
+        }),
+      )
+
+      expect outcome == (5, :last_poll, before + 5) and stopped_at == 500ms
+      expect Clock.monotonic() - start == 1105ms
+    }),
+  )
+}

@@ -41,12 +41,19 @@ fn Coordinator.is_moving(self, position: Int) -> Bool {
   @hold is some(hold) and hold.moving.has(@schedule.id_at(position))
 }
 
-// Has to follow anything that ends a thread's turn.
+inline fn Coordinator.is_wanted_by_hold(self, position: Int) -> Bool {
+  @hold is not none and not @is_stepping(@schedule.id_at(position))
+}
+
+// Has to follow anything that ends a thread's turn, or may keep it from its next.
 inline fn Coordinator.hold_if_stopped(edit self, position: Int) {
   if not @is_moving(position) or @schedule.custody(position).holder == :thread { return }
 
+  id = @schedule.id_at(position)
+  if @is_stepping(id) and not @try_to_end_step(position) { return }
+
   @schedule.suspend(position, @key)
-  @stop_awaiting(@schedule.id_at(position))
+  @stop_awaiting(id)
 }
 
 fn Coordinator.stop_awaiting(edit self, id: ThreadId) {
@@ -60,6 +67,14 @@ fn Coordinator.stop_awaiting(edit self, id: ThreadId) {
 }
 
 fn Coordinator.drop_hit(edit self, id: ThreadId) { @hits.retain(other => other != id) }
+
+// Drops the hit of a thread that has gone, even one that its step was about to report.
+fn Coordinator.forget_thread(edit self, id: ThreadId) {
+  @drop_hit(id)
+  if edit @step is some(step) and step.thread == id and step.end is none | some(:breakpoint) {
+    step.end = :thread_ended
+  }
+}
 
 // Tells the debugger if every thread has stopped.
 fn Coordinator.note_standstill(edit self) {

@@ -13,7 +13,7 @@ import ./lanes { CallPace, Lane, Lease, Leases, lane_count }
 import ./schedule { Handover, Schedule }
 import ./stop_queue { Stop, StopQueue }
 
-part coordinator, striped, berths, threads, stops, actions, singles, stalls, debugger, holds
+part coordinator, striped, berths, threads, stops, actions, singles, stalls, debugger, holds, steps
 
 // What one thread of your interpreter keeps, such as its stack.
 pub trait State: Owned {

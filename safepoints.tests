@@ -681,8 +681,10 @@ test "a thread whose lane has been closed keeps no lease but its next" {
         thread.blocking(() => {})
       })
 
-      expect thread.lease == 2 * lane_count
-      expect Safepoints<Machine>.leases() == [Lease { thread: thread.id, number: 2 * lane_count }]
+      // This poll also yields, which ends the lease that its check-in was given.
+      number = (if polls { 3 } else { 2 }) * lane_count
+      expect thread.lease == number
+      expect Safepoints<Machine>.leases() == [Lease { thread: thread.id, number }]
     }),
   )
 }
@@ -1030,7 +1032,7 @@ fn wakes<E>(request: tasks.Notify, step: fn() fails E) -> Bool fails E {
 // Has the thread return from its call, and returns whether it may run.
 fn try_return(id: ThreadId) -> Bool {
   var state = Machine.empty()
-  Safepoints<Machine>.borrow(id, :thread, edit state, false) is some(:lent(_, _))
+  Safepoints<Machine>.borrow(id, :thread, edit state, false) is some(:lent(_, _, _))
 }
 
 // The first action's requester may be slow or canceled, so the second can't count on it for a wake.
@@ -1078,7 +1080,7 @@ test "a state that comes back for an evicted thread is dropped" {
   var hand = Stopped { id: ThreadId(0), name: "", state: Machine.empty() }
   if each(true, false) {
     expect Safepoints<Machine>.borrow(id, :visit(request), edit hand.state, false)
-      is some(:lent(_, _))
+      is some(:lent(_, _, _))
     _ = Departures.detach(id)
     Safepoints<Machine>.release(id, :visit(request), edit hand.state)
   } else {
@@ -1143,7 +1145,8 @@ test "states keep their threads if work reorders them while others are born and 
   _ = Safepoints<Machine>.return_all(stopped)
   Departures.end_stop(request)
 
-  expect Safepoints<Machine>.borrow(ThreadId(5), :thread, edit newborn, false) is some(:lent(_, _))
+  expect Safepoints<Machine>.borrow(ThreadId(5), :thread, edit newborn, false)
+    is some(:lent(_, _, _))
   Safepoints<Machine>.release(ThreadId(5), :thread, edit newborn)
   expect all_steps() == [1, 2, 3, 4, 5].filter(steps => steps == 5 or steps != Int(evicted) % 5 + 1)
 }
@@ -1205,7 +1208,7 @@ fn Role.begin(self, visit: tasks.Notify) -> ThreadId {
   var state = Machine.empty()
   if self is not :sleeps_and_panics {
     holder: Holder = if @is_running() { :thread } else { :visit(visit) }
-    expect Safepoints<Machine>.borrow(id, holder, edit state, false) is some(:lent(_, _))
+    expect Safepoints<Machine>.borrow(id, holder, edit state, false) is some(:lent(_, _, _))
   }
 
   id
@@ -1286,7 +1289,7 @@ test "a thread that's born during work that panics keeps its state" {
   var state = Machine { steps: 7 }
   id = Safepoints<Machine>.attach("bo", edit state, Machine.empty()).id
   Departures.end_stop(request)
-  expect Safepoints<Machine>.borrow(id, :thread, edit state, false) is some(:lent(_, _))
+  expect Safepoints<Machine>.borrow(id, :thread, edit state, false) is some(:lent(_, _, _))
   expect state.steps == 7 and thread_names() == ["bo"]
 }
 
@@ -1348,6 +1351,7 @@ FakeCore is Safepoints<Machine> {
   forward request_stop, borrow_all, return_all, stragglers
   forward request_action, answer, next_step, cancel_action, request_suspension, halt
   forward debugger, attach_debugger, request_hold, standstill, resume, stand_by, has_hit, take_hit
+  forward begin_step, count_poll, is_step_over, end_step
 
   fn borrow(
     edit self,

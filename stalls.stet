@@ -98,6 +98,7 @@ fn Coordinator.set_stall_time(edit self, position: Int, from: MonotonicTime, lea
 // Notes that a thread is collecting its state, and returns whether it's late.
 inline fn Coordinator.end_wake(edit self, position: Int) -> Bool {
   edit member = @members[position]
+  member.is_ready = false
   has_stalled = replace(edit member.stalls.count, 0) > 0
   woken_at = member.woken_at.take() else return has_stalled
   now = Clock.monotonic()

@@ -106,6 +106,11 @@ pub fn Thread.blocking<S: State, R: Owned, E>(edit self, call: fn() -> R fails E
 fn Thread.check_in(edit self) {
   if @is_evicted { fail Interrupted.evicted }
 
+  if @countdown.is_stepped {
+    if not Safepoints<S>.count_poll(@id) { @countdown.cut_short() }
+    if not @countdown.has_run_out() { return }
+  }
+
   now = Clock.monotonic()
   must_yield = @countdown.is_cut_short or now - @last_yield >= time_slice
   if not must_yield and @countdown.extend(now) { return }
@@ -117,7 +122,7 @@ fn Thread.check_in(edit self) {
   if not must_stop and not must_yield { return }
 
   // The thread steps aside even just to yield, so that no request waits for its core's other tasks.
-  _ = @blocking(() => tasks.sleep(0s))
+  @stand_by(is_hit: false, () => {})
   @last_yield = Clock.monotonic()
 
   // The yield was the call that got timed. A slow call leads to one, so it would never be noticed.
@@ -138,6 +143,7 @@ fn Thread.do_duties(edit self, now: MonotonicTime) -> Bool {
 }
 
 // Leaves the state in its berth, calls `meanwhile`, and lets the core's other tasks have a turn.
+// It doesn't use a lane, where a step would take this for an outside call.
 fn Thread.stand_by(edit self, is_hit: Bool, meanwhile: fn()) {
   @calls.time_next()
   left_at = Clock.monotonic()
@@ -196,8 +202,9 @@ fn Thread.wait_for_turn(edit self) {
   }
 
   match loan {
-    some(:lent(is_late, lease)) => {
+    some(:lent(is_late, is_stepped, lease)) => {
       @lease = lease
+      @countdown.set_stepped(is_stepped)
 
       // Each thread that has been woken counts as running. So if many are queued for one core and
       // each ran a whole countdown, the next request would wait for the sum of those.
