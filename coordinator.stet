@@ -110,10 +110,11 @@ pub locked type Coordinator<S: State> {
   claim every method except [end_stop, withdraw_stop, begin_next_pause] { @keeps_stop_of(old self) }
 
   // A running thread is the holder until its own state is put back, or it ends, or it's passed over
-  // before it has collected that. The first seven exceptions claim that they stop no other thread,
+  // before it has collected that. The first eight exceptions claim that they stop no other thread,
   // and the rest are their helpers.
   claim every method except [
     pass_over_stalled,
+    borrow,
     release,
     stand_by,
     deliver,
@@ -198,12 +199,14 @@ spec fn Coordinator.leases_only(self, id: ThreadId, offered: Size?, before: Leas
 // A member is lent while the thread, a visit or an action has its state. `woken_at` is when a
 // thread that had to wait got its turn, until it collects its state or is passed over. A thread
 // that's detached while a requester has its state `has_gone`, and is removed when that comes back.
-// One that `is_ready` has stopped, and isn't in an outside call.
+// One that `is_ready` has stopped, and isn't in an outside call. One that `is_resumed` was ready
+// when the last hold ended, and hasn't run since.
 type Member {
   name: Text,
   wake: tasks.Notify,
   is_lent: Bool,
   is_ready: Bool,
+  is_resumed: Bool = false,
   has_lease: Bool = false,
   has_gone: Bool = false,
   woken_at: MonotonicTime? = none,
@@ -323,7 +326,16 @@ pub Coordinator<S> is Safepoints<S> {
 
     claim @schedule.owes_as(old @schedule, claimant)
 
+    // It only ever passes over the thread that's asking, if that was woken and there's a hold.
+    claim @schedule.stops_only(id, old @schedule)
+    claim (claimant == :thread and old @hold is not none and (old @stall_times).has(id))
+      or @schedule.keeps_runners_of(old @schedule)
+
     position = @schedule.position(id) else return :gone
+    if claimant == :thread and @has_stalled_in_hold(position) {
+      @pass_over_thread(position, Clock.monotonic())
+    }
+
     if not @schedule.custody(position).has(claimant)
         and @schedule.join_line(position, claimant) is some(holder)
         and holder != claimant {
@@ -846,7 +858,7 @@ fn Coordinator.remove(edit self, position: Int) {
   @lent -= Int(@members.swap_remove(position).is_lent)
   @note_stop(from_request: not was_running)
   @forget_thread(id)
-  @stop_awaiting(id)
+  @stop_awaiting(id, from_request: not was_running)
   _ = @stall_times.swap_remove(id)
   @wake_next_sweep()
 }

@@ -590,3 +590,139 @@ test "a step waits for a stalled thread, and no other request does" {
     }),
   )
 }
+
+// Runs ann, who declares a breakpoint before every poll.
+fn break_always<E>(before_each: fn() fails E) {
+  run_thread(
+    "ann",
+    Machine {},
+    (edit thread) => while not tasks.is_canceled() {
+      before_each()
+      thread.state.steps += 1
+      thread.breakpoint()
+      thread.poll()
+    },
+  )
+}
+
+// Takes 60 hits, one for each of ann's steps. Every thread has to advance in each 20 of them.
+fn resume_over_and_over(edit debugger: Debugger<Machine>, time_to_think: Duration) {
+  for round in 0..3 {
+    var before = List<Int>()
+    for hit in 1..=20 {
+      expect debugger.wait().thread.name == "ann" and steps_of("ann") == 20 * round + hit
+      if hit == 1 { before = all_steps() }
+      if hit == 20 {
+        for i, steps in all_steps() { expect steps > before[i] }
+      }
+
+      pass(time_to_think)
+      expect debugger.resume() == :resumed
+    }
+  }
+}
+
+// Each of her steps keeps the core for long enough that the others stall.
+test "a breakpoint that's hit over and over doesn't starve the threads on its core" {
+  (pace, time_to_think) = (each(0ms, 3ms), each(0ms, 10ms))
+  beside(
+    () => with Safepoints, Core = FakeCore {} {
+      _ = tasks.all(
+        () => after(1ms, () => break_always(() => if pace > 0s { block_core(pace) })),
+        () => tasks.each_index(3, _ => busy("bo")),
+      )
+    },
+    () => Outside<Machine>.debug((edit debugger) => {
+      resume_over_and_over(edit debugger, time_to_think)
+    }),
+  )
+}
+
+// Visits a thread for 23 ms at a time, with the next visit always in line.
+fn visit_slowly(id: ThreadId) {
+  var state = Machine.empty()
+  while not tasks.is_canceled() {
+    request = tasks.Notify.new()
+    _pending = PendingVisit { id, request }
+    if borrow_for_visit(id, request, edit state) is not some(:lent(_, _, _)) { return }
+
+    pass(23ms)
+    Safepoints<Machine>.release(id, :visit(request), edit state)
+  }
+}
+
+test "a breakpoint that's hit over and over doesn't starve a thread that's visited at each resume" {
+  beside(
+    () => _ = tasks.all(
+      () => after(5ms, () => break_always(() => {})),
+      () => busy("bo"),
+      () => after(1ms, () => tasks.each_index(2, _ => visit_slowly(id_of("bo")))),
+    ),
+    () => Outside<Machine>.debug((edit debugger) => resume_over_and_over(edit debugger, 10ms)),
+  )
+}
+
+test "a hold doesn't let a thread run that another request has already stopped" {
+  beside(
+    () => _ = tasks.all(() => busy("ann"), () => slow_thread("slow", 500ms)),
+    () => Outside<Machine>.debug((edit debugger) => {
+      _ = tasks.all(
+        () => after(50ms, () => debugger.hold()),
+        () => after(10ms, () => {
+          _ = Outside<Machine>.stop_all((edit stopped) => {
+            for edit thread in stopped { thread.state.steps = 7 }
+          })
+        }),
+      )
+
+      expect movers().is_empty() and steps_of("ann") == 7
+    }),
+  )
+}
+
+// The neighbor is told that it may go on at 200 ms, and its core is free at 1,100 ms.
+test "a thread that stalls after a hit stays still, and isn't waited for, if the debugger is busy" {
+  busy_until = each(500ms, 2s)
+  (_, _, neighbor) = tasks.all(
+    () => Outside<Machine>.debug((edit debugger) => {
+      _ = after(40ms, () => debugger.hold())
+      expect after(160ms, () => debugger.resume()) == :resumed
+      report = after(busy_until - 200ms, () => debugger.wait()).report
+      expect "{report}" == "pause 2 waited 0.5ms for stalled threads"
+      pass(3s - busy_until)
+    }),
+    () => after(50ms, () => run_thread("ann", Machine {}, (edit thread) => thread.breakpoint())),
+    () => share_core(),
+  )
+
+  expect neighbor == (0, 3s)
+}
+
+// The thread is being visited when it's resumed, and the next hold follows at once.
+test "a hold doesn't go on waiting for a resumed thread that's suspended, evicted or stalled" {
+  way = each("suspended", "evicted", "stalled")
+  (id, visit) = (attach_sleeper(), tasks.Notify.new())
+  var state = Machine.empty()
+  Outside<Machine>.debug((edit debugger) => {
+    _ = debugger.hold()
+    expect not try_return(id)
+    expect Safepoints<Machine>.borrow(id, :visit(visit), edit state, false) is not none
+    expect debugger.resume() == :resumed
+
+    (report, _) = tasks.all(
+      () => debugger.hold(),
+      () => after(100ms, () => match way {
+        "suspended" => Outside<Machine>.suspend(id, () => {})
+        "evicted" => _ = Departures.detach(id)
+        else => {
+          var visited = Machine {}
+          Safepoints<Machine>.release(id, :visit(visit), edit visited)
+        }
+      }),
+    )
+
+    expect report.slowest is none and report.time_for_requests == 100ms
+    expect report.time_for_stalled == if way == "stalled" { 500us } else { 0s }
+    expect not try_return(id)
+  })
+}

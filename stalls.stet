@@ -70,6 +70,11 @@ fn Coordinator.wake_thread(edit self, position: Int) {
     @pause.last_wake = now - @pause.began
     @announce_turn()
   }
+
+  if edit @hold is some(hold) and hold.pause.report is none {
+    hold.pause.last_wake = now - hold.pause.began
+    @wake_debugger()
+  }
 }
 
 // Announces the new holders of the states that a pause has given up, or a hold has freed.
@@ -99,6 +104,7 @@ fn Coordinator.set_stall_time(edit self, position: Int, from: MonotonicTime, lea
 inline fn Coordinator.end_wake(edit self, position: Int) -> Bool {
   edit member = @members[position]
   member.is_ready = false
+  member.is_resumed = false
   has_stalled = replace(edit member.stalls.count, 0) > 0
   woken_at = member.woken_at.take() else return has_stalled
   now = Clock.monotonic()
