@@ -6,8 +6,8 @@ import cores
 import random
 import runtime
 import safepoints {
-  Coordinator, Departures, Interrupted, NotStopped, Options, Outside, Safepoints, State,
-  StripedCoordinator, Thread, ThreadId,
+  Coordinator, DebugCanceled, Debugger, Departures, Interrupted, NotStopped, Options, Outside,
+  Safepoints, State, StepRefused, StripedCoordinator, Thread, ThreadId,
 }
 import tasks
 
@@ -23,7 +23,16 @@ type Request =
   | suspend_and_linger(u8)
 
 // A few quick calls get a thread a lane, and `call_quickly` makes enough.
-type Step = poll | block | call_quickly | end_and_start_again | request(Request)
+type Step = poll | block | call_quickly | breakpoint | end_and_start_again | request(Request)
+
+// A step's numbers pick its thread, and from 1 to 4 polls. A hasty command has very little time.
+type Command =
+  | hold(is_hasty: Bool)
+  | wait(is_hasty: Bool)
+  | step(thread: u8, polls: u8, is_hasty: Bool)
+  | resume
+  | leave_and_attach_again
+  | request(Request)
 
 // A doomed thread panics in a call after its steps. A clumsy requester panics in a full stop, or in
 // a visit if it's given a number. A canceled thread takes its steps regardless, until it's told.
@@ -34,6 +43,7 @@ type Script =
   | doomed(List<Step>)
   | clumsy(u8?)
   | canceled(List<Step>)
+  | debugger(List<Command>)
 
 // `id` is none until the thread has begun.
 data Machine { id: ThreadId? = none, steps: Int = 0 }
@@ -68,7 +78,23 @@ locked port Witness = Record {
   alive,
   lose,
   is_lost,
+  set_debugged,
+  begin_standstill,
+  set_still,
+  begin_step,
+  refuse_step,
+  end_step,
+  reach_poll,
+  reach_breakpoint,
+  pass_breakpoint,
+  report_hit,
 }
+
+// A thread that may run during a hold, until it has reached `limit` polls.
+type Allowance { id: ThreadId, limit: Int, polls: Int = 0 }
+
+// `session` is the debugger that was attached when the thread got here, if there was one.
+type Breakpoint { session: Int?, is_reported: Bool = false }
 
 type Record {
   interpreting: Set<ThreadId> = Set(),
@@ -82,6 +108,11 @@ type Record {
   skipped: Set<(Int, ThreadId)> = Set(),
   promised: List<(Int, ThreadId)> = [],
   finished_scripts: Int = 0,
+  sessions: Int = 0,
+  session: Int? = none,
+  is_still: Bool = false,  // The debugger has been told that its hold is in force.
+  allowance: Allowance? = none,
+  breakpoints: Map<ThreadId, Breakpoint> = Map(),
 }
 
 fn Record.set_alive(edit self, id: ThreadId, is_alive: Bool) {
@@ -102,6 +133,10 @@ fn Record.enter(edit self, id: ThreadId) {
   if @lost.has(id) { panic("a thread ran after its state was lost") }
   if @is_stopped { panic("a thread ran during a full stop") }
   if @held.has(id) { panic("a thread ran while it was suspended or visited") }
+  if @is_still and not (@allowance is some(left) and left.id == id and left.polls < left.limit) {
+    panic("a thread ran during a hold, or past its step's last poll")
+  }
+
   @interpreting.add(id)
 }
 
@@ -122,6 +157,64 @@ fn Record.begin_hold(edit self, id: ThreadId) {
 
 fn Record.end_hold(edit self, id: ThreadId) {
   _ = @held.remove(@held.find(id) else panic("not held"))
+}
+
+fn Record.set_debugged(edit self, is_debugged: Bool) {
+  @sessions += 1
+  @session = if is_debugged { @sessions } else { none }
+  @is_still = false
+}
+
+fn Record.begin_standstill(edit self) {
+  if not @interpreting.is_empty() { panic("a hold was in force too soon") }
+  @allowance = none
+  @is_still = true
+}
+
+// Returns whether it was.
+fn Record.set_still(edit self, is_still: Bool) -> Bool { replace(edit @is_still, is_still) }
+
+// Returns false if the thread of a step that was given up may still be running.
+fn Record.begin_step(edit self, id: ThreadId, limit: Int) -> Bool {
+  if @is_still and @allowance is not none { return false }
+
+  @allowance = Allowance { id, limit }
+  true
+}
+
+fn Record.refuse_step(edit self) {
+  if @is_still { panic("a step was refused, though every thread had stopped") }
+}
+
+// `polls` is none if the step was given up.
+fn Record.end_step(edit self, polls: Int?) {
+  edit allowance = @allowance else panic("no step had begun")
+  if polls is none { allowance.limit = min(allowance.limit, allowance.polls + 1) }
+
+  // If the debugger hadn't waited for the hold, some of the polls may have come before the step.
+  if polls is some(count) and (count > allowance.polls or (@is_still and count < allowance.polls)) {
+    panic("a step miscounted its polls")
+  }
+}
+
+fn Record.reach_poll(edit self, id: ThreadId) {
+  if edit @allowance is some(allowance) and allowance.id == id { allowance.polls += 1 }
+}
+
+fn Record.reach_breakpoint(edit self, id: ThreadId) {
+  @breakpoints[id] = Breakpoint { session: @session }
+}
+
+fn Record.pass_breakpoint(edit self, id: ThreadId) {
+  Breakpoint { session, is_reported } = @breakpoints.swap_remove(id) else panic("not at one")
+  if session is not none and session == @session and not is_reported {
+    panic("a thread moved before its hit was reported")
+  }
+}
+
+fn Record.report_hit(edit self, id: ThreadId) {
+  edit breakpoint = @breakpoints.get(id) else panic("a hit's thread wasn't at a breakpoint")
+  if replace(edit breakpoint.is_reported, true) { panic("a hit was reported twice") }
 }
 
 fn Record.new_action(edit self) -> Int {
@@ -257,6 +350,61 @@ fn make_impatiently(request: Request, patience: Duration) {
   tasks.limit_waits(patience, () => make(request)) catch _ {}
 }
 
+fn patience(is_hasty: Bool) -> Duration {
+  if is_hasty { 0s } else { forever }
+}
+
+fn step_thread(edit debugger: Debugger<Machine>, id: ThreadId, polls: Int, timeout: Duration) {
+  if not Witness.begin_step(id, polls) { return }
+
+  step = debugger.step(id, polls, timeout) catch e {
+    if e is StepRefused(_) { Witness.refuse_step() } else { Witness.end_step(none) }
+    return
+  }
+
+  Witness.end_step(step.polls)
+  Witness.begin_standstill()
+  if step.end == :breakpoint { Witness.report_hit(id) }
+  if (step.end == :last_poll) != (step.polls == polls) and step.end != :thread_ended {
+    panic("a step gave the wrong reason")
+  }
+}
+
+fn obey(edit debugger: Debugger<Machine>, command: Command) {
+  match command {
+    :hold(is_hasty) => {
+      _ = debugger.hold(patience(is_hasty))
+      Witness.begin_standstill()
+    }
+    :wait(is_hasty) => {
+      hit = debugger.wait(min(patience(is_hasty), 2ms))
+      Witness.begin_standstill()
+      Witness.report_hit(hit.thread.id)
+    }
+    :step(number, polls, is_hasty) =>
+      step_thread(edit debugger, pick(number), Int(polls) % 4 + 1, patience(is_hasty))
+    :resume => {
+      was_still = Witness.set_still(false)
+      if debugger.resume() == :hit_unreported { _ = Witness.set_still(was_still) }
+    }
+    :leave_and_attach_again => {}
+    :request(request) => make(request)
+  }
+}
+
+fn debug(commands: [Command]) {
+  for session in commands.split_where(command => command is :leave_and_attach_again) {
+    Outside<Machine>.debug((edit debugger) => {
+      Witness.set_debugged(true)
+      for command in session {
+        obey(edit debugger, command) catch DebugCanceled(_) {}
+      }
+
+      Witness.set_debugged(false)
+    })
+  }
+}
+
 // Interpreter code is whatever a thread does between its calls of the package.
 fn interpret(edit thread: Thread<Machine>, steps_so_far: Int) {
   Witness.enter(thread.id)
@@ -286,7 +434,15 @@ fn live<E>(name: Str, edit id: ThreadId?, run: fn(edit Thread<Machine>) fails In
 fn take_steps(edit thread: Thread<Machine>, steps: [Step]) {
   for index, step in steps {
     match step {
-      :poll | :end_and_start_again => thread.poll()
+      :poll | :end_and_start_again => {
+        Witness.reach_poll(thread.id)
+        thread.poll()
+      }
+      :breakpoint => {
+        Witness.reach_breakpoint(thread.id)
+        thread.breakpoint()
+        Witness.pass_breakpoint(thread.id)
+      }
       :block => _ = thread.blocking(() => tasks.sleep(0s))
       :call_quickly => for _ in 0..5 {
         thread.blocking(() => {})
@@ -379,6 +535,7 @@ fn play_scripts(scripts: [Script], sleepers_calls: Int) {
         :doomed(steps) => survive(() => live_and_crash(steps))
         :clumsy(visited) => survive(() => request_and_crash(visited))
         :canceled(steps) => live_canceled(steps)
+        :debugger(commands) => debug(commands)
       }
 
       Witness.finish(finished)
@@ -406,7 +563,20 @@ fn random_step(edit rng: random.Rng) -> Step {
     1 => :request(random_request(edit rng))
     2..=6 => :block
     7..=9 => :call_quickly
+    10 => :breakpoint
     else => :poll
+  }
+}
+
+fn random_command(edit rng: random.Rng) -> Command {
+  is_hasty = rng.below(4) == 0
+  match rng.below(20) {
+    0 => :leave_and_attach_again
+    1 => :request(random_request(edit rng))
+    2..=4 => :hold(is_hasty)
+    5..=8 => :wait(is_hasty)
+    9..=12 => :resume
+    else => :step(u8(rng.below(256)), u8(rng.below(4)), is_hasty)
   }
 }
 
@@ -421,10 +591,13 @@ fn main() {
     requests = List.filled_by(steps / 20, _ => random_request(edit rng))
     scripts.extend([:outsider(requests), :outsider(requests.reversed()), :impatient(requests)])
 
-    for is_striped in [false, true] {
-      start = Clock.monotonic()
-      play(scripts, sleepers_calls: 5, is_striped: is_striped)
-      Console.print("{threads} threads took {steps} steps each in {Clock.monotonic() - start}")
+    debugged = scripts + [Script.debugger(List.filled_by(2000, _ => random_command(edit rng)))]
+    for game in [scripts, debugged] {
+      for is_striped in [false, true] {
+        start = Clock.monotonic()
+        play(game, sleepers_calls: 5, is_striped: is_striped)
+        Console.print("{threads} threads took {steps} steps each in {Clock.monotonic() - start}")
+      }
     }
   }
 }

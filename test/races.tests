@@ -5,6 +5,7 @@ import sim
 
 type Steps = List<Step> where it.size <= 5
 type Requests = List<Request> where it.size <= 3
+type Commands = List<Command> where it.size <= 6
 
 // Plays the scripts with each kind of coordinator.
 fn race(scripts: [Script], sleepers_calls: Int = 0) {
@@ -116,4 +117,55 @@ test "the rules hold whatever everyone does" (
 ) {
   scripts: List<Script> = [:thread(ann), :thread(bo), :outsider(cy), :impatient(di)]
   expect race(scripts, if sleeps_in_lane { 5 } else { 0 }) succeeds
+}
+
+test "holds and steps race with births, calls and other requests" {
+  request = each(Request.stop, :ask, :visit(1), :suspend(1))
+  expect race_sleeper_in_lane([
+    :thread([:poll, :poll, :call_quickly, :poll, :end_and_start_again, :poll, :poll]),
+    :outsider([request, request]),
+    :debugger([:hold(false), :step(1, 1, false), :resume, :hold(false), :step(1, 2, false)]),
+  ]) succeeds
+}
+
+test "hits race with each other, and with a debugger that gives up and goes away" {
+  expect race_sleeper_in_lane([
+    :thread([:breakpoint, :poll, :breakpoint, :poll, :breakpoint]),
+    :thread([:call_quickly, :breakpoint, :poll, :poll, :breakpoint]),
+    :debugger([
+      :hold(true),
+      :wait(false),
+      :resume,
+      :wait(true),
+      :step(1, 2, each(false, true)),
+      :resume,
+      :leave_and_attach_again,
+      :wait(false),
+      :resume,
+    ]),
+  ]) succeeds
+}
+
+test "a debugger carries on while threads are evicted" {
+  sim.allow_panics(1)
+  expect race([
+    :thread([:poll, :breakpoint, :poll, :poll]),
+    each(Script.clumsy(none), :clumsy(1), :doomed([:breakpoint, :poll])),
+    :debugger([:wait(false), :step(1, 1, false), :step(2, 3, false), :resume, :hold(false)]),
+  ]) succeeds
+}
+
+test "the rules hold whatever a debugger does" (
+  ann: Steps,
+  bo: Steps,
+  cy: Requests,
+  commands: Commands,
+  is_canceled: Bool,
+) {
+  expect race_sleeper_in_lane([
+    :thread(ann),
+    if is_canceled { :canceled(bo) } else { :thread(bo) },
+    :outsider(cy),
+    :debugger([Command.hold(false)] + commands),
+  ]) succeeds
 }
