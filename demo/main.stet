@@ -1,8 +1,10 @@
 // A tiny language with three threads, and a debugger that samples their stacks, suspends one of
-// them and then replaces a function under them all.
+// them, steps that one from a breakpoint and then replaces a function under them all.
 
 import cores
-import safepoints { Coordinator, Departures, Outside, Safepoints, State, Thread }
+import safepoints {
+  Coordinator, Debugger, Departures, Outside, Safepoints, State, Thread, ThreadId,
+}
 import tasks
 
 type Name = spin | step | doze
@@ -10,7 +12,14 @@ type Op = count | call(Name) | nap(Duration) | repeat | back | halt
 type Program = Map<Name, List<Op>>
 
 data Frame { function: Name, next_op: Size = 0 }
-data Machine { program: Program = Map(), frames: List<Frame> = [], count: Int = 0 }
+
+// There's a breakpoint at the start of the function `break_in`.
+data Machine {
+  program: Program = Map(),
+  frames: List<Frame> = [],
+  count: Int = 0,
+  break_in: Name? = none,
+}
 
 type Question = backtrace | count
 
@@ -42,6 +51,7 @@ fn interpret(edit thread: Thread<Machine>) {
       :count => machine.count += 1
       :call(function) => {
         machine.frames.push(Frame { function })
+        if machine.break_in == function { thread.breakpoint() }
         thread.poll()
       }
       :repeat => {
@@ -68,6 +78,29 @@ fn ask(heading: Str, question: Question) {
   }
 }
 
+fn whereabouts(id: ThreadId) -> Text {
+  Outside<Machine>.visit(
+    id,
+    (edit machine) => "in {machine.perform(:backtrace)}, with a count of {machine.count}",
+  )
+}
+
+fn break_and_step(edit debugger: Debugger<Machine>, id: ThreadId) {
+  Outside<Machine>.visit(id, (edit machine) => { machine.break_in = :step })
+  hit = debugger.wait()
+  Console.print("{hit.thread.name} hit a breakpoint {whereabouts(id)}: {hit.report}")
+  ask("Their counts, with the program held", :count)
+
+  Outside<Machine>.visit(id, (edit machine) => { machine.break_in = none })
+  for polls in [1, 1, 1, 1000] {
+    step = debugger.step(id, polls)
+    Console.print("After {step.polls.with_noun("poll", "polls")}, it's {whereabouts(id)}")
+  }
+
+  ask("Their counts after those steps", :count)
+  if debugger.resume() == :hit_unreported { panic("no other thread has a breakpoint") }
+}
+
 fn debug() {
   // This gives the threads time to get going.
   while tasks.sleep(20ms) is :woke and safepoints.threads<Machine>().size < 3 {}
@@ -82,6 +115,8 @@ fn debug() {
     _ = tasks.sleep(50ms)
     ask("And 50 ms later", :count)
   })
+
+  Outside<Machine>.debug((edit debugger) => break_and_step(edit debugger, ann))
 
   report = Outside<Machine>.stop_all((edit stopped) => {
     for edit thread in stopped { thread.state.program[:step] = [:halt] }
