@@ -87,7 +87,7 @@ pub locked type Coordinator<S: State> {
   asks: Map<tasks.Notify, Ask<S>> = Map(),
   sweeping: tasks.Notify? = none,  // The action that was last told that its sweep may begin.
   debugger: tasks.Notify? = none,
-  hold: Hold? = none,
+  hold: Hold = Hold {},
   hits: List<ThreadId> = [],  // The threads whose hits are unreported, oldest first.
   step: Stepping? = none,
 }
@@ -158,9 +158,10 @@ pub locked type Coordinator<S: State> {
     withdraw_action,
     take_back,
     end_turn,
+    line_up,
   ] { @schedule.owes_as(old @schedule, none) }
 
-  // A suspended thread stays stopped.
+  // A suspended thread stays stopped. The last four lift only a hold's own suspensions.
   claim every method except [
     attach,
     end_suspension,
@@ -169,6 +170,40 @@ pub locked type Coordinator<S: State> {
     end_hold,
     begin_step,
   ] { @schedule.keeps_halts_of(old @schedule) }
+
+  // During a hold, each thread that it isn't waiting for is suspended and has stopped.
+  claim every method except [end_suspension, stop_awaiting] {
+    if (old self).is_hold_kept() { @is_hold_kept() }
+  }
+
+  // Only the debugger ends a hold, or lets a thread that it has stopped move again.
+  claim every method except [resume, detach_debugger, end_hold, begin_step, begin_hold] {
+    @keeps_hold_of(old @hold)
+  }
+
+  // A thread whose hit is unreported is held.
+  claim every method except [begin_hold, end_hold] {
+    if (old self).are_hits_held() { @are_hits_held() }
+  }
+
+  // A hit stays listed until it's reported, or its thread or the debugger goes, and only a
+  // breakpoint lists one. Each operation among the exceptions has a claim of its own about that.
+  claim every method except [
+    stand_by,
+    take_hit,
+    end_step,
+    detach_debugger,
+    give_up,
+    detach,
+    dismiss,
+    forget_thread,
+    drop_hit,
+  ] { @keeps_hits(old @hits, none) }
+
+  // Only a poll adds to a step's count.
+  claim every method except [begin_step, count_poll, end_step, detach_debugger] {
+    @step?.reached == (old @step)?.reached and @step?.wanted == (old @step)?.wanted
+  }
 
 spec fn Coordinator.keeps_stop_of(self, before: Coordinator<S>) -> Bool {
   if before.schedule.is_stopped() {
@@ -227,6 +262,7 @@ pub fn Coordinator.new(options: Options = Options {}) -> Coordinator<S> uses tas
 
 fn Coordinator.with_key(options: Options, key: tasks.Notify) -> Coordinator<S> {
   claim result.is_sweep_told() and result.is_pause_in_step() and result.is_stop_noted()
+  claim result.is_hold_kept() and result.are_hits_held()
 
   Coordinator { options, key }
 }
@@ -246,7 +282,7 @@ pub Coordinator<S> is Safepoints<S> {
   fn attach(edit self, name: Str, edit state: S, take stand_in: S) -> Admission uses tasks {
     // A thread that's born during a pause or a hold is left with the stand-in, and any other is the
     // holder.
-    claim result.must_wait == (@schedule.is_pausing or @hold is not none)
+    claim result.must_wait == (@schedule.is_pausing or @hold.is_on)
     claim @schedule.is_running(result.id) == not result.must_wait
     claim identical(state, if result.must_wait { stand_in } else { old state })
     claim every id: ThreadId {
@@ -265,13 +301,13 @@ pub Coordinator<S> is Safepoints<S> {
     @threads_born += 1
     id = ThreadId(@threads_born)
     wake = tasks.Notify.new()
-    must_wait = @schedule.is_pausing or @hold is not none
+    must_wait = @schedule.is_pausing or @hold.is_on
     kept = if must_wait { replace(edit state, stand_in) } else { stand_in }
     @berths.held.push(Stopped { id, name, state: kept })
     @members.push(Member { name, wake, is_lent: not must_wait, is_ready: must_wait })
     @lent += Int(not must_wait)
     @schedule.add(id)
-    if @hold is not none {
+    if @hold.is_on {
       position = @schedule.size() - 1
       @schedule.suspend(position, @key)
       _ = @schedule.leave(position, :thread)
@@ -328,7 +364,7 @@ pub Coordinator<S> is Safepoints<S> {
 
     // It only ever passes over the thread that's asking, if that was woken and there's a hold.
     claim @schedule.stops_only(id, old @schedule)
-    claim (claimant == :thread and old @hold is not none and (old @stall_times).has(id))
+    claim (claimant == :thread and (old @hold).is_on and (old @stall_times).has(id))
       or @schedule.keeps_runners_of(old @schedule)
 
     position = @schedule.position(id) else return :gone
@@ -336,13 +372,7 @@ pub Coordinator<S> is Safepoints<S> {
       @pass_over_thread(position, Clock.monotonic())
     }
 
-    if not @schedule.custody(position).has(claimant)
-        and @schedule.join_line(position, claimant) is some(holder)
-        and holder != claimant {
-      @announce(position, holder)
-    }
-
-    @wake_next_sweep()
+    @line_up(position, claimant)
     if claimant == :thread { @members[position].is_ready = true }
     if @schedule.custody(position).holder != claimant {
       if claimant == :thread { @members[position].stalls.has_asked = true }
@@ -433,7 +463,7 @@ pub Coordinator<S> is Safepoints<S> {
 
   // Evicts a thread that can wait no longer for its state. It has no lane by then.
   fn give_up(edit self, id: ThreadId) uses Clock, tasks {
-    claim @schedule.stops_only(id, old @schedule)
+    claim @schedule.stops_only(id, old @schedule) and @keeps_hits(old @hits, id)
 
     @dismiss(id)
   }
@@ -576,6 +606,8 @@ pub Coordinator<S> is Safepoints<S> {
 
   // Returns false if there's a debugger already.
   fn attach_debugger(edit self, key: tasks.Notify) -> Bool {
+    claim result == (old @debugger is none) and @debugger == (old @debugger else key)
+
     if @debugger is not none { return false }
 
     @debugger = key
@@ -584,7 +616,9 @@ pub Coordinator<S> is Safepoints<S> {
 
   // Returns false if there's a hold already.
   fn request_hold(edit self) -> Bool uses Clock, tasks {
-    if @hold is not none { return false }
+    claim @hold.is_on and result != (old @hold).is_on
+
+    if @hold.is_on { return false }
 
     @begin_hold()
     true
@@ -592,11 +626,24 @@ pub Coordinator<S> is Safepoints<S> {
 
   // Returns the hold's report, if there's a hold and every thread has stopped.
   fn standstill(self) -> Report? {
-    hold = try @hold
-    if hold.moving.is_empty() { hold.pause.report } else { none }
+    claim if result is not none {
+      every id: ThreadId {
+        not @may_move(id) and not (@is_hold_kept() and @schedule.is_running(id))
+      }
+    }
+
+    if @hold.is_on and @hold.moving.is_empty() { @hold.pause.report } else { none }
   }
 
   fn resume(edit self) -> Resumption uses Clock, tasks {
+    claim if (old @hits).is_empty() {
+      result == :resumed and @has_ended_hold(old @hold)
+    } else {
+      result == :hit_unreported and identical(self, old self)
+    }
+
+    claim @schedule.keeps_halts_except(@key, old @schedule)
+
     if not @hits.is_empty() { return :hit_unreported }
 
     @end_hold()
@@ -608,6 +655,16 @@ pub Coordinator<S> is Safepoints<S> {
     claim @schedule.stops_only(id, old @schedule) and not @schedule.is_running(id)
     claim @ends_only_lease(id, old @leases)
 
+    // A hit joins the end of the list, and there's then a hold.
+    spec is_heard = is_hit and (old @debugger) is not none
+    claim @hits == if is_heard { old @hits + [id] } else { old @hits }
+    claim if is_heard { @hold.is_on }
+
+    // A thread that has reached its step's last poll is held there.
+    claim if (old @hold).is_on and old @step is some(step) and step.reached == step.wanted {
+      not @may_move(id)
+    }
+
     position = @position_of_lent(id)
     is_debugged = is_hit and @debugger is not none
     if is_debugged { @hits.push(id) }
@@ -616,7 +673,7 @@ pub Coordinator<S> is Safepoints<S> {
     @end_turn(position, :thread)
     if not is_debugged { return }
 
-    if @hold is none { @begin_hold() }
+    if not @hold.is_on { @begin_hold() }
     @wake_debugger()
   }
 
@@ -624,6 +681,12 @@ pub Coordinator<S> is Safepoints<S> {
 
   // Returns none until there's a hit and every thread has stopped.
   fn take_hit(edit self) -> Hit? {
+    claim if result is some(hit) {
+      old @hits == [hit.thread.id] + @hits and @standstill() == hit.report
+    } else {
+      @hits == old @hits and (@hits.is_empty() or @standstill() is none)
+    }
+
     report = try @standstill()
     position = @schedule.position(try @hits.first()) else panic("an evicted thread has no hit")
     _ = @hits.remove(0)
@@ -631,20 +694,36 @@ pub Coordinator<S> is Safepoints<S> {
   }
 
   fn begin_step(edit self, id: ThreadId, polls: PollCount) fails StepRefused uses Clock, tasks {
-    if @hold is none { fail StepRefused.no_hold }
+    claim fails == ((old self).standstill() is none)
+    claim if succeeds { @step?.reached == 0 and @step?.wanted == polls }
+    claim every other: ThreadId {
+      other == id or @may_move(other) == (old self).may_move(other)
+    }
+
+    claim @schedule.keeps_halts_except(@key, old @schedule)
+
+    if not @hold.is_on { fail StepRefused.no_hold }
     if @standstill() is none { fail StepRefused.still_stopping }
 
     @step = Stepping { thread: id, wanted: polls }
     position = @schedule.position(id) else return @forget_thread(id)
     if @try_to_end_step(position) { return }
 
-    if edit @hold is some(hold) { hold.moving.add(id) }
+    @hold.moving.add(id)
     if @schedule.end_suspension(position, @key) is some(next) { @announce(position, next) }
     @wake_next_sweep()
   }
 
   // Returns whether the thread may go past this poll.
   fn count_poll(edit self, id: ThreadId) -> Bool {
+    // Each poll counts once, and the thread may go past every one but the last.
+    claim if old @step is some(step) and step.thread == id and step.reached < step.wanted {
+      @step == Stepping { ..step, reached: step.reached + 1 }
+        and result == (step.reached + 1 < step.wanted)
+    } else {
+      @step == old @step and not result
+    }
+
     edit step = @step else return false
     if step.thread != id or step.reached >= step.wanted { return false }
 
@@ -656,6 +735,16 @@ pub Coordinator<S> is Safepoints<S> {
 
   // Gives the step up if it isn't over.
   fn end_step(edit self) -> Step fails DebugCanceled uses Clock, tasks {
+    // It takes its thread's hit off the list just if it reports that.
+    claim if succeeds and result.end == :breakpoint {
+      @hits == (old @hits).filter(id => id != (old @step)?.thread)
+    } else {
+      @hits == old @hits
+    }
+
+    claim if succeeds { result.polls == (old @step)?.reached }
+    claim @step is none
+
     step = @step.take() else panic("only its own debugger ends a step")
     if step.end is some(end) {
       if end == :breakpoint { @drop_hit(step.thread) }
@@ -673,7 +762,7 @@ pub Coordinator<S> is Departures {
 
   // Returns the thread's lease, if it had one. A state that was parked under that is dropped.
   fn detach(edit self, id: ThreadId) -> Size? uses Clock, tasks {
-    claim @schedule.stops_only(id, old @schedule)
+    claim @schedule.stops_only(id, old @schedule) and @keeps_hits(old @hits, id)
 
     lease = @leases.of_thread(id)
     if lease is some(number) { _ = @lanes[number % lane_count].close(number) }
@@ -708,12 +797,22 @@ pub Coordinator<S> is Departures {
       }
     }
 
+    claim if request != @key and (old self).is_hold_kept() { @is_hold_kept() }
+
     position = @schedule.position(id) else return
     if @schedule.end_suspension(position, request) is some(next) { @announce(position, next) }
     @wake_next_sweep()
   }
 
   fn detach_debugger(edit self, key: tasks.Notify) uses Clock, tasks {
+    claim if old @debugger == key {
+      @debugger is none and @hits.is_empty() and @step is none and @has_ended_hold(old @hold)
+    } else {
+      identical(self, old self)
+    }
+
+    claim @schedule.keeps_halts_except(@key, old @schedule)
+
     if @debugger != key { return }
 
     @debugger = none
@@ -721,6 +820,19 @@ pub Coordinator<S> is Departures {
     @step = none
     @end_hold()
   }
+}
+
+// Puts the claimant in a thread's line, unless it's there already.
+inline fn Coordinator.line_up(edit self, position: Int, claimant: Holder) {
+  claim @schedule.has_threads_of(old @schedule) and @schedule.owes_as(old @schedule, claimant)
+
+  if not @schedule.custody(position).has(claimant)
+      and @schedule.join_line(position, claimant) is some(holder)
+      and holder != claimant {
+    @announce(position, holder)
+  }
+
+  @wake_next_sweep()
 }
 
 inline fn Coordinator.mark_lent(edit self, position: Int, is_lent: Bool) {
@@ -732,6 +844,9 @@ inline fn Coordinator.mark_lent(edit self, position: Int, is_lent: Bool) {
 }
 
 inline fn Coordinator.put_back(edit self, position: Int, holder: Holder, edit state: S) {
+  claim @ends_only_lease(@schedule.id_at(position), old @leases)
+  claim holder == :thread or @leases.current == (old @leases).current
+
   @mark_lent(position, false)
   @berths.exchange(@schedule, position, edit state)
   if holder == :thread {
@@ -742,6 +857,11 @@ inline fn Coordinator.put_back(edit self, position: Int, holder: Holder, edit st
 
 // Whether anyone is waiting for a running thread, which has caught up with the broadcasts.
 fn Coordinator.is_awaited(self, position: Int) -> Bool {
+  claim if 0 <= position < @schedule.size() and @schedule.is_caught_up(position) {
+    id = @schedule.id_at(position)
+    result or not @schedule.is_running(id) or @schedule.is_unwanted(id)
+  }
+
   custody = @schedule.custody(position)
   not custody.line.is_empty() or not custody.suspensions.is_empty() or @is_wanted_by_hold(position)
 }
@@ -765,7 +885,7 @@ fn Coordinator.offer_lane(edit self, position: Int) -> Size? {
   }
 
   // A thread that's being stepped has no lane, since a call has to end its step.
-  if @leases.current.size == lane_count or @hold is not none { return none }
+  if @leases.current.size == lane_count or @hold.is_on { return none }
 
   @catch_up(position)
   if @is_awaited(position) { return none }
@@ -803,7 +923,7 @@ fn Coordinator.take_back(edit self, position: Int, claimant: Holder) {
 
 // Removes a thread, unless a requester is at work on its state. A full stop has to wait for that.
 fn Coordinator.dismiss(edit self, id: ThreadId) {
-  claim @schedule.stops_only(id, old @schedule)
+  claim @schedule.stops_only(id, old @schedule) and @keeps_hits(old @hits, id)
 
   position = @schedule.position(id) else return
   if @members[position].is_lent and @schedule.custody(position).holder != :thread {
@@ -857,7 +977,9 @@ fn Coordinator.remove(edit self, position: Int) {
   @schedule.remove(position)
   @lent -= Int(@members.swap_remove(position).is_lent)
   @note_stop(from_request: not was_running)
+  prove @hits == old @hits and @schedule.position(id) is none
   @forget_thread(id)
+  prove @keeps_hits(old @hits, none)
   @stop_awaiting(id, from_request: not was_running)
   _ = @stall_times.swap_remove(id)
   @wake_next_sweep()
@@ -886,6 +1008,11 @@ fn Coordinator.end_turn(edit self, position: Int, claimant: Holder) {
     not @schedule.is_running(@schedule.id_at(position))
   } else {
     @schedule.keeps_runners_of(old @schedule)
+  }
+
+  claim if claimant == :thread {
+    id = @schedule.id_at(position)
+    @is_held_if_done(id) and not @schedule.is_due_to_run(id)
   }
 
   if claimant == :thread { @note_slowest(position) }

@@ -31,6 +31,7 @@ pub type Countdown {
   pub readonly is_cut_short: Bool = false,
   pub readonly is_stepped: Bool = false,
 }
+  claim @left <= @length - offset(@is_stepped)
 
 // Nothing is known about the interpreter's speed yet, so the first poll looks at the clock.
 pub fn Countdown.new(options: Options, now: MonotonicTime) -> Countdown {
@@ -39,14 +40,16 @@ pub fn Countdown.new(options: Options, now: MonotonicTime) -> Countdown {
 
 // Counts `cost` polls, and returns true if it's time to check in, or the thread is being stepped.
 pub inline fn Countdown.tick(edit self, cost: u32) -> Bool {
+  claim if @is_stepped { result }
+
   @left -= Int(cost)
   @left <= 0
 }
 
-pub fn Countdown.has_run_out(self) -> Bool { @left + @offset() <= 0 }
+pub fn Countdown.has_run_out(self) -> Bool { @left + offset(@is_stepped) <= 0 }
 
-fn Countdown.offset(self) -> Int {
-  if @is_stepped { step_offset } else { 0 }
+fn offset(is_stepped: Bool) -> Int {
+  if is_stepped { step_offset } else { 0 }
 }
 
 // Polls are much slower in a step, so the pace is found afresh.
@@ -55,7 +58,7 @@ pub inline fn Countdown.set_stepped(edit self, is_stepped: Bool) {
 
   @is_stepped = is_stepped
   @length = 1
-  @left = 1 - @offset()
+  @left = 1 - offset(@is_stepped)
 }
 
 // Doubles a countdown that has run out, if it was so quick that twice as many polls still fit
@@ -71,7 +74,7 @@ pub fn Countdown.extend(edit self, now: MonotonicTime) -> Bool {
   }
 
   if @is_cut_short or 2 * @length > @options.max_countdown { return false }
-  if @left + @offset() + @length <= 0 { return false }
+  if @left + offset(@is_stepped) + @length <= 0 { return false }
   if 2 * check_ins_per_target * (now - @started).micros() >= @options.pause_target.micros() {
     return false
   }
@@ -84,17 +87,18 @@ pub fn Countdown.extend(edit self, now: MonotonicTime) -> Bool {
 // Begins the next countdown, with a length that suits the pace of the one that has just run out.
 pub fn Countdown.restart(edit self, now: MonotonicTime) {
   if not @is_cut_short {
-    @length = next_length(@length, Size(@length - @left - @offset()), now - @started, @options)
+    @length =
+      next_length(@length, Size(@length - @left - offset(@is_stepped)), now - @started, @options)
   }
 
   @is_cut_short = false
-  @left = @length - @offset()
+  @left = @length - offset(@is_stepped)
   @started = now
 }
 
 // Makes the next poll check in. That says nothing about the pace, so the length stays as it is.
 pub fn Countdown.cut_short(edit self) {
-  @left = -@offset()
+  @left = -offset(@is_stepped)
   @is_cut_short = true
 }
 

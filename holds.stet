@@ -4,22 +4,91 @@
 // no state, and no other request waits for it.
 part of safepoints
 
-// `moving` has the threads that the hold hasn't suspended, and it's in force when there are none.
-type Hold { pause: Pause, moving: Set<ThreadId>, last_stop: MonotonicTime }
+// The latest hold. `moving` has the threads that it hasn't suspended, and it's in force when there
+// are none.
+type Hold {
+  is_on: Bool = false,
+  moving: Set<ThreadId> = Set(),
+  pause: Pause = Pause { number: 0, began: MonotonicTime.distant_past() },
+  last_stop: MonotonicTime = MonotonicTime.distant_past(),
+}
+
+// Whether there's no hold, or it has yet to stop a thread, or has let that take a step.
+spec fn Coordinator.may_move(self, id: ThreadId) -> Bool { not @hold.is_on or @hold.moving.has(id) }
+
+spec fn Coordinator.is_hold_kept(self) -> Bool {
+  every id: ThreadId { @may_move(id) or @schedule.is_halted(id, @key) }
+}
+
+spec fn Coordinator.keeps_hold_of(self, before: Hold) -> Bool {
+  if before.is_on {
+    @hold.is_on and every id: ThreadId { before.moving.has(id) or not @hold.moving.has(id) }
+  }
+}
+
+spec fn Coordinator.are_hits_held(self) -> Bool {
+  every id in @hits { not @may_move(id) }
+}
+
+// Whether the hits are the same, apart from those of threads that have gone, or of `dropped`.
+spec fn Coordinator.keeps_hits(self, before: [ThreadId], dropped: ThreadId?) -> Bool {
+  every id: ThreadId {
+    if @hits.has(id) {
+      before.has(id)
+    } else {
+      not before.has(id) or id == dropped or @schedule.position(id) is none
+    }
+  }
+}
+
+// Whether any hold has stopped a thread that's at a hit, or at a step's last poll.
+spec fn Coordinator.is_held_if_done(self, id: ThreadId) -> Bool {
+  is_done = @hits.has(id) or (@step is some(step) and step.reached == step.wanted)
+  if is_done { not @hold.moving.has(id) }
+}
+
+// Whether there's no hold now, and any that there was has left no thread suspended.
+spec fn Coordinator.has_ended_hold(self, before: Hold) -> Bool {
+  not @hold.is_on and (not before.is_on or @schedule.has_no_suspension_by(@key))
+}
 
 fn Coordinator.begin_hold(edit self) {
+  claim @hold.is_on and @is_hold_kept()
+
+  // It takes no state from anyone, and only waits for a thread that has its own, or is in line.
+  claim @schedule.has_runners_of(old @schedule)
+  claim every id: ThreadId {
+    if @hold.moving.has(id) { (old @schedule).is_due_to_run(id) }
+  }
+
+  moving = @threads_to_await()
+  @schedule.suspend_all_but(moving, @key)
   pause = @new_pause()
-  var moving = Set<ThreadId>()
+  @hold = Hold { is_on: true, moving, pause, last_stop: pause.began }
+  @note_standstill()
+}
+
+fn Coordinator.threads_to_await(self) -> Set<ThreadId> {
+  claim every id: ThreadId {
+    if result.has(id) { @schedule.is_due_to_run(id) } else { not @schedule.is_running(id) }
+  }
+
+  var awaited = Set<ThreadId>()
   for position in 0..@schedule.size() {
+    invariant every id: ThreadId {
+      if awaited.has(id) { @schedule.is_due_to_run(id) }
+    }
+
+    invariant every at in 0..position {
+      @schedule.custody(at).holder != :thread or awaited.has(@schedule.id_at(at))
+    }
+
     if @schedule.custody(position).holder == :thread or @is_owed_turn(position) {
-      moving.add(@schedule.id_at(position))
-    } else {
-      @schedule.suspend(position, @key)
+      awaited.add(@schedule.id_at(position))
     }
   }
 
-  @hold = Hold { pause, moving, last_stop: pause.began }
-  @note_standstill()
+  awaited
 }
 
 // Whether the last resume let a thread go, and it's still waiting behind a request. If each hold
@@ -30,27 +99,18 @@ fn Coordinator.is_owed_turn(self, position: Int) -> Bool {
 }
 
 fn Coordinator.end_hold(edit self) {
-  if @hold.take() is none { return }
+  claim @has_ended_hold(old @hold) and @schedule.keeps_halts_except(@key, old @schedule)
 
-  var handovers = List<Handover>()
-  for position in 0..@schedule.size() {
-    @members[position].is_resumed = @members[position].is_ready
-    if @schedule.end_suspension(position, @key) is some(to) {
-      handovers.push(Handover { position, to })
-    }
-  }
+  if not @hold.is_on { return }
 
-  @announce_all(handovers)
+  @hold = Hold {}
+  for edit member in @members { member.is_resumed = member.is_ready }
+  @announce_all(@schedule.end_suspensions(@key))
   @wake_next_sweep()
 }
 
-// Whether a hold has yet to suspend a thread.
-fn Coordinator.is_moving(self, position: Int) -> Bool {
-  @hold is some(hold) and hold.moving.has(@schedule.id_at(position))
-}
-
 inline fn Coordinator.is_wanted_by_hold(self, position: Int) -> Bool {
-  @hold is not none and not @is_stepping(@schedule.id_at(position))
+  @hold.is_on and not @is_stepping(@schedule.id_at(position))
 }
 
 // The debugger may be too busy to pass over a thread that stalls, so that does it when it asks.
@@ -61,10 +121,20 @@ inline fn Coordinator.has_stalled_in_hold(self, position: Int) -> Bool {
 }
 
 // Has to follow anything that ends a thread's turn, or may keep it from its next.
-inline fn Coordinator.hold_if_stopped(edit self, position: Int) {
-  if not @is_moving(position) or @schedule.custody(position).holder == :thread { return }
+fn Coordinator.hold_if_stopped(edit self, position: Int) {
+  claim @schedule.has_threads_of(old @schedule) and @schedule.has_actions_of(old @schedule)
+  claim @schedule.has_runners_of(old @schedule)
+  claim every id: ThreadId {
+    @schedule.is_due_to_run(id) == (old @schedule).is_due_to_run(id)
+  }
+
+  claim if 0 <= position < @schedule.size()
+      and not @schedule.is_running(@schedule.id_at(position)) {
+    @is_held_if_done(@schedule.id_at(position))
+  }
 
   id = @schedule.id_at(position)
+  if not @hold.moving.has(id) or @schedule.custody(position).holder == :thread { return }
   if @is_stepping(id) and not @try_to_end_step(position) { return }
 
   @schedule.suspend(position, @key)
@@ -74,12 +144,15 @@ inline fn Coordinator.hold_if_stopped(edit self, position: Int) {
 
 // `from_request` says that the thread was still waiting behind a request.
 fn Coordinator.stop_awaiting(edit self, id: ThreadId, from_request: Bool) {
-  edit hold = @hold else return
-  if not hold.moving.swap_remove(id) { return }
+  claim every other: ThreadId {
+    @hold.moving.has(other) == (other != id and (old @hold).moving.has(other))
+  }
+
+  if not @hold.moving.swap_remove(id) { return }
 
   // A thread stops when it stalls, however much later it's passed over.
   now = Clock.monotonic()
-  hold.last_stop = max(hold.last_stop, min(now, @stall_times.get(id) else now))
+  @hold.last_stop = max(@hold.last_stop, min(now, @stall_times.get(id) else now))
   @note_standstill(from_request)
 }
 
@@ -87,6 +160,8 @@ fn Coordinator.drop_hit(edit self, id: ThreadId) { @hits.retain(other => other !
 
 // Drops the hit of a thread that has gone, even one that its step was about to report.
 fn Coordinator.forget_thread(edit self, id: ThreadId) {
+  claim every other: ThreadId { @hits.has(other) == (other != id and (old @hits).has(other)) }
+
   @drop_hit(id)
   if edit @step is some(step) and step.thread == id and step.end is none | some(:breakpoint) {
     step.end = :thread_ended
@@ -95,11 +170,10 @@ fn Coordinator.forget_thread(edit self, id: ThreadId) {
 
 // Tells the debugger if every thread has stopped.
 fn Coordinator.note_standstill(edit self, from_request: Bool = false) {
-  edit hold = @hold else return
-  if not hold.moving.is_empty() { return }
+  if not @hold.moving.is_empty() { return }
 
-  if hold.pause.report is none {
-    hold.pause.write_report(hold.last_stop, 1, @options.pause_target, from_request)
+  if @hold.pause.report is none {
+    @hold.pause.write_report(@hold.last_stop, 1, @options.pause_target, from_request)
   }
 
   @wake_debugger()

@@ -62,7 +62,7 @@ pub type Schedule {
   claim every pub method except [remove, leave] { @keeps_runners_of(old self) }
 
   // A suspended thread stays stopped.
-  claim every pub method except [add, end_suspension] { @keeps_halts_of(old self) }
+  claim every pub method except [add, end_suspension, end_suspensions] { @keeps_halts_of(old self) }
 
 pub data Handover { position: Int, to: Holder }
 
@@ -165,9 +165,44 @@ pub fn Schedule.remove(edit self, position: Int) {
 }
 
 pub fn Schedule.suspend(edit self, position: Int, request: tasks.Notify) {
-  claim @is_stopped() == (old self).is_stopped()
+  claim @is_stopped() == (old self).is_stopped() and @has_runners_of(old self)
+  claim if 0 <= position < @size() { @has_suspension(@id_at(position), request) }
 
   @seats.value_at(position).custody.suspend(request)
+}
+
+pub fn Schedule.suspend_all_but(edit self, left_out: Set<ThreadId>, request: tasks.Notify) {
+  claim @is_stopped() == (old self).is_stopped() and @has_runners_of(old self)
+  claim every id: ThreadId { left_out.has(id) or @has_suspension(id, request) }
+
+  for position in 0..@size() {
+    invariant @has_threads_of(old self) and @has_actions_of(old self)
+    invariant @has_runners_of(old self) and @keeps_halts_of(old self)
+    invariant @is_stopped() == (old self).is_stopped()
+    invariant every at in 0..position {
+      left_out.has(@id_at(at)) or @has_suspension(@id_at(at), request)
+    }
+
+    if not left_out.has(@id_at(position)) { @suspend(position, request) }
+  }
+}
+
+// Ends a request's suspension of every thread.
+pub fn Schedule.end_suspensions(edit self, request: tasks.Notify) -> List<Handover> {
+  claim @has_no_suspension_by(request) and @keeps_halts_except(request, old self)
+  claim @is_stopped() == (old self).is_stopped()
+
+  var handovers = List<Handover>()
+  for position in 0..@size() {
+    invariant @has_threads_of(old self) and @has_actions_of(old self)
+    invariant @keeps_runners_of(old self) and @keeps_halts_except(request, old self)
+    invariant @is_stopped() == (old self).is_stopped()
+    invariant every at in 0..position { not @custody(at).suspensions.has(request) }
+
+    if @end_suspension(position, request) is some(to) { handovers.push(Handover { position, to }) }
+  }
+
+  handovers
 }
 
 // Has an action wait for the state of every thread that there is now.
@@ -211,8 +246,14 @@ pub fn Schedule.catch_up(edit self, position: Int, last: Holder? = none) -> Hold
 }
 
 pub fn Schedule.end_suspension(edit self, position: Int, request: tasks.Notify) -> Holder? {
+  claim @keeps_halts_except(request, old self)
   claim every id: ThreadId {
-    every other: tasks.Notify { other == request or @keeps_halt(old self, id, other) }
+    @position(id) == position or @keeps_halt(old self, id, request)
+  }
+
+  claim every at in 0..@size() {
+    @custody(at).suspensions.has(request)
+      == (at != position and (old self).custody(at).suspensions.has(request))
   }
 
   claim if (old self).is_stopped() { @is_stopped() and result is none } else { not @is_stopped() }
@@ -246,7 +287,7 @@ pub fn Schedule.leave(edit self, position: Int, claimant: Holder) -> Holder? {
   require claimant != :pause
   claim every id: ThreadId {
     if claimant == :thread and id == @id_at(position) {
-      not @is_running(id)
+      not @is_running(id) and not @is_due_to_run(id)
     } else if (old self).is_running(id) {
       @is_running(id)
     }
@@ -441,6 +482,11 @@ pub spec fn Schedule.is_running(self, id: ThreadId) -> Bool {
   @seats.get(id) is some(seat) and seat.custody.holder == :thread
 }
 
+// Whether it's running, or is in line to.
+pub spec fn Schedule.is_due_to_run(self, id: ThreadId) -> Bool {
+  @seats.get(id) is some(seat) and seat.custody.has(:thread)
+}
+
 // Whether a thread is running, and no request is waiting for it.
 pub spec fn Schedule.is_unwanted(self, id: ThreadId) -> Bool {
   @is_running(id)
@@ -461,6 +507,10 @@ pub spec fn Schedule.keeps_runners_of(self, before: Schedule) -> Bool {
   every id: ThreadId {
     if before.is_running(id) { @is_running(id) }
   }
+}
+
+pub spec fn Schedule.has_runners_of(self, other: Schedule) -> Bool {
+  every id: ThreadId { @is_running(id) == other.is_running(id) }
 }
 
 // Whether every thread that was running still is, apart from one.
@@ -497,4 +547,14 @@ pub spec fn Schedule.keeps_halts_of(self, before: Schedule) -> Bool {
   every id: ThreadId {
     every request: tasks.Notify { @keeps_halt(before, id, request) }
   }
+}
+
+pub spec fn Schedule.keeps_halts_except(self, ended: tasks.Notify, before: Schedule) -> Bool {
+  every id: ThreadId {
+    every request: tasks.Notify { request == ended or @keeps_halt(before, id, request) }
+  }
+}
+
+pub spec fn Schedule.has_no_suspension_by(self, request: tasks.Notify) -> Bool {
+  every at in 0..@size() { not @custody(at).suspensions.has(request) }
 }

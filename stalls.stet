@@ -71,8 +71,8 @@ fn Coordinator.wake_thread(edit self, position: Int) {
     @announce_turn()
   }
 
-  if edit @hold is some(hold) and hold.pause.report is none {
-    hold.pause.last_wake = now - hold.pause.began
+  if @hold.is_on and @hold.pause.report is none {
+    @hold.pause.last_wake = now - @hold.pause.began
     @wake_debugger()
   }
 }
@@ -124,7 +124,10 @@ fn Coordinator.pass_over_thread(edit self, position: Int, now: MonotonicTime) {
   @catch_up(position)
   keeps_place = @members[position].stalls.count > 0 and @is_awaited(position)
   @end_turn(position, :thread)
+  prove @schedule.owes_as(old @schedule, none)
+  spec passed = @schedule
   if keeps_place { _ = @schedule.join_line(position, :thread) }
+  prove @schedule.owes_as(passed, none)
   @wake_next_sweep()
 
   _ = @stall_times.swap_remove(@schedule.id_at(position))

@@ -50,6 +50,11 @@ inline fn Coordinator.is_stepping(self, id: ThreadId) -> Bool {
 
 // Ends the step if its thread, which isn't running, can go no further. Returns whether it has.
 fn Coordinator.try_to_end_step(edit self, position: Int) -> Bool {
+  claim if old @step is some(before)
+      and (@hits.has(before.thread) or before.reached == before.wanted) {
+    result
+  }
+
   edit step = @step else panic("a thread is being stepped")
   member = @members[position]
   step.end = if member.has_gone {

@@ -148,8 +148,8 @@ fn Coordinator.note_slowest(edit self, position: Int) {
     @pause.note_slowest(@schedule.id_at(position), @members[position], @options.pause_target)
   }
 
-  if edit @hold is some(hold) {
-    hold.pause.note_slowest(@schedule.id_at(position), @members[position], @options.pause_target)
+  if @hold.is_on {
+    @hold.pause.note_slowest(@schedule.id_at(position), @members[position], @options.pause_target)
   }
 }
 
