@@ -1,4 +1,4 @@
-// Times polls, blocking calls and requests on real threads.
+// Times polls, blocking calls, breakpoints and requests on real threads.
 
 import cores
 import safepoints { Coordinator, Departures, Outside, Safepoints, State, Thread }
@@ -48,6 +48,8 @@ fn time_threads(count: Int) {
         edit worker,
         (edit thread) => thread.blocking(() => {}),
       )
+
+      time_each("a breakpoint", 1_000_000, edit worker, (edit thread) => thread.breakpoint())
     }))
   }
 }
@@ -101,6 +103,13 @@ fn time_requests(workers: Int, per_core: Int, rounds: Int, sleepers: Int) {
         }))
 
         print_spread("an action", () => time_of(() => { _ = Outside<Machine>.ask_all(()) }))
+        Outside<Machine>.debug(
+          (edit debugger) => print_spread("a hold and a resume", () => time_of(() => {
+            _ = debugger.hold()
+            _ = debugger.resume()
+          }))
+        )
+
         _ = Outside<Machine>.stop_all((edit stopped) => {
           for edit thread in stopped { thread.state.is_done = true }
         })
