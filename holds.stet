@@ -61,9 +61,9 @@ fn Coordinator.begin_hold(edit self) {
     if @hold.moving.has(id) { (old @schedule).is_due_to_run(id) }
   }
 
+  pause = @new_pause()
   moving = @threads_to_await()
   @schedule.suspend_all_but(moving, @key)
-  pause = @new_pause()
   @hold = Hold { is_on: true, moving, pause, last_stop: pause.began }
   @note_standstill()
 }
