@@ -1,6 +1,6 @@
 # safepoints
 
-A coordinator that brings interpreter threads to safe stopping places, singly or all together, without waiting for those that are blocked in outside calls. Use it to inspect stacks or replace code in a language of your own.
+A coordinator that brings interpreter threads to safe stopping places, singly or all together, without waiting for those that are blocked in outside calls. Use it to inspect stacks, replace code or write a debugger for a language of your own.
 
 A thread owns its interpreter state while it runs, and leaves it with the coordinator whenever it stops or blocks. Requesters borrow it from there, so they can't touch a state that's in use.
 
@@ -56,13 +56,14 @@ fn main() {
 
 Use a `StripedCoordinator` if your state and its answers can be copied, though it makes no extra copies. A `Coordinator` takes any state, such as one that holds a file. It's only slower when several cores make quick blocking calls at once, since those then share a lock.
 
-demo/main.stet is a debugger for a tiny language: `stet build demo/main.stet -o tmp/demo && tmp/demo`.
+demo/main.stet is a debugger for a tiny language, which samples stacks, stops at a breakpoint, steps and replaces code: `stet build demo/main.stet -o tmp/demo && tmp/demo`.
 
 | A thread calls | To |
 |-|-|
 | `run_thread(name, state, interpret)` | Be an interpreter thread for the length of `interpret`. It can have a core to itself, or be one task of many. |
 | `thread.poll()` | Mark a safe place. `poll(cost: n)` counts as n polls, for a slow step. |
 | `thread.blocking(call)` | Make a call that may block. Afterward it waits until it may run. |
+| `thread.breakpoint()` | Mark a safe place that isn't a poll, and stop there if a debugger is attached. |
 
 | A requester calls | To |
 |-|-|
@@ -70,6 +71,7 @@ demo/main.stet is a debugger for a tiny language: `stet build demo/main.stet -o 
 | `ask_all(action)` | Have each thread `perform` an action once, with no pause. The requester does it for those that are blocked or stopped. |
 | `visit(id, work)` | Stop one thread, and see or change its state. |
 | `suspend(id, meanwhile)` | Keep one thread stopped while `meanwhile` waits, or makes other requests. |
+| `debug(session)` | Be the debugger for the length of `session`, which may wait. Only `Outside` has this. |
 
 - **Interpreter code makes requests through its thread,** as in `thread.stop_all(…)`. Any other task uses `Outside<Machine>`. Interpreter code that used `Outside` would wait for itself.
 - **`work` and `perform` can't wait,** and the compiler enforces that. So they can't deadlock by making another request.
@@ -81,10 +83,44 @@ demo/main.stet is a debugger for a tiny language: `stet build demo/main.stet -o 
 - **Have a thread load shared code inside `run_thread`.** What it copied earlier may have missed a replacement.
 - **Inside `tasks.isolated` or a worker,** Stet copies a state each time that it changes hands, which is about once a millisecond even with no requests. Keep its large parts in a `Frozen` there. The same goes for the states that a requester there borrows, which count against its memory limit.
 
+## Debugging
+A debugger *holds* the program: every thread stops, as for a full stop, but stays stopped for as long as the user thinks. That includes threads that are born or return from calls meanwhile.
+
+```stet
+Outside<Machine>.debug((edit debugger) => {
+  hit = debugger.wait()  // Some thread calls thread.breakpoint().
+  step = debugger.step(hit.thread.id, 10)
+  steps = Outside<Machine>.visit(hit.thread.id, machine => machine.steps)
+  Console.print("{hit.thread.name} ran for {step.polls} polls, and has taken {steps} steps")
+
+  while debugger.resume() == :hit_unreported {
+    Console.print("{debugger.wait().thread.name} is at a breakpoint too")
+  }
+})
+```
+
+| The debugger calls | To |
+|-|-|
+| `hold()` | Hold the program, and get a `Report` once every thread has stopped. If there's a hold already, it only waits for that. |
+| `wait()` | Wait for a *hit*, which is a breakpoint that's reached while a debugger is attached. A hit begins a hold by itself. Once every thread has stopped, this returns the oldest unreported hit's thread, and the hold's report. |
+| `step(id, n)` | Let one thread run to its nth next poll, whatever the polls cost. It returns how many were reached, and why it ended: `:last_poll`, or early with `:breakpoint`, `:suspended`, `:in_call` or `:thread_ended`. It's refused unless there's a hold and every thread has stopped. |
+| `resume()` | End any hold. If a hit is unreported, nothing moves, and it returns `:hit_unreported`. |
+
+- **There's one debugger at a time,** and a second fails with `AlreadyDebugged`. However `session` ends, even by a cancel or a panic, any hold ends and unreported hits are dropped.
+- **Other requests work as usual during a hold or a step.** Read stacks by `ask_all`, set a variable by `visit`, and replace code by `stop_all`. A suspension outlasts a resume, and a hold outlasts a suspension.
+- **Each hit is reported once,** by a wait, or by a step that ends with `:breakpoint`.
+- **`hold`, `wait` and `step` take a `timeout`,** and fail with `DebugCanceled`, which names the threads that they were waiting to stop. A hold that's given up is undone, but an earlier hold or a hit's stays. A step that's given up stops its thread by the next poll.
+- **A debugger does one thing at a time.** To let the user interrupt a wait or a step, cancel it, as with `tasks.cancel_when`, and then call `hold`.
+- **A canceled thread is still evicted** after 5 s in a hold, and its hit is dropped. The hold stays until a resume, so if threads can be evicted, give `wait` a timeout, and resume after it.
+
 ## Speed
 `new(Options { pause_target: 1ms })` sets the target. A poll only counts down, and each thread tunes its count so that it checks in with the coordinator four times per target, or more often if its polls are very fast. A thread whose polls suddenly slow down can miss the target each time that they do, by up to `max_countdown` slow polls, so pass a `cost` or lower that option. So can one that isn't given a CPU. The report says when that happens.
 
 A thread that keeps stalling is favored until it has run, so that a stream of requests can't starve it. Each request in the stream may then wait for it afresh, usually for half the target, and at least 0.5 ms. After slow visits, actions or suspensions, the wait can grow to twice as long as those held it, and it's also longer after a pause that woke thousands. A report gives its wait for stalled threads as `time_for_stalled`.
+
+Threads on a very crowded core advance slowly under a stream of requests or hits, since those don't wait for them all. Under back-to-back full stops, each of 2,000 threads on one core took a step every 100 ms or so, but of 300,000, some took none in 3 s. Under a breakpoint that was hit over and over, each of 25,000 took a step in every second, but it took 7 s for all of 100,000 to do so.
+
+A debugger that's attached and idle slows nothing down. A poll takes about 30 ns during a step, since the coordinator counts each one. Unlike a full stop, a hold and a resume each go through all of the threads, and other requests wait for that, which takes about 10 ms for 300,000. A breakpoint asks the coordinator whether there's a debugger, so declare one only where the user has set it.
 
 A thread whose blocking calls keep returning within 10 µs is given one of 64 *lanes*, where it parks its state without touching the rest of the bookkeeping. Requesters fetch it from there. Threads that find every lane taken go through the coordinator's main lock.
 
@@ -96,9 +132,11 @@ bench/main.stet measured these on four cores, with a target of 1 ms:
 |-|-|
 | A poll | About 2.5 ns in an empty loop, and it adds under 1 ns to a step of 2 ns |
 | Entering and leaving a quick blocking call | 10 to 20 ns. If three threads do nothing else, 65 ns, or 0.2 µs with a `Coordinator` |
+| A breakpoint, with no debugger | 2 ns, or 0.1 µs if three threads do nothing else |
 | Stopping 3 running threads | A median of 0.04 to 0.17 ms, and under 0.3 ms 99% of the time |
 | Stopping 150 running threads on 3 cores | A median of 0.3 ms, and under 2 ms 99% of the time |
 | A whole full stop, or an action, with 10,000 blocked threads | A median of 0.2 ms, or 1.2 ms |
+| A hold and a resume, with 10,000 blocked threads | A median of 0.3 ms |
 
 bench/busy.stet is a busy interpreter, with three runners of a billion steps, 2,000 sleepers, 100,000 short threads and 300 requests a second. The runners' steps alone take about 2.2 s. The whole of it takes 2.5 s, or 3.3 s with a `Coordinator`, and peaks at 7.2 MB, of which about 4.4 MB is what any program with that many tasks takes.
 
@@ -107,7 +145,7 @@ The coordinator works in short steps, each under one lock, and its proofs hold f
 
 **Proved of full stops**
 - A full stop is in force exactly when the pause holds every thread's state. A request is lent the states only then, when no thread counts as running. It keeps its turn until it ends, whichever threads are born, return from calls or end, and whatever else is requested.
-- No thread or visit is lent a state during a full stop, and a thread that's born during a pause has its state taken.
+- No thread or visit is lent a state during a full stop, and a thread that's born during a pause or a hold has its state taken.
 - A thread that has been given its state counts as running until that's put back, or the thread ends or is evicted, or it's passed over as stalled. Only one that's listed as woken is passed over, and that changes no action that it owes and ends no suspension or full stop. A check-in only lets it run on if no request is waiting for it.
 - When requests are admitted to a pause, the first in the queue goes first, none is lost, every compatible one joins, and one that's `:alone` is alone. A shared request joins a shared pause that's still stopping.
 - Whenever a request is queued there's a pause, and no pause outlasts its requests. A pause gets its report in the very step that stops the last thread.
@@ -115,6 +153,13 @@ The coordinator works in short steps, each under one lock, and its proofs hold f
 **Proved of suspensions and turns**
 - A suspension is only said to have begun when its thread doesn't count as running. That thread isn't given its state back until the suspension ends, whatever other suspensions do.
 - A state that's given up goes to whoever has waited longest, apart from a suspended thread, and nobody else is left waiting for one that's free.
+
+**Proved of the debugger**
+- During a hold, each thread that it has stopped is suspended, and so isn't given its state. A hold's report or a hit is only given when that's every thread, and none counts as running. A hold takes no state from anyone.
+- Only a resume or the debugger's going away ends a hold, and only a step lets a stopped thread move, which is the one that it names. None of those ends another request's suspension.
+- A thread whose hit is unreported is held. A hit joins the end of the list, and stays listed until a wait or a step reports it, or its thread or the debugger goes. A wait takes the oldest.
+- A resume changes nothing if a hit is unreported. Otherwise it leaves no thread suspended by the hold, and nor does a debugger that goes away. A second debugger is refused.
+- A step is refused just when there's no hold in force. Its count only grows by one for each poll that its thread tells of, and the thread is told to stop at the nth and no sooner. When it then gives up its state, it's held. A stepped countdown sends every poll to be counted.
 
 **Proved of actions**
 - A request makes each thread owe the action once, apart from those that are already ending, and a thread that's born later doesn't owe it.
@@ -131,7 +176,7 @@ The coordinator works in short steps, each under one lock, and its proofs hold f
 **Proved of polling**
 - At the pace that was last measured, a new countdown is the longest that fits in a quarter of the target, though it's at least 1, and at most twice the last one and `max_countdown`. One is only doubled without a check-in if twice its time fits in that quarter, and never past `max_countdown`.
 
-**Checked at run time:** that a state is never lent twice, that a thread which has collected its state is never passed over, that both ports come from one coordinator, and that a requester only does an action for a sleeper whose turn with it has come.
+**Checked at run time:** that a state is never lent twice, that a thread which has collected its state is never passed over, that both ports come from one coordinator, that a debugger's calls go to its own, and that a requester only does an action for a sleeper whose turn with it has come.
 
 **Only tested**
 - That a `Thread` waits for its state before it goes on, and does the actions that it's handed.
@@ -140,7 +185,9 @@ The coordinator works in short steps, each under one lock, and its proofs hold f
 - That a full stop waits for a visit or an action whose thread has panicked or been evicted.
 - That a search finds every sleeper, and that `ask_all` returns when the last answer is in and no sooner.
 - That each thread gets its own state back, and that each lease is sent to the right lane. That includes all that a `StripedCoordinator` adds to a `Coordinator`.
+- That a `Thread` tells of each poll in a step and stops when it's told to, which reason a step gives for its end, and that the debugger's timeouts undo the right things.
+- That a hold comes into force, that no request waits for it, and that repeated hits starve nobody.
 - Timing the polls, and so meeting the pause target, and what the reports say.
 - Cleaning up after cancels, panics and limits.
 
-So "no thread runs during a full stop" and "each action happens exactly once" are proved of the coordinator's side, and tested as a whole. test/races.stet checks them with an independent witness, with both coordinators, in thousands of simulated orders and on real threads. The simulated races also cancel threads, and have threads and requesters panic. test/shared_cores.stet blocks real cores that threads share, and crowds them under streams of full stops. schedule.tests compares the bookkeeping with a plain version.
+So "no thread runs during a full stop or a hold", "each hit is reported exactly once" and "each action happens exactly once" are proved of the coordinator's side, and tested as a whole. test/races.stet checks them with an independent witness, with both coordinators, in thousands of simulated orders and on real threads. The simulated races also cancel threads, and have threads and requesters panic. test/shared_cores.stet blocks real cores that threads share, and crowds them under streams of full stops, and test/debugging.stet holds and steps threads on real cores. schedule.tests compares the bookkeeping with a plain version.
