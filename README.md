@@ -155,11 +155,11 @@ The coordinator works in short steps, each under one lock, and its proofs hold f
 - A state that's given up goes to whoever has waited longest, apart from a suspended thread, and nobody else is left waiting for one that's free.
 
 **Proved of the debugger**
-- During a hold, each thread that it has stopped is suspended, and so isn't given its state. A hold's report or a hit is only given when that's every thread, and none counts as running. A hold takes no state from anyone.
+- During a hold, each thread that it has stopped is suspended, and so isn't given its state. A hold's report or a hit is only given when that's every thread, and none counts as running.
 - Only a resume or the debugger's going away ends a hold, and only a step lets a stopped thread move, which is the one that it names. None of those ends another request's suspension.
-- A thread whose hit is unreported is held. A hit joins the end of the list, and stays listed until a wait or a step reports it, or its thread or the debugger goes. A wait takes the oldest.
+- A thread whose hit is unreported is held. A hit joins the end of the list, and stays listed until a wait or a step reports it, or its thread or the debugger goes. A wait takes the first in that list.
 - A resume changes nothing if a hit is unreported. Otherwise it leaves no thread suspended by the hold, and nor does a debugger that goes away. A second debugger is refused.
-- A step is refused just when there's no hold in force. Its count only grows by one for each poll that its thread tells of, and the thread is told to stop at the nth and no sooner. When it then gives up its state, it's held. A stepped countdown sends every poll to be counted.
+- A step is refused unless a hold is in force. Its count only grows by one for each poll that its thread tells of, and the thread is told to stop at the nth and no sooner. When it then gives up its state, it's held. A stepped countdown sends every poll to be counted.
 
 **Proved of actions**
 - A request makes each thread owe the action once, apart from those that are already ending, and a thread that's born later doesn't owe it.
@@ -186,7 +186,7 @@ The coordinator works in short steps, each under one lock, and its proofs hold f
 - That a search finds every sleeper, and that `ask_all` returns when the last answer is in and no sooner.
 - That each thread gets its own state back, and that each lease is sent to the right lane. That includes all that a `StripedCoordinator` adds to a `Coordinator`.
 - That a `Thread` tells of each poll in a step and stops when it's told to, which reason a step gives for its end, and that the debugger's timeouts undo the right things.
-- That a hold comes into force, that no request waits for it, and that repeated hits starve nobody.
+- That a hold comes into force, that hits keep their order, that no request waits for it, and that repeated hits starve nobody.
 - Timing the polls, and so meeting the pause target, and what the reports say.
 - Cleaning up after cancels, panics and limits.
 
