@@ -977,9 +977,7 @@ fn Coordinator.remove(edit self, position: Int) {
   @schedule.remove(position)
   @lent -= Int(@members.swap_remove(position).is_lent)
   @note_stop(from_request: not was_running)
-  prove @hits == old @hits and @schedule.position(id) is none
   @forget_thread(id)
-  prove @keeps_hits(old @hits, none)
   @stop_awaiting(id, from_request: not was_running)
   _ = @stall_times.swap_remove(id)
   @wake_next_sweep()

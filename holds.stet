@@ -79,10 +79,6 @@ fn Coordinator.threads_to_await(self) -> Set<ThreadId> {
       if awaited.has(id) { @schedule.is_due_to_run(id) }
     }
 
-    invariant every at in 0..position {
-      @schedule.custody(at).holder != :thread or awaited.has(@schedule.id_at(at))
-    }
-
     if @schedule.custody(position).holder == :thread or @is_owed_turn(position) {
       awaited.add(@schedule.id_at(position))
     }

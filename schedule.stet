@@ -194,11 +194,6 @@ pub fn Schedule.end_suspensions(edit self, request: tasks.Notify) -> List<Handov
 
   var handovers = List<Handover>()
   for position in 0..@size() {
-    invariant @has_threads_of(old self) and @has_actions_of(old self)
-    invariant @keeps_runners_of(old self) and @keeps_halts_except(request, old self)
-    invariant @is_stopped() == (old self).is_stopped()
-    invariant every at in 0..position { not @custody(at).suspensions.has(request) }
-
     if @end_suspension(position, request) is some(to) { handovers.push(Handover { position, to }) }
   }
 

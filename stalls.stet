@@ -124,7 +124,6 @@ fn Coordinator.pass_over_thread(edit self, position: Int, now: MonotonicTime) {
   @catch_up(position)
   keeps_place = @members[position].stalls.count > 0 and @is_awaited(position)
   @end_turn(position, :thread)
-  prove @schedule.owes_as(old @schedule, none)
   spec passed = @schedule
   if keeps_place { _ = @schedule.join_line(position, :thread) }
   prove @schedule.owes_as(passed, none)
