@@ -1,7 +1,8 @@
 # Notes
 
-## Open question
-- Should a hold end by itself if the only hit behind it is dropped, because that thread was evicted? Today it stays, since a hold lasts until the debugger resumes. So a debugger that then waits for a hit with no timeout waits for good, with the program held.
+## Open questions
+- What should an outside call or a request do inside a stretch? If the thread gave up its state, a requester would find the stretch half done (rule 13). If it kept it, requests would wait out the call (rule 4), and its own request would wait for itself (rule 6). So today `blocking` and the thread's requests panic there, before they do anything. A failure would be gentler, but would add to what every existing call can fail with.
+- Should rule 14 hold for stretches that suddenly get slower without polling more? Today a stretch's time is judged by its polls, so those can miss the target just as polls that suddenly slow down do. To notice at once, every stretch would have to read the clock or ask the coordinator, which costs far more than a few polls.
 
 ## Rules that must always hold
 1. No thread runs interpreter code during a full stop, even one that was just born or is returning from a call.
@@ -10,12 +11,15 @@
 4. No request waits for a thread that's blocked in an outside call. While the requesters' own cores are free, none waits out such a call, whichever threads share its core.
 5. Compatible waiting requests share one pause.
 6. Simultaneous requesters never deadlock, and no stream of full stops, actions or visits keeps a thread from running, however crowded its core is.
-7. Polling stays cheap, and a thread that has a CPU and polls steadily stops within the pause target.
+7. Polling stays cheap, and a thread that has a CPU and polls steadily, outside any stretch, stops within the pause target.
 8. A stalled thread loses nothing. Rules 1 to 3 hold for it, it runs no interpreter code in a visit, and it goes on with every edit that was made to its state.
-9. During a hold no thread runs interpreter code, even a newborn or one returning from a call, except the one being stepped, which never passes its nth poll.
+9. During a hold no thread runs interpreter code, even a newborn or one returning from a call, except the one being stepped, which never passes its nth poll. Polls inside a stretch don't count.
 10. Each hit that isn't dropped is reported exactly once, and its thread doesn't move before that.
 11. No other request waits for the debugger's user, and a debugger that goes away never leaves the program held.
 12. A breakpoint that's hit over and over starves no other thread.
+13. No requester finds a stretch half done. Until the outermost ends, its thread isn't stopped, and nobody else sees or changes its state.
+14. A thread that runs stretches back to back stops within the pause target, plus the rest of the stretch that it's then in.
+15. A hold stays until a resume, even if its only hit is dropped. Otherwise only its debugger ends it, by going away or by giving up the `hold` that began it.
 
 ## Other rules
 - A full stop can join a pause until the last thread has stopped. After that it waits for the next.
@@ -39,3 +43,7 @@
 - Each hold takes a pause number, and has one report, however often that's given. Its time ends when the last thread stopped or stalled, even if the debugger was busy then.
 - A step of n ends when the thread reaches its nth poll, not counting one that it's stopped in. If several reasons for its end apply, it gives the first of: ended or evicted, an unreported hit, the nth poll, a suspension, a call or a request.
 - A step that's given up names its thread, even a stalled one. Further steps are refused until that has stopped. A wait that's given up with no hit to report names nobody.
+- A poll inside a stretch never stops the thread, does an action, yields the core or fails for a cancel, and a breakpoint there does nothing. The end of the outermost stretch is a poll, where all of that happens but the hit. If that poll fails, the stretch's result is dropped.
+- A failure that leaves the outermost stretch ends it with no poll, and its edits stay. What was put off happens at the next poll, so a thread whose stretches all fail has to poll between them to be stopped.
+- Requests and holds wait for a stretch as for any running thread, with the same timeouts and reports.
+- An evicted thread can't begin a stretch. A canceled one can, and its 5 s run from the cancel, even during a stretch.
