@@ -23,6 +23,10 @@ pub fn check_in_interval(options: Options) -> Duration {
 // up, and no poll needs a second test.
 const step_offset = 1 << 32
 
+// While a thread `is_in_stretch`, `left` is kept higher by this much. So polls there count as usual
+// without using it up, and the first one after the stretch finds out if they would have.
+const stretch_credit = 1 << 48
+
 pub type Countdown {
   left: Int,
   length: Length,
@@ -30,8 +34,9 @@ pub type Countdown {
   options: Options,
   pub readonly is_cut_short: Bool = false,
   pub readonly is_stepped: Bool = false,
+  pub readonly is_in_stretch: Bool = false,
 }
-  claim @left <= @length - offset(@is_stepped)
+  claim @left <= @length - @offset()
 
 // Nothing is known about the interpreter's speed yet, so the first poll looks at the clock.
 pub fn Countdown.new(options: Options, now: MonotonicTime) -> Countdown {
@@ -39,17 +44,31 @@ pub fn Countdown.new(options: Options, now: MonotonicTime) -> Countdown {
 }
 
 // Counts `cost` polls, and returns true if it's time to check in, or the thread is being stepped.
+// In a stretch, it only does so when it's time to `renew_credit`.
 pub inline fn Countdown.tick(edit self, cost: u32) -> Bool {
-  claim if @is_stepped { result }
+  claim if @is_stepped and not @is_in_stretch { result }
 
   @left -= Int(cost)
   @left <= 0
 }
 
-pub fn Countdown.has_run_out(self) -> Bool { @left + offset(@is_stepped) <= 0 }
+pub fn Countdown.has_run_out(self) -> Bool { @left + @offset() <= 0 }
 
-fn offset(is_stepped: Bool) -> Int {
-  if is_stepped { step_offset } else { 0 }
+fn Countdown.offset(self) -> Int {
+  step_offset * Int(@is_stepped) - stretch_credit * Int(@is_in_stretch)
+}
+
+pub inline fn Countdown.set_in_stretch(edit self, is_in_stretch: Bool) {
+  @left += stretch_credit * (Int(is_in_stretch) - Int(@is_in_stretch))
+  @is_in_stretch = is_in_stretch
+}
+
+// Forgets half of a stretch's polls when they've used up its credit, so that no number of them can
+// overflow. The countdown has still run out.
+pub fn Countdown.renew_credit(edit self) {
+  require @is_in_stretch
+
+  @left = stretch_credit / 2
 }
 
 // Polls are much slower in a step, so the pace is found afresh.
@@ -58,7 +77,7 @@ pub inline fn Countdown.set_stepped(edit self, is_stepped: Bool) {
 
   @is_stepped = is_stepped
   @length = 1
-  @left = 1 - offset(@is_stepped)
+  @left = 1 - @offset()
 }
 
 // Doubles a countdown that has run out, if it was so quick that twice as many polls still fit
@@ -74,7 +93,7 @@ pub fn Countdown.extend(edit self, now: MonotonicTime) -> Bool {
   }
 
   if @is_cut_short or 2 * @length > @options.max_countdown { return false }
-  if @left + offset(@is_stepped) + @length <= 0 { return false }
+  if @left + @offset() + @length <= 0 { return false }
   if 2 * check_ins_per_target * (now - @started).micros() >= @options.pause_target.micros() {
     return false
   }
@@ -87,18 +106,17 @@ pub fn Countdown.extend(edit self, now: MonotonicTime) -> Bool {
 // Begins the next countdown, with a length that suits the pace of the one that has just run out.
 pub fn Countdown.restart(edit self, now: MonotonicTime) {
   if not @is_cut_short {
-    @length =
-      next_length(@length, Size(@length - @left - offset(@is_stepped)), now - @started, @options)
+    @length = next_length(@length, Size(@length - @left - @offset()), now - @started, @options)
   }
 
   @is_cut_short = false
-  @left = @length - offset(@is_stepped)
+  @left = @length - @offset()
   @started = now
 }
 
 // Makes the next poll check in. That says nothing about the pace, so the length stays as it is.
 pub fn Countdown.cut_short(edit self) {
-  @left = -offset(@is_stepped)
+  @left = -@offset()
   @is_cut_short = true
 }
 

@@ -115,3 +115,41 @@ test "a stepped countdown stops at every poll, and still runs out at the usual p
   pacer.countdown.set_stepped(false)
   expect List.filled_by(3, _ => pacer.run(1)) == [1, 2, 4]
 }
+
+// Makes `polls` polls in a stretch, none of which may check in.
+fn Pacer.stretch(edit self, polls: Int, nanos_per_poll: Int) {
+  @countdown.set_in_stretch(true)
+  for _ in 0..polls {
+    @nanos += nanos_per_poll
+    expect not @countdown.tick(1)
+  }
+
+  @countdown.set_in_stretch(false)
+}
+
+test "a stretch's polls count toward the next check-in, which waits for its end" {
+  polls = each(0, 100, 249, 250, 10_000)
+  var pacer = Pacer.new()
+  for _ in 0..20 { _ = pacer.run(1000) }
+  pacer.stretch(polls, 1000)
+  expect List.filled_by(2, _ => pacer.run(1000)) == [max(250 - polls, 1) * 1000, 250_000]
+}
+
+test "a countdown that's stepped or cut short waits for the end of a stretch too" {
+  var pacer = Pacer.new()
+  for _ in 0..20 { _ = pacer.run(1000) }
+  if each(false, true) { pacer.countdown.set_stepped(true) } else { pacer.countdown.cut_short() }
+  pacer.stretch(each(0, 10), 1000)
+  expect pacer.countdown.tick(1)
+}
+
+test "a stretch's costs don't overflow, however many there are" {
+  var pacer = Pacer.new()
+  pacer.countdown.set_in_stretch(true)
+  for _ in 0..(1 << 24) + (1 << 17) {
+    if pacer.countdown.tick(u32.max_value()) { pacer.countdown.renew_credit() }
+  }
+
+  pacer.countdown.set_in_stretch(false)
+  expect pacer.run(1000) == 1000
+}
