@@ -5,19 +5,6 @@ import sim
 
 with Safepoints, Departures = Coordinator<Machine>.new()
 
-// Once a millisecond until it's canceled, adds 1 to the thread's steps, calls `between` and polls.
-fn count_up<E>(edit thread: Thread<Machine>, between: fn(edit Thread<Machine>) fails E) {
-  while tasks.sleep(1ms) is :woke {
-    thread.state.steps += 1
-    between(edit thread)
-    thread.poll(cost: u32.max_value())
-  }
-}
-
-fn busy(name: Str) {
-  run_thread(name, Machine {}, (edit thread) => count_up(edit thread, _ => {}))
-}
-
 // Runs a thread that's busy after a call, which finds it in a lane if `has_lane`.
 fn busy_after_call(name: Str, time: Duration, has_lane: Bool = false) {
   run_thread(name, Machine {}, (edit thread) => {
@@ -26,14 +13,6 @@ fn busy_after_call(name: Str, time: Duration, has_lane: Bool = false) {
     count_up(edit thread, _ => {})
   })
 }
-
-// Runs `program` until `requests` ends.
-fn beside<E>(program: concurrent fn() fails Interrupted, requests: fn() fails E) {
-  sim.set_max_delay(0ms)
-  tasks.cancel_when(requests, () => program() catch _ {})
-}
-
-fn pass(time: Duration) { _ = tasks.sleep(time) }
 
 // Returns the threads that take a step in the next 20 ms.
 fn movers() -> List<Text> {

@@ -14,6 +14,7 @@ import ./schedule { Handover, Schedule }
 import ./stop_queue { Stop, StopQueue }
 
 part coordinator, striped, berths, threads, stops, actions, singles, stalls, debugger, holds, steps
+part stretches
 
 // What one thread of your interpreter keeps, such as its stack.
 pub trait State: Owned {

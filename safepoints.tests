@@ -1,10 +1,11 @@
 import runtime
 import sim
 
-// An interpreter whose only instruction adds one to `steps`.
-data Machine { steps: Int = 0 }
+// An interpreter whose only instruction adds one to `steps`. Its stretches add to `left` and then
+// to `right`.
+data Machine { steps: Int = 0, left: Int = 0, right: Int = 0 }
 
-type Action = add(Int) | crash | evict(ThreadId)
+type Action = add(Int) | compare | crash | evict(ThreadId)
 
 Machine is State {
   fn empty() -> Machine { Machine { steps: -1 } }
@@ -14,6 +15,8 @@ Machine is State {
       _ = Departures.detach(id)
       return 0
     }
+
+    if action is :compare { return @left - @right }
 
     :add(amount) = action else panic("a bug")
     @steps += amount
@@ -110,6 +113,27 @@ fn sleeping_thread(name: Str, time: Duration) -> Int {
     thread.state.steps
   })
 }
+
+// Once a millisecond until it's canceled, adds 1 to the thread's steps, calls `between` and polls.
+fn count_up<E>(edit thread: Thread<Machine>, between: fn(edit Thread<Machine>) fails E) {
+  while tasks.sleep(1ms) is :woke {
+    thread.state.steps += 1
+    between(edit thread)
+    thread.poll(cost: u32.max_value())
+  }
+}
+
+fn busy(name: Str) {
+  run_thread(name, Machine {}, (edit thread) => count_up(edit thread, _ => {}))
+}
+
+// Runs `program` until `requests` ends.
+fn beside<E>(program: concurrent fn() fails Interrupted, requests: fn() fails E) {
+  sim.set_max_delay(0ms)
+  tasks.cancel_when(requests, () => program() catch _ {})
+}
+
+fn pass(time: Duration) { _ = tasks.sleep(time) }
 
 fn add_to_all(amount: Int, sharing: Sharing = :shared) -> Report {
   Outside<Machine>.stop_all(sharing, (edit stopped) => {

@@ -64,7 +64,7 @@ pub fn run_thread<S: State, R: Owned, E>(
 
 // Marks a safe place, where requesters may see and change `state`. Call it on every loop's back
 // edge and in every call, or for every instruction. Nearly always, it's one subtraction and one
-// branch.
+// branch. Inside an `unbroken` stretch, it's only counted.
 //
 // Before a step that takes as long as many polls, pass that number as `cost`.
 pub inline fn Thread.poll(edit self, cost: u32 = 1) fails Interrupted
@@ -105,6 +105,7 @@ pub fn Thread.blocking<S: State, R: Owned, E>(edit self, call: fn() -> R fails E
 
 fn Thread.check_in(edit self) {
   if @is_evicted { fail Interrupted.evicted }
+  if @countdown.is_in_stretch { return @countdown.renew_credit() }
 
   if @countdown.is_stepped {
     if not Safepoints<S>.count_poll(@id) { @countdown.cut_short() }

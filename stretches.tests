@@ -1,0 +1,269 @@
+// These run by a clock that's exact. A thread that sleeps outside a call counts as running, so that
+// stands for work on a core of its own.
+
+import sim
+
+with Safepoints, Departures = Coordinator<Machine>.new()
+
+// Runs one stretch over and over, and polls nowhere else.
+fn mover(name: Str) {
+  run_thread(
+    name,
+    Machine {},
+    (edit outer) => while not tasks.is_canceled() {
+      outer.unbroken((edit thread) => {
+        thread.state.left += 1
+        for _ in 0..5 { thread.poll() }
+        pass(1ms)
+        for _ in 0..5 { thread.poll() }
+        thread.state.right += 1
+      })
+    },
+  )
+}
+
+fn numbers_of(name: Str) -> (Int, Int) {
+  Outside<Machine>.visit(id_of(name), machine => (machine.left, machine.right))
+}
+
+fn look_at_movers() {
+  beside(
+    () => _ = tasks.all(() => mover("ann"), () => mover("bo")),
+    () => Outside<Machine>.debug(
+      (edit debugger) => for round in 1..=1000 {
+        report = after(1ms, () => Outside<Machine>.stop_all(stopped => {
+          expect stopped.all(thread => thread.state.left == thread.state.right)
+        }))
+
+        replies = after(1ms, () => Outside<Machine>.ask_all(:compare))
+        expect replies.map(reply => reply.answer) == [0, 0]
+        (left, right) = after(1ms, () => numbers_of("ann"))
+        expect left == right
+
+        expect not report.missed_target and not after(1ms, () => debugger.hold()).missed_target
+        expect ["ann", "bo"].map(numbers_of).all(held => held.0 == held.1 >= round)
+        expect debugger.resume() == :resumed
+      }
+    ),
+  )
+}
+
+test "no full stop, action, visit or hold finds a stretch half done" {
+  with Safepoints, Departures = Coordinator<Machine>.new() { look_at_movers() }
+  with Safepoints, Departures = StripedCoordinator<Machine>.new() { look_at_movers() }
+}
+
+// Runs ann, who's busy after `first`.
+fn busy_after<E>(first: fn(edit Thread<Machine>) fails Interrupted | E) {
+  run_thread("ann", Machine {}, (edit thread) => {
+    first(edit thread)
+    count_up(edit thread, _ => {})
+  })
+}
+
+fn wait_for_long_stretch(has_lane: Bool) {
+  way = each("stop", "hold", "stop with timeout", "hold with timeout", "action")
+  start = Clock.monotonic()
+  beside(
+    () => _ = tasks.all(
+      () => busy_after((edit ann) => {
+        if has_lane { get_lane(edit ann) }
+        ann.unbroken((edit thread) => work(edit thread, 300))
+      }),
+      () => busy("bo"),
+    ),
+    () => after(100ms, () => match way {
+      "stop" | "hold" => {
+        report = if way == "stop" {
+          add_to_all(0)
+        } else {
+          Outside<Machine>.debug((edit debugger) => debugger.hold())
+        }
+
+        expect "{report}" == "pause 1 waited 200ms for ann, and missed its target"
+        expect Clock.monotonic() - start == 300ms
+      }
+      "action" => {
+        (replies, _) = tasks.all(
+          () => Outside<Machine>.ask_all(:add(1000)),
+          () => { expect after(50ms, () => steps_of("bo")) is 1149..=1151 },
+        )
+
+        expect Clock.monotonic() - start == 300ms and replies.all(reply => not reply.on_behalf)
+        [bo, ann] = replies else panic("each thread replies once")
+        expect bo.thread.name == "bo" and bo.answer <= 1101 and ann.answer == 1300
+        expect after(10ms, () => steps_of("ann")) is 1309..=1311
+      }
+      else => {
+        if way == "stop with timeout" {
+          expect Outside<Machine>.stop_all(timeout: 100ms, _ => {}) fails e
+            and names_of(e.stragglers) == "ann"
+        } else {
+          expect Outside<Machine>.debug(
+            (edit debugger) => debugger.hold(100ms)
+          ) fails DebugCanceled(e) and names_of(e.stragglers) == "ann"
+        }
+
+        expect Clock.monotonic() - start == 200ms and after(20ms, () => steps_of("bo")) >= 119
+      }
+    }),
+  )
+}
+
+test "requests and holds wait for a long stretch as for any running thread" {
+  has_lane = each(false, true)
+  if each(false, true) {
+    with Safepoints, Departures = StripedCoordinator<Machine>.new() {
+      wait_for_long_stretch(has_lane)
+    }
+  } else {
+    wait_for_long_stretch(has_lane)
+  }
+}
+
+type Inner = returns | is_caught | leaves_outer
+
+// The outer stretch lasts from 0 to 300 ms, and the inner one from 50 to 150 ms.
+fn nest(edit ann: Thread<Machine>, inner: Inner) {
+  ann.unbroken((edit outer) => {
+    work(edit outer, 50)
+    outer.state.left = outer.unbroken((edit thread) => {
+      work(edit thread, 100)
+      if inner != :returns { fail CallFailed {} }
+      7
+    }) catch CallFailed(e) {
+      if inner == :leaves_outer { fail e }
+      -1
+    }
+
+    work(edit outer, 150)
+  })
+}
+
+// Returns when the visit began, and what the outer stretch had got from the inner one.
+fn visit_in_nest(inner: Inner) -> (Duration, Int) {
+  start = Clock.monotonic()
+  var outcome = (0s, 0)
+  beside(
+    () => busy_after((edit ann) => nest(edit ann, inner) catch CallFailed(_) {}),
+    () => after(100ms, () => Outside<Machine>.visit(id_of("ann"), machine => {
+      outcome = (Clock.monotonic() - start, machine.left)
+    })),
+  )
+
+  outcome
+}
+
+test "only the outermost stretch counts, and a failure that leaves it doesn't poll" {
+  (inner, due) = each(
+    (Inner.returns, (300ms, 7)),
+    (Inner.is_caught, (300ms, -1)),
+    (Inner.leaves_outer, (151ms, 0)),
+  )
+
+  with Safepoints, Departures = Coordinator<Machine>.new() { expect visit_in_nest(inner) == due }
+  with Safepoints, Departures = StripedCoordinator<Machine>.new() {
+    expect visit_in_nest(inner) == due
+  }
+}
+
+test "a poll between failing stretches checks in for the polls inside them" {
+  beside(
+    () => run_thread(
+      "ann",
+      Machine {},
+      (edit ann) => while not tasks.is_canceled() {
+        ann.unbroken((edit thread) => {
+          for _ in 0..100_000 { thread.poll() }
+          pass(10ms)
+          fail CallFailed {}
+        }) catch CallFailed(_) {}
+
+        ann.poll(cost: 0)
+      },
+    ),
+    () => { expect after(205ms, () => add_to_all(0)).time_to_stop == 5ms },
+  )
+}
+
+fn cancel_in_stretch() {
+  sim.set_max_delay(0ms)
+  start = Clock.monotonic()
+  run_thread("ann", Machine {}, (edit ann) => {
+    expect tasks.limit_waits(100ms, () => ann.unbroken((edit thread) => {
+      for _ in 0..300 {
+        as_cleanup(() => pass(1ms))
+        thread.poll()
+        thread.state.steps += 1
+      }
+    })) fails :canceled
+
+    expect Clock.monotonic() - start == 300ms and ann.state.steps == 300
+  })
+}
+
+test "a cancel is told at the end of a stretch, and leaves the thread its state" {
+  with Safepoints, Departures = Coordinator<Machine>.new() { cancel_in_stretch() }
+  with Safepoints, Departures = StripedCoordinator<Machine>.new() { cancel_in_stretch() }
+}
+
+// Polls every 10 ns. If `nests`, each poll is the end of a stretch.
+fn poll_quickly(edit thread: Thread<Machine>, millis: Int, nests: Bool = false) {
+  for _ in 0..millis {
+    pass(1ms)
+    for _ in 0..100_000 {
+      if nests {
+        thread.unbroken(_ => {})
+      } else {
+        thread.poll()
+      }
+    }
+  }
+}
+
+fn stop_between_stretches(nests: Bool) {
+  beside(
+    () => run_thread("ann", Machine {}, (edit ann) => {
+      poll_quickly(edit ann, 100)
+      loop {
+        ann.unbroken((edit thread) => poll_quickly(edit thread, 10, nests))
+      }
+    }),
+    () => {
+      expect after(105ms, () => add_to_all(0)).time_to_stop == 5ms
+      expect after(25ms, () => add_to_all(0)).time_to_stop == 5ms
+    },
+  )
+}
+
+test "a thread that turns from quick polls to long stretches stops at the end of the one it's in" {
+  nests = each(false, true)
+  with Safepoints, Departures = Coordinator<Machine>.new() { stop_between_stretches(nests) }
+  with Safepoints, Departures = StripedCoordinator<Machine>.new() { stop_between_stretches(nests) }
+}
+
+test "a stretch doesn't yield the core or read the clock, however costly its polls are" {
+  with Clock, Ticks = FineClock {} {
+    run_thread("ann", Machine {}, (edit ann) => {
+      reads = Ticks.count_reads()
+      ann.unbroken((edit thread) => {
+        for _ in 0..200_000 {
+          Ticks.pass(1us)
+          thread.poll(cost: u32.max_value())
+        }
+
+        expect Ticks.count_reads() == reads and Clock.monotonic() - thread.last_yield == 200ms
+      })
+
+      expect ann.last_yield == Clock.monotonic()
+    })
+  }
+}
+
+test "an evicted thread can't begin a stretch" {
+  run_thread("ann", Machine {}, (edit thread) => {
+    id = thread.id
+    expect thread.blocking(() => { _ = Departures.detach(id) }) fails :evicted
+    expect thread.unbroken(_ => { panic("an evicted thread ran") }) fails :evicted
+  })
+}
