@@ -29,7 +29,7 @@ StepRefused is Shown {
 }
 
 // Lets one thread of a held program run until it has reached `polls` more polls, whatever their
-// costs. One that it's stopped in doesn't count.
+// costs. One that it's stopped in doesn't count, and a whole stretch counts as one, at its end.
 //
 // If it's given up, the thread stops by its next poll, and `hold` waits for that.
 pub fn Debugger.step(edit self, id: ThreadId, polls: PollCount, timeout: Duration = forever) -> Step

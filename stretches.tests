@@ -6,7 +6,7 @@ import sim
 with Safepoints, Departures = Coordinator<Machine>.new()
 
 // Runs one stretch over and over, and polls nowhere else.
-fn mover(name: Str) {
+fn mover(name: Str, has_breakpoint: Bool = false) {
   run_thread(
     name,
     Machine {},
@@ -15,6 +15,7 @@ fn mover(name: Str) {
         thread.state.left += 1
         for _ in 0..5 { thread.poll() }
         pass(1ms)
+        if has_breakpoint { thread.breakpoint() }
         for _ in 0..5 { thread.poll() }
         thread.state.right += 1
       })
@@ -266,4 +267,82 @@ test "an evicted thread can't begin a stretch" {
     expect thread.blocking(() => { _ = Departures.detach(id) }) fails :evicted
     expect thread.unbroken(_ => { panic("an evicted thread ran") }) fails :evicted
   })
+}
+
+fn step_mover(has_breakpoint: Bool) {
+  beside(
+    () => mover("ann", has_breakpoint),
+    () => Outside<Machine>.debug((edit debugger) => {
+      _ = after(9500us, () => debugger.hold())
+      expect numbers_of("ann") == (10, 10)
+
+      for (polls, number) in [(1, 11), (1000, 1011)] {
+        expect debugger.step(id_of("ann"), polls) == Step { polls, end: :last_poll }
+        expect numbers_of("ann") == (number, number)
+      }
+
+      expect debugger.wait(50ms) fails DebugCanceled { stragglers: [] }
+      expect debugger.resume() == :resumed
+      expect debugger.wait(50ms) fails DebugCanceled { stragglers: [] }
+      expect numbers_of("ann").0 > 1060
+    }),
+  )
+}
+
+test "a step counts a stretch as one poll, and a breakpoint inside one does nothing" {
+  has_breakpoint = each(false, true)
+  with Safepoints, Departures = Coordinator<Machine>.new() { step_mover(has_breakpoint) }
+  with Safepoints, Departures = StripedCoordinator<Machine>.new() { step_mover(has_breakpoint) }
+}
+
+// Calls `session` with ann held at a breakpoint, from which she goes on to `next`.
+fn debug_from_start<E>(
+  next: concurrent fn(edit Thread<Machine>) fails Interrupted | CallFailed,
+  session: fn(edit Debugger<Machine>, ThreadId) fails E,
+) {
+  beside(
+    () => after(1ms, () => busy_after((edit ann) => {
+      ann.breakpoint()
+      next(edit ann) catch CallFailed(_) {}
+    })),
+    () => Outside<Machine>.debug((edit debugger) => {
+      id = debugger.wait().thread.id
+      session(edit debugger, id)
+    }),
+  )
+}
+
+test "a step counts neither an inner stretch nor one that fails" {
+  (inner, steps) = each((Inner.returns, 300), (Inner.is_caught, 300), (Inner.leaves_outer, 151))
+  debug_from_start(
+    (edit ann) => nest(edit ann, inner),
+    (edit debugger, ann) => {
+      expect debugger.step(ann, 1) == Step { polls: 1, end: :last_poll }
+        and steps_of("ann") == steps
+      expect debugger.step(ann, 2).polls == 2 and steps_of("ann") == steps + 2
+    },
+  )
+}
+
+test "a step that's given up in a stretch stops its thread at the end of that" {
+  debug_from_start(
+    (edit ann) => nest(edit ann, :returns),
+    (edit debugger, ann) => {
+      expect debugger.step(ann, 100, 100ms) fails DebugCanceled(e)
+        and names_of(e.stragglers) == "ann"
+
+      _ = debugger.hold()
+      expect after(1s, () => steps_of("ann")) == 300
+    },
+  )
+}
+
+test "a breakpoint is a hit again once a failure has ended the stretch" {
+  debug_from_start(
+    (edit ann) => nest(edit ann, :leaves_outer) catch CallFailed(_) { ann.breakpoint() },
+    (edit debugger, ann) => {
+      expect debugger.step(ann, 1) == Step { polls: 0, end: :breakpoint }
+      expect steps_of("ann") == 150
+    },
+  )
 }

@@ -73,10 +73,11 @@ pub inline fn Thread.poll(edit self, cost: u32 = 1) fails Interrupted
 }
 
 // Marks a safe place that isn't a poll. If a debugger is attached, this is a hit: the thread stops
-// here, and the program is held until the debugger has been told and resumes it.
+// here, and the program is held until the debugger has been told and resumes it. Inside a stretch,
+// it does nothing.
 pub fn Thread.breakpoint(edit self) fails Interrupted uses Clock, Departures, Safepoints, tasks {
   if @is_evicted { fail Interrupted.evicted }
-  if Safepoints<S>.debugger() is none { return }
+  if @countdown.is_in_stretch or Safepoints<S>.debugger() is none { return }
 
   check_providers<S>()
   @stand_by(is_hit: true, () => close_lanes<S>())
