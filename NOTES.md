@@ -1,7 +1,7 @@
 # Notes
 
 ## Open questions
-- What should an outside call or a request do inside a stretch? If the thread gave up its state, a requester would find the stretch half done (rule 13). If it kept it, requests would wait out the call (rule 4), and its own request would wait for itself (rule 6). So today `blocking` and the thread's requests panic there, before they do anything. A failure would be gentler, but would add to what every existing call can fail with.
+- What should an outside call or a request do inside a stretch? If the thread gave up its state, a requester would find the stretch half done (rule 13). If it kept it, requests would wait out the call (rule 4), and its own request would wait for itself (rule 6). So today `blocking` and the thread's requests panic there, before they do anything. A failure would be gentler, but would leave the update half done for requesters to find, and add to what every existing call can fail with.
 - Should rule 14 hold for stretches that suddenly get slower without polling more? Today a stretch's time is judged by its polls, so those can miss the target just as polls that suddenly slow down do. To notice at once, every stretch would have to read the clock or ask the coordinator, which costs far more than a few polls.
 
 ## Rules that must always hold

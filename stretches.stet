@@ -11,6 +11,9 @@ part of safepoints
 // finished, and its result is dropped. If `update` fails, its edits stay and there's no poll.
 //
 // Polls inside still tell the thread how much time has passed, so keep them in a long stretch.
+//
+// Careful: `blocking` and the thread's requests panic inside it. If they gave up the state, it
+// would be seen half done. If they kept it, requests would wait out the call, or for themselves.
 pub inline fn Thread.unbroken<S: State, R: Owned, E>(
   edit self,
   update: fn(edit Thread<S>) -> R fails E,

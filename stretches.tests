@@ -1,6 +1,7 @@
 // These run by a clock that's exact. A thread that sleeps outside a call counts as running, so that
 // stands for work on a core of its own.
 
+import runtime
 import sim
 
 with Safepoints, Departures = Coordinator<Machine>.new()
@@ -345,4 +346,55 @@ test "a breakpoint is a hit again once a failure has ended the stretch" {
       expect steps_of("ann") == 150
     },
   )
+}
+
+// Makes a request, or else a call, in the middle of a stretch.
+fn step_aside_in_stretch(request: Request?, has_lane: Bool) {
+  run_thread("ann", Machine {}, (edit ann) => {
+    if has_lane { get_lane(edit ann) }
+    ann.unbroken((edit thread) => {
+      thread.state.left += 1
+      thread.unbroken(_ => pass(10ms))
+      match request {
+        some(made) => request_within(edit thread, made, forever)
+        none => thread.blocking(() => { panic("the call was made") })
+      }
+
+      thread.state.right += 1
+    })
+  })
+}
+
+fn refuse_in_stretch(request: Request?, has_lane: Bool) {
+  _ = tasks.all(
+    () => {
+      expect tasks.isolated(() => step_aside_in_stretch(request, has_lane)) fails tasks.StopReport(
+        _
+      )
+
+      expect (runtime.last_stop()?.message else "").contains("in a stretch")
+    },
+    () => after(5ms, () => Outside<Machine>.stop_all(stopped => {
+      expect stopped.map(thread => thread.name) == ["bo"]
+    })),
+    () => sleeping_thread("bo", 1s),
+  )
+}
+
+test "a call or a request in a stretch is refused, and a waiting requester never sees its state" {
+  sim.allow_panics(2)
+  request = if each(false, true) { each(Request.all) } else { none }
+  has_lane = each(false, true)
+  with Safepoints, Departures = Coordinator<Machine>.new() { refuse_in_stretch(request, has_lane) }
+  with Safepoints, Departures = StripedCoordinator<Machine>.new() {
+    refuse_in_stretch(request, has_lane)
+  }
+}
+
+test "a thread can block again after a stretch, even one that failed" {
+  run_thread("ann", Machine {}, (edit thread) => {
+    expect thread.unbroken(_ => 7) == 7 and thread.blocking(() => 8) == 8
+    expect thread.unbroken(_ => { fail CallFailed {} }) fails CallFailed {}
+    expect thread.blocking(() => 9) == 9
+  })
 }

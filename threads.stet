@@ -89,9 +89,12 @@ pub fn Thread.breakpoint(edit self) fails Interrupted uses Clock, Departures, Sa
 //
 // Put a time limit for the call inside `call`. One that's around this counts as a cancel of the
 // thread, which is then evicted if it's held for 5 s more.
+//
+// Careful: inside a stretch this panics before it makes the call, and so do the thread's requests.
 pub fn Thread.blocking<S: State, R: Owned, E>(edit self, call: fn() -> R fails E) -> R
     fails Interrupted | E uses Clock, Safepoints, tasks {
   if @is_evicted { fail Interrupted.evicted }
+  if @countdown.is_in_stretch { panic("a thread can't block or make a request in a stretch") }
 
   left_at = if @calls.must_time { Clock.monotonic() } else { MonotonicTime.distant_past() }
   @step_aside()
