@@ -23,7 +23,15 @@ type Request =
   | suspend_and_linger(u8)
 
 // A few quick calls get a thread a lane, and `call_quickly` makes enough.
-type Step = poll | block | call_quickly | breakpoint | end_and_start_again | request(Request)
+type Step =
+  | poll
+  | block
+  | call_quickly
+  | breakpoint
+  | stretch
+  | failing_stretch
+  | end_and_start_again
+  | request(Request)
 
 // A step's numbers pick its thread, and from 1 to 4 polls. A hasty command has very little time.
 type Command =
@@ -227,6 +235,7 @@ fn Record.begin_action(edit self, serial: Int, id: ThreadId?) {
   @begin_work()
   edit done = @done.get(serial) else panic("an action ran after its request had returned")
   if id is some(known) and @skipped.has((serial, known)) { panic("a skipped action was done") }
+  if id is some(known) and @interpreting.has(known) { panic("an action was done in a stretch") }
   if id is not none and done.has(id) { panic("an action was done twice") }
   done.push(id)
 }
@@ -413,6 +422,23 @@ fn interpret(edit thread: Thread<Machine>, steps_so_far: Int) {
   Witness.exit(thread.id)
 }
 
+data UpdateFailed {}
+
+// The whole of a stretch is interpreter code, whatever it calls, and only its end is a poll.
+fn update(edit thread: Thread<Machine>, must_fail: Bool) {
+  Witness.enter(thread.id)
+  steps = replace(edit thread.state.steps, -1)
+  thread.poll()
+  thread.unbroken((edit inner) => inner.breakpoint())
+  _ = tasks.sleep(0s)
+  thread.poll(cost: 2)
+  thread.state.steps = steps
+  Witness.exit(thread.id)
+  if must_fail { fail UpdateFailed {} }
+
+  Witness.reach_poll(thread.id)
+}
+
 // Runs a thread, which may only be evicted if its own state was lost.
 fn run_witnessed<E>(name: Str, run: fn(edit Thread<Machine>) fails Interrupted | E) {
   var id: ThreadId? = none
@@ -443,6 +469,9 @@ fn take_steps(edit thread: Thread<Machine>, steps: [Step]) {
         thread.breakpoint()
         Witness.pass_breakpoint(thread.id)
       }
+      :stretch | :failing_stretch => thread.unbroken(
+        (edit inner) => update(edit inner, step is :failing_stretch)
+      ) catch UpdateFailed(_) {}
       :block => _ = thread.blocking(() => tasks.sleep(0s))
       :call_quickly => for _ in 0..5 {
         thread.blocking(() => {})
@@ -564,6 +593,8 @@ fn random_step(edit rng: random.Rng) -> Step {
     2..=6 => :block
     7..=9 => :call_quickly
     10 => :breakpoint
+    11..=14 => :stretch
+    15 => :failing_stretch
     else => :poll
   }
 }

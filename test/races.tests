@@ -169,3 +169,27 @@ test "the rules hold whatever a debugger does" (
     :debugger([Command.hold(false)] + commands),
   ]) succeeds
 }
+
+test "stretches race with requests, even those that are given up" {
+  request = each(Request.stop, :ask, :visit(1), :suspend(1))
+  expect race([
+    :thread([:stretch, :call_quickly, :stretch, :failing_stretch, :poll]),
+    :thread([:failing_stretch, :request(request), :stretch]),
+    :outsider([request, request]),
+    :impatient([request, request]),
+  ]) succeeds
+}
+
+test "stretches race with holds, hits and steps" {
+  expect race([
+    :thread([:stretch, :breakpoint, :stretch, :failing_stretch, :stretch, :stretch]),
+    :canceled([:stretch, :stretch]),
+    :debugger([
+      :hold(false),
+      :step(1, 1, each(false, true)),
+      :resume,
+      :wait(false),
+      :step(1, 2, false),
+    ]),
+  ]) succeeds
+}
