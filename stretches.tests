@@ -246,19 +246,21 @@ test "a thread that turns from quick polls to long stretches stops at the end of
 
 test "a stretch doesn't yield the core or read the clock, however costly its polls are" {
   with Clock, Ticks = FineClock {} {
-    run_thread("ann", Machine {}, (edit ann) => {
-      reads = Ticks.count_reads()
-      ann.unbroken((edit thread) => {
-        for _ in 0..200_000 {
-          Ticks.pass(1us)
-          thread.poll(cost: u32.max_value())
-        }
+    with Safepoints, Departures = Coordinator<Machine>.new() {
+      run_thread("ann", Machine {}, (edit ann) => {
+        reads = Ticks.count_reads()
+        ann.unbroken((edit thread) => {
+          for _ in 0..200_000 {
+            Ticks.pass(1us)
+            thread.poll(cost: u32.max_value())
+          }
 
-        expect Ticks.count_reads() == reads and Clock.monotonic() - thread.last_yield == 200ms
+          expect Ticks.count_reads() == reads and Clock.monotonic() - thread.last_yield == 200ms
+        })
+
+        expect ann.last_yield == Clock.monotonic()
       })
-
-      expect ann.last_yield == Clock.monotonic()
-    })
+    }
   }
 }
 
