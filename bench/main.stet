@@ -1,4 +1,4 @@
-// Times polls, blocking calls, breakpoints and requests on real threads.
+// Times polls, stretches, blocking calls, breakpoints and requests on real threads.
 
 import cores
 import safepoints { Coordinator, Departures, Outside, Safepoints, State, Thread }
@@ -42,6 +42,23 @@ fn time_threads(count: Int) {
       })
 
       time_each("a poll", 300_000_000, edit worker, (edit thread) => thread.poll())
+      time_each("a step in a stretch", 300_000_000, edit worker, (edit thread) => {
+        thread.unbroken((edit inner) => inner.state.step())
+      })
+
+      time_each("a stretch with a poll in it", 300_000_000, edit worker, (edit thread) => {
+        thread.unbroken((edit inner) => inner.poll())
+      })
+
+      worker.unbroken((edit inner) => {
+        time_each(
+          "a poll in a long stretch",
+          300_000_000,
+          edit inner,
+          (edit thread) => thread.poll(),
+        )
+      })
+
       time_each(
         "a blocking call",
         1_000_000,
