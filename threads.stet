@@ -93,7 +93,6 @@ pub fn Thread.breakpoint(edit self) fails Interrupted uses Clock, Departures, Sa
 // Careful: inside a stretch this panics before it makes the call, and so do the thread's requests.
 pub fn Thread.blocking<S: State, R: Owned, E>(edit self, call: fn() -> R fails E) -> R
     fails Interrupted | E uses Clock, Safepoints, tasks {
-  if @is_evicted { fail Interrupted.evicted }
   if @countdown.is_in_stretch { panic("a thread can't block or make a request in a stretch") }
 
   left_at = if @calls.must_time { Clock.monotonic() } else { MonotonicTime.distant_past() }
@@ -164,6 +163,9 @@ inline fn Thread.step_aside(edit self) {
   if @lease is some(lease) and @calls.is_quick() {
     @state = Safepoints<S>.park(lease, replace(edit @state, S.empty())) else return
   }
+
+  // An evicted thread has no lane, so quick calls needn't test this.
+  if @is_evicted { fail Interrupted.evicted }
 
   @lease = none
   Safepoints<S>.release(@id, :thread, edit @state)
