@@ -36,7 +36,7 @@ pub type Countdown {
   pub readonly is_stepped: Bool = false,
   pub readonly is_in_stretch: Bool = false,
 }
-  claim @left <= @length - @offset()
+  claim @left <= @length - offset(@is_stepped, @is_in_stretch)
 
 // Nothing is known about the interpreter's speed yet, so the first poll looks at the clock.
 pub fn Countdown.new(options: Options, now: MonotonicTime) -> Countdown {
@@ -47,18 +47,25 @@ pub fn Countdown.new(options: Options, now: MonotonicTime) -> Countdown {
 // In a stretch, it only does so when it's time to `renew_credit`.
 pub inline fn Countdown.tick(edit self, cost: u32) -> Bool {
   claim if @is_stepped and not @is_in_stretch { result }
+  claim if @polls_left() <= 0 and not @is_in_stretch { result }
+  claim @polls_left() == (old self).polls_left() - cost
 
   @left -= Int(cost)
   @left <= 0
 }
 
-pub fn Countdown.has_run_out(self) -> Bool { @left + @offset() <= 0 }
+pub fn Countdown.has_run_out(self) -> Bool { @left + offset(@is_stepped, @is_in_stretch) <= 0 }
 
-fn Countdown.offset(self) -> Int {
-  step_offset * Int(@is_stepped) - stretch_credit * Int(@is_in_stretch)
+pub spec fn Countdown.polls_left(self) -> Int { @left + offset(@is_stepped, @is_in_stretch) }
+
+fn offset(is_stepped: Bool, is_in_stretch: Bool) -> Int {
+  step_offset * Int(is_stepped) - stretch_credit * Int(is_in_stretch)
 }
 
 pub inline fn Countdown.set_in_stretch(edit self, is_in_stretch: Bool) {
+  // A check-in that's due, or comes due in the stretch, is still due after it.
+  claim @polls_left() == (old self).polls_left()
+
   @left += stretch_credit * (Int(is_in_stretch) - Int(@is_in_stretch))
   @is_in_stretch = is_in_stretch
 }
@@ -67,6 +74,7 @@ pub inline fn Countdown.set_in_stretch(edit self, is_in_stretch: Bool) {
 // overflow. The countdown has still run out.
 pub fn Countdown.renew_credit(edit self) {
   require @is_in_stretch
+  claim @polls_left() <= 0
 
   @left = stretch_credit / 2
 }
@@ -77,7 +85,7 @@ pub inline fn Countdown.set_stepped(edit self, is_stepped: Bool) {
 
   @is_stepped = is_stepped
   @length = 1
-  @left = 1 - @offset()
+  @left = 1 - offset(@is_stepped, @is_in_stretch)
 }
 
 // Doubles a countdown that has run out, if it was so quick that twice as many polls still fit
@@ -93,7 +101,7 @@ pub fn Countdown.extend(edit self, now: MonotonicTime) -> Bool {
   }
 
   if @is_cut_short or 2 * @length > @options.max_countdown { return false }
-  if @left + @offset() + @length <= 0 { return false }
+  if @left + offset(@is_stepped, @is_in_stretch) + @length <= 0 { return false }
   if 2 * check_ins_per_target * (now - @started).micros() >= @options.pause_target.micros() {
     return false
   }
@@ -106,17 +114,18 @@ pub fn Countdown.extend(edit self, now: MonotonicTime) -> Bool {
 // Begins the next countdown, with a length that suits the pace of the one that has just run out.
 pub fn Countdown.restart(edit self, now: MonotonicTime) {
   if not @is_cut_short {
-    @length = next_length(@length, Size(@length - @left - @offset()), now - @started, @options)
+    polls = Size(@length - @left - offset(@is_stepped, @is_in_stretch))
+    @length = next_length(@length, polls, now - @started, @options)
   }
 
   @is_cut_short = false
-  @left = @length - @offset()
+  @left = @length - offset(@is_stepped, @is_in_stretch)
   @started = now
 }
 
 // Makes the next poll check in. That says nothing about the pace, so the length stays as it is.
 pub fn Countdown.cut_short(edit self) {
-  @left = -@offset()
+  @left = -offset(@is_stepped, @is_in_stretch)
   @is_cut_short = true
 }
 

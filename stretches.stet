@@ -18,10 +18,14 @@ pub inline fn Thread.unbroken<S: State, R: Owned, E>(
   edit self,
   update: fn(edit Thread<S>) -> R fails E,
 ) -> R fails Interrupted | E uses Clock, Safepoints, tasks {
+  // However it ends, the thread is in a stretch afterward just if it was before.
+  claim @countdown.is_in_stretch == (old @countdown).is_in_stretch
+
   if @is_evicted { fail Interrupted.evicted }
 
   is_nested = @countdown.is_in_stretch
   @countdown.set_in_stretch(true)
+  holds(proof_only(@is_unbroken()))
   outcome = update(edit self) catch e {
     @countdown.set_in_stretch(is_nested)
     fail e
@@ -30,4 +34,9 @@ pub inline fn Thread.unbroken<S: State, R: Owned, E>(
   @countdown.set_in_stretch(is_nested)
   @poll()
   outcome
+}
+
+// Has the prover show a fact at the place where this is called.
+fn holds(fact: ProofOnly<Bool>) {
+  proved require fact
 }

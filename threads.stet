@@ -18,6 +18,9 @@ pub unique type Thread<S: State> {
   is_evicted: Bool = false,
 }
 
+// Whether the thread is in a stretch. An evicted one never begins one.
+spec fn Thread.is_unbroken(self) -> Bool { @countdown.is_in_stretch and not @is_evicted }
+
 // Why a thread has to stop interpreting.
 //
 // - `canceled`: its task was canceled or is past its deadline. It still has its state, and counts
@@ -69,6 +72,15 @@ pub fn run_thread<S: State, R: Owned, E>(
 // Before a step that takes as long as many polls, pass that number as `cost`.
 pub inline fn Thread.poll(edit self, cost: u32 = 1) fails Interrupted
     uses Clock, Safepoints, tasks {
+  // In a stretch, it can't fail, and changes nothing but the count.
+  spec counted = (old @countdown).polls_left() - cost
+  claim if (old self).is_unbroken() {
+    succeeds
+      and identical(self, Thread { ..old self, countdown: @countdown })
+      and @is_unbroken()
+      and (@countdown.polls_left() == counted or (counted <= 0 and @countdown.polls_left() <= 0))
+  }
+
   if @countdown.tick(cost) { @check_in() }
 }
 
@@ -76,6 +88,8 @@ pub inline fn Thread.poll(edit self, cost: u32 = 1) fails Interrupted
 // here, and the program is held until the debugger has been told and resumes it. Inside a stretch,
 // it does nothing.
 pub fn Thread.breakpoint(edit self) fails Interrupted uses Clock, Departures, Safepoints, tasks {
+  claim if (old self).is_unbroken() { succeeds and identical(self, old self) }
+
   if @is_evicted { fail Interrupted.evicted }
   if @countdown.is_in_stretch or Safepoints<S>.debugger() is none { return }
 
@@ -136,6 +150,8 @@ fn Thread.check_in(edit self) {
 
 // Returns whether the thread has to stop.
 fn Thread.do_duties(edit self, now: MonotonicTime) -> Bool {
+  proved require not @countdown.is_in_stretch
+
   duties = Safepoints<S>.check_in(@id, @calls.is_quick())
   @lease = duties.lease
   if not duties.errands.is_empty() {
@@ -149,6 +165,8 @@ fn Thread.do_duties(edit self, now: MonotonicTime) -> Bool {
 // Leaves the state in its berth, calls `meanwhile`, and lets the core's other tasks have a turn.
 // It doesn't use a lane, where a step would take this for an outside call.
 fn Thread.stand_by(edit self, is_hit: Bool, meanwhile: fn()) {
+  proved require not @countdown.is_in_stretch
+
   @calls.time_next()
   left_at = Clock.monotonic()
   @lease = none
@@ -160,6 +178,8 @@ fn Thread.stand_by(edit self, is_hit: Bool, meanwhile: fn()) {
 
 // Leaves the state in the thread's lane, or else in its berth.
 inline fn Thread.step_aside(edit self) {
+  proved require not @countdown.is_in_stretch
+
   if @lease is some(lease) and @calls.is_quick() {
     @state = Safepoints<S>.park(lease, replace(edit @state, S.empty())) else return
   }
