@@ -209,6 +209,48 @@ test "a cancel is told at the end of a stretch, and leaves the thread its state"
   with Safepoints, Departures = StripedCoordinator<Machine>.new() { cancel_in_stretch() }
 }
 
+test "a canceled thread's 5 s run from the cancel, even during a stretch" {
+  (time, is_held) = (each(1s, 6s), each(false, true))
+  (_, outcome) = tasks.all(
+    () => if is_held {
+      after(1ms, () => Outside<Machine>.suspend(id_of("ann"), () => pass(1s)))
+    },
+    () => run_thread("ann", Machine {}, (edit ann) => {
+      tasks.limit_waits(
+        100ms,
+        () => ann.unbroken(_ => tasks.uncanceled(1m, () => pass(time))),
+      ) catch e {
+        return "{e}"
+      }
+
+      "no failure"
+    }),
+  )
+
+  due = if time == 6s and is_held { Interrupted.evicted } else { Interrupted.canceled }
+  expect outcome == "{due}"
+}
+
+// Returns how deep it went. Each level is half done while those below it run.
+fn descend(edit outer: Thread<Machine>, depth: Int) -> Int {
+  if depth <= 0 { return after(10ms, () => 0) }
+
+  outer.unbroken((edit thread) => {
+    thread.state.left += 1
+    below = descend(edit thread, depth - 1)
+    thread.poll(cost: u32.max_value())
+    thread.state.right += 1
+    below + 1
+  })
+}
+
+test "stretches nest as deeply as their function recurses" {
+  expect tasks.all(
+    () => run_thread("ann", Machine {}, (edit ann) => descend(edit ann, 300)),
+    () => after(1ms, () => numbers_of("ann")),
+  ) == (300, (300, 300))
+}
+
 // Polls every 10 ns. If `nests`, each poll is the end of a stretch.
 fn poll_quickly(edit thread: Thread<Machine>, millis: Int, nests: Bool = false) {
   for _ in 0..millis {
