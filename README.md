@@ -63,6 +63,7 @@ demo/main.stet is a debugger for a tiny language, which samples stacks, stops at
 | `run_thread(name, state, interpret)` | Be an interpreter thread for the length of `interpret`. It can have a core to itself, or be one task of many. |
 | `thread.poll()` | Mark a safe place. `poll(cost: n)` counts as n polls, for a slow step. |
 | `thread.blocking(call)` | Make a call that may block. Afterward it waits until it may run. |
+| `thread.unbroken(update)` | Run an update of several steps without being stopped in the middle. Its end is a poll. |
 | `thread.breakpoint()` | Mark a safe place that isn't a poll, and stop there if a debugger is attached. |
 
 | A requester calls | To |
@@ -82,6 +83,24 @@ demo/main.stet is a debugger for a tiny language, which samples stacks, stops at
 - **Only the innermost coordinator can be used.** Under the `with` of another, starting a thread or making a request panics. For two languages that run at once, make one state with a case for each.
 - **Have a thread load shared code inside `run_thread`.** What it copied earlier may have missed a replacement.
 - **Inside `tasks.isolated` or a worker,** Stet copies a state each time that it changes hands, which is about once a millisecond even with no requests. Keep its large parts in a `Frozen` there. The same goes for the states that a requester there borrows, which count against its memory limit.
+
+## Updates that take several steps
+If an update uses helpers that poll, a requester could find it half done. Run it as an *unbroken stretch*, which returns its function's result or passes on its failure.
+
+```stet
+thread.unbroken((edit inner) => {
+  inner.state.slots = rehash(edit inner)  // This may poll as often as it likes.
+  inner.state.capacity *= 2
+})
+```
+
+- **Until it ends, the thread isn't stopped,** and nobody else sees or changes its state. A poll inside never stops it, does an action, yields the core or fails for a cancel. A breakpoint there does nothing.
+- **Stretches may nest,** and only the outermost counts.
+- **The end of the outermost is a poll,** and whatever would have happened at a poll inside happens there. A step counts that poll, and none inside. If it fails for a cancel, the function has run to its end, and only its result is lost.
+- **A failure that leaves the outermost ends it with no poll,** and later polls work as usual. Its edits stay, so put things right inside the stretch before you fail. A thread whose stretches all fail has to poll between them, or it's never stopped.
+- **`thread.blocking` and the thread's requests panic inside a stretch,** before they do anything. They would have to give up the state half done, or else make requests wait out the call, or for themselves. Make them before or after it.
+- **Requests and holds wait for a stretch** as for any running thread, with the same timeouts and reports. So a long one may make a pause miss its target. It also keeps its core from the other tasks, and a canceled thread's 5 s go on running.
+- **Keep polling in a long stretch,** or poll once in it with a `cost`, since that's how the thread knows that time has passed. Then one that runs stretches back to back stops within the pause target, plus the rest of the stretch that it's then in. A long stretch with no polls is just one slow poll, so if a run of those follows quick polls, a pause can wait for up to `max_countdown` of them.
 
 ## Debugging
 A debugger *holds* the program: every thread stops, as for a full stop, but stays stopped for as long as the user thinks. That includes threads that are born or return from calls meanwhile.
@@ -103,7 +122,7 @@ Outside<Machine>.debug((edit debugger) => {
 |-|-|
 | `hold()` | Hold the program, and get a `Report` once every thread has stopped. If there's a hold already, it only waits for that. |
 | `wait()` | Wait for a *hit*, which is a breakpoint that's reached while a debugger is attached. A hit begins a hold by itself. Once every thread has stopped, this returns the oldest unreported hit's thread, and the hold's report. |
-| `step(id, n)` | Let one thread run to its nth next poll, whatever the polls cost. It returns how many were reached, and why it ended: `:last_poll`, or early with `:breakpoint`, `:suspended`, `:in_call` or `:thread_ended`. It's refused unless there's a hold and every thread has stopped. |
+| `step(id, n)` | Let one thread run to its nth next poll, whatever the polls cost. A whole stretch is one poll. It returns how many were reached, and why it ended: `:last_poll`, or early with `:breakpoint`, `:suspended`, `:in_call` or `:thread_ended`. It's refused unless there's a hold and every thread has stopped. |
 | `resume()` | End any hold. If a hit is unreported, nothing moves, and it returns `:hit_unreported`. |
 
 - **There's one debugger at a time,** and a second fails with `AlreadyDebugged`. However `session` ends, even by a cancel or a panic, any hold ends and unreported hits are dropped.
@@ -131,6 +150,7 @@ bench/main.stet measured these on four cores, with a target of 1 ms:
 | What | Time |
 |-|-|
 | A poll | About 2.5 ns in an empty loop, and it adds under 1 ns to a step of 2 ns |
+| A stretch | As much as three or four polls, and a poll inside one costs the same as any other |
 | Entering and leaving a quick blocking call | 10 to 20 ns. If three threads do nothing else, 65 ns, or 0.2 µs with a `Coordinator` |
 | A breakpoint, with no debugger | 2 ns, or 0.1 µs if three threads do nothing else |
 | Stopping 3 running threads | A median of 0.04 to 0.17 ms, and under 0.3 ms 99% of the time |
@@ -159,7 +179,7 @@ The coordinator works in short steps, each under one lock, and its proofs hold f
 - Only a resume or the debugger's going away ends a hold, and only a step lets a stopped thread move, which is the one that it names. None of those ends another request's suspension.
 - A thread whose hit is unreported is held. A hit joins the end of the list, and stays listed until a wait or a step reports it, or its thread or the debugger goes. A wait takes the first in that list.
 - A resume changes nothing if a hit is unreported. Otherwise it leaves no thread suspended by the hold, and nor does a debugger that goes away. A second debugger is refused.
-- A step is refused unless a hold is in force. Its count only grows by one for each poll that its thread tells of, and the thread is told to stop at the nth and no sooner. When it then gives up its state, it's held. A stepped countdown sends every poll to be counted.
+- A step is refused unless a hold is in force. Its count only grows by one for each poll that its thread tells of, and the thread is told to stop at the nth and no sooner. When it then gives up its state, it's held. A stepped countdown sends every poll outside a stretch to be counted.
 
 **Proved of actions**
 - A request makes each thread owe the action once, apart from those that are already ending, and a thread that's born later doesn't owe it.
@@ -176,7 +196,12 @@ The coordinator works in short steps, each under one lock, and its proofs hold f
 **Proved of polling**
 - At the pace that was last measured, a new countdown is the longest that fits in a quarter of the target, though it's at least 1, and at most twice the last one and `max_countdown`. One is only doubled without a check-in if twice its time fits in that quarter, and never past `max_countdown`.
 
-**Checked at run time:** that a state is never lent twice, that a thread which has collected its state is never passed over, that both ports come from one coordinator, that a debugger's calls go to its own, and that a requester only does an action for a sleeper whose turn with it has come.
+**Proved of stretches**
+- `unbroken` calls its function with the thread in a stretch. However that ends, the thread is in one afterward just if it was before.
+- In a stretch, a poll can't fail and changes nothing in the thread but its countdown, and a breakpoint changes nothing in it. The steps by which a poll, a breakpoint or a call gives up the state, yields the core or does actions are never taken there. For a call, that's because it panics first.
+- Polls in a stretch count down as others do, and beginning or ending one leaves the count as it is. A countdown that runs out there is still run out at the next poll outside.
+
+**Checked at run time:** that a thread makes no call or request in a stretch, that a state is never lent twice, that a thread which has collected its state is never passed over, that both ports come from one coordinator, that a debugger's calls go to its own, and that a requester only does an action for a sleeper whose turn with it has come.
 
 **Only tested**
 - That a `Thread` waits for its state before it goes on, and does the actions that it's handed.
@@ -186,8 +211,9 @@ The coordinator works in short steps, each under one lock, and its proofs hold f
 - That a search finds every sleeper, and that `ask_all` returns when the last answer is in and no sooner.
 - That each thread gets its own state back, and that each lease is sent to the right lane. That includes all that a `StripedCoordinator` adds to a `Coordinator`.
 - That a `Thread` tells of each poll in a step and stops when it's told to, which reason a step gives for its end, and that the debugger's timeouts undo the right things.
+- That the end of a stretch is a poll unless it fails, that a step counts no poll inside, and that a thread stops soon after its stretch.
 - That a hold comes into force, that hits keep their order, that no request waits for it, and that repeated hits starve nobody.
 - Timing the polls, and so meeting the pause target, and what the reports say.
 - Cleaning up after cancels, panics and limits.
 
-So "no thread runs during a full stop or a hold", "each hit is reported exactly once" and "each action happens exactly once" are proved of the coordinator's side, and tested as a whole. test/races.stet checks them with an independent witness, with both coordinators, in thousands of simulated orders and on real threads. The simulated races also cancel threads, and have threads and requesters panic. test/shared_cores.stet blocks real cores that threads share, and crowds them under streams of full stops, and test/debugging.stet holds and steps threads on real cores. schedule.tests compares the bookkeeping with a plain version.
+So "no thread runs during a full stop or a hold", "each hit is reported exactly once" and "each action happens exactly once" are proved of the coordinator's side, and tested as a whole. "No requester finds a stretch half done" is proved of each side separately, and tested as a whole. test/races.stet checks them with an independent witness, with both coordinators, in thousands of simulated orders and on real threads. The simulated races also cancel threads, and have threads and requesters panic. test/shared_cores.stet blocks real cores that threads share, and crowds them under streams of full stops, test/debugging.stet holds and steps threads on real cores, and test/stretching.stet runs stretches on them. schedule.tests compares the bookkeeping with a plain version.
