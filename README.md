@@ -161,59 +161,70 @@ bench/main.stet measured these on four cores, with a target of 1 ms:
 bench/busy.stet is a busy interpreter, with three runners of a billion steps, 2,000 sleepers, 100,000 short threads and 300 requests a second. The runners' steps alone take about 2.2 s. The whole of it takes 2.5 s, or 3.3 s with a `Coordinator`, and peaks at 7.2 MB, of which about 4.4 MB is what any program with that many tasks takes.
 
 ## What's proved and what's tested
-The coordinator works in short steps, each under one lock, and its proofs hold for those steps in any order. They say that no step does the wrong thing. That threads and requesters take the right steps, and that every wait ends, is mostly only tested. A thread *counts as running* here while it's the holder of its own state.
+The coordinator does its bookkeeping in short operations, each under one lock. Most of the proofs are about those, and hold in whatever order they come. That threads and requesters call the right ones, and that every wait ends, is mostly only tested.
+
+A thread *counts as running* while the coordinator has it down as the holder of its own state. A *check-in* is a poll that asks the coordinator whether anyone is waiting, and a *countdown* is the number of polls between two of those. In this section, a *request* is a full stop, an action, a visit or a suspension, and not a debugger's hold.
 
 **Proved of full stops**
-- A full stop is in force exactly when the pause holds every thread's state. A request is lent the states only then, when no thread counts as running. It keeps its turn until it ends, whichever threads are born, return from calls or end, and whatever else is requested.
+- A full stop is in force exactly when its pause has every thread's state. A requester is only lent the states then, when no thread counts as running. It keeps its turn until it ends, whichever threads are born, return from calls or end, and whatever else is requested.
 - No thread or visit is lent a state during a full stop, and a thread that's born during a pause or a hold has its state taken.
-- A thread that has been given its state counts as running until that's put back, or the thread ends or is evicted, or it's passed over as stalled. Only one that's listed as woken is passed over, and that changes no action that it owes and ends no suspension or full stop. A check-in only lets it run on if no request is waiting for it.
-- When requests are admitted to a pause, the first in the queue goes first, none is lost, every compatible one joins, and one that's `:alone` is alone. A shared request joins a shared pause that's still stopping.
-- Whenever a request is queued there's a pause, and no pause outlasts its requests. A pause gets its report in the very step that stops the last thread.
+- A pause takes the states of blocked threads at once, and takes none that's in use.
+- A thread that has been given its state counts as running until it gives that back, ends, is evicted or is treated as stalled. Only one that has been told that it may go on is treated as stalled. That changes no action that it owes, and ends no suspension or full stop.
+- A check-in only tells a thread to run on if no request is waiting for it.
+- When a pause takes in waiting full stops, the oldest goes first, none is lost, every compatible one joins, and one that's `:alone` is alone. A shared one also joins a shared pause whose threads are still stopping.
+- There's a pause just while some full stop is waiting or at work. It has its report as soon as the last thread stops.
 
 **Proved of suspensions and turns**
-- A suspension is only said to have begun when its thread doesn't count as running. That thread isn't given its state back until the suspension ends, whatever other suspensions do.
-- A state that's given up goes to whoever has waited longest, apart from a suspended thread, and nobody else is left waiting for one that's free.
+- A suspension only begins when its thread doesn't count as running. That thread isn't given its state back until the suspension ends, whatever other suspensions do.
+- A state that's given up goes to whoever has waited longest, unless that's a suspended thread. Nobody else is left waiting for a state that's free.
 
 **Proved of the debugger**
-- During a hold, each thread that it has stopped is suspended, and so isn't given its state. A hold's report or a hit is only given when that's every thread, and none counts as running.
-- Only a resume or the debugger's going away ends a hold, and only a step lets a stopped thread move, which is the one that it names. None of those ends another request's suspension.
-- A thread whose hit is unreported is held. A hit joins the end of the list, and stays listed until a wait or a step reports it, or its thread or the debugger goes. A wait takes the first in that list.
-- A resume changes nothing if a hit is unreported. Otherwise it leaves no thread suspended by the hold, and nor does a debugger that goes away. A second debugger is refused.
-- A step is refused unless a hold is in force. Its count only grows by one for each poll that its thread tells of, and the thread is told to stop at the nth and no sooner. When it then gives up its state, it's held. A stepped countdown sends every poll outside a stretch to be counted.
+- A thread that a hold has stopped isn't given its state. The debugger only gets a hold's report or a hit when every thread has been stopped, and none counts as running.
+- Only the debugger ends a hold: by a resume, by giving up a `hold`, or by going away. Only a step lets a stopped thread move, and only the one that it names. None of those ends a request's suspension.
+- A thread whose hit is unreported is held. A hit joins the end of a list, and stays there until a wait or a step reports it, or its thread or the debugger goes. A wait takes the first in that list.
+- A resume changes nothing if a hit is unreported. Otherwise the hold keeps no thread after it, or after the debugger goes away. A second debugger is refused.
+- A step is refused unless a hold is in force. It counts one for each poll that its thread reports, and tells the thread to stop at the nth and no sooner. Once the thread stops there, it's held.
 
 **Proved of actions**
 - A request makes each thread owe the action once, apart from those that are already ending, and a thread that's born later doesn't owe it.
-- A thread that checks in or ends is handed exactly the actions that it owes, and then owes none. A sleeper that the requester hands back has had its turn, and no other thread's is used up.
+- A thread that checks in or ends is handed exactly the actions that it owes, and then owes none. Doing an action on a thread's behalf uses up that thread's turn, and no other's.
 - Nothing else changes what a thread owes, unless the request is given up or the thread is removed.
-- An action is marked to begin its search for sleepers in the very step that ends the last pause or search ahead of it.
+- An action is cleared to look for blocked and stopped threads as soon as the pauses and actions ahead of it are out of its way.
 
-**Proved of blocked threads and lanes**
-- A pause takes the states of blocked threads at once, and takes none that's in use.
-- A lane is only leased to a thread that no request is waiting for. The lease stays listed until that thread checks in, is removed or has its state put back.
-- Each kind of requester closes its targets' listed lanes after it has made its request, and before it waits. It delivers any state that was parked there, and then that thread no longer counts as running.
-- A lane has one lease at a time, and a closed lease stays closed. Parking never overwrites a state, and a parked state comes out once, for the lease that it was parked under.
+**Proved of lanes**
+- A thread is only given a lane if no request is waiting for it. Requesters can find that lane until the thread checks in, is removed or has its state put back with the coordinator.
+- Each request closes its targets' lanes after it's made, and before it waits. It hands any state that's parked there to the coordinator, and then that thread no longer counts as running.
+- A lane is given to one thread at a time. Once it's closed, that thread can't park there unless it's given the lane afresh. Parking never overwrites a state, and a parked state comes out only once.
 
 **Proved of polling**
-- At the pace that was last measured, a new countdown is the longest that fits in a quarter of the target, though it's at least 1, and at most twice the last one and `max_countdown`. One is only doubled without a check-in if twice its time fits in that quarter, and never past `max_countdown`.
+- Given a pace, the formula for a new countdown picks the longest that fits in a quarter of the target. That's at least 1, and at most twice the last one and `max_countdown`.
+- A countdown is only doubled without a check-in if twice its time fits in that quarter, and never past `max_countdown`.
 
 **Proved of stretches**
-- `unbroken` calls its function with the thread in a stretch. However that ends, the thread is in one afterward just if it was before.
-- In a stretch, a poll can't fail and changes nothing in the thread but its countdown, and a breakpoint changes nothing in it. The steps by which a poll, a breakpoint or a call gives up the state, yields the core or does actions are never taken there. For a call, that's because it panics first.
-- Polls in a stretch count down as others do, and beginning or ending one leaves the count as it is. A countdown that runs out there is still run out at the next poll outside.
+- `unbroken` calls its function with the thread in a stretch. Whether that returns or fails, an inner stretch leaves the thread in the outer one, and the outermost leaves it in none.
+- In a stretch, a poll or a breakpoint can't fail, and leaves the thread its state, unchanged. Neither takes the usual way to stop or to do actions, and a call never gets as far as giving up the state.
+- Each poll in a stretch counts toward the next check-in, as others do.
 
-**Checked at run time:** that a thread makes no call or request in a stretch, that a state is never lent twice, that a thread which has collected its state is never passed over, that both ports come from one coordinator, that a debugger's calls go to its own, and that a requester only does an action for a sleeper whose turn with it has come.
+**Checked at run time**
+- A thread makes no call or request in a stretch. One that's made through `Outside` isn't caught, and may wait for itself.
+- A state is never lent twice, and a thread that has collected its state is never treated as stalled.
+- Both ports come from one coordinator, and a debugger's calls go to its own.
+- An action is only done on a thread's behalf when it's that action's turn with the state.
 
 **Only tested**
 - That a `Thread` waits for its state before it goes on, and does the actions that it's handed.
 - The waiting and waking, and so that requesters never deadlock and that no thread is starved.
 - Noticing stalled threads in time, and so that no request waits out a neighbor's call.
 - That a full stop waits for a visit or an action whose thread has panicked or been evicted.
-- That a search finds every sleeper, and that `ask_all` returns when the last answer is in and no sooner.
-- That each thread gets its own state back, and that each lease is sent to the right lane. That includes all that a `StripedCoordinator` adds to a `Coordinator`.
-- That a `Thread` tells of each poll in a step and stops when it's told to, which reason a step gives for its end, and that the debugger's timeouts undo the right things.
-- That the end of a stretch is a poll unless it fails, that a step counts no poll inside, and that a thread stops soon after its stretch.
-- That a hold comes into force, that hits keep their order, that no request waits for it, and that repeated hits starve nobody.
-- Timing the polls, and so meeting the pause target, and what the reports say.
+- That an action finds every blocked or stopped thread, and that `ask_all` returns when the last answer is in and no sooner.
+- That each thread gets its own state back, and uses the right lane. That includes all that a `StripedCoordinator` adds to a `Coordinator`.
+- That a hold comes into force: it stops threads at their check-ins, closes their lanes and gives out no more.
+- That no request waits for a hold, that hits keep their order, and that repeated hits starve nobody.
+- That a `Thread` reports each poll in a step and stops when it's told to, which reason a step gives for its end, and that the debugger's timeouts undo the right things.
+- That a stretch never yields the core, that its end is a poll unless it fails, that a step counts no poll inside, and that a check-in which came due inside happens at its end.
+- Measuring the pace of the polls and setting each countdown by it, and so meeting the pause target, and what the reports say.
 - Cleaning up after cancels, panics and limits.
 
-So "no thread runs during a full stop or a hold", "each hit is reported exactly once" and "each action happens exactly once" are proved of the coordinator's side, and tested as a whole. "No requester finds a stretch half done" is proved of each side separately, and tested as a whole. test/races.stet checks them with an independent witness, with both coordinators, in thousands of simulated orders and on real threads. The simulated races also cancel threads, and have threads and requesters panic. test/shared_cores.stet blocks real cores that threads share, and crowds them under streams of full stops, test/debugging.stet holds and steps threads on real cores, and test/stretching.stet runs stretches on them. schedule.tests compares the bookkeeping with a plain version.
+So "no thread runs during a full stop or a hold", "each hit is reported exactly once" and "each action happens exactly once" are proved of the coordinator's side, and tested as a whole. "No requester finds a stretch half done" is proved of the thread and of the coordinator separately, and tested as a whole. It doesn't cover a stretch that fails, whose edits stay for requesters to find.
+
+test/races.stet checks these rules with an independent witness, with both coordinators, in thousands of simulated orders and on real threads. The simulated races also cancel threads, and have threads and requesters panic. test/shared_cores.stet blocks real cores that threads share, and crowds them under streams of full stops, test/debugging.stet holds and steps threads on real cores, and test/stretching.stet runs stretches on them. schedule.tests compares the bookkeeping with a plain version.
