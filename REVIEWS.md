@@ -61,3 +61,63 @@ I made these slips together in a scratch copy, and all 324 claims were still pro
 - A stepped thread doesn't have its polls counted.
 - A countdown never gets shorter.
 - `unbroken` starts the countdown afresh, and a poll inside a stretch can yield the core.
+
+## 2027-01-07, of commit de88d4f
+A second review, which looked where the first didn't: at reports, timeouts, cancels, nested coordinators, and requesters that share a core with threads. I called the package from built programs on four real cores. Its code hasn't changed since the first review, so those two bugs are still open. Each bug here shows with both coordinators and the default options.
+
+### Bugs
+**3. A thread that computes and then makes slow calls misses a cancel for over a minute. Meanwhile it freezes its core, and can lose its state.**
+
+- *Input.* `reader` runs this, and its task is canceled at 1 s. `neighbor` shares its core, and polls over and over.
+  ```stet
+  for _ in 0..1_000_000 { thread.poll() }
+
+  loop {
+    thread.blocking(() => Timer.block_core(10ms))
+    thread.poll()
+  }
+  ```
+- *Right answer.* A poll fails with `canceled` within a call or two, and she keeps her state, as she does without the first line. `neighbor` waits for one call at a time, since NOTES.md says that a thread lets others run "after a call that blocked the core for a millisecond".
+- *What it did.* No poll had failed when I ended the run at 70 s, and `neighbor` took no step in the 69 s after the cancel. In another run, with no neighbor, one full stop of 20 ms came at 7 s. She was evicted and lost her state, without ever having been told of the cancel.
+- This resembles bug 1, but there are no quick calls, and `neighbor` only freezes from the cancel on. So try both inputs on any fix.
+
+**4. Under a second coordinator for the same type of state, an outer thread is taken for an inner one, and nothing warns of it.**
+
+- *Input.* `host` is the first thread of one coordinator. It provides a new one for the same type, as it would for a sandbox, and runs `guest` as that one's first thread. Under the inner `with`, `guest` calls a function of the host's, which calls `host.poll()` for 100 ms. Meanwhile another task there calls `ask_all`, and then `stop_all` to set `steps` to 99 in each state. At first `steps` is 1 for `host`, and 2 for `guest`.
+- *Right answer.* A panic, since NOTES.md says that "only the innermost coordinator can be used, and a call for another panics". In any case, a request mustn't reach another coordinator's thread.
+- *What it did.* Nothing panicked. The reply from `guest` was 1, which is the host's answer. The full stop began though `guest` had never stopped, and was given the host's state under the name `guest`. Afterward `host` had 99, and `guest` still had 2. A full stop inside `host.blocking(…)` was given the wrong state in the same way.
+
+**5. A report blames a running thread for all the time that a visit kept her stopped.**
+
+- *Input.* `ann` polls every few nanoseconds. A visit to her begins at 20 ms, and its work takes 300 ms. A full stop is asked for at 70 ms, from a third core.
+- *Right answer.* About 250 ms is given as `time_for_requests`, and `ann` is blamed for a fraction of a millisecond at most. She wasn't running for the rest, and NOTES.md says that a report gives the wait for visits separately. If she's asleep in a call instead, it does say "waited 250.024ms for other requests".
+- *What it did.* It said "pause 1 waited 250.173ms for ann, and missed its target", and `time_for_requests` was 0. That sends a user looking for a missing poll in code that has none missing.
+
+**6. Two requesters that retry full stops with short timeouts keep every other thread stopped for as long as one thread is slow.**
+
+- *Input.* `ann` is in one stretch of 3 s, and `bo` polls over and over on another core. Two requesters on a third core each call `stop_all(timeout: 10ms, …)`, and try again 1 ms after it's given up. The second starts 5 ms after the first.
+- *Right answer.* `bo` gets to run between tries. Rule 6 says that no stream of full stops keeps a thread from running, and the ticket's case 2 has him run again when a stop is given up. With one requester, his longest wait is 11 ms.
+- *What it did.* `bo` took no step for 2.97 s, while about 520 stops were given up. Rule 5 has these requests share a pause, so the owner may prefer to put an exception in rule 6, and warn that a timeout doesn't limit how long threads are stopped.
+
+**7. `ask_all` ignores its timeout while it's answering for sleepers.**
+
+- *Input.* 10,000 threads are asleep in calls, and `perform` takes 0.2 ms. A requester calls `ask_all(action, timeout: 10ms)`.
+- *Right answer.* It fails with `AskCanceled` at about 10 ms, and names the threads that it skipped. Its comment says that "`timeout` limits the wait for all of the answers".
+- *What it did.* It ran for 2.0 s, and returned all 10,000 replies as if it had been in time.
+
+**8. A stream of requests starves the threads on the requester's own core.**
+
+- *Input.* `ann` polls over and over. Another task on her core calls `Outside.visit` on her back to back for 3 s, as `while not Outside<Machine>.visit(id, machine => machine.is_halted) {}` would.
+- *Right answer.* She keeps advancing, by rule 6. README.md doesn't say that a requester has to sleep between requests.
+- *What it did.* She took no step during 20 to 30 million visits. It was the same with `stop_all` and `ask_all`. Likewise, a debugger on her core that repeated `step` while it ended with `:in_call` was still doing so after 3 s, though her call was a sleep of 20 ms.
+- *From a thread.* One that made a million quick polls, and then full stops of 0.5 ms with a poll after each, kept its neighbor waiting for 2.1 s.
+
+### For the owner to decide
+- **A full stop waits for the whole of an earlier action, with the running threads stopped.** In bug 7's case, a full stop that came 50 ms after the action kept a busy thread stopped for 2 s. The package says to keep `perform` short, but not that the pause is its time multiplied by the number of sleepers.
+- **When every thread hits one breakpoint, the time grows with the square of their number.** With a debugger that resumes at once, 3,000 threads on three cores took 0.05 s, and 30,000 took 3.9 s. Of 99,000, only a half to three quarters had been reported after 40 s.
+
+### Tried, with nothing wrong
+- Random races on real cores, in which isolated threads, requesters and the debugger panic, threads pass deadlines, and requests time out. They had 1, 5 and 40 threads on each of three cores, both coordinators, and targets of 50 µs and 1 ms. In 4.4 million requests, 149,000 steps and over 11,000 panics, no thread ran in a full stop or a hold, no state went to the wrong thread, and no thread replied twice. No report's parts were negative or added up to more than its whole, no thread stayed listed and nothing hung.
+- A state that holds an open file, with threads and requesters inside `tasks.isolated` and outside it, and states with arrays of up to 8 MB.
+- Reading `thread.state` inside `blocking`, and forging or copying a `Stopped` in a full stop's work. The compiler refuses those.
+- Adding the package to a new project, as README.md says to.
