@@ -1,8 +1,7 @@
 # Notes
 
 ## Open questions
-- What should an outside call or a request do inside a stretch? If the thread gave up its state, a requester would find the stretch half done (rule 13). If it kept it, requests would wait out the call (rule 4), and its own request would wait for itself (rule 6). So today `blocking` and the thread's requests panic there, before they do anything. A failure would be gentler, but would leave the update half done for requesters to find, and add to what every existing call can fail with.
-- Should rule 14 hold for stretches that suddenly get slower without polling more? Today a stretch's time is judged by its polls, so those can miss the target just as polls that suddenly slow down do. To notice at once, every stretch would have to read the clock or ask the coordinator, which costs far more than a few polls.
+There are none.
 
 ## Rules that must always hold
 1. No thread runs interpreter code during a full stop, even one that was just born or is returning from a call.
@@ -10,7 +9,7 @@
 3. Each requested action happens exactly once per target.
 4. No request waits for a thread that's blocked in an outside call. While the requesters' own cores are free, none waits out such a call, whichever threads share its core.
 5. Compatible waiting requests share one pause.
-6. Simultaneous requesters never deadlock, and no stream of full stops, actions or visits keeps a thread from running, however crowded its core is.
+6. Simultaneous requesters never deadlock, and no stream of full stops, actions or visits keeps a thread from running, however crowded its core is. The exception is overlapping full stops that keep one pause waiting for a slow thread. Their timeouts don't limit that pause.
 7. Polling stays cheap, and a thread that has a CPU and polls steadily, outside any stretch, stops within the pause target.
 8. A stalled thread loses nothing. Rules 1 to 3 hold for it, it runs no interpreter code in a visit, and it goes on with every edit that was made to its state.
 9. During a hold no thread runs interpreter code, even a newborn or one returning from a call, except the one being stepped, which never passes its nth poll. Polls inside a stretch don't count.
@@ -18,8 +17,9 @@
 11. No other request waits for the debugger's user, and a debugger that goes away never leaves the program held.
 12. A breakpoint that's hit over and over starves no other thread.
 13. No requester finds a stretch half done. Until the outermost ends, its thread isn't stopped, and nobody else sees or changes its state.
-14. A thread that runs stretches back to back stops within the pause target, plus the rest of the stretch that it's then in.
+14. A thread that runs stretches back to back stops within the pause target, plus the rest of the stretch that it's then in, if they poll at its earlier pace, or with a cost that covers their time. A cost of `max_countdown` in each is always enough.
 15. A hold stays until a resume, even if its only hit is dropped. Otherwise only its debugger ends it, by going away or by giving up the `hold` that began it.
+16. An outside call or a thread's request inside a stretch panics, before it does anything.
 
 ## Other rules
 - A full stop can join a pause until the last thread has stopped. After that it waits for the next.

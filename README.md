@@ -77,6 +77,7 @@ demo/main.stet is a debugger for a tiny language, which samples stacks, stops at
 - **Interpreter code makes requests through its thread,** as in `thread.stop_all(…)`. Any other task uses `Outside<Machine>`. Interpreter code that used `Outside` would wait for itself.
 - **`work` and `perform` can't wait,** and the compiler enforces that. So they can't deadlock by making another request.
 - **To limit a request's wait,** pass it a `timeout`. A full stop that's given up names the threads that hadn't stopped.
+- **A timeout doesn't limit how long threads are stopped.** A pause lasts while any full stop is waiting in it. So if full stops overlap, as two requesters' retries can, the threads that have stopped stay stopped until the slowest does, however short each timeout is.
 - **Put other time limits inside `thread.blocking`.** One that's around any of a thread's calls counts as a cancel, and a canceled thread that's held for 5 s more loses its state.
 - **Threads that share a core may make calls that block it,** as foreign calls and most calls on files do. A thread that's told that it may go on, and hasn't within half the pause target, is *stalled*. Requests treat it as blocked, and it loses nothing.
 - **A requester whose own core is blocked can't go on,** and other requests may wait behind it.
@@ -100,7 +101,7 @@ thread.unbroken((edit inner) => {
 - **A failure that leaves the outermost ends it with no poll,** and later polls work as usual. Its edits stay, so put things right inside the stretch before you fail. A thread whose stretches all fail has to poll between them, or it's never stopped.
 - **`thread.blocking` and the thread's requests panic inside a stretch,** before they do anything. They would have to give up the state half done, or else make requests wait out the call, or for themselves. Make them before or after it.
 - **Requests and holds wait for a stretch** as for any running thread, with the same timeouts and reports. So a long one may make a pause miss its target. It also keeps its core from the other tasks, and a canceled thread's 5 s go on running.
-- **Keep polling in a long stretch,** or poll once in it with a `cost`, since that's how the thread knows that time has passed. Then one that runs stretches back to back stops within the pause target, plus the rest of the stretch that it's then in. A long stretch with no polls is just one slow poll, so if a run of those follows quick polls, a pause can wait for up to `max_countdown` of them.
+- **In a long stretch, keep polling at the thread's earlier pace,** or poll with a `cost` that covers the time, since that's how the thread knows that time has passed. One poll with a cost of `max_countdown`, which is 16,384 by default, is always enough. Then a thread that runs stretches back to back stops within the pause target, plus the rest of the stretch that it's then in. Otherwise, if long stretches follow quick polls, a pause or a cancel can wait for up to `max_countdown` of their polls.
 
 ## Debugging
 A debugger *holds* the program: every thread stops, as for a full stop, but stays stopped for as long as the user thinks. That includes threads that are born or return from calls meanwhile.

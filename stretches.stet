@@ -10,7 +10,8 @@ part of safepoints
 // Its end is a poll, which does whatever a poll inside would have. If that fails, `update` has
 // finished, and its result is dropped. If `update` fails, its edits stay and there's no poll.
 //
-// Polls inside still tell the thread how much time has passed, so keep them in a long stretch.
+// Polls inside still tell the thread how much time has passed, so keep up their pace in a long
+// stretch, or give one a cost. A cost of `max_countdown` is always enough.
 //
 // Careful: `blocking` and the thread's requests panic inside it. If they gave up the state, it
 // would be seen half done. If they kept it, requests would wait out the call, or for themselves.

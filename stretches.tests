@@ -286,6 +286,25 @@ test "a thread that turns from quick polls to long stretches stops at the end of
   with Safepoints, Departures = StripedCoordinator<Machine>.new() { stop_between_stretches(nests) }
 }
 
+test "a cost of max_countdown covers a stretch of any length, whatever the pace was before" {
+  max_countdown = each(1, 100, 16_384)
+  quick_polls = each(0, 3, max_countdown / 3, 6 * max_countdown)
+  with Safepoints, Departures = Coordinator<Machine>.new(Options { max_countdown }) {
+    beside(
+      () => run_thread("ann", Machine {}, (edit ann) => {
+        for _ in 0..quick_polls { ann.poll() }
+        loop {
+          ann.unbroken((edit thread) => {
+            thread.poll(cost: u32(max_countdown))
+            pass(10ms)
+          })
+        }
+      }),
+      () => for _ in 0..3 { expect after(5ms, () => add_to_all(0)).time_to_stop == 5ms },
+    )
+  }
+}
+
 test "a stretch doesn't yield the core or read the clock, however costly its polls are" {
   with Clock, Ticks = FineClock {} {
     with Safepoints, Departures = Coordinator<Machine>.new() {
