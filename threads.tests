@@ -89,3 +89,105 @@ test "a neighbor never waits through two slow calls that have 1,000 quick ones b
   with Safepoints, Departures = Coordinator<Machine>.new() { mix_quick_and_slow_calls() }
   with Safepoints, Departures = StripedCoordinator<Machine>.new() { mix_quick_and_slow_calls() }
 }
+
+// When a core's other task last had a turn, by the fine clock.
+shared port Neighbor = LastTurn { take_turn, last_turn }
+
+type LastTurn { time: MonotonicTime = MonotonicTime.distant_past() }
+
+fn LastTurn.take_turn(edit self, now: MonotonicTime) { @time = now }
+
+fn LastTurn.last_turn(self) -> MonotonicTime { @time }
+
+table Length | time: Duration {
+  brief      | 40us
+  half       | 500us
+  long       | 10ms
+}
+
+type Repeats = Int where 1 <= it <= 40
+
+// A call that fails counts as much as one that returns.
+type Deed =
+  | compute(tens: u8)
+  | quick_calls(tens: Repeats)
+  | slow_calls(Length, Repeats)
+  | mixed_calls(Length, Repeats)
+  | failing_calls(Length, Repeats)
+
+type Deeds = List<Deed> where it.size <= 6
+
+// `late` counts the calls that have ended with the millisecond used up, since the last turn.
+type Caller { polls: Bool, quick_in_a_row: Int = 0, may_be_late: Bool = false, late: Int = 0 }
+
+// Makes a call, and checks that the neighbor has any turn that's due.
+fn Caller.call(edit self, edit thread: Thread<Machine>, time: Duration, must_fail: Bool = false) {
+  turn = Neighbor.last_turn()
+  is_used_up = Clock.monotonic() + time - turn >= 1ms
+  thread.blocking(() => {
+    Ticks.pass(time)
+    if must_fail { fail CallFailed {} }
+  }) catch CallFailed(_) {}
+
+  was_told = @polls and is_told(edit thread)
+  @quick_in_a_row = if time == 0s { @quick_in_a_row + 1 } else { 0 }
+  if @quick_in_a_row >= 100 { @may_be_late = true }
+  if not is_used_up { return }
+
+  if Neighbor.last_turn() == turn {
+    @late += 1
+    expect @may_be_late and @late <= 16
+  } else {
+    expect was_told == (@polls and tasks.is_canceled())
+    self = Caller { polls: @polls }
+  }
+}
+
+// Polls, and returns whether that failed for a cancel.
+fn is_told(edit thread: Thread<Machine>) -> Bool {
+  thread.poll() catch Interrupted.canceled { return true }
+  false
+}
+
+fn Caller.act(edit self, edit thread: Thread<Machine>, deed: Deed) {
+  match deed {
+    :compute(tens) => for _ in 0..10 * Int(tens) {
+      Ticks.pass(1us)
+      _ = is_told(edit thread)
+    }
+    :quick_calls(tens) => for _ in 0..10 * tens { @call(edit thread, 0s) }
+    :slow_calls(length, count) => for _ in 0..count { @call(edit thread, length.time) }
+    :failing_calls(length, count) => for _ in 0..count { @call(edit thread, length.time, true) }
+    :mixed_calls(length, count) => for _ in 0..count {
+      @call(edit thread, 0s)
+      @call(edit thread, length.time)
+    }
+  }
+}
+
+fn act_beside_neighbor(deeds: [Deed], canceled_deeds: [Deed], polls: Bool) {
+  sim.set_max_delay(0ms)
+  with Neighbor = LastTurn {} {
+    tasks.cancel_when(
+      () => run_thread("ann", Machine {}, (edit thread) => {
+        var caller = Caller { polls }
+        for _ in 0..50_000 { thread.poll() }
+        for deed in deeds { caller.act(edit thread, deed) }
+        tasks.limit_waits(0s, () => for deed in canceled_deeds { caller.act(edit thread, deed) })
+      }),
+      () => while tasks.sleep(0s) is :woke { Neighbor.take_turn(Clock.monotonic()) },
+    )
+  }
+}
+
+test "a call that uses up the millisecond brings a turn and tells of a cancel, whatever came before" (
+  deeds: Deeds,
+  canceled_deeds: Deeds,
+  polls: Bool,
+) {
+  with Clock, Ticks = FineClock {} {
+    with Safepoints, Departures = Coordinator<Machine>.new() {
+      act_beside_neighbor(deeds, canceled_deeds, polls)
+    }
+  }
+}
