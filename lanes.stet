@@ -16,6 +16,9 @@ const quick_call = 10us  // A call is quick if it takes no longer than this.
 const streak_for_lane = 4
 const streak_for_trust = 200
 
+// Of the calls that aren't timed, one in this many reads the clock as it returns.
+const calls_per_look = 16
+
 // A number is never used twice, and modulo `lane_count` it's the lane.
 pub data Lease { thread: ThreadId, number: Size }
 
@@ -137,15 +140,36 @@ pub fn Leases.end(edit self, thread: ThreadId) {
 // Whether a thread's blocking calls are quick. Reading the clock would take as long as such a call,
 // so after a long streak only one is timed for each check-in. The others count as time spent
 // interpreting, which can only make the countdown shorter.
-pub type CallPace { streak: u8 = 0, pub readonly must_time: Bool = true }
+pub type CallPace { streak: u8 = 0, unseen_left: u8 = 0, pub readonly must_time: Bool = true }
 
 pub fn CallPace.new() -> CallPace { CallPace {} }
 
 pub fn CallPace.is_quick(self) -> Bool { @streak >= streak_for_lane }
 
-pub fn CallPace.record(edit self, time: Duration) {
-  @streak = if time <= quick_call { min(@streak + 1, streak_for_trust) } else { 0 }
-  @must_time = @streak < streak_for_trust
+// Counts a call that has returned, and returns whether the thread has to read the clock.
+pub inline fn CallPace.count_return(edit self) -> Bool {
+  if @unseen_left > 0 {
+    @unseen_left -= 1
+    return false
+  }
+
+  @unseen_left = calls_per_look - 1
+  true
 }
 
-pub fn CallPace.time_next(edit self) { @must_time = true }
+pub fn CallPace.record(edit self, time: Duration) {
+  @streak = if time <= quick_call { min(@streak + 1, streak_for_trust) } else { 0 }
+  @must_time = false
+  if @streak < streak_for_trust { @time_next() }
+}
+
+pub fn CallPace.time_next(edit self) {
+  @must_time = true
+  @unseen_left = 0
+}
+
+// Has calls timed until there's another long streak, since some that weren't may have been slow.
+pub fn CallPace.end_trust(edit self) {
+  @streak = min(@streak, streak_for_lane)
+  @time_next()
+}

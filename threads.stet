@@ -1,8 +1,8 @@
 // What an interpreter thread calls.
 part of safepoints
 
-// How long a thread runs before it lets the other tasks of its core have a turn, and looks for a
-// cancel.
+// How long a thread runs or makes calls before it lets the other tasks of its core have a turn, and
+// looks for a cancel.
 const time_slice = 1ms
 
 // An interpreter thread. It can be a core's only task, or share the core with others.
@@ -99,7 +99,9 @@ pub fn Thread.breakpoint(edit self) fails Interrupted uses Clock, Departures, Sa
 
 // Makes a call that may block. No request waits for the thread meanwhile, and requesters may see
 // and change its state. When the call ends, even by a failure, this waits until the thread may run
-// again.
+// again. If it has used up the thread's millisecond, the core's other tasks get a turn first, and
+// the next poll fails if the thread is canceled. After a run of quick calls, that may come up to 16
+// calls late.
 //
 // Put a time limit for the call inside `call`. One that's around this counts as a cancel of the
 // thread, which is then evicted if it's held for 5 s more.
@@ -142,9 +144,6 @@ fn Thread.check_in(edit self) {
   // The thread steps aside even just to yield, so that no request waits for its core's other tasks.
   @stand_by(is_hit: false, () => {})
   @last_yield = Clock.monotonic()
-
-  // The yield was the call that got timed. A slow call leads to one, so it would never be noticed.
-  @calls.time_next()
   if tasks.is_canceled() { fail Interrupted.canceled }
 }
 
@@ -167,13 +166,26 @@ fn Thread.do_duties(edit self, now: MonotonicTime) -> Bool {
 fn Thread.stand_by(edit self, is_hit: Bool, meanwhile: fn()) {
   proved require not @countdown.is_in_stretch
 
-  @calls.time_next()
   left_at = Clock.monotonic()
   @lease = none
   Safepoints<S>.stand_by(@id, is_hit, edit @state)
   meanwhile()
-  _ = tasks.sleep(0s)
-  @come_back(left_at)
+  @yield_core(left_at)
+}
+
+// Lets the core's other tasks have a turn, and then takes the state from its berth. This doesn't
+// use `tasks.yield_now`, whose millisecond only begins when it's first called after a wait.
+fn Thread.yield_core(edit self, left_at: MonotonicTime) {
+  // The first sleep after a cancel or a deadline ends with no turn for anyone.
+  if tasks.sleep(0s) is not :woke { _ = tasks.sleep(0s) }
+  @record_call(Clock.monotonic() - left_at)
+  @calls.end_trust()
+  @wait_for_turn()
+}
+
+fn Thread.record_call(edit self, time: Duration) {
+  @calls.record(time)
+  @countdown.leave_out(time)
 }
 
 // Leaves the state in the thread's lane, or else in its berth.
@@ -193,13 +205,10 @@ inline fn Thread.step_aside(edit self) {
 
 // Takes the state back after a call, which began at `left_at` if it's being timed.
 inline fn Thread.come_back(edit self, left_at: MonotonicTime) {
-  if @calls.must_time {
-    time = Clock.monotonic() - left_at
-    @calls.record(time)
-    @countdown.leave_out(time)
-
-    // If the call blocked the core, a countdown's worth of those could pass before the next yield.
-    if time >= time_slice and not tasks.is_canceled() { _ = tasks.yield_now() }
+  if @calls.count_return() {
+    now = Clock.monotonic()
+    if @calls.must_time { @record_call(now - left_at) }
+    if now - @last_yield >= time_slice { return @yield_after_call(now) }
   }
 
   if @lease is some(lease) and take Safepoints<S>.unpark(lease) is some(state) {
@@ -207,6 +216,18 @@ inline fn Thread.come_back(edit self, left_at: MonotonicTime) {
   } else {
     @wait_for_turn()
   }
+}
+
+// This can't be left to a check-in, since calls don't count down.
+fn Thread.yield_after_call(edit self, now: MonotonicTime) {
+  // The next thread to run on this core may need the lane.
+  if @lease is some(lease) and take Safepoints<S>.unpark(lease) is some(state) {
+    Safepoints<S>.deliver(@id, state)
+  }
+
+  @yield_core(now)
+  @last_yield = Clock.monotonic()
+  if tasks.is_canceled() { @countdown.cut_short() }
 }
 
 inline fn Thread.try_turn(edit self) -> Loan? {

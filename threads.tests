@@ -191,3 +191,16 @@ test "a call that uses up the millisecond brings a turn and tells of a cancel, w
     }
   }
 }
+
+test "a thread that yields after a call leaves its lane for the others" {
+  _ = tasks.all(
+    () => after(1ms, () => {
+      expect lease_holders().is_empty() and thread_names() == ["ann"]
+    }),
+    () => run_thread("ann", Machine {}, (edit thread) => {
+      get_lane(edit thread)
+      thread.blocking(() => Timer.block_core(10ms))
+      work(edit thread, 1)
+    }),
+  )
+}
