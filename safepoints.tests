@@ -607,14 +607,16 @@ fn parked_thread(name: Str, time: Duration) -> Int {
 
 test "after 200 quick calls only one in 16 reads the clock, and all keep the state" {
   with Clock, Ticks = FineClock {} {
-    run_thread("ann", Machine {}, (edit thread) => {
-      for _ in 0..10_000 {
-        thread.state.steps += 1
-        thread.blocking(() => {})
-      }
+    with Safepoints, Departures = Coordinator<Machine>.new() {
+      run_thread("ann", Machine {}, (edit thread) => {
+        for _ in 0..10_000 {
+          thread.state.steps += 1
+          thread.blocking(() => {})
+        }
 
-      expect thread.state.steps == 10_000
-    })
+        expect thread.state.steps == 10_000
+      })
+    }
 
     expect Ticks.count_reads() < 410 + 9800 / 16
   }

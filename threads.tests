@@ -204,3 +204,77 @@ test "a thread that yields after a call leaves its lane for the others" {
     }),
   )
 }
+
+// The simulator's clock doesn't count a request's own time, so the requesters below block the core
+// for a millisecond with each.
+
+fn request_outside(request: Request, id: ThreadId, timeout: Duration = forever) {
+  match request {
+    :stop_all => _ = Outside<Machine>.stop_all(timeout: timeout, _ => {})
+    :ask_all => _ = Outside<Machine>.ask_all(:add(0), timeout)
+    :visit => Outside<Machine>.visit(id, timeout, _ => {})
+    :suspend => Outside<Machine>.suspend(id, timeout, () => {})
+  }
+}
+
+fn stream_beside_neighbor(request: Request, is_thread: Bool) {
+  waits = waits_beside((edit reader) => {
+    bo = reader.blocking(() => after(1ms, () => id_of("bo")))
+    if not is_thread {
+      return reader.blocking(
+        () => for _ in 0..300 {
+          request_outside(request, bo)
+          Timer.block_core(1ms)
+        }
+      )
+    }
+
+    for _ in 0..1_000_000 { reader.poll() }
+    for _ in 0..300 {
+      _ = reader.stop_all(_ => Timer.block_core(1ms))
+      reader.poll()
+    }
+  })
+
+  expect waits.max() is some(longest) and longest <= 5ms
+}
+
+test "back-to-back requests don't starve a thread on the requester's core" {
+  (request, is_thread) = if each(false, true) {
+    (Request.stop_all, true)
+  } else {
+    (each(Request.all), false)
+  }
+
+  with Safepoints, Departures = Coordinator<Machine>.new() {
+    stream_beside_neighbor(request, is_thread)
+  }
+
+  with Safepoints, Departures = StripedCoordinator<Machine>.new() {
+    stream_beside_neighbor(request, is_thread)
+  }
+}
+
+fn step_until_awake() {
+  start = Clock.monotonic()
+  beside(
+    () => run_thread("ann", Machine {}, (edit ann) => {
+      ann.blocking(() => pass(20ms))
+      count_up(edit ann, _ => {})
+    }),
+    () => Outside<Machine>.debug((edit debugger) => {
+      _ = after(5ms, () => debugger.hold())
+      while debugger.step(id_of("ann"), 1).end == :in_call {
+        Timer.block_core(1ms)
+        expect Clock.monotonic() - start <= 25ms
+      }
+
+      expect steps_of("ann") == 1 and Clock.monotonic() - start <= 25ms
+    }),
+  )
+}
+
+test "a debugger that repeats a step lets a call on its core return" {
+  with Safepoints, Departures = Coordinator<Machine>.new() { step_until_awake() }
+  with Safepoints, Departures = StripedCoordinator<Machine>.new() { step_until_awake() }
+}
