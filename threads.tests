@@ -278,3 +278,41 @@ test "a debugger that repeats a step lets a call on its core return" {
   with Safepoints, Departures = Coordinator<Machine>.new() { step_until_awake() }
   with Safepoints, Departures = StripedCoordinator<Machine>.new() { step_until_awake() }
 }
+
+// A request is for a sleeper, or for a thread that has gone.
+type Try = request(Request, is_gone: Bool) | hold | hold_and_resume | wait | step
+
+fn make_try(edit debugger: Debugger<Machine>, attempt: Try, sleeper: ThreadId) {
+  match attempt {
+    :request(request, is_gone) =>
+      request_outside(request, if is_gone { ThreadId(0) } else { sleeper }, 0s)
+    :hold | :hold_and_resume => _ = debugger.hold(0s)
+    :wait => _ = debugger.wait(0s)
+    :step => _ = debugger.step(sleeper, 1, 0s)
+  }
+
+  if attempt is :hold_and_resume { _ = debugger.resume() }
+}
+
+test "any stream of requests and steps lets the core's other tasks run, even if they fail" (
+  tries: [(Try, Bool)],
+) {
+  sim.set_max_delay(0ms)
+  sleeper = attach_sleeper()
+  with Neighbor = LastTurn { time: Clock.monotonic() } {
+    tasks.cancel_when(
+      () => Outside<Machine>.debug((edit debugger) => {
+        for (attempt, is_canceled) in tries {
+          tasks.limit_waits(
+            if is_canceled { 0s } else { forever },
+            () => make_try(edit debugger, attempt, sleeper),
+          ) catch _ {}
+
+          expect Clock.monotonic() - Neighbor.last_turn() <= 1ms
+          Timer.block_core(1ms)
+        }
+      }),
+      () => while tasks.sleep(0s) is :woke { Neighbor.take_turn(Clock.monotonic()) },
+    )
+  }
+}
