@@ -20,7 +20,7 @@ There are none.
 14. A thread that runs stretches back to back stops within the pause target, plus the rest of the stretch that it's then in, if they poll at its earlier pace, or with a cost that covers their time. A cost of `max_countdown` in each is always enough.
 15. A hold stays until a resume, even if its only hit is dropped. Otherwise only its debugger ends it, by going away or by giving up the `hold` that began it.
 16. An outside call or a thread's request inside a stretch panics, before it does anything.
-17. A thread's calls never starve its core.
+17. Neither a thread's calls nor a stream of requests or steps starves its core.
 
 ## Other rules
 - A full stop can join a pause until the last thread has stopped. After that it waits for the next.
@@ -34,6 +34,7 @@ There are none.
 - A `StripedCoordinator` starts afresh each time that it's provided, so its ids and pause numbers begin again at 1.
 - A thread lets its core's other tasks run at its first check-in after each millisecond, and `poll` fails there if the task has been canceled. An action that comes at that moment is done on its behalf.
 - Time in calls counts toward that millisecond, even if they wait. The call that uses it up lets the others run as it returns, and the next poll fails if the task has been canceled. After about 200 quick calls in a row within one millisecond, that may come up to 16 calls late.
+- A requester lets its core's other tasks run before a request, a `hold`, a `wait` or a step, if a millisecond has passed since the first of those that it began after its last wait. That's before the request's timeout starts. Attaching a debugger and resuming never do so.
 - Only the innermost coordinator can be used, and a call for another panics.
 - Actions may slow down when thousands wait at once.
 - All full stops are compatible, unless one asks to be `:alone`. Those that share a pause take turns in it.

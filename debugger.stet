@@ -32,7 +32,9 @@ unique type Debugging { key: tasks.Notify } cleanup Departures.detach_debugger(k
 // request through `Outside`. However that ends, any hold ends and unreported hits are dropped.
 pub fn Outside.debug<S: State, R: Owned, E>(session: fn(edit Debugger<S>) -> R fails E) -> R
     fails AlreadyDebugged | E uses Departures, Safepoints, tasks {
-  key = new_request<S>()
+  // It doesn't offer its core first, or the threads there could pass their breakpoints.
+  check_providers<S>()
+  key = tasks.Notify.new()
   _debugging = Debugging { key }
   if not Safepoints<S>.attach_debugger(key) { fail AlreadyDebugged {} }
 
@@ -47,6 +49,7 @@ pub fn Outside.debug<S: State, R: Owned, E>(session: fn(edit Debugger<S>) -> R f
 pub fn Debugger.hold(edit self, timeout: Duration = forever) -> Report fails DebugCanceled
     uses Departures, Safepoints, tasks {
   @check_coordinator()
+  offer_core()
   is_new = Safepoints<S>.request_hold()
   close_lanes<S>()
 
@@ -62,6 +65,7 @@ pub fn Debugger.hold(edit self, timeout: Duration = forever) -> Report fails Deb
 pub fn Debugger.wait(edit self, timeout: Duration = forever) -> Hit fails DebugCanceled
     uses Departures, Safepoints, tasks {
   @check_coordinator()
+  offer_core()
   tasks.limit_waits(timeout, () => {
     // Until there's a hit, it has no need to watch for stalled threads.
     if not @key.wait_until(() => Safepoints<S>.has_hit()) { fail DebugCanceled { stragglers: [] } }

@@ -337,7 +337,7 @@ fn step_mover(has_breakpoint: Bool) {
   beside(
     () => mover("ann", has_breakpoint),
     () => Outside<Machine>.debug((edit debugger) => {
-      _ = after(9500us, () => debugger.hold())
+      _ = after(9ms, () => debugger.hold())
       expect numbers_of("ann") == (10, 10)
 
       for (polls, number) in [(1, 11), (1000, 1011)] {
