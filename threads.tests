@@ -1,5 +1,6 @@
 // These run by a clock that's exact.
 
+import runtime
 import sim
 
 with Safepoints, Departures = Coordinator<Machine>.new()
@@ -315,4 +316,63 @@ test "any stream of requests and steps lets the core's other tasks run, even if 
       () => while tasks.sleep(0s) is :woke { Neighbor.take_turn(Clock.monotonic()) },
     )
   }
+}
+
+// Runs guest, the first thread of the nearest coordinator, who calls `use_host`. Meanwhile another
+// task asks for an action and a full stop, which may only find her state.
+fn run_guest<E>(use_host: fn() fails E) {
+  _ = tasks.all(
+    () => run_thread("guest", Machine { steps: 2 }, (edit guest) => {
+      use_host()
+      for _ in 0..10 { after(1ms, () => guest.poll()) }
+    }),
+    () => after(1ms, () => {
+      expect Outside<Machine>.ask_all(:add(0)).map(reply => reply.answer) == [2]
+      _ = Outside<Machine>.stop_all(stopped => {
+        expect stopped.map(thread => thread.state.steps) == [2]
+      })
+    }),
+  )
+}
+
+fn expect_wrong_coordinator<E: Copy>(play: concurrent fn() fails E) {
+  sim.set_max_delay(0ms)
+  expect tasks.isolated(play) fails tasks.StopReport(_)
+  expect (runtime.last_stop()?.message else "").contains("its own coordinator")
+}
+
+fn poll_or_call(edit host: Thread<Machine>, polls: Bool) {
+  if polls {
+    for _ in 0..100 { after(1ms, () => host.poll()) }
+  } else {
+    host.blocking(() => { panic("the call was made") })
+  }
+}
+
+test "a thread that polls or makes a call under a second coordinator panics" {
+  sim.allow_panics(1)
+  polls = each(true, false)
+  expect_wrong_coordinator(() => with Safepoints, Departures = Coordinator<Machine>.new() {
+    run_thread("host", Machine { steps: 1 }, (edit host) => {
+      with Safepoints, Departures = Coordinator<Machine>.new() {
+        run_guest(() => poll_or_call(edit host, polls))
+      }
+    })
+  })
+}
+
+test "a thread works as usual once a second coordinator has gone" {
+  run_thread("host", Machine { steps: 1 }, (edit host) => {
+    get_lane(edit host)
+    with Safepoints, Departures = Coordinator<Machine>.new() {
+      run_guest(() => {})
+    }
+
+    with Safepoints, Departures = StripedCoordinator<Machine>.new() {
+      run_guest(() => {})
+    }
+
+    work(edit host, 3)
+    expect host.ask_all(:add(0)).map(reply => reply.answer) == [4]
+  })
 }
