@@ -376,3 +376,54 @@ test "a thread works as usual once a second coordinator has gone" {
     expect host.ask_all(:add(0)).map(reply => reply.answer) == [4]
   })
 }
+
+type Use = poll | stretch | call | breakpoint | request(Request)
+
+fn make_use(edit thread: Thread<Machine>, use: Use) {
+  match use {
+    :poll => thread.poll(cost: u32.max_value())
+    :stretch => thread.unbroken((edit inner) => inner.poll(cost: u32.max_value()))
+    :call => thread.blocking(() => { panic("the call was made") })
+    :breakpoint => thread.breakpoint()
+    :request(request) => request_within(edit thread, request, forever)
+  }
+}
+
+// No request is waiting, and so any lanes are open. With the same calls, both have the same lease.
+fn use_beside_guest(edit host: Thread<Machine>, use: Use, guests_calls: Int?) {
+  if guests_calls is some(calls) {
+    run_thread("bo", Machine { steps: 2 }, (edit guest) => {
+      call_and_poll(edit guest, 0s, calls)
+      make_use(edit host, use)
+    })
+  } else {
+    make_use(edit host, use)
+  }
+}
+
+// Each provision of one StripedCoordinator is a coordinator of its own.
+type Inner = plain | striped | same_striped
+
+fn host_a_guest(inner: Inner, use: Use, hosts_calls: Int, guests_calls: Int?) {
+  outer = StripedCoordinator<Machine>.new()
+  with Safepoints, Departures = outer {
+    run_thread("host", Machine { steps: 1 }, (edit host) => {
+      call_and_poll(edit host, 0s, hosts_calls)
+      if inner == :plain {
+        with Safepoints, Departures = Coordinator<Machine>.new() {
+          use_beside_guest(edit host, use, guests_calls)
+        }
+      } else {
+        second = if inner == :striped { StripedCoordinator<Machine>.new() } else { outer }
+        with Safepoints, Departures = second { use_beside_guest(edit host, use, guests_calls) }
+      }
+    })
+  }
+}
+
+test "every use of a thread under another coordinator panics, whichever has been making quick calls" {
+  sim.allow_panics(1)
+  use = each([Use.poll, :stretch, :call, :breakpoint] + Request.all.map(kind => Use.request(kind)))
+  (inner, hosts_calls, guests_calls) = (each(Inner.all), each(0, 5, 300), each(none, 0, 5, 300))
+  expect_wrong_coordinator(() => host_a_guest(inner, use, hosts_calls, guests_calls))
+}
