@@ -1,7 +1,7 @@
 # Notes
 
 ## Open questions
-There are none.
+- Should a thread's polls and calls also panic under a coordinator for a *different* type of state? They still go to the thread's own coordinator there, and can't reach the other, so today they work, as they always have. Its requests panic, and so does a hit.
 
 ## Rules that must always hold
 1. No thread runs interpreter code during a full stop, even one that was just born or is returning from a call.
@@ -21,6 +21,7 @@ There are none.
 15. A hold stays until a resume, even if its only hit is dropped. Otherwise only its debugger ends it, by going away or by giving up the `hold` that began it.
 16. An outside call or a thread's request inside a stretch panics, before it does anything.
 17. Neither a thread's calls nor a stream of requests or steps starves its core.
+18. No request gets a state from another coordinator.
 
 ## Other rules
 - A full stop can join a pause until the last thread has stopped. After that it waits for the next.
@@ -35,7 +36,7 @@ There are none.
 - A thread lets its core's other tasks run at its first check-in after each millisecond, and `poll` fails there if the task has been canceled. An action that comes at that moment is done on its behalf.
 - Time in calls counts toward that millisecond, even if they wait. The call that uses it up lets the others run as it returns, and the next poll fails if the task has been canceled. After about 200 quick calls in a row within one millisecond, that may come up to 16 calls late.
 - A requester lets its core's other tasks run before a request, a `hold`, a `wait` or a step, if a millisecond has passed since the first of those that it began after its last wait. That's before the request's timeout starts. Attaching a debugger and resuming never do so.
-- Only the innermost coordinator can be used, and a call for another panics.
+- Only the innermost coordinator can be used, and a request or a new thread for another panics. Under another for the same type of state, even a second provision of one `StripedCoordinator`, so do a thread's check-ins, calls and breakpoints, before that coordinator gets its state or changes anything. A poll that only counts down doesn't notice, and nor does anything inside a stretch.
 - Actions may slow down when thousands wait at once.
 - All full stops are compatible, unless one asks to be `:alone`. Those that share a pause take turns in it.
 - A canceled thread that's held for 5 s more is evicted. A deadline around one of its calls counts as a cancel, and a request's own `timeout` doesn't.

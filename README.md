@@ -83,7 +83,7 @@ demo/main.stet is a debugger for a tiny language, which samples stacks, stops at
 - **A thread gives its core's other tasks a turn every millisecond,** and looks for a cancel then. Time in calls counts, even if they wait. Once a call has used the millisecond up, the others get a turn as it returns, and the next poll fails if the thread is canceled. After a run of quick calls, that may come up to 16 calls late.
 - **A requester gives them a turn every millisecond or so too,** between its requests or steps, and never with a state in hand. So a request may first wait for its core. A request that takes longer delays the turn, and if that one had to wait, so can the next.
 - **A requester whose own core is blocked can't go on,** and other requests may wait behind it.
-- **Only the innermost coordinator can be used.** Under the `with` of another, starting a thread or making a request panics. For two languages that run at once, make one state with a case for each.
+- **Only the innermost coordinator can be used.** Under the `with` of another, starting a thread or making a request panics. If that's for the same type of state, an outer thread also panics at its next call, breakpoint or check-in, before that coordinator gets its state. A poll that only counts down doesn't notice. For two languages that run at once, make one state with a case for each.
 - **Have a thread load shared code inside `run_thread`.** What it copied earlier may have missed a replacement.
 - **Inside `tasks.isolated` or a worker,** Stet copies a state each time that it changes hands, which is about once a millisecond even with no requests. Keep its large parts in a `Frozen` there. The same goes for the states that a requester there borrows, which count against its memory limit.
 

@@ -16,9 +16,10 @@ pub port Safepoints<S: State> {
   internal release(id: ThreadId, holder: Holder, edit state: S)
   internal pass_over_stalled(stop: tasks.Notify?) -> Duration?
 
-  internal park(lease: Size, take state: S) -> S?
+  internal occupy(lease: Size, tenant: tasks.Notify)
+  internal park(lease: Size, tenant: tasks.Notify, take state: S) -> S?
   internal unpark(lease: Size) -> S?
-  internal is_open(lease: Size) readonly -> Bool
+  internal is_open(lease: Size, tenant: tasks.Notify) readonly -> Bool
   internal close(lease: Size) -> S?
   internal leases() readonly -> List<Lease>
   internal deliver(id: ThreadId, take state: S)
@@ -249,7 +250,7 @@ type Member {
 }
 
 // A thread that must wait has left its state with the coordinator.
-data Admission { id: ThreadId, options: Options, must_wait: Bool }
+data Admission { id: ThreadId, wake: tasks.Notify, options: Options, must_wait: Bool }
 data Duties<Action: Owned> { errands: List<Errand<Action>>, must_stop: Bool, lease: Size? }
 type Halt = stopped | gone
 
@@ -313,7 +314,7 @@ pub Coordinator<S> is Safepoints<S> {
       _ = @schedule.leave(position, :thread)
     }
 
-    Admission { id, options: @options, must_wait }
+    Admission { id, wake, options: @options, must_wait }
   }
 
   fn wake_of(self, id: ThreadId) -> tasks.Notify? { @members[try @schedule.position(id)].wake }
@@ -425,13 +426,21 @@ pub Coordinator<S> is Safepoints<S> {
     (try @stall_times.values().min()) - now
   }
 
-  fn park(edit self, lease: Size, take state: S) -> S? {
-    @lanes[lease % lane_count].park(lease, state)
+  fn occupy(edit self, lease: Size, tenant: tasks.Notify) {
+    @lanes[lease % lane_count].occupy(tenant)
+  }
+
+  // Here and in `is_open`, another coordinator's lease may be for a lane that hasn't been made.
+  fn park(edit self, lease: Size, tenant: tasks.Notify, take state: S) -> S? {
+    edit lane = @lanes.get(lease % lane_count) else return state
+    lane.park(lease, tenant, state)
   }
 
   fn unpark(edit self, lease: Size) -> S? { @lanes[lease % lane_count].unpark(lease) }
 
-  fn is_open(self, lease: Size) -> Bool { @lanes[lease % lane_count].is_open(lease) }
+  fn is_open(self, lease: Size, tenant: tasks.Notify) -> Bool {
+    @lanes.get(lease % lane_count) is some(lane) and lane.is_open(lease, tenant)
+  }
 
   fn close(edit self, lease: Size) -> S? { @lanes[lease % lane_count].close(lease) }
 

@@ -5,6 +5,7 @@
 // A lane is only leased to a thread that nobody is waiting for, and each requester closes the lanes
 // of its targets. That sends a running thread back to the schedule, and hands over a parked state.
 
+import tasks
 import ./schedule { ThreadId }
 
 pub const lane_count = 64
@@ -22,8 +23,11 @@ const calls_per_look = 16
 // A number is never used twice, and modulo `lane_count` it's the lane.
 pub data Lease { thread: ThreadId, number: Size }
 
-// The padding keeps two lanes' fields out of the same pair of cache lines.
+// Every coordinator numbers its leases in the same way, so a lane also knows its `tenant`, by the
+// key that wakes that thread. The padding keeps two lanes' fields out of the same pair of cache
+// lines.
 pub type Lane<T: Owned> {
+  pub readonly tenant: tasks.Notify? = none,
   pub readonly closed_through: Size = 0,
   pub readonly parked_by: Size = 0,
   pub readonly state: T? = none,
@@ -34,13 +38,18 @@ pub type Lane<T: Owned> {
 
 pub fn Lane.new() -> Lane<T> { Lane {} }
 
-pub fn Lane.is_open(self, lease: Size) -> Bool { lease > @closed_through }
+// A thread calls this as soon as it's given a lease.
+pub fn Lane.occupy(edit self, tenant: tasks.Notify) { @tenant = tenant }
 
-// Gives the state back if the lease has been closed, or another state is still there. That happens
+pub fn Lane.is_open(self, lease: Size, tenant: tasks.Notify) -> Bool {
+  lease > @closed_through and @tenant == tenant
+}
+
+// Gives the state back if the lane isn't open to it, or another state is still there. That happens
 // if the lane is leased again while a StripedCoordinator is detaching its last thread.
-pub inline fn Lane.park(edit self, lease: Size, take state: T) -> T? {
-  // No state is overwritten or lost.
-  claim if lease > old @closed_through and old @state is none {
+pub inline fn Lane.park(edit self, lease: Size, tenant: tasks.Notify, take state: T) -> T? {
+  // No state is overwritten or lost, and only the tenant's is taken.
+  claim if lease > old @closed_through and old @tenant == tenant and old @state is none {
     result is none and @parked_by == lease and identical(@state, state)
   } else {
     identical(result, state) and identical(self, old self)
@@ -48,7 +57,7 @@ pub inline fn Lane.park(edit self, lease: Size, take state: T) -> T? {
 
   claim @closed_through == old @closed_through
 
-  if not @is_open(lease) or @state is not none { return state }
+  if not @is_open(lease, tenant) or @state is not none { return state }
 
   @parked_by = lease
   @state = state

@@ -1,20 +1,34 @@
-test "a lane gives a state back once, to its thread or to whoever closes it" {
+const ann = tasks.Notify.new()
+const bo = tasks.Notify.new()
+
+fn lane_of(tenant: tasks.Notify) -> Lane<Text> {
   var lane = Lane<Text>.new()
-  expect lane.park(64, "a") is none and lane.unpark(64) == "a" and lane.unpark(64) is none
-  expect lane.park(64, "b") is none and lane.close(64) == "b" and lane.unpark(64) is none
-  expect not lane.is_open(64) and lane.park(64, "c") == "c"
+  lane.occupy(tenant)
+  lane
+}
+
+test "a lane is only open to its tenant, whatever lease another thread has" {
+  var lane = if each(false, true) { lane_of(ann) } else { Lane<Text>.new() }
+  expect not lane.is_open(64, bo) and lane.park(64, bo, "b") == "b" and lane.close(64) is none
+}
+
+test "a lane gives a state back once, to its thread or to whoever closes it" {
+  var lane = lane_of(ann)
+  expect lane.park(64, ann, "a") is none and lane.unpark(64) == "a" and lane.unpark(64) is none
+  expect lane.park(64, ann, "b") is none and lane.close(64) == "b" and lane.unpark(64) is none
+  expect not lane.is_open(64, ann) and lane.park(64, ann, "c") == "c"
 }
 
 test "a close that comes late leaves the next lease alone" {
-  var lane = Lane<Text>.new()
-  expect lane.park(128, "a") is none and lane.close(64) is none
-  expect lane.is_open(128) and lane.unpark(128) == "a"
+  var lane = lane_of(ann)
+  expect lane.park(128, ann, "a") is none and lane.close(64) is none
+  expect lane.is_open(128, ann) and lane.unpark(128) == "a"
 }
 
 test "a lane's next lease can't park until the last one's state has gone" {
-  var lane = Lane<Text>.new()
-  expect lane.park(64, "a") is none and lane.park(128, "b") == "b"
-  expect lane.close(64) == "a" and lane.park(128, "b") is none
+  var lane = lane_of(ann)
+  expect lane.park(64, ann, "a") is none and lane.park(128, ann, "b") == "b"
+  expect lane.close(64) == "a" and lane.park(128, ann, "b") is none
 }
 
 test "no lane is leased twice, and each lease's number is higher than all before" (ends: [u8]) {

@@ -1375,7 +1375,7 @@ shared type FakeCore { is_blocked: Bool = false, ready: List<tasks.Notify> = [] 
 
 FakeCore is Safepoints<Machine> {
   forward key, threads, attach, wake_of, check_in, begin_leaving, give_up, release
-  forward pass_over_stalled, park, unpark, is_open, close, leases, deliver
+  forward pass_over_stalled, occupy, park, unpark, is_open, close, leases, deliver
   forward request_stop, borrow_all, return_all, stragglers
   forward request_action, answer, next_step, cancel_action, request_suspension, halt
   forward debugger, attach_debugger, request_hold, standstill, resume, stand_by, has_hit, take_hit

@@ -25,11 +25,19 @@ pub StripedCoordinator<S> is Safepoints<S> {
   forward debugger, attach_debugger, request_hold, standstill, resume, stand_by, has_hit, take_hit
   forward begin_step, count_poll, is_step_over, end_step
 
-  fn park(self, lease: Size, take state: S) -> S? uses Stripes { Stripes<S>.park(lease, state) }
+  fn occupy(self, lease: Size, tenant: tasks.Notify) uses Stripes {
+    Stripes<S>.occupy(lease, tenant)
+  }
+
+  fn park(self, lease: Size, tenant: tasks.Notify, take state: S) -> S? uses Stripes {
+    Stripes<S>.park(lease, tenant, state)
+  }
 
   fn unpark(self, lease: Size) -> S? uses Stripes { Stripes<S>.unpark(lease) }
 
-  fn is_open(self, lease: Size) -> Bool uses Stripes { Stripes<S>.is_open(lease) }
+  fn is_open(self, lease: Size, tenant: tasks.Notify) -> Bool uses Stripes {
+    Stripes<S>.is_open(lease, tenant)
+  }
 
   fn close(self, lease: Size) -> S? uses Stripes { Stripes<S>.close(lease) }
 }
@@ -46,20 +54,25 @@ pub StripedCoordinator<S> is Departures {
 
 // A lease's number picks its stripe.
 port Stripes<S: State> {
-  park(lease: Int, take state: S) -> S?
+  occupy(lease: Int, tenant: tasks.Notify)
+  park(lease: Int, tenant: tasks.Notify, take state: S) -> S?
   unpark(lease: Int) -> S?
-  is_open(lease: Int) readonly -> Bool
+  is_open(lease: Int, tenant: tasks.Notify) readonly -> Bool
   close(lease: Int) -> S?
 }
 
 locked type Stripe<S: State> { lane: Lane<S> }
 
 Stripe<S> is Stripes<S> {
-  fn park(edit self, lease: Int, take state: S) -> S? { @lane.park(lease, state) }
+  fn occupy(edit self, _lease: Int, tenant: tasks.Notify) { @lane.occupy(tenant) }
+
+  fn park(edit self, lease: Int, tenant: tasks.Notify, take state: S) -> S? {
+    @lane.park(lease, tenant, state)
+  }
 
   fn unpark(edit self, lease: Int) -> S? { @lane.unpark(lease) }
 
-  fn is_open(self, lease: Int) -> Bool { @lane.is_open(lease) }
+  fn is_open(self, lease: Int, tenant: tasks.Notify) -> Bool { @lane.is_open(lease, tenant) }
 
   fn close(edit self, lease: Int) -> S? { @lane.close(lease) }
 }

@@ -7,10 +7,13 @@ const time_slice = 1ms
 
 // An interpreter thread. It can be a core's only task, or share the core with others.
 //
+// Careful: it panics if it's used under another coordinator for the same type of state.
+//
 // It lies in its task's frame, whose memory comes in steps of 512 bytes, so keep it small.
 pub unique type Thread<S: State> {
   pub readonly id: ThreadId,
   pub state: S,
+  wake: tasks.Notify,  // Unlike its id and its lease, no other coordinator's thread has the same.
   countdown: Countdown,
   last_yield: MonotonicTime,
   calls: CallPace = CallPace.new(),
@@ -49,12 +52,12 @@ pub fn run_thread<S: State, R: Owned, E>(
   interpret: fn(edit Thread<S>) -> R fails E,
 ) -> R fails Interrupted | E uses Departures, Clock, Safepoints, tasks {
   check_providers<S>()
-  Admission { id, options, must_wait } = Safepoints<S>.attach(name, edit state, S.empty())
+  Admission { id, wake, options, must_wait } = Safepoints<S>.attach(name, edit state, S.empty())
   attachment = Attachment { id }
 
   now = Clock.monotonic()
   countdown = Countdown.new(options, now)
-  var thread = Thread { id, state, countdown, last_yield: now }
+  var thread = Thread { id, state, wake, countdown, last_yield: now }
   if must_wait { thread.wait_for_turn() }
   outcome = interpret(edit thread) catch e {
     thread.leave(attachment)
@@ -91,7 +94,10 @@ pub fn Thread.breakpoint(edit self) fails Interrupted uses Clock, Departures, Sa
   claim if (old self).is_unbroken() { succeeds and identical(self, old self) }
 
   if @is_evicted { fail Interrupted.evicted }
-  if @countdown.is_in_stretch or Safepoints<S>.debugger() is none { return }
+  if @countdown.is_in_stretch { return }
+
+  @check_coordinator()
+  if Safepoints<S>.debugger() is none { return }
 
   check_providers<S>()
   @stand_by(is_hit: true, () => close_lanes<S>())
@@ -127,6 +133,7 @@ fn Thread.check_in(edit self) {
   if @countdown.is_in_stretch { return @countdown.renew_credit() }
 
   if @countdown.is_stepped {
+    @check_coordinator()
     if not Safepoints<S>.count_poll(@id) { @countdown.cut_short() }
     if not @countdown.has_run_out() { return }
   }
@@ -137,7 +144,7 @@ fn Thread.check_in(edit self) {
 
   @countdown.restart(now)
   @calls.time_next()
-  is_in_lane = @lease is some(lease) and Safepoints<S>.is_open(lease)
+  is_in_lane = @lease is some(lease) and Safepoints<S>.is_open(lease, @wake)
   must_stop = not is_in_lane and @do_duties(now)
   if not must_stop and not must_yield { return }
 
@@ -147,12 +154,26 @@ fn Thread.check_in(edit self) {
   if tasks.is_canceled() { fail Interrupted.canceled }
 }
 
+// This has to come before the thread gives a coordinator its state or changes anything there,
+// unless that's through a lane, which makes the check itself.
+fn Thread.check_coordinator(self) {
+  if Safepoints<S>.wake_of(@id) != @wake {
+    panic("a thread can only be used under its own coordinator")
+  }
+}
+
+inline fn Thread.set_lease(edit self, lease: Size?) {
+  @lease = lease
+  if lease is some(number) { Safepoints<S>.occupy(number, @wake) }
+}
+
 // Returns whether the thread has to stop.
 fn Thread.do_duties(edit self, now: MonotonicTime) -> Bool {
   proved require not @countdown.is_in_stretch
 
+  @check_coordinator()
   duties = Safepoints<S>.check_in(@id, @calls.is_quick())
-  @lease = duties.lease
+  @set_lease(duties.lease)
   if not duties.errands.is_empty() {
     @perform(duties.errands)
     @countdown.leave_out(Clock.monotonic() - now)
@@ -193,12 +214,13 @@ inline fn Thread.step_aside(edit self) {
   proved require not @countdown.is_in_stretch
 
   if @lease is some(lease) and @calls.is_quick() {
-    @state = Safepoints<S>.park(lease, replace(edit @state, S.empty())) else return
+    @state = Safepoints<S>.park(lease, @wake, replace(edit @state, S.empty())) else return
   }
 
   // An evicted thread has no lane, so quick calls needn't test this.
   if @is_evicted { fail Interrupted.evicted }
 
+  @check_coordinator()
   @lease = none
   Safepoints<S>.release(@id, :thread, edit @state)
 }
@@ -241,17 +263,14 @@ fn Thread.wait_for_turn(edit self) {
   if loan is none {
     // A cancel mustn't let the thread run while it's held, so this wait outlasts one.
     start = Clock.monotonic()
-    loan = match Safepoints<S>.wake_of(@id) {
-      some(wake) => as_cleanup(() => wait_for(wake, () => @try_turn()))
-      none => :gone
-    }
-
+    wake = @wake
+    loan = as_cleanup(() => wait_for(wake, () => @try_turn()))
     @countdown.leave_out(Clock.monotonic() - start)
   }
 
   match loan {
     some(:lent(is_late, is_stepped, lease)) => {
-      @lease = lease
+      @set_lease(lease)
       @countdown.set_stepped(is_stepped)
 
       // Each thread that has been woken counts as running. So if many are queued for one core and

@@ -377,7 +377,7 @@ test "a thread works as usual once a second coordinator has gone" {
   })
 }
 
-type Use = poll | stretch | call | breakpoint | request(Request)
+type Use = poll | stretch | call | breakpoint | stop_all | ask_all | visit | suspend
 
 fn make_use(edit thread: Thread<Machine>, use: Use) {
   match use {
@@ -385,14 +385,17 @@ fn make_use(edit thread: Thread<Machine>, use: Use) {
     :stretch => thread.unbroken((edit inner) => inner.poll(cost: u32.max_value()))
     :call => thread.blocking(() => { panic("the call was made") })
     :breakpoint => thread.breakpoint()
-    :request(request) => request_within(edit thread, request, forever)
+    :stop_all => _ = thread.stop_all(_ => {})
+    :ask_all => _ = thread.ask_all(:add(0))
+    :visit => thread.visit(ThreadId(1), _ => {})
+    :suspend => thread.suspend(ThreadId(1), () => {})
   }
 }
 
 // No request is waiting, and so any lanes are open. With the same calls, both have the same lease.
 fn use_beside_guest(edit host: Thread<Machine>, use: Use, guests_calls: Int?) {
   if guests_calls is some(calls) {
-    run_thread("bo", Machine { steps: 2 }, (edit guest) => {
+    run_thread("guest", Machine { steps: 2 }, (edit guest) => {
       call_and_poll(edit guest, 0s, calls)
       make_use(edit host, use)
     })
@@ -423,7 +426,7 @@ fn host_a_guest(inner: Inner, use: Use, hosts_calls: Int, guests_calls: Int?) {
 
 test "every use of a thread under another coordinator panics, whichever has been making quick calls" {
   sim.allow_panics(1)
-  use = each([Use.poll, :stretch, :call, :breakpoint] + Request.all.map(kind => Use.request(kind)))
+  use = each(Use.all)
   (inner, hosts_calls, guests_calls) = (each(Inner.all), each(0, 5, 300), each(none, 0, 5, 300))
   expect_wrong_coordinator(() => host_a_guest(inner, use, hosts_calls, guests_calls))
 }
