@@ -37,3 +37,159 @@ test "a report doesn't blame a thread for the time that a visit kept her" {
   with Safepoints, Departures = Coordinator<Machine>.new() { stop_during_visit(has_bo) }
   with Safepoints, Departures = StripedCoordinator<Machine>.new() { stop_during_visit(has_bo) }
 }
+
+type Millis = Int where 1 <= it <= 9
+
+// What a thread does from the start of a pause until it stops. One that's kept is in a requester's
+// hands, and one that acts is doing an action itself.
+type Plot = runs | kept_asleep | kept_then_runs | acts_then_runs | runs_then_acts
+
+data Part { plot: Plot, kept: Millis, ran: Millis }
+
+type Cast = List<Part> where 1 <= it.size <= 5
+
+fn Part.is_kept(self) -> Bool { @plot is :kept_asleep | :kept_then_runs }
+
+fn Part.acts(self) -> Bool { @plot is :acts_then_runs | :runs_then_acts }
+
+fn Part.is_running_at(self, time: Int) -> Bool {
+  match @plot {
+    :kept_asleep => false
+    :runs | :runs_then_acts => time < @ran
+    :kept_then_runs | :acts_then_runs => @kept <= time < @kept + @ran
+  }
+}
+
+// A hold doesn't wait for a sleeper.
+fn Part.waits_for_request_at(self, time: Int, is_hold: Bool) -> Bool {
+  match @plot {
+    :runs => false
+    :kept_asleep => time < @kept and not is_hold
+    :kept_then_runs | :acts_then_runs => time < @kept
+    :runs_then_acts => @ran <= time < @ran + @kept
+  }
+}
+
+// There's one action, which keeps the first thread if `stands_in`. Visits keep any others.
+type Stage {
+  cast: Cast,
+  stands_in: Bool,
+  ids: List<ThreadId>,
+  request: tasks.Notify,
+  hand: Stopped<Machine>,
+}
+
+fn Stage.new(cast: Cast, by_action: Bool) -> Stage {
+  var stage = Stage {
+    cast,
+    stands_in: by_action and cast[0].is_kept(),
+    ids: List.filled(cast.size, ThreadId(0)),
+    request: tasks.Notify.new(),
+    hand: Stopped { id: ThreadId(0), name: "", state: Machine.empty() },
+  }
+
+  for i in 0..cast.size {
+    if stage.is_target(i) { stage.enter(i) }
+  }
+
+  _ = Safepoints<Machine>.request_action(stage.request, :add(0))
+  if stage.stands_in {
+    _ = Safepoints<Machine>.next_step(stage.request, edit stage.hand)
+  }
+
+  for i, part in cast {
+    if not stage.is_target(i) { stage.enter(i) }
+    if part.plot is :acts_then_runs { _ = Safepoints<Machine>.check_in(stage.ids[i], false) }
+    if part.plot is :kept_then_runs { expect not try_return(stage.ids[i]) }
+  }
+
+  stage
+}
+
+fn Stage.is_target(self, i: Int) -> Bool { @cast[i].acts() or (i == 0 and @stands_in) }
+
+fn Stage.enter(edit self, i: Int) {
+  var state = Machine.empty()
+  @ids[i] = attach_sleeper()
+  if not @cast[i].is_kept() {
+    expect try_return(@ids[i])
+  } else if not @is_target(i) {
+    expect Safepoints<Machine>.borrow(@ids[i], :visit(@request), edit state, false) is not none
+  }
+}
+
+// Does whatever a thread or its requester has to do at this time.
+fn Stage.play(edit self, i: Int, time: Int) {
+  (part, id) = (@cast[i], @ids[i])
+  var state = Machine {}
+  if part.is_kept() and time == part.kept {
+    if @is_target(i) {
+      _ = Safepoints<Machine>.next_step(@request, edit @hand)
+    } else {
+      Safepoints<Machine>.release(id, :visit(@request), edit state)
+    }
+
+    if part.plot is :kept_then_runs { expect try_return(id) }
+  }
+
+  end = if part.plot is :runs { part.ran } else { part.kept + part.ran }
+  if part.plot is :runs_then_acts and time == part.ran {
+    _ = Safepoints<Machine>.check_in(id, false)
+  }
+
+  if part.acts() and time == if part.plot is :acts_then_runs { part.kept } else { end } {
+    Safepoints<Machine>.answer(@request, id, 0)
+  }
+
+  if part.plot is not :kept_asleep and time == end {
+    Safepoints<Machine>.release(id, :thread, edit state)
+  }
+}
+
+fn Stage.report(edit self, is_hold: Bool) -> Report {
+  stop = tasks.Notify.new()
+  if is_hold {
+    // A hold only waits for a thread that's kept if the last resume let it go.
+    _ = (Safepoints<Machine>.request_hold(), Safepoints<Machine>.resume())
+    _ = Safepoints<Machine>.request_hold()
+  } else {
+    Safepoints<Machine>.request_stop(Stop { request: stop, sharing: :shared })
+  }
+
+  for time in 1..=18 {
+    after(1ms, () => for i in 0..@cast.size { @play(i, time) })
+  }
+
+  if is_hold {
+    return Safepoints<Machine>.standstill() else panic("every thread has stopped")
+  }
+
+  stopped = Safepoints<Machine>.borrow_all(stop) else panic("every thread has stopped")
+  Safepoints<Machine>.return_all(stopped)
+}
+
+test "a report charges the thread that ran longest with just that, and requests with the gaps" (
+  cast: Cast,
+  by_action: Bool,
+  is_hold: Bool,
+) {
+  var stage = Stage.new(cast, by_action)
+  report = stage.report(is_hold)
+
+  times = List.filled_by(18, time => time)
+  running = times.filter(time => cast.any(part => part.is_running_at(time)))
+  gaps = times.count(time => {
+    not running.has(time) and cast.any(part => part.waits_for_request_at(time, is_hold))
+  })
+
+  expect report.time_for_requests == 1ms * gaps and report.time_for_stalled == 0s
+  expect report.time_to_stop == 1ms * (running.size + gaps)
+
+  runs = cast.map(part => times.count(time => part.is_running_at(time)))
+  longest = runs.max() else 0
+  expect (report.slowest is none) == (longest == 0)
+  if report.slowest is some(slowest) {
+    expect stage.ids.find(slowest.id) is some(i) and runs[i] == longest
+    expect "{report}".contains("waited {1ms * longest} for ann")
+  }
+}
