@@ -30,7 +30,9 @@
 - A thread that stalls, asks for its state and stalls again is favored until it has run, for the sake of rule 6. While requests keep coming, each tells it afresh that it may go on, and the next waits for it. A pause wakes such threads first. It gives them at least 0.5 ms, plus the time that it took to wake everyone. After any other request the wait grows from 0.5 ms with each such stall, up to twice as long as requests have just kept the thread. So these waits can exceed the pause target, and outlast a call that's shorter than they are.
 - An action's targets are the threads that exist when it's requested, apart from any that has already finished interpreting. A thread that ends, even by a failure, first does the actions that it owes.
 - No action or visit runs during a full stop, even if its thread has panicked or been evicted meanwhile. Such an action still has its reply.
-- Only a thread that was running is named as the slowest or as a straggler, even if it stopped by ending. One that has yet to go on never is, and one that went on after a stall in the pause is only the slowest if it then missed the target by itself. A report gives separately any time that the pause then waited for visits and actions, and for stalled threads.
+- Only a thread that was running is named as the slowest or as a straggler, even if it stopped by ending. One that has yet to go on never is, and one that went on after a stall in the pause is only the slowest if it then missed the target by itself.
+- The slowest is the thread that ran longest in the pause, counting from when it was told that it may go on, unless it stalled. It's charged with just that time.
+- Time that a visit or an action kept a thread is time for other requests, unless a running thread was being waited for too. That includes an action that the thread does itself, and a stall before the last such request ended. A report also gives the time for later stalls, and the time when only threads other than the slowest ran.
 - If a requester panics while it has borrowed states, those threads are evicted and the others go on. If its work only fails, the states go back with its edits.
 - A `StripedCoordinator` starts afresh each time that it's provided, so its ids and pause numbers begin again at 1.
 - A thread lets its core's other tasks run at its first check-in after each millisecond, and `poll` fails there if the task has been canceled. An action that comes at that moment is done on its behalf.

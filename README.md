@@ -138,6 +138,8 @@ Outside<Machine>.debug((edit debugger) => {
 ## Speed
 `new(Options { pause_target: 1ms })` sets the target. A poll only counts down, and each thread tunes its count so that it checks in with the coordinator four times per target, or more often if its polls are very fast. A thread whose polls suddenly slow down can miss the target each time that they do, by up to `max_countdown` slow polls, so pass a `cost` or lower that option. So can one that isn't given a CPU. The report says when that happens.
 
+A report's `slowest` is the thread that ran longest in the pause, and it's only charged with that. While a visit or an action keeps a thread, even an action that it does itself, the time is `time_for_requests`, unless another thread is still running. A thread that was kept goes on to its next check-in, so several may run at different times. Then `time_for_other_threads` is the time when only the others ran. Each is a total, and the report's text needn't give them in the order that they came.
+
 A thread that keeps stalling is favored until it has run, so that a stream of requests can't starve it. Each request in the stream may then wait for it afresh, usually for half the target, and at least 0.5 ms. After slow visits, actions or suspensions, the wait can grow to twice as long as those held it, and it's also longer after a pause that woke thousands. A report gives its wait for stalled threads as `time_for_stalled`.
 
 Threads on a very crowded core advance slowly under a stream of requests or hits, since those don't wait for them all. Under back-to-back full stops, each of 2,000 threads on one core took a step every 100 ms or so, but of 300,000, some took none in 3 s. Under a breakpoint that was hit over and over, each of 25,000 took a step in every second, but it took 7 s for all of 100,000 to do so.

@@ -151,6 +151,8 @@ fn Coordinator.take_errands(edit self, position: Int) -> List<Errand<S.Action>> 
     errands.push(Errand { request, action: ask.action })
   }
 
+  if not errands.is_empty() { @note_slowest(position) }
+  @members[position].errands_left += errands.size
   errands
 }
 

@@ -236,7 +236,8 @@ spec fn Coordinator.leases_only(self, id: ThreadId, offered: Size?, before: Leas
 // thread that had to wait got its turn, until it collects its state or is passed over. A thread
 // that's detached while a requester has its state `has_gone`, and is removed when that comes back.
 // One that `is_ready` has stopped, and isn't in an outside call. One that `is_resumed` was ready
-// when the last hold ended, and hasn't run since.
+// when the last hold ended, and hasn't run since. `errands_left` counts the actions that it has
+// been handed and hasn't answered, and `let_go_at` is when it last answered one or was woken.
 type Member {
   name: Text,
   wake: tasks.Notify,
@@ -246,6 +247,8 @@ type Member {
   has_lease: Bool = false,
   has_gone: Bool = false,
   woken_at: MonotonicTime? = none,
+  errands_left: Size = 0,
+  let_go_at: MonotonicTime = MonotonicTime.distant_past(),
   stalls: Stalls = Stalls {},
 }
 
@@ -544,9 +547,14 @@ pub Coordinator<S> is Safepoints<S> {
     targets
   }
 
-  fn answer(edit self, request: tasks.Notify, id: ThreadId, take answer: S.Answer) uses tasks {
+  fn answer(edit self, request: tasks.Notify, id: ThreadId, take answer: S.Answer)
+      uses Clock, tasks {
+    position = @position_of_lent(id)
+    @members[position].errands_left -= 1
+    @note_let_go(position, Clock.monotonic())
+
     // The request may have been given up while the action was being done.
-    thread = @identity(@position_of_lent(id))
+    thread = @identity(position)
     edit ask = @asks.get(request) else return
     _ = ask.end_errand(id)
     ask.count_answer(request)
@@ -980,12 +988,13 @@ fn Coordinator.remove(edit self, position: Int) {
   @leaving.retain(other => other != id)
   @end_lease(position)
   was_running = @schedule.custody(position).holder == :thread
+  was_kept = @schedule.holder(position) is some(:visit(_) | :action(_))
   if was_running { @note_slowest(position) }
 
   @berths.remove(@schedule, position)
   @schedule.remove(position)
   @lent -= Int(@members.swap_remove(position).is_lent)
-  @note_stop(from_request: not was_running)
+  @note_stop(from_request: was_kept)
   @forget_thread(id)
   @stop_awaiting(id, from_request: not was_running)
   _ = @stall_times.swap_remove(id)

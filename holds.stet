@@ -149,7 +149,8 @@ fn Coordinator.stop_awaiting(edit self, id: ThreadId, from_request: Bool) {
   // A thread stops when it stalls, however much later it's passed over.
   now = Clock.monotonic()
   @hold.last_stop = max(@hold.last_stop, min(now, @stall_times.get(id) else now))
-  @note_standstill(from_request)
+  if from_request { @hold.pause.note_request(now) }
+  @note_standstill()
 }
 
 fn Coordinator.drop_hit(edit self, id: ThreadId) { @hits.retain(other => other != id) }
@@ -165,11 +166,11 @@ fn Coordinator.forget_thread(edit self, id: ThreadId) {
 }
 
 // Tells the debugger if every thread has stopped.
-fn Coordinator.note_standstill(edit self, from_request: Bool = false) {
+fn Coordinator.note_standstill(edit self) {
   if not @hold.moving.is_empty() { return }
 
   if @hold.pause.report is none {
-    @hold.pause.write_report(@hold.last_stop, 1, @options.pause_target, from_request)
+    @hold.pause.write_report(@hold.last_stop, 1, @options.pause_target)
   }
 
   @wake_debugger()

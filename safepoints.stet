@@ -12,6 +12,7 @@ import ./custody { Holder }
 import ./lanes { CallPace, Lane, Lease, Leases, lane_count }
 import ./schedule { Handover, Schedule }
 import ./stop_queue { Stop, StopQueue }
+import ./timeline { Timeline }
 
 part coordinator, striped, berths, threads, stops, actions, singles, stalls, debugger, holds, steps
 part stretches

@@ -1650,7 +1650,7 @@ test "a thread that ends its stall is only the slowest if it then misses the tar
   stopped = Safepoints<Machine>.borrow_all(request) else panic("the thread has stopped")
   report = Safepoints<Machine>.return_all(stopped)
   expect (report.slowest is not none) == (way == "runs on")
-  expect report.time_for_stalled == if way == "runs on" { 0s } else { report.time_to_stop }
+  expect report.time_for_stalled == if way == "runs on" { 1s } else { report.time_to_stop }
   expect Safepoints<Machine>.pass_over_stalled(none) is none
 }
 

@@ -8,27 +8,32 @@ pub unique type Stopped<S: State> {
   pub state: S,
 }
 
-// How a pause went, or the stop for a debugger's hold.
+// How a pause went, or the stop for a debugger's hold. The last three are parts of `time_to_stop`,
+// and the rest of that is the slowest thread's.
 pub data Report {
   pause: Size,     // Pauses and holds are numbered together, from 1.
   requests: Size,  // How many requests shared it.
   time_to_stop: Duration,
   missed_target: Bool,
-  slowest: Identity?,  // The last running thread to stop, or none if no thread was running.
-  // The part of `time_to_stop` that came after that, while visits or actions still had states.
+  slowest: Identity?,  // The thread that ran longest in the pause, or none if no thread ran.
+  // While no thread ran, and visits or actions kept some, even actions that they did themselves.
   time_for_requests: Duration = 0s,
-  // The last part of it, spent on threads that had been told to go on and couldn't get their cores.
+  // After that, while threads that had been told to go on couldn't get their cores.
   time_for_stalled: Duration = 0s,
+  // While other threads ran and the slowest didn't, which a visit or an action can bring about.
+  time_for_other_threads: Duration = 0s,
 }
 
 Report is Shown {
   fn text(self) -> Text {
     var waits = List<Text>()
+    for_others = @time_for_requests + @time_for_stalled + @time_for_other_threads
     if @slowest is some(slowest) {
-      waits.push("{@time_to_stop - @time_for_requests - @time_for_stalled} for {slowest.name}")
+      waits.push("{@time_to_stop - for_others} for {slowest.name}")
     }
 
     if @time_for_requests > 0s { waits.push("{@time_for_requests} for other requests") }
+    if @time_for_other_threads > 0s { waits.push("{@time_for_other_threads} for other threads") }
     if @time_for_stalled > 0s { waits.push("{@time_for_stalled} for stalled threads") }
     if waits.is_empty() { return "pause {@pause} had no thread to wait for" }
 
@@ -102,15 +107,13 @@ pub fn Outside.stop_all<S: State, E>(
 unique type PendingStop { request: tasks.Notify } cleanup Departures.end_stop(request)
 
 // The latest pause. It has a report from when the last thread stops, and until then `slowest` is
-// the latest to have stopped. A thread is only woken during a pause when a visit or an action ends,
-// and `last_wake` is how far into the pause that last happened.
+// the one that has run longest so far.
 type Pause {
   number: Size,
   began: MonotonicTime,
   slowest: Identity? = none,
-  slowest_took: Duration = 0s,
-  last_wake: Duration = 0s,
-  was_last_stalled: Bool = false,
+  longest_run: Duration = 0s,
+  timeline: Timeline = Timeline.new(),
   report: Report? = none,
 }
 
@@ -142,7 +145,8 @@ fn Coordinator.new_pause(edit self) -> Pause {
   Pause { number: @pauses_begun, began: Clock.monotonic() }
 }
 
-// Call this just before a running thread gives up its state, is passed over or is removed.
+// Call this just before a running thread gives up its state, begins its errands, is passed over or
+// is removed.
 fn Coordinator.note_slowest(edit self, position: Int) {
   if @schedule.is_pausing {
     @pause.note_slowest(@schedule.id_at(position), @members[position], @options.pause_target)
@@ -154,55 +158,62 @@ fn Coordinator.note_slowest(edit self, position: Int) {
 }
 
 fn Pause.note_slowest(edit self, id: ThreadId, member: Member, target: Duration) {
-  // A stalled thread that has gone on isn't to blame, unless it then missed the target by itself.
-  now = Clock.monotonic()
-  went_on_at = member.stalls.went_on_at
-  @was_last_stalled =
-    member.woken_at is not none or (went_on_at > @began and now - went_on_at <= target)
+  if @report is not none { return }
 
-  if @was_last_stalled { return }
+  now = Clock.monotonic()
+  if member.errands_left > 0 { return @note_request(now) }
+
+  // A stalled thread that has gone on isn't to blame, unless it then missed the target by itself.
+  went_on_at = member.stalls.went_on_at
+  start = max(@began, max(member.let_go_at, went_on_at))
+  if member.woken_at is not none or (went_on_at > @began and now - start <= target) {
+    return @timeline.add_stall(now - @began)
+  }
+
+  if went_on_at > @began { @timeline.add_stall(went_on_at - @began) }
+  @timeline.add_run(start - @began, now - @began)
+  if now - start < @longest_run { return }
 
   @slowest = Identity { id, name: member.name }
-  @slowest_took = now - @began
+  @longest_run = now - start
 }
 
+// Notes that another request has kept a thread until now, and that the thread may go on.
+fn Coordinator.note_let_go(edit self, position: Int, now: MonotonicTime) {
+  @members[position].let_go_at = now
+  if @schedule.is_pausing { @pause.note_request(now) }
+  if @hold.is_on { @hold.pause.note_request(now) }
+}
+
+fn Pause.note_request(edit self, now: MonotonicTime) { @timeline.add_request(now - @began) }
+
 // Starts the requests' turns if the pause has just come to hold every state. `from_request` says
-// that a visit or an action had the last of them.
+// that a visit or an action has just let go of one.
 fn Coordinator.note_stop(edit self, from_request: Bool = false) {
   claim (@pause.report is not none) == (old @pause.report is not none or @schedule.is_stopped())
 
-  if not @schedule.is_stopped() or @pause.report is not none { return }
+  if not @schedule.is_pausing or @pause.report is not none { return }
+  if not from_request and not @schedule.is_stopped() { return }
 
-  @pause.write_report(Clock.monotonic(), @stops.admitted.size, @options.pause_target, from_request)
+  now = Clock.monotonic()
+  if from_request { @pause.note_request(now) }
+  if not @schedule.is_stopped() { return }
+
+  @pause.write_report(now, @stops.admitted.size, @options.pause_target)
   @announce_turn()
 }
 
-fn Pause.write_report(
-  edit self,
-  stopped_at: MonotonicTime,
-  requests: Size,
-  target: Duration,
-  from_request: Bool,
-) {
+fn Pause.write_report(edit self, stopped_at: MonotonicTime, requests: Size, target: Duration) {
   time_to_stop = stopped_at - @began
-  after_slowest = time_to_stop - @slowest_took
-  (time_for_requests, time_for_stalled) = if from_request {
-    (after_slowest, 0s)
-  } else if @was_last_stalled {
-    before_wake = max(@last_wake - @slowest_took, 0s)
-    (before_wake, after_slowest - before_wake)
-  } else {
-    (0s, 0s)
-  }
-
   @report = Report {
     pause: @number,
     requests,
     time_to_stop,
     missed_target: time_to_stop > target,
     slowest: @slowest.take(),
-    time_for_requests,
-    time_for_stalled,
+    time_for_requests: @timeline.time_for_requests(),
+    time_for_stalled: @timeline.time_for_stalled(time_to_stop),
+    time_for_other_threads: @timeline.time_for_threads(time_to_stop) - @longest_run,
   }
 }
 

@@ -23,7 +23,7 @@ fn stop_during_visit(has_bo: Bool) {
     () => {
       (report, _) = tasks.all(
         () => after(70ms, () => add_to_all(0)),
-        () => after(19ms, () => visit_for("ann", 300ms)),
+        () => after(20ms, () => visit_for("ann", 300ms)),
       )
 
       expect report.time_for_requests == if has_bo { 150ms } else { 250ms }
@@ -192,4 +192,26 @@ test "a report charges the thread that ran longest with just that, and requests 
     expect stage.ids.find(slowest.id) is some(i) and runs[i] == longest
     expect "{report}".contains("waited {1ms * longest} for ann")
   }
+}
+
+test "a report gives the time in which only other threads ran" {
+  var stage = Stage.new(
+    [Part { plot: :runs, kept: 1, ran: 2 }, Part { plot: :kept_then_runs, kept: 5, ran: 4 }],
+    false,
+  )
+
+  expect "{stage.report(each(false, true))}".contains(
+    "waited 4ms for ann and then 3ms for other requests and then 2ms for other threads"
+  )
+}
+
+test "a thread that panics in an action isn't charged for that" {
+  (id, ask, stop) = (attach_sleeper(), tasks.Notify.new(), tasks.Notify.new())
+  expect try_return(id) and Safepoints<Machine>.request_action(ask, :crash) == 1
+  Safepoints<Machine>.request_stop(Stop { request: stop, sharing: :shared })
+  _ = after(1ms, () => Safepoints<Machine>.check_in(id, false))
+  _ = after(5ms, () => Departures.detach(id))
+
+  stopped = Safepoints<Machine>.borrow_all(stop) else panic("the thread has gone")
+  expect "{Safepoints<Machine>.return_all(stopped)}".contains("1ms for ann and then 5ms for other")
 }
