@@ -2,10 +2,10 @@ import runtime
 import sim
 
 // An interpreter whose only instruction adds one to `steps`. Its stretches add to `left` and then
-// to `right`.
+// to `right`. The action `add_slowly` takes `left` milliseconds.
 data Machine { steps: Int = 0, left: Int = 0, right: Int = 0 }
 
-type Action = add(Int) | compare | crash | evict(ThreadId)
+type Action = add(Int) | add_slowly | compare | crash | evict(ThreadId)
 
 Machine is State {
   fn empty() -> Machine { Machine { steps: -1 } }
@@ -17,6 +17,12 @@ Machine is State {
     }
 
     if action is :compare { return @left - @right }
+
+    if action is :add_slowly {
+      Timer.block_core(1ms * @left)
+      @steps += 1
+      return @steps
+    }
 
     :add(amount) = action else panic("a bug")
     @steps += amount

@@ -1,0 +1,47 @@
+// Actions that are given up, by a clock that's exact.
+
+import sim
+
+with Safepoints, Departures = Coordinator<Machine>.new()
+
+type Limit = timeout | deadline | cancel
+
+// Has each thread add 1 slowly, and returns the skipped if that's given up.
+fn ask_within(limit: Limit, time: Duration) -> List<Identity>? {
+  _ = match limit {
+    :timeout => Outside<Machine>.ask_all(:add_slowly, time)
+    :deadline => tasks.limit_waits(time, () => Outside<Machine>.ask_all(:add_slowly))
+    :cancel => tasks.cancel_when(() => Outside<Machine>.ask_all(:add_slowly), () => pass(time))
+  } catch e {
+    return e.skipped
+  }
+
+  none
+}
+
+// Each thread has done the action once, unless it was skipped, and none has been lost.
+fn expect_done_unless(skipped: [Identity], count: Int) {
+  ids = Set.of(skipped.map(thread => thread.id))
+  replies = Outside<Machine>.ask_all(:add(0))
+  expect ids.size == skipped.size and replies.size == count
+  expect replies.all(reply => reply.answer == Int(not ids.has(reply.thread.id)))
+}
+
+fn ask_many_sleepers(limit: Limit) {
+  sim.set_max_delay(0ms)
+  for _ in 0..10_000 { _ = attach_sleeper() }
+  _ = Outside<Machine>.stop_all((edit stopped) => {
+    for edit thread in stopped { thread.state.left = 1 }
+  })
+
+  start = Clock.monotonic()
+  skipped = ask_within(limit, 10ms) else []
+  expect Clock.monotonic() - start <= 12ms and skipped.size >= 9900
+  expect_done_unless(skipped, 10_000)
+}
+
+test "an action for 10,000 sleepers is given up when its time runs out" {
+  limit = each(Limit.all)
+  with Safepoints, Departures = Coordinator<Machine>.new() { ask_many_sleepers(limit) }
+  with Safepoints, Departures = StripedCoordinator<Machine>.new() { ask_many_sleepers(limit) }
+}
