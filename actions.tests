@@ -45,3 +45,46 @@ test "an action for 10,000 sleepers is given up when its time runs out" {
   with Safepoints, Departures = Coordinator<Machine>.new() { ask_many_sleepers(limit) }
   with Safepoints, Departures = StripedCoordinator<Machine>.new() { ask_many_sleepers(limit) }
 }
+
+type Millis = Int where 0 <= it <= 4
+
+// A sleeper's action takes some milliseconds. A running thread polls after some.
+type Target = asleep(Millis) | in_lane(Millis) | running(Millis)
+
+type Targets = List<Target> where it.size <= 12
+
+fn Target.cost(self) -> Int {
+  match self {
+    :asleep(millis) | :in_lane(millis) => millis
+    :running(_) => 0
+  }
+}
+
+fn Target.live(self) {
+  run_thread("ann", Machine { left: @cost() }, (edit thread) => {
+    if self is :in_lane(_) { get_lane(edit thread) }
+    if self is :running(millis) {
+      after(3ms * millis, () => thread.poll(cost: u32.max_value()))
+    }
+
+    thread.blocking(() => pass(1h))
+  })
+}
+
+test "an action ends within a millisecond and one action of its limit, and names just the skipped" (
+  targets: Targets,
+  limit: Limit,
+  millis: Millis,
+) {
+  beside(
+    () => tasks.each_index(targets.size, i => targets[i].live()),
+    () => {
+      start = after(1ms, () => Clock.monotonic())
+      skipped = ask_within(limit, 2ms * millis) else []
+      longest = targets.map(target => target.cost()).max() else 0
+      expect Clock.monotonic() - start <= 1ms * (2 * millis + 1 + longest)
+      expect skipped.is_empty() or Clock.monotonic() - start >= 2ms * millis
+      expect_done_unless(skipped, targets.size)
+    },
+  )
+}
