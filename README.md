@@ -76,7 +76,7 @@ demo/main.stet is a debugger for a tiny language, which samples stacks, stops at
 
 - **Interpreter code makes requests through its thread,** as in `thread.stop_all(…)`. Any other task uses `Outside<Machine>`. Interpreter code that used `Outside` would wait for itself.
 - **`work` and `perform` can't wait,** and the compiler enforces that. So they can't deadlock by making another request.
-- **To limit a request's wait,** pass it a `timeout`. A full stop that's given up names the threads that hadn't stopped.
+- **To limit a request's wait,** pass it a `timeout`. A full stop that's given up names the threads that hadn't stopped. An action is given up within a millisecond of its timeout or a cancel, plus the one `perform` that the requester is then doing, and names the threads that will never do it. To hear of a cancel, a requester that's answering for sleepers gives its core's other tasks a turn every half millisecond, so it's slower on a busy core.
 - **A timeout doesn't limit how long threads are stopped.** A pause lasts while any full stop is waiting in it. So if full stops overlap, as two requesters' retries can, the threads that have stopped stay stopped until the slowest does, however short each timeout is.
 - **Put other time limits inside `thread.blocking`.** One that's around any of a thread's calls counts as a cancel, and a canceled thread that's held for 5 s more loses its state.
 - **Threads that share a core may make calls that block it,** as foreign calls and most calls on files do. A thread that's told that it may go on, and hasn't within half the pause target, is *stalled*. Requests treat it as blocked, and it loses nothing.

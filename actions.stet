@@ -1,6 +1,10 @@
 // Actions: each thread does a small job on its own state, and no thread waits for the others.
 part of safepoints
 
+// How long a requester answers for sleepers before it looks for a cancel. That leaves the rest of a
+// millisecond for giving up.
+const sweep_slice = 500us
+
 // `on_behalf` is true if the requester did the action, because the thread was blocked or stopped.
 pub data Reply<Answer: Owned> { thread: Identity, answer: Answer, on_behalf: Bool }
 
@@ -15,7 +19,8 @@ AskCanceled is Shown {
 // Has the action done exactly once for each thread that there is now, including this one, and
 // returns the answers in no particular order. A running thread does it at its next check-in, or as
 // it ends. For one that's blocked or stopped, the caller does it. `timeout` limits the wait for all
-// of the answers.
+// of the answers, even those. It's given up within a millisecond of that or of a cancel, plus the
+// one action that the caller is then doing.
 pub fn Thread.ask_all(
   edit self,
   take action: S.Action,
@@ -46,7 +51,7 @@ fn gather_replies<S: State>(request: tasks.Notify, action: S.Action) -> List<Rep
   var hand = Stopped { id: ThreadId(0), name: "", state: S.empty() }
   loop {
     step = Outside<S>.wait(request, () => Safepoints<S>.next_step(request, edit hand))
-      else fail AskCanceled { skipped: Safepoints<S>.cancel_action(request) }
+      else fail give_up_ask<S>(request)
 
     match take step {
       :stand_in => {
@@ -54,12 +59,21 @@ fn gather_replies<S: State>(request: tasks.Notify, action: S.Action) -> List<Rep
         thread = Identity { id: hand.id, name: hand.name }
         replies.push(Reply { thread, answer, on_behalf: true })
       }
+      :rest => {
+        // A cancel from another task only arrives at a wait.
+        _ = tasks.sleep(0s)
+        if tasks.is_canceled() { fail give_up_ask<S>(request) }
+      }
       :done(own_replies) => {
         replies.append(own_replies)
         return replies
       }
     }
   }
+}
+
+fn give_up_ask<S: State>(request: tasks.Notify) -> AskCanceled {
+  AskCanceled { skipped: Safepoints<S>.cancel_action(request) }
 }
 
 // Returns the number of targets.
@@ -83,13 +97,14 @@ unique type PendingAsk { request: tasks.Notify } cleanup Departures.end_ask(requ
 
 data Errand<Action: Owned> { request: tasks.Notify, action: Action }
 
-// `done` has the replies of the threads that did the action themselves.
-type AskStep<Answer: Owned> = stand_in | done(List<Reply<Answer>>)
+// At a `rest`, the requester has no sleeper in hand. `done` has the replies of the threads that did
+// the action themselves.
+type AskStep<Answer: Owned> = stand_in | rest | done(List<Reply<Answer>>)
 
 // A requester finds most of its sleepers by a sweep down the positions, and hasn't yet looked at
 // those below `unswept`. `sleepers` are the threads whose states were handed to it apart from that,
 // and `performers` are those that are doing the action themselves. `in_hand` is where the sleeper
-// that the requester has borrowed was at the time.
+// that the requester has borrowed was at the time. `rest_at` is none until its slice has begun.
 type Ask<S: State> {
   action: S.Action,
   unanswered: Size,
@@ -97,6 +112,7 @@ type Ask<S: State> {
   sleepers: List<ThreadId> = [],
   performers: List<ThreadId> = [],
   in_hand: Int? = none,
+  rest_at: MonotonicTime? = none,
   replies: List<Reply<S.Answer>> = [],
 }
 
@@ -233,6 +249,17 @@ fn Coordinator.wake_next_sweep(edit self) {
     @sweeping = request
     request.wake_all()
   }
+}
+
+// Returns whether the requester has just used up its slice on a sleeper, and has more to wait for.
+inline fn Ask.is_rest_due(edit self, had_sleeper: Bool) -> Bool {
+  if @unanswered == 0 { return false }
+
+  now = Clock.monotonic()
+  rest_at = @rest_at else (now + sweep_slice)
+  is_due = had_sleeper and now >= rest_at
+  @rest_at = if is_due { none } else { rest_at }
+  is_due
 }
 
 // Returns whether the thread was doing the action itself.

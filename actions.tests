@@ -88,3 +88,17 @@ test "an action ends within a millisecond and one action of its limit, and names
     },
   )
 }
+
+test "a requester has no state in hand while its core's other tasks have a turn" {
+  for _ in 0..5 {
+    Outside<Machine>.visit(attach_sleeper(), (edit machine) => { machine.left = 1 })
+  }
+
+  var lent = List<Size>()
+  tasks.cancel_when(
+    () => while tasks.sleep(0s) is :woke { lent.push(Safepoints<Machine>.lent) },
+    () => { expect ask_within(:timeout, 1s) is none },
+  )
+
+  expect lent.size >= 5 and lent.all(count => count == 0)
+}

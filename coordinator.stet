@@ -561,9 +561,9 @@ pub Coordinator<S> is Safepoints<S> {
     ask.replies.push(Reply { thread, answer, on_behalf: false })
   }
 
-  // Takes back the sleeper that's in `hand`, if there is one, and puts the next there. Returns none
-  // while the only threads left are those that will do the action themselves, or whose states
-  // someone else holds.
+  // Takes back the sleeper that's in `hand`, if there is one, and puts the next there, unless it's
+  // time for a rest. Returns none while the only threads left are those that will do the action
+  // themselves, or whose states someone else holds.
   fn next_step(edit self, request: tasks.Notify, edit hand: Stopped<S>) -> AskStep<S.Answer>?
       uses Clock, tasks {
     // The sleeper that's handed back owes the action no more, and the other threads owe it as
@@ -579,7 +579,10 @@ pub Coordinator<S> is Safepoints<S> {
     claim @schedule.owes_as(old @schedule, :action(request))
 
     index = @asks.position(request) else panic("only its own requester ends an action")
+    had_sleeper = @asks.value_at(index).in_hand is not none
     @take_back_sleeper(index, edit hand)
+    if @asks.value_at(index).is_rest_due(had_sleeper) { return :rest }
+
     if @next_sleeper(index) is some(position) {
       if @schedule.custody(position).holder != :action(request) {
         panic("an action is only done for a sleeper whose state it holds")

@@ -1475,7 +1475,10 @@ fn Keeper.keep_neighbor(self) {
     :action => {
       _ = begin_ask<Machine>(request, :add(0))
       while hand.name != "neighbor" { _ = Safepoints<Machine>.next_step(request, edit hand) }
-      after(199ms, () => while Safepoints<Machine>.next_step(request, edit hand) == :stand_in {})
+      after(
+        199ms,
+        () => while Safepoints<Machine>.next_step(request, edit hand) is some(:stand_in | :rest) {},
+      )
     }
     :pause | :pause_at_birth =>
       _ = tasks.all(() => slow_thread("slow", 199ms), () => after(1ms, () => add_to_all(0, :alone)))
