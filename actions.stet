@@ -290,5 +290,6 @@ fn Coordinator.withdraw_action(edit self, request: tasks.Notify) -> List<Identit
   }
 
   _ = @asks.swap_remove(request)
-  skipped.reversed()
+  skipped.reverse()
+  skipped
 }

@@ -1062,8 +1062,10 @@ fn Coordinator.announce(edit self, position: Int, holder: Holder) {
     :pause => @note_stop()
     :visit(request) => request.wake_all()
     :action(request) => {
-      @asks[request].sleepers.push(@schedule.id_at(position))
-      request.wake_all()
+      // The requester doesn't wait while it has any sleepers.
+      edit sleepers = @asks[request].sleepers
+      if sleepers.is_empty() { request.wake_all() }
+      sleepers.push(@schedule.id_at(position))
     }
   }
 }
