@@ -42,6 +42,7 @@ pub port Safepoints<S: State> {
   internal request_hold() -> Bool
   internal standstill() readonly -> Report?
   internal resume() -> Resumption
+  internal ignores_hit(id: ThreadId, wake: tasks.Notify) readonly -> Bool
   internal stand_by(id: ThreadId, is_hit: Bool, edit state: S)
   internal has_hit() readonly -> Bool
   internal take_hit() -> Hit?
@@ -668,6 +669,11 @@ pub Coordinator<S> is Safepoints<S> {
 
     @end_hold()
     :resumed
+  }
+
+  // Whether there's no debugger, and the thread is this coordinator's.
+  fn ignores_hit(self, id: ThreadId, wake: tasks.Notify) -> Bool {
+    @debugger is none and @wake_of(id) == wake
   }
 
   // Releases a thread's state at a poll or a breakpoint. The debugger may just have gone away.

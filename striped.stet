@@ -23,7 +23,7 @@ pub StripedCoordinator<S> is Safepoints<S> {
   forward request_stop, borrow_all, return_all, stragglers
   forward request_action, answer, next_step, cancel_action, request_suspension, halt
   forward debugger, attach_debugger, request_hold, standstill, resume, stand_by, has_hit, take_hit
-  forward begin_step, count_poll, is_step_over, end_step
+  forward ignores_hit, begin_step, count_poll, is_step_over, end_step
 
   fn occupy(self, lease: Size, tenant: tasks.Notify) uses Stripes {
     Stripes<S>.occupy(lease, tenant)

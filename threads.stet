@@ -94,11 +94,9 @@ pub fn Thread.breakpoint(edit self) fails Interrupted uses Clock, Departures, Sa
   claim if (old self).is_unbroken() { succeeds and identical(self, old self) }
 
   if @is_evicted { fail Interrupted.evicted }
-  if @countdown.is_in_stretch { return }
+  if @countdown.is_in_stretch or Safepoints<S>.ignores_hit(@id, @wake) { return }
 
   @check_coordinator()
-  if Safepoints<S>.debugger() is none { return }
-
   check_providers<S>()
   @stand_by(is_hit: true, () => close_lanes<S>())
 }
