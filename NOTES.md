@@ -43,7 +43,7 @@
 - Actions may slow down when thousands wait at once.
 - All full stops are compatible, unless one asks to be `:alone`. Those that share a pause take turns in it.
 - A canceled thread that's held for 5 s more is evicted. A deadline around one of its calls counts as a cancel, and a request's own `timeout` doesn't.
-- An action is given up within a millisecond of its timeout or a cancel, plus the one action that its requester is then doing. If that was the last, it succeeds. While it answers for sleepers, its core's other tasks get a turn every half millisecond.
+- An action is given up within a millisecond of its timeout or a cancel, plus the one action that its requester is then doing. If that was the last, it succeeds. Naming more than about 10,000 skipped threads takes longer. While it answers for sleepers, its core's other tasks get a turn every half millisecond.
 - A target that an action doesn't name as skipped may still be finishing it. A thread that panics is no longer a target.
 - A requester that's stopped by a limit loses the states that it has in hand, even one from a lane, and their threads are evicted. A thread that hits a breakpoint counts as a requester.
 - A hold is in force once every thread has stopped. Until then running threads go on to their next check-ins, as they do for a full stop. So does one that the last resume let go, if it's still waiting for another request to finish with its state, for the sake of rule 12. A hold waits for no other visit, action or full stop.

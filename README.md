@@ -148,6 +148,8 @@ A debugger that's attached and idle slows nothing down. A poll takes about 30 ns
 
 A thread whose blocking calls keep returning within 10 µs is given one of 64 *lanes*, where it parks its state without touching the rest of the bookkeeping. Requesters fetch it from there. Threads that find every lane taken go through the coordinator's main lock.
 
+Sharing its core costs a requester two readings of the clock for each request, or about 60 ns, and one for each sleeper that it answers for. Giving up an action takes about 50 ns for each thread that it names, which comes on top of its millisecond if there are more than about 10,000. A thread's call that waits counts toward its millisecond too, so on a busy core the thread queues once more after such a call.
+
 Actions slow down when thousands wait at once. Among 200, each takes about 0.25 µs for each target, and among 8,000 it takes 8.5 µs.
 
 bench/main.stet measured these on four cores, with a target of 1 ms:
@@ -157,10 +159,10 @@ bench/main.stet measured these on four cores, with a target of 1 ms:
 | A poll | About 2.5 ns in an empty loop, and it adds under 1 ns to a step of 2 ns |
 | A stretch | As much as three or four polls, and a poll inside one costs the same as any other |
 | Entering and leaving a quick blocking call | 10 to 20 ns. If three threads do nothing else, 65 ns, or 0.2 µs with a `Coordinator` |
-| A breakpoint, with no debugger | 2 ns, or 0.1 µs if three threads do nothing else |
+| A breakpoint, with no debugger | 5 ns, or 0.1 µs if three threads do nothing else |
 | Stopping 3 running threads | A median of 0.04 to 0.17 ms, and under 0.3 ms 99% of the time |
 | Stopping 150 running threads on 3 cores | A median of 0.3 ms, and under 2 ms 99% of the time |
-| A whole full stop, or an action, with 10,000 blocked threads | A median of 0.2 ms, or 1.2 ms |
+| A whole full stop, or an action, with 10,000 blocked threads | A median of 0.2 ms, or 1.5 ms |
 | A hold and a resume, with 10,000 blocked threads | A median of 0.3 ms |
 
 bench/busy.stet is a busy interpreter, with three runners of a billion steps, 2,000 sleepers, 100,000 short threads and 300 requests a second. The runners' steps alone take about 2.2 s. The whole of it takes 2.5 s, or 3.3 s with a `Coordinator`, and peaks at 7.2 MB, of which about 4.4 MB is what any program with that many tasks takes.
@@ -199,7 +201,7 @@ A thread *counts as running* while the coordinator has it down as the holder of 
 **Proved of lanes**
 - A thread is only given a lane if no request is waiting for it. Requesters can find that lane until the thread checks in, is removed or has its state put back with the coordinator.
 - Each request closes its targets' lanes after it's made, and before it waits. It hands any state that's parked there to the coordinator, and then that thread no longer counts as running.
-- A lane is given to one thread at a time. Once it's closed, that thread can't park there unless it's given the lane afresh. Parking never overwrites a state, and a parked state comes out only once.
+- A lane is given to one thread at a time. Once it's closed, that thread can't park there unless it's given the lane afresh. A lane only takes a state from the thread that last occupied it. Parking never overwrites a state, and a parked state comes out only once.
 
 **Proved of polling**
 - Given a pace, the formula for a new countdown picks the longest that fits in a quarter of the target. That's at least 1, and at most twice the last one and `max_countdown`.
@@ -214,11 +216,14 @@ A thread *counts as running* while the coordinator has it down as the holder of 
 - A thread makes no call or request in a stretch. One that's made through `Outside` isn't caught, and may wait for itself.
 - A state is never lent twice, and a thread that has collected its state is never treated as stalled.
 - Both ports come from one coordinator, and a debugger's calls go to its own.
+- A thread's calls, breakpoints and check-ins go to its own coordinator. That every one of them makes this check first is only tested.
 - An action is only done on a thread's behalf when it's that action's turn with the state.
 
 **Only tested**
 - That a `Thread` waits for its state before it goes on, and does the actions that it's handed.
 - The waiting and waking, and so that requesters never deadlock and that no thread is starved.
+- That callers and requesters give their cores' other tasks a turn, and that a caller is told of a cancel.
+- That an action is given up on time, and names exactly the threads that never do it.
 - Noticing stalled threads in time, and so that no request waits out a neighbor's call.
 - That a full stop waits for a visit or an action whose thread has panicked or been evicted.
 - That an action finds every blocked or stopped thread, and that `ask_all` returns when the last answer is in and no sooner.
@@ -232,4 +237,4 @@ A thread *counts as running* while the coordinator has it down as the holder of 
 
 So "no thread runs during a full stop or a hold", "each hit is reported exactly once" and "each action happens exactly once" are proved of the coordinator's side, and tested as a whole. "No requester finds a stretch half done" is proved of the thread and of the coordinator separately, and tested as a whole. It doesn't cover a stretch that fails, whose edits stay for requesters to find.
 
-test/races.stet checks these rules with an independent witness, with both coordinators, in thousands of simulated orders and on real threads. The simulated races also cancel threads, and have threads and requesters panic. test/shared_cores.stet blocks real cores that threads share, and crowds them under streams of full stops, test/debugging.stet holds and steps threads on real cores, and test/stretching.stet runs stretches on them. schedule.tests compares the bookkeeping with a plain version.
+test/races.stet checks these rules with an independent witness, with both coordinators, in thousands of simulated orders and on real threads. The simulated races also cancel threads, and have threads and requesters panic. test/shared_cores.stet blocks real cores that threads share, and crowds them under streams of full stops, test/debugging.stet holds and steps threads on real cores, test/stretching.stet runs stretches on them, and test/taking_turns.stet has callers and requesters share them with threads. schedule.tests compares the bookkeeping with a plain version, and stops.tests compares reports with a plain count of who was waited for.
