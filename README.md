@@ -148,7 +148,7 @@ A debugger that's attached and idle slows nothing down. A poll takes about 30 ns
 
 A thread whose blocking calls keep returning within 10 µs is given one of 64 *lanes*, where it parks its state without touching the rest of the bookkeeping. Requesters fetch it from there. Threads that find every lane taken go through the coordinator's main lock.
 
-Sharing its core costs a requester two readings of the clock for each request, or about 60 ns, and one for each sleeper that it answers for. Giving up an action takes about 50 ns for each thread that it names, which comes on top of its millisecond if there are more than about 10,000. A thread's call that waits counts toward its millisecond too, so on a busy core the thread queues once more after such a call.
+Sharing its core costs a requester two readings of the clock for each request, or about 60 ns, and one for each sleeper that it answers for. Giving up an action takes 50 to 100 ns for each thread that it names, which comes on top of its millisecond if there are more than about 10,000. A thread's call that waits counts toward its millisecond too, so on a busy core the thread queues once more after such a call.
 
 Actions slow down when thousands wait at once. Among 200, each takes about 0.25 µs for each target, and among 8,000 it takes 8.5 µs.
 

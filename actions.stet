@@ -60,8 +60,9 @@ fn gather_replies<S: State>(request: tasks.Notify, action: S.Action) -> List<Rep
         replies.push(Reply { thread, answer, on_behalf: true })
       }
       :rest => {
-        // A cancel from another task only arrives at a wait.
-        _ = tasks.sleep(0s)
+        // A cancel from another task only arrives at a wait. If that task's timer has just run out,
+        // it may be queued behind this one, so it takes a second.
+        if tasks.sleep(0s) is :woke { _ = tasks.sleep(0s) }
         if tasks.is_canceled() { fail give_up_ask<S>(request) }
       }
       :done(own_replies) => {

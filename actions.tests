@@ -102,3 +102,13 @@ test "a requester has no state in hand while its core's other tasks have a turn"
 
   expect lent.size >= 5 and lent.all(count => count == 0)
 }
+
+test "a cancel that comes due during one slow action is heard before the next" {
+  for _ in 0..2 {
+    Outside<Machine>.visit(attach_sleeper(), (edit machine) => { machine.left = 4 })
+  }
+
+  skipped = after(1ms, () => ask_within(:cancel, 2ms)) else []
+  expect skipped.size == 1
+  expect_done_unless(skipped, 2)
+}
