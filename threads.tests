@@ -100,6 +100,14 @@ fn LastTurn.take_turn(edit self, now: MonotonicTime) { @time = now }
 
 fn LastTurn.last_turn(self) -> MonotonicTime { @time }
 
+// The neighbor is woken afresh for each turn, since the simulator now and then stretches a sleep of
+// 0s to a millisecond, and he couldn't take a turn meanwhile.
+const has_work = tasks.Notify.new()
+
+fn take_turns() {
+  while has_work.wait() is :woke { Neighbor.take_turn(Clock.monotonic()) }
+}
+
 table Length | time: Duration {
   brief      | 40us
   half       | 500us
@@ -123,6 +131,7 @@ type Caller { polls: Bool, quick_in_a_row: Int = 0, may_be_late: Bool = false, l
 
 // Makes a call, and checks that the neighbor has any turn that's due.
 fn Caller.call(edit self, edit thread: Thread<Machine>, time: Duration, must_fail: Bool = false) {
+  has_work.wake_all()
   turn = Neighbor.last_turn()
   is_used_up = Clock.monotonic() + time - turn >= 1ms
   thread.blocking(() => {
@@ -153,6 +162,7 @@ fn is_told(edit thread: Thread<Machine>) -> Bool {
 fn Caller.act(edit self, edit thread: Thread<Machine>, deed: Deed) {
   match deed {
     :compute(tens) => for _ in 0..10 * Int(tens) {
+      has_work.wake_all()
       Ticks.pass(1us)
       _ = is_told(edit thread)
     }
@@ -176,7 +186,7 @@ fn act_beside_neighbor(deeds: [Deed], canceled_deeds: [Deed], polls: Bool) {
         for deed in deeds { caller.act(edit thread, deed) }
         tasks.limit_waits(0s, () => for deed in canceled_deeds { caller.act(edit thread, deed) })
       }),
-      () => while tasks.sleep(0s) is :woke { Neighbor.take_turn(Clock.monotonic()) },
+      () => take_turns(),
     )
   }
 }
@@ -189,6 +199,15 @@ test "a call that uses up the millisecond brings a turn and tells of a cancel, w
   with Clock, Ticks = FineClock {} {
     with Safepoints, Departures = Coordinator<Machine>.new() {
       act_beside_neighbor(deeds, canceled_deeds, polls)
+    }
+  }
+}
+
+test "a canceled thread's call brings a turn after it has computed for a long time" {
+  with Clock, Ticks = FineClock {} {
+    with Safepoints, Departures = Coordinator<Machine>.new() {
+      canceled_deeds: List<Deed> = [:compute(246), :compute(246), :failing_calls(:long, 2)]
+      act_beside_neighbor([:compute(79), :compute(246)], canceled_deeds, false)
     }
   }
 }
@@ -304,6 +323,7 @@ test "any stream of requests and steps lets the core's other tasks run, even if 
     tasks.cancel_when(
       () => Outside<Machine>.debug((edit debugger) => {
         for (attempt, is_canceled) in tries {
+          has_work.wake_all()
           tasks.limit_waits(
             if is_canceled { 0s } else { forever },
             () => make_try(edit debugger, attempt, sleeper),
@@ -313,7 +333,7 @@ test "any stream of requests and steps lets the core's other tasks run, even if 
           Timer.block_core(1ms)
         }
       }),
-      () => while tasks.sleep(0s) is :woke { Neighbor.take_turn(Clock.monotonic()) },
+      () => take_turns(),
     )
   }
 }
