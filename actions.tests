@@ -27,7 +27,9 @@ fn expect_done_unless(skipped: [Identity], count: Int) {
   expect replies.all(reply => reply.answer == Int(not ids.has(reply.thread.id)))
 }
 
-fn ask_many_sleepers(limit: Limit) {
+test "an action for 10,000 sleepers is given up when its time runs out"
+    with Safepoints, Departures = each_coordinator<Machine>() {
+  limit = each(Limit.all)
   sim.set_max_delay(0ms)
   for _ in 0..10_000 { _ = attach_sleeper() }
   _ = Outside<Machine>.stop_all((edit stopped) => {
@@ -38,12 +40,6 @@ fn ask_many_sleepers(limit: Limit) {
   skipped = ask_within(limit, 10ms) else []
   expect Clock.monotonic() - start <= 12ms and skipped.size >= 9900
   expect_done_unless(skipped, 10_000)
-}
-
-test "an action for 10,000 sleepers is given up when its time runs out" {
-  limit = each(Limit.all)
-  with Safepoints, Departures = Coordinator<Machine>.new() { ask_many_sleepers(limit) }
-  with Safepoints, Departures = StripedCoordinator<Machine>.new() { ask_many_sleepers(limit) }
 }
 
 type Millis = Int where 0 <= it <= 4

@@ -21,7 +21,9 @@ fn movers() -> List<Text> {
   before.filter(((name, steps)) => steps_of(name) != steps).map(((name, _)) => name)
 }
 
-fn hold_four(has_lane: Bool) {
+test "a hold keeps still the threads that run, return from calls and are born, for hours"
+    with Safepoints, Departures = each_coordinator<Machine>() {
+  has_lane = each(false, true)
   start = Clock.monotonic()
   beside(
     () => _ = tasks.all(
@@ -46,15 +48,6 @@ fn hold_four(has_lane: Bool) {
       expect movers() == ["ann", "bo", "cy", "di"]
     }),
   )
-}
-
-test "a hold keeps still the threads that run, return from calls and are born, for hours" {
-  has_lane = each(false, true)
-  if each(false, true) {
-    with Safepoints, Departures = StripedCoordinator<Machine>.new() { hold_four(has_lane) }
-  } else {
-    hold_four(has_lane)
-  }
 }
 
 test "no request waits for a hold, and a hold and a suspension outlast each other" {
@@ -376,7 +369,9 @@ fn take_detour(detour: Detour, quick_calls: Int) {
   })) catch _ {}
 }
 
-fn step_into_detour(detour: Detour, quick_calls: Int) {
+test "a step ends early at a breakpoint, the thread's end, a call or a request"
+    with Safepoints, Departures = each_coordinator<Machine>() {
+  (detour, quick_calls) = (each(Detour.all), each(0, 300))
   beside(
     () => _ = tasks.all(() => busy("bo"), () => take_detour(detour, quick_calls)),
     () => Outside<Machine>.debug((edit debugger) => {
@@ -404,17 +399,6 @@ fn step_into_detour(detour: Detour, quick_calls: Int) {
       }
     }),
   )
-}
-
-test "a step ends early at a breakpoint, the thread's end, a call or a request" {
-  (detour, quick_calls) = (each(Detour.all), each(0, 300))
-  if each(false, true) {
-    with Safepoints, Departures = StripedCoordinator<Machine>.new() {
-      step_into_detour(detour, quick_calls)
-    }
-  } else {
-    step_into_detour(detour, quick_calls)
-  }
 }
 
 test "a step reports a hit that's still unreported, and leaves the others to a wait" {

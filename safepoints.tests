@@ -34,6 +34,62 @@ data CallFailed {}
 
 with Safepoints, Departures = Coordinator<Machine>.new()
 
+// A test that provides this is run once with a Coordinator, and once with a StripedCoordinator.
+fn each_coordinator<S: Copy + State of Copy>() -> EitherCoordinator<S> {
+  EitherCoordinator { striped: StripedCoordinator.new(), is_striped: each(false, true) }
+}
+
+// No helper can provide a port to a closure, and a `with` takes one type. So this has the same
+// parts as a StripedCoordinator, and either calls that one's methods or goes straight to its
+// Coordinator.
+//
+// Careful: it may only forward what a StripedCoordinator does.
+type EitherCoordinator<S: Copy + State of Copy> { striped: StripedCoordinator<S>, is_striped: Bool }
+
+EitherCoordinator<S> is Safepoints<S> {
+  with Safepoints, Departures = Coordinator<S>.with_key(@striped.options, @striped.key)
+  with Stripes = List.filled_by(lane_count, _ => Stripe<S> { lane: Lane.new() })
+
+  forward key, threads, attach, wake_of, check_in, begin_leaving, give_up
+  forward borrow, release, pass_over_stalled, leases, deliver
+  forward request_stop, borrow_all, return_all, stragglers
+  forward request_action, answer, next_step, cancel_action, request_suspension, halt
+  forward debugger, attach_debugger, request_hold, standstill, resume, stand_by, has_hit, take_hit
+  forward ignores_hit, begin_step, count_poll, is_step_over, end_step
+
+  fn occupy(self, lease: Size, tenant: tasks.Notify) {
+    if @is_striped { @striped.occupy(lease, tenant) } else { Safepoints<S>.occupy(lease, tenant) }
+  }
+
+  fn park(self, lease: Size, tenant: tasks.Notify, take state: S) -> S? {
+    if @is_striped {
+      @striped.park(lease, tenant, state)
+    } else {
+      Safepoints<S>.park(lease, tenant, state)
+    }
+  }
+
+  fn unpark(self, lease: Size) -> S? {
+    if @is_striped { @striped.unpark(lease) } else { Safepoints<S>.unpark(lease) }
+  }
+
+  fn is_open(self, lease: Size, tenant: tasks.Notify) -> Bool {
+    if @is_striped { @striped.is_open(lease, tenant) } else { Safepoints<S>.is_open(lease, tenant) }
+  }
+
+  fn close(self, lease: Size) -> S? {
+    if @is_striped { @striped.close(lease) } else { Safepoints<S>.close(lease) }
+  }
+}
+
+EitherCoordinator<S> is Departures {
+  forward has_key, end_stop, end_ask, end_visit, end_suspension, detach_debugger
+
+  fn detach(self, id: ThreadId) -> Size? {
+    if @is_striped { @striped.detach(id) } else { Departures.detach(id) }
+  }
+}
+
 fn thread_names() -> List<Text> { threads<Machine>().map(thread => thread.name).sorted() }
 
 // Takes steps of a millisecond each, in which the thread counts as running.
@@ -944,7 +1000,10 @@ Hoard is State {
   fn perform(edit self, _action: ()) -> () {}
 }
 
-fn stop_with_too_little_memory() {
+// The state is copied into the requester's heap, which stops it before it can deliver that.
+test "a requester that passes its limit as it empties a lane evicts the thread"
+    with Safepoints, Departures = each_coordinator<Hoard>() {
+  sim.allow_panics(1)
   _ = tasks.all(
     () => after(1ms, () => {
       limits = tasks.Limits { memory: 100_000 }
@@ -960,16 +1019,6 @@ fn stop_with_too_little_memory() {
       expect thread.blocking(() => tasks.sleep(1s)) fails :evicted
     }),
   )
-}
-
-// The state is copied into the requester's heap, which stops it before it can deliver that.
-test "a requester that passes its limit as it empties a lane evicts the thread" {
-  sim.allow_panics(1)
-  if each(true, false) {
-    with Safepoints, Departures = StripedCoordinator<Hoard>.new() { stop_with_too_little_memory() }
-  } else {
-    with Safepoints, Departures = Coordinator<Hoard>.new() { stop_with_too_little_memory() }
-  }
 }
 
 // Departures has no type parameter, so here it's answered by the coordinator for Hoards.
@@ -1506,19 +1555,6 @@ fn add_to_neighbor(request: Request) -> MonotonicTime {
   Clock.monotonic()
 }
 
-fn request_beside_call(keeper: Keeper, requests: [(Request, Duration)], has_lane: Bool) {
-  start = Clock.monotonic()
-  (_, _, neighbor) = tasks.all(
-    () => tasks.map(requests, ((request, asked_at)) => after(asked_at, () => {
-      expect add_to_neighbor(request) - start <= max(asked_at, 201ms)
-    })),
-    () => after(1ms, () => keeper.keep_neighbor()),
-    () => share_core(if keeper == :pause_at_birth { 50ms } else { 0ms }, has_lane),
-  )
-
-  expect neighbor == (requests.size, 1100ms)
-}
-
 // Requests are made before the neighbor is told that it may go on, just then, or later.
 table Timing | asked_at: Duration {
   waiting    | 150ms
@@ -1529,19 +1565,22 @@ table Timing | asked_at: Duration {
 test "no request waits over a pause target for a blocked core, whose threads lose nothing" (
   others: [(Request, Timing)],
   has_lane: Bool,
-) {
+) with Safepoints, Departures = each_coordinator<Machine>() {
   keeper = each(Keeper.all)
   requests = ([(each(Request.all), each(Timing.all))] + others).map(
     ((request, timing)) => (request, timing.asked_at)
   )
 
-  if each(false, true) {
-    with Safepoints, Departures = StripedCoordinator<Machine>.new() {
-      request_beside_call(keeper, requests, has_lane)
-    }
-  } else {
-    request_beside_call(keeper, requests, has_lane)
-  }
+  start = Clock.monotonic()
+  (_, _, neighbor) = tasks.all(
+    () => tasks.map(requests, ((request, asked_at)) => after(asked_at, () => {
+      expect add_to_neighbor(request) - start <= max(asked_at, 201ms)
+    })),
+    () => after(1ms, () => keeper.keep_neighbor()),
+    () => share_core(if keeper == :pause_at_birth { 50ms } else { 0ms }, has_lane),
+  )
+
+  expect neighbor == (requests.size, 1100ms)
 }
 
 // What takes up a core: slow steps of its threads, calls that one or all of them make, or a task

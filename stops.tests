@@ -12,7 +12,9 @@ fn visit_for(name: Str, time: Duration) {
 }
 
 // After the visit, ann takes one step of a millisecond.
-fn stop_during_visit(has_bo: Bool) {
+test "a report doesn't blame a thread for the time that a visit kept her"
+    with Safepoints, Departures = each_coordinator<Machine>() {
+  has_bo = each(false, true)
   beside(
     () => _ = tasks.all(
       () => busy("ann"),
@@ -30,12 +32,6 @@ fn stop_during_visit(has_bo: Bool) {
       expect "{report}".contains(if has_bo { "waited 100ms for bo" } else { "waited 1ms for ann" })
     },
   )
-}
-
-test "a report doesn't blame a thread for the time that a visit kept her" {
-  has_bo = each(false, true)
-  with Safepoints, Departures = Coordinator<Machine>.new() { stop_during_visit(has_bo) }
-  with Safepoints, Departures = StripedCoordinator<Machine>.new() { stop_during_visit(has_bo) }
 }
 
 type Millis = Int where 1 <= it <= 9

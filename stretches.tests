@@ -28,7 +28,8 @@ fn numbers_of(name: Str) -> (Int, Int) {
   Outside<Machine>.visit(id_of(name), machine => (machine.left, machine.right))
 }
 
-fn look_at_movers() {
+test "no full stop, action, visit or hold finds a stretch half done"
+    with Safepoints, Departures = each_coordinator<Machine>() {
   beside(
     () => _ = tasks.all(() => mover("ann"), () => mover("bo")),
     () => Outside<Machine>.debug(
@@ -50,11 +51,6 @@ fn look_at_movers() {
   )
 }
 
-test "no full stop, action, visit or hold finds a stretch half done" {
-  with Safepoints, Departures = Coordinator<Machine>.new() { look_at_movers() }
-  with Safepoints, Departures = StripedCoordinator<Machine>.new() { look_at_movers() }
-}
-
 // Runs ann, who's busy after `first`.
 fn busy_after<E>(first: fn(edit Thread<Machine>) fails Interrupted | E) {
   run_thread("ann", Machine {}, (edit thread) => {
@@ -63,7 +59,9 @@ fn busy_after<E>(first: fn(edit Thread<Machine>) fails Interrupted | E) {
   })
 }
 
-fn wait_for_long_stretch(has_lane: Bool) {
+test "requests and holds wait for a long stretch as for any running thread"
+    with Safepoints, Departures = each_coordinator<Machine>() {
+  has_lane = each(false, true)
   way = each("stop", "hold", "stop with timeout", "hold with timeout", "action")
   start = Clock.monotonic()
   beside(
@@ -112,17 +110,6 @@ fn wait_for_long_stretch(has_lane: Bool) {
   )
 }
 
-test "requests and holds wait for a long stretch as for any running thread" {
-  has_lane = each(false, true)
-  if each(false, true) {
-    with Safepoints, Departures = StripedCoordinator<Machine>.new() {
-      wait_for_long_stretch(has_lane)
-    }
-  } else {
-    wait_for_long_stretch(has_lane)
-  }
-}
-
 type Inner = returns | is_caught | leaves_outer
 
 // The outer stretch lasts from 0 to 300 ms, and the inner one from 50 to 150 ms.
@@ -156,17 +143,15 @@ fn visit_in_nest(inner: Inner) -> (Duration, Int) {
   outcome
 }
 
-test "only the outermost stretch counts, and a failure that leaves it doesn't poll" {
+test "only the outermost stretch counts, and a failure that leaves it doesn't poll"
+    with Safepoints, Departures = each_coordinator<Machine>() {
   (inner, due) = each(
     (Inner.returns, (300ms, 7)),
     (Inner.is_caught, (300ms, -1)),
     (Inner.leaves_outer, (151ms, 0)),
   )
 
-  with Safepoints, Departures = Coordinator<Machine>.new() { expect visit_in_nest(inner) == due }
-  with Safepoints, Departures = StripedCoordinator<Machine>.new() {
-    expect visit_in_nest(inner) == due
-  }
+  expect visit_in_nest(inner) == due
 }
 
 test "a poll between failing stretches checks in for the polls inside them" {
@@ -188,7 +173,8 @@ test "a poll between failing stretches checks in for the polls inside them" {
   )
 }
 
-fn cancel_in_stretch() {
+test "a cancel is told at the end of a stretch, and leaves the thread its state"
+    with Safepoints, Departures = each_coordinator<Machine>() {
   sim.set_max_delay(0ms)
   start = Clock.monotonic()
   run_thread("ann", Machine {}, (edit ann) => {
@@ -202,11 +188,6 @@ fn cancel_in_stretch() {
 
     expect Clock.monotonic() - start == 300ms and ann.state.steps == 300
   })
-}
-
-test "a cancel is told at the end of a stretch, and leaves the thread its state" {
-  with Safepoints, Departures = Coordinator<Machine>.new() { cancel_in_stretch() }
-  with Safepoints, Departures = StripedCoordinator<Machine>.new() { cancel_in_stretch() }
 }
 
 test "a canceled thread's 5 s run from the cancel, even during a stretch" {
@@ -265,7 +246,9 @@ fn poll_quickly(edit thread: Thread<Machine>, millis: Int, nests: Bool = false) 
   }
 }
 
-fn stop_between_stretches(nests: Bool) {
+test "a thread that turns from quick polls to long stretches stops at the end of the one it's in"
+    with Safepoints, Departures = each_coordinator<Machine>() {
+  nests = each(false, true)
   beside(
     () => run_thread("ann", Machine {}, (edit ann) => {
       poll_quickly(edit ann, 100)
@@ -278,12 +261,6 @@ fn stop_between_stretches(nests: Bool) {
       expect after(25ms, () => add_to_all(0)).time_to_stop == 5ms
     },
   )
-}
-
-test "a thread that turns from quick polls to long stretches stops at the end of the one it's in" {
-  nests = each(false, true)
-  with Safepoints, Departures = Coordinator<Machine>.new() { stop_between_stretches(nests) }
-  with Safepoints, Departures = StripedCoordinator<Machine>.new() { stop_between_stretches(nests) }
 }
 
 test "a cost of max_countdown covers a stretch of any length, whatever the pace was before" {
@@ -333,7 +310,9 @@ test "an evicted thread can't begin a stretch" {
   })
 }
 
-fn step_mover(has_breakpoint: Bool) {
+test "a step counts a stretch as one poll, and a breakpoint inside one does nothing"
+    with Safepoints, Departures = each_coordinator<Machine>() {
+  has_breakpoint = each(false, true)
   beside(
     () => mover("ann", has_breakpoint),
     () => Outside<Machine>.debug((edit debugger) => {
@@ -351,12 +330,6 @@ fn step_mover(has_breakpoint: Bool) {
       expect numbers_of("ann").0 > 1060
     }),
   )
-}
-
-test "a step counts a stretch as one poll, and a breakpoint inside one does nothing" {
-  has_breakpoint = each(false, true)
-  with Safepoints, Departures = Coordinator<Machine>.new() { step_mover(has_breakpoint) }
-  with Safepoints, Departures = StripedCoordinator<Machine>.new() { step_mover(has_breakpoint) }
 }
 
 // Calls `session` with ann held at a breakpoint, from which she goes on to `next`.
@@ -428,7 +401,11 @@ fn step_aside_in_stretch(request: Request?, has_lane: Bool) {
   })
 }
 
-fn refuse_in_stretch(request: Request?, has_lane: Bool) {
+test "a call or a request in a stretch is refused, and a waiting requester never sees its state"
+    with Safepoints, Departures = each_coordinator<Machine>() {
+  sim.allow_panics(1)
+  request = if each(false, true) { each(Request.all) } else { none }
+  has_lane = each(false, true)
   _ = tasks.all(
     () => {
       expect tasks.isolated(() => step_aside_in_stretch(request, has_lane)) fails tasks.StopReport(
@@ -442,16 +419,6 @@ fn refuse_in_stretch(request: Request?, has_lane: Bool) {
     })),
     () => sleeping_thread("bo", 1s),
   )
-}
-
-test "a call or a request in a stretch is refused, and a waiting requester never sees its state" {
-  sim.allow_panics(2)
-  request = if each(false, true) { each(Request.all) } else { none }
-  has_lane = each(false, true)
-  with Safepoints, Departures = Coordinator<Machine>.new() { refuse_in_stretch(request, has_lane) }
-  with Safepoints, Departures = StripedCoordinator<Machine>.new() {
-    refuse_in_stretch(request, has_lane)
-  }
 }
 
 test "a thread can block again after a stretch, even one that failed" {

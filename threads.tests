@@ -38,7 +38,8 @@ fn waits_beside<E>(
   tasks.cancel_when(waits_of_neighbor, () => run_thread("reader", Machine { steps: 7 }, read))
 }
 
-fn compute_and_then_call() {
+test "slow calls after a million polls neither freeze the core nor hide a cancel"
+    with Safepoints, Departures = each_coordinator<Machine>() {
   start = Clock.monotonic()
   waits = waits_beside((edit reader) => {
     for _ in 0..1_000_000 { reader.poll() }
@@ -53,12 +54,8 @@ fn compute_and_then_call() {
   expect waits.max() is some(longest) and longest <= 12ms
 }
 
-test "slow calls after a million polls neither freeze the core nor hide a cancel" {
-  with Safepoints, Departures = Coordinator<Machine>.new() { compute_and_then_call() }
-  with Safepoints, Departures = StripedCoordinator<Machine>.new() { compute_and_then_call() }
-}
-
-fn turn_to_slow_calls() {
+test "slow calls after 50,000 quick ones are noticed within 17, and then one at a time"
+    with Safepoints, Departures = each_coordinator<Machine>() {
   waits = waits_beside((edit reader) => {
     call_and_poll(edit reader, 0s, 50_000)
     start = Clock.monotonic()
@@ -70,12 +67,8 @@ fn turn_to_slow_calls() {
   expect long_waits[0] <= 17 * 50ms and long_waits[1..].all(wait => wait < 100ms)
 }
 
-test "slow calls after 50,000 quick ones are noticed within 17, and then one at a time" {
-  with Safepoints, Departures = Coordinator<Machine>.new() { turn_to_slow_calls() }
-  with Safepoints, Departures = StripedCoordinator<Machine>.new() { turn_to_slow_calls() }
-}
-
-fn mix_quick_and_slow_calls() {
+test "a neighbor never waits through two slow calls that have 1,000 quick ones between them"
+    with Safepoints, Departures = each_coordinator<Machine>() {
   waits = waits_beside(
     (edit reader) => for _ in 0..20 {
       call_and_poll(edit reader, 0s, 1000)
@@ -84,11 +77,6 @@ fn mix_quick_and_slow_calls() {
   )
 
   expect waits.max() is some(longest) and longest < 100ms
-}
-
-test "a neighbor never waits through two slow calls that have 1,000 quick ones between them" {
-  with Safepoints, Departures = Coordinator<Machine>.new() { mix_quick_and_slow_calls() }
-  with Safepoints, Departures = StripedCoordinator<Machine>.new() { mix_quick_and_slow_calls() }
 }
 
 // When a core's other task last had a turn, by the fine clock.
@@ -237,7 +225,10 @@ fn request_outside(request: Request, id: ThreadId, timeout: Duration = forever) 
   }
 }
 
-fn stream_beside_neighbor(request: Request, is_thread: Bool) {
+test "back-to-back requests don't starve a thread on the requester's core"
+    with Safepoints, Departures = each_coordinator<Machine>() {
+  is_thread = each(false, true)
+  request = if is_thread { Request.stop_all } else { each(Request.all) }
   waits = waits_beside((edit reader) => {
     bo = reader.blocking(() => after(1ms, () => id_of("bo")))
     if not is_thread {
@@ -259,23 +250,8 @@ fn stream_beside_neighbor(request: Request, is_thread: Bool) {
   expect waits.max() is some(longest) and longest <= 5ms
 }
 
-test "back-to-back requests don't starve a thread on the requester's core" {
-  (request, is_thread) = if each(false, true) {
-    (Request.stop_all, true)
-  } else {
-    (each(Request.all), false)
-  }
-
-  with Safepoints, Departures = Coordinator<Machine>.new() {
-    stream_beside_neighbor(request, is_thread)
-  }
-
-  with Safepoints, Departures = StripedCoordinator<Machine>.new() {
-    stream_beside_neighbor(request, is_thread)
-  }
-}
-
-fn step_until_awake() {
+test "a debugger that repeats a step lets a call on its core return"
+    with Safepoints, Departures = each_coordinator<Machine>() {
   start = Clock.monotonic()
   beside(
     () => run_thread("ann", Machine {}, (edit ann) => {
@@ -292,11 +268,6 @@ fn step_until_awake() {
       expect steps_of("ann") == 1 and Clock.monotonic() - start <= 25ms
     }),
   )
-}
-
-test "a debugger that repeats a step lets a call on its core return" {
-  with Safepoints, Departures = Coordinator<Machine>.new() { step_until_awake() }
-  with Safepoints, Departures = StripedCoordinator<Machine>.new() { step_until_awake() }
 }
 
 // A request is for a sleeper, or for a thread that has gone.
