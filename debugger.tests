@@ -1,6 +1,5 @@
 // These run by a clock that's exact, and test/debugging.stet plays the same cases on real cores.
 
-import runtime
 import sim
 
 with Safepoints, Departures = Coordinator<Machine>.new()
@@ -167,11 +166,9 @@ test "a canceled thread is evicted if it's held for 5 s" {
 
 test "a debugger's calls are refused under another coordinator" {
   sim.allow_panics(1)
-  expect tasks.isolated(() => Outside<Machine>.debug((edit debugger) => {
+  expect_panic("the same coordinator", () => Outside<Machine>.debug((edit debugger) => {
     with Safepoints, Departures = Coordinator<Machine>.new() { _ = debugger.hold() }
-  })) fails tasks.StopReport(_)
-
-  expect (runtime.last_stop()?.message else "").contains("the same coordinator")
+  }))
 }
 
 // Runs a busy thread that declares a breakpoint when its steps reach `count`.

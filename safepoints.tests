@@ -197,8 +197,14 @@ fn beside<E>(program: concurrent fn() fails Interrupted, requests: fn() fails E)
 
 fn pass(time: Duration) { _ = tasks.sleep(time) }
 
-fn add_to_all(amount: Int, sharing: Sharing = :shared) -> Report {
-  Outside<Machine>.stop_all(sharing, (edit stopped) => {
+// The panic's message has to contain `words`.
+fn expect_panic<E: Copy>(words: Str, play: concurrent fn() fails E) {
+  expect tasks.isolated(play) fails tasks.StopReport(_)
+  expect (runtime.last_stop()?.message else "").contains(words)
+}
+
+fn add_to_all(amount: Int, sharing: Sharing = :shared, timeout: Duration = forever) -> Report {
+  Outside<Machine>.stop_all(sharing, timeout, (edit stopped) => {
     for edit thread in stopped { thread.state.steps += amount }
   })
 }
@@ -564,12 +570,24 @@ test "a suspension ends if its requester fails or panics" {
 
 type Request = stop_all | ask_all | visit | suspend
 
-fn request_within(edit thread: Thread<Machine>, request: Request, timeout: Duration) {
-  match request {
+// Makes the request from outside, and adds `amount` to the steps of each state that it's given. A
+// visit or a suspension is for `id`.
+fn Request.make(self, id: ThreadId, timeout: Duration = forever, amount: Int = 0) {
+  match self {
+    :stop_all => _ = add_to_all(amount, timeout: timeout)
+    :ask_all => _ = Outside<Machine>.ask_all(:add(amount), timeout)
+    :visit => Outside<Machine>.visit(id, timeout, (edit machine) => { machine.steps += amount })
+    :suspend => Outside<Machine>.suspend(id, timeout, () => {})
+  }
+}
+
+// Makes the request by the thread's own method.
+fn Request.make_as(self, edit thread: Thread<Machine>, id: ThreadId, timeout: Duration = forever) {
+  match self {
     :stop_all => _ = thread.stop_all(timeout: timeout, _ => {})
     :ask_all => _ = thread.ask_all(:add(0), timeout)
-    :visit => thread.visit(id_of("bo"), timeout, _ => {})
-    :suspend => thread.suspend(id_of("bo"), timeout, () => {})
+    :visit => thread.visit(id, timeout, _ => {})
+    :suspend => thread.suspend(id, timeout, () => {})
   }
 }
 
@@ -577,7 +595,7 @@ test "a thread whose full stop times out keeps its state, though a debugger hold
   _ = tasks.all(
     () => after(2ms, () => suspend_for("ann", 6s)),
     () => run_thread("ann", Machine { steps: 7 }, (edit thread) => after(1ms, () => {
-      expect request_within(edit thread, :stop_all, 10ms) fails StopCanceled { .. }
+      expect Request.stop_all.make_as(edit thread, id_of("bo"), 10ms) fails StopCanceled { .. }
       expect thread.state.steps == 7
     })),
     () => slow_thread("bo", 1s),
@@ -590,7 +608,8 @@ test "a request's time limit only gives up the request, however long its thread 
   _ = tasks.all(
     () => after(2ms, () => if is_paused { _ = add_to_all(0) } else { suspend_for("ann", hold) }),
     () => run_thread("ann", Machine { steps: 7 }, (edit thread) => after(1ms, () => {
-      expect request_within(edit thread, request, 10ms) fails e and "{e}".contains("was given up")
+      expect request.make_as(edit thread, id_of("bo"), 10ms) fails e
+        and "{e}".contains("was given up")
       expect thread.state.steps == 7 and Clock.monotonic() - start >= hold
     })),
     () => slow_thread("bo", hold),
@@ -602,9 +621,9 @@ test "a request is given up when its time runs out, and no sooner" {
   start = Clock.monotonic()
   _ = tasks.all(
     () => run_thread("ann", Machine {}, (edit thread) => after(1ms, () => {
-      expect request_within(edit thread, request, 10ms) fails _
+      expect request.make_as(edit thread, id_of("bo"), 10ms) fails _
       expect Clock.monotonic() - start == 11ms
-      expect request_within(edit thread, request, 2s) succeeds
+      expect request.make_as(edit thread, id_of("bo"), 2s) succeeds
     })),
     () => after(
       0ms,
@@ -1031,35 +1050,27 @@ test "a full stop is refused where another language's coordinator hides its own"
   expect busy_thread("ann", 3) == 3
 }
 
-type Call = run_thread | stop_all | ask_all | visit | suspend
-
-fn make_call(call: Call, sleeper: ThreadId) {
-  match call {
-    :run_thread => _ = busy_thread("bo", 1)
-    :stop_all => _ = add_to_all(1)
-    :ask_all => _ = ask_to_add(1)
-    :visit => Outside<Machine>.visit(sleeper, _ => {})
-    :suspend => Outside<Machine>.suspend(sleeper, () => {})
-  }
-}
-
-fn expect_refusal(call: Call, sleeper: ThreadId) {
-  expect tasks.isolated(() => make_call(call, sleeper)) fails tasks.StopReport(_)
-  expect (runtime.last_stop()?.message else "").contains("the same coordinator")
+// Tries to make a request, or else to start a thread.
+fn expect_refusal(request: Request?, sleeper: ThreadId) {
+  expect_panic("the same coordinator", () => match request {
+    some(made) => made.make(sleeper, amount: 1)
+    none => _ = busy_thread("bo", 1)
+  })
 }
 
 test "no call changes anything unless one coordinator provides both ports" {
   sim.allow_panics(1)
-  (call, sleeper) = (each(Call.all), attach_sleeper())
+  request = if each(false, true) { each(Request.all) } else { none }
+  sleeper = attach_sleeper()
   match each("hidden", "hidden by a striped one", "apart") {
     "hidden" => with Safepoints, Departures = Coordinator<Hoard>.new() {
-      expect_refusal(call, sleeper)
+      expect_refusal(request, sleeper)
       expect run_thread("cy", Hoard {}, (edit thread) => thread.ask_all(()).size) == 1
     }
     "hidden by a striped one" => with Safepoints, Departures = StripedCoordinator<Hoard>.new() {
-      expect_refusal(call, sleeper)
+      expect_refusal(request, sleeper)
     }
-    else => with Departures = Coordinator<Machine>.new() { expect_refusal(call, sleeper) }
+    else => with Departures = Coordinator<Machine>.new() { expect_refusal(request, sleeper) }
   }
 
   expect all_steps() == [0] and try_return(sleeper)
@@ -1705,14 +1716,7 @@ test "a thread that ends its stall is only the slowest if it then misses the tar
 test "no request spends any time on a thread that's already stalled, or has been passed over" {
   (id, request) = (attach_woken(), each(Request.all))
   start = after(1ms, () => Clock.monotonic())
-  for _ in 0..3 {
-    match request {
-      :stop_all => _ = Outside<Machine>.stop_all(timeout: 0s, _ => {})
-      :ask_all => _ = Outside<Machine>.ask_all(:add(0), 0s)
-      :visit => Outside<Machine>.visit(id, 0s, _ => {})
-      :suspend => Outside<Machine>.suspend(id, 0s, () => {})
-    }
-  }
+  for _ in 0..3 { request.make(id, 0s) }
 
   expect Clock.monotonic() == start and try_return(id)
 }

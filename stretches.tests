@@ -1,7 +1,6 @@
 // These run by a clock that's exact. A thread that sleeps outside a call counts as running, so that
 // stands for work on a core of its own.
 
-import runtime
 import sim
 
 with Safepoints, Departures = Coordinator<Machine>.new()
@@ -392,7 +391,7 @@ fn step_aside_in_stretch(request: Request?, has_lane: Bool) {
       thread.state.left += 1
       thread.unbroken(_ => pass(10ms))
       match request {
-        some(made) => request_within(edit thread, made, forever)
+        some(made) => made.make_as(edit thread, id_of("bo"))
         none => thread.blocking(() => { panic("the call was made") })
       }
 
@@ -407,13 +406,7 @@ test "a call or a request in a stretch is refused, and a waiting requester never
   request = if each(false, true) { each(Request.all) } else { none }
   has_lane = each(false, true)
   _ = tasks.all(
-    () => {
-      expect tasks.isolated(() => step_aside_in_stretch(request, has_lane)) fails tasks.StopReport(
-        _
-      )
-
-      expect (runtime.last_stop()?.message else "").contains("in a stretch")
-    },
+    () => expect_panic("in a stretch", () => step_aside_in_stretch(request, has_lane)),
     () => after(5ms, () => Outside<Machine>.stop_all(stopped => {
       expect stopped.map(thread => thread.name) == ["bo"]
     })),

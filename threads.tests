@@ -1,6 +1,5 @@
 // These run by a clock that's exact.
 
-import runtime
 import sim
 
 with Safepoints, Departures = Coordinator<Machine>.new()
@@ -216,15 +215,6 @@ test "a thread that yields after a call leaves its lane for the others" {
 // The simulator's clock doesn't count a request's own time, so the requesters below block the core
 // for a millisecond with each.
 
-fn request_outside(request: Request, id: ThreadId, timeout: Duration = forever) {
-  match request {
-    :stop_all => _ = Outside<Machine>.stop_all(timeout: timeout, _ => {})
-    :ask_all => _ = Outside<Machine>.ask_all(:add(0), timeout)
-    :visit => Outside<Machine>.visit(id, timeout, _ => {})
-    :suspend => Outside<Machine>.suspend(id, timeout, () => {})
-  }
-}
-
 test "back-to-back requests don't starve a thread on the requester's core"
     with Safepoints, Departures = each_coordinator<Machine>() {
   is_thread = each(false, true)
@@ -234,7 +224,7 @@ test "back-to-back requests don't starve a thread on the requester's core"
     if not is_thread {
       return reader.blocking(
         () => for _ in 0..300 {
-          request_outside(request, bo)
+          request.make(bo)
           Timer.block_core(1ms)
         }
       )
@@ -275,8 +265,7 @@ type Try = request(Request, is_gone: Bool) | hold | hold_and_resume | wait | ste
 
 fn make_try(edit debugger: Debugger<Machine>, attempt: Try, sleeper: ThreadId) {
   match attempt {
-    :request(request, is_gone) =>
-      request_outside(request, if is_gone { ThreadId(0) } else { sleeper }, 0s)
+    :request(request, is_gone) => request.make(if is_gone { ThreadId(0) } else { sleeper }, 0s)
     :hold | :hold_and_resume => _ = debugger.hold(0s)
     :wait => _ = debugger.wait(0s)
     :step => _ = debugger.step(sleeper, 1, 0s)
@@ -326,12 +315,6 @@ fn run_guest<E>(use_host: fn() fails E) {
   )
 }
 
-fn expect_wrong_coordinator<E: Copy>(play: concurrent fn() fails E) {
-  sim.set_max_delay(0ms)
-  expect tasks.isolated(play) fails tasks.StopReport(_)
-  expect (runtime.last_stop()?.message else "").contains("its own coordinator")
-}
-
 fn poll_or_call(edit host: Thread<Machine>, polls: Bool) {
   if polls {
     for _ in 0..100 { after(1ms, () => host.poll()) }
@@ -343,13 +326,17 @@ fn poll_or_call(edit host: Thread<Machine>, polls: Bool) {
 test "a thread that polls or makes a call under a second coordinator panics" {
   sim.allow_panics(1)
   polls = each(true, false)
-  expect_wrong_coordinator(() => with Safepoints, Departures = Coordinator<Machine>.new() {
-    run_thread("host", Machine { steps: 1 }, (edit host) => {
-      with Safepoints, Departures = Coordinator<Machine>.new() {
-        run_guest(() => poll_or_call(edit host, polls))
-      }
-    })
-  })
+  sim.set_max_delay(0ms)
+  expect_panic(
+    "its own coordinator",
+    () => with Safepoints, Departures = Coordinator<Machine>.new() {
+      run_thread("host", Machine { steps: 1 }, (edit host) => {
+        with Safepoints, Departures = Coordinator<Machine>.new() {
+          run_guest(() => poll_or_call(edit host, polls))
+        }
+      })
+    },
+  )
 }
 
 test "a thread works as usual once a second coordinator has gone" {
@@ -368,7 +355,7 @@ test "a thread works as usual once a second coordinator has gone" {
   })
 }
 
-type Use = poll | stretch | call | breakpoint | stop_all | ask_all | visit | suspend
+type Use = poll | stretch | call | breakpoint | request(Request)
 
 fn make_use(edit thread: Thread<Machine>, use: Use) {
   match use {
@@ -376,10 +363,7 @@ fn make_use(edit thread: Thread<Machine>, use: Use) {
     :stretch => thread.unbroken((edit inner) => inner.poll(cost: u32.max_value()))
     :call => thread.blocking(() => { panic("the call was made") })
     :breakpoint => thread.breakpoint()
-    :stop_all => _ = thread.stop_all(_ => {})
-    :ask_all => _ = thread.ask_all(:add(0))
-    :visit => thread.visit(ThreadId(1), _ => {})
-    :suspend => thread.suspend(ThreadId(1), () => {})
+    :request(request) => request.make_as(edit thread, ThreadId(1))
   }
 }
 
@@ -417,7 +401,8 @@ fn host_a_guest(inner: Inner, use: Use, hosts_calls: Int, guests_calls: Int?) {
 
 test "every use of a thread under another coordinator panics, whichever has been making quick calls" {
   sim.allow_panics(1)
-  use = each(Use.all)
+  use = each(Use.poll, :stretch, :call, :breakpoint, :request(each(Request.all)))
   (inner, hosts_calls, guests_calls) = (each(Inner.all), each(0, 5, 300), each(none, 0, 5, 300))
-  expect_wrong_coordinator(() => host_a_guest(inner, use, hosts_calls, guests_calls))
+  sim.set_max_delay(0ms)
+  expect_panic("its own coordinator", () => host_a_guest(inner, use, hosts_calls, guests_calls))
 }
