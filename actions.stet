@@ -48,7 +48,7 @@ fn gather_replies<S: State>(request: tasks.Notify, action: S.Action) -> List<Rep
   replies.reserve_exact(begin_ask<S>(request, action))
 
   // Sleepers are borrowed one at a time, so that a panic in `perform` loses only one.
-  var hand = Stopped { id: ThreadId(0), name: "", state: S.empty() }
+  var hand = empty_hand<S>()
   loop {
     step = Outside<S>.wait(request, () => Safepoints<S>.next_step(request, edit hand))
       else fail give_up_ask<S>(request)
@@ -72,6 +72,9 @@ fn gather_replies<S: State>(request: tasks.Notify, action: S.Action) -> List<Rep
     }
   }
 }
+
+// What a requester has in its hand while it has borrowed no sleeper.
+fn empty_hand<S: State>() -> Stopped<S> { Stopped { id: ThreadId(0), name: "", state: S.empty() } }
 
 fn give_up_ask<S: State>(request: tasks.Notify) -> AskCanceled {
   AskCanceled { skipped: Safepoints<S>.cancel_action(request) }

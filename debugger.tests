@@ -4,15 +4,6 @@ import sim
 
 with Safepoints, Departures = Coordinator<Machine>.new()
 
-// Runs a thread that's busy after a call, which finds it in a lane if `has_lane`.
-fn busy_after_call(name: Str, time: Duration, has_lane: Bool = false) {
-  run_thread(name, Machine {}, (edit thread) => {
-    if has_lane { get_lane(edit thread) }
-    _ = thread.blocking(() => tasks.sleep(time))
-    count_up(edit thread, _ => {})
-  })
-}
-
 // Returns the threads that take a step in the next 20 ms.
 fn movers() -> List<Text> {
   before = thread_names().map(name => (name, steps_of(name)))
@@ -26,10 +17,10 @@ test "a hold keeps still the threads that run, return from calls and are born, f
   start = Clock.monotonic()
   beside(
     () => _ = tasks.all(
-      () => busy("ann"),
-      () => busy("bo"),
-      () => busy_after_call("cy", 300ms, has_lane),
-      () => after(500ms, () => busy("di")),
+      () => endless_thread("ann"),
+      () => endless_thread("bo"),
+      () => thread_with_prelude("cy", (edit cy) => sleep_in_call(edit cy, 300ms, has_lane)),
+      () => after(500ms, () => endless_thread("di")),
     ),
     () => Outside<Machine>.debug((edit debugger) => {
       report = after(100ms, () => debugger.hold())
@@ -51,7 +42,7 @@ test "a hold keeps still the threads that run, return from calls and are born, f
 
 test "no request waits for a hold, and a hold and a suspension outlast each other" {
   beside(
-    () => _ = tasks.all(() => busy("ann"), () => busy("bo")),
+    () => _ = tasks.all(() => endless_thread("ann"), () => endless_thread("bo")),
     () => {
       pass(10ms)
       Outside<Machine>.debug((edit debugger) => {
@@ -76,7 +67,7 @@ test "no request waits for a hold, and a hold and a suspension outlast each othe
 test "a hold that's given up names the threads that hadn't stopped, and is undone" {
   start = Clock.monotonic()
   beside(
-    () => _ = tasks.all(() => busy("ann"), () => slow_thread("slow", 500ms)),
+    () => _ = tasks.all(() => endless_thread("ann"), () => slow_thread("slow", 500ms)),
     () => {
       Outside<Machine>.debug((edit debugger) => {
         expect after(100ms, () => debugger.hold(100ms)) fails e
@@ -109,7 +100,7 @@ test "a hold doesn't wait for a stalled thread, or name it" {
 
 test "a second debugger is refused, and leaves the first one's hold alone" {
   beside(
-    () => busy("ann"),
+    () => endless_thread("ann"),
     () => Outside<Machine>.debug((edit debugger) => {
       _ = after(10ms, () => debugger.hold())
       expect Outside<Machine>.debug(_ => {}) fails e and "{e}" == "another debugger is attached"
@@ -139,7 +130,7 @@ fn debug_and_exit<E: Copy>(exit: Exit, session: concurrent fn(edit Debugger<Mach
 test "a hold ends however its debugger goes away" {
   exit = each(Exit.all)
   beside(
-    () => _ = tasks.all(() => busy("ann"), () => after(50ms, () => busy("bo"))),
+    () => _ = tasks.all(() => endless_thread("ann"), () => after(50ms, () => endless_thread("bo"))),
     () => {
       debug_and_exit(exit, (edit debugger) => {
         _ = after(10ms, () => debugger.hold())
@@ -158,7 +149,7 @@ test "a canceled thread is evicted if it's held for 5 s" {
       _ = after(1ms, () => debugger.hold())
       pass(time)
     }),
-    () => tasks.limit_waits(10ms, () => "{busy_thread("bo", 100)}" catch e { "{e}" }),
+    () => tasks.limit_waits(10ms, () => "{finite_thread("bo", 100)}" catch e { "{e}" }),
   )
 
   expect outcome == "{if time == 1s { Interrupted.canceled } else { Interrupted.evicted }}"
@@ -171,7 +162,7 @@ test "a debugger's calls are refused under another coordinator" {
   }))
 }
 
-// Runs a busy thread that declares a breakpoint when its steps reach `count`.
+// Runs a thread that counts up, and declares a breakpoint when its steps reach `count`.
 fn break_at(name: Str, count: Int) {
   run_thread(name, Machine {}, (edit ann) => count_up(edit ann, (edit thread) => {
     if thread.state.steps == count { thread.breakpoint() }
@@ -193,8 +184,8 @@ test "a hit holds the program while the debugger is busy" {
   beside(
     () => _ = tasks.all(
       () => after(1ms, () => break_at("ann", 5)),
-      () => busy("bo"),
-      () => busy_after_call("cy", 50ms, has_lane),
+      () => endless_thread("bo"),
+      () => thread_with_prelude("cy", (edit cy) => sleep_in_call(edit cy, 50ms, has_lane)),
     ),
     () => Outside<Machine>.debug((edit debugger) => {
       start = after(100ms, () => Clock.monotonic())
@@ -208,12 +199,9 @@ test "a hit holds the program while the debugger is busy" {
   )
 }
 
-// Runs a thread that doesn't poll before its breakpoint, and is then busy.
+// Runs a thread that doesn't poll before its breakpoint, and then counts up.
 fn break_after(name: Str, time: Duration) {
-  run_thread(name, Machine {}, (edit thread) => {
-    after(time, () => thread.breakpoint())
-    count_up(edit thread, _ => {})
-  })
+  thread_with_prelude(name, (edit thread) => after(time, () => thread.breakpoint()))
 }
 
 test "hits are reported once each, oldest first, and nothing moves before that" {
@@ -257,7 +245,7 @@ test "a hit's hold stays when a wait or a hold is given up" {
 test "a debugger that goes away drops its unreported hits" {
   exit = each(Exit.all)
   beside(
-    () => _ = tasks.all(() => break_at("ann", 5), () => busy("bo")),
+    () => _ = tasks.all(() => break_at("ann", 5), () => endless_thread("bo")),
     () => {
       debug_and_exit(exit, (edit debugger) => {
         expect after(10ms, () => debugger.resume()) == :hit_unreported
@@ -276,7 +264,7 @@ test "an evicted thread's hit is dropped, and the hold lasts until a resume" {
   sim.allow_panics(Int(way == "panic in a visit"))
   beside(
     () => _ = tasks.all(
-      () => busy("bo"),
+      () => endless_thread("bo"),
       () => {
         limit = if way == "cancel" { 20ms } else { forever }
         tasks.limit_waits(limit, () => break_at("ann", 5)) catch _ {}
@@ -318,7 +306,7 @@ test "a step ends at exactly its last poll, whatever the polls cost, and moves n
   cost: u32 = each(0, 1, 500, u32.max_value())
   beside(
     () => _ = tasks.all(
-      () => busy("bo"),
+      () => endless_thread("bo"),
       () => after(5ms, () => {
         run_thread(
           "ann",
@@ -349,10 +337,7 @@ type Detour = breakpoint | end | call | request
 fn take_detour(detour: Detour, quick_calls: Int) {
   run_thread("ann", Machine {}, (edit ann) => count_up(edit ann, (edit thread) => {
     if thread.state.steps == 5 {
-      for _ in 0..quick_calls {
-        thread.blocking(() => {})
-      }
-
+      make_quick_calls(edit thread, quick_calls)
       thread.breakpoint()
     }
 
@@ -370,7 +355,7 @@ test "a step ends early at a breakpoint, the thread's end, a call or a request"
     with Safepoints, Departures = each_coordinator<Machine>() {
   (detour, quick_calls) = (each(Detour.all), each(0, 300))
   beside(
-    () => _ = tasks.all(() => busy("bo"), () => take_detour(detour, quick_calls)),
+    () => _ = tasks.all(() => endless_thread("bo"), () => take_detour(detour, quick_calls)),
     () => Outside<Machine>.debug((edit debugger) => {
       ann = debugger.wait().thread.id
       expect step_by(edit debugger, "ann", 6) == (6, :last_poll, 10)
@@ -412,7 +397,7 @@ test "a step reports a hit that's still unreported, and leaves the others to a w
 
 test "a suspension ends a step, at once or partway, and the thread is still held after it" {
   beside(
-    () => busy("ann"),
+    () => endless_thread("ann"),
     () => Outside<Machine>.debug((edit debugger) => {
       _ = after(10ms, () => debugger.hold())
       ann = id_of("ann")
@@ -433,7 +418,7 @@ test "a suspension ends a step, at once or partway, and the thread is still held
 
 test "a step is exact while full stops and actions come back to back" {
   beside(
-    () => busy("ann"),
+    () => endless_thread("ann"),
     () => Outside<Machine>.debug((edit debugger) => {
       _ = after(10ms, () => debugger.hold())
       before = steps_of("ann")
@@ -502,7 +487,7 @@ test "a step that's given up names its thread, which stops at its next poll" {
 
 test "a thread goes on if its debugger is canceled in the middle of a step" {
   beside(
-    () => _ = tasks.all(() => busy("ann"), () => busy("bo")),
+    () => _ = tasks.all(() => endless_thread("ann"), () => endless_thread("bo")),
     () => {
       expect tasks.limit_waits(50ms, () => Outside<Machine>.debug((edit debugger) => {
         _ = after(10ms, () => debugger.hold())
@@ -520,7 +505,7 @@ test "a step waits for a stalled thread, and no other request does" {
   beside(
     () => with Safepoints, Core = FakeCore {} {
       _ = tasks.all(
-        () => busy("neighbor"),
+        () => endless_thread("neighbor"),
         () => run_thread("caller", Machine {}, (edit thread) => {
           thread.blocking(() => after(100ms, () => block_core(1s)))
         }),
@@ -589,7 +574,7 @@ test "a breakpoint that's hit over and over doesn't starve the threads on its co
     () => with Safepoints, Core = FakeCore {} {
       _ = tasks.all(
         () => after(1ms, () => break_always(() => if pace > 0s { block_core(pace) })),
-        () => tasks.each_index(3, _ => busy("bo")),
+        () => tasks.each_index(3, _ => endless_thread("bo")),
       )
     },
     () => Outside<Machine>.debug((edit debugger) => {
@@ -615,7 +600,7 @@ test "a breakpoint that's hit over and over doesn't starve a thread that's visit
   beside(
     () => _ = tasks.all(
       () => after(5ms, () => break_always(() => {})),
-      () => busy("bo"),
+      () => endless_thread("bo"),
       () => after(1ms, () => tasks.each_index(2, _ => visit_slowly(id_of("bo")))),
     ),
     () => Outside<Machine>.debug((edit debugger) => resume_over_and_over(edit debugger, 10ms)),
@@ -624,7 +609,7 @@ test "a breakpoint that's hit over and over doesn't starve a thread that's visit
 
 test "a hold doesn't let a thread run that another request has already stopped" {
   beside(
-    () => _ = tasks.all(() => busy("ann"), () => slow_thread("slow", 500ms)),
+    () => _ = tasks.all(() => endless_thread("ann"), () => slow_thread("slow", 500ms)),
     () => Outside<Machine>.debug((edit debugger) => {
       _ = tasks.all(
         () => after(50ms, () => debugger.hold()),

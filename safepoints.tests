@@ -155,8 +155,8 @@ fn after<R: Owned, E>(delay: Duration, f: fn() -> R fails E) -> R fails E {
   f()
 }
 
-// Runs a thread that polls after each millisecond of work, and returns its count of steps.
-fn busy_thread(name: Str, steps: Int) -> Int {
+// Runs a thread that takes `steps` steps of a millisecond each, and returns its count at the end.
+fn finite_thread(name: Str, steps: Int) -> Int {
   run_thread(name, Machine {}, (edit thread) => {
     work(edit thread, steps)
     thread.state.steps
@@ -168,10 +168,16 @@ fn slow_thread(name: Str, time: Duration) {
   run_thread(name, Machine {}, (edit thread) => after(time, () => thread.poll()))
 }
 
+// If `has_lane`, the thread's state is in a lane meanwhile.
+fn sleep_in_call<S: State>(edit thread: Thread<S>, time: Duration, has_lane: Bool = false) {
+  if has_lane { get_lane(edit thread) }
+  thread.blocking(() => pass(time))
+}
+
 // Runs a thread that's blocked for `time`, and returns its count of steps.
-fn sleeping_thread(name: Str, time: Duration) -> Int {
+fn sleeping_thread(name: Str, time: Duration, has_lane: Bool = false) -> Int {
   run_thread(name, Machine {}, (edit thread) => {
-    _ = thread.blocking(() => tasks.sleep(time))
+    sleep_in_call(edit thread, time, has_lane)
     thread.state.steps
   })
 }
@@ -185,8 +191,17 @@ fn count_up<E>(edit thread: Thread<Machine>, between: fn(edit Thread<Machine>) f
   }
 }
 
-fn busy(name: Str) {
-  run_thread(name, Machine {}, (edit thread) => count_up(edit thread, _ => {}))
+// Runs a thread that counts up until it's canceled.
+fn endless_thread(name: Str) {
+  thread_with_prelude(name, _ => {})
+}
+
+// Like `endless_thread`, but it calls `prelude` first.
+fn thread_with_prelude<E>(name: Str, prelude: fn(edit Thread<Machine>) fails Interrupted | E) {
+  run_thread(name, Machine {}, (edit thread) => {
+    prelude(edit thread)
+    count_up(edit thread, _ => {})
+  })
 }
 
 // Runs `program` until `requests` ends.
@@ -212,7 +227,7 @@ fn add_to_all(amount: Int, sharing: Sharing = :shared, timeout: Duration = forev
 test "a full stop changes running and blocked threads, and doesn't wait for the blocked" {
   (report, ann, bo) = tasks.all(
     () => after(5ms, () => add_to_all(100)),
-    () => busy_thread("ann", 10),
+    () => finite_thread("ann", 10),
     () => sleeping_thread("bo", 1h),
   )
 
@@ -261,7 +276,7 @@ test "a thread that's born while the others are stopping is part of the pause" {
   (_, _, bo) = tasks.all(
     () => after(1ms, () => add_to_all(100)),
     () => slow_thread("ann", 10ms),
-    () => after(2ms, () => busy_thread("bo", 0)),
+    () => after(2ms, () => finite_thread("bo", 0)),
   )
 
   expect bo == 100
@@ -275,7 +290,7 @@ test "work that fails lets the threads go on, each with its own state" {
         fail CallFailed {}
       }) fails CallFailed {}
     }),
-    () => busy_thread("ann", 5),
+    () => finite_thread("ann", 5),
     () => sleeping_thread("bo", 1s),
   )
 
@@ -289,7 +304,7 @@ test "a stop that's given up names the stragglers, and lets the others go on" {
         and names_of(stragglers) == "bo"
       expect after(10ms, thread_names) == ["bo"]
     }),
-    () => { expect busy_thread("ann", 5) == 5 },
+    () => { expect finite_thread("ann", 5) == 5 },
     () => slow_thread("bo", 1h),
   )
 }
@@ -299,7 +314,7 @@ test "a canceled thread stays stopped, and is evicted if that goes on for 5 s" {
   (_, _, outcome) = tasks.all(
     () => after(1ms, () => add_to_all(0)),
     () => slow_thread("ann", delay),
-    () => tasks.limit_waits(10ms, () => "{busy_thread("bo", 100)}" catch e { "{e}" }),
+    () => tasks.limit_waits(10ms, () => "{finite_thread("bo", 100)}" catch e { "{e}" }),
   )
 
   expect outcome == "{if delay == 1s { Interrupted.canceled } else { Interrupted.evicted }}"
@@ -320,7 +335,7 @@ test "a panic in a pause evicts the threads whose states it lost, and ends the p
   _ = tasks.all(
     () => after(2ms, () => {
       expect tasks.isolated(() => Outside<Machine>.stop_all(_ => { panic("a bug") })) fails _
-      expect thread_names().is_empty() and busy_thread("bo", 3) == 3
+      expect thread_names().is_empty() and finite_thread("bo", 3) == 3
     }),
     () => run_thread("ann", Machine {}, (edit thread) => {
       expect work(edit thread, 10) fails :evicted
@@ -394,9 +409,9 @@ test "an action doesn't hold up the quick for the slow, or reach a thread that's
     () => slow_thread("ann", 1s),
     () => {
       start = Clock.monotonic()
-      expect busy_thread("bo", 10) == 110 and Clock.monotonic() - start < 100ms
+      expect finite_thread("bo", 10) == 110 and Clock.monotonic() - start < 100ms
     },
-    () => after(2ms, () => busy_thread("cy", 10)),
+    () => after(2ms, () => finite_thread("cy", 10)),
   )
 
   expect replies.map(((name, _)) => name) == ["ann", "bo"] and cy == 10
@@ -451,7 +466,7 @@ test "a visit changes one thread, and doesn't wait for the others" {
 
       expect thread_names() == ["ann", "bo", "cy"]
     }),
-    () => busy_thread("ann", 10),
+    () => finite_thread("ann", 10),
     () => sleeping_thread("bo", 1s),
     () => slow_thread("cy", 1s),
   )
@@ -491,7 +506,7 @@ test "a visit that panics evicts its thread" {
         panic("a bug")
       })) fails _
     }),
-    () => { expect busy_thread("ann", 10) fails :evicted },
+    () => { expect finite_thread("ann", 10) fails :evicted },
   )
 }
 
@@ -513,8 +528,8 @@ test "a suspended thread stays put while the others run, and other requests stil
       expect ask_to_add(100) == [("ann", true)]
       expect add_to_all(1000).slowest is none
     })),
-    () => busy_thread("ann", 10),
-    () => busy_thread("bo", 10),
+    () => finite_thread("ann", 10),
+    () => finite_thread("bo", 10),
   )
 
   expect ann == 1110 and bo == 10
@@ -564,7 +579,7 @@ test "a suspension ends if its requester fails or panics" {
       expect Outside<Machine>.suspend(ann, () => { fail CallFailed {} }) fails CallFailed {}
       expect tasks.isolated(() => Outside<Machine>.suspend(ann, () => { panic("a bug") })) fails _
     }),
-    () => { expect busy_thread("ann", 10) == 10 },
+    () => { expect finite_thread("ann", 10) == 10 },
   )
 }
 
@@ -647,7 +662,7 @@ test "a stream of requests doesn't keep a thread from running" {
 
       count
     }),
-    () => { expect busy_thread("ann", 30) == 30 },
+    () => { expect finite_thread("ann", 30) == 30 },
     () => { expect sleeping_thread("bo", 1s) == 0 },
   )
 
@@ -668,22 +683,16 @@ test "a thread that's slow to wake checks in at its first poll" {
   )
 }
 
-// Makes enough quick calls for the thread to be given a lane.
-fn get_lane(edit thread: Thread<Machine>) {
-  for _ in 0..5 {
+fn make_quick_calls<S: State>(edit thread: Thread<S>, count: Int) {
+  for _ in 0..count {
     thread.blocking(() => {})
   }
-
-  expect thread.lease is not none
 }
 
-// Like `sleeping_thread`, but its state is in a lane.
-fn parked_thread(name: Str, time: Duration) -> Int {
-  run_thread(name, Machine {}, (edit thread) => {
-    get_lane(edit thread)
-    _ = thread.blocking(() => tasks.sleep(time))
-    thread.state.steps
-  })
+// Makes enough quick calls for the thread to be given a lane.
+fn get_lane<S: State>(edit thread: Thread<S>) {
+  make_quick_calls(edit thread, 5)
+  expect thread.lease is not none
 }
 
 test "after 200 quick calls only one in 16 reads the clock, and all keep the state" {
@@ -705,9 +714,7 @@ test "after 200 quick calls only one in 16 reads the clock, and all keep the sta
 
 test "a thread whose calls have turned slow gives up its lane" {
   run_thread("ann", Machine {}, (edit thread) => {
-    for _ in 0..300 {
-      thread.blocking(() => {})
-    }
+    make_quick_calls(edit thread, 300)
 
     // The first goes untimed, and the second is seen to be slow.
     for _ in 0..2 {
@@ -734,7 +741,7 @@ test "no request waits for a thread that's blocked in a lane" {
 
       expect Clock.monotonic() == start
     }),
-    () => parked_thread("ann", 1h),
+    () => sleeping_thread("ann", 1h, has_lane: true),
   )
 
   expect ann == if way == "suspend" { 0 } else { 100 }
@@ -763,10 +770,7 @@ test "there may be more quick threads than lanes" {
   (replies, steps) = tasks.all(
     () => after(1ms, () => ask_to_add(100)),
     () => tasks.map_index(lane_count + 2, _ => run_thread("ann", Machine {}, (edit thread) => {
-      for _ in 0..5 {
-        thread.blocking(() => {})
-      }
-
+      make_quick_calls(edit thread, 5)
       _ = thread.blocking(() => tasks.sleep(1s))
       thread.state.steps
     })),
@@ -805,8 +809,8 @@ test "a request for one thread leaves the other lanes open" {
       if suspends { suspend_for("ann", 1ms) } else { _ = steps_of("ann") }
       expect lease_holders() == [id_of("bo")]
     }),
-    () => parked_thread("ann", 1h),
-    () => parked_thread("bo", 1h),
+    () => sleeping_thread("ann", 1h, has_lane: true),
+    () => sleeping_thread("bo", 1h, has_lane: true),
   )
 }
 
@@ -823,8 +827,10 @@ test "a thread that panics in a call gives up its lane, and the state in it" {
 test "a striped coordinator reaches a state in a lane, and drops one whose thread panics" {
   sim.allow_panics(1)
   with Safepoints, Departures = StripedCoordinator<Machine>.new() {
-    (report, ann) =
-      tasks.all(() => after(1ms, () => add_to_all(100)), () => parked_thread("ann", 1h))
+    (report, ann) = tasks.all(
+      () => after(1ms, () => add_to_all(100)),
+      () => sleeping_thread("ann", 1h, has_lane: true),
+    )
     expect ann == 100 and report.slowest is none
 
     expect tasks.isolated(() => run_thread("bo", Machine {}, (edit thread) => {
@@ -851,7 +857,7 @@ test "a thread whose state is on its way from a lane waits for it, or is evicted
         }
       })
     }),
-    () => "{parked_thread("ann", 10ms)}" catch e { "{e}" },
+    () => "{sleeping_thread("ann", 10ms, has_lane: true)}" catch e { "{e}" },
   )
 
   expect outcome == if is_lost { "{Interrupted.evicted}" } else { "7" }
@@ -963,10 +969,7 @@ test "time that a thread spends blocked or held doesn't shorten its countdown" {
       request = tasks.Notify.new()
       _ = tasks.all(
         () => run_thread("ann", Machine {}, (edit thread) => {
-          for _ in 0..quick_calls {
-            thread.blocking(() => {})
-          }
-
+          make_quick_calls(edit thread, quick_calls)
           run_for(edit thread, 400)
           _ = run_to_check_in(edit thread)
 
@@ -1030,11 +1033,7 @@ test "a requester that passes its limit as it empties a lane evicts the thread"
       expect threads<Hoard>().is_empty() and Outside<Hoard>.stop_all(_ => {}).slowest is none
     }),
     () => run_thread("ann", Hoard { bytes: List.filled(1_000_000, u8(0)) }, (edit thread) => {
-      for _ in 0..5 {
-        thread.blocking(() => {})
-      }
-
-      expect thread.lease is not none
+      get_lane(edit thread)
       expect thread.blocking(() => tasks.sleep(1s)) fails :evicted
     }),
   )
@@ -1047,14 +1046,14 @@ test "a full stop is refused where another language's coordinator hides its own"
     expect tasks.isolated(() => add_to_all(100)) fails _
   }
 
-  expect busy_thread("ann", 3) == 3
+  expect finite_thread("ann", 3) == 3
 }
 
 // Tries to make a request, or else to start a thread.
 fn expect_refusal(request: Request?, sleeper: ThreadId) {
   expect_panic("the same coordinator", () => match request {
     some(made) => made.make(sleeper, amount: 1)
-    none => _ = busy_thread("bo", 1)
+    none => _ = finite_thread("bo", 1)
   })
 }
 
@@ -1134,7 +1133,7 @@ test "an action that waits behind another is woken by whatever ends that one's b
   way = each("return", "check-in", "eviction", "end of suspension", "sweep", "withdrawal")
   id = attach_sleeper()
   (first, second, suspension) = (tasks.Notify.new(), tasks.Notify.new(), tasks.Notify.new())
-  var hand = Stopped { id: ThreadId(0), name: "", state: Machine.empty() }
+  var hand = empty_hand<Machine>()
   if way == "check-in" { expect try_return(id) }
   Safepoints<Machine>.request_suspension(id, suspension)
   _ = Safepoints<Machine>.request_action(first, :add(1))
@@ -1159,7 +1158,7 @@ test "an action that waits behind another is woken by whatever ends that one's b
 test "an action that waits behind a pause is woken by its end" {
   _ = attach_sleeper()
   (stop, ask) = (tasks.Notify.new(), tasks.Notify.new())
-  var hand = Stopped { id: ThreadId(0), name: "", state: Machine.empty() }
+  var hand = empty_hand<Machine>()
   Safepoints<Machine>.request_stop(Stop { request: stop, sharing: :shared })
   _ = Safepoints<Machine>.request_action(ask, :add(1))
   expect Safepoints<Machine>.next_step(ask, edit hand) is none
@@ -1171,7 +1170,7 @@ test "an action that waits behind a pause is woken by its end" {
 test "a state that comes back for an evicted thread is dropped" {
   id = attach_sleeper()
   request = tasks.Notify.new()
-  var hand = Stopped { id: ThreadId(0), name: "", state: Machine.empty() }
+  var hand = empty_hand<Machine>()
   if each(true, false) {
     expect Safepoints<Machine>.borrow(id, :visit(request), edit hand.state, false)
       is some(:lent(_, _, _))
@@ -1191,7 +1190,7 @@ test "a state that comes back for an evicted thread is dropped" {
 test "a full stop waits for an action whose sleeper has panicked meanwhile" {
   id = attach_sleeper()
   (ask, stop) = (tasks.Notify.new(), tasks.Notify.new())
-  var hand = Stopped { id: ThreadId(0), name: "", state: Machine.empty() }
+  var hand = empty_hand<Machine>()
   _ = Safepoints<Machine>.request_action(ask, :add(1))
   expect Safepoints<Machine>.next_step(ask, edit hand) is some(:stand_in)
 
@@ -1267,7 +1266,7 @@ test "requests and threads leave nothing behind, even if they're given up" {
         expect ask_to_add(1).size == 2
       }),
       () => run_thread("ann", Machine {}, _ => after(10ms, () => {})),
-      () => parked_thread("bo", 1s),
+      () => sleeping_thread("bo", 1s, has_lane: true),
     )
   }
 
@@ -1349,7 +1348,7 @@ test "the stragglers are the threads that still run, and the slowest is the last
 test "an action whose requester panics is taken out of every other line" {
   ids = List.filled_by(3, _ => attach_sleeper())
   request = tasks.Notify.new()
-  var hand = Stopped { id: ThreadId(0), name: "", state: Machine.empty() }
+  var hand = empty_hand<Machine>()
   expect try_return(ids[2]) and Safepoints<Machine>.request_action(request, :add(1)) == 3
   expect Safepoints<Machine>.next_step(request, edit hand) is some(:stand_in) and hand.id == ids[1]
 
@@ -1400,10 +1399,7 @@ fn handles_coordinator() -> Coordinator<Handle> { Coordinator.new() }
 test "a Coordinator takes states and answers that can't be copied" {
   with Safepoints, Departures = handles_coordinator() {
     run_thread("ann", Handle { number: 1 }, (edit thread) => {
-      for _ in 0..5 {
-        thread.blocking(() => {})
-      }
-
+      get_lane(edit thread)
       expect thread.ask_all(2)[0].answer.number == 1 and thread.state.number == 2
     })
   }
@@ -1524,7 +1520,7 @@ type Keeper = suspension | visit | action | pause | pause_at_birth
 
 fn Keeper.keep_neighbor(self) {
   request = tasks.Notify.new()
-  var hand = Stopped { id: ThreadId(0), name: "", state: Machine.empty() }
+  var hand = empty_hand<Machine>()
   match self {
     :suspension => Outside<Machine>.suspend(id_of("neighbor"), () => after(199ms, () => {}))
     :visit => {

@@ -17,7 +17,7 @@ test "a report doesn't blame a thread for the time that a visit kept her"
   has_bo = each(false, true)
   beside(
     () => _ = tasks.all(
-      () => busy("ann"),
+      () => endless_thread("ann"),
       () => if has_bo {
         run_thread("bo", Machine {}, (edit bo) => bo.unbroken(_ => pass(170ms)))
       },
@@ -81,7 +81,7 @@ fn Stage.new(cast: Cast, by_action: Bool) -> Stage {
     stands_in: by_action and cast[0].is_kept(),
     ids: List.filled(cast.size, ThreadId(0)),
     request: tasks.Notify.new(),
-    hand: Stopped { id: ThreadId(0), name: "", state: Machine.empty() },
+    hand: empty_hand<Machine>(),
   }
 
   for i in 0..cast.size {

@@ -50,14 +50,6 @@ test "no full stop, action, visit or hold finds a stretch half done"
   )
 }
 
-// Runs ann, who's busy after `first`.
-fn busy_after<E>(first: fn(edit Thread<Machine>) fails Interrupted | E) {
-  run_thread("ann", Machine {}, (edit thread) => {
-    first(edit thread)
-    count_up(edit thread, _ => {})
-  })
-}
-
 test "requests and holds wait for a long stretch as for any running thread"
     with Safepoints, Departures = each_coordinator<Machine>() {
   has_lane = each(false, true)
@@ -65,11 +57,11 @@ test "requests and holds wait for a long stretch as for any running thread"
   start = Clock.monotonic()
   beside(
     () => _ = tasks.all(
-      () => busy_after((edit ann) => {
+      () => thread_with_prelude("ann", (edit ann) => {
         if has_lane { get_lane(edit ann) }
         ann.unbroken((edit thread) => work(edit thread, 300))
       }),
-      () => busy("bo"),
+      () => endless_thread("bo"),
     ),
     () => after(100ms, () => match way {
       "stop" | "hold" => {
@@ -133,7 +125,7 @@ fn visit_in_nest(inner: Inner) -> (Duration, Int) {
   start = Clock.monotonic()
   var outcome = (0s, 0)
   beside(
-    () => busy_after((edit ann) => nest(edit ann, inner) catch CallFailed(_) {}),
+    () => thread_with_prelude("ann", (edit ann) => nest(edit ann, inner) catch CallFailed(_) {}),
     () => after(100ms, () => Outside<Machine>.visit(id_of("ann"), machine => {
       outcome = (Clock.monotonic() - start, machine.left)
     })),
@@ -337,7 +329,7 @@ fn debug_from_start<E>(
   session: fn(edit Debugger<Machine>, ThreadId) fails E,
 ) {
   beside(
-    () => after(1ms, () => busy_after((edit ann) => {
+    () => after(1ms, () => thread_with_prelude("ann", (edit ann) => {
       ann.breakpoint()
       next(edit ann) catch CallFailed(_) {}
     })),

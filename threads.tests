@@ -244,10 +244,7 @@ test "a debugger that repeats a step lets a call on its core return"
     with Safepoints, Departures = each_coordinator<Machine>() {
   start = Clock.monotonic()
   beside(
-    () => run_thread("ann", Machine {}, (edit ann) => {
-      ann.blocking(() => pass(20ms))
-      count_up(edit ann, _ => {})
-    }),
+    () => thread_with_prelude("ann", (edit ann) => sleep_in_call(edit ann, 20ms)),
     () => Outside<Machine>.debug((edit debugger) => {
       _ = after(5ms, () => debugger.hold())
       while debugger.step(id_of("ann"), 1).end == :in_call {
