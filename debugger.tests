@@ -585,15 +585,7 @@ test "a breakpoint that's hit over and over doesn't starve the threads on its co
 
 // Visits a thread for 23 ms at a time, with the next visit always in line.
 fn visit_slowly(id: ThreadId) {
-  var state = Machine.empty()
-  while not tasks.is_canceled() {
-    request = tasks.Notify.new()
-    _pending = PendingVisit { id, request }
-    if borrow_for_visit(id, request, edit state) is not some(:lent(_, _, _)) { return }
-
-    pass(23ms)
-    Safepoints<Machine>.release(id, :visit(request), edit state)
-  }
+  while not tasks.is_canceled() and visit_for(id, 23ms, _ => {}) {}
 }
 
 test "a breakpoint that's hit over and over doesn't starve a thread that's visited at each resume" {
@@ -647,11 +639,10 @@ test "a thread that stalls after a hit stays still, and isn't waited for, if the
 test "a hold doesn't go on waiting for a resumed thread that's suspended, evicted or stalled" {
   way = each("suspended", "evicted", "stalled")
   (id, visit) = (attach_sleeper(), tasks.Notify.new())
-  var state = Machine.empty()
   Outside<Machine>.debug((edit debugger) => {
     _ = debugger.hold()
     expect not try_return(id)
-    expect Safepoints<Machine>.borrow(id, :visit(visit), edit state, false) is not none
+    expect try_visit(id, visit)
     expect debugger.resume() == :resumed
 
     (report, _) = tasks.all(
@@ -659,10 +650,7 @@ test "a hold doesn't go on waiting for a resumed thread that's suspended, evicte
       () => after(100ms, () => match way {
         "suspended" => Outside<Machine>.suspend(id, () => {})
         "evicted" => _ = Departures.detach(id)
-        else => {
-          var visited = Machine {}
-          Safepoints<Machine>.release(id, :visit(visit), edit visited)
-        }
+        else => release(id, :visit(visit))
       }),
     )
 

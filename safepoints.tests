@@ -924,7 +924,7 @@ fn time_to_stop(pace: Duration, polls_before: Int, has_lane: Bool) -> Duration {
     () => run_thread("ann", Machine {}, (edit thread) => {
       if has_lane { get_lane(edit thread) }
       run_for(edit thread, polls_before, pace)
-      Safepoints<Machine>.request_stop(Stop { request, sharing: :shared })
+      request_stop(request)
       close_lanes<Machine>()
       run_for(edit thread, 2000, pace)
     }),
@@ -1100,13 +1100,10 @@ fn attach_sleeper() -> ThreadId {
 test "requests that come after the threads have stopped share the next pause" {
   _ = attach_sleeper()
   requests = List.filled_by(3, _ => tasks.Notify.new())
-  for request in requests {
-    Safepoints<Machine>.request_stop(Stop { request, sharing: :shared })
-  }
+  for request in requests { request_stop(request) }
 
   reports = requests.map(request => {
-    stopped = Safepoints<Machine>.borrow_all(request) else panic("it's this request's turn")
-    report = Safepoints<Machine>.return_all(stopped)
+    report = report_for(request)
     Departures.end_stop(request)
     (report.pause, report.requests)
   })
@@ -1126,6 +1123,42 @@ fn wakes<E>(request: tasks.Notify, step: fn() fails E) -> Bool fails E {
 fn try_return(id: ThreadId) -> Bool {
   var state = Machine.empty()
   Safepoints<Machine>.borrow(id, :thread, edit state, false) is some(:lent(_, _, _))
+}
+
+// Has a visit ask for the thread's state, and returns whether it has got that.
+fn try_visit(id: ThreadId, request: tasks.Notify) -> Bool {
+  var state = Machine.empty()
+  Safepoints<Machine>.borrow(id, :visit(request), edit state, false) is some(:lent(_, _, _))
+}
+
+// Ends the turn of a thread or a visit, which leaves a fresh state.
+fn release(id: ThreadId, holder: Holder) {
+  var state = Machine {}
+  Safepoints<Machine>.release(id, holder, edit state)
+}
+
+fn request_stop(request: tasks.Notify, sharing: Sharing = :shared) {
+  Safepoints<Machine>.request_stop(Stop { request, sharing })
+}
+
+// Has a full stop take its turn, which has to have come.
+fn report_for(request: tasks.Notify) -> Report {
+  stopped = Safepoints<Machine>.borrow_all(request) else panic("it's this request's turn")
+  Safepoints<Machine>.return_all(stopped)
+}
+
+// A visit's work can't wait, so this does what a visit does, and sleeps after `change`. Returns
+// whether it got the state.
+fn visit_for(id: ThreadId, time: Duration, change: fn(edit Machine)) -> Bool {
+  request = tasks.Notify.new()
+  _pending = PendingVisit { id, request }
+  var state = Machine.empty()
+  if borrow_for_visit(id, request, edit state) is not some(:lent(_, _, _)) { return false }
+
+  change(edit state)
+  pass(time)
+  Safepoints<Machine>.release(id, :visit(request), edit state)
+  true
 }
 
 // The first action's requester may be slow or canceled, so the second can't count on it for a wake.
@@ -1159,7 +1192,7 @@ test "an action that waits behind a pause is woken by its end" {
   _ = attach_sleeper()
   (stop, ask) = (tasks.Notify.new(), tasks.Notify.new())
   var hand = empty_hand<Machine>()
-  Safepoints<Machine>.request_stop(Stop { request: stop, sharing: :shared })
+  request_stop(stop)
   _ = Safepoints<Machine>.request_action(ask, :add(1))
   expect Safepoints<Machine>.next_step(ask, edit hand) is none
 
@@ -1172,10 +1205,9 @@ test "a state that comes back for an evicted thread is dropped" {
   request = tasks.Notify.new()
   var hand = empty_hand<Machine>()
   if each(true, false) {
-    expect Safepoints<Machine>.borrow(id, :visit(request), edit hand.state, false)
-      is some(:lent(_, _, _))
+    expect try_visit(id, request)
     _ = Departures.detach(id)
-    Safepoints<Machine>.release(id, :visit(request), edit hand.state)
+    release(id, :visit(request))
   } else {
     expect Safepoints<Machine>.request_action(request, :add(1)) == 1
     expect Safepoints<Machine>.next_step(request, edit hand) is some(:stand_in)
@@ -1194,7 +1226,7 @@ test "a full stop waits for an action whose sleeper has panicked meanwhile" {
   _ = Safepoints<Machine>.request_action(ask, :add(1))
   expect Safepoints<Machine>.next_step(ask, edit hand) is some(:stand_in)
 
-  Safepoints<Machine>.request_stop(Stop { request: stop, sharing: :shared })
+  request_stop(stop)
   _ = Departures.detach(id)
   expect Safepoints<Machine>.borrow_all(stop) is none and thread_names().is_empty()
 
@@ -1227,7 +1259,7 @@ test "states keep their threads if work reorders them while others are born and 
 ) {
   ids = List.filled_by(4, _ => attach_sleeper())
   request = tasks.Notify.new()
-  Safepoints<Machine>.request_stop(Stop { request, sharing: :shared })
+  request_stop(request)
   var stopped = Safepoints<Machine>.borrow_all(request) else panic("it's this request's turn")
   for edit thread in stopped { thread.state.steps = Int(thread.id) }
   for (a, b) in order { stopped.swap(Int(a) % 4, Int(b) % 4) }
@@ -1298,26 +1330,25 @@ fn Role.is_running(self) -> Bool { self is :runs_and_blocks | :runs_and_ends }
 
 fn Role.begin(self, visit: tasks.Notify) -> ThreadId {
   id = attach_sleeper()
-  var state = Machine.empty()
-  if self is not :sleeps_and_panics {
-    holder: Holder = if @is_running() { :thread } else { :visit(visit) }
-    expect Safepoints<Machine>.borrow(id, holder, edit state, false) is some(:lent(_, _, _))
+  if @is_running() {
+    expect try_return(id)
+  } else if self is not :sleeps_and_panics {
+    expect try_visit(id, visit)
   }
 
   id
 }
 
 fn Role.end(self, id: ThreadId, visit: tasks.Notify) {
-  var state = Machine {}
   match self {
-    :runs_and_blocks => Safepoints<Machine>.release(id, :thread, edit state)
+    :runs_and_blocks => release(id, :thread)
     :runs_and_ends => _ = Safepoints<Machine>.begin_leaving(id)
     :sleeps_and_panics => _ = Departures.detach(id)
-    :visited => Safepoints<Machine>.release(id, :visit(visit), edit state)
+    :visited => release(id, :visit(visit))
     :visited_and_lost => Departures.end_visit(id, visit)
     :visited_and_panics => {
       _ = Departures.detach(id)
-      Safepoints<Machine>.release(id, :visit(visit), edit state)
+      release(id, :visit(visit))
     }
   }
 }
@@ -1329,15 +1360,14 @@ test "the stragglers are the threads that still run, and the slowest is the last
   (visit, request) = (tasks.Notify.new(), tasks.Notify.new())
   ids = roles.map(role => role.begin(visit))
   runners = List.filled_by(roles.size, i => i).filter(i => roles[i].is_running())
-  Safepoints<Machine>.request_stop(Stop { request, sharing: :shared })
+  request_stop(request)
   for ended, role in roles {
     running = runners.filter(i => i >= ended).map(i => ids[i])
     expect Set.of(Safepoints<Machine>.stragglers().map(thread => thread.id)) == Set.of(running)
     after(1ms, () => role.end(ids[ended], visit))
   }
 
-  stopped = Safepoints<Machine>.borrow_all(request) else panic("every role has ended")
-  report = Safepoints<Machine>.return_all(stopped)
+  report = report_for(request)
   expect report.slowest?.id == runners.last().map(i => ids[i])
 
   waited_for = roles.find_last_where(role => role is not :sleeps_and_panics) else -1
@@ -1360,11 +1390,10 @@ test "an action whose requester panics is taken out of every other line" {
 test "a check-in says to stop just if a pause, a visit or a suspension is waiting" {
   way = each("nothing", "stop", "visit", "suspend")
   (id, request) = (attach_sleeper(), tasks.Notify.new())
-  var state = Machine.empty()
   expect try_return(id)
   match way {
-    "stop" => Safepoints<Machine>.request_stop(Stop { request, sharing: :shared })
-    "visit" => expect Safepoints<Machine>.borrow(id, :visit(request), edit state, false) is none
+    "stop" => request_stop(request)
+    "visit" => expect not try_visit(id, request)
     "suspend" => Safepoints<Machine>.request_suspension(id, request)
     else => {}
   }
@@ -1376,7 +1405,7 @@ test "a check-in says to stop just if a pause, a visit or a suspension is waitin
 test "a thread that's born during work that panics keeps its state" {
   _ = attach_sleeper()
   request = tasks.Notify.new()
-  Safepoints<Machine>.request_stop(Stop { request, sharing: :shared })
+  request_stop(request)
   expect Safepoints<Machine>.borrow_all(request) is not none
 
   var state = Machine { steps: 7 }
@@ -1523,11 +1552,7 @@ fn Keeper.keep_neighbor(self) {
   var hand = empty_hand<Machine>()
   match self {
     :suspension => Outside<Machine>.suspend(id_of("neighbor"), () => after(199ms, () => {}))
-    :visit => {
-      id = id_of("neighbor")
-      expect Safepoints<Machine>.borrow(id, :visit(request), edit hand.state, false) is not none
-      after(199ms, () => Safepoints<Machine>.release(id, :visit(request), edit hand.state))
-    }
+    :visit => expect visit_for(id_of("neighbor"), 199ms, _ => {})
     :action => {
       _ = begin_ask<Machine>(request, :add(0))
       while hand.name != "neighbor" { _ = Safepoints<Machine>.next_step(request, edit hand) }
@@ -1690,20 +1715,15 @@ fn attach_woken() -> ThreadId {
 test "a thread that ends its stall is only the slowest if it then misses the target" {
   way = each("polls", "runs on", "panics")
   (id, request) = (attach_woken(), tasks.Notify.new())
-  var state = Machine {}
-  Safepoints<Machine>.request_stop(Stop { request, sharing: :shared })
+  request_stop(request)
   after(1s, () => if way == "panics" {
     _ = Departures.detach(id)
   } else {
     expect try_return(id)
-    after(
-      if way == "polls" { 1ms } else { 2ms },
-      () => Safepoints<Machine>.release(id, :thread, edit state),
-    )
+    after(if way == "polls" { 1ms } else { 2ms }, () => release(id, :thread))
   })
 
-  stopped = Safepoints<Machine>.borrow_all(request) else panic("the thread has stopped")
-  report = Safepoints<Machine>.return_all(stopped)
+  report = report_for(request)
   expect (report.slowest is not none) == (way == "runs on")
   expect report.time_for_stalled == if way == "runs on" { 1s } else { report.time_to_stop }
   expect Safepoints<Machine>.pass_over_stalled(none) is none
@@ -1773,9 +1793,7 @@ fn wait_to_suspend(id: ThreadId, time: Duration, asks_meanwhile: Bool) -> Durati
 test "a thread that has stalled again has a turn between two pauses, without asking for it" {
   id = attach_woken()
   _ = wait_to_suspend(id, 0s, true)
-  _ = Outside<Machine>.stop_all(:alone, _ => {
-    Safepoints<Machine>.request_stop(Stop { request: tasks.Notify.new(), sharing: :alone })
-  })
+  _ = Outside<Machine>.stop_all(:alone, _ => { request_stop(tasks.Notify.new(), :alone) })
 
   expect try_return(id)
 }
@@ -1816,9 +1834,7 @@ test "a thread whose calls block its core lets the others run after each" {
 test "only the first of the waiting full stops watches for a stall" {
   _ = attach_woken()
   requests = List.filled_by(2, _ => tasks.Notify.new())
-  for request in requests {
-    Safepoints<Machine>.request_stop(Stop { request, sharing: :shared })
-  }
+  for request in requests { request_stop(request) }
 
   expect requests.map(request => Safepoints<Machine>.pass_over_stalled(request)) == [500us, none]
 }

@@ -2,15 +2,6 @@
 
 with Safepoints, Departures = Coordinator<Machine>.new()
 
-// A visit's work can't wait, so this does what a visit does, and sleeps in place of its work.
-fn visit_for(name: Str, time: Duration) {
-  (id, request) = (id_of(name), tasks.Notify.new())
-  var state = Machine.empty()
-  expect borrow_for_visit(id, request, edit state) is some(:lent(_, _, _))
-  pass(time)
-  Safepoints<Machine>.release(id, :visit(request), edit state)
-}
-
 // After the visit, ann takes one step of a millisecond.
 test "a report doesn't blame a thread for the time that a visit kept her"
     with Safepoints, Departures = each_coordinator<Machine>() {
@@ -25,7 +16,9 @@ test "a report doesn't blame a thread for the time that a visit kept her"
     () => {
       (report, _) = tasks.all(
         () => after(70ms, () => add_to_all(0)),
-        () => after(20ms, () => visit_for("ann", 300ms)),
+        () => after(20ms, () => {
+          expect visit_for(id_of("ann"), 300ms, _ => {})
+        }),
       )
 
       expect report.time_for_requests == if has_bo { 150ms } else { 250ms }
@@ -105,24 +98,22 @@ fn Stage.new(cast: Cast, by_action: Bool) -> Stage {
 fn Stage.is_target(self, i: Int) -> Bool { @cast[i].acts() or (i == 0 and @stands_in) }
 
 fn Stage.enter(edit self, i: Int) {
-  var state = Machine.empty()
   @ids[i] = attach_sleeper()
   if not @cast[i].is_kept() {
     expect try_return(@ids[i])
   } else if not @is_target(i) {
-    expect Safepoints<Machine>.borrow(@ids[i], :visit(@request), edit state, false) is not none
+    expect try_visit(@ids[i], @request)
   }
 }
 
 // Does whatever a thread or its requester has to do at this time.
 fn Stage.play(edit self, i: Int, time: Int) {
   (part, id) = (@cast[i], @ids[i])
-  var state = Machine {}
   if part.is_kept() and time == part.kept {
     if @is_target(i) {
       _ = Safepoints<Machine>.next_step(@request, edit @hand)
     } else {
-      Safepoints<Machine>.release(id, :visit(@request), edit state)
+      release(id, :visit(@request))
     }
 
     if part.plot is :kept_then_runs { expect try_return(id) }
@@ -137,9 +128,7 @@ fn Stage.play(edit self, i: Int, time: Int) {
     Safepoints<Machine>.answer(@request, id, 0)
   }
 
-  if part.plot is not :kept_asleep and time == end {
-    Safepoints<Machine>.release(id, :thread, edit state)
-  }
+  if part.plot is not :kept_asleep and time == end { release(id, :thread) }
 }
 
 fn Stage.report(edit self, is_hold: Bool) -> Report {
@@ -149,7 +138,7 @@ fn Stage.report(edit self, is_hold: Bool) -> Report {
     _ = (Safepoints<Machine>.request_hold(), Safepoints<Machine>.resume())
     _ = Safepoints<Machine>.request_hold()
   } else {
-    Safepoints<Machine>.request_stop(Stop { request: stop, sharing: :shared })
+    request_stop(stop)
   }
 
   for time in 1..=18 {
@@ -160,8 +149,7 @@ fn Stage.report(edit self, is_hold: Bool) -> Report {
     return Safepoints<Machine>.standstill() else panic("every thread has stopped")
   }
 
-  stopped = Safepoints<Machine>.borrow_all(stop) else panic("every thread has stopped")
-  Safepoints<Machine>.return_all(stopped)
+  report_for(stop)
 }
 
 test "a report charges the thread that ran longest with just that, and requests with the gaps" (
@@ -204,10 +192,9 @@ test "a report gives the time in which only other threads ran" {
 test "a thread that panics in an action isn't charged for that" {
   (id, ask, stop) = (attach_sleeper(), tasks.Notify.new(), tasks.Notify.new())
   expect try_return(id) and Safepoints<Machine>.request_action(ask, :crash) == 1
-  Safepoints<Machine>.request_stop(Stop { request: stop, sharing: :shared })
+  request_stop(stop)
   _ = after(1ms, () => Safepoints<Machine>.check_in(id, false))
   _ = after(5ms, () => Departures.detach(id))
 
-  stopped = Safepoints<Machine>.borrow_all(stop) else panic("the thread has gone")
-  expect "{Safepoints<Machine>.return_all(stopped)}".contains("1ms for ann and then 5ms for other")
+  expect "{report_for(stop)}".contains("1ms for ann and then 5ms for other")
 }
