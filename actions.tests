@@ -85,11 +85,15 @@ test "an action ends within a millisecond and one action of its limit, and names
   )
 }
 
-test "a requester has no state in hand while its core's other tasks have a turn" {
-  for _ in 0..5 {
-    Outside<Machine>.visit(attach_sleeper(), (edit machine) => { machine.left = 1 })
+// The action `add_slowly` takes `millis` for each of them.
+fn attach_slow_sleepers(count: Int, millis: Int) {
+  for _ in 0..count {
+    Outside<Machine>.visit(attach_sleeper(), (edit machine) => { machine.left = millis })
   }
+}
 
+test "a requester has no state in hand while its core's other tasks have a turn" {
+  attach_slow_sleepers(5, 1)
   var lent = List<Size>()
   tasks.cancel_when(
     () => while tasks.sleep(0s) is :woke { lent.push(Safepoints<Machine>.lent) },
@@ -100,11 +104,24 @@ test "a requester has no state in hand while its core's other tasks have a turn"
 }
 
 test "a cancel that comes due during one slow action is heard before the next" {
-  for _ in 0..2 {
-    Outside<Machine>.visit(attach_sleeper(), (edit machine) => { machine.left = 4 })
-  }
-
+  attach_slow_sleepers(2, 4)
   skipped = after(1ms, () => ask_within(:cancel, 2ms)) else []
   expect skipped.size == 1
   expect_done_unless(skipped, 2)
+}
+
+test "an action that outlasts its timeout succeeds if it's the last, and else skips the rest"
+    with Safepoints, Departures = each_coordinator<Machine>() {
+  sim.set_max_delay(0ms)
+  sleepers = each(1, 2)
+  attach_slow_sleepers(sleepers, 20)
+
+  start = Clock.monotonic()
+  if sleepers == 1 {
+    expect Outside<Machine>.ask_all(:add_slowly, 5ms).size == 1
+  } else {
+    expect Outside<Machine>.ask_all(:add_slowly, 5ms) fails e and e.skipped.size == 1
+  }
+
+  expect Clock.monotonic() - start == 20ms
 }

@@ -659,3 +659,52 @@ test "a hold doesn't go on waiting for a resumed thread that's suspended, evicte
     expect not try_return(id)
   })
 }
+
+// She polls every 10 ns, so a whole countdown after the visit would add thousands to her count.
+test "a thread that's resumed and held again during a visit takes exactly one step after it"
+    with Safepoints, Departures = each_coordinator<Machine>() {
+  start = Clock.monotonic()
+  beside(
+    () => run_thread(
+      "ann",
+      Machine {},
+      (edit ann) => loop {
+        pass(1ms)
+        for _ in 0..100_000 {
+          ann.state.steps += 1
+          ann.poll()
+        }
+      },
+    ),
+    () => Outside<Machine>.debug((edit debugger) => {
+      _ = after(20ms, () => debugger.hold())
+      pass(start + 40ms - Clock.monotonic())
+      (report, was_visited) = tasks.all(
+        () => after(30ms, () => {
+          expect debugger.resume() == :resumed
+          debugger.hold()
+        }),
+        () => visit_for(id_of("ann"), 100ms, (edit machine) => { machine.steps = 0 }),
+      )
+
+      expect was_visited and Clock.monotonic() - start == 140ms and steps_of("ann") == 1
+      expect report.time_to_stop == 70ms and report.time_for_requests == 70ms
+    }),
+  )
+}
+
+test "a wait closes the lanes itself, if the thread that hit has yet to"
+    with Safepoints, Departures = each_coordinator<Machine>() {
+  beside(
+    () => _ = sleeping_thread("cy", 1h, has_lane: true),
+    () => Outside<Machine>.debug((edit debugger) => {
+      ann = after(1ms, attach_sleeper)
+      expect try_return(ann)
+
+      var state = Machine {}
+      Safepoints<Machine>.stand_by(ann, true, edit state)
+      expect lease_holders() == [id_of("cy")]
+      expect debugger.wait(10ms).thread.id == ann
+    }),
+  )
+}

@@ -510,6 +510,21 @@ test "a visit that panics evicts its thread" {
   )
 }
 
+test "a thread that's evicted from its lane makes no more calls"
+    with Safepoints, Departures = each_coordinator<Machine>() {
+  sim.allow_panics(1)
+  _ = tasks.all(
+    () => after(50ms, () => {
+      expect_panic("a bug", () => Outside<Machine>.visit(id_of("ann"), _ => { panic("a bug") }))
+    }),
+    () => run_thread("ann", Machine {}, (edit ann) => {
+      make_quick_calls(edit ann, 1000)
+      expect sleep_in_call(edit ann, 100ms) fails :evicted
+      expect ann.blocking(() => { panic("an evicted thread made its call") }) fails :evicted
+    }),
+  )
+}
+
 fn steps_of(name: Str) -> Int {
   Outside<Machine>.visit(id_of(name), machine => machine.steps)
 }
@@ -1014,7 +1029,8 @@ test "a running thread does an action at its next check-in, which doesn't shorte
   }
 }
 
-data Hoard { bytes: List<u8> = [] }
+// Another language's state.
+data Hoard { steps: Int = 0, bytes: List<u8> = [] }
 
 Hoard is State {
   fn empty() -> Hoard { Hoard {} }

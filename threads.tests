@@ -403,3 +403,86 @@ test "every use of a thread under another coordinator panics, whichever has been
   sim.set_max_delay(0ms)
   expect_panic("its own coordinator", () => host_a_guest(inner, use, hosts_calls, guests_calls))
 }
+
+// Runs a thread, which calls `in_step` at the start of a step of 1,000.
+fn run_in_step<E>(name: Str, in_step: fn(edit Thread<Machine>) fails Interrupted | E) {
+  _ = tasks.all(
+    () => after(1ms, () => run_thread(name, Machine {}, (edit thread) => {
+      thread.breakpoint()
+      expect thread.countdown.is_stepped
+      in_step(edit thread)
+    })),
+    () => Outside<Machine>.debug((edit debugger) => {
+      id = debugger.wait().thread.id
+      debugger.step(id, 1000)
+    }),
+  )
+}
+
+// Both threads have the same id, so the second coordinator could count the poll as the guest's.
+test "a poll in a step panics under a second coordinator, even if its own thread is in a step" {
+  sim.allow_panics(1)
+  (outer, inner) = (each_coordinator<Machine>(), each_coordinator<Machine>())
+  expect_panic("its own coordinator", () => with Safepoints, Departures = outer {
+    run_in_step("host", (edit host) => with Safepoints, Departures = inner {
+      run_in_step("guest", _ => {
+        host.poll(cost: 0)
+        panic("the poll went unnoticed")
+      })
+    })
+  })
+}
+
+// Has the host run inside another language's thread until 100 ms, and then make any use that comes
+// `afterward`. For a breakpoint, a debugger is attached first.
+fn host_another_language(
+  outer: EitherCoordinator<Machine>,
+  inner: EitherCoordinator<Hoard>,
+  afterward: Use?,
+) {
+  start = Clock.monotonic()
+  with Safepoints, Departures = outer {
+    _ = tasks.all(
+      () => run_thread("host", Machine { steps: 1 }, (edit host) => {
+        with Safepoints, Departures = inner {
+          run_thread("guest", Hoard { steps: 2 }, guest => {
+            while Clock.monotonic() - start < 50ms { after(1ms, () => host.poll()) }
+            sleep_in_call(edit host, 50ms)
+            host.breakpoint()
+            expect host.state.steps == 21 and guest.state.steps == 2
+
+            if afterward == :breakpoint {
+              expect Safepoints<Machine>.attach_debugger(tasks.Notify.new())
+            }
+
+            if afterward is some(use) { make_use(edit host, use) }
+          })
+        }
+      }),
+      () => tasks.map([20ms, 70ms], time => after(time, () => add_to_all(10))),
+    )
+  }
+}
+
+test "under another language's coordinator, polls and calls work, and requests and hits panic" {
+  (outer, inner) = (each_coordinator<Machine>(), each_coordinator<Hoard>())
+  if each<Use?>(none, :request(:stop_all), :breakpoint) is some(use) {
+    sim.allow_panics(1)
+    expect_panic("the same coordinator", () => host_another_language(outer, inner, use))
+  } else {
+    host_another_language(outer, inner, none)
+  }
+}
+
+test "a StripedCoordinator starts afresh each time that it's provided" {
+  coordinator = StripedCoordinator<Machine>.new()
+  for _ in 0..2 {
+    with Safepoints, Departures = coordinator {
+      for number in 1..=2 {
+        run_thread("ann", Machine {}, (edit thread) => {
+          expect thread.id == ThreadId(number) and thread.stop_all(_ => {}).pause == number
+        })
+      }
+    }
+  }
+}
