@@ -14,8 +14,10 @@ import ./schedule { Handover, Schedule }
 import ./stop_queue { Stop, StopQueue }
 import ./timeline { Timeline }
 
-part coordinator, striped, berths, threads, stops, actions, singles, stalls, debugger, holds, steps
-part stretches
+part coordinator, berths, striped
+part threads, stretches
+part stops, reports, actions, singles, stalls
+part debugger, holds, steps
 
 // What one thread of your interpreter keeps, such as its stack.
 pub trait State: Owned {

@@ -224,91 +224,6 @@ fn add_to_all(amount: Int, sharing: Sharing = :shared, timeout: Duration = forev
   })
 }
 
-test "a full stop changes running and blocked threads, and doesn't wait for the blocked" {
-  (report, ann, bo) = tasks.all(
-    () => after(5ms, () => add_to_all(100)),
-    () => finite_thread("ann", 10),
-    () => sleeping_thread("bo", 1h),
-  )
-
-  expect ann == 110 and bo == 100
-  expect report.slowest?.name == "ann" and report.time_to_stop <= 1ms and not report.missed_target
-}
-
-test "the report names the slowest thread" {
-  (report, _, _, _) = tasks.all(
-    () => after(1ms, () => add_to_all(0)),
-    () => slow_thread("ann", 5ms),
-    () => slow_thread("bo", 31ms),
-    () => slow_thread("cy", 9ms),
-  )
-
-  expect "{report}" == "pause 1 waited 30ms for bo, and missed its target"
-}
-
-test "a thread that ends without polling can be the slowest" {
-  (report, _) = tasks.all(
-    () => after(1ms, () => add_to_all(0)),
-    () => run_thread("ann", Machine {}, _ => after(2ms, () => {})),
-  )
-
-  expect "{report}" == "pause 1 waited 1ms for ann"
-}
-
-test "a thread can stop everyone, itself included" {
-  run_thread("ann", Machine { steps: 1 }, (edit thread) => {
-    report = thread.stop_all((edit stopped) => { stopped[0].state.steps += 1 })
-    expect thread.state.steps == 2 and "{report}" == "pause 1 had no thread to wait for"
-  })
-}
-
-test "requests that wait together share a pause, apart from one that's alone" {
-  sharings: List<Sharing> = [:shared, :alone, :shared, :shared]
-  (reports, _) = tasks.all(
-    () => tasks.map_index(4, i => after(1ms * (i + 1), () => add_to_all(0, sharings[i]))),
-    () => slow_thread("ann", 10ms),
-  )
-
-  expect reports.map(report => (report.pause, report.requests)) == [(1, 3), (2, 1), (1, 3), (1, 3)]
-}
-
-test "a thread that's born while the others are stopping is part of the pause" {
-  (_, _, bo) = tasks.all(
-    () => after(1ms, () => add_to_all(100)),
-    () => slow_thread("ann", 10ms),
-    () => after(2ms, () => finite_thread("bo", 0)),
-  )
-
-  expect bo == 100
-}
-
-test "work that fails lets the threads go on, each with its own state" {
-  (_, ann, bo) = tasks.all(
-    () => after(2ms, () => {
-      expect Outside<Machine>.stop_all((edit stopped) => {
-        stopped.reverse()
-        fail CallFailed {}
-      }) fails CallFailed {}
-    }),
-    () => finite_thread("ann", 5),
-    () => sleeping_thread("bo", 1s),
-  )
-
-  expect ann == 5 and bo == 0
-}
-
-test "a stop that's given up names the stragglers, and lets the others go on" {
-  _ = tasks.all(
-    () => after(1ms, () => {
-      expect tasks.limit_waits(10ms, () => add_to_all(100)) fails StopCanceled { stragglers }
-        and names_of(stragglers) == "bo"
-      expect after(10ms, thread_names) == ["bo"]
-    }),
-    () => { expect finite_thread("ann", 5) == 5 },
-    () => slow_thread("bo", 1h),
-  )
-}
-
 test "a canceled thread stays stopped, and is evicted if that goes on for 5 s" {
   delay = each(1s, 6s)
   (_, _, outcome) = tasks.all(
@@ -365,17 +280,6 @@ test "a running thread does an action itself, and the requester does a sleeper's
   )
 
   expect replies == [("ann", false), ("bo", true)] and ann == 110 and bo == 100
-}
-
-test "a report doesn't blame a sleeper whose action was done just before the pause" {
-  (reports, _, _, _) = tasks.all(
-    () => tasks.map_index(2, i => after(1ms + 2ms * i, () => add_to_all(0, :alone))),
-    () => after(2ms, () => ask_to_add(1)),
-    () => sleeping_thread("ann", 1h),
-    () => slow_thread("bo", 31ms),
-  )
-
-  expect reports[0].slowest?.name == "bo" and reports[1].slowest?.name != "ann"
 }
 
 test "an action with no targets returns at once" { expect ask_to_add(1).is_empty() }
@@ -1113,20 +1017,6 @@ fn attach_sleeper() -> ThreadId {
   id
 }
 
-test "requests that come after the threads have stopped share the next pause" {
-  _ = attach_sleeper()
-  requests = List.filled_by(3, _ => tasks.Notify.new())
-  for request in requests { request_stop(request) }
-
-  reports = requests.map(request => {
-    report = report_for(request)
-    Departures.end_stop(request)
-    (report.pause, report.requests)
-  })
-
-  expect reports == [(1, 1), (2, 2), (2, 2)]
-}
-
 // Returns whether `step` wakes the request.
 fn wakes<E>(request: tasks.Notify, step: fn() fails E) -> Bool fails E {
   request.watch(watch => {
@@ -1269,41 +1159,6 @@ fn all_steps() -> List<Int> {
   replies.sorted_by(reply => Int(reply.thread.id)).map(reply => reply.answer)
 }
 
-test "states keep their threads if work reorders them while others are born and evicted" (
-  order: [(u8, u8)],
-  evicted: u8,
-) {
-  ids = List.filled_by(4, _ => attach_sleeper())
-  request = tasks.Notify.new()
-  request_stop(request)
-  var stopped = Safepoints<Machine>.borrow_all(request) else panic("it's this request's turn")
-  for edit thread in stopped { thread.state.steps = Int(thread.id) }
-  for (a, b) in order { stopped.swap(Int(a) % 4, Int(b) % 4) }
-
-  var newborn = Machine { steps: 5 }
-  expect Safepoints<Machine>.attach("bo", edit newborn, Machine.empty()).must_wait
-  if ids.get(Int(evicted) % 5) is some(id) { _ = Departures.detach(id) }
-  _ = Safepoints<Machine>.return_all(stopped)
-  Departures.end_stop(request)
-
-  expect Safepoints<Machine>.borrow(ThreadId(5), :thread, edit newborn, false)
-    is some(:lent(_, _, _))
-  Safepoints<Machine>.release(ThreadId(5), :thread, edit newborn)
-  expect all_steps() == [1, 2, 3, 4, 5].filter(steps => steps == 5 or steps != Int(evicted) % 5 + 1)
-}
-
-test "states keep their threads if one is evicted just after work has reordered them" {
-  ids = List.filled_by(3, _ => attach_sleeper())
-  _ = Outside<Machine>.stop_all((edit stopped) => {
-    for edit thread in stopped { thread.state.steps = Int(thread.id) }
-    stopped.reverse()
-  })
-
-  evicted = each(0..3)
-  _ = Departures.detach(ids[evicted])
-  expect all_steps() == [1, 2, 3].filter(steps => steps != evicted + 1)
-}
-
 test "requests and threads leave nothing behind, even if they're given up" {
   var coordinator = Coordinator<Machine>.new()
   with Safepoints, Departures = edit coordinator {
@@ -1321,74 +1176,6 @@ test "requests and threads leave nothing behind, even if they're given up" {
   expect coordinator.asks.is_empty() and coordinator.leaving.is_empty() and coordinator.lent == 0
   expect coordinator.berths.held.is_empty() and coordinator.leases.current.is_empty()
   expect coordinator.schedule.first_broadcast() is none
-}
-
-test "a report isn't changed by a thread that's evicted after the stop" {
-  ids = List.filled_by(2, _ => attach_sleeper())
-  report = Outside<Machine>.stop_all(_ => {
-    sim.block_core(5ms)
-    _ = Departures.detach(ids[0])
-  })
-
-  expect report.time_to_stop == 0s and report.slowest is none
-}
-
-// What a thread is doing when a pause begins, and how that ends.
-type Role =
-  | runs_and_blocks
-  | runs_and_ends
-  | sleeps_and_panics
-  | visited
-  | visited_and_lost
-  | visited_and_panics
-
-fn Role.is_running(self) -> Bool { self is :runs_and_blocks | :runs_and_ends }
-
-fn Role.begin(self, visit: tasks.Notify) -> ThreadId {
-  id = attach_sleeper()
-  if @is_running() {
-    expect try_return(id)
-  } else if self is not :sleeps_and_panics {
-    expect try_visit(id, visit)
-  }
-
-  id
-}
-
-fn Role.end(self, id: ThreadId, visit: tasks.Notify) {
-  match self {
-    :runs_and_blocks => release(id, :thread)
-    :runs_and_ends => _ = Safepoints<Machine>.begin_leaving(id)
-    :sleeps_and_panics => _ = Departures.detach(id)
-    :visited => release(id, :visit(visit))
-    :visited_and_lost => Departures.end_visit(id, visit)
-    :visited_and_panics => {
-      _ = Departures.detach(id)
-      release(id, :visit(visit))
-    }
-  }
-}
-
-// The roles end in order, a millisecond apart.
-test "the stragglers are the threads that still run, and the slowest is the last of them" (
-  roles: [Role],
-) {
-  (visit, request) = (tasks.Notify.new(), tasks.Notify.new())
-  ids = roles.map(role => role.begin(visit))
-  runners = List.filled_by(roles.size, i => i).filter(i => roles[i].is_running())
-  request_stop(request)
-  for ended, role in roles {
-    running = runners.filter(i => i >= ended).map(i => ids[i])
-    expect Set.of(Safepoints<Machine>.stragglers().map(thread => thread.id)) == Set.of(running)
-    after(1ms, () => role.end(ids[ended], visit))
-  }
-
-  report = report_for(request)
-  expect report.slowest?.id == runners.last().map(i => ids[i])
-
-  waited_for = roles.find_last_where(role => role is not :sleeps_and_panics) else -1
-  expect report.time_to_stop == 1ms * (waited_for + 1)
-  expect report.time_for_requests == 1ms * (waited_for - (runners.last() else -1))
 }
 
 test "an action whose requester panics is taken out of every other line" {
@@ -1448,24 +1235,6 @@ test "a Coordinator takes states and answers that can't be copied" {
       expect thread.ask_all(2)[0].answer.number == 1 and thread.state.number == 2
     })
   }
-}
-
-test "a report says how long it waited for threads, and how long for other requests" {
-  var report = Report {
-    pause: 1,
-    requests: 1,
-    time_to_stop: 5ms,
-    missed_target: true,
-    slowest: none,
-    time_for_requests: 5ms,
-  }
-
-  expect "{report}" == "pause 1 waited 5ms for other requests, and missed its target"
-
-  report.slowest = Identity { id: ThreadId(1), name: "ann" }
-  report.time_for_requests = 2ms
-  expect "{report}"
-    == "pause 1 waited 3ms for ann and then 2ms for other requests, and missed its target"
 }
 
 test "failures say what happened" {

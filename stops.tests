@@ -1,200 +1,117 @@
-// Whom a report blames, by a clock that's exact.
+// Full stops. reports.tests has what their reports say.
 
 with Safepoints, Departures = Coordinator<Machine>.new()
 
-// After the visit, ann takes one step of a millisecond.
-test "a report doesn't blame a thread for the time that a visit kept her"
-    with Safepoints, Departures = each_coordinator<Machine>() {
-  has_bo = each(false, true)
-  beside(
-    () => _ = tasks.all(
-      () => endless_thread("ann"),
-      () => if has_bo {
-        run_thread("bo", Machine {}, (edit bo) => bo.unbroken(_ => pass(170ms)))
-      },
-    ),
-    () => {
-      (report, _) = tasks.all(
-        () => after(70ms, () => add_to_all(0)),
-        () => after(20ms, () => {
-          expect visit_for(id_of("ann"), 300ms, _ => {})
-        }),
-      )
+test "a full stop changes running and blocked threads, and doesn't wait for the blocked" {
+  (report, ann, bo) = tasks.all(
+    () => after(5ms, () => add_to_all(100)),
+    () => finite_thread("ann", 10),
+    () => sleeping_thread("bo", 1h),
+  )
 
-      expect report.time_for_requests == if has_bo { 150ms } else { 250ms }
-      expect "{report}".contains(if has_bo { "waited 100ms for bo" } else { "waited 1ms for ann" })
-    },
+  expect ann == 110 and bo == 100
+  expect report.slowest?.name == "ann" and report.time_to_stop <= 1ms and not report.missed_target
+}
+
+test "a thread can stop everyone, itself included" {
+  run_thread("ann", Machine { steps: 1 }, (edit thread) => {
+    report = thread.stop_all((edit stopped) => { stopped[0].state.steps += 1 })
+    expect thread.state.steps == 2 and "{report}" == "pause 1 had no thread to wait for"
+  })
+}
+
+test "requests that wait together share a pause, apart from one that's alone" {
+  sharings: List<Sharing> = [:shared, :alone, :shared, :shared]
+  (reports, _) = tasks.all(
+    () => tasks.map_index(4, i => after(1ms * (i + 1), () => add_to_all(0, sharings[i]))),
+    () => slow_thread("ann", 10ms),
+  )
+
+  expect reports.map(report => (report.pause, report.requests)) == [(1, 3), (2, 1), (1, 3), (1, 3)]
+}
+
+test "a thread that's born while the others are stopping is part of the pause" {
+  (_, _, bo) = tasks.all(
+    () => after(1ms, () => add_to_all(100)),
+    () => slow_thread("ann", 10ms),
+    () => after(2ms, () => finite_thread("bo", 0)),
+  )
+
+  expect bo == 100
+}
+
+test "work that fails lets the threads go on, each with its own state" {
+  (_, ann, bo) = tasks.all(
+    () => after(2ms, () => {
+      expect Outside<Machine>.stop_all((edit stopped) => {
+        stopped.reverse()
+        fail CallFailed {}
+      }) fails CallFailed {}
+    }),
+    () => finite_thread("ann", 5),
+    () => sleeping_thread("bo", 1s),
+  )
+
+  expect ann == 5 and bo == 0
+}
+
+test "a stop that's given up names the stragglers, and lets the others go on" {
+  _ = tasks.all(
+    () => after(1ms, () => {
+      expect tasks.limit_waits(10ms, () => add_to_all(100)) fails StopCanceled { stragglers }
+        and names_of(stragglers) == "bo"
+      expect after(10ms, thread_names) == ["bo"]
+    }),
+    () => { expect finite_thread("ann", 5) == 5 },
+    () => slow_thread("bo", 1h),
   )
 }
 
-type Millis = Int where 1 <= it <= 9
+test "requests that come after the threads have stopped share the next pause" {
+  _ = attach_sleeper()
+  requests = List.filled_by(3, _ => tasks.Notify.new())
+  for request in requests { request_stop(request) }
 
-// What a thread does from the start of a pause until it stops. One that's kept is in a requester's
-// hands, and one that acts is doing an action itself.
-type Plot = runs | kept_asleep | kept_then_runs | acts_then_runs | runs_then_acts
-
-data Part { plot: Plot, kept: Millis, ran: Millis }
-
-type Cast = List<Part> where 1 <= it.size <= 5
-
-fn Part.is_kept(self) -> Bool { @plot is :kept_asleep | :kept_then_runs }
-
-fn Part.acts(self) -> Bool { @plot is :acts_then_runs | :runs_then_acts }
-
-fn Part.is_running_at(self, time: Int) -> Bool {
-  match @plot {
-    :kept_asleep => false
-    :runs | :runs_then_acts => time < @ran
-    :kept_then_runs | :acts_then_runs => @kept <= time < @kept + @ran
-  }
-}
-
-// A hold doesn't wait for a sleeper.
-fn Part.waits_for_request_at(self, time: Int, is_hold: Bool) -> Bool {
-  match @plot {
-    :runs => false
-    :kept_asleep => time < @kept and not is_hold
-    :kept_then_runs | :acts_then_runs => time < @kept
-    :runs_then_acts => @ran <= time < @ran + @kept
-  }
-}
-
-// There's one action, which keeps the first thread if `stands_in`. Visits keep any others.
-type Stage {
-  cast: Cast,
-  stands_in: Bool,
-  ids: List<ThreadId>,
-  request: tasks.Notify,
-  hand: Stopped<Machine>,
-}
-
-fn Stage.new(cast: Cast, by_action: Bool) -> Stage {
-  var stage = Stage {
-    cast,
-    stands_in: by_action and cast[0].is_kept(),
-    ids: List.filled(cast.size, ThreadId(0)),
-    request: tasks.Notify.new(),
-    hand: empty_hand<Machine>(),
-  }
-
-  for i in 0..cast.size {
-    if stage.is_target(i) { stage.enter(i) }
-  }
-
-  _ = Safepoints<Machine>.request_action(stage.request, :add(0))
-  if stage.stands_in {
-    _ = Safepoints<Machine>.next_step(stage.request, edit stage.hand)
-  }
-
-  for i, part in cast {
-    if not stage.is_target(i) { stage.enter(i) }
-    if part.plot is :acts_then_runs { _ = Safepoints<Machine>.check_in(stage.ids[i], false) }
-    if part.plot is :kept_then_runs { expect not try_return(stage.ids[i]) }
-  }
-
-  stage
-}
-
-fn Stage.is_target(self, i: Int) -> Bool { @cast[i].acts() or (i == 0 and @stands_in) }
-
-fn Stage.enter(edit self, i: Int) {
-  @ids[i] = attach_sleeper()
-  if not @cast[i].is_kept() {
-    expect try_return(@ids[i])
-  } else if not @is_target(i) {
-    expect try_visit(@ids[i], @request)
-  }
-}
-
-// Does whatever a thread or its requester has to do at this time.
-fn Stage.play(edit self, i: Int, time: Int) {
-  (part, id) = (@cast[i], @ids[i])
-  if part.is_kept() and time == part.kept {
-    if @is_target(i) {
-      _ = Safepoints<Machine>.next_step(@request, edit @hand)
-    } else {
-      release(id, :visit(@request))
-    }
-
-    if part.plot is :kept_then_runs { expect try_return(id) }
-  }
-
-  end = if part.plot is :runs { part.ran } else { part.kept + part.ran }
-  if part.plot is :runs_then_acts and time == part.ran {
-    _ = Safepoints<Machine>.check_in(id, false)
-  }
-
-  if part.acts() and time == if part.plot is :acts_then_runs { part.kept } else { end } {
-    Safepoints<Machine>.answer(@request, id, 0)
-  }
-
-  if part.plot is not :kept_asleep and time == end { release(id, :thread) }
-}
-
-fn Stage.report(edit self, is_hold: Bool) -> Report {
-  stop = tasks.Notify.new()
-  if is_hold {
-    // A hold only waits for a thread that's kept if the last resume let it go.
-    _ = (Safepoints<Machine>.request_hold(), Safepoints<Machine>.resume())
-    _ = Safepoints<Machine>.request_hold()
-  } else {
-    request_stop(stop)
-  }
-
-  for time in 1..=18 {
-    after(1ms, () => for i in 0..@cast.size { @play(i, time) })
-  }
-
-  if is_hold {
-    return Safepoints<Machine>.standstill() else panic("every thread has stopped")
-  }
-
-  report_for(stop)
-}
-
-test "a report charges the thread that ran longest with just that, and requests with the gaps" (
-  cast: Cast,
-  by_action: Bool,
-  is_hold: Bool,
-) {
-  var stage = Stage.new(cast, by_action)
-  report = stage.report(is_hold)
-
-  times = List.filled_by(18, time => time)
-  running = times.filter(time => cast.any(part => part.is_running_at(time)))
-  gaps = times.count(time => {
-    not running.has(time) and cast.any(part => part.waits_for_request_at(time, is_hold))
+  reports = requests.map(request => {
+    report = report_for(request)
+    Departures.end_stop(request)
+    (report.pause, report.requests)
   })
 
-  expect report.time_for_requests == 1ms * gaps and report.time_for_stalled == 0s
-  expect report.time_to_stop == 1ms * (running.size + gaps)
-
-  runs = cast.map(part => times.count(time => part.is_running_at(time)))
-  longest = runs.max() else 0
-  expect (report.slowest is none) == (longest == 0)
-  if report.slowest is some(slowest) {
-    expect stage.ids.find(slowest.id) is some(i) and runs[i] == longest
-    expect "{report}".contains("waited {1ms * longest} for ann")
-  }
+  expect reports == [(1, 1), (2, 2), (2, 2)]
 }
 
-test "a report gives the time in which only other threads ran" {
-  var stage = Stage.new(
-    [Part { plot: :runs, kept: 1, ran: 2 }, Part { plot: :kept_then_runs, kept: 5, ran: 4 }],
-    false,
-  )
+test "states keep their threads if work reorders them while others are born and evicted" (
+  order: [(u8, u8)],
+  evicted: u8,
+) {
+  ids = List.filled_by(4, _ => attach_sleeper())
+  request = tasks.Notify.new()
+  request_stop(request)
+  var stopped = Safepoints<Machine>.borrow_all(request) else panic("it's this request's turn")
+  for edit thread in stopped { thread.state.steps = Int(thread.id) }
+  for (a, b) in order { stopped.swap(Int(a) % 4, Int(b) % 4) }
 
-  expect "{stage.report(each(false, true))}".contains(
-    "waited 4ms for ann and then 3ms for other requests and then 2ms for other threads"
-  )
+  var newborn = Machine { steps: 5 }
+  expect Safepoints<Machine>.attach("bo", edit newborn, Machine.empty()).must_wait
+  if ids.get(Int(evicted) % 5) is some(id) { _ = Departures.detach(id) }
+  _ = Safepoints<Machine>.return_all(stopped)
+  Departures.end_stop(request)
+
+  expect Safepoints<Machine>.borrow(ThreadId(5), :thread, edit newborn, false)
+    is some(:lent(_, _, _))
+  Safepoints<Machine>.release(ThreadId(5), :thread, edit newborn)
+  expect all_steps() == [1, 2, 3, 4, 5].filter(steps => steps == 5 or steps != Int(evicted) % 5 + 1)
 }
 
-test "a thread that panics in an action isn't charged for that" {
-  (id, ask, stop) = (attach_sleeper(), tasks.Notify.new(), tasks.Notify.new())
-  expect try_return(id) and Safepoints<Machine>.request_action(ask, :crash) == 1
-  request_stop(stop)
-  _ = after(1ms, () => Safepoints<Machine>.check_in(id, false))
-  _ = after(5ms, () => Departures.detach(id))
+test "states keep their threads if one is evicted just after work has reordered them" {
+  ids = List.filled_by(3, _ => attach_sleeper())
+  _ = Outside<Machine>.stop_all((edit stopped) => {
+    for edit thread in stopped { thread.state.steps = Int(thread.id) }
+    stopped.reverse()
+  })
 
-  expect "{report_for(stop)}".contains("1ms for ann and then 5ms for other")
+  evicted = each(0..3)
+  _ = Departures.detach(ids[evicted])
+  expect all_steps() == [1, 2, 3].filter(steps => steps != evicted + 1)
 }
