@@ -1,8 +1,119 @@
-// Actions that are given up, by a clock that's exact.
+// Actions: who does them, and what happens when they're given up.
 
 import sim
 
 with Safepoints, Departures = Coordinator<Machine>.new()
+
+test "a running thread does an action itself, and the requester does a sleeper's" {
+  (replies, ann, bo) = tasks.all(
+    () => after(1ms, () => {
+      replies = ask_to_add(100)
+      expect thread_names().has("bo")
+      replies
+    }),
+    () => run_thread("ann", Machine {}, (edit thread) => {
+      after(5ms, () => work(edit thread, 10))
+      thread.state.steps
+    }),
+    () => sleeping_thread("bo", 1h),
+  )
+
+  expect replies == [("ann", false), ("bo", true)] and ann == 110 and bo == 100
+}
+
+test "an action with no targets returns at once" { expect ask_to_add(1).is_empty() }
+
+test "a thread can ask everyone, itself included" {
+  run_thread("ann", Machine { steps: 1 }, (edit thread) => {
+    expect thread.ask_all(:add(2)).map(reply => reply.answer) == [3] and thread.state.steps == 3
+  })
+}
+
+test "an action is done once if its target ends, fails or blocks before it polls" {
+  way = each("ends", "fails", "blocks")
+  (replies, _) = tasks.all(
+    () => after(1ms, () => Outside<Machine>.ask_all(:add(100))),
+    () => run_thread("ann", Machine {}, (edit thread) => after(2ms, () => {
+      if way == "fails" { fail CallFailed {} }
+      if way == "blocks" {
+        _ = thread.blocking(() => tasks.sleep(1h))
+        work(edit thread, 1)
+        expect thread.state.steps == 101
+      }
+    })) catch CallFailed(_) {},
+  )
+
+  expect replies.map(reply => (reply.answer, reply.on_behalf)) == [(100, way == "blocks")]
+}
+
+test "an action doesn't hold up the quick for the slow, or reach a thread that's born later" {
+  (replies, _, _, cy) = tasks.all(
+    () => after(1ms, () => ask_to_add(100)),
+    () => slow_thread("ann", 1s),
+    () => {
+      start = Clock.monotonic()
+      expect finite_thread("bo", 10) == 110 and Clock.monotonic() - start < 100ms
+    },
+    () => after(2ms, () => finite_thread("cy", 10)),
+  )
+
+  expect replies.map(((name, _)) => name) == ["ann", "bo"] and cy == 10
+}
+
+// The first action's requester may be slow or canceled, so the second can't count on it for a wake.
+test "an action that waits behind another is woken by whatever ends that one's broadcast" {
+  way = each("return", "check-in", "eviction", "end of suspension", "sweep", "withdrawal")
+  id = attach_sleeper()
+  (first, second, suspension) = (tasks.Notify.new(), tasks.Notify.new(), tasks.Notify.new())
+  var hand = empty_hand<Machine>()
+  if way == "check-in" { expect try_return(id) }
+  Safepoints<Machine>.request_suspension(id, suspension)
+  _ = Safepoints<Machine>.request_action(first, :add(1))
+
+  // Only the second action's sweep can find this one.
+  newer = attach_sleeper()
+  _ = Safepoints<Machine>.request_action(second, :add(1))
+  expect Safepoints<Machine>.next_step(second, edit hand) is none
+
+  expect wakes(second, () => match way {
+    "return" => _ = try_return(id)
+    "check-in" => _ = Safepoints<Machine>.check_in(id, false)
+    "eviction" => _ = Departures.detach(id)
+    "end of suspension" => Departures.end_suspension(id, suspension)
+    "sweep" => _ = Safepoints<Machine>.next_step(first, edit hand)
+    else => _ = Safepoints<Machine>.cancel_action(first)
+  })
+
+  expect Safepoints<Machine>.next_step(second, edit hand) is some(:stand_in) and hand.id == newer
+}
+
+test "an action that waits behind a pause is woken by its end" {
+  _ = attach_sleeper()
+  (stop, ask) = (tasks.Notify.new(), tasks.Notify.new())
+  var hand = empty_hand<Machine>()
+  request_stop(stop)
+  _ = Safepoints<Machine>.request_action(ask, :add(1))
+  expect Safepoints<Machine>.next_step(ask, edit hand) is none
+
+  expect wakes(ask, () => Departures.end_stop(stop))
+  expect Safepoints<Machine>.next_step(ask, edit hand) is some(:stand_in)
+}
+
+test "an action that's given up names the threads that will never do it" {
+  (_, ann, bo) = tasks.all(
+    () => after(1ms, () => {
+      expect tasks.limit_waits(10ms, () => ask_to_add(100)) fails AskCanceled { skipped }
+        and names_of(skipped) == "ann"
+    }),
+    () => run_thread("ann", Machine {}, (edit thread) => {
+      after(1s, () => work(edit thread, 1))
+      thread.state.steps
+    }),
+    () => sleeping_thread("bo", 1h),
+  )
+
+  expect ann == 1 and bo == 100
+}
 
 type Limit = timeout | deadline | cancel
 

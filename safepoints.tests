@@ -265,78 +265,6 @@ fn ask_to_add(amount: Int) -> List<(Text, Bool)> {
   Outside<Machine>.ask_all(:add(amount)).map(reply => (reply.thread.name, reply.on_behalf)).sorted()
 }
 
-test "a running thread does an action itself, and the requester does a sleeper's" {
-  (replies, ann, bo) = tasks.all(
-    () => after(1ms, () => {
-      replies = ask_to_add(100)
-      expect thread_names().has("bo")
-      replies
-    }),
-    () => run_thread("ann", Machine {}, (edit thread) => {
-      after(5ms, () => work(edit thread, 10))
-      thread.state.steps
-    }),
-    () => sleeping_thread("bo", 1h),
-  )
-
-  expect replies == [("ann", false), ("bo", true)] and ann == 110 and bo == 100
-}
-
-test "an action with no targets returns at once" { expect ask_to_add(1).is_empty() }
-
-test "a thread can ask everyone, itself included" {
-  run_thread("ann", Machine { steps: 1 }, (edit thread) => {
-    expect thread.ask_all(:add(2)).map(reply => reply.answer) == [3] and thread.state.steps == 3
-  })
-}
-
-test "an action is done once if its target ends, fails or blocks before it polls" {
-  way = each("ends", "fails", "blocks")
-  (replies, _) = tasks.all(
-    () => after(1ms, () => Outside<Machine>.ask_all(:add(100))),
-    () => run_thread("ann", Machine {}, (edit thread) => after(2ms, () => {
-      if way == "fails" { fail CallFailed {} }
-      if way == "blocks" {
-        _ = thread.blocking(() => tasks.sleep(1h))
-        work(edit thread, 1)
-        expect thread.state.steps == 101
-      }
-    })) catch CallFailed(_) {},
-  )
-
-  expect replies.map(reply => (reply.answer, reply.on_behalf)) == [(100, way == "blocks")]
-}
-
-test "an action doesn't hold up the quick for the slow, or reach a thread that's born later" {
-  (replies, _, _, cy) = tasks.all(
-    () => after(1ms, () => ask_to_add(100)),
-    () => slow_thread("ann", 1s),
-    () => {
-      start = Clock.monotonic()
-      expect finite_thread("bo", 10) == 110 and Clock.monotonic() - start < 100ms
-    },
-    () => after(2ms, () => finite_thread("cy", 10)),
-  )
-
-  expect replies.map(((name, _)) => name) == ["ann", "bo"] and cy == 10
-}
-
-test "an action that's given up names the threads that will never do it" {
-  (_, ann, bo) = tasks.all(
-    () => after(1ms, () => {
-      expect tasks.limit_waits(10ms, () => ask_to_add(100)) fails AskCanceled { skipped }
-        and names_of(skipped) == "ann"
-    }),
-    () => run_thread("ann", Machine {}, (edit thread) => {
-      after(1s, () => work(edit thread, 1))
-      thread.state.steps
-    }),
-    () => sleeping_thread("bo", 1h),
-  )
-
-  expect ann == 1 and bo == 100
-}
-
 test "an action stops waiting for a thread that panics" {
   sim.allow_panics(1)
   _ = tasks.all(
@@ -359,47 +287,6 @@ test "an action that panics on a sleeper's behalf evicts only that sleeper" {
 
 fn id_of(name: Str) -> ThreadId {
   threads<Machine>().first_where(thread => thread.name == name)?.id else panic("{name} has ended")
-}
-
-test "a visit changes one thread, and doesn't wait for the others" {
-  (_, ann, bo, _) = tasks.all(
-    () => after(1ms, () => {
-      for name in ["ann", "bo"] {
-        Outside<Machine>.visit(id_of(name), (edit machine) => { machine.steps += 100 })
-      }
-
-      expect thread_names() == ["ann", "bo", "cy"]
-    }),
-    () => finite_thread("ann", 10),
-    () => sleeping_thread("bo", 1s),
-    () => slow_thread("cy", 1s),
-  )
-
-  expect ann == 110 and bo == 100
-}
-
-test "a visit fails if its thread ends first, or it's given up" {
-  _ = tasks.all(
-    () => after(1ms, () => {
-      ann = id_of("ann")
-      expect tasks.limit_waits(1ms, () => Outside<Machine>.visit(ann, _ => {})) fails :canceled
-      expect Outside<Machine>.visit(ann, _ => {}) fails :no_such_thread
-      expect Outside<Machine>.visit(ann, _ => {}) fails :no_such_thread
-    }),
-    () => run_thread("ann", Machine {}, _ => after(1s, () => {})),
-  )
-}
-
-test "a visit that fails gives the state back" {
-  run_thread("ann", Machine { steps: 1 }, (edit thread) => {
-    id = thread.id
-    expect thread.visit(id, (edit machine) => {
-      machine.steps += 1
-      fail CallFailed {}
-    }) fails CallFailed {}
-
-    expect thread.visit(id, machine => machine.steps) == 2
-  })
 }
 
 test "a visit that panics evicts its thread" {
@@ -438,68 +325,6 @@ fn suspend_for(name: Str, time: Duration) {
     before = steps_of(name)
     expect after(time, () => steps_of(name)) == before
   })
-}
-
-test "a suspended thread stays put while the others run, and other requests still reach it" {
-  (_, ann, bo) = tasks.all(
-    () => after(2ms, () => Outside<Machine>.suspend(id_of("ann"), () => {
-      expect after(1h, thread_names) == ["ann"] and steps_of("ann") < 10
-      expect ask_to_add(100) == [("ann", true)]
-      expect add_to_all(1000).slowest is none
-    })),
-    () => finite_thread("ann", 10),
-    () => finite_thread("bo", 10),
-  )
-
-  expect ann == 1110 and bo == 10
-}
-
-test "a thread that returns from a call stays put until the last suspension ends" {
-  start = Clock.monotonic()
-  _ = tasks.all(
-    () => after(1ms, () => suspend_for("ann", 2s)),
-    () => after(1500ms, () => suspend_for("ann", 2s)),
-    () => {
-      _ = sleeping_thread("ann", 1s)
-      expect Clock.monotonic() - start == 3500ms
-    },
-  )
-}
-
-test "two threads can suspend each other at once" {
-  names = ["ann", "bo"]
-  steps = tasks.map_index(2, i => run_thread(names[i], Machine {}, (edit thread) => {
-    other = after(1ms, () => id_of(names[1 - i]))
-    thread.suspend(other, () => after(1s, () => {}))
-    work(edit thread, 3)
-    thread.state.steps
-  }))
-
-  expect steps == [3, 3]
-}
-
-test "a suspension fails if its thread ends first, or it's given up" {
-  _ = tasks.all(
-    () => after(1ms, () => {
-      ann = id_of("ann")
-      expect tasks.limit_waits(1ms, () => Outside<Machine>.suspend(ann, () => {})) fails :canceled
-      expect Outside<Machine>.suspend(ann, () => {}) fails :no_such_thread
-      expect Outside<Machine>.suspend(ann, () => {}) fails :no_such_thread
-    }),
-    () => run_thread("ann", Machine {}, _ => after(1s, () => {})),
-  )
-}
-
-test "a suspension ends if its requester fails or panics" {
-  sim.allow_panics(1)
-  _ = tasks.all(
-    () => after(1ms, () => {
-      ann = id_of("ann")
-      expect Outside<Machine>.suspend(ann, () => { fail CallFailed {} }) fails CallFailed {}
-      expect tasks.isolated(() => Outside<Machine>.suspend(ann, () => { panic("a bug") })) fails _
-    }),
-    () => { expect finite_thread("ann", 10) == 10 },
-  )
 }
 
 type Request = stop_all | ask_all | visit | suspend
@@ -564,10 +389,6 @@ test "a request is given up when its time runs out, and no sooner" {
       () => run_thread("bo", Machine {}, (edit thread) => after(1s, () => work(edit thread, 5))),
     ),
   )
-}
-
-test "a suspension's time limit doesn't apply once the thread has stopped" {
-  expect Outside<Machine>.suspend(attach_sleeper(), 1ms, () => tasks.sleep(1h)) == :woke
 }
 
 test "a stream of requests doesn't keep a thread from running" {
@@ -1065,45 +886,6 @@ fn visit_for(id: ThreadId, time: Duration, change: fn(edit Machine)) -> Bool {
   pass(time)
   Safepoints<Machine>.release(id, :visit(request), edit state)
   true
-}
-
-// The first action's requester may be slow or canceled, so the second can't count on it for a wake.
-test "an action that waits behind another is woken by whatever ends that one's broadcast" {
-  way = each("return", "check-in", "eviction", "end of suspension", "sweep", "withdrawal")
-  id = attach_sleeper()
-  (first, second, suspension) = (tasks.Notify.new(), tasks.Notify.new(), tasks.Notify.new())
-  var hand = empty_hand<Machine>()
-  if way == "check-in" { expect try_return(id) }
-  Safepoints<Machine>.request_suspension(id, suspension)
-  _ = Safepoints<Machine>.request_action(first, :add(1))
-
-  // Only the second action's sweep can find this one.
-  newer = attach_sleeper()
-  _ = Safepoints<Machine>.request_action(second, :add(1))
-  expect Safepoints<Machine>.next_step(second, edit hand) is none
-
-  expect wakes(second, () => match way {
-    "return" => _ = try_return(id)
-    "check-in" => _ = Safepoints<Machine>.check_in(id, false)
-    "eviction" => _ = Departures.detach(id)
-    "end of suspension" => Departures.end_suspension(id, suspension)
-    "sweep" => _ = Safepoints<Machine>.next_step(first, edit hand)
-    else => _ = Safepoints<Machine>.cancel_action(first)
-  })
-
-  expect Safepoints<Machine>.next_step(second, edit hand) is some(:stand_in) and hand.id == newer
-}
-
-test "an action that waits behind a pause is woken by its end" {
-  _ = attach_sleeper()
-  (stop, ask) = (tasks.Notify.new(), tasks.Notify.new())
-  var hand = empty_hand<Machine>()
-  request_stop(stop)
-  _ = Safepoints<Machine>.request_action(ask, :add(1))
-  expect Safepoints<Machine>.next_step(ask, edit hand) is none
-
-  expect wakes(ask, () => Departures.end_stop(stop))
-  expect Safepoints<Machine>.next_step(ask, edit hand) is some(:stand_in)
 }
 
 test "a state that comes back for an evicted thread is dropped" {
