@@ -1076,14 +1076,6 @@ fn Coordinator.announce(edit self, position: Int, holder: Holder) {
   }
 }
 
-// Call this before making anything that has a cleanup. If that went to another coordinator, threads
-// would stay stopped for good.
-fn check_providers<S: State>() {
-  if not Departures.has_key(Safepoints<S>.key()) {
-    panic("Safepoints and the nearest Departures have to come from the same coordinator")
-  }
-}
-
 fn new_request<S: State>() -> tasks.Notify {
   check_providers<S>()
   offer_core()

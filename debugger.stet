@@ -82,10 +82,3 @@ pub fn Debugger.resume(edit self) -> Resumption uses Departures, Safepoints {
   @check_coordinator()
   Safepoints<S>.resume()
 }
-
-fn Debugger.check_coordinator(self) {
-  check_providers<S>()
-  if Safepoints<S>.debugger() != @key {
-    panic("a debugger's calls have to go to the same coordinator that it's attached to")
-  }
-}

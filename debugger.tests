@@ -155,13 +155,6 @@ test "a canceled thread is evicted if it's held for 5 s" {
   expect outcome == "{if time == 1s { Interrupted.canceled } else { Interrupted.evicted }}"
 }
 
-test "a debugger's calls are refused under another coordinator" {
-  sim.allow_panics(1)
-  expect_panic("the same coordinator", () => Outside<Machine>.debug((edit debugger) => {
-    with Safepoints, Departures = Coordinator<Machine>.new() { _ = debugger.hold() }
-  }))
-}
-
 // Runs a thread that counts up, and declares a breakpoint when its steps reach `count`.
 fn break_at(name: Str, count: Int) {
   run_thread(name, Machine {}, (edit ann) => count_up(edit ann, (edit thread) => {

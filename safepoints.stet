@@ -14,7 +14,7 @@ import ./schedule { Handover, Schedule }
 import ./stop_queue { Stop, StopQueue }
 import ./timeline { Timeline }
 
-part coordinator, berths, striped
+part coordinator, berths, striped, providers
 part threads, stretches
 part stops, reports, actions, singles, stalls
 part debugger, holds, steps

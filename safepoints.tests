@@ -435,6 +435,13 @@ fn get_lane<S: State>(edit thread: Thread<S>) {
   expect thread.lease is not none
 }
 
+fn call_and_poll(edit thread: Thread<Machine>, time: Duration, count: Int = 1) {
+  for _ in 0..count {
+    thread.blocking(() => if time > 0s { Timer.block_core(time) })
+    thread.poll()
+  }
+}
+
 test "after 200 quick calls only one in 16 reads the clock, and all keep the state" {
   with Clock, Ticks = FineClock {} {
     with Safepoints, Departures = Coordinator<Machine>.new() {
@@ -780,55 +787,6 @@ test "a requester that passes its limit as it empties a lane evicts the thread"
   )
 }
 
-// Departures has no type parameter, so here it's answered by the coordinator for Hoards.
-test "a full stop is refused where another language's coordinator hides its own" {
-  sim.allow_panics(1)
-  with Safepoints, Departures = Coordinator<Hoard>.new() {
-    expect tasks.isolated(() => add_to_all(100)) fails _
-  }
-
-  expect finite_thread("ann", 3) == 3
-}
-
-// Tries to make a request, or else to start a thread.
-fn expect_refusal(request: Request?, sleeper: ThreadId) {
-  expect_panic("the same coordinator", () => match request {
-    some(made) => made.make(sleeper, amount: 1)
-    none => _ = finite_thread("bo", 1)
-  })
-}
-
-test "no call changes anything unless one coordinator provides both ports" {
-  sim.allow_panics(1)
-  request = if each(false, true) { each(Request.all) } else { none }
-  sleeper = attach_sleeper()
-  match each("hidden", "hidden by a striped one", "apart") {
-    "hidden" => with Safepoints, Departures = Coordinator<Hoard>.new() {
-      expect_refusal(request, sleeper)
-      expect run_thread("cy", Hoard {}, (edit thread) => thread.ask_all(()).size) == 1
-    }
-    "hidden by a striped one" => with Safepoints, Departures = StripedCoordinator<Hoard>.new() {
-      expect_refusal(request, sleeper)
-    }
-    else => with Departures = Coordinator<Machine>.new() { expect_refusal(request, sleeper) }
-  }
-
-  expect all_steps() == [0] and try_return(sleeper)
-}
-
-test "a thread's eviction doesn't reach another language's thread that has the same id" {
-  run_thread("ann", Machine {}, (edit thread) => {
-    id = thread.id
-    Safepoints<Machine>.request_suspension(id, tasks.Notify.new())
-    with Safepoints, Departures = Coordinator<Hoard>.new() {
-      run_thread("cy", Hoard {}, _ => {
-        expect tasks.limit_waits(0s, () => thread.blocking(() => {})) fails :evicted
-        expect threads<Hoard>() == [Identity { id, name: "cy" }] and thread_names().is_empty()
-      })
-    }
-  })
-}
-
 // Work that has borrowed a state can't wait, so these call the coordinator a step at a time.
 
 fn attach_sleeper() -> ThreadId {
@@ -998,25 +956,6 @@ test "a thread that's born during work that panics keeps its state" {
   Departures.end_stop(request)
   expect Safepoints<Machine>.borrow(id, :thread, edit state, false) is some(:lent(_, _, _))
   expect state.steps == 7 and thread_names() == ["bo"]
-}
-
-unique type Handle { number: Int = 0 }
-
-Handle is State {
-  fn empty() -> Handle { Handle {} }
-
-  fn perform(edit self, number: Int) -> Handle { replace(edit self, Handle { number }) }
-}
-
-fn handles_coordinator() -> Coordinator<Handle> { Coordinator.new() }
-
-test "a Coordinator takes states and answers that can't be copied" {
-  with Safepoints, Departures = handles_coordinator() {
-    run_thread("ann", Handle { number: 1 }, (edit thread) => {
-      get_lane(edit thread)
-      expect thread.ask_all(2)[0].answer.number == 1 and thread.state.number == 2
-    })
-  }
 }
 
 test "failures say what happened" {

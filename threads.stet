@@ -152,14 +152,6 @@ fn Thread.check_in(edit self) {
   if tasks.is_canceled() { fail Interrupted.canceled }
 }
 
-// This has to come before the thread gives a coordinator its state or changes anything there,
-// unless that's through a lane, which makes the check itself.
-fn Thread.check_coordinator(self) {
-  if Safepoints<S>.wake_of(@id) != @wake {
-    panic("a thread can only be used under its own coordinator")
-  }
-}
-
 inline fn Thread.set_lease(edit self, lease: Size?) {
   @lease = lease
   if lease is some(number) { Safepoints<S>.occupy(number, @wake) }
