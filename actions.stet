@@ -1,10 +1,6 @@
 // Actions: each thread does a small job on its own state, and no thread waits for the others.
 part of safepoints
 
-// How long a requester answers for sleepers before it looks for a cancel. That leaves the rest of a
-// millisecond for giving up.
-const sweep_slice = 500us
-
 // `on_behalf` is true if the requester did the action, because the thread was blocked or stopped.
 pub data Reply<Answer: Owned> { thread: Identity, answer: Answer, on_behalf: Bool }
 
@@ -60,9 +56,7 @@ fn gather_replies<S: State>(request: tasks.Notify, action: S.Action) -> List<Rep
         replies.push(Reply { thread, answer, on_behalf: true })
       }
       :rest => {
-        // A cancel from another task only arrives at a wait. If that task's timer has just run out,
-        // it may be queued behind this one, so it takes a second.
-        if tasks.sleep(0s) is :woke { _ = tasks.sleep(0s) }
+        yield_between_sleepers()
         if tasks.is_canceled() { fail give_up_ask<S>(request) }
       }
       :done(own_replies) => {

@@ -1078,17 +1078,8 @@ fn Coordinator.announce(edit self, position: Int, holder: Holder) {
 
 fn new_request<S: State>() -> tasks.Notify {
   check_providers<S>()
-  offer_core()
+  yield_before_request()
   tasks.Notify.new()
-}
-
-// Lets the core's other tasks run, if the requester has had it for a millisecond. This comes before
-// each request or step, so that nothing is in hand or is kept waiting for it.
-fn offer_core() {
-  // `yield_now` counts from its first call after a wait. So if one yields, the next starts the
-  // count.
-  _ = tasks.yield_now()
-  _ = tasks.yield_now()
 }
 
 // Closes every lane, or just one thread's. A requester does this after it has made its request,

@@ -49,7 +49,7 @@ pub fn Outside.debug<S: State, R: Owned, E>(session: fn(edit Debugger<S>) -> R f
 pub fn Debugger.hold(edit self, timeout: Duration = forever) -> Report fails DebugCanceled
     uses Departures, Safepoints, tasks {
   @check_coordinator()
-  offer_core()
+  yield_before_request()
   is_new = Safepoints<S>.request_hold()
   close_lanes<S>()
 
@@ -65,7 +65,7 @@ pub fn Debugger.hold(edit self, timeout: Duration = forever) -> Report fails Deb
 pub fn Debugger.wait(edit self, timeout: Duration = forever) -> Hit fails DebugCanceled
     uses Departures, Safepoints, tasks {
   @check_coordinator()
-  offer_core()
+  yield_before_request()
   tasks.limit_waits(timeout, () => {
     // Until there's a hit, it has no need to watch for stalled threads.
     if not @key.wait_until(() => Safepoints<S>.has_hit()) { fail DebugCanceled { stragglers: [] } }

@@ -1035,25 +1035,3 @@ fn share_core(birth: Duration = 0ms, has_lane: Bool = false) -> (Int, Duration) 
     outcome
   }
 }
-
-test "a thread whose calls block its core lets the others run after each" {
-  _ = tasks.all(
-    () => run_thread(
-      "caller",
-      Machine {},
-      (edit thread) => for _ in 0..20 {
-        thread.poll()
-        thread.blocking(() => Timer.block_core(50ms))
-      },
-    ),
-    () => run_thread(
-      "neighbor",
-      Machine {},
-      (edit thread) => for _ in 0..15 {
-        left_at = Clock.monotonic()
-        _ = thread.blocking(() => tasks.sleep(0s))
-        expect Clock.monotonic() - left_at <= 100ms
-      },
-    ),
-  )
-}

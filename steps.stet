@@ -35,7 +35,7 @@ StepRefused is Shown {
 pub fn Debugger.step(edit self, id: ThreadId, polls: PollCount, timeout: Duration = forever) -> Step
     fails StepRefused | DebugCanceled uses Departures, Safepoints, tasks {
   @check_coordinator()
-  offer_core()
+  yield_before_request()
   _ = Safepoints<S>.pass_over_stalled(none)
   Safepoints<S>.begin_step(id, polls)
   _ = @key.wait_until(timeout, () => Safepoints<S>.is_step_over())

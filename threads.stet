@@ -1,10 +1,6 @@
 // What an interpreter thread calls.
 part of safepoints
 
-// How long a thread runs or makes calls before it lets the other tasks of its core have a turn, and
-// looks for a cancel.
-const time_slice = 1ms
-
 // An interpreter thread. It can be a core's only task, or share the core with others.
 //
 // Careful: it panics if it's used under another coordinator for the same type of state.
@@ -181,14 +177,12 @@ fn Thread.stand_by(edit self, is_hit: Bool, meanwhile: fn()) {
   @lease = none
   Safepoints<S>.stand_by(@id, is_hit, edit @state)
   meanwhile()
-  @yield_core(left_at)
+  @yield_and_go_on(left_at)
 }
 
-// Lets the core's other tasks have a turn, and then takes the state from its berth. This doesn't
-// use `tasks.yield_now`, whose millisecond only begins when it's first called after a wait.
-fn Thread.yield_core(edit self, left_at: MonotonicTime) {
-  // The first sleep after a cancel or a deadline ends with no turn for anyone.
-  if tasks.sleep(0s) is not :woke { _ = tasks.sleep(0s) }
+// Lets the core's other tasks have a turn, and then takes the state from its berth.
+fn Thread.yield_and_go_on(edit self, left_at: MonotonicTime) {
+  yield_for_thread()
   @record_call(Clock.monotonic() - left_at)
   @calls.end_trust()
   @wait_for_turn()
@@ -237,7 +231,7 @@ fn Thread.yield_after_call(edit self, now: MonotonicTime) {
     Safepoints<S>.deliver(@id, state)
   }
 
-  @yield_core(now)
+  @yield_and_go_on(now)
   @last_yield = Clock.monotonic()
   if tasks.is_canceled() { @countdown.cut_short() }
 }

@@ -1,8 +1,31 @@
-// These run by a clock that's exact.
+// The turns that callers and requesters give their cores' other tasks. test/taking_turns.stet plays
+// such cases on real cores.
 
 import sim
 
 with Safepoints, Departures = Coordinator<Machine>.new()
+
+test "a thread whose calls block its core lets the others run after each" {
+  _ = tasks.all(
+    () => run_thread(
+      "caller",
+      Machine {},
+      (edit thread) => for _ in 0..20 {
+        thread.poll()
+        thread.blocking(() => Timer.block_core(50ms))
+      },
+    ),
+    () => run_thread(
+      "neighbor",
+      Machine {},
+      (edit thread) => for _ in 0..15 {
+        left_at = Clock.monotonic()
+        _ = thread.blocking(() => tasks.sleep(0s))
+        expect Clock.monotonic() - left_at <= 100ms
+      },
+    ),
+  )
+}
 
 // Runs bo, who keeps the core for a millisecond at a time, until he's canceled. Returns his waits
 // for it.
