@@ -16,7 +16,7 @@ import ./timeline { Timeline }
 
 part coordinator, berths, striped, providers
 part threads, stretches, yields
-part stops, reports, actions, singles, stalls
+part requests, stops, reports, actions, singles, stalls
 part debugger, holds, steps
 
 // What one thread of your interpreter keeps, such as its stack.

@@ -32,28 +32,6 @@ fn Stalls.time_earned(self, now: MonotonicTime) -> Duration {
   max(time_to_wake, min(time_to_wake * @count * @count, (now - @passed_over_at) * 2))
 }
 
-// Like `wait_for`, for a requester. It passes over each thread that stalls meanwhile.
-fn Outside.wait<S: State, T: Owned>(
-  request: tasks.Notify,
-  is_stop: Bool = false,
-  pick: nonblocking fn() -> T?,
-) -> T? {
-  if pick() is some(found) { return found }
-
-  loop {
-    time_left = Safepoints<S>.pass_over_stalled(if is_stop { request } else { none })
-    if pick() is some(found) { return found }
-
-    // A wait's own time limit is rounded up to a whole millisecond, and a sleep's isn't.
-    _ = match time_left {
-      some(time) => tasks.cancel_on_wake(request, () => tasks.sleep(time))
-      none => request.wait()
-    }
-
-    if tasks.is_canceled() { return none }
-  }
-}
-
 // Tells a thread that it may go on, and those behind it to watch that it does.
 fn Coordinator.wake_thread(edit self, position: Int) {
   now = Clock.monotonic()

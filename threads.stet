@@ -270,6 +270,12 @@ fn Thread.wait_for_turn(edit self) {
   }
 }
 
+// Waits until `pick` has something, or returns none if the task is canceled first.
+fn wait_for<T: Owned>(wake: tasks.Notify, pick: nonblocking fn() -> T?) -> T? {
+  if pick() is some(found) { return found }
+  if take wake.wait_for_item(pick) is :ok(found) { found } else { none }
+}
+
 // Does the actions that were asked for since the last check-in.
 fn Thread.leave(edit self, take attachment: Attachment) {
   if @is_evicted { return }
