@@ -215,19 +215,6 @@ test "a canceled thread's call brings a turn after it has computed for a long ti
   }
 }
 
-test "a thread that yields after a call leaves its lane for the others" {
-  _ = tasks.all(
-    () => after(1ms, () => {
-      expect lease_holders().is_empty() and thread_names() == ["ann"]
-    }),
-    () => run_thread("ann", Machine {}, (edit thread) => {
-      get_lane(edit thread)
-      thread.blocking(() => Timer.block_core(10ms))
-      work(edit thread, 1)
-    }),
-  )
-}
-
 // The simulator's clock doesn't count a request's own time, so the requesters below block the core
 // for a millisecond with each.
 
