@@ -15,7 +15,7 @@ import ./stop_queue { Stop, StopQueue }
 import ./timeline { Timeline }
 
 part coordinator, berths, striped, providers
-part threads, calls, stretches, yields
+part threads, polls, calls, stretches, yields
 part requests, stops, reports, actions, singles, stalls
 part debugger, holds, steps
 
