@@ -1,4 +1,4 @@
-// These run by a clock that's exact, and test/debugging.stet plays the same cases on real cores.
+// The debugger's holds, hits and steps. test/debugging.stet plays the same cases on real cores.
 
 import sim
 

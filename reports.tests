@@ -1,4 +1,4 @@
-// Whom a report blames, by a clock that's exact.
+// Whom a report blames, and for how long.
 
 import sim
 

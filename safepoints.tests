@@ -1,3 +1,9 @@
+// The helpers that several of the parts' .tests files share. Each subject's tests are beside its
+// code, with any helpers that only they need.
+//
+// The tests run their threads as tasks, by a clock that's exact. A thread that sleeps outside a
+// call counts as running, so that stands for work on a core of its own.
+
 import runtime
 import sim
 
@@ -32,7 +38,241 @@ Machine is State {
 
 data CallFailed {}
 
-with Safepoints, Departures = Coordinator<Machine>.new()
+// Another language's state.
+data Hoard { steps: Int = 0, bytes: List<u8> = [] }
+
+Hoard is State {
+  fn empty() -> Hoard { Hoard {} }
+
+  fn perform(edit self, _action: ()) -> () {}
+}
+
+// Time and panics.
+
+fn pass(time: Duration) { _ = tasks.sleep(time) }
+
+fn after<R: Owned, E>(delay: Duration, f: fn() -> R fails E) -> R fails E {
+  sim.set_max_delay(0ms)
+  _ = tasks.sleep(delay)
+  f()
+}
+
+// Runs `program` until `requests` ends.
+fn beside<E>(program: concurrent fn() fails Interrupted, requests: fn() fails E) {
+  sim.set_max_delay(0ms)
+  tasks.cancel_when(requests, () => program() catch _ {})
+}
+
+// Returns whether `step` wakes the request.
+fn wakes<E>(request: tasks.Notify, step: fn() fails E) -> Bool fails E {
+  request.watch(watch => {
+    step()
+    watch.was_woken()
+  })
+}
+
+// The panic's message has to contain `words`.
+fn expect_panic<E: Copy>(words: Str, play: concurrent fn() fails E) {
+  expect tasks.isolated(play) fails tasks.StopReport(_)
+  expect (runtime.last_stop()?.message else "").contains(words)
+}
+
+// What a thread can do.
+
+// Takes steps of a millisecond each, in which the thread counts as running.
+fn work(edit thread: Thread<Machine>, steps: Int) {
+  for _ in 0..steps {
+    _ = tasks.sleep(1ms)
+    thread.state.steps += 1
+    thread.poll(cost: u32.max_value())
+  }
+}
+
+// Once a millisecond until it's canceled, adds 1 to the thread's steps, calls `between` and polls.
+fn count_up<E>(edit thread: Thread<Machine>, between: fn(edit Thread<Machine>) fails E) {
+  while tasks.sleep(1ms) is :woke {
+    thread.state.steps += 1
+    between(edit thread)
+    thread.poll(cost: u32.max_value())
+  }
+}
+
+fn make_quick_calls<S: State>(edit thread: Thread<S>, count: Int) {
+  for _ in 0..count {
+    thread.blocking(() => {})
+  }
+}
+
+// Makes enough quick calls for the thread to be given a lane.
+fn get_lane<S: State>(edit thread: Thread<S>) {
+  make_quick_calls(edit thread, 5)
+  expect thread.lease is not none
+}
+
+// If `has_lane`, the thread's state is in a lane meanwhile.
+fn sleep_in_call<S: State>(edit thread: Thread<S>, time: Duration, has_lane: Bool = false) {
+  if has_lane { get_lane(edit thread) }
+  thread.blocking(() => pass(time))
+}
+
+fn call_and_poll(edit thread: Thread<Machine>, time: Duration, count: Int = 1) {
+  for _ in 0..count {
+    thread.blocking(() => if time > 0s { Timer.block_core(time) })
+    thread.poll()
+  }
+}
+
+// Whole threads.
+
+// Runs a thread that takes `steps` steps of a millisecond each, and returns its count at the end.
+fn finite_thread(name: Str, steps: Int) -> Int {
+  run_thread(name, Machine {}, (edit thread) => {
+    work(edit thread, steps)
+    thread.state.steps
+  })
+}
+
+// Runs a thread that counts up until it's canceled.
+fn endless_thread(name: Str) {
+  thread_with_prelude(name, _ => {})
+}
+
+// Like `endless_thread`, but it calls `prelude` first.
+fn thread_with_prelude<E>(name: Str, prelude: fn(edit Thread<Machine>) fails Interrupted | E) {
+  run_thread(name, Machine {}, (edit thread) => {
+    prelude(edit thread)
+    count_up(edit thread, _ => {})
+  })
+}
+
+// Runs a thread that polls only once, after `time`.
+fn slow_thread(name: Str, time: Duration) {
+  run_thread(name, Machine {}, (edit thread) => after(time, () => thread.poll()))
+}
+
+// Runs a thread that's blocked for `time`, and returns its count of steps.
+fn sleeping_thread(name: Str, time: Duration, has_lane: Bool = false) -> Int {
+  run_thread(name, Machine {}, (edit thread) => {
+    sleep_in_call(edit thread, time, has_lane)
+    thread.state.steps
+  })
+}
+
+// Looking at the threads.
+
+fn thread_names() -> List<Text> { threads<Machine>().map(thread => thread.name).sorted() }
+
+fn id_of(name: Str) -> ThreadId {
+  threads<Machine>().first_where(thread => thread.name == name)?.id else panic("{name} has ended")
+}
+
+fn steps_of(name: Str) -> Int {
+  Outside<Machine>.visit(id_of(name), machine => machine.steps)
+}
+
+// Returns each thread's steps, in order of birth.
+fn all_steps() -> List<Int> {
+  replies = Outside<Machine>.ask_all(:add(0))
+  replies.sorted_by(reply => Int(reply.thread.id)).map(reply => reply.answer)
+}
+
+fn lease_holders() -> List<ThreadId> { Safepoints<Machine>.leases().map(lease => lease.thread) }
+
+// Requests.
+
+fn add_to_all(amount: Int, sharing: Sharing = :shared, timeout: Duration = forever) -> Report {
+  Outside<Machine>.stop_all(sharing, timeout, (edit stopped) => {
+    for edit thread in stopped { thread.state.steps += amount }
+  })
+}
+
+// Returns each target's name, and whether the requester stood in for it.
+fn ask_to_add(amount: Int) -> List<(Text, Bool)> {
+  Outside<Machine>.ask_all(:add(amount)).map(reply => (reply.thread.name, reply.on_behalf)).sorted()
+}
+
+fn suspend_for(name: Str, time: Duration) {
+  Outside<Machine>.suspend(id_of(name), () => {
+    before = steps_of(name)
+    expect after(time, () => steps_of(name)) == before
+  })
+}
+
+// A visit's work can't wait, so this does what a visit does, and sleeps after `change`. Returns
+// whether it got the state.
+fn visit_for(id: ThreadId, time: Duration, change: fn(edit Machine)) -> Bool {
+  request = tasks.Notify.new()
+  _pending = PendingVisit { id, request }
+  var state = Machine.empty()
+  if borrow_for_visit(id, request, edit state) is not some(:lent(_, _, _)) { return false }
+
+  change(edit state)
+  pass(time)
+  Safepoints<Machine>.release(id, :visit(request), edit state)
+  true
+}
+
+type Request = stop_all | ask_all | visit | suspend
+
+// Makes the request from outside, and adds `amount` to the steps of each state that it's given. A
+// visit or a suspension is for `id`.
+fn Request.make(self, id: ThreadId, timeout: Duration = forever, amount: Int = 0) {
+  match self {
+    :stop_all => _ = add_to_all(amount, timeout: timeout)
+    :ask_all => _ = Outside<Machine>.ask_all(:add(amount), timeout)
+    :visit => Outside<Machine>.visit(id, timeout, (edit machine) => { machine.steps += amount })
+    :suspend => Outside<Machine>.suspend(id, timeout, () => {})
+  }
+}
+
+// Makes the request by the thread's own method.
+fn Request.make_as(self, edit thread: Thread<Machine>, id: ThreadId, timeout: Duration = forever) {
+  match self {
+    :stop_all => _ = thread.stop_all(timeout: timeout, _ => {})
+    :ask_all => _ = thread.ask_all(:add(0), timeout)
+    :visit => thread.visit(id, timeout, _ => {})
+    :suspend => thread.suspend(id, timeout, () => {})
+  }
+}
+
+// Work that has borrowed a state can't wait, so these call the coordinator an operation at a time.
+
+fn attach_sleeper() -> ThreadId {
+  var state = Machine {}
+  id = Safepoints<Machine>.attach("ann", edit state, Machine.empty()).id
+  Safepoints<Machine>.release(id, :thread, edit state)
+  id
+}
+
+// Has the thread return from its call, and returns whether it may run.
+fn try_return(id: ThreadId) -> Bool {
+  var state = Machine.empty()
+  Safepoints<Machine>.borrow(id, :thread, edit state, false) is some(:lent(_, _, _))
+}
+
+// Has a visit ask for the thread's state, and returns whether it has got that.
+fn try_visit(id: ThreadId, request: tasks.Notify) -> Bool {
+  var state = Machine.empty()
+  Safepoints<Machine>.borrow(id, :visit(request), edit state, false) is some(:lent(_, _, _))
+}
+
+// Ends the turn of a thread or a visit, which leaves a fresh state.
+fn release(id: ThreadId, holder: Holder) {
+  var state = Machine {}
+  Safepoints<Machine>.release(id, holder, edit state)
+}
+
+fn request_stop(request: tasks.Notify, sharing: Sharing = :shared) {
+  Safepoints<Machine>.request_stop(Stop { request, sharing })
+}
+
+// Has a full stop take its turn, which has to have come.
+fn report_for(request: tasks.Notify) -> Report {
+  stopped = Safepoints<Machine>.borrow_all(request) else panic("it's this request's turn")
+  Safepoints<Machine>.return_all(stopped)
+}
+
+// Both kinds of coordinator.
 
 // A test that provides this is run once with a Coordinator, and once with a StripedCoordinator.
 fn each_coordinator<S: Copy + State of Copy>() -> EitherCoordinator<S> {
@@ -90,157 +330,7 @@ EitherCoordinator<S> is Departures {
   }
 }
 
-fn thread_names() -> List<Text> { threads<Machine>().map(thread => thread.name).sorted() }
-
-// Takes steps of a millisecond each, in which the thread counts as running.
-fn work(edit thread: Thread<Machine>, steps: Int) {
-  for _ in 0..steps {
-    _ = tasks.sleep(1ms)
-    thread.state.steps += 1
-    thread.poll(cost: u32.max_value())
-  }
-}
-
-// The tests below run their threads as tasks, by a clock that's exact.
-
-fn after<R: Owned, E>(delay: Duration, f: fn() -> R fails E) -> R fails E {
-  sim.set_max_delay(0ms)
-  _ = tasks.sleep(delay)
-  f()
-}
-
-// Runs a thread that takes `steps` steps of a millisecond each, and returns its count at the end.
-fn finite_thread(name: Str, steps: Int) -> Int {
-  run_thread(name, Machine {}, (edit thread) => {
-    work(edit thread, steps)
-    thread.state.steps
-  })
-}
-
-// Runs a thread that polls only once, after `time`.
-fn slow_thread(name: Str, time: Duration) {
-  run_thread(name, Machine {}, (edit thread) => after(time, () => thread.poll()))
-}
-
-// If `has_lane`, the thread's state is in a lane meanwhile.
-fn sleep_in_call<S: State>(edit thread: Thread<S>, time: Duration, has_lane: Bool = false) {
-  if has_lane { get_lane(edit thread) }
-  thread.blocking(() => pass(time))
-}
-
-// Runs a thread that's blocked for `time`, and returns its count of steps.
-fn sleeping_thread(name: Str, time: Duration, has_lane: Bool = false) -> Int {
-  run_thread(name, Machine {}, (edit thread) => {
-    sleep_in_call(edit thread, time, has_lane)
-    thread.state.steps
-  })
-}
-
-// Once a millisecond until it's canceled, adds 1 to the thread's steps, calls `between` and polls.
-fn count_up<E>(edit thread: Thread<Machine>, between: fn(edit Thread<Machine>) fails E) {
-  while tasks.sleep(1ms) is :woke {
-    thread.state.steps += 1
-    between(edit thread)
-    thread.poll(cost: u32.max_value())
-  }
-}
-
-// Runs a thread that counts up until it's canceled.
-fn endless_thread(name: Str) {
-  thread_with_prelude(name, _ => {})
-}
-
-// Like `endless_thread`, but it calls `prelude` first.
-fn thread_with_prelude<E>(name: Str, prelude: fn(edit Thread<Machine>) fails Interrupted | E) {
-  run_thread(name, Machine {}, (edit thread) => {
-    prelude(edit thread)
-    count_up(edit thread, _ => {})
-  })
-}
-
-// Runs `program` until `requests` ends.
-fn beside<E>(program: concurrent fn() fails Interrupted, requests: fn() fails E) {
-  sim.set_max_delay(0ms)
-  tasks.cancel_when(requests, () => program() catch _ {})
-}
-
-fn pass(time: Duration) { _ = tasks.sleep(time) }
-
-// The panic's message has to contain `words`.
-fn expect_panic<E: Copy>(words: Str, play: concurrent fn() fails E) {
-  expect tasks.isolated(play) fails tasks.StopReport(_)
-  expect (runtime.last_stop()?.message else "").contains(words)
-}
-
-fn add_to_all(amount: Int, sharing: Sharing = :shared, timeout: Duration = forever) -> Report {
-  Outside<Machine>.stop_all(sharing, timeout, (edit stopped) => {
-    for edit thread in stopped { thread.state.steps += amount }
-  })
-}
-
-// Returns each target's name, and whether the requester stood in for it.
-fn ask_to_add(amount: Int) -> List<(Text, Bool)> {
-  Outside<Machine>.ask_all(:add(amount)).map(reply => (reply.thread.name, reply.on_behalf)).sorted()
-}
-
-fn id_of(name: Str) -> ThreadId {
-  threads<Machine>().first_where(thread => thread.name == name)?.id else panic("{name} has ended")
-}
-
-fn steps_of(name: Str) -> Int {
-  Outside<Machine>.visit(id_of(name), machine => machine.steps)
-}
-
-fn suspend_for(name: Str, time: Duration) {
-  Outside<Machine>.suspend(id_of(name), () => {
-    before = steps_of(name)
-    expect after(time, () => steps_of(name)) == before
-  })
-}
-
-type Request = stop_all | ask_all | visit | suspend
-
-// Makes the request from outside, and adds `amount` to the steps of each state that it's given. A
-// visit or a suspension is for `id`.
-fn Request.make(self, id: ThreadId, timeout: Duration = forever, amount: Int = 0) {
-  match self {
-    :stop_all => _ = add_to_all(amount, timeout: timeout)
-    :ask_all => _ = Outside<Machine>.ask_all(:add(amount), timeout)
-    :visit => Outside<Machine>.visit(id, timeout, (edit machine) => { machine.steps += amount })
-    :suspend => Outside<Machine>.suspend(id, timeout, () => {})
-  }
-}
-
-// Makes the request by the thread's own method.
-fn Request.make_as(self, edit thread: Thread<Machine>, id: ThreadId, timeout: Duration = forever) {
-  match self {
-    :stop_all => _ = thread.stop_all(timeout: timeout, _ => {})
-    :ask_all => _ = thread.ask_all(:add(0), timeout)
-    :visit => thread.visit(id, timeout, _ => {})
-    :suspend => thread.suspend(id, timeout, () => {})
-  }
-}
-
-fn make_quick_calls<S: State>(edit thread: Thread<S>, count: Int) {
-  for _ in 0..count {
-    thread.blocking(() => {})
-  }
-}
-
-// Makes enough quick calls for the thread to be given a lane.
-fn get_lane<S: State>(edit thread: Thread<S>) {
-  make_quick_calls(edit thread, 5)
-  expect thread.lease is not none
-}
-
-fn lease_holders() -> List<ThreadId> { Safepoints<Machine>.leases().map(lease => lease.thread) }
-
-fn call_and_poll(edit thread: Thread<Machine>, time: Duration, count: Int = 1) {
-  for _ in 0..count {
-    thread.blocking(() => if time > 0s { Timer.block_core(time) })
-    thread.poll()
-  }
-}
+// A fake clock, and a fake core.
 
 // The simulator's clock counts whole milliseconds, and a thread yields after each of those anyway.
 // This one counts microseconds, and only moves when it's told to.
@@ -266,80 +356,6 @@ FineClock is Ticks {
 port Ticks {
   pass(time: Duration)
   count_reads() -> Int
-}
-
-// Another language's state.
-data Hoard { steps: Int = 0, bytes: List<u8> = [] }
-
-Hoard is State {
-  fn empty() -> Hoard { Hoard {} }
-
-  fn perform(edit self, _action: ()) -> () {}
-}
-
-// Work that has borrowed a state can't wait, so these call the coordinator a step at a time.
-
-fn attach_sleeper() -> ThreadId {
-  var state = Machine {}
-  id = Safepoints<Machine>.attach("ann", edit state, Machine.empty()).id
-  Safepoints<Machine>.release(id, :thread, edit state)
-  id
-}
-
-// Returns whether `step` wakes the request.
-fn wakes<E>(request: tasks.Notify, step: fn() fails E) -> Bool fails E {
-  request.watch(watch => {
-    step()
-    watch.was_woken()
-  })
-}
-
-// Has the thread return from its call, and returns whether it may run.
-fn try_return(id: ThreadId) -> Bool {
-  var state = Machine.empty()
-  Safepoints<Machine>.borrow(id, :thread, edit state, false) is some(:lent(_, _, _))
-}
-
-// Has a visit ask for the thread's state, and returns whether it has got that.
-fn try_visit(id: ThreadId, request: tasks.Notify) -> Bool {
-  var state = Machine.empty()
-  Safepoints<Machine>.borrow(id, :visit(request), edit state, false) is some(:lent(_, _, _))
-}
-
-// Ends the turn of a thread or a visit, which leaves a fresh state.
-fn release(id: ThreadId, holder: Holder) {
-  var state = Machine {}
-  Safepoints<Machine>.release(id, holder, edit state)
-}
-
-fn request_stop(request: tasks.Notify, sharing: Sharing = :shared) {
-  Safepoints<Machine>.request_stop(Stop { request, sharing })
-}
-
-// Has a full stop take its turn, which has to have come.
-fn report_for(request: tasks.Notify) -> Report {
-  stopped = Safepoints<Machine>.borrow_all(request) else panic("it's this request's turn")
-  Safepoints<Machine>.return_all(stopped)
-}
-
-// A visit's work can't wait, so this does what a visit does, and sleeps after `change`. Returns
-// whether it got the state.
-fn visit_for(id: ThreadId, time: Duration, change: fn(edit Machine)) -> Bool {
-  request = tasks.Notify.new()
-  _pending = PendingVisit { id, request }
-  var state = Machine.empty()
-  if borrow_for_visit(id, request, edit state) is not some(:lent(_, _, _)) { return false }
-
-  change(edit state)
-  pass(time)
-  Safepoints<Machine>.release(id, :visit(request), edit state)
-  true
-}
-
-// Returns each thread's steps, in order of birth.
-fn all_steps() -> List<Int> {
-  replies = Outside<Machine>.ask_all(:add(0))
-  replies.sorted_by(reply => Int(reply.thread.id)).map(reply => reply.answer)
 }
 
 // A call that blocks a core holds up the whole simulator. So this stands in for one core: while

@@ -1,5 +1,4 @@
-// These run by a clock that's exact. A thread that sleeps outside a call counts as running, so that
-// stands for work on a core of its own.
+// Stretches. test/stretching.stet plays the same cases on real cores.
 
 import sim
 

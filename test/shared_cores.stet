@@ -1,5 +1,5 @@
 // Has threads share a real core with calls that block it, while requesters have cores of their own.
-// The machine's delays make these checks loose, and safepoints.tests has the exact times.
+// The machine's delays make these checks loose, and stalls.tests has the exact times.
 
 import cores
 import safepoints {
