@@ -2,70 +2,6 @@
 // waiting is done by its callers.
 part of safepoints
 
-pub port Safepoints<S: State> {
-  internal key() readonly -> tasks.Notify
-  internal threads() readonly -> List<Identity>
-
-  internal attach(name: Str, edit state: S, take stand_in: S) -> Admission
-  internal wake_of(id: ThreadId) readonly -> tasks.Notify?
-  internal check_in(id: ThreadId, wants_lane: Bool) -> Duties<S.Action>
-  internal begin_leaving(id: ThreadId) -> List<Errand<S.Action>>
-  internal give_up(id: ThreadId)
-
-  internal borrow(id: ThreadId, claimant: Holder, edit state: S, wants_lane: Bool) -> Loan?
-  internal release(id: ThreadId, holder: Holder, edit state: S)
-  internal pass_over_stalled(stop: tasks.Notify?) -> Duration?
-
-  internal occupy(lease: Size, tenant: tasks.Notify)
-  internal park(lease: Size, tenant: tasks.Notify, take state: S) -> S?
-  internal unpark(lease: Size) -> S?
-  internal is_open(lease: Size, tenant: tasks.Notify) readonly -> Bool
-  internal close(lease: Size) -> S?
-  internal leases() readonly -> List<Lease>
-  internal deliver(id: ThreadId, take state: S)
-
-  internal request_stop(stop: Stop)
-  internal borrow_all(request: tasks.Notify) -> List<Stopped<S>>?
-  internal return_all(take stopped: List<Stopped<S>>) -> Report
-  internal stragglers() readonly -> List<Identity>
-
-  internal request_action(request: tasks.Notify, take action: S.Action) -> Size
-  internal answer(request: tasks.Notify, id: ThreadId, take answer: S.Answer)
-  internal next_step(request: tasks.Notify, edit hand: Stopped<S>) -> AskStep<S.Answer>?
-  internal cancel_action(request: tasks.Notify) -> List<Identity>
-
-  internal request_suspension(id: ThreadId, request: tasks.Notify)
-  internal halt(id: ThreadId) readonly -> Halt?
-
-  internal debugger() readonly -> tasks.Notify?
-  internal attach_debugger(key: tasks.Notify) -> Bool
-  internal request_hold() -> Bool
-  internal standstill() readonly -> Report?
-  internal resume() -> Resumption
-  internal ignores_hit(id: ThreadId, wake: tasks.Notify) readonly -> Bool
-  internal stand_by(id: ThreadId, is_hit: Bool, edit state: S)
-  internal has_hit() readonly -> Bool
-  internal take_hit() -> Hit?
-
-  internal begin_step(id: ThreadId, polls: PollCount) fails StepRefused
-  internal count_poll(id: ThreadId) -> Bool
-  internal is_step_over() readonly -> Bool
-  internal end_step() -> Step fails DebugCanceled
-}
-
-// These also run after a panic, and are safe to repeat. They have a port of their own because a
-// cleanup can't name a type parameter. So the nearest coordinator answers them, whatever its state.
-pub port Departures {
-  internal has_key(key: tasks.Notify) readonly -> Bool
-
-  internal detach(id: ThreadId) -> Size?
-  internal end_stop(request: tasks.Notify)
-  internal end_ask(request: tasks.Notify)
-  internal end_visit(id: ThreadId, request: tasks.Notify)
-  internal end_suspension(id: ThreadId, request: tasks.Notify)
-  internal detach_debugger(key: tasks.Notify)
-}
-
 // Provide one around all of the threads and requesters:
 //
 //     with Safepoints, Departures = Coordinator<Machine>.new() { … }
@@ -232,34 +168,6 @@ spec fn Coordinator.leases_only(self, id: ThreadId, offered: Size?, before: Leas
     and @leases.current.has(new)
     and every lease in @leases.current { lease == new or before.current.has(lease) }
 }
-
-// A member is lent while the thread, a visit or an action has its state. `woken_at` is when a
-// thread that had to wait got its turn, until it collects its state or is passed over. A thread
-// that's detached while a requester has its state `has_gone`, and is removed when that comes back.
-// One that `is_ready` has stopped, and isn't in an outside call. One that `is_resumed` was ready
-// when the last hold ended, and hasn't run since. `errands_left` counts the actions that it has
-// been handed and hasn't answered, and `let_go_at` is when it last answered one or was woken.
-type Member {
-  name: Text,
-  wake: tasks.Notify,
-  is_lent: Bool,
-  is_ready: Bool,
-  is_resumed: Bool = false,
-  has_lease: Bool = false,
-  has_gone: Bool = false,
-  woken_at: MonotonicTime? = none,
-  errands_left: Size = 0,
-  let_go_at: MonotonicTime = MonotonicTime.distant_past(),
-  stalls: Stalls = Stalls {},
-}
-
-// A thread that must wait has left its state with the coordinator.
-data Admission { id: ThreadId, wake: tasks.Notify, options: Options, must_wait: Bool }
-data Duties<Action: Owned> { errands: List<Errand<Action>>, must_stop: Bool, lease: Size? }
-type Halt = stopped | gone
-
-// A thread is late if it was woken over a check-in interval ago, or a hold is waiting for it.
-type Loan = lent(is_late: Bool, is_stepped: Bool, lease: Size?) | gone
 
 pub fn Coordinator.new(options: Options = Options {}) -> Coordinator<S> uses tasks {
   Coordinator.with_key(options, tasks.Notify.new())
@@ -780,157 +688,5 @@ pub Coordinator<S> is Safepoints<S> {
     position = @schedule.position(step.thread) else panic("a step ends when its thread does")
     @hold_if_stopped(position)
     fail DebugCanceled { stragglers: [@identity(position)] }
-  }
-}
-
-// Puts the claimant in a thread's line, unless it's there already.
-inline fn Coordinator.line_up(edit self, position: Int, claimant: Holder) {
-  claim @schedule.has_threads_of(old @schedule) and @schedule.owes_as(old @schedule, claimant)
-
-  if not @schedule.custody(position).has(claimant)
-      and @schedule.join_line(position, claimant) is some(holder)
-      and holder != claimant {
-    @announce(position, holder)
-  }
-
-  @wake_next_sweep()
-}
-
-inline fn Coordinator.mark_lent(edit self, position: Int, is_lent: Bool) {
-  if replace(edit @members[position].is_lent, is_lent) == is_lent {
-    panic("a state has one holder at a time")
-  }
-
-  @lent += if is_lent { 1 } else { -1 }
-}
-
-inline fn Coordinator.put_back(edit self, position: Int, holder: Holder, edit state: S) {
-  claim @ends_only_lease(@schedule.id_at(position), old @leases)
-  claim holder == :thread or @leases.current == (old @leases).current
-
-  @mark_lent(position, false)
-  @berths.exchange(@schedule, position, edit state)
-  if holder == :thread {
-    @end_lease(position)
-    @wake_suspenders(position)
-  }
-}
-
-// Whether anyone is waiting for a running thread, which has caught up with the broadcasts.
-fn Coordinator.is_awaited(self, position: Int) -> Bool {
-  claim if 0 <= position < @schedule.size() and @schedule.is_caught_up(position) {
-    id = @schedule.id_at(position)
-    result or not @schedule.is_running(id) or @schedule.is_unwanted(id)
-  }
-
-  custody = @schedule.custody(position)
-  not custody.line.is_empty() or not custody.suspensions.is_empty() or @is_wanted_by_hold(position)
-}
-
-fn Coordinator.offer_lane(edit self, position: Int) -> Size? {
-  claim @schedule.has_threads_of(old @schedule)
-  claim if 0 <= position < @schedule.size()
-      and (old @schedule).custody(position).holder is some(holder) {
-    @schedule.custody(position).holder == holder
-  }
-
-  claim every lease in (old @leases).current { @leases.current.has(lease) }
-  claim if 0 <= position < @schedule.size()
-      and (old @schedule).is_running(@schedule.id_at(position)) {
-    @leases_only(@schedule.id_at(position), result, old @leases)
-  }
-
-  claim if 0 <= position < @schedule.size()
-      and (old @schedule).is_unwanted(@schedule.id_at(position)) {
-    @schedule.is_unwanted(@schedule.id_at(position))
-  }
-
-  // A thread that's being stepped has no lane, since a call has to end its step.
-  if @leases.current.size == lane_count or @hold.is_on { return none }
-
-  @catch_up(position)
-  if @is_awaited(position) { return none }
-
-  lease = try @leases.grant(@schedule.id_at(position))
-  if lease % lane_count == @lanes.size { @lanes.push(Lane.new()) }
-  @members[position].has_lease = true
-  lease
-}
-
-inline fn Coordinator.end_lease(edit self, position: Int) {
-  if replace(edit @members[position].has_lease, false) { @leases.end(@schedule.id_at(position)) }
-}
-
-fn Coordinator.identity(self, position: Int) -> Identity {
-  Identity { id: @schedule.id_at(position), name: @members[position].name }
-}
-
-fn Coordinator.position_of_lent(self, id: ThreadId) -> Int {
-  @schedule.position(id) else panic("a thread isn't removed while anyone is using its state")
-}
-
-fn Coordinator.wake_suspenders(self, position: Int) {
-  for request in @schedule.custody(position).suspensions { request.wake_all() }
-}
-
-fn Coordinator.end_turn(edit self, position: Int, claimant: Holder) {
-  claim if 0 <= position < @schedule.size() and (old @schedule).is_caught_up(position) {
-    @schedule.is_caught_up(position)
-  }
-
-  claim if 0 <= position < @schedule.size() and claimant is :action(request) {
-    id = @schedule.id_at(position)
-    @schedule.owed(id, request)
-      == (old @schedule).owed(id, request) - (old @schedule).custody(position).turns(claimant)
-  }
-
-  claim @schedule.others_owe_as(old @schedule, position)
-  claim @schedule.owes_as(old @schedule, claimant)
-  claim @schedule.has_threads_of(old @schedule)
-  claim @schedule.stops_only((old @schedule).id_at(position), old @schedule)
-  claim if claimant == :thread {
-    not @schedule.is_running(@schedule.id_at(position))
-  } else {
-    @schedule.keeps_runners_of(old @schedule)
-  }
-
-  claim if claimant == :thread {
-    id = @schedule.id_at(position)
-    @is_held_if_done(id) and not @schedule.is_due_to_run(id)
-  }
-
-  if claimant == :thread { @note_slowest(position) }
-  match @schedule.leave(position, claimant) {
-    some(:pause) => @note_stop(from_request: claimant != :thread)
-    some(next) => @announce(position, next)
-    none => {}
-  }
-
-  if claimant == :thread { @hold_if_stopped(position) }
-}
-
-fn Coordinator.catch_up(edit self, position: Int, last: Holder? = none) {
-  claim @schedule.has_threads_of(old @schedule)
-  claim if 0 <= position < @schedule.size() and last is none { @schedule.is_caught_up(position) }
-
-  if @schedule.catch_up(position, last) is some(holder) { @announce(position, holder) }
-  @wake_next_sweep()
-}
-
-// Tells the new holder of a thread's state that its turn has come.
-fn Coordinator.announce(edit self, position: Int, holder: Holder) {
-  claim (@pause.report is not none)
-    == (old @pause.report is not none or (holder == :pause and @schedule.is_stopped()))
-
-  match holder {
-    :thread => @wake_thread(position)
-    :pause => @note_stop()
-    :visit(request) => request.wake_all()
-    :action(request) => {
-      // The requester doesn't wait while it has any sleepers.
-      edit sleepers = @asks[request].sleepers
-      if sleepers.is_empty() { request.wake_all() }
-      sleepers.push(@schedule.id_at(position))
-    }
   }
 }
