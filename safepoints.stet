@@ -14,7 +14,7 @@ import ./schedule { Handover, Schedule }
 import ./stop_queue { Stop, StopQueue }
 import ./timeline { Timeline }
 
-part ports, coordinator, members, berths, departures, striped, providers
+part ports, coordinator, operations, members, berths, departures, striped, providers
 part threads, polls, calls, stretches, yields
 part requests, stops, reports, actions, singles, stalls
 part debugger, holds, steps
