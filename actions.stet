@@ -46,11 +46,11 @@ fn gather_replies<S: State>(request: tasks.Notify, action: S.Action) -> List<Rep
   // Sleepers are borrowed one at a time, so that a panic in `perform` loses only one.
   var hand = empty_hand<S>()
   loop {
-    step = Outside<S>.wait(request, () => Safepoints<S>.next_step(request, edit hand))
+    progress = Outside<S>.wait(request, () => Safepoints<S>.advance_action(request, edit hand))
       else fail give_up_ask<S>(request)
 
-    match take step {
-      :stand_in => {
+    match take progress {
+      :sleeper => {
         answer = hand.state.perform(action)
         thread = Identity { id: hand.id, name: hand.name }
         replies.push(Reply { thread, answer, on_behalf: true })
@@ -95,9 +95,9 @@ unique type PendingAsk { request: tasks.Notify } cleanup Departures.end_ask(requ
 
 data Errand<Action: Owned> { request: tasks.Notify, action: Action }
 
-// At a `rest`, the requester has no sleeper in hand. `done` has the replies of the threads that did
-// the action themselves.
-type AskStep<Answer: Owned> = stand_in | rest | done(List<Reply<Answer>>)
+// The requester has a `sleeper` in hand, or has none and should `rest`. `done` has the replies of
+// the threads that did the action themselves.
+type AskProgress<Answer: Owned> = sleeper | rest | done(List<Reply<Answer>>)
 
 // A requester finds most of its sleepers by a sweep down the positions, and hasn't yet looked at
 // those below `unswept`. `sleepers` are the threads whose states were handed to it apart from that,
@@ -171,7 +171,7 @@ fn Coordinator.take_errands(edit self, position: Int) -> List<Errand<S.Action>> 
 }
 
 // Leaves a running thread out of an action.
-fn Coordinator.pass_over(edit self, position: Int, request: tasks.Notify) {
+fn Coordinator.excuse_from_action(edit self, position: Int, request: tasks.Notify) {
   claim @schedule.has_threads_of(old @schedule)
     and @schedule.owes_as(old @schedule, :action(request))
   claim @schedule.others_owe_as(old @schedule, position)

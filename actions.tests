@@ -73,18 +73,19 @@ test "an action that waits behind another is woken by whatever ends that one's b
   // Only the second action's sweep can find this one.
   newer = attach_sleeper()
   _ = Safepoints<Machine>.request_action(second, :add(1))
-  expect Safepoints<Machine>.next_step(second, edit hand) is none
+  expect Safepoints<Machine>.advance_action(second, edit hand) is none
 
   expect wakes(second, () => match way {
     "return" => _ = try_return(id)
     "check-in" => _ = Safepoints<Machine>.check_in(id, false)
     "eviction" => _ = Departures.detach(id)
     "end of suspension" => Departures.end_suspension(id, suspension)
-    "sweep" => _ = Safepoints<Machine>.next_step(first, edit hand)
+    "sweep" => _ = Safepoints<Machine>.advance_action(first, edit hand)
     else => _ = Safepoints<Machine>.cancel_action(first)
   })
 
-  expect Safepoints<Machine>.next_step(second, edit hand) is some(:stand_in) and hand.id == newer
+  expect Safepoints<Machine>.advance_action(second, edit hand) is some(:sleeper)
+    and hand.id == newer
 }
 
 test "an action that waits behind a pause is woken by its end" {
@@ -93,10 +94,10 @@ test "an action that waits behind a pause is woken by its end" {
   var hand = empty_hand<Machine>()
   request_stop(stop)
   _ = Safepoints<Machine>.request_action(ask, :add(1))
-  expect Safepoints<Machine>.next_step(ask, edit hand) is none
+  expect Safepoints<Machine>.advance_action(ask, edit hand) is none
 
   expect wakes(ask, () => Departures.end_stop(stop))
-  expect Safepoints<Machine>.next_step(ask, edit hand) is some(:stand_in)
+  expect Safepoints<Machine>.advance_action(ask, edit hand) is some(:sleeper)
 }
 
 test "an action that's given up names the threads that will never do it" {

@@ -31,7 +31,7 @@ inline fn Thread.step_aside(edit self) {
   proved require not @countdown.is_in_stretch
 
   if @lease is some(lease) and @calls.is_quick() {
-    @state = Safepoints<S>.park(lease, @wake, replace(edit @state, S.empty())) else return
+    @state = Safepoints<S>.park(lease, @wake_key, replace(edit @state, S.empty())) else return
   }
 
   // An evicted thread has no lane, so quick calls needn't test this.

@@ -39,7 +39,7 @@ pub locked type Coordinator<S: State> {
     if (old self).is_pause_in_step() { @is_pause_in_step() }
   }
 
-  // Whichever step stops the last thread also starts the requests' turns.
+  // Whichever method stops the last thread also starts the requests' turns.
   claim every method {
     if (old self).is_stop_noted() { @is_stop_noted() }
   }
@@ -57,7 +57,7 @@ pub locked type Coordinator<S: State> {
     stand_by,
     deliver,
     begin_leaving,
-    give_up,
+    evict_self,
     detach,
     end_turn,
     take_back,
@@ -78,18 +78,18 @@ pub locked type Coordinator<S: State> {
     @keeps_leases_of(old self)
   }
 
-  // Only the steps that request, do or give up an action change which actions a thread owes. Each
+  // Only the methods that request, do or give up an action change which actions a thread owes. Each
   // operation among the exceptions has a claim of its own about that.
   claim every method except [
     attach,
     borrow,
     release,
     request_action,
-    pass_over,
+    excuse_from_action,
     check_in,
     begin_leaving,
     take_errands,
-    next_step,
+    advance_action,
     take_back_sleeper,
     cancel_action,
     end_ask,
@@ -131,7 +131,7 @@ pub locked type Coordinator<S: State> {
     take_hit,
     end_step,
     detach_debugger,
-    give_up,
+    evict_self,
     detach,
     dismiss,
     forget_thread,

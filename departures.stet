@@ -98,7 +98,7 @@ fn Coordinator.dismiss(edit self, id: ThreadId) {
 fn Coordinator.evict(edit self, position: Int) {
   claim @schedule.stops_only((old @schedule).id_at(position), old @schedule)
 
-  @members[position].wake.wake_all()
+  @members[position].wake_key.wake_all()
   @remove(position)
 }
 

@@ -97,9 +97,9 @@ test "a state that comes back for an evicted thread is dropped" {
     release(id, :visit(request))
   } else {
     expect Safepoints<Machine>.request_action(request, :add(1)) == 1
-    expect Safepoints<Machine>.next_step(request, edit hand) is some(:stand_in)
+    expect Safepoints<Machine>.advance_action(request, edit hand) is some(:sleeper)
     _ = Departures.detach(id)
-    expect Safepoints<Machine>.next_step(request, edit hand) == :done([])
+    expect Safepoints<Machine>.advance_action(request, edit hand) == :done([])
   }
 
   expect add_to_all(0).slowest is none and thread_names().is_empty()
@@ -111,13 +111,13 @@ test "a full stop waits for an action whose sleeper has panicked meanwhile" {
   (ask, stop) = (tasks.Notify.new(), tasks.Notify.new())
   var hand = empty_hand<Machine>()
   _ = Safepoints<Machine>.request_action(ask, :add(1))
-  expect Safepoints<Machine>.next_step(ask, edit hand) is some(:stand_in)
+  expect Safepoints<Machine>.advance_action(ask, edit hand) is some(:sleeper)
 
   request_stop(stop)
   _ = Departures.detach(id)
   expect Safepoints<Machine>.borrow_all(stop) is none and thread_names().is_empty()
 
-  expect wakes(stop, () => _ = Safepoints<Machine>.next_step(ask, edit hand))
+  expect wakes(stop, () => _ = Safepoints<Machine>.advance_action(ask, edit hand))
   expect Safepoints<Machine>.borrow_all(stop) is some([])
 }
 
@@ -139,7 +139,8 @@ test "an action whose requester panics is taken out of every other line" {
   request = tasks.Notify.new()
   var hand = empty_hand<Machine>()
   expect try_return(ids[2]) and Safepoints<Machine>.request_action(request, :add(1)) == 3
-  expect Safepoints<Machine>.next_step(request, edit hand) is some(:stand_in) and hand.id == ids[1]
+  expect Safepoints<Machine>.advance_action(request, edit hand) is some(:sleeper)
+    and hand.id == ids[1]
 
   Departures.end_ask(request)
   expect threads<Machine>().size == 2 and try_return(ids[0])

@@ -23,11 +23,10 @@ const calls_per_look = 16
 // A number is never used twice, and modulo `lane_count` it's the lane.
 pub data Lease { thread: ThreadId, number: Size }
 
-// Every coordinator numbers its leases in the same way, so a lane also knows its `tenant`, by the
-// key that wakes that thread. The padding keeps two lanes' fields out of the same pair of cache
-// lines.
+// Every coordinator numbers its leases in the same way, so a lane also has the `wake_key` of the
+// thread that occupies it. The padding keeps two lanes' fields out of the same pair of cache lines.
 pub type Lane<T: Owned> {
-  pub readonly tenant: tasks.Notify? = none,
+  pub readonly wake_key: tasks.Notify? = none,
   pub readonly closed_through: Size = 0,
   pub readonly parked_by: Size = 0,
   pub readonly state: T? = none,
@@ -39,17 +38,17 @@ pub type Lane<T: Owned> {
 pub fn Lane.new() -> Lane<T> { Lane {} }
 
 // A thread calls this as soon as it's given a lease.
-pub fn Lane.occupy(edit self, tenant: tasks.Notify) { @tenant = tenant }
+pub fn Lane.occupy(edit self, wake_key: tasks.Notify) { @wake_key = wake_key }
 
-pub fn Lane.is_open(self, lease: Size, tenant: tasks.Notify) -> Bool {
-  lease > @closed_through and @tenant == tenant
+pub fn Lane.is_open(self, lease: Size, wake_key: tasks.Notify) -> Bool {
+  lease > @closed_through and @wake_key == wake_key
 }
 
 // Gives the state back if the lane isn't open to it, or another state is still there. That happens
 // if the lane is leased again while a StripedCoordinator is detaching its last thread.
-pub inline fn Lane.park(edit self, lease: Size, tenant: tasks.Notify, take state: T) -> T? {
-  // No state is overwritten or lost, and only the tenant's is taken.
-  claim if lease > old @closed_through and old @tenant == tenant and old @state is none {
+pub inline fn Lane.park(edit self, lease: Size, wake_key: tasks.Notify, take state: T) -> T? {
+  // No state is overwritten or lost, and only the occupant's is taken.
+  claim if lease > old @closed_through and old @wake_key == wake_key and old @state is none {
     result is none and @parked_by == lease and identical(@state, state)
   } else {
     identical(result, state) and identical(self, old self)
@@ -57,7 +56,7 @@ pub inline fn Lane.park(edit self, lease: Size, tenant: tasks.Notify, take state
 
   claim @closed_through == old @closed_through
 
-  if not @is_open(lease, tenant) or @state is not none { return state }
+  if not @is_open(lease, wake_key) or @state is not none { return state }
 
   @parked_by = lease
   @state = state

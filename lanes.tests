@@ -1,9 +1,9 @@
 const ann = tasks.Notify.new()
 const bo = tasks.Notify.new()
 
-fn lane_of(tenant: tasks.Notify) -> Lane<Text> {
+fn lane_of(wake_key: tasks.Notify) -> Lane<Text> {
   var lane = Lane<Text>.new()
-  lane.occupy(tenant)
+  lane.occupy(wake_key)
   lane
 }
 

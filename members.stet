@@ -10,7 +10,7 @@ part of safepoints
 // been handed and hasn't answered, and `let_go_at` is when it last answered one or was woken.
 type Member {
   name: Text,
-  wake: tasks.Notify,
+  wake_key: tasks.Notify,
   is_lent: Bool,
   is_ready: Bool,
   is_resumed: Bool = false,

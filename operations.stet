@@ -35,11 +35,11 @@ pub Coordinator<S> is Safepoints<S> {
 
     @threads_born += 1
     id = ThreadId(@threads_born)
-    wake = tasks.Notify.new()
+    wake_key = tasks.Notify.new()
     must_wait = @schedule.is_pausing or @hold.is_on
     kept = if must_wait { replace(edit state, stand_in) } else { stand_in }
     @berths.held.push(Stopped { id, name, state: kept })
-    @members.push(Member { name, wake, is_lent: not must_wait, is_ready: must_wait })
+    @members.push(Member { name, wake_key, is_lent: not must_wait, is_ready: must_wait })
     @lent += Int(not must_wait)
     @schedule.add(id)
     if @hold.is_on {
@@ -48,10 +48,12 @@ pub Coordinator<S> is Safepoints<S> {
       _ = @schedule.leave(position, :thread)
     }
 
-    Admission { id, wake, options: @options, must_wait }
+    Admission { id, wake_key, options: @options, must_wait }
   }
 
-  fn wake_of(self, id: ThreadId) -> tasks.Notify? { @members[try @schedule.position(id)].wake }
+  fn wake_key_of(self, id: ThreadId) -> tasks.Notify? {
+    @members[try @schedule.position(id)].wake_key
+  }
 
   fn check_in(edit self, id: ThreadId, wants_lane: Bool) -> Duties<S.Action> uses Clock, tasks {
     // The thread only runs on if nobody is waiting for it.
@@ -160,20 +162,20 @@ pub Coordinator<S> is Safepoints<S> {
     (try @stall_times.values().min()) - now
   }
 
-  fn occupy(edit self, lease: Size, tenant: tasks.Notify) {
-    @lanes[lease % lane_count].occupy(tenant)
+  fn occupy(edit self, lease: Size, wake_key: tasks.Notify) {
+    @lanes[lease % lane_count].occupy(wake_key)
   }
 
   // Here and in `is_open`, another coordinator's lease may be for a lane that hasn't been made.
-  fn park(edit self, lease: Size, tenant: tasks.Notify, take state: S) -> S? {
+  fn park(edit self, lease: Size, wake_key: tasks.Notify, take state: S) -> S? {
     edit lane = @lanes.get(lease % lane_count) else return state
-    lane.park(lease, tenant, state)
+    lane.park(lease, wake_key, state)
   }
 
   fn unpark(edit self, lease: Size) -> S? { @lanes[lease % lane_count].unpark(lease) }
 
-  fn is_open(self, lease: Size, tenant: tasks.Notify) -> Bool {
-    @lanes.get(lease % lane_count) is some(lane) and lane.is_open(lease, tenant)
+  fn is_open(self, lease: Size, wake_key: tasks.Notify) -> Bool {
+    @lanes.get(lease % lane_count) is some(lane) and lane.is_open(lease, wake_key)
   }
 
   fn close(edit self, lease: Size) -> S? { @lanes[lease % lane_count].close(lease) }
@@ -187,7 +189,7 @@ pub Coordinator<S> is Safepoints<S> {
 
     position = @schedule.position(id) else return
     @put_back(position, :thread, edit state)
-    @members[position].wake.wake_all()
+    @members[position].wake_key.wake_all()
     if @schedule.leave(position, :thread) is some(next) { @announce(position, next) }
     @hold_if_stopped(position)
   }
@@ -205,7 +207,7 @@ pub Coordinator<S> is Safepoints<S> {
   }
 
   // Evicts a thread that can wait no longer for its state. It has no lane by then.
-  fn give_up(edit self, id: ThreadId) uses Clock, tasks {
+  fn evict_self(edit self, id: ThreadId) uses Clock, tasks {
     claim @schedule.stops_only(id, old @schedule) and @keeps_hits(old @hits, id)
 
     @dismiss(id)
@@ -274,7 +276,7 @@ pub Coordinator<S> is Safepoints<S> {
     _ = @asks.put(request, Ask { action, unanswered: targets, unswept: @members.size })
     @schedule.request_action(request)
     if @schedule.first_broadcast() == :action(request) { @sweeping = request }
-    for id in copy @leaving { @pass_over(@position_of_lent(id), request) }
+    for id in copy @leaving { @excuse_from_action(@position_of_lent(id), request) }
     targets
   }
 
@@ -295,8 +297,11 @@ pub Coordinator<S> is Safepoints<S> {
   // Takes back the sleeper that's in `hand`, if there is one, and puts the next there, unless it's
   // time for a rest. Returns none while the only threads left are those that will do the action
   // themselves, or whose states someone else holds.
-  fn next_step(edit self, request: tasks.Notify, edit hand: Stopped<S>) -> AskStep<S.Answer>?
-      uses Clock, tasks {
+  fn advance_action(
+    edit self,
+    request: tasks.Notify,
+    edit hand: Stopped<S>,
+  ) -> AskProgress<S.Answer>? uses Clock, tasks {
     // The sleeper that's handed back owes the action no more, and the other threads owe it as
     // before.
     spec has_sleeper = (old @asks).get(request) is some(ask) and ask.in_hand is not none
@@ -322,7 +327,7 @@ pub Coordinator<S> is Safepoints<S> {
       @asks.value_at(index).in_hand = position
       @mark_lent(position, true)
       @berths.exchange_named(@schedule, position, edit hand)
-      return :stand_in
+      return :sleeper
     }
 
     if @asks.value_at(index).unanswered > 0 { return none }
@@ -402,8 +407,8 @@ pub Coordinator<S> is Safepoints<S> {
   }
 
   // Whether there's no debugger, and the thread is this coordinator's.
-  fn ignores_hit(self, id: ThreadId, wake: tasks.Notify) -> Bool {
-    @debugger is none and @wake_of(id) == wake
+  fn ignores_hit(self, id: ThreadId, wake_key: tasks.Notify) -> Bool {
+    @debugger is none and @wake_key_of(id) == wake_key
   }
 
   // Releases a thread's state at a poll or a breakpoint. The debugger may just have gone away.

@@ -36,7 +36,7 @@ fn Thread.check_in(edit self) {
 
   @countdown.restart(now)
   @calls.time_next()
-  is_in_lane = @lease is some(lease) and Safepoints<S>.is_open(lease, @wake)
+  is_in_lane = @lease is some(lease) and Safepoints<S>.is_open(lease, @wake_key)
   must_stop = not is_in_lane and @do_duties(now)
   if not must_stop and not must_yield { return }
 

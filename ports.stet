@@ -7,19 +7,19 @@ pub port Safepoints<S: State> {
   internal threads() readonly -> List<Identity>
 
   internal attach(name: Str, edit state: S, take stand_in: S) -> Admission
-  internal wake_of(id: ThreadId) readonly -> tasks.Notify?
+  internal wake_key_of(id: ThreadId) readonly -> tasks.Notify?
   internal check_in(id: ThreadId, wants_lane: Bool) -> Duties<S.Action>
   internal begin_leaving(id: ThreadId) -> List<Errand<S.Action>>
-  internal give_up(id: ThreadId)
+  internal evict_self(id: ThreadId)
 
   internal borrow(id: ThreadId, claimant: Holder, edit state: S, wants_lane: Bool) -> Loan?
   internal release(id: ThreadId, holder: Holder, edit state: S)
   internal pass_over_stalled(stop: tasks.Notify?) -> Duration?
 
-  internal occupy(lease: Size, tenant: tasks.Notify)
-  internal park(lease: Size, tenant: tasks.Notify, take state: S) -> S?
+  internal occupy(lease: Size, wake_key: tasks.Notify)
+  internal park(lease: Size, wake_key: tasks.Notify, take state: S) -> S?
   internal unpark(lease: Size) -> S?
-  internal is_open(lease: Size, tenant: tasks.Notify) readonly -> Bool
+  internal is_open(lease: Size, wake_key: tasks.Notify) readonly -> Bool
   internal close(lease: Size) -> S?
   internal leases() readonly -> List<Lease>
   internal deliver(id: ThreadId, take state: S)
@@ -31,7 +31,7 @@ pub port Safepoints<S: State> {
 
   internal request_action(request: tasks.Notify, take action: S.Action) -> Size
   internal answer(request: tasks.Notify, id: ThreadId, take answer: S.Answer)
-  internal next_step(request: tasks.Notify, edit hand: Stopped<S>) -> AskStep<S.Answer>?
+  internal advance_action(request: tasks.Notify, edit hand: Stopped<S>) -> AskProgress<S.Answer>?
   internal cancel_action(request: tasks.Notify) -> List<Identity>
 
   internal request_suspension(id: ThreadId, request: tasks.Notify)
@@ -42,7 +42,7 @@ pub port Safepoints<S: State> {
   internal request_hold() -> Bool
   internal standstill() readonly -> Report?
   internal resume() -> Resumption
-  internal ignores_hit(id: ThreadId, wake: tasks.Notify) readonly -> Bool
+  internal ignores_hit(id: ThreadId, wake_key: tasks.Notify) readonly -> Bool
   internal stand_by(id: ThreadId, is_hit: Bool, edit state: S)
   internal has_hit() readonly -> Bool
   internal take_hit() -> Hit?
@@ -67,7 +67,7 @@ pub port Departures {
 }
 
 // A thread that must wait has left its state with the coordinator.
-data Admission { id: ThreadId, wake: tasks.Notify, options: Options, must_wait: Bool }
+data Admission { id: ThreadId, wake_key: tasks.Notify, options: Options, must_wait: Bool }
 data Duties<Action: Owned> { errands: List<Errand<Action>>, must_stop: Bool, lease: Size? }
 type Halt = stopped | gone
 

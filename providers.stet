@@ -13,7 +13,7 @@ fn check_providers<S: State>() {
 // This has to come before the thread gives a coordinator its state or changes anything there,
 // unless that's through a lane, which makes the check itself.
 fn Thread.check_coordinator(self) {
-  if Safepoints<S>.wake_of(@id) != @wake {
+  if Safepoints<S>.wake_key_of(@id) != @wake_key {
     panic("a thread can only be used under its own coordinator")
   }
 }

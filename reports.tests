@@ -202,7 +202,7 @@ fn Stage.new(cast: Cast, by_action: Bool) -> Stage {
 
   _ = Safepoints<Machine>.request_action(stage.request, :add(0))
   if stage.stands_in {
-    _ = Safepoints<Machine>.next_step(stage.request, edit stage.hand)
+    _ = Safepoints<Machine>.advance_action(stage.request, edit stage.hand)
   }
 
   for i, part in cast {
@@ -230,7 +230,7 @@ fn Stage.play(edit self, i: Int, time: Int) {
   (part, id) = (@cast[i], @ids[i])
   if part.is_kept() and time == part.kept {
     if @is_target(i) {
-      _ = Safepoints<Machine>.next_step(@request, edit @hand)
+      _ = Safepoints<Machine>.advance_action(@request, edit @hand)
     } else {
       release(id, :visit(@request))
     }

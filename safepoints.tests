@@ -290,22 +290,26 @@ EitherCoordinator<S> is Safepoints<S> {
   with Safepoints, Departures = Coordinator<S>.with_key(@striped.options, @striped.key)
   with Stripes = List.filled_by(lane_count, _ => Stripe<S> { lane: Lane.new() })
 
-  forward key, threads, attach, wake_of, check_in, begin_leaving, give_up
+  forward key, threads, attach, wake_key_of, check_in, begin_leaving, evict_self
   forward borrow, release, pass_over_stalled, leases, deliver
   forward request_stop, borrow_all, return_all, stragglers
-  forward request_action, answer, next_step, cancel_action, request_suspension, halt
+  forward request_action, answer, advance_action, cancel_action, request_suspension, halt
   forward debugger, attach_debugger, request_hold, standstill, resume, stand_by, has_hit, take_hit
   forward ignores_hit, begin_step, count_poll, is_step_over, end_step
 
-  fn occupy(self, lease: Size, tenant: tasks.Notify) {
-    if @is_striped { @striped.occupy(lease, tenant) } else { Safepoints<S>.occupy(lease, tenant) }
+  fn occupy(self, lease: Size, wake_key: tasks.Notify) {
+    if @is_striped {
+      @striped.occupy(lease, wake_key)
+    } else {
+      Safepoints<S>.occupy(lease, wake_key)
+    }
   }
 
-  fn park(self, lease: Size, tenant: tasks.Notify, take state: S) -> S? {
+  fn park(self, lease: Size, wake_key: tasks.Notify, take state: S) -> S? {
     if @is_striped {
-      @striped.park(lease, tenant, state)
+      @striped.park(lease, wake_key, state)
     } else {
-      Safepoints<S>.park(lease, tenant, state)
+      Safepoints<S>.park(lease, wake_key, state)
     }
   }
 
@@ -313,8 +317,12 @@ EitherCoordinator<S> is Safepoints<S> {
     if @is_striped { @striped.unpark(lease) } else { Safepoints<S>.unpark(lease) }
   }
 
-  fn is_open(self, lease: Size, tenant: tasks.Notify) -> Bool {
-    if @is_striped { @striped.is_open(lease, tenant) } else { Safepoints<S>.is_open(lease, tenant) }
+  fn is_open(self, lease: Size, wake_key: tasks.Notify) -> Bool {
+    if @is_striped {
+      @striped.is_open(lease, wake_key)
+    } else {
+      Safepoints<S>.is_open(lease, wake_key)
+    }
   }
 
   fn close(self, lease: Size) -> S? {
@@ -364,10 +372,10 @@ port Ticks {
 shared type FakeCore { is_blocked: Bool = false, ready: List<tasks.Notify> = [] }
 
 FakeCore is Safepoints<Machine> {
-  forward key, threads, attach, wake_of, check_in, begin_leaving, give_up, release
+  forward key, threads, attach, wake_key_of, check_in, begin_leaving, evict_self, release
   forward pass_over_stalled, occupy, park, unpark, is_open, close, leases, deliver
   forward request_stop, borrow_all, return_all, stragglers
-  forward request_action, answer, next_step, cancel_action, request_suspension, halt
+  forward request_action, answer, advance_action, cancel_action, request_suspension, halt
   forward debugger, attach_debugger, request_hold, standstill, resume, stand_by, has_hit, take_hit
   forward ignores_hit, begin_step, count_poll, is_step_over, end_step
 
@@ -382,7 +390,7 @@ FakeCore is Safepoints<Machine> {
       return Safepoints<Machine>.borrow(id, claimant, edit state, wants_lane)
     }
 
-    @ready.push_unique(Safepoints<Machine>.wake_of(id) else return :gone)
+    @ready.push_unique(Safepoints<Machine>.wake_key_of(id) else return :gone)
     none
   }
 }
@@ -394,7 +402,7 @@ FakeCore is Core {
 
   fn unblock(edit self) uses tasks {
     @is_blocked = false
-    for wake in replace(edit @ready, []) { wake.wake_all() }
+    for wake_key in replace(edit @ready, []) { wake_key.wake_all() }
   }
 }
 

@@ -37,7 +37,7 @@ fn Coordinator.wake_thread(edit self, position: Int) {
   now = Clock.monotonic()
   edit member = @members[position]
   member.woken_at = now
-  member.wake.wake_all()
+  member.wake_key.wake_all()
   @set_stall_time(position, now, member.stalls.time_earned(now))
 
   for waiting in @schedule.custody(position).line {
@@ -57,7 +57,7 @@ fn Coordinator.announce_all(edit self, take handovers: List<Handover>) {
   handovers.sort_by_int(handover => -@members[handover.position].stalls.count)
   for Handover { position, to } in handovers { @announce(position, to) }
 
-  // No thread can collect its state until this step ends. That takes a while if there are many
+  // No thread can collect its state until the lock is free. That takes a while if there are many
   // thousands, and their core then needs about as long to take in the wakes.
   now = Clock.monotonic()
   for Handover { position, to } in handovers {

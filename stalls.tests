@@ -29,10 +29,11 @@ fn Keeper.keep_neighbor(self) {
     :visit => expect visit_for(id_of("neighbor"), 199ms, _ => {})
     :action => {
       _ = begin_ask<Machine>(request, :add(0))
-      while hand.name != "neighbor" { _ = Safepoints<Machine>.next_step(request, edit hand) }
+      while hand.name != "neighbor" { _ = Safepoints<Machine>.advance_action(request, edit hand) }
       after(
         199ms,
-        () => while Safepoints<Machine>.next_step(request, edit hand) is some(:stand_in | :rest) {},
+        () => while Safepoints<Machine>.advance_action(request, edit hand)
+          is some(:sleeper | :rest) {},
       )
     }
     :pause | :pause_at_birth =>
@@ -237,11 +238,11 @@ test "a shared stop still passes over a stalled thread once the request ahead of
 // Each of the thread's wakes takes 5 ms, by which time the next request has had its state.
 test "a thread that keeps stalling isn't starved by slow requests that fall into step with it" {
   id = attach_woken()
-  wake = Safepoints<Machine>.wake_of(id) else panic("the thread has ended")
+  wake_key = Safepoints<Machine>.wake_key_of(id) else panic("the thread has ended")
   start = Clock.monotonic()
   _ = tasks.race(
     () => {
-      while not after(5ms, () => try_return(id)) { _ = wake.wait(1s) }
+      while not after(5ms, () => try_return(id)) { _ = wake_key.wait(1s) }
       expect Clock.monotonic() - start < 100ms
     },
     () => while not tasks.is_canceled() and Clock.monotonic() - start < 1s {

@@ -18,25 +18,25 @@ pub StripedCoordinator<S> is Safepoints<S> {
   with Safepoints, Departures = Coordinator<S>.with_key(@options, @key)
   with Stripes = List.filled_by(lane_count, _ => Stripe<S> { lane: Lane.new() })
 
-  forward key, threads, attach, wake_of, check_in, begin_leaving, give_up
+  forward key, threads, attach, wake_key_of, check_in, begin_leaving, evict_self
   forward borrow, release, pass_over_stalled, leases, deliver
   forward request_stop, borrow_all, return_all, stragglers
-  forward request_action, answer, next_step, cancel_action, request_suspension, halt
+  forward request_action, answer, advance_action, cancel_action, request_suspension, halt
   forward debugger, attach_debugger, request_hold, standstill, resume, stand_by, has_hit, take_hit
   forward ignores_hit, begin_step, count_poll, is_step_over, end_step
 
-  fn occupy(self, lease: Size, tenant: tasks.Notify) uses Stripes {
-    Stripes<S>.occupy(lease, tenant)
+  fn occupy(self, lease: Size, wake_key: tasks.Notify) uses Stripes {
+    Stripes<S>.occupy(lease, wake_key)
   }
 
-  fn park(self, lease: Size, tenant: tasks.Notify, take state: S) -> S? uses Stripes {
-    Stripes<S>.park(lease, tenant, state)
+  fn park(self, lease: Size, wake_key: tasks.Notify, take state: S) -> S? uses Stripes {
+    Stripes<S>.park(lease, wake_key, state)
   }
 
   fn unpark(self, lease: Size) -> S? uses Stripes { Stripes<S>.unpark(lease) }
 
-  fn is_open(self, lease: Size, tenant: tasks.Notify) -> Bool uses Stripes {
-    Stripes<S>.is_open(lease, tenant)
+  fn is_open(self, lease: Size, wake_key: tasks.Notify) -> Bool uses Stripes {
+    Stripes<S>.is_open(lease, wake_key)
   }
 
   fn close(self, lease: Size) -> S? uses Stripes { Stripes<S>.close(lease) }
@@ -54,25 +54,25 @@ pub StripedCoordinator<S> is Departures {
 
 // A lease's number picks its stripe.
 port Stripes<S: State> {
-  occupy(lease: Int, tenant: tasks.Notify)
-  park(lease: Int, tenant: tasks.Notify, take state: S) -> S?
+  occupy(lease: Int, wake_key: tasks.Notify)
+  park(lease: Int, wake_key: tasks.Notify, take state: S) -> S?
   unpark(lease: Int) -> S?
-  is_open(lease: Int, tenant: tasks.Notify) readonly -> Bool
+  is_open(lease: Int, wake_key: tasks.Notify) readonly -> Bool
   close(lease: Int) -> S?
 }
 
 locked type Stripe<S: State> { lane: Lane<S> }
 
 Stripe<S> is Stripes<S> {
-  fn occupy(edit self, _lease: Int, tenant: tasks.Notify) { @lane.occupy(tenant) }
+  fn occupy(edit self, _lease: Int, wake_key: tasks.Notify) { @lane.occupy(wake_key) }
 
-  fn park(edit self, lease: Int, tenant: tasks.Notify, take state: S) -> S? {
-    @lane.park(lease, tenant, state)
+  fn park(edit self, lease: Int, wake_key: tasks.Notify, take state: S) -> S? {
+    @lane.park(lease, wake_key, state)
   }
 
   fn unpark(edit self, lease: Int) -> S? { @lane.unpark(lease) }
 
-  fn is_open(self, lease: Int, tenant: tasks.Notify) -> Bool { @lane.is_open(lease, tenant) }
+  fn is_open(self, lease: Int, wake_key: tasks.Notify) -> Bool { @lane.is_open(lease, wake_key) }
 
   fn close(edit self, lease: Int) -> S? { @lane.close(lease) }
 }

@@ -9,7 +9,9 @@ part of safepoints
 pub unique type Thread<S: State> {
   pub readonly id: ThreadId,
   pub state: S,
-  wake: tasks.Notify,  // Unlike its id and its lease, no other coordinator's thread has the same.
+  // This wakes the thread when its turn comes. It also tells it from other coordinators' threads,
+  // which may have the same id and lease.
+  wake_key: tasks.Notify,
   countdown: Countdown,
   last_yield: MonotonicTime,
   calls: CallPace = CallPace.new(),
@@ -48,12 +50,12 @@ pub fn run_thread<S: State, R: Owned, E>(
   interpret: fn(edit Thread<S>) -> R fails E,
 ) -> R fails Interrupted | E uses Departures, Clock, Safepoints, tasks {
   check_providers<S>()
-  Admission { id, wake, options, must_wait } = Safepoints<S>.attach(name, edit state, S.empty())
+  Admission { id, wake_key, options, must_wait } = Safepoints<S>.attach(name, edit state, S.empty())
   attachment = Attachment { id }
 
   now = Clock.monotonic()
   countdown = Countdown.new(options, now)
-  var thread = Thread { id, state, wake, countdown, last_yield: now }
+  var thread = Thread { id, state, wake_key, countdown, last_yield: now }
   if must_wait { thread.wait_for_turn() }
   outcome = interpret(edit thread) catch e {
     thread.leave(attachment)
@@ -71,7 +73,7 @@ pub fn Thread.breakpoint(edit self) fails Interrupted uses Clock, Departures, Sa
   claim if (old self).is_unbroken() { succeeds and identical(self, old self) }
 
   if @is_evicted { fail Interrupted.evicted }
-  if @countdown.is_in_stretch or Safepoints<S>.ignores_hit(@id, @wake) { return }
+  if @countdown.is_in_stretch or Safepoints<S>.ignores_hit(@id, @wake_key) { return }
 
   @check_coordinator()
   check_providers<S>()
@@ -80,7 +82,7 @@ pub fn Thread.breakpoint(edit self) fails Interrupted uses Clock, Departures, Sa
 
 inline fn Thread.set_lease(edit self, lease: Size?) {
   @lease = lease
-  if lease is some(number) { Safepoints<S>.occupy(number, @wake) }
+  if lease is some(number) { Safepoints<S>.occupy(number, @wake_key) }
 }
 
 // Leaves the state in its berth, calls `meanwhile`, and lets the core's other tasks have a turn.
@@ -114,8 +116,8 @@ fn Thread.wait_for_turn(edit self) {
   if loan is none {
     // A cancel mustn't let the thread run while it's held, so this wait outlasts one.
     start = Clock.monotonic()
-    wake = @wake
-    loan = as_cleanup(() => wait_for(wake, () => @try_turn()))
+    wake_key = @wake_key
+    loan = as_cleanup(() => wait_for(wake_key, () => @try_turn()))
     @countdown.leave_out(Clock.monotonic() - start)
   }
 
@@ -129,7 +131,7 @@ fn Thread.wait_for_turn(edit self) {
       if is_late { @countdown.cut_short() }
     }
     some(:gone) | none => {
-      Safepoints<S>.give_up(@id)
+      Safepoints<S>.evict_self(@id)
       @is_evicted = true
       @countdown.cut_short()
       fail Interrupted.evicted
@@ -138,9 +140,9 @@ fn Thread.wait_for_turn(edit self) {
 }
 
 // Waits until `pick` has something, or returns none if the task is canceled first.
-fn wait_for<T: Owned>(wake: tasks.Notify, pick: nonblocking fn() -> T?) -> T? {
+fn wait_for<T: Owned>(wake_key: tasks.Notify, pick: nonblocking fn() -> T?) -> T? {
   if pick() is some(found) { return found }
-  if take wake.wait_for_item(pick) is :ok(found) { found } else { none }
+  if take wake_key.wait_for_item(pick) is :ok(found) { found } else { none }
 }
 
 // Does the actions that were asked for since the last check-in.
