@@ -52,7 +52,7 @@ pub locked type Coordinator<S: State> {
   // and the rest are their helpers.
   claim every method except [
     pass_over_stalled,
-    borrow,
+    collect,
     release,
     stand_by,
     deliver,
@@ -69,7 +69,7 @@ pub locked type Coordinator<S: State> {
   ] { @schedule.keeps_runners_of(old @schedule) }
 
   // Only these lease lanes, and never to a thread that anyone is waiting for.
-  claim every method except [check_in, borrow, offer_lane] {
+  claim every method except [check_in, collect, offer_lane] {
     every lease in @leases.current { (old @leases).current.has(lease) }
   }
 
@@ -82,7 +82,6 @@ pub locked type Coordinator<S: State> {
   // operation among the exceptions has a claim of its own about that.
   claim every method except [
     attach,
-    borrow,
     release,
     request_action,
     excuse_from_action,

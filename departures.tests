@@ -156,6 +156,6 @@ test "a thread that's born during work that panics keeps its state" {
   var state = Machine { steps: 7 }
   id = Safepoints<Machine>.attach("bo", edit state, Machine.empty()).id
   Departures.end_stop(request)
-  expect Safepoints<Machine>.borrow(id, :thread, edit state, false) is some(:lent(_, _, _))
+  expect Safepoints<Machine>.collect(id, edit state, false) is some(:granted(_, _, _))
   expect state.steps == 7 and thread_names() == ["bo"]
 }

@@ -43,6 +43,11 @@ inline fn Coordinator.mark_lent(edit self, position: Int, is_lent: Bool) {
   @lent += if is_lent { 1 } else { -1 }
 }
 
+inline fn Coordinator.lend(edit self, position: Int, edit state: S) {
+  @mark_lent(position, true)
+  @berths.exchange(@schedule, position, edit state)
+}
+
 inline fn Coordinator.put_back(edit self, position: Int, holder: Holder, edit state: S) {
   claim @ends_only_lease(@schedule.id_at(position), old @leases)
   claim holder == :thread or @leases.current == (old @leases).current

@@ -71,58 +71,61 @@ pub Coordinator<S> is Safepoints<S> {
     Duties { errands, must_stop, lease: if wants_lane { @offer_lane(position) } else { none } }
   }
 
-  // Joins the line for a thread's state, and returns none until it's the claimant's turn. Then the
-  // state is swapped with the claimant's stand-in.
-  fn borrow(edit self, id: ThreadId, claimant: Holder, edit state: S, wants_lane: Bool) -> Loan?
-      uses Clock, tasks {
-    // A thread that gets its state counts as running, and one that's being visited doesn't.
-    claim if result is some(:lent(_, _, _)) {
-      @schedule.is_running(id) == (claimant == :thread)
+  // Has a thread join the line for its own state, and returns none until its turn. Then the state
+  // is swapped with its stand-in.
+  fn collect(edit self, id: ThreadId, edit state: S, wants_lane: Bool) -> Turn? uses Clock, tasks {
+    // A thread that gets its state counts as running.
+    claim if result is some(:granted(_, _, _)) {
+      @schedule.is_running(id)
     } else {
       identical(state, old state)
     }
 
-    // Nobody gets a state during a full stop, and a suspended thread doesn't get its own.
-    claim if claimant != :pause and (old @schedule).is_stopped() {
-      result is not some(:lent(_, _, _))
-    }
-
+    // It doesn't get that during a full stop, or while it's suspended.
+    claim if (old @schedule).is_stopped() { result is not some(:granted(_, _, _)) }
     claim every request: tasks.Notify {
-      if claimant == :thread and (old @schedule).is_halted(id, request) {
-        result is not some(:lent(_, _, _))
-      }
+      if (old @schedule).is_halted(id, request) { result is not some(:granted(_, _, _)) }
     }
 
-    claim if claimant == :thread or not wants_lane {
-      @leases_only(id, if result is some(:lent(_, _, lease)) { lease } else { none }, old @leases)
-    }
-
-    claim @schedule.owes_as(old @schedule, claimant)
+    spec offered = if result is some(:granted(_, _, lease)) { lease } else { none }
+    claim @leases_only(id, offered, old @leases)
 
     // It only ever passes over the thread that's asking, if that was woken and there's a hold.
     claim @schedule.stops_only(id, old @schedule)
-    claim (claimant == :thread and (old @hold).is_on and (old @stall_times).has(id))
+    claim ((old @hold).is_on and (old @stall_times).has(id))
       or @schedule.keeps_runners_of(old @schedule)
 
     position = @schedule.position(id) else return :gone
-    if claimant == :thread and @has_stalled_in_hold(position) {
-      @pass_over_thread(position, Clock.monotonic())
-    }
+    if @has_stalled_in_hold(position) { @pass_over_thread(position, Clock.monotonic()) }
 
-    @line_up(position, claimant)
-    if claimant == :thread { @members[position].is_ready = true }
-    if @schedule.custody(position).holder != claimant {
-      if claimant == :thread { @members[position].stalls.has_asked = true }
+    @line_up(position, :thread)
+    @members[position].is_ready = true
+    if @schedule.custody(position).holder != :thread {
+      @members[position].stalls.has_asked = true
       return none
     }
 
     // A requester may have taken the thread's state from its lane, and be about to deliver it.
-    if claimant == :thread and @members[position].is_lent { return none }
+    if @members[position].is_lent { return none }
 
-    is_late = claimant == :thread and (@end_wake(position) or @is_wanted_by_hold(position))
-    @mark_lent(position, true)
-    @berths.exchange(@schedule, position, edit state)
-    :lent(is_late, @is_stepping(id), if wants_lane { @offer_lane(position) } else { none })
+    is_late = @end_wake(position) or @is_wanted_by_hold(position)
+    @lend(position, edit state)
+    :granted(is_late, @is_stepping(id), if wants_lane { @offer_lane(position) } else { none })
+  }
+
+  // Like `collect`, for a visit.
+  fn borrow(edit self, id: ThreadId, request: tasks.Notify, edit state: S) -> Loan?
+      uses Clock, tasks {
+    // A thread that's being visited doesn't count as running, and none is visited in a full stop.
+    claim if result == :lent { not @schedule.is_running(id) } else { identical(state, old state) }
+    claim if (old @schedule).is_stopped() { result != :lent }
+
+    position = @schedule.position(id) else return :gone
+    @line_up(position, :visit(request))
+    if @schedule.custody(position).holder != :visit(request) { return none }
+
+    @lend(position, edit state)
+    :lent
   }
 
   fn release(edit self, id: ThreadId, holder: Holder, edit state: S) uses Clock, tasks {

@@ -12,7 +12,8 @@ pub port Safepoints<S: State> {
   internal begin_leaving(id: ThreadId) -> List<Errand<S.Action>>
   internal evict_self(id: ThreadId)
 
-  internal borrow(id: ThreadId, claimant: Holder, edit state: S, wants_lane: Bool) -> Loan?
+  internal collect(id: ThreadId, edit state: S, wants_lane: Bool) -> Turn?
+  internal borrow(id: ThreadId, request: tasks.Notify, edit state: S) -> Loan?
   internal release(id: ThreadId, holder: Holder, edit state: S)
   internal pass_over_stalled(stop: tasks.Notify?) -> Duration?
 
@@ -69,7 +70,8 @@ pub port Departures {
 // A thread that must wait has left its state with the coordinator.
 data Admission { id: ThreadId, wake_key: tasks.Notify, options: Options, must_wait: Bool }
 data Duties<Action: Owned> { errands: List<Errand<Action>>, must_stop: Bool, lease: Size? }
+type Loan = lent | gone
 type Halt = stopped | gone
 
 // A thread is late if it was woken over a check-in interval ago, or a hold is waiting for it.
-type Loan = lent(is_late: Bool, is_stepped: Bool, lease: Size?) | gone
+type Turn = granted(is_late: Bool, is_stepped: Bool, lease: Size?) | gone

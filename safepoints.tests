@@ -204,7 +204,7 @@ fn visit_for(id: ThreadId, time: Duration, change: fn(edit Machine)) -> Bool {
   request = tasks.Notify.new()
   _pending = PendingVisit { id, request }
   var state = Machine.empty()
-  if borrow_for_visit(id, request, edit state) is not some(:lent(_, _, _)) { return false }
+  if borrow_for_visit(id, request, edit state) != :lent { return false }
 
   change(edit state)
   pass(time)
@@ -247,13 +247,13 @@ fn attach_sleeper() -> ThreadId {
 // Has the thread return from its call, and returns whether it may run.
 fn try_return(id: ThreadId) -> Bool {
   var state = Machine.empty()
-  Safepoints<Machine>.borrow(id, :thread, edit state, false) is some(:lent(_, _, _))
+  Safepoints<Machine>.collect(id, edit state, false) is some(:granted(_, _, _))
 }
 
 // Has a visit ask for the thread's state, and returns whether it has got that.
 fn try_visit(id: ThreadId, request: tasks.Notify) -> Bool {
   var state = Machine.empty()
-  Safepoints<Machine>.borrow(id, :visit(request), edit state, false) is some(:lent(_, _, _))
+  Safepoints<Machine>.borrow(id, request, edit state) == :lent
 }
 
 // Ends the turn of a thread or a visit, which leaves a fresh state.
@@ -291,7 +291,7 @@ EitherCoordinator<S> is Safepoints<S> {
   with Stripes = List.filled_by(lane_count, _ => Stripe<S> { lane: Lane.new() })
 
   forward key, threads, attach, wake_key_of, check_in, begin_leaving, evict_self
-  forward borrow, release, pass_over_stalled, leases, deliver
+  forward collect, borrow, release, pass_over_stalled, leases, deliver
   forward request_stop, borrow_all, return_all, stragglers
   forward request_action, answer, advance_action, cancel_action, request_suspension, halt
   forward debugger, attach_debugger, request_hold, standstill, resume, stand_by, has_hit, take_hit
@@ -372,22 +372,17 @@ port Ticks {
 shared type FakeCore { is_blocked: Bool = false, ready: List<tasks.Notify> = [] }
 
 FakeCore is Safepoints<Machine> {
-  forward key, threads, attach, wake_key_of, check_in, begin_leaving, evict_self, release
+  forward key, threads, attach, wake_key_of, check_in, begin_leaving, evict_self, borrow, release
   forward pass_over_stalled, occupy, park, unpark, is_open, close, leases, deliver
   forward request_stop, borrow_all, return_all, stragglers
   forward request_action, answer, advance_action, cancel_action, request_suspension, halt
   forward debugger, attach_debugger, request_hold, standstill, resume, stand_by, has_hit, take_hit
   forward ignores_hit, begin_step, count_poll, is_step_over, end_step
 
-  fn borrow(
-    edit self,
-    id: ThreadId,
-    claimant: Holder,
-    edit state: Machine,
-    wants_lane: Bool,
-  ) -> Loan? uses Safepoints {
+  fn collect(edit self, id: ThreadId, edit state: Machine, wants_lane: Bool) -> Turn?
+      uses Safepoints {
     if not @is_blocked {
-      return Safepoints<Machine>.borrow(id, claimant, edit state, wants_lane)
+      return Safepoints<Machine>.collect(id, edit state, wants_lane)
     }
 
     @ready.push_unique(Safepoints<Machine>.wake_key_of(id) else return :gone)

@@ -53,13 +53,12 @@ pub fn Outside.visit<S: State, R: Owned, E>(
 // Returns none if the task is canceled first.
 fn borrow_for_visit<S: State>(id: ThreadId, request: tasks.Notify, edit state: S) -> Loan? {
   claim before close_lanes(_) { Safepoints<S>.borrow called }
-  claim before Safepoints<S>.borrow(_, _, _, wants_lane) { not wants_lane } except [Safepoints]
   claim before Outside.wait(_, _, _) { close_lanes(id) returned _ }
 
-  if Safepoints<S>.borrow(id, :visit(request), edit state, false) is some(loan) { return loan }
+  if Safepoints<S>.borrow(id, request, edit state) is some(loan) { return loan }
 
   close_lanes<S>(id)
-  Outside<S>.wait(request, () => Safepoints<S>.borrow(id, :visit(request), edit state, false))
+  Outside<S>.wait(request, () => Safepoints<S>.borrow(id, request, edit state))
 }
 
 // Stops one thread, and keeps it from running interpreter code until `meanwhile` ends. Suspensions

@@ -98,8 +98,7 @@ test "states keep their threads if work reorders them while others are born and 
   _ = Safepoints<Machine>.return_all(stopped)
   Departures.end_stop(request)
 
-  expect Safepoints<Machine>.borrow(ThreadId(5), :thread, edit newborn, false)
-    is some(:lent(_, _, _))
+  expect Safepoints<Machine>.collect(ThreadId(5), edit newborn, false) is some(:granted(_, _, _))
   Safepoints<Machine>.release(ThreadId(5), :thread, edit newborn)
   expect all_steps() == [1, 2, 3, 4, 5].filter(steps => steps == 5 or steps != Int(evicted) % 5 + 1)
 }

@@ -19,7 +19,7 @@ pub StripedCoordinator<S> is Safepoints<S> {
   with Stripes = List.filled_by(lane_count, _ => Stripe<S> { lane: Lane.new() })
 
   forward key, threads, attach, wake_key_of, check_in, begin_leaving, evict_self
-  forward borrow, release, pass_over_stalled, leases, deliver
+  forward collect, borrow, release, pass_over_stalled, leases, deliver
   forward request_stop, borrow_all, return_all, stragglers
   forward request_action, answer, advance_action, cancel_action, request_suspension, halt
   forward debugger, attach_debugger, request_hold, standstill, resume, stand_by, has_hit, take_hit

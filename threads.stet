@@ -105,24 +105,24 @@ fn Thread.yield_and_go_on(edit self, left_at: MonotonicTime) {
   @wait_for_turn()
 }
 
-inline fn Thread.try_turn(edit self) -> Loan? {
-  Safepoints<S>.borrow(@id, :thread, edit @state, @calls.is_quick())
+inline fn Thread.try_turn(edit self) -> Turn? {
+  Safepoints<S>.collect(@id, edit @state, @calls.is_quick())
 }
 
 // Waits for the thread's turn, and takes its state from its berth.
 fn Thread.wait_for_turn(edit self) {
   @lease = none
-  var loan = @try_turn()
-  if loan is none {
+  var turn = @try_turn()
+  if turn is none {
     // A cancel mustn't let the thread run while it's held, so this wait outlasts one.
     start = Clock.monotonic()
     wake_key = @wake_key
-    loan = as_cleanup(() => wait_for(wake_key, () => @try_turn()))
+    turn = as_cleanup(() => wait_for(wake_key, () => @try_turn()))
     @countdown.leave_out(Clock.monotonic() - start)
   }
 
-  match loan {
-    some(:lent(is_late, is_stepped, lease)) => {
+  match turn {
+    some(:granted(is_late, is_stepped, lease)) => {
       @set_lease(lease)
       @countdown.set_stepped(is_stepped)
 
