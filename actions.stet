@@ -166,7 +166,7 @@ fn Coordinator.take_errands(edit self, position: Int) -> List<Errand<S.Action>> 
   }
 
   if not errands.is_empty() { @note_slowest(position) }
-  @members[position].errands_left += errands.size
+  @members[position].delays.errands_left += errands.size
   errands
 }
 

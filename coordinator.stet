@@ -48,9 +48,9 @@ pub locked type Coordinator<S: State> {
   claim every method except [end_stop, withdraw_stop, begin_next_pause] { @keeps_stop_of(old self) }
 
   // A running thread is the holder until its own state is put back, or it ends, or it's passed over
-  // before it has collected that. The first eight exceptions claim that they stop no other thread,
-  // and the rest are their helpers.
+  // before it has collected that.
   claim every method except [
+    // These operations claim that they stop no other thread.
     pass_over_stalled,
     collect,
     release,
@@ -59,6 +59,7 @@ pub locked type Coordinator<S: State> {
     begin_leaving,
     evict_self,
     detach,
+    // These are their helpers.
     end_turn,
     take_back,
     dismiss,
@@ -98,10 +99,13 @@ pub locked type Coordinator<S: State> {
     line_up,
   ] { @schedule.owes_as(old @schedule, none) }
 
-  // A suspended thread stays stopped. The last four lift only a hold's own suspensions.
+  // A suspended thread stays stopped.
   claim every method except [
+    // This claims it of every thread but the newborn.
     attach,
+    // This lifts only its own request's suspension.
     end_suspension,
+    // These lift only a hold's suspensions.
     resume,
     detach_debugger,
     end_hold,

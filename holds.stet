@@ -13,6 +13,12 @@ type Hold {
   last_stop: MonotonicTime = MonotonicTime.distant_past(),
 }
 
+// Whether a member would run if a hold let it.
+type Readiness {
+  is_ready: Bool,            // It has stopped, and isn't in an outside call.
+  is_resumed: Bool = false,  // It was ready when the last hold ended, and hasn't run since.
+}
+
 // Whether there's no hold, or it has yet to stop a thread, or has let that take a step.
 spec fn Coordinator.may_move(self, id: ThreadId) -> Bool { not @hold.is_on or @hold.moving.has(id) }
 
@@ -91,7 +97,9 @@ fn Coordinator.threads_to_await(self) -> Set<ThreadId> {
 // stopped it there, a breakpoint that's hit over and over could starve it.
 fn Coordinator.is_owed_turn(self, position: Int) -> Bool {
   custody = @schedule.custody(position)
-  @members[position].is_resumed and custody.line.has(:thread) and custody.suspensions.is_empty()
+  @members[position].readiness.is_resumed
+    and custody.line.has(:thread)
+    and custody.suspensions.is_empty()
 }
 
 fn Coordinator.end_hold(edit self) {
@@ -100,7 +108,7 @@ fn Coordinator.end_hold(edit self) {
   if not @hold.is_on { return }
 
   @hold = Hold {}
-  for edit member in @members { member.is_resumed = member.is_ready }
+  for edit member in @members { member.readiness.is_resumed = member.readiness.is_ready }
   @announce_all(@schedule.end_suspensions(@key))
   @wake_next_sweep()
 }
@@ -135,7 +143,7 @@ fn Coordinator.hold_if_stopped(edit self, position: Int) {
 
   @schedule.suspend(position, @key)
   member = @members[position]
-  @stop_awaiting(id, from_request: member.is_resumed and member.woken_at is none)
+  @stop_awaiting(id, from_request: member.readiness.is_resumed and member.stalls.woken_at is none)
 }
 
 // `from_request` says that the thread was still waiting behind a request.

@@ -2,24 +2,17 @@
 // the next. schedule.stet decides whose turn it is.
 part of safepoints
 
-// A member is lent while the thread, a visit or an action has its state. `woken_at` is when a
-// thread that had to wait got its turn, until it collects its state or is passed over. A thread
-// that's detached while a requester has its state `has_gone`, and is removed when that comes back.
-// One that `is_ready` has stopped, and isn't in an outside call. One that `is_resumed` was ready
-// when the last hold ended, and hasn't run since. `errands_left` counts the actions that it has
-// been handed and hasn't answered, and `let_go_at` is when it last answered one or was woken.
+// A thread, and the custody of its state. Its `readiness` is for holds, and its `delays` are for
+// reports.
 type Member {
   name: Text,
   wake_key: tasks.Notify,
-  is_lent: Bool,
-  is_ready: Bool,
-  is_resumed: Bool = false,
+  is_lent: Bool,  // The thread, a visit or an action has its state.
   has_lease: Bool = false,
-  has_gone: Bool = false,
-  woken_at: MonotonicTime? = none,
-  errands_left: Size = 0,
-  let_go_at: MonotonicTime = MonotonicTime.distant_past(),
+  has_gone: Bool = false,  // It was detached, and is removed when a requester returns its state.
   stalls: Stalls = Stalls {},
+  readiness: Readiness,
+  delays: Delays = Delays {},
 }
 
 // Puts the claimant in a thread's line, unless it's there already.

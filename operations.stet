@@ -39,7 +39,8 @@ pub Coordinator<S> is Safepoints<S> {
     must_wait = @schedule.is_pausing or @hold.is_on
     kept = if must_wait { replace(edit state, stand_in) } else { stand_in }
     @berths.held.push(Stopped { id, name, state: kept })
-    @members.push(Member { name, wake_key, is_lent: not must_wait, is_ready: must_wait })
+    readiness = Readiness { is_ready: must_wait }
+    @members.push(Member { name, wake_key, is_lent: not must_wait, readiness })
     @lent += Int(not must_wait)
     @schedule.add(id)
     if @hold.is_on {
@@ -99,7 +100,7 @@ pub Coordinator<S> is Safepoints<S> {
     if @has_stalled_in_hold(position) { @pass_over_thread(position, Clock.monotonic()) }
 
     @line_up(position, :thread)
-    @members[position].is_ready = true
+    @members[position].readiness.is_ready = true
     if @schedule.custody(position).holder != :thread {
       @members[position].stalls.has_asked = true
       return none
@@ -286,7 +287,7 @@ pub Coordinator<S> is Safepoints<S> {
   fn answer(edit self, request: tasks.Notify, id: ThreadId, take answer: S.Answer)
       uses Clock, tasks {
     position = @position_of_lent(id)
-    @members[position].errands_left -= 1
+    @members[position].delays.errands_left -= 1
     @note_let_go(position, Clock.monotonic())
 
     // The request may have been given up while the action was being done.
@@ -432,7 +433,7 @@ pub Coordinator<S> is Safepoints<S> {
     position = @position_of_lent(id)
     is_debugged = is_hit and @debugger is not none
     if is_debugged { @hits.push(id) }
-    @members[position].is_ready = true
+    @members[position].readiness.is_ready = true
     @put_back(position, :thread, edit state)
     @end_turn(position, :thread)
     if not is_debugged { return }

@@ -34,3 +34,9 @@ Report is Shown {
     "pause {@pause} waited {waits.join(" and then ")}{verdict}"
   }
 }
+
+// How other requests have kept a member from running, which a report doesn't charge to it.
+type Delays {
+  errands_left: Size = 0,  // The actions that it has been handed, and hasn't answered.
+  let_go_at: MonotonicTime = MonotonicTime.distant_past(),  // Its last answer or wake.
+}

@@ -17,12 +17,15 @@ const time_to_wake = 500us
 // The other half of the target is left for waking the requester.
 fn time_to_stall(options: Options) -> Duration { options.pause_target / 2 }
 
-// `count` is how often a thread has asked for its state and then been passed over, since it last
-// ran. `went_on_at` is when it last collected that while stalled, and before it was passed over.
+// A member's stalls.
 type Stalls {
+  // When it got a turn that it had to wait for, until it collects its state or is passed over.
+  woken_at: MonotonicTime? = none,
+  // How often it has asked for its state and then been passed over, since it last ran.
   count: Size = 0,
   has_asked: Bool = false,
   passed_over_at: MonotonicTime = MonotonicTime.distant_past(),
+  // When it last collected its state while stalled, and before it was passed over.
   went_on_at: MonotonicTime = MonotonicTime.distant_past(),
 }
 
@@ -36,7 +39,7 @@ fn Stalls.time_earned(self, now: MonotonicTime) -> Duration {
 fn Coordinator.wake_thread(edit self, position: Int) {
   now = Clock.monotonic()
   edit member = @members[position]
-  member.woken_at = now
+  member.stalls.woken_at = now
   member.wake_key.wake_all()
   @set_stall_time(position, now, member.stalls.time_earned(now))
 
@@ -75,10 +78,9 @@ fn Coordinator.set_stall_time(edit self, position: Int, from: MonotonicTime, lea
 // Notes that a thread is collecting its state, and returns whether it's late.
 inline fn Coordinator.end_wake(edit self, position: Int) -> Bool {
   edit member = @members[position]
-  member.is_ready = false
-  member.is_resumed = false
+  member.readiness = Readiness { is_ready: false }
   has_stalled = replace(edit member.stalls.count, 0) > 0
-  woken_at = member.woken_at.take() else return has_stalled
+  woken_at = member.stalls.woken_at.take() else return has_stalled
   now = Clock.monotonic()
   _ = @stall_times.swap_remove(@schedule.id_at(position))
   if now - woken_at >= time_to_stall(@options) { member.stalls.went_on_at = now }
@@ -103,7 +105,7 @@ fn Coordinator.pass_over_thread(edit self, position: Int, now: MonotonicTime) {
 
   _ = @stall_times.swap_remove(@schedule.id_at(position))
   edit member = @members[position]
-  member.woken_at = none
+  member.stalls.woken_at = none
   member.stalls.count += Int(replace(edit member.stalls.has_asked, false))
   member.stalls.passed_over_at = now
 }

@@ -66,7 +66,7 @@ fn Coordinator.try_to_end_step(edit self, position: Int) -> Bool {
     :last_poll
   } else if @schedule.custody(position).suspensions.any(request => request != @key) {
     :suspended
-  } else if not member.is_ready {
+  } else if not member.readiness.is_ready {
     :in_call
   } else {
     none

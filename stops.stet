@@ -127,12 +127,12 @@ fn Pause.note_slowest(edit self, id: ThreadId, member: Member, target: Duration)
   if @report is not none { return }
 
   now = Clock.monotonic()
-  if member.errands_left > 0 { return @note_request(now) }
+  if member.delays.errands_left > 0 { return @note_request(now) }
 
   // A stalled thread that has gone on isn't to blame, unless it then missed the target by itself.
   went_on_at = member.stalls.went_on_at
-  start = max(@began, max(member.let_go_at, went_on_at))
-  if member.woken_at is not none or (went_on_at > @began and now - start <= target) {
+  start = max(@began, max(member.delays.let_go_at, went_on_at))
+  if member.stalls.woken_at is not none or (went_on_at > @began and now - start <= target) {
     return @timeline.add_stall(now - @began)
   }
 
@@ -146,7 +146,7 @@ fn Pause.note_slowest(edit self, id: ThreadId, member: Member, target: Duration)
 
 // Notes that another request has kept a thread until now, and that the thread may go on.
 fn Coordinator.note_let_go(edit self, position: Int, now: MonotonicTime) {
-  @members[position].let_go_at = now
+  @members[position].delays.let_go_at = now
   if @schedule.is_pausing { @pause.note_request(now) }
   if @hold.is_on { @hold.pause.note_request(now) }
 }
