@@ -34,7 +34,7 @@ inline fn Thread.step_aside(edit self) {
     @state = Safepoints<S>.park(lease, @wake_key, replace(edit @state, S.empty())) else return
   }
 
-  // An evicted thread has no lane, so quick calls needn't test this.
+  // `accept_eviction` leaves the thread no lane, so quick calls needn't test this.
   if @is_evicted { fail Interrupted.evicted }
 
   @check_coordinator()
@@ -47,7 +47,7 @@ inline fn Thread.come_back(edit self, left_at: MonotonicTime) {
   if @calls.count_return() {
     now = Clock.monotonic()
     if @calls.must_time { @record_call(now - left_at) }
-    if now - @last_yield >= time_slice { return @yield_after_call(now) }
+    if @is_slice_over(now) { return @yield_after_call(now) }
   }
 
   if @lease is some(lease) and take Safepoints<S>.unpark(lease) is some(state) {
@@ -65,8 +65,8 @@ fn Thread.yield_after_call(edit self, now: MonotonicTime) {
   }
 
   @yield_and_go_on(now)
-  @last_yield = Clock.monotonic()
-  if tasks.is_canceled() { @countdown.cut_short() }
+  @begin_slice()
+  if tasks.is_canceled() { @countdown.cut_short(:canceled) }
 }
 
 fn Thread.record_call(edit self, time: Duration) {

@@ -27,12 +27,21 @@ const step_offset = 1 << 32
 // without using it up, and the first one after the stretch finds out if they would have.
 const stretch_credit = 1 << 48
 
+// Why a poll has to check in before the countdown has run out.
+//
+// - `late`: the thread was slow to wake, or a hold is waiting for it. Each woken thread counts as
+//   running, so if many on one core each ran a whole countdown, a request would wait for the sum.
+// - `step_is_over`: the thread has to stop at this very poll.
+// - `canceled`: a call has noticed a cancel, which only a poll can fail for.
+// - `evicted`: every poll has to fail.
+pub type Cut = late | step_is_over | canceled | evicted
+
 pub type Countdown {
   left: Int,
   length: Length,
   started: MonotonicTime,
   options: Options,
-  pub readonly is_cut_short: Bool = false,
+  pub readonly cut: Cut? = none,
   pub readonly is_stepped: Bool = false,
   pub readonly is_in_stretch: Bool = false,
 }
@@ -100,7 +109,7 @@ pub fn Countdown.extend(edit self, now: MonotonicTime) -> Bool {
     @length == old @length and @left == old @left
   }
 
-  if @is_cut_short or 2 * @length > @options.max_countdown { return false }
+  if @is_cut_short() or 2 * @length > @options.max_countdown { return false }
   if @left + offset(@is_stepped, @is_in_stretch) + @length <= 0 { return false }
   if 2 * check_ins_per_target * (now - @started).micros() >= @options.pause_target.micros() {
     return false
@@ -113,21 +122,23 @@ pub fn Countdown.extend(edit self, now: MonotonicTime) -> Bool {
 
 // Begins the next countdown, with a length that suits the pace of the one that has just run out.
 pub fn Countdown.restart(edit self, now: MonotonicTime) {
-  if not @is_cut_short {
+  if not @is_cut_short() {
     polls = Size(@length - @left - offset(@is_stepped, @is_in_stretch))
     @length = next_length(@length, polls, now - @started, @options)
   }
 
-  @is_cut_short = false
+  @cut = none
   @left = @length - offset(@is_stepped, @is_in_stretch)
   @started = now
 }
 
 // Makes the next poll check in. That says nothing about the pace, so the length stays as it is.
-pub fn Countdown.cut_short(edit self) {
+pub fn Countdown.cut_short(edit self, why: Cut) {
   @left = -offset(@is_stepped, @is_in_stretch)
-  @is_cut_short = true
+  @cut = why
 }
+
+pub fn Countdown.is_cut_short(self) -> Bool { @cut is not none }
 
 // Leaves out time that the thread didn't spend interpreting. The count carries on where it was,
 // since a thread that restarted it at every blocking call might never be tuned.

@@ -60,7 +60,7 @@ test "time in a blocking call doesn't shorten the countdown" {
 test "a countdown that's cut short ends at the next poll, and keeps its length" {
   var pacer = Pacer.new()
   for _ in 0..20 { _ = pacer.run(1000) }
-  pacer.countdown.cut_short()
+  pacer.countdown.cut_short(:late)
   expect List.filled_by(2, _ => pacer.run(1000)) == [1000, 250_000]
 }
 
@@ -85,7 +85,7 @@ test "a countdown isn't extended past the longest, or once it has been cut short
   expect List.filled_by(3, _ => pacer.run_extended(1)) == [64, 100, 100]
 
   pacer = Pacer.new()
-  pacer.countdown.cut_short()
+  pacer.countdown.cut_short(:late)
   expect pacer.run_extended(1) == 1
 }
 
@@ -138,7 +138,12 @@ test "a stretch's polls count toward the next check-in, which waits for its end"
 test "a countdown that's stepped or cut short waits for the end of a stretch too" {
   var pacer = Pacer.new()
   for _ in 0..20 { _ = pacer.run(1000) }
-  if each(false, true) { pacer.countdown.set_stepped(true) } else { pacer.countdown.cut_short() }
+  if each(false, true) {
+    pacer.countdown.set_stepped(true)
+  } else {
+    pacer.countdown.cut_short(:late)
+  }
+
   pacer.stretch(each(0, 10), 1000)
   expect pacer.countdown.tick(1)
 }

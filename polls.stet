@@ -17,36 +17,42 @@ pub inline fn Thread.poll(edit self, cost: u32 = 1) fails Interrupted
       and (@countdown.polls_left() == counted or (counted <= 0 and @countdown.polls_left() <= 0))
   }
 
-  if @countdown.tick(cost) { @check_in() }
+  if @countdown.tick(cost) { @finish_poll() }
 }
 
-fn Thread.check_in(edit self) {
+// A poll has just one test, so the countdown also sends it here for each thing that's unusual.
+fn Thread.finish_poll(edit self) {
   if @is_evicted { fail Interrupted.evicted }
   if @countdown.is_in_stretch { return @countdown.renew_credit() }
-
-  if @countdown.is_stepped {
-    @check_coordinator()
-    if not Safepoints<S>.count_poll(@id) { @countdown.cut_short() }
-    if not @countdown.has_run_out() { return }
-  }
-
-  now = Clock.monotonic()
-  must_yield = @countdown.is_cut_short or now - @last_yield >= time_slice
-  if not must_yield and @countdown.extend(now) { return }
-
-  @countdown.restart(now)
-  @calls.time_next()
-  is_in_lane = @lease is some(lease) and Safepoints<S>.is_open(lease, @wake_key)
-  must_stop = not is_in_lane and @do_duties(now)
-  if not must_stop and not must_yield { return }
-
-  // The thread steps aside even just to yield, so that no request waits for its core's other tasks.
-  @stand_by(is_hit: false, () => {})
-  @last_yield = Clock.monotonic()
-  if tasks.is_canceled() { fail Interrupted.canceled }
+  if @countdown.is_stepped { @count_toward_step() }
+  if @countdown.has_run_out() { @check_in() }
 }
 
-// Returns whether the thread has to stop.
+// Does what requests are waiting for, and gives up the core if that's due.
+inline fn Thread.check_in(edit self) {
+  proved require not @countdown.is_in_stretch
+
+  now = Clock.monotonic()
+  must_yield = @countdown.is_cut_short() or @is_slice_over(now)
+  if not must_yield and @countdown.extend(now) { return }
+
+  @retune(now)
+  must_stop = not @has_open_lane() and @do_duties(now)
+  if must_stop or must_yield { @stop_at_poll() }
+}
+
+// Begins to measure the pace of polls and calls afresh.
+inline fn Thread.retune(edit self, now: MonotonicTime) {
+  @countdown.restart(now)
+  @calls.time_next()
+}
+
+// Each request closes its targets' lanes, so a thread whose lane is open has no duties.
+inline fn Thread.has_open_lane(self) -> Bool {
+  @lease is some(lease) and Safepoints<S>.is_open(lease, @wake_key)
+}
+
+// Does the actions that the thread owes, and returns whether it has to stop.
 fn Thread.do_duties(edit self, now: MonotonicTime) -> Bool {
   proved require not @countdown.is_in_stretch
 
@@ -59,4 +65,14 @@ fn Thread.do_duties(edit self, now: MonotonicTime) -> Bool {
   }
 
   duties.must_stop
+}
+
+// The thread gives up its state even just to yield, so that no request waits for its core's other
+// tasks.
+inline fn Thread.stop_at_poll(edit self) {
+  proved require not @countdown.is_in_stretch
+
+  @stand_by(is_hit: false, () => {})
+  @begin_slice()
+  if tasks.is_canceled() { fail Interrupted.canceled }
 }

@@ -41,7 +41,7 @@ test "a thread that's slow to wake checks in at its first poll" {
     }),
     () => run_thread("ann", Machine {}, (edit thread) => {
       _ = thread.blocking(() => tasks.sleep(10ms))
-      expect thread.countdown.is_cut_short == (delay > 0ms)
+      expect thread.countdown.cut == if delay > 0ms { :late } else { none }
     }),
   )
 }

@@ -42,6 +42,12 @@ pub fn Debugger.step(edit self, id: ThreadId, polls: PollCount, timeout: Duratio
   Safepoints<S>.end_step()
 }
 
+// Tells the coordinator of a poll, and has the thread stop there if its step is over.
+inline fn Thread.count_toward_step(edit self) {
+  @check_coordinator()
+  if not Safepoints<S>.count_poll(@id) { @countdown.cut_short(:step_is_over) }
+}
+
 // A step whose outcome the debugger has yet to collect.
 type Stepping { thread: ThreadId, wanted: PollCount, reached: Size = 0, end: StepEnd? = none }
 

@@ -111,7 +111,6 @@ inline fn Thread.try_turn(edit self) -> Turn? {
 
 // Waits for the thread's turn, and takes its state from its berth.
 fn Thread.wait_for_turn(edit self) {
-  @lease = none
   var turn = @try_turn()
   if turn is none {
     // A cancel mustn't let the thread run while it's held, so this wait outlasts one.
@@ -125,15 +124,10 @@ fn Thread.wait_for_turn(edit self) {
     some(:granted(is_late, is_stepped, lease)) => {
       @set_lease(lease)
       @countdown.set_stepped(is_stepped)
-
-      // Each thread that has been woken counts as running. So if many are queued for one core and
-      // each ran a whole countdown, the next request would wait for the sum of those.
-      if is_late { @countdown.cut_short() }
+      if is_late { @countdown.cut_short(:late) }
     }
     some(:gone) | none => {
-      Safepoints<S>.evict_self(@id)
-      @is_evicted = true
-      @countdown.cut_short()
+      @accept_eviction()
       fail Interrupted.evicted
     }
   }
@@ -143,6 +137,17 @@ fn Thread.wait_for_turn(edit self) {
 fn wait_for<T: Owned>(wake_key: tasks.Notify, pick: nonblocking fn() -> T?) -> T? {
   if pick() is some(found) { return found }
   if take wake_key.wait_for_item(pick) is :ok(found) { found } else { none }
+}
+
+// From here on, each of the thread's polls and calls fails.
+inline fn Thread.accept_eviction(edit self) {
+  Safepoints<S>.evict_self(@id)
+  @is_evicted = true
+
+  // Quick polls and calls don't test `is_evicted`, so neither may be quick again. With a lease,
+  // `step_aside` would try the lane first.
+  @countdown.cut_short(:evicted)
+  @lease = none
 }
 
 // Does the actions that were asked for since the last check-in.

@@ -17,6 +17,10 @@ const time_slice = 1ms
 // millisecond for giving up.
 const sweep_slice = 500us
 
+inline fn Thread.begin_slice(edit self) { @last_yield = Clock.monotonic() }
+
+inline fn Thread.is_slice_over(self, now: MonotonicTime) -> Bool { now - @last_yield >= time_slice }
+
 // `yield_now` wouldn't do here, since its millisecond only begins at its first call after a wait.
 inline fn yield_for_thread() {
   // The first sleep after a cancel or a deadline ends with no turn for anyone.
