@@ -165,7 +165,7 @@ fn Coordinator.take_errands(edit self, position: Int) -> List<Errand<S.Action>> 
     errands.push(Errand { request, action: ask.action })
   }
 
-  if not errands.is_empty() { @note_slowest(position) }
+  if not errands.is_empty() { @tally_turn(position) }
   @members[position].delays.errands_left += errands.size
   errands
 }

@@ -21,7 +21,7 @@ pub locked type Coordinator<S: State> {
   threads_born: Size = 0,
   stops: StopQueue = StopQueue.new(),
   pauses_begun: Size = 0,
-  pause: Pause = Pause { number: 0, began: MonotonicTime.distant_past() },
+  pause: Tally = Tally {},  // This is the latest pause's.
   asks: Map<tasks.Notify, Ask<S>> = Map(),
   sweeping: tasks.Notify? = none,  // The action that was last told that its sweep may begin.
   debugger: tasks.Notify? = none,

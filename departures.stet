@@ -129,16 +129,17 @@ fn Coordinator.remove(edit self, position: Int) {
   @wake_suspenders(position)
   @leaving.retain(other => other != id)
   @end_lease(position)
-  was_running = @schedule.custody(position).holder == :thread
-  was_kept = @schedule.holder(position) is some(:visit(_) | :action(_))
-  if was_running { @note_slowest(position) }
+  last_holder = @schedule.holder(position)
+  if last_holder == :thread { @tally_turn(position) }
+  if @hold.moving.has(id) { @tally_held(position) }
 
   @berths.remove(@schedule, position)
   @schedule.remove(position)
   @lent -= Int(@members.swap_remove(position).is_lent)
-  @note_stop(from_request: was_kept)
+  @tally_paused(last_holder)
+  @start_turns_if_stopped()
   @forget_thread(id)
-  @stop_awaiting(id, from_request: not was_running)
+  @stop_awaiting(id)
   _ = @stall_times.swap_remove(id)
   @wake_next_sweep()
 }

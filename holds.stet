@@ -6,12 +6,7 @@ part of safepoints
 
 // The latest hold. `moving` has the threads that it hasn't suspended, and it's in force when there
 // are none.
-type Hold {
-  is_on: Bool = false,
-  moving: Set<ThreadId> = Set(),
-  pause: Pause = Pause { number: 0, began: MonotonicTime.distant_past() },
-  last_stop: MonotonicTime = MonotonicTime.distant_past(),
-}
+type Hold { is_on: Bool = false, moving: Set<ThreadId> = Set(), tally: Tally = Tally {} }
 
 // Whether a member would run if a hold let it.
 type Readiness {
@@ -67,11 +62,11 @@ fn Coordinator.begin_hold(edit self) {
     if @hold.moving.has(id) { (old @schedule).is_due_to_run(id) }
   }
 
-  pause = @new_pause()
+  tally = @new_tally()
   moving = @threads_to_await()
   @schedule.suspend_all_but(moving, @key)
-  @hold = Hold { is_on: true, moving, pause, last_stop: pause.began }
-  @note_standstill()
+  @hold = Hold { is_on: true, moving, tally }
+  @announce_standstill()
 }
 
 fn Coordinator.threads_to_await(self) -> Set<ThreadId> {
@@ -142,23 +137,16 @@ fn Coordinator.hold_if_stopped(edit self, position: Int) {
   if @is_stepping(id) and not @try_to_end_step(position) { return }
 
   @schedule.suspend(position, @key)
-  member = @members[position]
-  @stop_awaiting(id, from_request: member.readiness.is_resumed and member.stalls.woken_at is none)
+  @tally_held(position)
+  @stop_awaiting(id)
 }
 
-// `from_request` says that the thread was still waiting behind a request.
-fn Coordinator.stop_awaiting(edit self, id: ThreadId, from_request: Bool) {
+fn Coordinator.stop_awaiting(edit self, id: ThreadId) {
   claim every other: ThreadId {
     @hold.moving.has(other) == (other != id and (old @hold).moving.has(other))
   }
 
-  if not @hold.moving.swap_remove(id) { return }
-
-  // A thread stops when it stalls, however much later it's passed over.
-  now = Clock.monotonic()
-  @hold.last_stop = max(@hold.last_stop, min(now, @stall_times.get(id) else now))
-  if from_request { @hold.pause.note_request(now) }
-  @note_standstill()
+  if @hold.moving.swap_remove(id) { @announce_standstill() }
 }
 
 fn Coordinator.drop_hit(edit self, id: ThreadId) { @hits.retain(other => other != id) }
@@ -174,13 +162,10 @@ fn Coordinator.forget_thread(edit self, id: ThreadId) {
 }
 
 // Tells the debugger if every thread has stopped.
-fn Coordinator.note_standstill(edit self) {
+fn Coordinator.announce_standstill(edit self) {
   if not @hold.moving.is_empty() { return }
 
-  if @hold.pause.report is none {
-    @hold.pause.write_report(@hold.last_stop, 1, @options.pause_target)
-  }
-
+  if @hold.tally.report is none { @hold.tally.write_report(requests: 1) }
   @wake_debugger()
 }
 

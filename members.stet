@@ -136,9 +136,12 @@ fn Coordinator.end_turn(edit self, position: Int, claimant: Holder) {
     @is_held_if_done(id) and not @schedule.is_due_to_run(id)
   }
 
-  if claimant == :thread { @note_slowest(position) }
+  if claimant == :thread { @tally_turn(position) }
   match @schedule.leave(position, claimant) {
-    some(:pause) => @note_stop(from_request: claimant != :thread)
+    some(:pause) => {
+      @tally_paused(claimant)
+      @start_turns_if_stopped()
+    }
     some(next) => @announce(position, next)
     none => {}
   }
@@ -161,7 +164,10 @@ fn Coordinator.announce(edit self, position: Int, holder: Holder) {
 
   match holder {
     :thread => @wake_thread(position)
-    :pause => @note_stop()
+    :pause => {
+      @tally_paused(none)
+      @start_turns_if_stopped()
+    }
     :visit(request) => request.wake_all()
     :action(request) => {
       // The requester doesn't wait while it has any sleepers.

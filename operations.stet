@@ -288,7 +288,7 @@ pub Coordinator<S> is Safepoints<S> {
       uses Clock, tasks {
     position = @position_of_lent(id)
     @members[position].delays.errands_left -= 1
-    @note_let_go(position, Clock.monotonic())
+    @tally_let_go(position, Clock.monotonic())
 
     // The request may have been given up while the action was being done.
     thread = @identity(position)
@@ -392,7 +392,7 @@ pub Coordinator<S> is Safepoints<S> {
       }
     }
 
-    if @hold.is_on and @hold.moving.is_empty() { @hold.pause.report } else { none }
+    if @hold.is_on and @hold.moving.is_empty() { @hold.tally.report } else { none }
   }
 
   fn resume(edit self) -> Resumption uses Clock, tasks {

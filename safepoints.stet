@@ -12,7 +12,6 @@ import ./custody { Holder }
 import ./lanes { CallPace, Lane, Lease, Leases, lane_count }
 import ./schedule { Handover, Schedule }
 import ./stop_queue { Stop, StopQueue }
-import ./timeline { Timeline }
 
 part ports, coordinator, operations, members, berths, departures, striped, providers
 part threads, polls, calls, stretches, yields

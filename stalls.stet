@@ -47,9 +47,9 @@ fn Coordinator.wake_thread(edit self, position: Int) {
     if waiting is :visit(request) | :action(request) { request.wake_all() }
   }
 
-  @note_let_go(position, now)
+  @tally_let_go(position, now)
   if @schedule.is_pausing { @announce_turn() }
-  if @hold.is_on and @hold.pause.report is none { @wake_debugger() }
+  if @is_timing_hold() { @wake_debugger() }
 }
 
 // Announces the new holders of the states that a pause has given up, or a hold has freed.

@@ -72,17 +72,6 @@ pub fn Outside.stop_all<S: State, E>(
 
 unique type PendingStop { request: tasks.Notify } cleanup Departures.end_stop(request)
 
-// The latest pause. It has a report from when the last thread stops, and until then `slowest` is
-// the one that has run longest so far.
-type Pause {
-  number: Size,
-  began: MonotonicTime,
-  slowest: Identity? = none,
-  longest_run: Duration = 0s,
-  timeline: Timeline = Timeline.new(),
-  report: Report? = none,
-}
-
 spec fn Coordinator.is_pause_in_step(self) -> Bool {
   @schedule.is_pausing == not @stops.admitted.is_empty()
     and (@schedule.is_pausing or @stops.waiting.is_empty())
@@ -102,85 +91,19 @@ fn Coordinator.begin_next_pause(edit self) {
 
   @stops.admit()
   @schedule.begin_pause()
-  @pause = @new_pause()
-  @note_stop()
+  @pause = @new_tally()
+  @tally_paused(none)
+  @start_turns_if_stopped()
 }
 
-fn Coordinator.new_pause(edit self) -> Pause {
-  @pauses_begun += 1
-  Pause { number: @pauses_begun, began: Clock.monotonic() }
-}
-
-// Call this just before a running thread gives up its state, begins its errands, is passed over or
-// is removed.
-fn Coordinator.note_slowest(edit self, position: Int) {
-  if @schedule.is_pausing {
-    @pause.note_slowest(@schedule.id_at(position), @members[position], @options.pause_target)
-  }
-
-  if @hold.is_on {
-    @hold.pause.note_slowest(@schedule.id_at(position), @members[position], @options.pause_target)
-  }
-}
-
-fn Pause.note_slowest(edit self, id: ThreadId, member: Member, target: Duration) {
-  if @report is not none { return }
-
-  now = Clock.monotonic()
-  if member.delays.errands_left > 0 { return @note_request(now) }
-
-  // A stalled thread that has gone on isn't to blame, unless it then missed the target by itself.
-  went_on_at = member.stalls.went_on_at
-  start = max(@began, max(member.delays.let_go_at, went_on_at))
-  if member.stalls.woken_at is not none or (went_on_at > @began and now - start <= target) {
-    return @timeline.add_stall(now - @began)
-  }
-
-  if went_on_at > @began { @timeline.add_stall(went_on_at - @began) }
-  @timeline.add_run(start - @began, now - @began)
-  if now - start < @longest_run { return }
-
-  @slowest = Identity { id, name: member.name }
-  @longest_run = now - start
-}
-
-// Notes that another request has kept a thread until now, and that the thread may go on.
-fn Coordinator.note_let_go(edit self, position: Int, now: MonotonicTime) {
-  @members[position].delays.let_go_at = now
-  if @schedule.is_pausing { @pause.note_request(now) }
-  if @hold.is_on { @hold.pause.note_request(now) }
-}
-
-fn Pause.note_request(edit self, now: MonotonicTime) { @timeline.add_request(now - @began) }
-
-// Starts the requests' turns if the pause has just come to hold every state. `from_request` says
-// that a visit or an action has just let go of one.
-fn Coordinator.note_stop(edit self, from_request: Bool = false) {
+// Starts the requests' turns if the pause has just come to hold every state.
+fn Coordinator.start_turns_if_stopped(edit self) {
   claim (@pause.report is not none) == (old @pause.report is not none or @schedule.is_stopped())
 
-  if not @schedule.is_pausing or @pause.report is not none { return }
-  if not from_request and not @schedule.is_stopped() { return }
+  if @pause.report is not none or not @schedule.is_stopped() { return }
 
-  now = Clock.monotonic()
-  if from_request { @pause.note_request(now) }
-  if not @schedule.is_stopped() { return }
-
-  @pause.write_report(now, @stops.admitted.size, @options.pause_target)
+  @pause.write_report(@stops.admitted.size)
   @announce_turn()
-}
-
-fn Pause.write_report(edit self, stopped_at: MonotonicTime, requests: Size, target: Duration) {
-  time_to_stop = stopped_at - @began
-  @report = Report {
-    pause: @number,
-    requests,
-    time_to_stop,
-    missed_target: time_to_stop > target,
-    slowest: @slowest.take(),
-    time_for_requests: @timeline.time_for_requests(),
-    time_for_stalled: @timeline.time_for_stalled(time_to_stop),
-    time_for_other_threads: @timeline.time_for_threads(time_to_stop) - @longest_run,
-  }
 }
 
 // Wakes the request that has the next turn. Until that comes, it watches for stalled threads.
