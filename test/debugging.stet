@@ -4,9 +4,10 @@
 import cores
 import safepoints {
   Coordinator, DebugCanceled, Debugger, Departures, Outside, Safepoints, State, StepEnd,
-  StepRefused, StripedCoordinator, Thread, ThreadId,
+  StepRefused, StripedCoordinator, Thread,
 }
 import tasks
+import ./helpers { ensure, id_of, pass, wait_for_threads }
 
 // "At once" allows for this much delay, which is well short of a call.
 const leeway = 300ms
@@ -24,17 +25,6 @@ Machine is State {
     @actions += 1
     @counter
   }
-}
-
-fn ensure(is_so: Bool, rule: Str) {
-  if is_so { return }
-
-  Console.print("Expected that {rule}.")  // A build's panic doesn't show its values.
-  panic("a rule was broken")
-}
-
-fn pass(time: Duration) {
-  ensure(tasks.sleep(time) is :woke, "no other core has failed")
 }
 
 fn at_once<R: Owned, E>(f: fn() -> R fails E) -> R fails E {
@@ -70,21 +60,12 @@ fn busy_after<E>(name: Str, first: fn(edit Thread<Machine>) fails safepoints.Int
   })
 }
 
-// Waits for the thread to be born.
-fn id_of(name: Str) -> ThreadId {
-  loop {
-    threads = safepoints.threads<Machine>()
-    if threads.first_where(thread => thread.name == name) is some(thread) { return thread.id }
-    pass(1ms)
-  }
-}
-
 fn counter_of(name: Str) -> Int {
-  Outside<Machine>.visit(id_of(name), machine => machine.counter)
+  Outside<Machine>.visit(id_of<Machine>(name), machine => machine.counter)
 }
 
 fn set_habit(name: Str, habit: Habit) {
-  Outside<Machine>.visit(id_of(name), (edit machine) => { machine.habit = habit })
+  Outside<Machine>.visit(id_of<Machine>(name), (edit machine) => { machine.habit = habit })
 }
 
 fn ensure_runs(names: [Str]) {
@@ -98,7 +79,7 @@ fn ensure_runs(names: [Str]) {
 }
 
 fn ensure_step(edit debugger: Debugger<Machine>, name: Str, polls: Int, due: (Int, StepEnd, Int)) {
-  step = debugger.step(id_of(name), polls)
+  step = debugger.step(id_of<Machine>(name), polls)
   outcome = (Int(step.polls), step.end, counter_of(name))
   ensure(outcome == due, "a step of {polls} for {name} gives {due}, and not {outcome}")
 }
@@ -109,7 +90,7 @@ fn names_given_up<R: Owned>(f: fn() -> R fails DebugCanceled) -> List<Text> {
 }
 
 fn ensure_refused(edit debugger: Debugger<Machine>, name: Str) {
-  _ = debugger.step(id_of(name), 1) catch StepRefused(_) { return }
+  _ = debugger.step(id_of<Machine>(name), 1) catch StepRefused(_) { return }
   panic("the step should have been refused")
 }
 
@@ -163,13 +144,13 @@ fn hold_returns_and_births() {
       )
     },
     (edit debugger) => {
-      _ = id_of("cy")
+      _ = id_of<Machine>("cy")
       ensure_runs(["ann", "bo"])
       Console.print("  {at_once(() => debugger.hold())}")
 
       before = at_once(() => Outside<Machine>.ask_all(()))
       Cues.give(:first)
-      _ = id_of("di")
+      _ = id_of<Machine>("di")
       pass(200ms)
       later = at_once(() => Outside<Machine>.ask_all(()))
       ensure(before.size == 3 and later.size == 4, "each thread replies")
@@ -222,7 +203,7 @@ fn hit_twice() {
     2,
     core => if core == 0 { break_on("ann", :first) } else { break_on("bo", :second) },
     (edit debugger) => {
-      _ = (id_of("ann"), id_of("bo"))
+      _ = (id_of<Machine>("ann"), id_of<Machine>("bo"))
       Cues.give(:first)
       _ = counter_of("ann")  // This waits for her to stop.
       pass(10ms)
@@ -301,7 +282,7 @@ fn step_among_requests() {
     (edit debugger) => {
       ensure_runs(["ann", "bo"])
       _ = debugger.hold()
-      ann = id_of("ann")
+      ann = id_of<Machine>("ann")
       Outside<Machine>.visit(ann, (edit machine) => { machine.counter = 7 })
       Outside<Machine>.suspend(ann, () => ensure_step(edit debugger, "ann", 3, (0, :suspended, 7)))
       pass(20ms)
@@ -327,7 +308,7 @@ fn give_up_on_slow() {
     2,
     core => if core == 0 { busy("ann") } else { busy_after("slow", _ => wait_for(:first)) },
     (edit debugger) => {
-      _ = (id_of("ann"), id_of("slow"))
+      _ = (id_of<Machine>("ann"), id_of<Machine>("slow"))
       ensure(names_given_up(() => debugger.hold(leeway)) == ["slow"], "the hold names slow")
       ensure_runs(["ann"])
       ensure_refused(edit debugger, "ann")
@@ -358,7 +339,7 @@ fn step_stalled_neighbor() {
       })),
     ),
     (edit debugger) => {
-      _ = id_of("caller")
+      _ = id_of<Machine>("caller")
       ensure_runs(["neighbor"])
       _ = debugger.hold()
       Cues.give(:first)
@@ -450,7 +431,7 @@ fn hit_over_and_over(crowd: Int, rounds: Int) {
       _ = thread.blocking(() => all_born.wait_until(() => Cues.has(:first)))
     }))
     else => {
-      while safepoints.threads<Machine>().size < crowd + 3 { pass(1ms) }
+      wait_for_threads<Machine>(crowd + 3)
       Cues.give(:first)
       all_born.wake_all()
       debug_hot_breakpoint(crowd, rounds)

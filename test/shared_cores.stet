@@ -4,9 +4,10 @@
 import cores
 import safepoints {
   Coordinator, Departures, Options, Outside, Safepoints, State, StopCanceled, StripedCoordinator,
-  Thread, ThreadId,
+  Thread,
 }
 import tasks
+import ./helpers { ensure, id_of, pass, wait_for_threads }
 
 // "At once" allows for this much delay, which is well short of a call.
 const leeway = 300ms
@@ -36,14 +37,10 @@ fn Notes.stops(self) -> Int { @stop_count }
 
 fn note(event: Event) { Board.note(event, Clock.monotonic()) }
 
-fn nap() {
-  ensure(tasks.sleep(1ms) is :woke, "no other core has failed")
-}
-
 fn wait_for(event: Event) -> MonotonicTime {
   loop {
     if Board.time_of(event) is some(time) { return time }
-    nap()
+    pass(1ms)
   }
 }
 
@@ -53,21 +50,6 @@ fn wait_until(time: Duration) {
 }
 
 fn now() -> Duration { Clock.monotonic() - wait_for(:call_began) + 100ms }
-
-fn ensure(is_so: Bool, rule: Str) {
-  if is_so { return }
-
-  Console.print("Expected that {rule}.")  // A build's panic doesn't show its values.
-  panic("a rule was broken")
-}
-
-fn id_of(name: Str) -> ThreadId {
-  loop {
-    threads = safepoints.threads<Machine>()
-    if threads.first_where(thread => thread.name == name) is some(thread) { return thread.id }
-    nap()
-  }
-}
 
 // Each of these is played beside one long call, with the counters that the threads find afterward.
 table Case          | callers_counter: Int | neighbors_counter: Int {
@@ -132,16 +114,16 @@ fn run_slow(case: Case) {
 
 // Holds the neighbor until 200 ms.
 fn hold_neighbor(case: Case) {
-  _ = id_of("caller")
+  _ = id_of<Machine>("caller")
   if not case.begins_with_pause() {
-    return Outside<Machine>.suspend(id_of("neighbor"), () => {
+    return Outside<Machine>.suspend(id_of<Machine>("neighbor"), () => {
       note(:is_held)
       wait_until(200ms)
     })
   }
 
-  _ = id_of("slow")
-  if case == :return_in_pause { _ = id_of("neighbor") }
+  _ = id_of<Machine>("slow")
+  if case == :return_in_pause { _ = id_of<Machine>("neighbor") }
   note(:is_held)
   _ = Outside<Machine>.stop_all(_ => {})
 }
@@ -159,7 +141,7 @@ fn stop(threads: Int, timeout: Duration = forever) -> Text? {
 fn make_request(case: Case) {
   hold_neighbor(case)
   if case != :stop_straight_off { wait_until(210ms) }
-  if case is :slow | :slow_and_timeout { _ = id_of("slow") }
+  if case is :slow | :slow_and_timeout { _ = id_of<Machine>("slow") }
 
   var due = now()
   match case {
@@ -168,9 +150,10 @@ fn make_request(case: Case) {
       replies = Outside<Machine>.ask_all(1)
       ensure(replies.map(reply => reply.on_behalf) == [true, true], "both replies are on behalf")
     }
-    :visit => Outside<Machine>.visit(id_of("neighbor"), (edit machine) => { machine.counter = 7 })
+    :visit =>
+      Outside<Machine>.visit(id_of<Machine>("neighbor"), (edit machine) => { machine.counter = 7 })
     :suspension => {
-      _ = Outside<Machine>.suspend(id_of("neighbor"), () => tasks.sleep(2s))
+      _ = Outside<Machine>.suspend(id_of<Machine>("neighbor"), () => tasks.sleep(2s))
       due += 2s
     }
     :slow_and_timeout => {
@@ -229,7 +212,7 @@ fn run_in_crowd(crowd: Crowd, makes_calls: Bool, all_born: tasks.Notify) {
 }
 
 fn stream_stops(crowd: Crowd, all_born: tasks.Notify) {
-  while safepoints.threads<Machine>().size < crowd.threads { nap() }
+  wait_for_threads<Machine>(crowd.threads)
   note(:all_born)
   all_born.wake_all()
 
@@ -239,7 +222,7 @@ fn stream_stops(crowd: Crowd, all_born: tasks.Notify) {
     report = Outside<Machine>.stop_all(:alone, _ => Timer.block_core(crowd.work))
     longest = max(longest, report.time_to_stop)
     Board.count_stop()
-    if crowd.rests { nap() }
+    if crowd.rests { pass(1ms) }
   }
 
   note(:is_over)

@@ -4,9 +4,10 @@
 import cores
 import safepoints {
   Coordinator, DebugCanceled, Departures, Interrupted, Outside, Report, Safepoints, State,
-  StripedCoordinator, Thread, ThreadId,
+  StripedCoordinator, Thread,
 }
 import tasks
+import ./helpers { ensure, id_of, pass }
 
 // A wait may be longer than it should by this much, which is well short of a long stretch.
 const leeway = 300ms
@@ -23,32 +24,12 @@ Machine is State {
   }
 }
 
-fn ensure(is_so: Bool, rule: Str) {
-  if is_so { return }
-
-  Console.print("Expected that {rule}.")  // A build's panic doesn't show its values.
-  panic("a rule was broken")
-}
-
 fn ensure_whole(machine: Machine) {
   ensure(machine.left == machine.right, "{machine} isn't half done")
 }
 
-fn pass(time: Duration) {
-  ensure(tasks.sleep(time) is :woke, "no other core has failed")
-}
-
-// Waits for the thread to be born.
-fn id_of(name: Str) -> ThreadId {
-  loop {
-    threads = safepoints.threads<Machine>()
-    if threads.first_where(thread => thread.name == name) is some(thread) { return thread.id }
-    pass(1ms)
-  }
-}
-
 fn count_of(name: Str) -> Int {
-  Outside<Machine>.visit(id_of(name), machine => {
+  Outside<Machine>.visit(id_of<Machine>(name), machine => {
     ensure_whole(machine)
     machine.left
   })
@@ -120,7 +101,7 @@ fn check_waits(label: Str, take waits: List<Duration>, due: Duration) {
 }
 
 fn look_at_movers() {
-  _ = (id_of("ann"), id_of("bo"))
+  _ = (id_of<Machine>("ann"), id_of<Machine>("bo"))
   Outside<Machine>.debug((edit debugger) => {
     var waits = List<Duration>()
     for round in 1..=1000 {
@@ -141,7 +122,7 @@ fn look_at_movers() {
 }
 
 fn step_mover() {
-  ann = id_of("ann")
+  ann = id_of<Machine>("ann")
   Outside<Machine>.debug((edit debugger) => {
     ensure_advances("ann")
     _ = debugger.hold()
@@ -158,7 +139,7 @@ fn step_mover() {
 
 // The first request is given up within ann's stretch, and the others wait for its end.
 fn wait_for_long_stretch() {
-  _ = (id_of("ann"), id_of("bo"))
+  _ = (id_of<Machine>("ann"), id_of<Machine>("bo"))
   _ = Outside<Machine>.stop_all(timeout: leeway, _ => ensure(false, "it's given up")) catch e {
     ensure(e.stragglers.map(thread => thread.name) == ["ann"], "only ann is named")
   }

@@ -7,8 +7,10 @@ import safepoints {
   Thread, ThreadId,
 }
 import tasks
+import ./helpers { ensure, id_of, pass, wait_for_threads }
 
-// A wait may be longer than it should by this much, which is well short of what the faults caused.
+// A wait may be longer than it should by this much. A frozen core, a missed cancel or an action
+// that ignored its limit would take at least twice as long.
 const leeway = 300ms
 
 data Machine { count: Int = 0 }
@@ -31,13 +33,6 @@ fn Count.add(edit self) { @jobs += 1 }
 
 fn Count.total(self) -> Int { @jobs }
 
-fn ensure(is_so: Bool, rule: Str) {
-  if is_so { return }
-
-  Console.print("Expected that {rule}.")  // A build's panic doesn't show its values.
-  panic("a rule was broken")
-}
-
 fn spin(time: Duration) {
   end = Clock.monotonic() + time
   while Clock.monotonic() < end {}
@@ -46,15 +41,6 @@ fn spin(time: Duration) {
 fn slow_job(time: Duration) {
   spin(time)
   Jobs.add()
-}
-
-// Waits for the thread to be born.
-fn id_of(name: Str) -> ThreadId {
-  loop {
-    threads = safepoints.threads<Machine>()
-    if threads.first_where(thread => thread.name == name) is some(thread) { return thread.id }
-    ensure(tasks.sleep(1ms) is :woke, "no other core has failed")
-  }
 }
 
 // `jobs` has the number of slow jobs in each wait that had any.
@@ -155,13 +141,13 @@ fn make(request: Request, id: ThreadId) {
 fn play_streams() {
   for request in Request.all {
     beside_bo("a stream of {request}", 0, 0, () => {
-      (bo, end) = (id_of("bo"), Clock.monotonic() + 2 * leeway)
+      (bo, end) = (id_of<Machine>("bo"), Clock.monotonic() + 2 * leeway)
       while Clock.monotonic() < end { make(request, bo) }
     })
   }
 
   beside_bo("a stream of slow visits", 1, 1, () => {
-    bo = id_of("bo")
+    bo = id_of<Machine>("bo")
     for _ in 0..20 { Outside<Machine>.visit(bo, _ => slow_job(5ms)) }
   })
 
@@ -177,7 +163,7 @@ fn step_until_awake() {
   start = Clock.monotonic()
   tasks.cancel_when(
     () => Outside<Machine>.debug((edit debugger) => {
-      ann = id_of("ann")
+      ann = id_of<Machine>("ann")
       _ = debugger.hold()
       while debugger.step(ann, 1).end == :in_call {
         ensure(Clock.monotonic() - start <= 20ms + leeway, "her call returns")
@@ -201,9 +187,7 @@ fn Began.begin(edit self) { @is_so = true }
 fn Began.has_begun(self) -> Bool { @is_so }
 
 fn stop_once_visited() {
-  while not Visit.has_begun() {
-    ensure(tasks.sleep(1ms) is :woke, "no other core has failed")
-  }
+  while not Visit.has_begun() { pass(1ms) }
 
   report = Outside<Machine>.stop_all((edit stopped) => { stopped[0].state.count = 1 })
   Console.print("  {report}")
@@ -216,7 +200,7 @@ fn stop_during_visit() {
       0 => safepoints.run_thread("ann", Machine {}, (edit ann) => {
         while ann.state.count == 0 { ann.poll() }
       })
-      1 => Outside<Machine>.visit(id_of("ann"), _ => {
+      1 => Outside<Machine>.visit(id_of<Machine>("ann"), _ => {
         Visit.begin()
         Timer.block_core(2 * leeway)
       })
@@ -226,10 +210,7 @@ fn stop_during_visit() {
 }
 
 fn ask_sleepers(is_deadline: Bool, time: Duration) -> Set<ThreadId> {
-  while safepoints.threads<Machine>().size < 10_000 {
-    ensure(tasks.sleep(10ms) is :woke, "no other core has failed")
-  }
-
+  wait_for_threads<Machine>(10_000)
   start = Clock.monotonic()
   within_limit(10ms, is_deadline, () => _ = Outside<Machine>.ask_all(time)) catch AskCanceled(e) {
     took = Clock.monotonic() - start
