@@ -7,7 +7,7 @@ import safepoints {
   StepRefused, StripedCoordinator, Thread,
 }
 import tasks
-import ./helpers { ensure, id_of, pass, wait_for_threads }
+import ./helpers { CueBoard, Cues, ensure, id_of, is_given, pass, wait_for, wait_for_threads }
 
 // "At once" allows for this much delay, which is well short of a call.
 const leeway = 300ms
@@ -94,20 +94,7 @@ fn ensure_refused(edit debugger: Debugger<Machine>, name: Str) {
   panic("the step should have been refused")
 }
 
-// A cue is given by one core, for others that wait for it.
 type Cue = first | second
-
-locked port Cues = Given { give, has }
-
-type Given { cues: Set<Cue> = Set() }
-
-fn Given.give(edit self, cue: Cue) { @cues.add(cue) }
-
-fn Given.has(self, cue: Cue) -> Bool { @cues.has(cue) }
-
-fn wait_for(cue: Cue) {
-  while not Cues.has(cue) { pass(1ms) }
-}
 
 // Runs `threads` on their cores, and a debugger on one of its own, and ends them after it.
 fn play<E: Copy>(
@@ -136,9 +123,9 @@ fn hold_returns_and_births() {
       0 => busy("ann")
       1 => busy("bo")
       else => _ = tasks.all(
-        () => busy_after("cy", (edit thread) => thread.blocking(() => wait_for(:first))),
+        () => busy_after("cy", (edit thread) => thread.blocking(() => wait_for(Cue.first))),
         () => {
-          wait_for(:first)
+          wait_for(Cue.first)
           busy("di")
         },
       )
@@ -149,7 +136,7 @@ fn hold_returns_and_births() {
       Console.print("  {at_once(() => debugger.hold())}")
 
       before = at_once(() => Outside<Machine>.ask_all(()))
-      Cues.give(:first)
+      Cues.give(Cue.first)
       _ = id_of<Machine>("di")
       pass(200ms)
       later = at_once(() => Outside<Machine>.ask_all(()))
@@ -169,13 +156,13 @@ fn step_from_breakpoint(shares_core: Bool, cost: u32) {
     core => _ = tasks.all(
       () => if core == 0 { busy("bo", cost: cost) },
       () => if core == 1 or shares_core {
-        wait_for(:first)
+        wait_for(Cue.first)
         busy("ann", :break_at(1000), cost)
       },
     ),
     (edit debugger) => {
       ensure_runs(["bo"])
-      Cues.give(:first)
+      Cues.give(Cue.first)
       pass(100ms)
       ensure(debugger.wait().thread.name == "ann" and counter_of("ann") == 1000, "ann is at 1,000")
 
@@ -204,10 +191,10 @@ fn hit_twice() {
     core => if core == 0 { break_on("ann", :first) } else { break_on("bo", :second) },
     (edit debugger) => {
       _ = (id_of<Machine>("ann"), id_of<Machine>("bo"))
-      Cues.give(:first)
+      Cues.give(Cue.first)
       _ = counter_of("ann")  // This waits for her to stop.
       pass(10ms)
-      Cues.give(:second)
+      Cues.give(Cue.second)
 
       hit = debugger.wait()
       ensure(hit.thread.name == "ann" and hit.report.slowest?.name == "bo", "bo is the slowest")
@@ -225,7 +212,7 @@ fn end_step_early(habit: Habit) {
   play(
     1,
     _ => busy_after("ann", (edit thread) => {
-      wait_for(:first)
+      wait_for(Cue.first)
       for _ in 0..1000 {
         thread.blocking(() => {})
       }
@@ -234,7 +221,7 @@ fn end_step_early(habit: Habit) {
       thread.breakpoint()
     }),
     (edit debugger) => {
-      Cues.give(:first)
+      Cues.give(Cue.first)
       ann = debugger.wait().thread.id
       ensure_step(edit debugger, "ann", 10, (10, :last_poll, 10))
       match habit {
@@ -259,9 +246,9 @@ fn end_step_early(habit: Habit) {
 
 // Makes full stops and actions back to back until the second cue.
 fn pester() {
-  wait_for(:first)
+  wait_for(Cue.first)
   var (actions, longest) = (0, 0s)
-  while not Cues.has(:second) {
+  while not is_given(Cue.second) {
     report = Outside<Machine>.stop_all(stopped => {
       ensure(stopped.all(thread => thread.state.counter >= 0), "no thread runs in a full stop")
       ensure(stopped.all(thread => thread.state.actions == actions), "each action happens once")
@@ -288,9 +275,9 @@ fn step_among_requests() {
       pass(20ms)
       ensure_step(edit debugger, "ann", 3, (3, :last_poll, 10))
 
-      Cues.give(:first)
+      Cues.give(Cue.first)
       ensure_step(edit debugger, "ann", 10_000_000, (10_000_000, :last_poll, 10_000_010))
-      Cues.give(:second)
+      Cues.give(Cue.second)
 
       Outside<Machine>.suspend(ann, () => {
         ensure(debugger.resume() == :resumed, "it resumes")
@@ -306,7 +293,7 @@ fn step_among_requests() {
 fn give_up_on_slow() {
   play(
     2,
-    core => if core == 0 { busy("ann") } else { busy_after("slow", _ => wait_for(:first)) },
+    core => if core == 0 { busy("ann") } else { busy_after("slow", _ => wait_for(Cue.first)) },
     (edit debugger) => {
       _ = (id_of<Machine>("ann"), id_of<Machine>("slow"))
       ensure(names_given_up(() => debugger.hold(leeway)) == ["slow"], "the hold names slow")
@@ -318,7 +305,7 @@ fn give_up_on_slow() {
       ensure_refused(edit debugger, "ann")
       before = counter_of("ann")
       pass(10ms)
-      Cues.give(:first)
+      Cues.give(Cue.first)
 
       hit = debugger.wait()
       ensure(hit.thread.name == "ann" and hit.report.slowest?.name == "slow", "slow is the slowest")
@@ -333,8 +320,8 @@ fn step_stalled_neighbor() {
     _ => _ = tasks.all(
       () => busy("neighbor"),
       () => busy_after("caller", (edit thread) => thread.blocking(() => {
-        wait_for(:first)
-        Cues.give(:second)
+        wait_for(Cue.first)
+        Cues.give(Cue.second)
         Timer.block_core(long_call)
       })),
     ),
@@ -342,8 +329,8 @@ fn step_stalled_neighbor() {
       _ = id_of<Machine>("caller")
       ensure_runs(["neighbor"])
       _ = debugger.hold()
-      Cues.give(:first)
-      wait_for(:second)
+      Cues.give(Cue.first)
+      wait_for(Cue.second)
       ensure(debugger.resume() == :resumed, "it resumes")
       pass(10ms)
       ensure(at_once(() => debugger.hold()).slowest is none, "there's no slowest thread")
@@ -428,11 +415,11 @@ fn hit_over_and_over(crowd: Int, rounds: Int) {
     0 => _ = tasks.all(() => busy("ann"), () => busy("neighbor"))
     1 => busy("bo")
     2 => tasks.each_index(crowd, _ => busy_after("cy", (edit thread) => {
-      _ = thread.blocking(() => all_born.wait_until(() => Cues.has(:first)))
+      _ = thread.blocking(() => all_born.wait_until(() => is_given(Cue.first)))
     }))
     else => {
       wait_for_threads<Machine>(crowd + 3)
-      Cues.give(:first)
+      Cues.give(Cue.first)
       all_born.wake_all()
       debug_hot_breakpoint(crowd, rounds)
       end_all()
@@ -451,7 +438,7 @@ type Scene =
   | hot_breakpoint(crowd: Int, rounds: Int)
 
 fn Scene.play(self) {
-  with Cues = Given {} {
+  with Cues = CueBoard<Cue>.new() {
     match self {
       :returns_and_births => hold_returns_and_births()
       :breakpoint(shares_core, cost) => step_from_breakpoint(shares_core, cost)

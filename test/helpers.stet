@@ -26,3 +26,38 @@ pub fn id_of<S: State>(name: Str) -> ThreadId {
 pub fn wait_for_threads<S: State>(count: Int) {
   while safepoints.threads<S>().size < count { pass(1ms) }
 }
+
+// A cue is given by one core, for others that wait for it. Each script has its own type of them.
+pub port Cues<Cue: Key + Copy> {
+  give(cue: Cue)
+  time_of(cue: Cue) readonly -> MonotonicTime?
+}
+
+pub locked type CueBoard<Cue: Key + Copy + Owned> { times: Map<Cue, MonotonicTime> = Map() }
+
+pub fn CueBoard.new() -> CueBoard<Cue> { CueBoard {} }
+
+pub CueBoard<Cue> is Cues<Cue> {
+  fn give(edit self, cue: Cue) { @times[cue] = Clock.monotonic() }
+
+  fn time_of(self, cue: Cue) -> MonotonicTime? { @times.get(cue) }
+}
+
+pub fn is_given<Cue: Key + Copy + Owned>(cue: Cue) -> Bool { Cues.time_of(cue) is not none }
+
+pub fn wait_for<Cue: Key + Copy + Owned>(cue: Cue) { _ = when_given(cue) }
+
+// Waits for the cue, and returns its time.
+pub fn when_given<Cue: Key + Copy + Owned>(cue: Cue) -> MonotonicTime {
+  loop {
+    if Cues.time_of(cue) is some(time) { return time }
+    pass(1ms)
+  }
+}
+
+// A script makes a port from this, for what its tasks count.
+pub data Counter { count: Int = 0 }
+
+pub fn Counter.add(edit self) { @count += 1 }
+
+pub fn Counter.total(self) -> Int { @count }

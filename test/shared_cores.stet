@@ -7,7 +7,9 @@ import safepoints {
   Thread,
 }
 import tasks
-import ./helpers { ensure, id_of, pass, wait_for_threads }
+import ./helpers {
+  Counter, CueBoard, Cues, ensure, id_of, is_given, pass, wait_for, wait_for_threads, when_given,
+}
 
 // "At once" allows for this much delay, which is well short of a call.
 const leeway = 300ms
@@ -21,35 +23,16 @@ Machine is State {
   fn perform(edit self, amount: Int) -> () { @counter += amount }
 }
 
-type Event = is_held | call_began | all_born | is_over
+type Cue = neighbor_stopped | call_began | all_born | all_over
 
-locked port Board = Notes { note, time_of, count_stop, stops }
-
-type Notes { times: Map<Event, MonotonicTime> = Map(), stop_count: Int = 0 }
-
-fn Notes.note(edit self, event: Event, time: MonotonicTime) { @times[event] = time }
-
-fn Notes.time_of(self, event: Event) -> MonotonicTime? { @times.get(event) }
-
-fn Notes.count_stop(edit self) { @stop_count += 1 }
-
-fn Notes.stops(self) -> Int { @stop_count }
-
-fn note(event: Event) { Board.note(event, Clock.monotonic()) }
-
-fn wait_for(event: Event) -> MonotonicTime {
-  loop {
-    if Board.time_of(event) is some(time) { return time }
-    pass(1ms)
-  }
-}
+locked port Stops = Counter { add, total }
 
 // Waits until the clock says `time`, where the call began at 100 ms.
 fn wait_until(time: Duration) {
-  _ = tasks.sleep(wait_for(:call_began) + time - 100ms - Clock.monotonic())
+  _ = tasks.sleep(when_given(Cue.call_began) + time - 100ms - Clock.monotonic())
 }
 
-fn now() -> Duration { Clock.monotonic() - wait_for(:call_began) + 100ms }
+fn now() -> Duration { Clock.monotonic() - when_given(Cue.call_began) + 100ms }
 
 // Each of these is played beside one long call, with the counters that the threads find afterward.
 table Case          | callers_counter: Int | neighbors_counter: Int {
@@ -69,8 +52,8 @@ fn Case.begins_with_pause(self) -> Bool { self is :birth_in_pause | :return_in_p
 fn run_caller(case: Case) {
   safepoints.run_thread("caller", Machine {}, (edit thread) => {
     thread.blocking(() => {
-      _ = tasks.sleep(wait_for(:is_held) + 100ms - Clock.monotonic())
-      note(:call_began)
+      _ = tasks.sleep(when_given(Cue.neighbor_stopped) + 100ms - Clock.monotonic())
+      Cues.give(Cue.call_began)
       Timer.block_core(long_call)
     })
 
@@ -81,15 +64,17 @@ fn run_caller(case: Case) {
 
 fn run_neighbor(case: Case) {
   if case == :birth_in_pause {
-    _ = tasks.sleep(wait_for(:is_held) + 50ms - Clock.monotonic())
+    _ = tasks.sleep(when_given(Cue.neighbor_stopped) + 50ms - Clock.monotonic())
   }
 
   safepoints.run_thread("neighbor", Machine {}, (edit thread) => {
     if case == :return_in_pause {
-      _ = thread.blocking(() => tasks.sleep(wait_for(:is_held) + 50ms - Clock.monotonic()))
+      _ = thread.blocking(
+        () => tasks.sleep(when_given(Cue.neighbor_stopped) + 50ms - Clock.monotonic())
+      )
     }
 
-    while Board.time_of(:call_began) is none { thread.poll() }
+    while not is_given(Cue.call_began) { thread.poll() }
     ensure(case != :suspension or now() >= 2210ms, "the neighbor stays suspended")
     thread.poll()
     ensure(thread.state.counter == case.neighbors_counter, "the neighbor finds each edit")
@@ -101,30 +86,30 @@ fn run_slow(case: Case) {
   if case is :slow | :slow_and_timeout {
     wait_until(150ms)
     safepoints.run_thread("slow", Machine {}, (edit thread) => {
-      if case == :slow { wait_until(650ms) } else { _ = wait_for(:is_over) }
+      if case == :slow { wait_until(650ms) } else { wait_for(Cue.all_over) }
       thread.poll()
     })
   } else if case.begins_with_pause() {
     safepoints.run_thread("slow", Machine {}, (edit thread) => {
       wait_until(200ms)
-      while Board.time_of(:is_over) is none { thread.poll() }
+      while not is_given(Cue.all_over) { thread.poll() }
     })
   }
 }
 
-// Holds the neighbor until 200 ms.
-fn hold_neighbor(case: Case) {
+// Keeps the neighbor stopped until 200 ms.
+fn keep_neighbor(case: Case) {
   _ = id_of<Machine>("caller")
   if not case.begins_with_pause() {
     return Outside<Machine>.suspend(id_of<Machine>("neighbor"), () => {
-      note(:is_held)
+      Cues.give(Cue.neighbor_stopped)
       wait_until(200ms)
     })
   }
 
   _ = id_of<Machine>("slow")
   if case == :return_in_pause { _ = id_of<Machine>("neighbor") }
-  note(:is_held)
+  Cues.give(Cue.neighbor_stopped)
   _ = Outside<Machine>.stop_all(_ => {})
 }
 
@@ -139,7 +124,7 @@ fn stop(threads: Int, timeout: Duration = forever) -> Text? {
 }
 
 fn make_request(case: Case) {
-  hold_neighbor(case)
+  keep_neighbor(case)
   if case != :stop_straight_off { wait_until(210ms) }
   if case is :slow | :slow_and_timeout { _ = id_of<Machine>("slow") }
 
@@ -171,15 +156,15 @@ fn make_request(case: Case) {
   }
 
   ensure(due <= now() <= due + leeway, "the request ends at {due}, and not at {now()}")
-  note(:is_over)
+  Cues.give(Cue.all_over)
 }
 
 // One thread's call lasts for 50 ms, and then until two more stops have ended, so that a stop which
 // waited it out would be noticed on the slowest machine.
 fn block_through_stops() {
-  (start, stops) = (Clock.monotonic(), Board.stops())
+  (start, stops) = (Clock.monotonic(), Stops.total())
   Timer.block_core(50ms)
-  while Board.stops() < stops + 2 and Board.time_of(:is_over) is none {
+  while Stops.total() < stops + 2 and not is_given(Cue.all_over) {
     ensure(Clock.monotonic() - start < long_call, "no stop waits out a call")
     Timer.block_core(1ms)
   }
@@ -198,11 +183,11 @@ data Crowd {
 
 fn run_in_crowd(crowd: Crowd, makes_calls: Bool, all_born: tasks.Notify) {
   safepoints.run_thread("busy", Machine {}, (edit thread) => {
-    _ = thread.blocking(() => all_born.wait_until(() => Board.time_of(:all_born) is not none))
-    var last_step = wait_for(:all_born)
+    _ = thread.blocking(() => all_born.wait_until(() => is_given(Cue.all_born)))
+    var last_step = when_given(Cue.all_born)
     loop {
       ensure(Clock.monotonic() - last_step <= crowd.longest_gap, "no thread is starved")
-      if Board.time_of(:is_over) is not none { return }
+      if is_given(Cue.all_over) { return }
 
       last_step = Clock.monotonic()
       thread.poll()
@@ -213,7 +198,7 @@ fn run_in_crowd(crowd: Crowd, makes_calls: Bool, all_born: tasks.Notify) {
 
 fn stream_stops(crowd: Crowd, all_born: tasks.Notify) {
   wait_for_threads<Machine>(crowd.threads)
-  note(:all_born)
+  Cues.give(Cue.all_born)
   all_born.wake_all()
 
   var longest = 0s
@@ -221,19 +206,19 @@ fn stream_stops(crowd: Crowd, all_born: tasks.Notify) {
   while Clock.monotonic() < end {
     report = Outside<Machine>.stop_all(:alone, _ => Timer.block_core(crowd.work))
     longest = max(longest, report.time_to_stop)
-    Board.count_stop()
+    Stops.add()
     if crowd.rests { pass(1ms) }
   }
 
-  note(:is_over)
-  Console.print("  the longest wait of {Board.stops()} stops was {longest}")
+  Cues.give(Cue.all_over)
+  Console.print("  the longest wait of {Stops.total()} stops was {longest}")
 }
 
 type Scene = beside_call(Case) | crowded(Crowd)
 
 fn play(scene: Scene) {
   all_born = tasks.Notify.new()
-  with Board = Notes {} {
+  with Cues = CueBoard<Cue>.new(), Stops = Counter {} {
     match scene {
       :beside_call(case) => cores.each(3, core => match core {
         0 => make_request(case)

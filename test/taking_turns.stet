@@ -7,7 +7,7 @@ import safepoints {
   Thread, ThreadId,
 }
 import tasks
-import ./helpers { ensure, id_of, pass, wait_for_threads }
+import ./helpers { Counter, CueBoard, Cues, ensure, id_of, pass, wait_for, wait_for_threads }
 
 // A wait may be longer than it should by this much. A frozen core, a missed cancel or an action
 // that ignored its limit would take at least twice as long.
@@ -25,13 +25,7 @@ Machine is State {
 }
 
 // Counts the slow jobs that have kept one core.
-shared port Jobs = Count { add, total }
-
-type Count { jobs: Int = 0 }
-
-fn Count.add(edit self) { @jobs += 1 }
-
-fn Count.total(self) -> Int { @jobs }
+shared port Jobs = Counter { add, total }
 
 fn spin(time: Duration) {
   end = Clock.monotonic() + time
@@ -178,30 +172,23 @@ fn step_until_awake() {
   )
 }
 
-locked port Visit = Began { begin, has_begun }
-
-type Began { is_so: Bool = false }
-
-fn Began.begin(edit self) { @is_so = true }
-
-fn Began.has_begun(self) -> Bool { @is_so }
+type Cue = | visit_began
 
 fn stop_once_visited() {
-  while not Visit.has_begun() { pass(1ms) }
-
+  wait_for(Cue.visit_began)
   report = Outside<Machine>.stop_all((edit stopped) => { stopped[0].state.count = 1 })
   Console.print("  {report}")
   ensure(report.time_to_stop - report.time_for_requests <= leeway, "the visit has the blame")
 }
 
 fn stop_during_visit() {
-  with Visit = Began {} {
+  with Cues = CueBoard<Cue>.new() {
     cores.each(3, core => match core {
       0 => safepoints.run_thread("ann", Machine {}, (edit ann) => {
         while ann.state.count == 0 { ann.poll() }
       })
       1 => Outside<Machine>.visit(id_of<Machine>("ann"), _ => {
-        Visit.begin()
+        Cues.give(Cue.visit_began)
         Timer.block_core(2 * leeway)
       })
       else => stop_once_visited()
@@ -244,7 +231,7 @@ fn give_up_action(is_deadline: Bool, time: Duration) {
 }
 
 fn play_all() {
-  with Jobs = Count {} {
+  with Jobs = Counter {} {
     play_calls()
     play_streams()
   }
