@@ -71,8 +71,8 @@ locked port Witness = Record {
   exit,
   begin_stop,
   end_stop,
-  begin_hold,
-  end_hold,
+  single_out,
+  let_go,
   new_action,
   begin_action,
   begin_work,
@@ -107,8 +107,8 @@ type Breakpoint { session: Int?, is_reported: Bool = false }
 type Record {
   interpreting: Set<ThreadId> = Set(),
   living: Set<ThreadId> = Set(),
-  lost: Set<ThreadId?> = Set(),  // A thread that hadn't begun is also here as none.
-  held: List<ThreadId> = [],
+  lost: Set<ThreadId?> = Set(),      // A thread that hadn't begun is also here as none.
+  singled_out: List<ThreadId> = [],  // A thread is here once for each visit or suspension of it.
   is_stopped: Bool = false,
   working: Int = 0,  // How many actions and visits are under way.
   serials: Int = 0,
@@ -140,7 +140,7 @@ fn Record.is_lost(self, id: ThreadId?) -> Bool { @lost.has(id) }
 fn Record.enter(edit self, id: ThreadId) {
   if @lost.has(id) { panic("a thread ran after its state was lost") }
   if @is_stopped { panic("a thread ran during a full stop") }
-  if @held.has(id) { panic("a thread ran while it was suspended or visited") }
+  if @singled_out.has(id) { panic("a thread ran while it was suspended or visited") }
   if @is_still and not (@allowance is some(left) and left.id == id and left.polls < left.limit) {
     panic("a thread ran during a hold, or past its step's last poll")
   }
@@ -158,13 +158,13 @@ fn Record.begin_stop(edit self) {
 
 fn Record.end_stop(edit self) { @is_stopped = false }
 
-fn Record.begin_hold(edit self, id: ThreadId) {
+fn Record.single_out(edit self, id: ThreadId) {
   if @interpreting.has(id) { panic("a suspension or a visit began too soon") }
-  @held.push(id)
+  @singled_out.push(id)
 }
 
-fn Record.end_hold(edit self, id: ThreadId) {
-  _ = @held.remove(@held.find(id) else panic("not held"))
+fn Record.let_go(edit self, id: ThreadId) {
+  _ = @singled_out.remove(@singled_out.find(id) else panic("not singled out"))
 }
 
 fn Record.set_debugged(edit self, is_debugged: Bool) {
@@ -316,14 +316,15 @@ fn ask() {
   }
 }
 
-fn hold<E>(id: ThreadId, meanwhile: fn() fails E) {
-  Witness.begin_hold(id)
+// Has the witness check that a visited or suspended thread stays still during `meanwhile`.
+fn watch_one<E>(id: ThreadId, meanwhile: fn() fails E) {
+  Witness.single_out(id)
   meanwhile() catch e {
-    Witness.end_hold(id)
+    Witness.let_go(id)
     fail e
   }
 
-  Witness.end_hold(id)
+  Witness.let_go(id)
 }
 
 fn pick(number: u8) -> ThreadId {
@@ -338,14 +339,14 @@ fn make(request: Request) {
     :ask => ask()
     :visit(number) => {
       id = pick(number)
-      Outside<Machine>.visit(id, _ => hold(id, () => {
+      Outside<Machine>.visit(id, _ => watch_one(id, () => {
         Witness.begin_work()
         Witness.end_work()
       })) catch NotStopped.no_such_thread {}
     }
     :suspend(number) | :suspend_and_stop(number) | :suspend_and_linger(number) => {
       id = pick(number)
-      Outside<Machine>.suspend(id, () => hold(id, () => {
+      Outside<Machine>.suspend(id, () => watch_one(id, () => {
         if request is :suspend_and_linger(_) { _ = tasks.sleep(5s) }
         if request is not :suspend_and_stop(_) { ask() }
         if request is not :suspend(_) { stop(:shared) }

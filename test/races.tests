@@ -89,12 +89,12 @@ test "the rules hold while a canceled thread is evicted" (
   ann: Steps,
   bo: Steps,
   cy: Requests,
-  held: u8,
+  suspended: u8,
 ) {
   expect race_sleeper_in_lane([
     :canceled(ann),
     :thread(bo),
-    :outsider([:suspend_and_linger(held)]),
+    :outsider([:suspend_and_linger(suspended)]),
     :outsider(cy),
   ]) succeeds
 }
