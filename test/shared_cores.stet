@@ -23,7 +23,7 @@ Machine is State {
   fn perform(edit self, amount: Int) -> () { @counter += amount }
 }
 
-type Cue = neighbor_stopped | call_began | all_born | all_over
+type Cue = case_began | call_began | all_born | all_over
 
 locked port Stops = Counter { add, total }
 
@@ -52,7 +52,7 @@ fn Case.begins_with_pause(self) -> Bool { self is :birth_in_pause | :return_in_p
 fn run_caller(case: Case) {
   safepoints.run_thread("caller", Machine {}, (edit thread) => {
     thread.blocking(() => {
-      _ = tasks.sleep(when_given(Cue.neighbor_stopped) + 100ms - Clock.monotonic())
+      _ = tasks.sleep(when_given(Cue.case_began) + 100ms - Clock.monotonic())
       Cues.give(Cue.call_began)
       Timer.block_core(long_call)
     })
@@ -64,14 +64,12 @@ fn run_caller(case: Case) {
 
 fn run_neighbor(case: Case) {
   if case == :birth_in_pause {
-    _ = tasks.sleep(when_given(Cue.neighbor_stopped) + 50ms - Clock.monotonic())
+    _ = tasks.sleep(when_given(Cue.case_began) + 50ms - Clock.monotonic())
   }
 
   safepoints.run_thread("neighbor", Machine {}, (edit thread) => {
     if case == :return_in_pause {
-      _ = thread.blocking(
-        () => tasks.sleep(when_given(Cue.neighbor_stopped) + 50ms - Clock.monotonic())
-      )
+      _ = thread.blocking(() => tasks.sleep(when_given(Cue.case_began) + 50ms - Clock.monotonic()))
     }
 
     while not is_given(Cue.call_began) { thread.poll() }
@@ -102,14 +100,14 @@ fn keep_neighbor(case: Case) {
   _ = id_of<Machine>("caller")
   if not case.begins_with_pause() {
     return Outside<Machine>.suspend(id_of<Machine>("neighbor"), () => {
-      Cues.give(Cue.neighbor_stopped)
+      Cues.give(Cue.case_began)
       wait_until(200ms)
     })
   }
 
   _ = id_of<Machine>("slow")
   if case == :return_in_pause { _ = id_of<Machine>("neighbor") }
-  Cues.give(Cue.neighbor_stopped)
+  Cues.give(Cue.case_began)
   _ = Outside<Machine>.stop_all(_ => {})
 }
 
