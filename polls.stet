@@ -24,8 +24,15 @@ pub inline fn Thread.poll(edit self, cost: u32 = 1) fails Interrupted
 fn Thread.finish_poll(edit self) {
   if @is_evicted { fail Interrupted.evicted }
   if @countdown.is_in_stretch { return @countdown.renew_credit() }
-  if @countdown.is_stepped { @count_toward_step() }
-  if @countdown.has_run_out() { @check_in() }
+
+  // Outside a step, the countdown has run out. A second test of that there would cost the
+  // interpreter's own loop a register, and bench/busy.stet a tenth of its speed.
+  if @countdown.is_stepped {
+    @count_toward_step()
+    if not @countdown.has_run_out() { return }
+  }
+
+  @check_in()
 }
 
 // Does what requests are waiting for, and gives up the core if that's due.
