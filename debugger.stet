@@ -32,7 +32,7 @@ unique type Debugging { key: tasks.Notify } cleanup Departures.detach_debugger(k
 // request through `Outside`. However that ends, any hold ends and unreported hits are dropped.
 pub fn Outside.debug<S: State, R: Owned, E>(session: fn(edit Debugger<S>) -> R fails E) -> R
     fails AlreadyDebugged | E uses Departures, Safepoints, tasks {
-  // It doesn't offer its core first, or the threads there could pass their breakpoints.
+  // It doesn't yield its core first, or the threads there could pass their breakpoints.
   check_providers<S>()
   key = tasks.Notify.new()
   _debugging = Debugging { key }

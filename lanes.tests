@@ -7,7 +7,7 @@ fn lane_of(wake_key: tasks.Notify) -> Lane<Text> {
   lane
 }
 
-test "a lane is only open to its tenant, whatever lease another thread has" {
+test "a lane is only open to its occupant, whatever lease another thread has" {
   var lane = if each(false, true) { lane_of(ann) } else { Lane<Text>.new() }
   expect not lane.is_open(64, bo) and lane.park(64, bo, "b") == "b" and lane.close(64) is none
 }

@@ -4,7 +4,7 @@
 // and never wake anyone or change whose turn it is.
 part of safepoints
 
-// How a pause went, or the stop for a debugger's hold. The last three are parts of `time_to_stop`,
+// How a pause went, or the stop for a debugger's hold. Each `time_for_` is part of `time_to_stop`,
 // and the rest of that is the slowest thread's.
 pub data Report {
   pause: Size,     // Pauses and holds are numbered together, from 1.
