@@ -45,7 +45,11 @@ pub locked type Coordinator<S: State> {
   }
 
   // A full stop stays in force, and keeps its order of turns, until one of its requests ends.
-  claim every method except [end_stop, withdraw_stop, begin_next_pause] { @keeps_stop_of(old self) }
+  claim every method except [end_stop, withdraw_stop, begin_next_pause] {
+    if (old @schedule).is_stopped() {
+      @schedule.is_stopped() and @stops.admitted == (old @stops).admitted
+    }
+  }
 
   // A running thread is the holder until its own state is put back, or it ends, or it's passed over
   // before it has collected that.
@@ -119,7 +123,9 @@ pub locked type Coordinator<S: State> {
 
   // Only the debugger ends a hold, or lets a thread that it has stopped move again.
   claim every method except [resume, detach_debugger, end_hold, begin_step, begin_hold] {
-    @keeps_hold_of(old @hold)
+    if (old @hold).is_on {
+      @hold.is_on and every id: ThreadId { (old @hold).moving.has(id) or not @hold.moving.has(id) }
+    }
   }
 
   // A thread whose hit is unreported is held.
@@ -145,12 +151,6 @@ pub locked type Coordinator<S: State> {
   claim every method except [begin_step, count_poll, end_step, detach_debugger] {
     @step?.reached == (old @step)?.reached and @step?.wanted == (old @step)?.wanted
   }
-
-spec fn Coordinator.keeps_stop_of(self, before: Coordinator<S>) -> Bool {
-  if before.schedule.is_stopped() {
-    @schedule.is_stopped() and @stops.admitted == before.stops.admitted
-  }
-}
 
 // Whether each thread that's left still has its lease.
 spec fn Coordinator.keeps_leases_of(self, before: Coordinator<S>) -> Bool {

@@ -21,12 +21,6 @@ spec fn Coordinator.is_hold_kept(self) -> Bool {
   every id: ThreadId { @may_move(id) or @schedule.is_halted(id, @key) }
 }
 
-spec fn Coordinator.keeps_hold_of(self, before: Hold) -> Bool {
-  if before.is_on {
-    @hold.is_on and every id: ThreadId { before.moving.has(id) or not @hold.moving.has(id) }
-  }
-}
-
 spec fn Coordinator.are_hits_held(self) -> Bool {
   every id in @hits { not @may_move(id) }
 }
