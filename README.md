@@ -1,22 +1,26 @@
 # safepoints
 
-A coordinator that brings interpreter threads to safe stopping places, singly or all together, without waiting for those that are blocked in outside calls. Use it to inspect stacks, replace code or write a debugger for a language of your own.
+This package is for someone who is adding threads to an interpreter. It lets you pause those threads at safe places, so that you can inspect their stacks, replace their code or write a debugger. You can stop one thread or all of them, and you don't have to wait for a thread that's blocked in an outside call, such as a read from the network.
 
-A thread owns its interpreter state while it runs, and leaves it with the coordinator whenever it stops or blocks. Requesters borrow it from there, so they can't touch a state that's in use.
+## A first program
+Add the package with `stet add PATH lang/safepoints`, and put `may use Clock, tasks` below its entry in package.stet.
 
-## Using it
-Add it with `stet add PATH lang/safepoints`, and put `may use Clock, tasks` below its entry in package.stet.
+This program runs two interpreter threads. One is busy, and the other spends its time asleep in a call. A supervisor stops them both, and changes their states so that they end.
 
 ```stet
 import cores
 import lang/safepoints { Departures, Outside, Safepoints, State, StripedCoordinator }
 import tasks
 
+// This is what one thread of the interpreter keeps. A real one would have a stack.
 data Machine { steps: Int = 0, is_halted: Bool = false }
 type Question = count_steps
 
 Machine is State {
+  // This stands in for a thread's state while the coordinator has that.
   fn empty() -> Machine { Machine {} }
+
+  // This is what each thread does for `ask_all`.
   fn perform(edit self, _question: Question) -> Int { @steps }
 }
 
@@ -25,22 +29,24 @@ fn interpret(name: Str, naps: Bool) {
     while not thread.state.is_halted {
       thread.state.steps += 1
       if naps { _ = thread.blocking(() => tasks.sleep(1s)) }
-      thread.poll()
+      thread.poll()  // The thread may be stopped here.
     }
   })
 }
 
 fn supervise() {
+  // Wait until both threads have been born.
   while tasks.sleep(10ms) is :woke and safepoints.threads<Machine>().size < 2 {}
+
   for reply in Outside<Machine>.ask_all(:count_steps) {
-    Console.print("{reply.thread.name} has taken {reply.answer} steps")
+    Console.print("{reply.thread.name} is on step {reply.answer}")
   }
 
   report = Outside<Machine>.stop_all((edit stopped) => {
     for edit thread in stopped { thread.state.is_halted = true }
   })
 
-  Console.print("{report}")  // Such as "pause 1 waited 0.04ms for runner"
+  Console.print("{report}")
 }
 
 fn main() {
@@ -54,41 +60,67 @@ fn main() {
 }
 ```
 
-Use a `StripedCoordinator` if your state and its answers can be copied, though it makes no extra copies. A `Coordinator` takes any state, such as one that holds a file. It's only slower when several cores make quick blocking calls at once, since those then share a lock.
+It prints something like this, and ends a second later, when the napper wakes. Neither request waited for the napper's call.
 
-demo/main.stet is a debugger for a tiny language, which samples stacks, stops at a breakpoint, steps and replaces code: `stet build demo/main.stet -o tmp/demo && tmp/demo`.
+```text
+napper is on step 1
+runner is on step 5636096
+pause 1 waited 0.024ms for runner
+```
+
+demo/main.stet is a larger example. It's a debugger for a tiny language, which samples stacks, stops at a breakpoint, steps and replaces code. Run it with `stet build demo/main.stet -o tmp/demo && tmp/demo`.
+
+## How to use it
+One *coordinator* keeps track of all of the threads. A thread owns its interpreter state while it runs, and leaves it with the coordinator whenever it stops or blocks. A task that wants to see or change a state is a *requester*. It borrows the state from the coordinator, so it can't touch one that's in use.
+
+Provide the coordinator around all of your threads and requesters, as `main` does above. Use a `StripedCoordinator` if your state and its answers are of types that can be copied, though it makes no extra copies. A `Coordinator` takes any state, such as one that holds a file. It's only slower when several cores make quick blocking calls at once, since those then share a lock.
+
+### Threads
+A thread marks each safe place with a *poll*. Put one in every loop and every call of your language, or after every instruction. Nearly every poll only counts down. When the count runs out, the poll is a *check-in*, which asks the coordinator whether anyone is waiting, and stops the thread if it has to.
+
+The *pause target* is how long a thread should take to stop. It's 1 ms unless you set it, as in `new(Options { pause_target: 5ms })`. Each thread tunes its count so that it checks in four times per target, or more often if its polls are very fast.
 
 | A thread calls | To |
 |-|-|
 | `run_thread(name, state, interpret)` | Be an interpreter thread for the length of `interpret`. It can have a core to itself, or be one task of many. |
-| `thread.poll()` | Mark a safe place. `poll(cost: n)` counts as n polls, for a slow step. |
-| `thread.blocking(call)` | Make a call that may block. Afterward it waits until it may run. |
-| `thread.unbroken(update)` | Run an update of several steps without being stopped in the middle. Its end is a poll. |
+| `thread.poll()` | Mark a safe place. Before a slow step, `poll(cost: n)` counts as n polls. |
+| `thread.blocking(call)` | Make a call that may block. Meanwhile the thread is a *sleeper*, and no request waits for it. Afterward it waits until it may run. |
+| `thread.unbroken(update)` | Run an update of several steps without being stopped in the middle. |
 | `thread.breakpoint()` | Mark a safe place that isn't a poll, and stop there if a debugger is attached. |
 
-| A requester calls | To |
-|-|-|
-| `stop_all(work)` | Stop everyone, and see or change all of their states. Requests that wait together take turns in one pause, unless they pass `:alone`. It returns a `Report`, which names the slowest thread. |
-| `ask_all(action)` | Have each thread `perform` an action once, with no pause. The requester does it for those that are blocked or stopped. |
-| `visit(id, work)` | Stop one thread, and see or change its state. |
-| `suspend(id, meanwhile)` | Keep one thread stopped while `meanwhile` waits, or makes other requests. |
-| `debug(session)` | Be the debugger for the length of `session`, which may wait. Only `Outside` has this. |
+### Requests
+There are four kinds of *request*.
 
-- **Interpreter code makes requests through its thread,** as in `thread.stop_all(…)`. Any other task uses `Outside<Machine>`. Interpreter code that used `Outside` would wait for itself.
-- **`work` and `perform` can't wait,** and the compiler enforces that. So they can't deadlock by making another request.
-- **To limit a request's wait,** pass it a `timeout`. A full stop that's given up names the threads that hadn't stopped. An action is given up within a millisecond of its timeout or a cancel, plus the one `perform` that the requester is then doing, and names the threads that will never do it. To hear of a cancel, a requester that's answering for sleepers gives its core's other tasks a turn every half millisecond, so it's slower on a busy core.
-- **A timeout doesn't limit how long threads are stopped.** A pause lasts while any full stop is waiting in it. So if full stops overlap, as two requesters' retries can, the threads that have stopped stay stopped until the slowest does, however short each timeout is.
-- **Put other time limits inside `thread.blocking`.** One that's around any of a thread's calls counts as a cancel, and a canceled thread that's held for 5 s more loses its state.
-- **Threads that share a core may make calls that block it,** as foreign calls and most calls on files do. A thread that's told that it may go on, and hasn't within half the pause target, is *stalled*. Requests treat it as blocked, and it loses nothing.
-- **A thread gives its core's other tasks a turn every millisecond,** and looks for a cancel then. Time in calls counts, even if they wait. Once a call has used the millisecond up, the others get a turn as it returns, and the next poll fails if the thread is canceled. After a run of quick calls, that may come up to 16 calls late.
-- **A requester gives them a turn every millisecond or so too,** between its requests or steps, and never with a state in hand. So a request may first wait for its core. A request that takes longer delays the turn, and if that one had to wait, so can the next.
-- **A requester whose own core is blocked can't go on,** and other requests may wait behind it.
-- **Only the innermost coordinator can be used.** Under the `with` of another, starting a thread or making a request panics. If that's for the same type of state, an outer thread also panics at its next call, breakpoint or check-in, before that coordinator gets its state. A poll that only counts down doesn't notice. For two languages that run at once, make one state with a case for each.
-- **Have a thread load shared code inside `run_thread`.** What it copied earlier may have missed a replacement.
-- **Inside `tasks.isolated` or a worker,** Stet copies a state each time that it changes hands, which is about once a millisecond even with no requests. Keep its large parts in a `Frozen` there. The same goes for the states that a requester there borrows, which count against its memory limit.
+| Request | Call | What it does |
+|-|-|-|
+| A full stop | `stop_all(work)` | It stops every thread, and lets `work` see or change all of their states. It returns a `Report`, which names the thread that was slowest to stop. |
+| An action | `ask_all(action)` | It has each thread `perform` the action once, and no thread waits for the others. The requester does it for those that are blocked or stopped. |
+| A visit | `visit(id, work)` | It stops one thread, and lets `work` see or change its state. |
+| A suspension | `suspend(id, meanwhile)` | It keeps one thread stopped while `meanwhile` waits, or makes other requests. |
+
+Full stops that wait at the same time take turns in one *pause*, unless they pass `:alone`.
+
+To limit how long a request waits, pass it a `timeout`. A full stop that's given up names the threads that hadn't stopped. An action that's given up names the threads that will never do it.
+
+### When a thread has to end
+A thread's polls and calls can fail with `Interrupted`, in two ways. Let either failure end the thread.
+
+- `:canceled` means that its task was canceled, or is past its deadline. The thread still has its state.
+- `:evicted` means that it couldn't get its state back. An *evicted* thread no longer belongs to the coordinator, and must run no more interpreter code.
+
+A thread is evicted if it has been canceled and is still kept stopped 5 s later, or if a requester panics while it has the thread's state. The other threads go on. If a requester's `work` only fails, the states go back with its edits, and nobody is evicted.
+
+### Four rules to follow
+1. **Interpreter code makes requests through its thread,** as in `thread.stop_all(…)`. Any other task uses `Outside<Machine>`. Interpreter code that used `Outside` would wait for itself.
+2. **`work` and `perform` can't wait,** and the compiler enforces that. So they can't deadlock by making another request. Keep them short, since threads are waiting for them.
+3. **Put a call's time limit inside `thread.blocking`.** A limit that's around any of a thread's calls counts as a cancel of the thread, and so can get it evicted. A request's own `timeout` doesn't.
+4. **Have a thread load shared code inside `run_thread`.** What it copied earlier may have missed a replacement.
+
+### What you can rely on
+No thread runs interpreter code during a full stop, even one that was just born or is returning from a call. Each action happens exactly once for each thread, unless it's given up. The coordinator's side of those two rules is proved, and that threads and requesters use it correctly is tested. That requesters never deadlock, that no thread is starved and that threads stop within the target are only tested. [What's proved and what's tested](#whats-proved-and-whats-tested) has the whole list, and [Limits](#limits) has the exceptions.
 
 ## Updates that take several steps
-If an update uses helpers that poll, a requester could find it half done. Run it as an *unbroken stretch*, which returns its function's result or passes on its failure.
+If an update uses helpers that poll, a requester could find it half done. Run it as an unbroken *stretch*, which returns its function's result or passes on its failure.
 
 ```stet
 thread.unbroken((edit inner) => {
@@ -97,16 +129,16 @@ thread.unbroken((edit inner) => {
 })
 ```
 
-- **Until it ends, the thread isn't stopped,** and nobody else sees or changes its state. A poll inside never stops it, does an action, yields the core or fails for a cancel. A breakpoint there does nothing.
-- **Stretches may nest,** and only the outermost counts.
-- **The end of the outermost is a poll,** and whatever would have happened at a poll inside happens there. A step counts that poll, and none inside. If it fails for a cancel, the function has run to its end, and only its result is lost.
-- **A failure that leaves the outermost ends it with no poll,** and later polls work as usual. Its edits stay, so put things right inside the stretch before you fail. A thread whose stretches all fail has to poll between them, or it's never stopped.
-- **`thread.blocking` and the thread's requests panic inside a stretch,** before they do anything. They would have to give up the state half done, or else make requests wait out the call, or for themselves. Make them before or after it.
-- **Requests and holds wait for a stretch** as for any running thread, with the same timeouts and reports. So a long one may make a pause miss its target. It also keeps its core from the other tasks, and a canceled thread's 5 s go on running.
-- **In a long stretch, keep polling at the thread's earlier pace,** or poll with a `cost` that covers the time, since that's how the thread knows that time has passed. One poll with a cost of `max_countdown`, which is 16,384 by default, is always enough. Then a thread that runs stretches back to back stops within the pause target, plus the rest of the stretch that it's then in. Otherwise, if long stretches follow quick polls, a pause or a cancel can wait for up to `max_countdown` of their polls.
+Until the stretch ends, the thread isn't stopped, and nobody else sees or changes its state. A poll inside never stops the thread, does an action, lets the core's other tasks run or fails for a cancel. A breakpoint there does nothing. Stretches may nest, and only the outermost counts.
+
+The end of the outermost stretch is a poll, and whatever would have happened at a poll inside happens there. If it fails for a cancel, the function has run to its end, and only its result is lost.
+
+If a failure leaves the outermost stretch, that ends with no poll, and later polls work as usual. Its edits stay, so put things right inside the stretch before you fail.
+
+**`thread.blocking` and the thread's requests panic inside a stretch,** before they do anything, and the compiler doesn't warn of that. They would have to give up the state half done, or else make requests wait out the call, or for themselves. Make them before or after it.
 
 ## Debugging
-A debugger *holds* the program: every thread stops, as for a full stop, but stays stopped for as long as the user thinks. That includes threads that are born or return from calls meanwhile.
+A task becomes the debugger for the length of `Outside<Machine>.debug(session)`, and `session` may wait. A debugger *holds* the program: every thread stops, as for a full stop, but stays stopped for as long as the user thinks. That includes threads that are born or return from calls meanwhile.
 
 ```stet
 Outside<Machine>.debug((edit debugger) => {
@@ -128,30 +160,64 @@ Outside<Machine>.debug((edit debugger) => {
 | `step(id, n)` | Let one thread run to its nth next poll, whatever the polls cost. A whole stretch is one poll. It returns how many were reached, and why it ended: `:last_poll`, or early with `:breakpoint`, `:suspended`, `:in_call` or `:thread_ended`. It's refused unless there's a hold and every thread has stopped. |
 | `resume()` | End any hold. If a hit is unreported, nothing moves, and it returns `:hit_unreported`. |
 
-- **There's one debugger at a time,** and a second fails with `AlreadyDebugged`. However `session` ends, even by a cancel or a panic, any hold ends and unreported hits are dropped.
-- **Other requests work as usual during a hold or a step.** Read stacks by `ask_all`, set a variable by `visit`, and replace code by `stop_all`. A suspension outlasts a resume, and a hold outlasts a suspension.
-- **Each hit is reported once,** by a wait, or by a step that ends with `:breakpoint`.
-- **`hold`, `wait` and `step` take a `timeout`,** and fail with `DebugCanceled`, which names the threads that they were waiting to stop. A hold that's given up is undone, but an earlier hold or a hit's stays. A step that's given up stops its thread by the next poll.
-- **A debugger does one thing at a time.** To let the user interrupt a wait or a step, cancel it, as with `tasks.cancel_when`, and then call `hold`.
-- **A canceled thread is still evicted** after 5 s in a hold, and its hit is dropped. The hold stays until a resume, so if threads can be evicted, give `wait` a timeout, and resume after it.
+Other requests work as usual during a hold or a step. So read stacks by `ask_all`, set a variable by `visit`, and replace code by `stop_all`. A suspension outlasts a resume, and a hold outlasts a suspension.
+
+Each hit is reported once, by a wait, or by a step that ends with `:breakpoint`. However `session` ends, even by a cancel or a panic, any hold ends and unreported hits are dropped.
+
+`hold`, `wait` and `step` take a `timeout`. If that runs out they fail with `DebugCanceled`, which names the threads that they were waiting to stop. A hold that's given up is undone, but an earlier hold or a hit's stays. A step that's given up stops its thread by the next poll.
+
+There's one debugger at a time, and a second fails with `AlreadyDebugged`. It also does one thing at a time. To let the user interrupt a wait or a step, cancel it, as with `tasks.cancel_when`, and then call `hold`.
+
+## Threads that share a core
+Threads may share a core, and may even make calls that block it, as foreign calls and most calls on files do. A thread that's told that it may go on, and hasn't within half the pause target, is *stalled*. Requests treat it as blocked, and it loses nothing.
+
+A thread gives its core's other tasks a turn at its first check-in after each millisecond, and looks for a cancel then. Time in calls counts, even if they wait. Once a call has used the millisecond up, the others get a turn as it returns, and the next poll fails if the thread is canceled.
+
+A requester gives them a turn every millisecond or so too, between its requests or steps, and never with a state in hand. So a request may first wait for its core.
+
+## Reading a report
+A report's `time_to_stop` is how long the threads took to stop, and `missed_target` says whether that was over the pause target. Its `slowest` is the thread that ran longest in the pause, which is only charged with the time that it ran. The rest is divided among three totals, and the report's text needn't give them in the order that they came.
+
+- `time_for_requests` is the time when a visit or an action kept a thread, and no other thread was still running. That includes an action that a thread does itself.
+- `time_for_stalled` is the wait for stalled threads.
+- `time_for_other_threads` is the time when only threads other than the slowest ran. A thread that was kept goes on to its next check-in, so several may run at different times.
+
+## Limits
+
+### Pauses that take longer than the target
+- A thread whose polls suddenly slow down can miss the target each time that they do, by up to `max_countdown` slow polls. That option is 16,384 by default, so pass a `cost` or lower it. A thread that isn't given a CPU can miss the target too. The report says when either happens.
+- A full stop waits for an earlier action to be done for all of its sleepers, and the running threads are stopped meanwhile. With 10,000 sleepers and a `perform` of 0.2 ms, that's 2 s.
+- A timeout doesn't limit how long threads are stopped, since a pause lasts while any full stop is waiting in it. So if full stops overlap, as two requesters' retries can, the threads that have stopped stay stopped until the slowest does, however short each timeout is.
+
+### Long stretches
+- Requests and holds wait for a stretch as for any running thread, with the same timeouts and reports. So a long one may make a pause miss its target. It also keeps its core from the other tasks, and a canceled thread's 5 s go on running.
+- In a long stretch, keep polling at the thread's earlier pace, or poll with a `cost` that covers the time, since that's how the thread knows that time has passed. One poll with a cost of `max_countdown` is always enough. Then a thread that runs stretches back to back stops within the pause target, plus the rest of the stretch that it's then in. Otherwise, if long stretches follow quick polls, a pause or a cancel can wait for up to `max_countdown` of their polls.
+- A thread whose stretches all fail has to poll between them, or it's never stopped.
+
+### Timeouts and cancels
+- An action is given up within a millisecond of its timeout or a cancel, plus the one `perform` that the requester is then doing. Naming each skipped thread takes 50 to 100 ns, which comes on top of that if there are more than about 10,000.
+- After about 200 quick calls in a row within one millisecond, a thread may be up to 16 calls late in giving its core a turn, or noticing a cancel.
+- A canceled thread is evicted after 5 s in a debugger's hold too, and its hit is dropped. The hold stays until a resume. So if threads can be evicted, give `wait` a timeout, and resume after it.
+
+### Busy cores
+- A requester whose own core is blocked can't go on, and other requests may wait behind it.
+- A request that takes over a millisecond delays the turn that its requester gives the core. If that request had to wait, so can the next.
+- A requester that's answering for sleepers gives its core a turn every half millisecond, to hear of a cancel. So it's slower on a busy core.
+- A thread's call that waits counts toward its millisecond, so on a busy core the thread queues once more after such a call.
+- A thread that keeps stalling is favored until it has run, so that a stream of requests can't starve it. Each request in the stream may then wait for it afresh, usually for half the target, and at least 0.5 ms. After slow visits, actions or suspensions, the wait can grow to twice as long as those kept it, and it's also longer after a pause that woke thousands.
+
+### Thousands at once
+- Tens of thousands of hits at once are slow, since the time grows with the square of their number. With a debugger that resumes after each, 3,000 took about 0.05 s, and 30,000 took 3 s.
+- So are as many visits that wait for one thread. 40,000 took about 4 s.
+- Actions slow down when thousands wait at once. Among 200, each takes about 0.25 µs for each target, and among 8,000 it takes 8.5 µs.
+- Unlike a full stop, a hold and a resume each go through all of the threads, and other requests wait for that. It takes about 10 ms for 300,000.
+- Threads on a very crowded core advance slowly under a stream of requests or hits, since those don't wait for them all. Under back-to-back full stops, each of 2,000 threads on one core took a step every 100 ms or so, but of 300,000, some took none in 3 s. Under a breakpoint that was hit over and over, each of 25,000 took a step in every second, but it took 7 s for all of 100,000 to do so.
+
+### Nested coordinators and isolated tasks
+- Only the innermost coordinator can be used. Under the `with` of another, starting a thread or making a request panics. If that's for the same type of state, an outer thread also panics at its next call, breakpoint or check-in, before that coordinator gets its state or changes anything. A poll that only counts down doesn't notice, and nor does anything inside a stretch. For two languages that run at once, make one state with a case for each.
+- Inside `tasks.isolated` or a worker, Stet copies a state each time that it changes hands, which is about once a millisecond even with no requests. Keep its large parts in a `Frozen` there. The same goes for the states that a requester there borrows, which count against its memory limit.
 
 ## Speed
-`new(Options { pause_target: 1ms })` sets the target. A poll only counts down, and each thread tunes its count so that it checks in with the coordinator four times per target, or more often if its polls are very fast. A thread whose polls suddenly slow down can miss the target each time that they do, by up to `max_countdown` slow polls, so pass a `cost` or lower that option. So can one that isn't given a CPU. The report says when that happens.
-
-A report's `slowest` is the thread that ran longest in the pause, and it's only charged with that. While a visit or an action keeps a thread, even an action that it does itself, the time is `time_for_requests`, unless another thread is still running. A thread that was kept goes on to its next check-in, so several may run at different times. Then `time_for_other_threads` is the time when only the others ran. Each is a total, and the report's text needn't give them in the order that they came.
-
-A thread that keeps stalling is favored until it has run, so that a stream of requests can't starve it. Each request in the stream may then wait for it afresh, usually for half the target, and at least 0.5 ms. After slow visits, actions or suspensions, the wait can grow to twice as long as those held it, and it's also longer after a pause that woke thousands. A report gives its wait for stalled threads as `time_for_stalled`.
-
-Threads on a very crowded core advance slowly under a stream of requests or hits, since those don't wait for them all. Under back-to-back full stops, each of 2,000 threads on one core took a step every 100 ms or so, but of 300,000, some took none in 3 s. Under a breakpoint that was hit over and over, each of 25,000 took a step in every second, but it took 7 s for all of 100,000 to do so.
-
-A debugger that's attached and idle slows nothing down. A poll takes about 30 ns during a step, since the coordinator counts each one. Unlike a full stop, a hold and a resume each go through all of the threads, and other requests wait for that, which takes about 10 ms for 300,000. A breakpoint asks the coordinator whether there's a debugger, so declare one only where the user has set it.
-
-A thread whose blocking calls keep returning within 10 µs is given one of 64 *lanes*, where it parks its state without touching the rest of the bookkeeping. Requesters fetch it from there. Threads that find every lane taken go through the coordinator's main lock.
-
-Sharing its core costs a requester two readings of the clock for each request, or about 60 ns, and one for each sleeper that it answers for. Giving up an action takes 50 to 100 ns for each thread that it names, which comes on top of its millisecond if there are more than about 10,000. A thread's call that waits counts toward its millisecond too, so on a busy core the thread queues once more after such a call.
-
-Actions slow down when thousands wait at once. Among 200, each takes about 0.25 µs for each target, and among 8,000 it takes 8.5 µs.
-
 bench/main.stet measured these on four cores, with a target of 1 ms:
 
 | What | Time |
@@ -167,10 +233,16 @@ bench/main.stet measured these on four cores, with a target of 1 ms:
 
 bench/busy.stet is a busy interpreter, with three runners of a billion steps, 2,000 sleepers, 100,000 short threads and 300 requests a second. The runners' steps alone take about 2.2 s. The whole of it takes 2.5 s, or 3.3 s with a `Coordinator`, and peaks at 7.2 MB, of which about 4.4 MB is what any program with that many tasks takes.
 
+A thread whose blocking calls keep returning within 10 µs is given one of 64 *lanes*, where it parks its state without touching the rest of the bookkeeping. Requesters fetch it from there. Threads that find every lane taken go through the coordinator's main lock.
+
+A debugger that's attached and idle slows nothing down. A poll takes about 30 ns during a step, since the coordinator counts each one. A breakpoint asks the coordinator whether there's a debugger, so declare one only where the user has set it.
+
+Sharing its core costs a requester two readings of the clock for each request, or about 60 ns, and one for each sleeper that it answers for.
+
 ## What's proved and what's tested
 The coordinator does its bookkeeping in short operations, each under one lock. Most of the proofs are about those, and hold in whatever order they come. That threads and requesters call the right ones, and that every wait ends, is mostly only tested.
 
-A thread *counts as running* while the coordinator has it down as the holder of its own state. A *check-in* is a poll that asks the coordinator whether anyone is waiting, and a *countdown* is the number of polls between two of those. In this section, a *request* is a full stop, an action, a visit or a suspension, and not a debugger's hold.
+A thread *counts as running* while the coordinator has it down as the holder of its own state. A *countdown* is the number of polls between two check-ins. A debugger's hold isn't counted as a request.
 
 **Proved of full stops**
 - A full stop is in force exactly when its pause has every thread's state. A requester is only lent the states then, when no thread counts as running. It keeps its turn until it ends, whichever threads are born, return from calls or end, and whatever else is requested.
@@ -237,4 +309,4 @@ A thread *counts as running* while the coordinator has it down as the holder of 
 
 So "no thread runs during a full stop or a hold", "each hit is reported exactly once" and "each action happens exactly once" are proved of the coordinator's side, and tested as a whole. "No requester finds a stretch half done" is proved of the thread and of the coordinator separately, and tested as a whole. It doesn't cover a stretch that fails, whose edits stay for requesters to find.
 
-test/races.stet checks these rules with an independent witness, with both coordinators, in thousands of simulated orders and on real threads. The simulated races also cancel threads, and have threads and requesters panic. test/shared_cores.stet blocks real cores that threads share, and crowds them under streams of full stops, test/debugging.stet holds and steps threads on real cores, test/stretching.stet runs stretches on them, and test/taking_turns.stet has callers and requesters share them with threads. schedule.tests compares the bookkeeping with a plain version, and stops.tests compares reports with a plain count of who was waited for.
+test/races.stet checks these rules with an independent witness, with both coordinators, in thousands of simulated orders and on real threads. The simulated races also cancel threads, and have threads and requesters panic. test/shared_cores.stet blocks real cores that threads share, and crowds them under streams of full stops, test/debugging.stet holds and steps threads on real cores, test/stretching.stet runs stretches on them, and test/taking_turns.stet has callers and requesters share them with threads. schedule.tests compares the bookkeeping with a plain version, and reports.tests compares reports with a plain count of who was waited for.
